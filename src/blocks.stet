@@ -1,0 +1,78 @@
+// Blocks of entries, which make up tables, indexes and sorted runs alike.
+//
+// A block is a series of records and then a checksum. A record is an entry with its size before it.
+import crc
+import io
+import leb128
+
+const checksum_size = 4
+
+// Where a block is in its file, and the entry that it begins with.
+pub data Fence { first: List<u8>, at: Size, size: Size }
+
+pub data Damaged { file: Text }
+
+pub fn put_record(edit out: List<u8>, entry: [u8]) {
+  leb128.put(edit out, u64(entry.size))
+  out.extend(entry)
+}
+
+// Returns the entry of the record that begins at `at`, and moves `at` to the next record.
+pub inline fn next_entry(records: [u8], edit at: Int) -> [u8] {
+  from records
+
+  size = Int(leb128.read(records, edit at) else panic("a record begins with its size"))
+  at += size
+  records[at - size..at]
+}
+
+// The block's position is part of its checksum, so a block in the wrong place counts as damage.
+fn checksum(at: Size, contents: [u8]) -> u32 { crc.crc32c(u32.wrap(at), contents) }
+
+// Ends a block that will be at `at` in its file.
+pub fn seal(edit block: List<u8>, at: Size) { block.put_le32(checksum(at, block)) }
+
+// Returns what a block holds, without its checksum.
+pub fn read(file: io.File, at: Size, size: Size) -> List<u8> {
+  var block = file.read_exact(at, size) else fail Damaged { file: file.name }
+  end = size - checksum_size
+  if end < 0 or block.load_le32(end) != checksum(at, block[..end]) {
+    fail Damaged { file: file.name }
+  }
+
+  block.truncate(end)
+  block
+}
+
+// Turns entries into the bytes of a file. A block is only larger than `block_size` if it has just
+// one entry.
+pub type Packer {
+  block_size: Size,
+  pub readonly fences: List<Fence> = [],
+  sealed_size: Size = 0,  // of all the finished blocks, including those already taken
+  sealed: List<u8> = [],
+  open: List<u8> = [],
+}
+
+pub fn Packer.new(block_size: Size) -> Packer { Packer { block_size } }
+
+pub fn Packer.add(edit self, entry: [u8]) {
+  if @open.size + entry.size >= @block_size { @end_block() }
+  put_record(edit @open, entry)
+}
+
+pub fn Packer.end_block(edit self) {
+  if @open.is_empty() { return }
+  seal(edit @open, @sealed_size)
+  var at = 0
+  first = next_entry(@open, edit at)
+  @fences.push(Fence { first, at: @sealed_size, size: @open.size })
+  @sealed_size += @open.size
+  @sealed.extend(@open)
+  @open.clear()
+}
+
+// The finished blocks that haven't been discarded yet.
+pub fn Packer.bytes(self) -> [u8] { @sealed }
+
+pub fn Packer.discard_bytes(edit self) { @sealed.clear() }
