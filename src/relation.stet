@@ -1,0 +1,122 @@
+// The file that holds a table or an index. It's written once, from start to end, and never changed.
+//
+// It has the blocks of entries, a block of their fences, a block with the summary, and last a
+// trailer of a fixed size, which says where those two begin.
+import bytes { Bytes }
+import io
+import ./blocks { Damaged, Fence }
+import ./fields
+import ./schema { Definition }
+
+const block_size = 32 << 10
+const write_size = 256 << 10
+const magic = "reindex1"
+const trailer_size = 28  // two offsets, the magic and a checksum
+
+pub data Summary {
+  definition: Definition,
+  entry_count: Size = 0,
+  entry_bytes: Size = 0,
+  column_bytes: List<Size> = [],  // for a table, the total size of each column's fields
+}
+
+Summary is Bytes { is_saved = true }
+
+data Directory { fences: List<Fence> }
+
+Directory is Bytes { is_saved = true }
+
+pub type Writer { file: io.File, packer: blocks.Packer, summary: Summary, last: List<u8> = [] }
+
+pub fn Writer.new(take file: io.File, definition: Definition) -> Writer {
+  Writer { file, packer: blocks.Packer(block_size), summary: Summary { definition } }
+}
+
+pub fn Writer.add(edit self, entry: [u8]) {
+  if entry <= @last[..] { panic("entries are written in order, and each only once") }
+  @last.clear()
+  @last.extend(entry)
+  @summary.entry_count += 1
+  @summary.entry_bytes += entry.size
+  @packer.add(entry)
+  if @packer.bytes().size >= write_size { @flush() }
+}
+
+fn Writer.flush(edit self) {
+  @file.add(@packer.bytes())
+  @packer.discard_bytes()
+}
+
+// Completes the file and closes it. It isn't synced.
+pub fn Writer.finish(take self, column_bytes: [Size] = []) -> Summary {
+  @summary.column_bytes = column_bytes
+  @packer.end_block()
+  @flush()
+
+  directory_at = append_block(@file, bytes.encode(Directory { fences: @packer.fences }))
+  summary_at = append_block(@file, bytes.encode(@summary))
+  var trailer = List<u8>()
+  trailer.put_le_i64(directory_at)
+  trailer.put_le_i64(summary_at)
+  trailer.extend(magic)
+  _ = append_block(@file, trailer)
+  (take @file).close()
+  @summary
+}
+
+fn append_block(file: io.File, take contents: List<u8>) -> Size {
+  at = file.size()
+  blocks.seal(edit contents, at)
+  file.add(contents)
+  at
+}
+
+pub type Reader {
+  file: io.File,
+  pub readonly summary: Summary,
+  directory_at: Size,
+  summary_at: Size,
+}
+
+pub fn Reader.new(take file: io.File) -> Reader {
+  damaged = Damaged { file: file.name }
+  trailer_at = Size.of(file.size() - trailer_size) else fail damaged
+  trailer = blocks.read(file, trailer_at, trailer_size)
+  (some(directory_at), some(summary_at)) = (trailer.le_i64(0), trailer.le_i64(8)) else fail damaged
+  if not (trailer.ends_with(magic) and 0 <= directory_at <= summary_at <= trailer_at) {
+    fail damaged
+  }
+
+  summary = bytes.try_decode<Summary>(blocks.read(file, summary_at, trailer_at - summary_at))
+    else fail damaged
+  Reader { file, summary, directory_at, summary_at }
+}
+
+pub fn Reader.fences(self) -> List<Fence> {
+  block = blocks.read(@file, @directory_at, @summary_at - @directory_at)
+  directory = bytes.try_decode<Directory>(block) else fail Damaged { file: @file.name }
+  directory.fences
+}
+
+pub fn Reader.block(self, fence: Fence) -> List<u8> { blocks.read(@file, fence.at, fence.size) }
+
+pub fn Reader.each_entry<E>(self, visit: fn([u8]) fails E | Damaged | io.Error) {
+  for fence in @fences() {
+    records = @block(fence)
+    var at = 0
+    while at < records.size { visit(blocks.next_entry(records, edit at)) }
+  }
+}
+
+// Returns an entry's values, in the order of its definition's parts.
+pub fn values_of(entry: [u8], definition: Definition) -> List<fields.Value> {
+  var values = List<fields.Value>(), at = 0
+  for part in definition.parts() {
+    kind = definition.kind_of(part)
+    end = at + fields.size_of_first(entry[at..], kind, part.descending)
+    values.push(fields.decode(entry[at..end], kind, part.descending))
+    at = end
+  }
+
+  values
+}

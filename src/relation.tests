@@ -1,0 +1,56 @@
+import system { FakeDisk }
+import ./schema { Column }
+
+with Fs, Disk, FileInfo, FileControl = FakeDisk.new()
+
+fn notes_table() -> Definition {
+  schema.table_definition("notes", [Column { name: "note", kind: :text }])
+}
+
+fn write_notes(notes: [Text]) -> Summary {
+  var writer = Writer(io.create_new("notes", none), notes_table())
+  for i, note in notes {
+    writer.add(fields.encode(:int(i + 1)) + fields.encode(:text(note)))
+  }
+
+  writer.finish()
+}
+
+fn read_notes() -> List<Text> {
+  reader = Reader(io.open("notes"))
+  var notes = List<Text>()
+  reader.each_entry(entry => {
+    [:int(number), :text(note)] = values_of(entry, notes_table()) else panic("it's a note")
+    expect number == notes.size + 1
+    notes.push(note)
+  })
+
+  notes
+}
+
+test "a relation reads back" (notes: List<Text>) {
+  summary = write_notes(notes)
+  expect summary.entry_count == notes.size
+  expect Reader(io.open("notes")).summary == summary
+  expect read_notes() == notes
+}
+
+test "a relation of many blocks and several writes reads back" {
+  notes = List.filled_by(600, i => "{i}".repeat(400))
+  _ = write_notes(notes)
+  expect Reader(io.open("notes")).fences().size > 16
+  expect read_notes() == notes
+}
+
+test "damage anywhere in the file is noticed" {
+  _ = write_notes(["a", "bc"])
+  whole = io.read("notes")
+  for at in 0..whole.size {
+    var changed = copy whole
+    changed[at] ^= 0x10
+    for damaged in [changed, copy whole[..at]] {
+      Fs.files["notes"] = damaged
+      expect read_notes() fails Damaged { .. }
+    }
+  }
+}

@@ -1,0 +1,36 @@
+// What a table or an index holds, and in what order.
+//
+// Both are relations: sorted entries, each with a key and then some included columns. Every key
+// ends with the row's number, so no two entries tie. A table is just the relation whose key is that
+// number alone, and which includes every column.
+import ./fields
+
+pub data Column { name: Text, kind: fields.Kind }
+
+// A column as a relation stores it. `column` is a position in the table's columns.
+pub data Part { column: Size, descending: Bool = false }
+
+pub data Definition {
+  name: Text,
+  table: Text,
+  columns: List<Column>,  // all of the table's, beginning with the row's number
+  key: List<Part>,
+  included: List<Part>,
+}
+
+pub const row_number = Part { column: 0 }
+
+pub fn table_definition(name: Str, columns: [Column]) -> Definition {
+  Definition {
+    name,
+    table: name,
+    columns: [Column { name: "#row", kind: :int }] + columns,
+    key: [row_number],
+    included: List.filled_by(columns.size, i => Part { column: i + 1 }),
+  }
+}
+
+// The fields of an entry, in order.
+pub fn Definition.parts(self) -> List<Part> { @key + @included }
+
+pub fn Definition.kind_of(self, part: Part) -> fields.Kind { @columns[part.column].kind }
