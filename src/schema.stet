@@ -4,6 +4,7 @@
 // ends with the row's number, so no two entries tie. A table is just the relation whose key is that
 // number alone, and which includes every column.
 import ./fields
+import ./refusal { Refusal }
 
 pub data Column { name: Text, kind: fields.Kind }
 
@@ -34,3 +35,19 @@ pub fn table_definition(name: Str, columns: [Column]) -> Definition {
 pub fn Definition.parts(self) -> List<Part> { @key + @included }
 
 pub fn Definition.kind_of(self, part: Part) -> fields.Kind { @columns[part.column].kind }
+
+// A name becomes a file's, so it has to fit in one, and mean the same where case is ignored.
+const max_name_size = 240
+pub const name_characters = ascii_set_where(c => c is 'a'..='z' | 'A'..='Z' | '0'..='9' | '_')
+
+pub fn parse_name(word: Str) -> Text {
+  is_word = word.skip(0, name_characters) == word.size
+  if not (is_word and 1 <= word.size <= max_name_size and not word[0].is_digit()) {
+    fail Refusal {
+      message: "'{word}' isn't a name, which has up to {max_name_size} letters, digits and "
+        + "underscores, and doesn't begin with a digit",
+    }
+  }
+
+  word.lower_ascii()
+}

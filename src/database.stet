@@ -1,0 +1,71 @@
+// A database is a folder, with a file for each table and each index.
+//
+// A file is written in a scratch folder, and published by one rename when it's complete. So readers
+// need no lock, and whatever a kill leaves behind is in the scratch folder, for the next change to
+// remove.
+import io
+import ./refusal { Refusal }
+import ./relation
+
+const scratch_name = "reindex.scratch"
+
+// A case's name is also the extension of its files. Tables and indexes share one set of names.
+pub type Role = table | index
+
+fn file_name(name: Str, role: Role) -> Text { "{name}.{role.name}" }
+
+pub type Database { folder: io.Folder }
+
+pub fn open(path: Path) -> Database { Database { folder: io.Folder.open_to_read(path) } }
+
+pub fn Database.role_of(self, name: Str) -> Role? {
+  for role in Role.all {
+    if @folder.exists(file_name(name, role)) { return role }
+  }
+
+  none
+}
+
+pub fn Database.reader(self, name: Str) -> relation.Reader {
+  role = @role_of(name) else fail Refusal { message: "there's no table or index called {name}" }
+  relation.Reader(@folder.open(file_name(name, role)))
+}
+
+// The right to change a database, which one process has at a time.
+pub type Editor { pub readonly database: Database, pub readonly scratch: io.Folder }
+
+// Waits for any other change to end, and then makes this one.
+pub fn change<T: Owned, E>(path: Path, make: fn(Editor) -> T fails E | io.Error) -> T {
+  folder = io.Folder.open_to_edit(path)
+  _lock = folder.lock()
+  folder.remove_tree(scratch_name, durable: false)
+  folder.make_folders(scratch_name, durable: false)
+
+  // A run that was killed just after a rename may have left a file whose name isn't durable yet.
+  folder.sync()
+
+  scratch = folder.subfolder(scratch_name)
+  editor = Editor { database: Database { folder }, scratch }
+  outcome = make(editor) catch failure {
+    // The first failure is the one to report, and the next change tries this again.
+    editor.remove_scratch() catch _ {}
+    fail failure
+  }
+
+  editor.remove_scratch()
+  outcome
+}
+
+fn Editor.remove_scratch(self) { @database.folder.remove_tree(scratch_name, durable: false) }
+
+// Creates the file that `publish` will give this name.
+pub fn Editor.create_draft(self, name: Str) -> io.File {
+  @scratch.create_new(draft_name(name), none)
+}
+
+// Makes a finished draft visible, and durable.
+pub fn Editor.publish(self, name: Str, role: Role) {
+  @scratch.rename(draft_name(name), file_name(name, role), into: @database.folder)
+}
+
+fn draft_name(name: Str) -> Text { "{name}.draft" }

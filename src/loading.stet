@@ -1,0 +1,74 @@
+// Makes a table from CSV whose first row names the columns.
+import io
+import ./csv_rows
+import ./database { Editor }
+import ./fields
+import ./refusal { Refusal }
+import ./relation { Summary }
+import ./schema { Column }
+
+type Loader {
+  columns: List<Column>,  // without the row's number
+  writer: relation.Writer,
+  column_bytes: List<Size>,
+  row_count: Size = 0,
+  entry: List<u8> = [],
+}
+
+// The columns in `int_names` hold integers, and the others hold text.
+pub fn load(editor: Editor, name: Str, edit input: io.Reader, int_names: [Text]) -> Summary {
+  if editor.database.role_of(name) is some(role) {
+    fail Refusal { message: "the {role.name} {name} already exists" }
+  }
+
+  var loader: Loader? = none
+  csv_rows.each_row(edit input, (cells, nulls) => {
+    if edit loader is some(started) { return started.add_row(cells, nulls) }
+    columns = parse_header(cells, int_names)
+    loader = Loader {
+      columns,
+      writer: relation.Writer(editor.create_draft(name), schema.table_definition(name, columns)),
+      column_bytes: List.filled(columns.size + 1, 0),
+    }
+  })
+
+  Loader { writer, column_bytes, .. } = take loader
+    else fail Refusal { message: "the input has no header row" }
+  summary = writer.finish(column_bytes)
+  editor.publish(name, :table)
+  summary
+}
+
+fn parse_header(cells: [Text], int_names: [Text]) -> List<Column> {
+  names = cells.map(cell => schema.parse_name(cell))
+  for i, name in names {
+    if names[..i].has(name) { fail Refusal { message: "two columns are called {name}" } }
+  }
+
+  for name in int_names {
+    if not names.has(name) {
+      fail Refusal { message: "there's no column {name}, for --int" }
+    }
+  }
+
+  names.map(name => Column { name, kind: if int_names.has(name) { :int } else { :text } })
+}
+
+fn Loader.add_row(edit self, cells: [Text], nulls: [Bool]) {
+  if cells.size != @columns.size {
+    expected = @columns.size.with_noun("cell", "cells")
+    fail Refusal { message: "expected {expected}, but found {cells.size}" }
+  }
+
+  @row_count += 1
+  @entry.clear()
+  fields.put_int(edit @entry, @row_count)
+  @column_bytes[0] += @entry.size
+  for i, column in @columns {
+    start = @entry.size
+    csv_rows.put_cell(edit @entry, column, cells[i], nulls[i])
+    @column_bytes[i + 1] += @entry.size - start
+  }
+
+  @writer.add(@entry)
+}
