@@ -4,6 +4,7 @@
 // ends with the row's number, so no two entries tie. A table is just the relation whose key is that
 // number alone, and which includes every column.
 import ./fields
+import ./filter { Condition }
 import ./refusal { Refusal }
 
 pub data Column { name: Text, kind: fields.Kind }
@@ -17,6 +18,8 @@ pub data Definition {
   columns: List<Column>,  // all of the table's, beginning with the row's number
   key: List<Part>,
   included: List<Part>,
+  filter: List<Condition> = [],  // It has an entry for each row that meets all of these.
+  unique: Bool = false,
 }
 
 pub const row_number = Part { column: 0 }

@@ -1,0 +1,193 @@
+// Reads a batch of index definitions, each of this form:
+//
+//   CREATE [UNIQUE] INDEX name ON table (column [ASC | DESC], ...)
+//     [INCLUDE (column, ...)] [WHERE condition AND ...] [PRIORITY n];
+import scan { Scanner }
+import ./fields
+import ./filter { Bound, Condition, Test }
+import ./refusal { Refusal }
+import ./schema { Definition, Part, name_characters }
+
+// A higher priority is more useful. It's also a weight, when a delay is set against a saving.
+pub type Priority = Int where it >= 1
+
+pub data Request { definition: Definition, priority: Priority = 1 }
+
+// `tables` are the definitions of the tables that the statements may name.
+pub fn parse(text: Str, tables: [Definition]) -> List<Request> {
+  var parser = Parser {
+    scanner: scan.new(text, scan.Comments { line: "--", open: "/*", close: "*/" }),
+  }
+
+  parser.requests(tables) catch error {
+    fail Refusal { message: "line {error.line}, column {error.column}: {error.message}" }
+  }
+}
+
+type Parser { scanner: Scanner }
+
+fn Parser.requests(edit self, tables: [Definition]) -> List<Request> {
+  var requests = List<Request>(), names = Set<Text>()
+  while @scanner.skip_to_token() is not none {
+    start = @scanner.offset()
+    request = @request(tables)
+    name = request.definition.name
+    if names.has(name) {
+      fail @scanner.error_at(start, "two indexes are called {name}")
+    }
+
+    names.add(name)
+    requests.push(request)
+    if @scanner.skip_to_token() is not none { @scanner.expect_token(";") }
+  }
+
+  @scanner.expect_end()
+  requests
+}
+
+fn Parser.request(edit self, tables: [Definition]) -> Request {
+  @expect_keyword("CREATE")
+  unique = @eat_keyword("UNIQUE")
+  @expect_keyword("INDEX")
+  name = @name()
+  @expect_keyword("ON")
+  table_at = @next_offset()
+  table_name = @name()
+  table = tables.first_where(each => each.name == table_name)
+    else fail @scanner.error_at(table_at, "there's no table called {table_name}")
+
+  key = @parts(table, taken: [], may_descend: true) + [schema.row_number]
+  included = if @eat_keyword("INCLUDE") {
+    @parts(table, taken: key, may_descend: false)
+  } else {
+    []
+  }
+
+  var conditions = List<Condition>()
+  if @eat_keyword("WHERE") {
+    conditions.push(@condition(table))
+    while @eat_keyword("AND") { conditions.push(@condition(table)) }
+  }
+
+  Request {
+    definition: Definition { ..table, name, key, included, filter: conditions, unique },
+    priority: if @eat_keyword("PRIORITY") { @priority() } else { 1 },
+  }
+}
+
+// Reads columns in parentheses, none of which may be among those already `taken`.
+fn Parser.parts(edit self, table: Definition, taken: [Part], may_descend: Bool) -> List<Part> {
+  var parts = List<Part>()
+  @scanner.expect_token("(")
+  loop {
+    start = @next_offset()
+    column = @column(table)
+    if (taken + parts).any(part => part.column == column) {
+      fail @scanner.error_at(start, "the index already has {table.columns[column].name}")
+    }
+
+    descending = may_descend and not @eat_keyword("ASC") and @eat_keyword("DESC")
+    parts.push(Part { column, descending })
+    if not @scanner.eat_token(",") { break }
+  }
+
+  @scanner.expect_token(")")
+  parts
+}
+
+fn Parser.condition(edit self, table: Definition) -> Condition {
+  column = @column(table)
+  Condition { column, test: @test(table.columns[column].kind) }
+}
+
+fn Parser.test(edit self, kind: fields.Kind) -> Test {
+  if @eat_keyword("IS") {
+    is_negated = @eat_keyword("NOT")
+    @expect_keyword("NULL")
+    return if is_negated { :not_null } else { :is_null }
+  }
+
+  if @eat_keyword("IN") {
+    @scanner.expect_token("(")
+    var choices: List<List<u8>> = [@literal(kind)]
+    while @scanner.eat_token(",") { choices.push(@literal(kind)) }
+    @scanner.expect_token(")")
+    return :one_of(choices)
+  }
+
+  if @scanner.eat_token("=") { return :one_of([@literal(kind)]) }
+  if @scanner.eat_token("<>") or @scanner.eat_token("!=") { return :other_than(@literal(kind)) }
+  if @scanner.eat_token(">") { return :above(@bound(kind)) }
+  if @scanner.eat_token("<") { return :below(@bound(kind)) }
+  fail @scanner.error("expected =, <>, <, <=, >, >=, IN or IS")
+}
+
+// Reads what follows a < or a >.
+fn Parser.bound(edit self, kind: fields.Kind) -> Bound {
+  inclusive = @scanner.eat("=")
+  Bound { field: @literal(kind), inclusive }
+}
+
+fn Parser.literal(edit self, kind: fields.Kind) -> List<u8> {
+  fields.encode(match kind {
+    :int => :int(@integer())
+    :text => :text(@quoted_text())
+  })
+}
+
+fn Parser.integer(edit self) -> Int {
+  start = @next_offset()
+  _ = @scanner.eat("-")
+  @scanner.skip_while(name_characters)
+  @scanner.text_since(start).to_int()
+    else fail @scanner.error_at(start, "expected a 64-bit integer")
+}
+
+fn Parser.quoted_text(edit self) -> Text {
+  start = @next_offset()
+  if not @scanner.eat("'") { fail @scanner.error("expected text in single quotes") }
+  var text = ""
+  loop {
+    text.add(@scanner.eat_until('\''))
+    if not @scanner.eat("'") { fail @scanner.error_at(start, "this quote isn't closed") }
+    if not @scanner.eat("'") { return text }
+    text.push('\'')
+  }
+}
+
+fn Parser.priority(edit self) -> Priority {
+  start = @next_offset()
+  Priority.of(@integer()) else fail @scanner.error_at(start, "a priority is at least 1")
+}
+
+fn Parser.column(edit self, table: Definition) -> Size {
+  start = @next_offset()
+  name = @name()
+  table.columns.find_where(column => column.name == name)
+    else fail @scanner.error_at(start, "{table.name} has no column called {name}")
+}
+
+fn Parser.name(edit self) -> Text {
+  start = @next_offset()
+  word = @scanner.eat_word(name_characters)
+  if word.is_empty() { fail @scanner.error("expected a name") }
+  schema.parse_name(word) catch refusal { fail @scanner.error_at(start, refusal.message) }
+}
+
+fn Parser.eat_keyword(edit self, keyword: Str) -> Bool {
+  var ahead = @scanner
+  if not ahead.eat_word(name_characters).equals_no_case_ascii(keyword) { return false }
+  @scanner = ahead
+  true
+}
+
+fn Parser.expect_keyword(edit self, keyword: Str) {
+  start = @next_offset()
+  if not @eat_keyword(keyword) { fail @scanner.error_at(start, "expected {keyword}") }
+}
+
+// Skips to the next token, and returns where it is.
+fn Parser.next_offset(edit self) -> Size {
+  _ = @scanner.skip_to_token()
+  @scanner.offset()
+}

@@ -1,0 +1,80 @@
+import ./fields { Value }
+import ./samples { index_on_t, table_t }
+
+test "a statement may have every clause" {
+  text = """
+    -- The most urgent.
+    create unique index By_A on T (a desc, B asc) include (s) /* why not */
+      where c >= -5 and s in ('it''s', '') priority 7;
+    CREATE INDEX plain ON t(b)
+    """
+  [full, plain] = parse(text, [table_t()]) else panic("there are two")
+  expect full == Request {
+    definition: Definition {
+      ..table_t(),
+      name: "by_a",
+      key: [Part { column: 1, descending: true }, Part { column: 2 }, schema.row_number],
+      included: [Part { column: 4 }],
+      filter: [
+        Condition {
+          column: 3,
+          test: :above(Bound { field: fields.encode(:int(-5)), inclusive: true }),
+        },
+        Condition {
+          column: 4,
+          test: :one_of([fields.encode(:text("it's")), fields.encode(:text(""))]),
+        },
+      ],
+      unique: true,
+    },
+    priority: 7,
+  }
+
+  expect plain.priority == 1 and not plain.definition.unique and plain.definition.filter.is_empty()
+}
+
+// Which of 1, 2, 3 and null meet the condition.
+fn accepted(condition: Str) -> Text {
+  test = index_on_t("(a) WHERE {condition}").filter[0].test
+  values: List<Value> = [:int(1), :int(2), :int(3), :null]
+  values
+    .map(value => if test.accepts(fields.encode(value)) { Text("y") } else { Text("-") })
+    .join("")
+}
+
+test accepted {
+  "a = 2"         => "-y--"
+  "a <> 2"        => "y-y-"
+  "a != 2"        => "y-y-"
+  "a < 2"         => "y---"
+  "a <= 2"        => "yy--"
+  "a > 2"         => "--y-"
+  "a >= 2"        => "-yy-"
+  "a IN (3, 1)"   => "y-y-"
+  "a IS NULL"     => "---y"
+  "a IS NOT NULL" => "yyy-"
+}
+
+fn mistake(text: Str) -> Text {
+  _ = parse(text, [table_t()]) catch refusal { return refusal.message }
+  "none"
+}
+
+test mistake {
+  ""                                      => "none"
+  "DROP INDEX i"                          => "line 1, column 1: expected CREATE"
+  "CREATE INDEX i ON u (a)"               => "line 1, column 19: there's no table called u"
+  "CREATE INDEX i ON t ()"                => "line 1, column 22: expected a name"
+  "CREATE INDEX i ON t (z)"               => "line 1, column 22: t has no column called z"
+  "CREATE INDEX i ON t (a) INCLUDE (a)"   => "line 1, column 34: the index already has a"
+  "CREATE INDEX i ON t (a) WHERE a = 'x'" => "line 1, column 35: expected a 64-bit integer"
+  "CREATE INDEX i ON t (a) WHERE s = 1"   => "line 1, column 35: expected text in single quotes"
+  "CREATE INDEX i ON t (a) WHERE s = 'x"  => "line 1, column 35: this quote isn't closed"
+  "CREATE INDEX i ON t (a) PRIORITY 0"    => "line 1, column 34: a priority is at least 1"
+  "CREATE INDEX i ON t (a);\nCREATE INDEX I ON t (b)" => "line 2, column 1: two indexes are called i"
+}
+
+test "nothing after a statement is silently ignored" {
+  rest = each("WHERE a = 1 OR a = 2", "WHERE a = 1.5", "; /* CREATE INDEX j ON t (b)")
+  expect mistake("CREATE INDEX i ON t (a) {rest}") != "none"
+}
