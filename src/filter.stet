@@ -26,3 +26,49 @@ pub fn Test.accepts(self, field: [u8]) -> Bool {
     :below(bound) => field < bound.field[..] or (bound.inclusive and field == bound.field[..])
   }
 }
+
+// Says whether every field that passes this test passes the other. It may miss a case, such as that
+// an int above 4 is at least 5, which only costs a chance to share work.
+pub fn Test.implies(self, other: Test) -> Bool {
+  claim if result {
+    every field: [u8] {
+      if @accepts(field) { other.accepts(field) }
+    }
+  }
+
+  if self is :one_of(choices) { return choices.all(choice => other.accepts(choice)) }
+  match other {
+    :is_null => self is :is_null
+    :not_null => self is not :is_null
+    :one_of(_) => false
+    :other_than(excluded) => self is not :is_null and not @accepts(excluded)
+    :above(wide) =>
+      self is :above(narrow) and (wide.field < narrow.field or narrow.ties_within(wide))
+    :below(wide) =>
+      self is :below(narrow) and (narrow.field < wide.field or narrow.ties_within(wide))
+  }
+}
+
+fn Bound.ties_within(self, wide: Bound) -> Bool {
+  @field == wide.field and (wide.inclusive or not @inclusive)
+}
+
+// A row has an ascending field for each column of its table.
+pub spec fn meets(row: [List<u8>], condition: Condition) -> Bool {
+  row.get(condition.column) is some(field) and condition.test.accepts(field)
+}
+
+pub spec fn meets_all(row: [List<u8>], conditions: [Condition]) -> Bool {
+  every condition in conditions { meets(row, condition) }
+}
+
+// Says whether a row that meets all the `known` conditions is sure to meet the wanted one.
+pub fn guarantees(known: [Condition], wanted: Condition) -> Bool {
+  claim if result {
+    every row: [List<u8>] {
+      if meets_all(row, known) { meets(row, wanted) }
+    }
+  }
+
+  known.any(condition => condition.column == wanted.column and condition.test.implies(wanted.test))
+}

@@ -82,7 +82,7 @@ fn Parser.parts(edit self, table: Definition, taken: [Part], may_descend: Bool) 
   loop {
     start = @next_offset()
     column = @column(table)
-    if (taken + parts).any(part => part.column == column) {
+    if taken.any(part => part.column == column) or parts.any(part => part.column == column) {
       fail @scanner.error_at(start, "the index already has {table.columns[column].name}")
     }
 

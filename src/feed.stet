@@ -1,0 +1,100 @@
+// Whether one relation can supply the entries of another, and how.
+import ./filter { Condition, meets, meets_all }
+import ./schema { Definition, Part }
+
+// A field to take from each of the source's entries. It's flipped if its direction has to change.
+pub data Pick { position: Size, flip: Bool }
+
+// A condition that the source's entries may not meet, and the field to try it on.
+pub data Check { pick: Pick, condition: Condition }
+
+pub data Feed {
+  picks: List<Pick>,  // one for each field of the target's entries
+  checks: List<Check>,
+}
+
+// Returns none unless the source has every row and every column that the target needs.
+pub fn between(source: Definition, target: Definition) -> Feed? {
+  claim if result is not none { source.table == target.table }
+
+  // No row that the target needs is missing from the source.
+  claim if result is not none {
+    every row: [List<u8>] {
+      if meets_all(row, target.filter) { meets_all(row, source.filter) }
+    }
+  }
+
+  // Of the source's rows, those that pass the checks are exactly the target's.
+  claim if result is some(feed) {
+    every row: [List<u8>] {
+      if meets_all(row, source.filter) {
+        meets_all(row, target.filter) == every check in feed.checks { meets(row, check.condition) }
+      }
+    }
+  }
+
+  // Each field comes from the right column, and ends up in the right direction.
+  claim if result is some(feed) {
+    feed.picks.size == target.parts().size
+      and (every i, part in target.parts() { yields(source.parts(), feed.picks[i], part) })
+      and every check in feed.checks {
+        yields(source.parts(), check.pick, Part { column: check.condition.column })
+      }
+  }
+
+  if source.table != target.table { return none }
+  if not source.filter.all(condition => filter.guarantees(target.filter, condition)) { return none }
+
+  stored = source.parts()
+  Feed {
+    picks: try picks_for(stored, target.parts()),
+    checks: try checks_for(stored, source.filter, target.filter),
+  }
+}
+
+spec fn yields(stored: [Part], pick: Pick, wanted: Part) -> Bool {
+  stored.get(pick.position) is some(part)
+    and part.column == wanted.column
+    and (if pick.flip { not part.descending } else { part.descending }) == wanted.descending
+}
+
+fn pick_for(stored: [Part], wanted: Part) -> Pick? {
+  claim if result is some(pick) { yields(stored, pick, wanted) }
+
+  position = try stored.find_where(part => part.column == wanted.column)
+  Pick { position, flip: stored[position].descending != wanted.descending }
+}
+
+fn picks_for(stored: [Part], wanted: [Part]) -> List<Pick>? {
+  claim if result is some(picks) {
+    picks.size == wanted.size and every i, part in wanted { yields(stored, picks[i], part) }
+  }
+
+  var picks = List<Pick>()
+  for part in wanted { picks.push(try pick_for(stored, part)) }
+  picks
+}
+
+// A condition that the source's own filter guarantees needs no check, and so no column either.
+fn checks_for(stored: [Part], known: [Condition], wanted: [Condition]) -> List<Check>? {
+  claim if result is some(checks) {
+    every check in checks {
+      wanted.has(check.condition)
+        and yields(stored, check.pick, Part { column: check.condition.column })
+    }
+  }
+
+  claim if result is some(checks) {
+    every condition in wanted {
+      filter.guarantees(known, condition) or any check in checks { check.condition == condition }
+    }
+  }
+
+  var checks = List<Check>()
+  for condition in wanted {
+    if filter.guarantees(known, condition) { continue }
+    checks.push(Check { pick: try pick_for(stored, Part { column: condition.column }), condition })
+  }
+
+  checks
+}
