@@ -5,7 +5,7 @@
 // remove.
 import io
 import ./refusal { Refusal }
-import ./relation
+import ./relation { Summary }
 
 const scratch_name = "reindex.scratch"
 
@@ -29,6 +29,18 @@ pub fn Database.role_of(self, name: Str) -> Role? {
 pub fn Database.reader(self, name: Str) -> relation.Reader {
   role = @role_of(name) else fail Refusal { message: "there's no table or index called {name}" }
   relation.Reader(@folder.open(file_name(name, role)))
+}
+
+// Returns the summaries of all the tables and indexes, by name.
+pub fn Database.catalog(self) -> List<Summary> {
+  var summaries = List<Summary>()
+  for name in @folder.list_names() {
+    (_, some(extension)) = name.cut_last('.') else continue
+    if Role.from_name(extension) is none { continue }
+    summaries.push(relation.Reader(@folder.open(name)).summary)
+  }
+
+  summaries
 }
 
 // The right to change a database, which one process has at a time.

@@ -2,6 +2,7 @@
 import cli
 import io
 import system
+import ./batch
 import ./blocks { Damaged }
 import ./csv_rows
 import ./database
@@ -19,6 +20,7 @@ data Options {
 
 type Command =
   | load(table: Text, file: cli.FileOrDash, Load)  // make a table from CSV with a header row
+  | build(file: cli.FileOrDash)                    // build the indexes in a file of SQL
   | read(name: Text)                               // print a table or an index as CSV
 
 data Load {
@@ -40,6 +42,16 @@ fn load(folder: Path, table: Str, file: Path?, options: Load) {
   Console.print("loaded {name}: {summary.entry_count.with_noun("row", "rows")}")
 }
 
+fn build(folder: Path, file: Path?) {
+  statements = read_statements(file)
+  database.change(folder, editor => batch.build(editor, statements))
+}
+
+fn read_statements(file: Path?) -> Text {
+  io.reader_or_stdin(file).read_all().into_text()
+    else fail Refusal { message: "the statements aren't UTF-8" }
+}
+
 fn read(folder: Path, name: Str) {
   reader = database.open(folder).reader(schema.parse_name(name))
   definition = reader.summary.definition
@@ -54,6 +66,7 @@ fn run(options: Options) -> u8 {
   folder = options.folder.path()
   match options.command {
     :load(table, file, load_options) => load(folder, table, file.path(), load_options)
+    :build(file) => build(folder, file.path())
     :read(name) => read(folder, name)
   }
 

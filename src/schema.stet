@@ -34,6 +34,8 @@ pub fn table_definition(name: Str, columns: [Column]) -> Definition {
   }
 }
 
+pub fn Definition.is_table(self) -> Bool { @name == @table }
+
 // The fields of an entry, in order.
 pub fn Definition.parts(self) -> List<Part> { @key + @included }
 

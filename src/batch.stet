@@ -1,0 +1,42 @@
+// Builds a batch of indexes, and publishes each as it's finished.
+import ./builder { Builder }
+import ./database { Editor }
+import ./progress
+import ./refusal { Refusal }
+import ./relation { Summary }
+import ./rows
+import ./sql { Request }
+
+// Returns the requests that aren't built yet, so that running a batch again resumes it.
+pub fn pending_requests(statements: Str, catalog: [Summary]) -> List<Request> {
+  existing = Map.of(catalog, summary => (summary.definition.name, summary.definition))
+  tables = existing.values().filter(definition => definition.is_table())
+  var pending = List<Request>()
+  for request in sql.parse(statements, tables) {
+    name = request.definition.name
+    if existing.get(name) is some(definition) {
+      if definition != request.definition {
+        fail Refusal { message: "{name} already exists, with another definition" }
+      }
+    } else {
+      pending.push(request)
+    }
+  }
+
+  pending
+}
+
+pub fn build(editor: Editor, statements: Str) {
+  pending = pending_requests(statements, editor.database.catalog())
+  for request in pending.sorted_by(request => -request.priority) {
+    source = editor.database.reader(request.definition.table)
+    var builder = Builder(editor, source.summary.definition, request.definition)
+    for fence in source.fences() {
+      builder.absorb(rows.split(source.block(fence), source.summary.definition))
+    }
+
+    summary = builder.finish()
+    editor.publish(request.definition.name, :index)
+    progress.published(summary)
+  }
+}

@@ -1,0 +1,59 @@
+import server/scenarios { run_command }
+import ./commands { output_of, refusal, with_orders }
+
+test "an index has the chosen rows in order, with nulls last and ties by row" with scenarios {
+  with_orders(() => {
+    _ = output_of(
+      "db build -",
+      """
+        CREATE INDEX by_customer ON orders (customer, total DESC) INCLUDE (status);
+        CREATE INDEX open_totals ON orders (total) WHERE status = 'open' AND id > 1;
+        CREATE INDEX nothing ON orders (id) WHERE total < 0;
+        """,
+    )
+    expect output_of("db read by_customer") == """
+      customer,total,#row,status
+      ann,,3,paid
+      ann,30,1,open
+      bo,10,2,paid
+      bo,10,5,open
+      ,20,4,open
+
+      """
+    expect output_of("db read open_totals") == "total,#row\n10,5\n20,4\n"
+    expect output_of("db read nothing") == "id,#row\n"
+  })
+}
+
+// The names of the indexes that a build published, in order.
+fn published(output: Str) -> Text {
+  output.lines()
+    .filter_map(line => (try line.trim().strip_prefix("published ")).cut(':').0)
+    .join(" ")
+}
+
+test "the most useful index is published first" with scenarios {
+  with_orders(() => {
+    output = output_of(
+      "db build -",
+      """
+        CREATE INDEX low ON orders (customer, total, id);
+        CREATE INDEX high ON orders (customer) PRIORITY 9;
+        CREATE INDEX middle ON orders (customer, total) PRIORITY 5;
+        """,
+    )
+    expect published(output) == "high middle low"
+  })
+}
+
+test "an index that's already built is kept, and can't be redefined" with scenarios {
+  first = "CREATE INDEX a ON orders (id);"
+  with_orders(() => {
+    _ = output_of("db build -", first)
+    expect published(output_of("db build -", "{first} CREATE INDEX b ON orders (total)")) == "b"
+    for name in ["a", "orders"] {
+      expect run_command("db build -", "CREATE INDEX {name} ON orders (id DESC)")
+        == refusal("{name} already exists, with another definition")
+    }
+  })
+}

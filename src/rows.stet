@@ -1,0 +1,50 @@
+// A block whose entries have been split into fields, once for all the indexes that share a scan.
+import ./blocks
+import ./feed { Feed, Pick }
+import ./fields
+import ./schema { Definition }
+
+pub type Rows {
+  records: List<u8>,
+  bounds: List<Size>,  // for each row, where each field begins, and then where the last one ends
+  stride: Size,
+  pub readonly count: Size,
+}
+
+pub fn split(take records: List<u8>, definition: Definition) -> Rows {
+  formats = definition.parts().map(part => (definition.kind_of(part), part.descending))
+  var bounds = List<Size>(), at = 0, count = 0
+  while at < records.size {
+    entry = blocks.next_entry(records, edit at)
+    var start = at - entry.size
+    for (kind, descending) in formats {
+      bounds.push(start)
+      start += fields.size_of_first(records[start..at], kind, descending)
+    }
+
+    bounds.push(start)
+    count += 1
+  }
+
+  Rows { records, bounds, stride: formats.size + 1, count }
+}
+
+// Puts a row's entry for the feed's target in `entry`. Returns false if the target leaves it out.
+pub fn Rows.make_entry(self, row: Size, feed: Feed, edit entry: List<u8>) -> Bool {
+  for check in feed.checks {
+    entry.clear()
+    @put_field(row, check.pick, edit entry)
+    if not check.condition.test.accepts(entry) { return false }
+  }
+
+  entry.clear()
+  for pick in feed.picks { @put_field(row, pick, edit entry) }
+  true
+}
+
+inline fn Rows.put_field(self, row: Size, pick: Pick, edit out: List<u8>) {
+  start = out.size
+  slot = row * @stride + pick.position
+  out.extend(@records[@bounds[slot]..@bounds[slot + 1]])
+  if pick.flip { fields.flip(edit out[start..]) }
+}
