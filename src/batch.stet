@@ -6,6 +6,7 @@ import ./refusal { Refusal }
 import ./relation { Summary }
 import ./rows
 import ./sql { Request }
+import ./uniqueness { Duplicate }
 
 // Returns the requests that aren't built yet, so that running a batch again resumes it.
 pub fn pending_requests(statements: Str, catalog: [Summary]) -> List<Request> {
@@ -26,7 +27,9 @@ pub fn pending_requests(statements: Str, catalog: [Summary]) -> List<Request> {
   pending
 }
 
-pub fn build(editor: Editor, statements: Str) {
+// Returns the number of indexes that failed their uniqueness checks. The others are all built.
+pub fn build(editor: Editor, statements: Str) -> Size {
+  var failed_count = 0
   pending = pending_requests(statements, editor.database.catalog())
   for request in pending.sorted_by(request => -request.priority) {
     source = editor.database.reader(request.definition.table)
@@ -35,8 +38,16 @@ pub fn build(editor: Editor, statements: Str) {
       builder.absorb(rows.split(source.block(fence), source.summary.definition))
     }
 
-    summary = builder.finish()
+    summary = builder.finish() catch Duplicate(duplicate) {
+      editor.discard_draft(request.definition.name)
+      progress.not_unique(request.definition, duplicate)
+      failed_count += 1
+      continue
+    }
+
     editor.publish(request.definition.name, :index)
     progress.published(summary)
   }
+
+  failed_count
 }

@@ -57,3 +57,30 @@ test "an index that's already built is kept, and can't be redefined" with scenar
     }
   })
 }
+
+test "a failed uniqueness check costs only its own index" with scenarios {
+  with_orders(() => {
+    result = run_command(
+      "db build -",
+      """
+        CREATE INDEX before ON orders (status) PRIORITY 3;
+        CREATE UNIQUE INDEX clash ON orders (customer, total DESC) INCLUDE (id) PRIORITY 2;
+        CREATE UNIQUE INDEX after ON orders (customer, total) WHERE status = 'open';
+        """,
+    )
+    expect result.exit_code == 1 and result.stderr == "reindex: 1 index had a duplicate key\n"
+    expect result.stdout.contains("failed clash: rows 2 and 5 both have the key ('bo', 10)\n")
+    expect published(result.stdout) == "before after"
+    expect output_of("db read before").lines().size == 6
+    expect run_command("db read clash") == refusal("there's no table or index called clash")
+  })
+}
+
+test "keys with a null in them never clash" with scenarios {
+  direction = each("ASC", "DESC")
+  with_orders(() => {
+    _ = output_of("db load t -", "a,b\nx,\nx,\n,\"\"\n,\"\"\nx,\"\"\n")
+    _ = output_of("db build -", "CREATE UNIQUE INDEX i ON t (a {direction}, b {direction})")
+    expect output_of("db read i").lines().size == 6
+  })
+}

@@ -5,6 +5,7 @@ import ./relation { Summary }
 import ./rows { Rows }
 import ./schema { Definition }
 import ./sort_buffer { SortBuffer }
+import ./uniqueness
 
 pub type Builder {
   feed: Feed,
@@ -30,6 +31,11 @@ pub fn Builder.absorb(edit self, rows: Rows) {
 // Completes the draft, once the source has no more rows.
 pub fn Builder.finish(take self) -> Summary {
   @buffer.sort_from(0)
-  @buffer.each_entry(@buffer.count(), entry => @writer.add(entry))
+  @buffer.each_entry(@buffer.count(), entry => write(edit @writer, entry))
   (take @writer).finish()
+}
+
+fn write(edit writer: relation.Writer, entry: [u8]) {
+  uniqueness.check(writer.summary.definition, writer.last, entry)
+  writer.add(entry)
 }

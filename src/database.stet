@@ -80,4 +80,6 @@ pub fn Editor.publish(self, name: Str, role: Role) {
   @scratch.rename(draft_name(name), file_name(name, role), into: @database.folder)
 }
 
+pub fn Editor.discard_draft(self, name: Str) { @scratch.remove(draft_name(name), durable: false) }
+
 fn draft_name(name: Str) -> Text { "{name}.draft" }

@@ -30,6 +30,7 @@ data Load {
 Options is cli.Cli { folder as "DB", command as "COMMAND" }
 Load is cli.Cli { int as "--int COLUMNS" }
 
+const not_unique: u8 = 1
 const refused: u8 = 2
 const storage_failed: u8 = 3
 
@@ -42,9 +43,11 @@ fn load(folder: Path, table: Str, file: Path?, options: Load) {
   Console.print("loaded {name}: {summary.entry_count.with_noun("row", "rows")}")
 }
 
-fn build(folder: Path, file: Path?) {
+fn build(folder: Path, file: Path?) -> u8 {
   statements = read_statements(file)
-  database.change(folder, editor => batch.build(editor, statements))
+  failed_count = database.change(folder, editor => batch.build(editor, statements))
+  if failed_count == 0 { return 0 }
+  report(not_unique, "{failed_count.with_noun("index", "indexes")} had a duplicate key")
 }
 
 fn read_statements(file: Path?) -> Text {
@@ -66,7 +69,7 @@ fn run(options: Options) -> u8 {
   folder = options.folder.path()
   match options.command {
     :load(table, file, load_options) => load(folder, table, file.path(), load_options)
-    :build(file) => build(folder, file.path())
+    :build(file) => return build(folder, file.path())
     :read(name) => read(folder, name)
   }
 

@@ -26,7 +26,12 @@ data Directory { fences: List<Fence> }
 
 Directory is Bytes { is_saved = true }
 
-pub type Writer { file: io.File, packer: blocks.Packer, summary: Summary, last: List<u8> = [] }
+pub type Writer {
+  file: io.File,
+  packer: blocks.Packer,
+  pub readonly summary: Summary,
+  pub readonly last: List<u8> = [],  // the latest entry
+}
 
 pub fn Writer.new(take file: io.File, definition: Definition) -> Writer {
   Writer { file, packer: blocks.Packer(block_size), summary: Summary { definition } }

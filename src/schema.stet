@@ -36,6 +36,9 @@ pub fn table_definition(name: Str, columns: [Column]) -> Definition {
 
 pub fn Definition.is_table(self) -> Bool { @name == @table }
 
+// The key as the user wrote it, without the row's number.
+pub fn Definition.declared_key(self) -> [Part] { @key[..@key.size - 1] }
+
 // The fields of an entry, in order.
 pub fn Definition.parts(self) -> List<Part> { @key + @included }
 
