@@ -5,7 +5,7 @@ import streams
 import system
 import ./fields { Value }
 import ./refusal { Refusal }
-import ./schema { Column }
+import ./schema { Column, Definition }
 
 // Passes on each row's cells, and which of them are null. A refusal gains the number of its line.
 pub fn each_row<E>(edit input: io.Reader, visit: fn([Text], [Bool]) fails E | Refusal | io.Error) {
@@ -50,6 +50,34 @@ pub fn put_cell(edit out: List<u8>, column: Column, cell: Str, is_null: Bool) {
       fields.put_int(edit out, number)
     }
   }
+}
+
+// Returns the bytes that begin each entry whose key begins with the values in a row.
+pub fn key_prefix(row: Str, definition: Definition) -> List<u8> {
+  (cells, nulls) = cells_of(row) catch csv.ParseError(error) {
+    fail Refusal { message: "--key: {error.kind.message()}" }
+  }
+
+  if cells.size > definition.key.size {
+    fail Refusal { message: "--key has more values than the key of {definition.name}" }
+  }
+
+  var prefix = List<u8>()
+  for i, part in definition.key[..cells.size] {
+    start = prefix.size
+    put_cell(edit prefix, definition.columns[part.column], cells[i], nulls[i])
+    if part.descending { fields.flip(edit prefix[start..]) }
+  }
+
+  prefix
+}
+
+fn cells_of(row: Str) -> (List<Text>, List<Bool>) {
+  var reader = csv.reader(row, ','), nulls = List<Bool>()
+  if not reader.next_with_nulls(edit nulls) { return ([""], [true]) }
+  cells = copy reader.row
+  if reader.next() { fail Refusal { message: "--key has more than one row" } }
+  (cells, nulls)
 }
 
 pub fn line_of(values: [Value]) -> Text {

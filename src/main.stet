@@ -21,14 +21,19 @@ data Options {
 type Command =
   | load(table: Text, file: cli.FileOrDash, Load)  // make a table from CSV with a header row
   | build(file: cli.FileOrDash)                    // build the indexes in a file of SQL
-  | read(name: Text)                               // print a table or an index as CSV
+  | read(name: Text, Read)                         // print a table or an index as CSV
 
 data Load {
   int: List<Text>,  // the columns that hold integers, with commas between them
 }
 
+data Read {
+  key: cli.AnyText?,  // print only the entries whose key begins with this row of CSV
+}
+
 Options is cli.Cli { folder as "DB", command as "COMMAND" }
 Load is cli.Cli { int as "--int COLUMNS" }
+Read is cli.Cli { key as "--key VALUES" }
 
 const not_unique: u8 = 1
 const refused: u8 = 2
@@ -55,13 +60,14 @@ fn read_statements(file: Path?) -> Text {
     else fail Refusal { message: "the statements aren't UTF-8" }
 }
 
-fn read(folder: Path, name: Str) {
+fn read(folder: Path, name: Str, options: Read) {
   reader = database.open(folder).reader(schema.parse_name(name))
   definition = reader.summary.definition
+  prefix = if options.key is some(key) { csv_rows.key_prefix(key.text(), definition) } else { [] }
   header = definition.parts().map(part => Value.text(definition.columns[part.column].name))
   io.with_stdout(add => {
     add(csv_rows.line_of(header))
-    reader.each_entry(entry => add(csv_rows.line_of(relation.values_of(entry, definition))))
+    reader.each_entry(prefix, entry => add(csv_rows.line_of(relation.values_of(entry, definition))))
   })
 }
 
@@ -70,7 +76,7 @@ fn run(options: Options) -> u8 {
   match options.command {
     :load(table, file, load_options) => load(folder, table, file.path(), load_options)
     :build(file) => return build(folder, file.path())
-    :read(name) => read(folder, name)
+    :read(name, read_options) => read(folder, name, read_options)
   }
 
   0

@@ -63,3 +63,18 @@ test "two loads at once act as if one ran after the other" with scenarios {
   other = each("db load t orders.csv --int id", "db load u orders.csv", "db read t")
   with_orders(() => check_concurrent("db load t orders.csv", other, reads: ["db read t"]))
 }
+
+test "entries are looked up by the first values of their key" with scenarios {
+  header = "customer,total,#row\n"
+  with_orders(() => {
+    _ = output_of("db build -", "CREATE INDEX i ON orders (customer, total DESC)")
+    expect output_of("db read i --key ann") == "{header}ann,,3\nann,30,1\n"
+    expect output_of("db read i --key ann,30") == "{header}ann,30,1\n"
+    expect output_of("db read i --key ann,") == "{header}ann,,3\n"
+    expect output_of("db read i --key ''") == "{header},20,4\n"
+    expect output_of("db read i --key an") == header
+    expect output_of("db read orders --key 2") == "#row,id,customer,status,total\n2,2,bo,paid,10\n"
+    expect run_command("db read i --key a,1,2,3")
+      == refusal("--key has more values than the key of i")
+  })
+}

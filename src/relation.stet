@@ -105,11 +105,18 @@ pub fn Reader.fences(self) -> List<Fence> {
 
 pub fn Reader.block(self, fence: Fence) -> List<u8> { blocks.read(@file, fence.at, fence.size) }
 
-pub fn Reader.each_entry<E>(self, visit: fn([u8]) fails E | Damaged | io.Error) {
-  for fence in @fences() {
+// Visits the entries that begin with a prefix, and reads only the blocks that may have one.
+pub fn Reader.each_entry<E>(self, prefix: [u8] = [], visit: fn([u8]) fails E | Damaged | io.Error) {
+  fences = @fences()
+  before_count = fences.partition_point(fence => fence.first[..] < prefix)
+  for fence in fences[max(before_count - 1, 0)..] {
+    if fence.first[..] > prefix and not fence.first.starts_with(prefix) { return }
     records = @block(fence)
     var at = 0
-    while at < records.size { visit(blocks.next_entry(records, edit at)) }
+    while at < records.size {
+      entry = blocks.next_entry(records, edit at)
+      if entry.starts_with(prefix) { visit(entry) }
+    }
   }
 }
 

@@ -54,3 +54,17 @@ test "damage anywhere in the file is noticed" {
     }
   }
 }
+
+test "a lookup finds every entry with its prefix, wherever the blocks end" {
+  padding = List.filled(block_size / 4, u8(7))
+  keys: List<u8> = [1, 1, 2, 2, 2, 2, 2, 2, 2, 4, 4, 5, 6]
+  var writer = Writer(io.create_new("keys", none), notes_table())
+  for i, key in keys { writer.add(concat([[key, u8(i)], padding])) }
+  _ = writer.finish()
+
+  for wanted in u8(0)..8 {
+    var found = List<u8>()
+    Reader(io.open("keys")).each_entry([wanted], entry => found.push(entry[0]))
+    expect found == keys.filter(key => key == wanted)
+  }
+}
