@@ -27,17 +27,29 @@ pub fn Database.role_of(self, name: Str) -> Role? {
 }
 
 pub fn Database.reader(self, name: Str) -> relation.Reader {
-  role = @role_of(name) else fail Refusal { message: "there's no table or index called {name}" }
-  relation.Reader(@folder.open(file_name(name, role)))
+  role = @role_of(name) else fail no_such_name(name)
+  file = @folder.open(file_name(name, role)) catch io.Error { reason: :missing, .. } {
+    fail no_such_name(name)
+  }
+
+  relation.Reader(file)
 }
 
-// Returns the summaries of all the tables and indexes, by name.
-pub fn Database.catalog(self) -> List<Summary> {
+fn no_such_name(name: Str) -> Refusal {
+  Refusal { message: "there's no table or index called {name}" }
+}
+
+// Returns the summaries of the tables and then of the indexes, each in order of name.
+pub fn Database.catalog(self) -> List<Summary> { @summaries(:table) + @summaries(:index) }
+
+fn Database.summaries(self, role: Role) -> List<Summary> {
   var summaries = List<Summary>()
   for name in @folder.list_names() {
-    (_, some(extension)) = name.cut_last('.') else continue
-    if Role.from_name(extension) is none { continue }
-    summaries.push(relation.Reader(@folder.open(name)).summary)
+    if not name.ends_with(".{role.name}") { continue }
+
+    // A reader holds no lock, so a file may be dropped after it was listed.
+    file = @folder.open(name) catch io.Error { reason: :missing, .. } { continue }
+    summaries.push(relation.Reader(file).summary)
   }
 
   summaries
@@ -69,6 +81,20 @@ pub fn change<T: Owned, E>(path: Path, make: fn(Editor) -> T fails E | io.Error)
 }
 
 fn Editor.remove_scratch(self) { @database.folder.remove_tree(scratch_name, durable: false) }
+
+// Removes an index, or a table that has none. It doesn't read the file, which may be damaged.
+pub fn Editor.drop(self, name: Str) {
+  role = @database.role_of(name) else fail no_such_name(name)
+  if role is :table {
+    for index in @database.summaries(:index) {
+      if index.definition.table == name {
+        fail Refusal { message: "{name} still has the index {index.definition.name}" }
+      }
+    }
+  }
+
+  @database.folder.remove(file_name(name, role))
+}
 
 // Creates the file that `publish` will give this name.
 pub fn Editor.create_draft(self, name: Str) -> io.File {

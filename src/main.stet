@@ -2,6 +2,7 @@
 import cli
 import io
 import system
+import unicode
 import ./batch
 import ./blocks { Damaged }
 import ./csv_rows
@@ -21,6 +22,8 @@ data Options {
 type Command =
   | load(table: Text, file: cli.FileOrDash, Load)  // make a table from CSV with a header row
   | build(file: cli.FileOrDash)                    // build the indexes in a file of SQL
+  | list                                           // print the tables and the finished indexes
+  | drop(name: Text)                               // remove an index, or a table that has none
   | read(name: Text, Read)                         // print a table or an index as CSV
 
 data Load {
@@ -60,6 +63,21 @@ fn read_statements(file: Path?) -> Text {
     else fail Refusal { message: "the statements aren't UTF-8" }
 }
 
+fn list(folder: Path) {
+  var lines: List<List<Text>> = [["name", "kind", "entries"]]
+  for summary in database.open(folder).catalog() {
+    definition = summary.definition
+    kind: Text = if definition.is_table() { "table" } else { "index on {definition.table}" }
+    lines.push([definition.name, kind, summary.entry_count.with_commas()])
+  }
+
+  io.write_stdout(unicode.format_table(lines, [:left, :left, :right]))
+}
+
+fn drop(folder: Path, name: Str) {
+  database.change(folder, editor => editor.drop(schema.parse_name(name)))
+}
+
 fn read(folder: Path, name: Str, options: Read) {
   reader = database.open(folder).reader(schema.parse_name(name))
   definition = reader.summary.definition
@@ -76,6 +94,8 @@ fn run(options: Options) -> u8 {
   match options.command {
     :load(table, file, load_options) => load(folder, table, file.path(), load_options)
     :build(file) => return build(folder, file.path())
+    :list => list(folder)
+    :drop(name) => drop(folder, name)
     :read(name, read_options) => read(folder, name, read_options)
   }
 

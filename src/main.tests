@@ -78,3 +78,38 @@ test "entries are looked up by the first values of their key" with scenarios {
       == refusal("--key has more values than the key of i")
   })
 }
+
+test "a table is dropped only after its indexes" with scenarios {
+  with_orders(() => {
+    _ = output_of("db build -", "CREATE INDEX big ON orders (id) WHERE total > 10")
+    expect output_of("db list") == """
+      name    kind             entries
+      orders  table                  5
+      big     index on orders        2
+
+      """
+    expect run_command("db drop orders") == refusal("orders still has the index big")
+    expect output_of("db drop big") == "" and output_of("db drop orders") == ""
+    expect run_command("db drop big") == refusal("there's no table or index called big")
+    expect output_of("db list") == "name  kind  entries\n"
+  })
+}
+
+test "a damaged index is named, and can be dropped and built again" with scenarios {
+  statement = "CREATE INDEX i ON orders (id)"
+  with_orders(() => {
+    scenarios.write_file("db/i.index", "junk")
+    expect run_command("db build -", statement)
+      == CommandResult { exit_code: 3, stderr: "reindex: db/i.index is damaged\n" }
+    _ = output_of("db drop i")
+    _ = output_of("db build -", statement)
+  })
+}
+
+test "a drop is safe beside a build or a reader" with scenarios {
+  other = each("db build i.sql", "db list", "db read orders")
+  with_orders(() => {
+    scenarios.write_file("i.sql", "CREATE INDEX i ON orders (id)")
+    check_concurrent(other, "db drop orders", reads: ["db list"])
+  })
+}
