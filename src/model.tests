@@ -1,0 +1,165 @@
+// Compares whole builds with a plain model, which filters and sorts values and shares no code with
+// the program. Columns and values are few, so that indexes overlap and keys repeat.
+import random { Rng }
+import server/scenarios { run_command }
+import ./commands { output_of, with_empty_machine }
+
+// A cell is null, or a position in its column's values, which are listed in increasing order.
+type Row = List<Int?>
+
+const names: List<Text> = ["a", "b", "s", "t"]
+const ints: List<Text> = ["-300", "0", "7", "70000"]
+const texts: List<Text> = ["", "a long shared start", "a long shared start, and more", "é"]
+
+table Operator | sign: Str {
+  equal        | "="
+  unequal      | "<>"
+  less         | "<"
+  at_most      | "<="
+  more         | ">"
+  at_least     | ">="
+  among        | "IN"
+  null         | "IS NULL"
+  not_null     | "IS NOT NULL"
+}
+
+data Condition { column: Int, operator: Operator, value: Int, other_value: Int }
+
+data Index {
+  name: Text,
+  key: List<(Int, Bool)>,  // each column, and whether it's descending
+  included: List<Int>,
+  conditions: List<Condition>,
+  unique: Bool,
+  priority: Int,
+}
+
+fn random_rows(edit rng: Rng) -> List<Row> {
+  List.filled_by(rng.below(2) * rng.below(50) + rng.below(8), _ => {
+    names.map(_ => if rng.below(7) == 0 { none } else { some(rng.below(4)) })
+  })
+}
+
+fn random_index(edit rng: Rng, name: Str) -> Index {
+  var columns: List<Int> = [2, 0, 1, 3]
+  rng.shuffle(edit columns[rng.below(4)..])
+  key_size = 1 + rng.below(3)
+  Index {
+    name,
+    key: columns[..key_size].map(column => (column, rng.below(6) == 0)),
+    included: columns[key_size..key_size + rng.below(2)],
+    conditions: List.filled_by(rng.below(3), _ => Condition {
+      column: columns[rng.below(2)],
+      operator: Operator.all[rng.below(2) * rng.below(Operator.all.size)],
+      value: rng.below(4),
+      other_value: rng.below(4),
+    }),
+    unique: rng.below(5) == 0,
+    priority: 1 + rng.below(2) * rng.below(3),
+  }
+}
+
+fn as_csv(column: Int, cell: Int?) -> Text {
+  value = cell else return ""
+  if column < 2 { return ints[value] }
+  if texts[value].is_empty() or texts[value].has(',') { "\"{texts[value]}\"" } else { texts[value] }
+}
+
+fn as_sql(column: Int, value: Int) -> Text {
+  if column < 2 { ints[value] } else { "'{texts[value]}'" }
+}
+
+fn Condition.sql(self) -> Text {
+  operand: Text = match @operator {
+    :null | :not_null => ""
+    :among => "({as_sql(@column, @value)}, {as_sql(@column, @other_value)})"
+    else => as_sql(@column, @value)
+  }
+
+  "{names[@column]} {@operator.sign} {operand}"
+}
+
+fn Index.sql(self) -> Text {
+  key = @key.map(
+    ((column, descending)) => "{names[column]} {if descending { "DESC" } else { "ASC" }}"
+  )
+  var text = "CREATE {if @unique { "UNIQUE" } else { "" }} INDEX {@name} ON rows ({key.join(", ")})"
+  if @included.size > 0 {
+    text += " INCLUDE ({@included.map(column => names[column]).join(", ")})"
+  }
+
+  if @conditions.size > 0 {
+    text += " WHERE {@conditions.map(each => each.sql()).join(" AND ")}"
+  }
+
+  "{text} PRIORITY {@priority};\n"
+}
+
+fn Condition.holds(self, row: Row) -> Bool {
+  cell = row[@column] else return @operator is :null
+  match @operator {
+    :equal => cell == @value
+    :unequal => cell != @value
+    :less => cell < @value
+    :at_most => cell <= @value
+    :more => cell > @value
+    :at_least => cell >= @value
+    :among => cell == @value or cell == @other_value
+    :null => false
+    :not_null => true
+  }
+}
+
+// The lines that reading the index should print after its header, or none if it can't be built.
+fn Index.expected_lines(self, rows: [Row]) -> List<Text>? {
+  var chosen = List.filled_by(rows.size, i => i)
+  chosen.retain(i => @conditions.all(condition => condition.holds(rows[i])))
+  for (column, descending) in reverse @key {
+    chosen.sort_by(i => (rows[i][column] else 99) * if descending { -1 } else { 1 })
+  }
+
+  keys = chosen.map(i => @key.map(((column, _)) => rows[i][column]))
+  whole_keys = keys.filter(key => key.all(cell => cell is not none))
+  if @unique and whole_keys.any(key => whole_keys.count(other => other == key) > 1) { return none }
+  chosen.map(i => {
+    key = @key.map(((column, _)) => as_csv(column, rows[i][column]))
+    included = @included.map(column => as_csv(column, rows[i][column]))
+    (key + ["{i + 1}"] + included).join(",")
+  })
+}
+
+fn check_batch(rows: [Row], indexes: [Index], options: Str) {
+  result = run_command("db build - {options}", indexes.map(index => index.sql()).join(""))
+  var expected_code = 0, finishes = List<(Int, Int)>()
+  for index in indexes {
+    found = run_command("db read {index.name}")
+    if index.expected_lines(rows) is some(lines) {
+      expect found.exit_code == 0 and found.stdout.lines()[1..].map(line => "{line}") == lines
+      finishes.push((result.stdout.find_bytes("published {index.name}:") else -1, index.priority))
+    } else {
+      expect found.exit_code == 2 and result.stdout.contains("failed {index.name}:")
+      expected_code = 1
+    }
+  }
+
+  expect result.exit_code == expected_code
+  expect finishes.all(((at, _)) => at >= 0)
+  expect finishes.sorted().is_sorted_by(((_, priority)) => -priority)
+}
+
+test "every index matches the model, and they finish in order of priority" (seed: u32)
+    with scenarios {
+  set_time_limit(120s)
+  var rng = random.new(seed)
+  rows = random_rows(edit rng)
+  lines = rows.map(row => List.filled_by(4, column => as_csv(column, row[column])).join(",") + "\n")
+  with_empty_machine(() => {
+    _ = output_of("db load rows - --int a,b", "a,b,s,t\n{lines.join("")}")
+
+    // The second batch finds the indexes of the first already there.
+    for batch in ["first", "second"] {
+      indexes = List.filled_by(1 + rng.below(8), i => random_index(edit rng, "{batch}_{i}"))
+      check_batch(rows, indexes, "")
+    }
+  })
+}
