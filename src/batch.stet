@@ -5,8 +5,8 @@ import ./progress
 import ./refusal { Refusal }
 import ./relation { Summary }
 import ./rows
+import ./sorter { Budget }
 import ./sql { Request }
-import ./uniqueness { Duplicate }
 
 // Returns the requests that aren't built yet, so that running a batch again resumes it.
 pub fn pending_requests(statements: Str, catalog: [Summary]) -> List<Request> {
@@ -28,25 +28,26 @@ pub fn pending_requests(statements: Str, catalog: [Summary]) -> List<Request> {
 }
 
 // Returns the number of indexes that failed their uniqueness checks. The others are all built.
-pub fn build(editor: Editor, statements: Str) -> Size {
+pub fn build(editor: Editor, statements: Str, budget: Budget) -> Size {
   var failed_count = 0
   pending = pending_requests(statements, editor.database.catalog())
   for request in pending.sorted_by(request => -request.priority) {
     source = editor.database.reader(request.definition.table)
-    var builder = Builder(editor, source.summary.definition, request.definition)
+    var builder = Builder(editor, source.summary.definition, request.definition, budget)
     for fence in source.fences() {
-      builder.absorb(rows.split(source.block(fence), source.summary.definition))
+      builder.absorb(editor, rows.split(source.block(fence), source.summary.definition))
     }
 
-    summary = builder.finish() catch Duplicate(duplicate) {
-      editor.discard_draft(request.definition.name)
-      progress.not_unique(request.definition, duplicate)
-      failed_count += 1
-      continue
+    match builder.finish(editor) {
+      :built(summary) => {
+        editor.publish(request.definition.name, :index)
+        progress.published(summary)
+      }
+      :not_unique(duplicate) => {
+        progress.not_unique(request.definition, duplicate)
+        failed_count += 1
+      }
     }
-
-    editor.publish(request.definition.name, :index)
-    progress.published(summary)
   }
 
   failed_count

@@ -1,6 +1,7 @@
 // The command line.
 import cli
 import io
+import settings
 import system
 import unicode
 import ./batch
@@ -12,6 +13,7 @@ import ./loading
 import ./refusal { Refusal }
 import ./relation
 import ./schema
+import ./sorter { Budget }
 
 // Keeps tables in a folder, and builds many indexes on them together.
 data Options {
@@ -21,7 +23,7 @@ data Options {
 
 type Command =
   | load(table: Text, file: cli.FileOrDash, Load)  // make a table from CSV with a header row
-  | build(file: cli.FileOrDash)                    // build the indexes in a file of SQL
+  | build(file: cli.FileOrDash, Build)             // build the indexes in a file of SQL
   | list                                           // print the tables and the finished indexes
   | drop(name: Text)                               // remove an index, or a table that has none
   | read(name: Text, Read)                         // print a table or an index as CSV
@@ -30,12 +32,17 @@ data Load {
   int: List<Text>,  // the columns that hold integers, with commas between them
 }
 
+data Build {
+  memory: Text = "256M",  // how much memory to sort in
+}
+
 data Read {
   key: cli.AnyText?,  // print only the entries whose key begins with this row of CSV
 }
 
 Options is cli.Cli { folder as "DB", command as "COMMAND" }
 Load is cli.Cli { int as "--int COLUMNS" }
+Build is cli.Cli { memory as "--memory SIZE" }
 Read is cli.Cli { key as "--key VALUES" }
 
 const not_unique: u8 = 1
@@ -51,11 +58,22 @@ fn load(folder: Path, table: Str, file: Path?, options: Load) {
   Console.print("loaded {name}: {summary.entry_count.with_noun("row", "rows")}")
 }
 
-fn build(folder: Path, file: Path?) -> u8 {
+fn build(folder: Path, file: Path?, options: Build) -> u8 {
+  budget = options.budget()
   statements = read_statements(file)
-  failed_count = database.change(folder, editor => batch.build(editor, statements))
+  failed_count = database.change(folder, editor => batch.build(editor, statements, budget))
   if failed_count == 0 { return 0 }
   report(not_unique, "{failed_count.with_noun("index", "indexes")} had a duplicate key")
+}
+
+fn Build.budget(self) -> Budget { Budget { memory: parse_size("--memory", @memory) } }
+
+fn parse_size(option: Str, text: Str) -> Size {
+  if settings.SizeBase.binary.parse_size(text) is some(bytes) and Size.of(bytes) is some(size) {
+    return size
+  }
+
+  fail Refusal { message: "{option} takes a size, such as 500K, 64M or 2G" }
 }
 
 fn read_statements(file: Path?) -> Text {
@@ -93,7 +111,7 @@ fn run(options: Options) -> u8 {
   folder = options.folder.path()
   match options.command {
     :load(table, file, load_options) => load(folder, table, file.path(), load_options)
-    :build(file) => return build(folder, file.path())
+    :build(file, build_options) => return build(folder, file.path(), build_options)
     :list => list(folder)
     :drop(name) => drop(folder, name)
     :read(name, read_options) => read(folder, name, read_options)
