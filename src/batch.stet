@@ -34,8 +34,13 @@ pub fn build(editor: Editor, statements: Str, budget: Budget) -> Size {
   for request in pending.sorted_by(request => -request.priority) {
     source = editor.database.reader(request.definition.table)
     var builder = Builder(editor, source.summary.definition, request.definition, budget)
-    for fence in source.fences() {
-      builder.absorb(editor, rows.split(source.block(fence), source.summary.definition))
+    loop {
+      for fence in source.fences() {
+        builder.absorb(editor, rows.split(source.block(fence), source.summary.definition))
+      }
+
+      if builder.end_scan(editor) { break }
+      progress.scanning_again(request.definition)
     }
 
     match builder.finish(editor) {

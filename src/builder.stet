@@ -13,6 +13,7 @@ pub type Builder {
   feed: Feed,
   sorter: Sorter,
   writer: relation.Writer,
+  duplicate: Duplicate? = none,
   entry: List<u8> = [],  // reused for each row
 }
 
@@ -36,10 +37,18 @@ pub fn Builder.absorb(edit self, editor: Editor, rows: Rows) {
   }
 }
 
-// Completes the draft once the source has no more rows, or else removes all of its files.
-pub fn Builder.finish(take self, editor: Editor) -> Outcome {
+// Writes the entries of the scan that has just ended. Returns false if another scan is needed.
+pub fn Builder.end_scan(edit self, editor: Editor) -> Bool {
   @sorter.drain(editor.scratch, entry => write(edit @writer, entry)) catch Duplicate(duplicate) {
+    @duplicate = duplicate
     @sorter.clear(editor.scratch)
+    true
+  }
+}
+
+// Completes the draft, or removes it if it failed its uniqueness check.
+pub fn Builder.finish(take self, editor: Editor) -> Outcome {
+  if @duplicate is some(duplicate) {
     editor.discard_draft(@writer.summary.definition.name)
     return :not_unique(duplicate)
   }

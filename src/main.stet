@@ -34,6 +34,7 @@ data Load {
 
 data Build {
   memory: Text = "256M",  // how much memory to sort in
+  temp_limit: Text?,      // the most disk space for temporary files
 }
 
 data Read {
@@ -42,7 +43,7 @@ data Read {
 
 Options is cli.Cli { folder as "DB", command as "COMMAND" }
 Load is cli.Cli { int as "--int COLUMNS" }
-Build is cli.Cli { memory as "--memory SIZE" }
+Build is cli.Cli { memory as "--memory SIZE", temp_limit as "--temp-limit SIZE" }
 Read is cli.Cli { key as "--key VALUES" }
 
 const not_unique: u8 = 1
@@ -66,7 +67,16 @@ fn build(folder: Path, file: Path?, options: Build) -> u8 {
   report(not_unique, "{failed_count.with_noun("index", "indexes")} had a duplicate key")
 }
 
-fn Build.budget(self) -> Budget { Budget { memory: parse_size("--memory", @memory) } }
+fn Build.budget(self) -> Budget {
+  Budget {
+    memory: parse_size("--memory", @memory),
+    temp: if @temp_limit is some(limit) {
+      parse_size("--temp-limit", limit)
+    } else {
+      system.no_limit
+    },
+  }
+}
 
 fn parse_size(option: Str, text: Str) -> Size {
   if settings.SizeBase.binary.parse_size(text) is some(bytes) and Size.of(bytes) is some(size) {

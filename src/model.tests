@@ -159,7 +159,9 @@ test "every index matches the model, and they finish in order of priority" (seed
     // The second batch finds the indexes of the first already there.
     for batch in ["first", "second"] {
       indexes = List.filled_by(1 + rng.below(8), i => random_index(edit rng, "{batch}_{i}"))
-      check_batch(rows, indexes, "--memory {[0, 300, 2000, 1 << 20][rng.below(4)]}")
+      memory = [0, 300, 2000, 1 << 20][rng.below(4)]
+      temp = [0, 200, 1000, 1 << 20][rng.below(4)]
+      check_batch(rows, indexes, "--memory {memory} --temp-limit {temp}")
     }
   })
 }

@@ -10,6 +10,10 @@ pub fn published(index: Summary) {
   say("published {index.definition.name}: {index.entry_count.with_noun("entry", "entries")}")
 }
 
+pub fn scanning_again(index: Definition) {
+  say("scanning again for the rest of {index.name}, to stay within the temporary space")
+}
+
 pub fn not_unique(index: Definition, duplicate: Duplicate) {
   earlier = relation.values_of(duplicate.earlier, index)
   later = relation.values_of(duplicate.later, index)

@@ -3,21 +3,64 @@ import io
 import ./blocks { Damaged, Fence, Packer }
 import ./sort_buffer { word_of }
 
-data Run { file: Text, fences: List<Fence> }
+data Run { file: Text, size: Size, fences: List<Fence> }
 
-pub type Runs { index: Text, runs: List<Run> = [], made_count: Size = 0 }
+pub type Runs {
+  index: Text,
+  pub readonly allowance: Size,
+  pub readonly peak: Size = 0,  // the most space that they've taken at once
+  runs: List<Run> = [],
+  made_count: Size = 0,
+}
+  claim @runs.sum(run => run.size) <= @peak <= @allowance
 
-pub fn Runs.new(index: Str) -> Runs { Runs { index } }
+pub fn Runs.new(index: Str, allowance: Size) -> Runs { Runs { index, allowance } }
 
 pub fn Runs.is_empty(self) -> Bool { @runs.is_empty() }
 
-pub fn Runs.add(edit self, scratch: io.Folder, packed: Packer) {
+// Saves a run, or returns false if that would take more than the allowance.
+pub fn Runs.add(edit self, scratch: io.Folder, packed: Packer) -> Bool {
+  claim if succeeds {
+    result == (old @runs.sum(run => run.size) + packed.bytes().size <= @allowance)
+  }
+
+  claim before io.File.add(_, data) { old @runs.sum(run => run.size) + data.size <= old @allowance }
+
+  size = packed.bytes().size
+  total = @runs.sum(run => run.size) + size
+  if total > @allowance { return false }
+
   @made_count += 1
   name = "{@index}.{@made_count}"
+  @peak = max(@peak, total)
+  @runs.push(Run { file: name, size, fences: packed.fences })
   file = scratch.create_new(name, none)
   file.add(packed.bytes())
   file.close()
-  @runs.push(Run { file: name, fences: packed.fences })
+  true
+}
+
+// The first entry of every block, which makes an even sample of all the entries.
+pub fn Runs.sample(self) -> List<List<u8>> {
+  @runs.flat_map(run => run.fences.map(fence => fence.first))
+}
+
+// Gives back the space of each block whose entries are all above a ceiling.
+pub fn Runs.cut(edit self, scratch: io.Folder, ceiling: [u8]) {
+  for edit run in @runs {
+    kept_count = run.fences.partition_point(fence => fence.first[..] <= ceiling)
+    end = (run.fences.get(kept_count) else continue).at
+    if end > run.size { panic("a run's blocks are inside it") }
+    scratch.open_to_write(run.file, create: false).resize(end)
+    run.size = end
+    run.fences.truncate(kept_count)
+  }
+
+  for run in @runs {
+    if run.size == 0 { scratch.remove(run.file, durable: false) }
+  }
+
+  @runs.retain(run => run.size > 0)
 }
 
 pub fn Runs.clear(edit self, scratch: io.Folder) {

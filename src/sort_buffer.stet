@@ -39,6 +39,18 @@ pub fn SortBuffer.each_entry<E>(self, count: Size, visit: fn([u8]) fails E) {
   }
 }
 
+// Returns how many entries are no greater than a ceiling. They all have to be sorted.
+pub fn SortBuffer.count_up_to(self, ceiling: [u8]) -> Size {
+  @slots.partition_point(slot => entry_of(slot, @records) <= ceiling)
+}
+
+// Keeps just the entries at these positions, and frees the memory of the others.
+pub fn SortBuffer.keep(edit self, start: Size, end: Size) {
+  var kept = SortBuffer()
+  for slot in @slots[start..end] { kept.add(entry_of(slot, @records)) }
+  self = kept
+}
+
 pub fn SortBuffer.clear(edit self) {
   @records.clear()
   @slots.clear()

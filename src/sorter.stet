@@ -1,5 +1,8 @@
-// Sorts the entries of one index within a share of memory, by spilling sorted runs and merging
-// them.
+// Sorts the entries of one index within a budget, by spilling sorted runs and merging them.
+//
+// When there's no space for another run, the sorter sets a ceiling, and lets go of the entries
+// above it. That scan of the source then yields only the lowest slice of the index, and the next
+// one begins where it ended. So a tight budget costs time, but never fails.
 import io
 import ./blocks { Damaged, Packer }
 import ./runs { Runs }
@@ -10,42 +13,74 @@ pub const merge_width = 256
 const max_block_size = 64 << 10
 
 // What a build may use, or one index's share of that.
-pub data Budget { memory: Size }
+pub data Budget { memory: Size, temp: Size }
 
-pub type Sorter { budget: Budget, buffer: SortBuffer, runs: Runs }
+pub type Sorter {
+  memory: Size,
+  buffer: SortBuffer,
+  runs: Runs,
+  floor: List<u8>? = none,    // The entries up to and including this came from earlier scans.
+  ceiling: List<u8>? = none,  // The entries above this are left for a later scan.
+}
 
 pub fn Sorter.new(index: Str, budget: Budget) -> Sorter {
-  Sorter { budget, buffer: SortBuffer(), runs: Runs(index) }
+  Sorter { memory: budget.memory, buffer: SortBuffer(), runs: Runs(index, budget.temp) }
 }
 
-pub fn Sorter.add(edit self, entry: [u8]) { @buffer.add(entry) }
+pub fn Sorter.add(edit self, entry: [u8]) {
+  if @floor is some(floor) and entry <= floor[..] { return }
+  if is_above(entry, @ceiling) { return }
+  @buffer.add(entry)
+}
+
+fn is_above(entry: [u8], ceiling: List<u8>?) -> Bool { ceiling is some(top) and entry > top[..] }
 
 // It always has room for two entries, so that it gets somewhere with any share of memory.
-pub fn Sorter.is_full(self) -> Bool { @buffer.count() >= 2 and @buffer.memory() > @budget.memory }
+pub fn Sorter.is_full(self) -> Bool { @buffer.count() >= 2 and @buffer.memory() > @memory }
 
-// Frees the memory of a sorter that's full.
+// Frees memory until the sorter isn't full.
 pub fn Sorter.make_room(edit self, scratch: io.Folder) {
-  if not @is_full() { return }
-  @buffer.sort_from(0)
-  var packer = Packer(min(@budget.memory / merge_width, max_block_size))
-  @buffer.each_entry(@buffer.count(), entry => packer.add(entry))
-  packer.end_block()
-  @runs.add(scratch, packer)
-  @buffer.clear()
+  while @is_full() {
+    @buffer.sort_from(0)
+    var packer = Packer(min(@memory / merge_width, max_block_size))
+    @buffer.each_entry(@buffer.count(), entry => packer.add(entry))
+    packer.end_block()
+    if @runs.add(scratch, packer) { @buffer.clear() } else { @lower_ceiling(scratch, packer) }
+  }
 }
 
-// Passes on all the entries in order, and is then empty.
-pub fn Sorter.drain<E>(edit self, scratch: io.Folder, emit: fn([u8]) fails E | Damaged | io.Error) {
+// Lets go of the highest quarter of the blocks. A full buffer makes at least two, so that's never
+// none of them, and never all.
+fn Sorter.lower_ceiling(edit self, scratch: io.Folder, unsaved: Packer) {
+  sample = (@runs.sample() + unsaved.fences.map(fence => fence.first)).sorted()
+  if sample.size < 2 { panic("a full buffer makes at least two blocks") }
+  ceiling = sample[(sample.size - 1) * 3 / 4]
+  @runs.cut(scratch, ceiling)
+  @buffer.keep(0, @buffer.count_up_to(ceiling))
+  @ceiling = ceiling
+}
+
+// Passes on the entries of the scan that has just ended, in order. Returns false if some were left
+// out, so that the source has to be scanned again.
+pub fn Sorter.drain<E>(
+  edit self,
+  scratch: io.Folder,
+  emit: fn([u8]) fails E | Damaged | io.Error,
+) -> Bool {
   @buffer.sort_from(0)
   if @runs.is_empty() {
     @buffer.each_entry(@buffer.count(), emit)
   } else {
     var records = List<u8>()
     @buffer.each_entry(@buffer.count(), entry => blocks.put_record(edit records, entry))
-    @runs.merge(scratch, records, emit)
+
+    // A run is cut between blocks, so its last one may go past the ceiling.
+    @runs.merge(scratch, records, entry => if not is_above(entry, @ceiling) { emit(entry) })
   }
 
   @clear(scratch)
+  @floor = @ceiling.take()
+  @floor is none
 }
 
 pub fn Sorter.clear(edit self, scratch: io.Folder) {

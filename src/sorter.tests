@@ -1,26 +1,61 @@
+import random
 import system { FakeDisk }
 
 with Fs, Disk, FileInfo, FileControl = FakeDisk.new()
 
-fn distinct(entries: [List<u8>]) -> List<List<u8>> { Set.of(entries).keys() }
+fn bytes_on_disk() -> Int { Fs.files.values().sum(file => file.size) }
 
-test "it sorts in any amount of memory, and leaves no files" (given: List<List<u8>>, memory: u8) {
+// Returns the number of scans that it took.
+fn check_sorts(entries: [List<u8>], budget: Budget) -> Int {
   scratch = io.Folder.open_or_create("scratch")
-  var sorter = Sorter("i", Budget { memory }), found = List<List<u8>>()
-  for entry in distinct(given) {
-    sorter.add(entry)
-    sorter.make_room(scratch)
-    expect not sorter.is_full()
+  Fs.free_bytes = budget.temp  // A write that went over the limit, however briefly, would fail.
+  var sorter = Sorter("i", budget), found = List<List<u8>>(), scan_count = 0
+  loop {
+    scan_count += 1
+    for entry in entries {
+      sorter.add(entry)
+      if not sorter.is_full() { continue }
+      sorter.make_room(scratch)
+      expect not sorter.is_full() and bytes_on_disk() <= budget.temp
+    }
+
+    if sorter.drain(scratch, entry => found.push(entry)) { break }
   }
 
-  sorter.drain(scratch, entry => found.push(entry))
-  expect found == distinct(given).sorted()
+  expect found == entries.sorted()
   expect Fs.files.is_empty()
+  scan_count
+}
+
+test "it sorts within any budget, and leaves no files" (
+  given: List<List<u8>>,
+  memory: u8,
+  temp: u8,
+) {
+  _ = check_sorts(Set.of(given).keys(), Budget { memory, temp })
+}
+
+type Arrival = ascending | descending | shuffled
+
+test "a tight limit takes few more scans than it must, in whatever order entries come" {
+  var entries = List.filled_by(6000, i => copy u32(i).be_bytes()[..])  // 30,000 bytes as records
+  match each(Arrival.all) {
+    :ascending => {}
+    :descending => entries.reverse()
+    :shuffled => {
+      var rng = random.new(1)
+      rng.shuffle(edit entries)
+    }
+  }
+
+  expect check_sorts(entries, Budget { memory: 16_000, temp: 40_000 }) == 1
+  expect 3 <= check_sorts(entries, Budget { memory: 16_000, temp: 10_000 }) <= 4
+  expect 16 <= check_sorts(entries, Budget { memory: 16_000, temp: 0 }) <= 22
 }
 
 test "a damaged run is noticed" {
   scratch = io.Folder.open_or_create("scratch")
-  var sorter = Sorter("i", Budget { memory: 0 })
+  var sorter = Sorter("i", Budget { memory: 0, temp: 100 })
   sorter.add("b")
   sorter.add("a")
   sorter.make_room(scratch)
