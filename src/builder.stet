@@ -32,18 +32,32 @@ pub fn Builder.new(
 
 pub fn Builder.absorb(edit self, editor: Editor, rows: Rows) {
   for row in 0..rows.count {
-    if rows.make_entry(row, @feed, edit @entry) { @sorter.add(@entry) }
-    @sorter.make_room(editor.scratch)
+    if @duplicate is not none { return }
+    if rows.make_entry(row, @feed, edit @entry) is some(size) { @sorter.add(@entry, size) }
+    if @sorter.is_full() { @make_room(editor) }
+  }
+
+  @make_room(editor)
+}
+
+fn Builder.make_room(edit self, editor: Editor) {
+  @sorter.make_room(editor.scratch, entry => write(edit @writer, entry)) catch Duplicate(found) {
+    @give_up(editor, found)
   }
 }
 
 // Writes the entries of the scan that has just ended. Returns false if another scan is needed.
 pub fn Builder.end_scan(edit self, editor: Editor) -> Bool {
-  @sorter.drain(editor.scratch, entry => write(edit @writer, entry)) catch Duplicate(duplicate) {
-    @duplicate = duplicate
-    @sorter.clear(editor.scratch)
+  if @duplicate is not none { return true }
+  @sorter.drain(editor.scratch, entry => write(edit @writer, entry)) catch Duplicate(found) {
+    @give_up(editor, found)
     true
   }
+}
+
+fn Builder.give_up(edit self, editor: Editor, take duplicate: Duplicate) {
+  @duplicate = duplicate
+  @sorter.clear(editor.scratch)
 }
 
 // Completes the draft, or removes it if it failed its uniqueness check.

@@ -11,6 +11,7 @@ pub data Check { pick: Pick, condition: Condition }
 pub data Feed {
   picks: List<Pick>,  // one for each field of the target's entries
   checks: List<Check>,
+  presorted: Size,  // Rows arrive in order of this many of the first fields of the target's key.
 }
 
 // Returns none unless the source has every row and every column that the target needs.
@@ -49,7 +50,23 @@ pub fn between(source: Definition, target: Definition) -> Feed? {
   Feed {
     picks: try picks_for(stored, target.parts()),
     checks: try checks_for(stored, source.filter, target.filter),
+    presorted: presorted_count(source.key, target),
   }
+}
+
+// A column that the target's filter fixes doesn't affect the order of its rows, in either key. So
+// an index on (status, day) has those with one status in order of day.
+fn presorted_count(source_key: [Part], target: Definition) -> Size {
+  arriving = source_key.filter(part => not filter.fixes(target.filter, part.column))
+  var matched = 0, count = 0
+  for i, part in target.key {
+    if filter.fixes(target.filter, part.column) { continue }
+    if arriving.get(matched) != part { break }
+    matched += 1
+    count = i + 1
+  }
+
+  count
 }
 
 spec fn yields(stored: [Part], pick: Pick, wanted: Part) -> Bool {

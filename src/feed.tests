@@ -42,3 +42,23 @@ test "every test implies itself, so an index can feed its twin" (test: filter.Te
   if test is :one_of(choices) and choices.any(choice => not test.accepts(choice)) { return }
   expect test.implies(test)
 }
+
+fn presorted(source: Str, target: Str) -> Int? {
+  (try between(index_on_t(source), index_on_t(target))).presorted
+}
+
+// The row's number is the last field of every key.
+test presorted {
+  "(a, b, c)", "(b, a)"                => 0
+  "(a, b, c)", "(a, c)"                => 1
+  "(a, b, c)", "(a, b)"                => 2
+  "(a, b) INCLUDE (c)", "(a, b)"       => 3
+  "(a) INCLUDE (b)", "(a, b)"          => 1
+  "(a, b)", "(a, b DESC)"              => 1
+  "(a DESC, b)", "(a, b)"              => 0
+  "(a, b)", "(b) WHERE a = 1"          => 2
+  "(a, b)", "(b) WHERE a IS NULL"      => 2
+  "(a, b)", "(b) WHERE a IN (1, 2)"    => 0
+  "(a, b, c)", "(c, a, b) WHERE c = 1" => 4
+  "(b, a, c)", "(a, c) WHERE a = 1"    => 0
+}

@@ -49,6 +49,17 @@ pub fn Test.implies(self, other: Test) -> Bool {
   }
 }
 
+// Says whether all the rows that meet the conditions have the same value in a column.
+pub fn fixes(conditions: [Condition], column: Size) -> Bool {
+  conditions.any(condition => {
+    condition.column == column and match condition.test {
+      :is_null => true
+      :one_of(choices) => choices.size == 1
+      :not_null | :other_than(_) | :above(_) | :below(_) => false
+    }
+  })
+}
+
 fn Bound.ties_within(self, wide: Bound) -> Bool {
   @field == wide.field and (wide.inclusive or not @inclusive)
 }

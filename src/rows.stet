@@ -29,17 +29,20 @@ pub fn split(take records: List<u8>, definition: Definition) -> Rows {
   Rows { records, bounds, stride: formats.size + 1, count }
 }
 
-// Puts a row's entry for the feed's target in `entry`. Returns false if the target leaves it out.
-pub fn Rows.make_entry(self, row: Size, feed: Feed, edit entry: List<u8>) -> Bool {
+// Puts a row's entry for the feed's target in `entry`, and returns the size of its presorted
+// fields. Returns none if the target leaves the row out.
+pub fn Rows.make_entry(self, row: Size, feed: Feed, edit entry: List<u8>) -> Size? {
   for check in feed.checks {
     entry.clear()
     @put_field(row, check.pick, edit entry)
-    if not check.condition.test.accepts(entry) { return false }
+    if not check.condition.test.accepts(entry) { return none }
   }
 
   entry.clear()
-  for pick in feed.picks { @put_field(row, pick, edit entry) }
-  true
+  for pick in feed.picks[..feed.presorted] { @put_field(row, pick, edit entry) }
+  presorted_size = entry.size
+  for pick in feed.picks[feed.presorted..] { @put_field(row, pick, edit entry) }
+  presorted_size
 }
 
 inline fn Rows.put_field(self, row: Size, pick: Pick, edit out: List<u8>) {

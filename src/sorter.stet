@@ -1,5 +1,9 @@
 // Sorts the entries of one index within a budget, by spilling sorted runs and merging them.
 //
+// Entries may arrive in groups that are already in order among themselves. Each group is then
+// sorted alone, and passed on without waiting for the rest. A full sort is the case of a single
+// group.
+//
 // When there's no space for another run, the sorter sets a ceiling, and lets go of the entries
 // above it. That scan of the source then yields only the lowest slice of the index, and the next
 // one begins where it ended. So a tight budget costs time, but never fails.
@@ -19,6 +23,8 @@ pub type Sorter {
   memory: Size,
   buffer: SortBuffer,
   runs: Runs,
+  group: List<u8> = [],       // what each entry of the latest group begins with
+  closed_count: Size = 0,     // The buffer begins with this many sorted entries, of earlier groups.
   floor: List<u8>? = none,    // The entries up to and including this came from earlier scans.
   ceiling: List<u8>? = none,  // The entries above this are left for a later scan.
 }
@@ -27,10 +33,22 @@ pub fn Sorter.new(index: Str, budget: Budget) -> Sorter {
   Sorter { memory: budget.memory, buffer: SortBuffer(), runs: Runs(index, budget.temp) }
 }
 
-pub fn Sorter.add(edit self, entry: [u8]) {
+// The entry's first `group_size` bytes say which group it's in.
+pub fn Sorter.add(edit self, entry: [u8], group_size: Size) {
   if @floor is some(floor) and entry <= floor[..] { return }
   if is_above(entry, @ceiling) { return }
+  if entry[..group_size] != @group[..] {
+    @close_group()
+    @group.clear()
+    @group.extend(entry[..group_size])
+  }
+
   @buffer.add(entry)
+}
+
+fn Sorter.close_group(edit self) {
+  @buffer.sort_from(@closed_count)
+  @closed_count = @buffer.count()
 }
 
 fn is_above(entry: [u8], ceiling: List<u8>?) -> Bool { ceiling is some(top) and entry > top[..] }
@@ -38,8 +56,13 @@ fn is_above(entry: [u8], ceiling: List<u8>?) -> Bool { ceiling is some(top) and 
 // It always has room for two entries, so that it gets somewhere with any share of memory.
 pub fn Sorter.is_full(self) -> Bool { @buffer.count() >= 2 and @buffer.memory() > @memory }
 
-// Frees memory until the sorter isn't full.
-pub fn Sorter.make_room(edit self, scratch: io.Folder) {
+// Passes on the entries whose place is settled, and then frees memory until the sorter isn't full.
+pub fn Sorter.make_room<E>(
+  edit self,
+  scratch: io.Folder,
+  emit: fn([u8]) fails E | Damaged | io.Error,
+) {
+  if @closed_count > 0 { @emit_closed(scratch, emit) }
   while @is_full() {
     @buffer.sort_from(0)
     var packer = Packer(min(@memory / merge_width, max_block_size))
@@ -67,23 +90,36 @@ pub fn Sorter.drain<E>(
   scratch: io.Folder,
   emit: fn([u8]) fails E | Damaged | io.Error,
 ) -> Bool {
-  @buffer.sort_from(0)
+  @close_group()
+  @emit_closed(scratch, emit)
+  @floor = @ceiling.take()
+  @floor is none
+}
+
+// Runs are only spilled when the buffer has no closed group. So if it has one now, their entries
+// are all of closed groups too.
+fn Sorter.emit_closed<E>(
+  edit self,
+  scratch: io.Folder,
+  emit: fn([u8]) fails E | Damaged | io.Error,
+) {
   if @runs.is_empty() {
-    @buffer.each_entry(@buffer.count(), emit)
+    @buffer.each_entry(@closed_count, emit)
   } else {
     var records = List<u8>()
-    @buffer.each_entry(@buffer.count(), entry => blocks.put_record(edit records, entry))
+    @buffer.each_entry(@closed_count, entry => blocks.put_record(edit records, entry))
 
     // A run is cut between blocks, so its last one may go past the ceiling.
     @runs.merge(scratch, records, entry => if not is_above(entry, @ceiling) { emit(entry) })
+    @runs.clear(scratch)
   }
 
-  @clear(scratch)
-  @floor = @ceiling.take()
-  @floor is none
+  @buffer.keep(@closed_count, @buffer.count())
+  @closed_count = 0
 }
 
 pub fn Sorter.clear(edit self, scratch: io.Folder) {
   @runs.clear(scratch)
   @buffer.clear()
+  @closed_count = 0
 }

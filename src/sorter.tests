@@ -6,16 +6,16 @@ with Fs, Disk, FileInfo, FileControl = FakeDisk.new()
 fn bytes_on_disk() -> Int { Fs.files.values().sum(file => file.size) }
 
 // Returns the number of scans that it took.
-fn check_sorts(entries: [List<u8>], budget: Budget) -> Int {
+fn check_sorts(entries: [List<u8>], budget: Budget, group_size: Size = 0) -> Int {
   scratch = io.Folder.open_or_create("scratch")
   Fs.free_bytes = budget.temp  // A write that went over the limit, however briefly, would fail.
   var sorter = Sorter("i", budget), found = List<List<u8>>(), scan_count = 0
   loop {
     scan_count += 1
     for entry in entries {
-      sorter.add(entry)
+      sorter.add(entry, group_size)
       if not sorter.is_full() { continue }
-      sorter.make_room(scratch)
+      sorter.make_room(scratch, settled => found.push(settled))
       expect not sorter.is_full() and bytes_on_disk() <= budget.temp
     }
 
@@ -33,6 +33,27 @@ test "it sorts within any budget, and leaves no files" (
   temp: u8,
 ) {
   _ = check_sorts(Set.of(given).keys(), Budget { memory, temp })
+}
+
+test "it sorts groups of any size within any budget" (
+  sizes: List<u8>,
+  memory: u8,
+  temp: u8,
+  seed: u32,
+) {
+  var entries = List<List<u8>>(), rng = random.new(seed)
+  for i, size in sizes.first_items(8) {
+    var group: List<List<u8>> = List.filled_by(size % 40, k => [u8(i), u8(k)])
+    rng.shuffle(edit group)
+    entries.append(group)
+  }
+
+  _ = check_sorts(entries, Budget { memory, temp }, group_size: 1)
+}
+
+test "small groups need no temporary space, however many there are" {
+  entries: List<List<u8>> = List.filled_by(2000, i => [u8(i / 10), u8(9 - i % 10)])
+  expect check_sorts(entries, Budget { memory: 500, temp: 0 }, group_size: 1) == 1
 }
 
 type Arrival = ascending | descending | shuffled
@@ -56,9 +77,9 @@ test "a tight limit takes few more scans than it must, in whatever order entries
 test "a damaged run is noticed" {
   scratch = io.Folder.open_or_create("scratch")
   var sorter = Sorter("i", Budget { memory: 0, temp: 100 })
-  sorter.add("b")
-  sorter.add("a")
-  sorter.make_room(scratch)
+  sorter.add("b", 0)
+  sorter.add("a", 0)
+  sorter.make_room(scratch, _ => {})
   Fs.files["scratch/i.1"] = List.filled(12, u8(1))
   expect sorter.drain(scratch, _ => {}) fails Damaged { .. }
 }
