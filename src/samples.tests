@@ -1,4 +1,5 @@
 // A table, and a short way to define indexes on it, for the tests of several modules.
+import ./relation { Summary }
 import ./schema { Column, Definition }
 import ./sql
 
@@ -15,4 +16,15 @@ pub fn index_on_t(clauses: Str) -> Definition {
   }
 
   requests[0].definition
+}
+
+// The table t with a million rows. Its text is much wider than its ints.
+pub fn large_t() -> Summary {
+  column_bytes: List<Size> = [4_000_000, 3_000_000, 3_000_000, 3_000_000, 100_000_000]
+  Summary {
+    definition: table_t(),
+    entry_count: 1_000_000,
+    entry_bytes: column_bytes.sum(),
+    column_bytes,
+  }
 }
