@@ -5,7 +5,7 @@ import crc
 import io
 import leb128
 
-const checksum_size = 4
+pub const checksum_size = 4
 
 // Where a block is in its file, and the entry that it begins with.
 pub data Fence { first: List<u8>, at: Size, size: Size }
@@ -15,6 +15,11 @@ pub data Damaged { file: Text }
 pub fn put_record(edit out: List<u8>, entry: [u8]) {
   leb128.put(edit out, u64(entry.size))
   out.extend(entry)
+}
+
+// The most that some entries can take as records.
+pub fn records_size(count: Size, entry_bytes: Size) -> Size {
+  entry_bytes + count + entry_bytes / 128
 }
 
 // Returns the entry of the record that begins at `at`, and moves `at` to the next record.

@@ -1,7 +1,7 @@
 // How large an index will be, and how much work each source would make of it.
 //
 // Work is in rough nanoseconds. A bad estimate makes a build slower, but can't make it wrong.
-import ./feed { Feed }
+import ./feed
 import ./relation { Summary }
 import ./schema { Definition }
 
@@ -35,9 +35,9 @@ pub fn read_work(source: Summary) -> F64 {
 }
 
 // Each field that's already in order leaves smaller groups to sort.
-pub fn sort_work(index: Summary, feed: Feed) -> F64 {
-  if feed.presorted == index.definition.key.size { return 0.0 }
-  F64(index.entry_count) * sort_work_per_entry / F64(1 + feed.presorted)
+pub fn sort_work(index: Summary, presorted: Size) -> F64 {
+  if presorted == index.definition.key.size { return 0.0 }
+  F64(index.entry_count) * sort_work_per_entry / F64(1 + presorted)
 }
 
 pub data Route { source: Size, work: F64 }
@@ -47,7 +47,7 @@ pub fn best_route(sources: [Summary], index: Summary) -> Route {
   var best: Route? = none
   for position, source in sources {
     way = feed.between(source.definition, index.definition) else continue
-    work = read_work(source) + sort_work(index, way)
+    work = read_work(source) + sort_work(index, way.presorted)
     if best is some(known) and known.work <= work { continue }
     best = Route { source: position, work }
   }

@@ -9,15 +9,38 @@
 // one begins where it ended. So a tight budget costs time, but never fails.
 import io
 import ./blocks { Damaged, Packer }
+import ./relation { Summary }
 import ./runs { Runs }
 import ./sort_buffer { SortBuffer }
 
 // A merge holds a block of each run, so this many runs can be merged within the sorter's memory.
-pub const merge_width = 256
+const merge_width = 256
 const max_block_size = 64 << 10
 
 // What a build may use, or one index's share of that.
 pub data Budget { memory: Size, temp: Size }
+
+fn block_size_for(memory: Size) -> Size { min(memory / merge_width, max_block_size) }
+
+// The most space that the runs of an index can take, which is none if it fits in memory.
+pub fn temp_for(index: Summary, memory: Size) -> Size {
+  if memory_for(index) <= memory { return 0 }
+  records = blocks.records_size(index.entry_count, index.entry_bytes)
+
+  // Any two blocks in a row hold more than a block's size, and each run may end with a short one.
+  run_count = memory_for(index) / max(memory, 1) + 1
+  block_count = 2 * records / max(block_size_for(memory), 1) + run_count
+  records + min(block_count, index.entry_count) * blocks.checksum_size
+}
+
+pub fn can_merge(index: Summary, memory: Size) -> Bool { memory_for(index) / merge_width <= memory }
+
+fn memory_for(index: Summary) -> Int {
+  sort_buffer.memory_for(
+    index.entry_count,
+    blocks.records_size(index.entry_count, index.entry_bytes),
+  )
+}
 
 pub type Sorter {
   memory: Size,
@@ -65,7 +88,7 @@ pub fn Sorter.make_room<E>(
   if @closed_count > 0 { @emit_closed(scratch, emit) }
   while @is_full() {
     @buffer.sort_from(0)
-    var packer = Packer(min(@memory / merge_width, max_block_size))
+    var packer = Packer(block_size_for(@memory))
     @buffer.each_entry(@buffer.count(), entry => packer.add(entry))
     packer.end_block()
     if @runs.add(scratch, packer) { @buffer.clear() } else { @lower_ceiling(scratch, packer) }

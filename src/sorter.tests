@@ -1,5 +1,6 @@
 import random
 import system { FakeDisk }
+import ./samples
 
 with Fs, Disk, FileInfo, FileControl = FakeDisk.new()
 
@@ -54,6 +55,21 @@ test "it sorts groups of any size within any budget" (
 test "small groups need no temporary space, however many there are" {
   entries: List<List<u8>> = List.filled_by(2000, i => [u8(i / 10), u8(9 - i % 10)])
   expect check_sorts(entries, Budget { memory: 500, temp: 0 }, group_size: 1) == 1
+}
+
+test "the space that's set aside for an index is enough for one scan" (
+  count: u8,
+  longest: u8,
+  memory: u16,
+) {
+  entries = List.filled_by(count, i => List.filled(1 + i * 37 % (1 + Int(longest)), u8(255 - i)))
+  index = Summary {
+    definition: samples.table_t(),
+    entry_count: entries.size,
+    entry_bytes: entries.sum(entry => entry.size),
+  }
+
+  expect check_sorts(entries, Budget { memory, temp: temp_for(index, memory) }) == 1
 }
 
 type Arrival = ascending | descending | shuffled

@@ -1,0 +1,168 @@
+// Decides what to scan next, and which indexes share that scan.
+//
+// It plans one scan at a time, from what's built so far. So the plan follows the real sizes of
+// partial indexes, goes around an index that failed, and picks up after a kill.
+import ./estimates { best_route, forecast, read_work, sort_work }
+import ./feed
+import ./relation { Summary }
+import ./schema { Definition }
+import ./sorter { Budget }
+import ./sql { Request }
+
+const max_sharers = 32  // Each has an open file and its buffers.
+
+// An index that joins a scan is charged this part of the reading, for the room that it takes.
+const shared_read_charge = 0.5
+
+pub data Target {
+  request: Request,
+  presorted: Size,
+  bound: Summary,  // the most that it can hold
+}
+
+pub data Scan {
+  source: Summary,
+  targets: List<Target>,   // in the order to publish them
+  waiting: List<Request>,  // what's left for later scans
+}
+
+pub spec fn is_by_priority(requests: [Request]) -> Bool {
+  every i in 0..requests.size {
+    every j in i..requests.size { requests[i].priority >= requests[j].priority }
+  }
+}
+
+// Puts the most useful first. Among equals, an index comes before those that it can feed.
+pub fn in_build_order(requests: [Request]) -> List<Request> {
+  claim is_by_priority(result) and is_permutation(result, requests)
+
+  fed_counts = Map.of(requests, request => {
+    count = requests.count(other => feed.between(request.definition, other.definition) is not none)
+    (request.definition.name, count)
+  })
+
+  requests
+    .sorted_by(request => -(fed_counts.get(request.definition.name) else panic("it was counted")))
+    .sorted_by(request => -request.priority)
+}
+
+// Plans a scan of the best source for the first request, which others join where they gain by it.
+pub fn next_scan(catalog: [Summary], requests: [Request], budget: Budget) -> Scan {
+  require requests.size > 0
+  proved require is_by_priority(requests)
+
+  // Every request is either built now or kept, and at least one is built.
+  claim result.targets.size > 0 and result.targets.size + result.waiting.size == requests.size
+  claim every request in requests {
+    result.waiting.has(request) or any target in result.targets { target.request == request }
+  }
+
+  // No index goes ahead of a more useful one, in this scan or a later one.
+  claim is_by_priority(result.targets.map(target => target.request))
+  claim every target in result.targets {
+    every request in result.waiting { target.request.priority >= request.priority }
+  }
+
+  claim is_by_priority(result.waiting)
+
+  var choice = Choice(catalog, requests[0].definition, budget)
+  var targets: List<Target> = [choice.target_for(requests[0]) else panic("its source can feed it")]
+  var waiting = List<Request>()
+  for i in 1..requests.size {
+    choice.count_on(requests[i - 1].definition)
+    is_outranked = waiting.size > 0 and waiting[0].priority > requests[i].priority
+    if not is_outranked and choice.admit(requests[i], targets, requests[i..]) is some(target) {
+      targets.push(target)
+    } else {
+      waiting.push(requests[i])
+    }
+  }
+
+  Scan { source: choice.source, targets, waiting }
+}
+
+// What's needed to choose the indexes that share a scan.
+type Choice {
+  table: Summary,
+  source: Summary,
+  alternatives: List<Summary>,  // the table and its indexes, whether built or ahead in the order
+  budget: Budget,
+}
+
+fn Choice.new(catalog: [Summary], first: Definition, budget: Budget) -> Choice {
+  alternatives = catalog.filter(summary => summary.definition.table == first.table)
+  table = alternatives.first_where(summary => summary.definition.is_table())
+    else panic("an index's table was found when it was parsed")
+  source = alternatives[best_route(alternatives, forecast(table, first)).source]
+  Choice { table, source, alternatives, budget }
+}
+
+// Notes an index that will be built before the requests that are still to be considered.
+fn Choice.count_on(edit self, index: Definition) {
+  if index.table == @table.definition.name { @alternatives.push(forecast(@table, index)) }
+}
+
+fn Choice.target_for(self, request: Request) -> Target? {
+  claim if result is some(target) { target.request == request }
+
+  Target {
+    request,
+    presorted: (try feed.between(@source.definition, request.definition)).presorted,
+    bound: estimates.upper_bound(@table, @source, request.definition),
+  }
+}
+
+// Returns the request's target if it should join these. `rest` is that request and those after it.
+fn Choice.admit(self, request: Request, targets: [Target], rest: [Request]) -> Target? {
+  claim if result is some(target) { target.request == request }
+
+  if targets.size == max_sharers { return none }
+  target = try @target_for(request)
+  expected = forecast(@table, request.definition)
+  sorting = sort_work(expected, target.presorted)
+  reading = read_work(@source)
+  if best_route(@alternatives, expected).work < sorting + reading * shared_read_charge {
+    return none
+  }
+
+  // Its sorting holds up the more useful indexes in the scan, but saves all the rest a read.
+  ahead = targets.filter(other => other.request.priority > request.priority)
+  delay = sorting * ahead.sum(other => F64(other.request.priority))
+  saving = reading * rest.sum(other => F64(other.priority))
+  if delay > saving or not fits(targets + [target], @budget) { return none }
+  target
+}
+
+// Says whether the targets can share a budget, and each be sure of finishing in one scan.
+fn fits(targets: [Target], budget: Budget) -> Bool {
+  memory = budget.memory / targets.size
+  targets.sum(target => target.temp_need(memory)) <= budget.temp
+    and targets.all(target => not target.needs_sorting() or sorter.can_merge(target.bound, memory))
+}
+
+pub fn Target.needs_sorting(self) -> Bool { @presorted < @request.definition.key.size }
+
+// Nothing is known about the sizes of groups, so this allows for one that has every entry.
+pub fn Target.temp_need(self, memory: Size) -> Size {
+  if @needs_sorting() { sorter.temp_for(@bound, memory) } else { 0 }
+}
+
+// Gives each target an equal share of memory, and the space that it needs while any is left.
+pub fn divide(budget: Budget, targets: [Target]) -> List<Budget> {
+  require targets.size > 0
+  claim result.size == targets.size
+  claim result.sum(share => share.temp) <= budget.temp
+  claim result.sum(share => share.memory) <= budget.memory
+
+  var shares = List<Budget>(), temp_left = budget.temp
+  memory = budget.memory / targets.size
+  for target in targets {
+    invariant shares.sum(share => share.memory) == shares.size * memory
+
+    temp = min(target.temp_need(memory), temp_left)
+    temp_left -= temp
+    shares.push(Budget { memory, temp })
+  }
+
+  shares
+}
