@@ -84,3 +84,68 @@ test "keys with a null in them never clash" with scenarios {
     expect output_of("db read i").lines().size == 6
   })
 }
+
+test "a build shares scans, derives indexes and reuses their order" with scenarios {
+  with_orders(() => {
+    output = output_of(
+      "db build -",
+      """
+        CREATE INDEX by_customer ON orders (customer);
+        CREATE INDEX open_totals ON orders (total) WHERE status = 'open';
+        CREATE INDEX by_id ON orders (id);
+        CREATE INDEX wide ON orders (customer, status);
+        CREATE INDEX by_status ON orders (status, total);
+        """,
+    )
+    expect output == """
+      scan table orders
+        for wide: full sort
+        for by_status: full sort
+        for by_id: full sort
+      published wide: 5 entries
+      published by_status: 5 entries
+      published by_id: 5 entries
+      scan index wide
+        for by_customer: sort within each (customer)
+      published by_customer: 5 entries
+      scan index by_status
+        for open_totals: already in order
+      published open_totals: 3 entries
+      built 5 indexes in 3 scans, with no temporary space
+
+      """
+  })
+}
+
+test "an index from an earlier batch feeds a later one" with scenarios {
+  with_orders(() => {
+    _ = output_of("db build -", "CREATE INDEX wide ON orders (customer, total)")
+    output = output_of("db build -", "CREATE INDEX narrow ON orders (customer)")
+    expect output.starts_with("scan index wide\n")
+  })
+}
+
+test "an index whose source fails its uniqueness check is built from another" with scenarios {
+  with_orders(() => {
+    result = run_command(
+      "db build -",
+      """
+        CREATE UNIQUE INDEX wide ON orders (customer, total);
+        CREATE INDEX narrow ON orders (customer);
+        """,
+    )
+    expect result.stdout.contains("('bo', 10)\nscan table orders\n  for narrow: full sort\n")
+    expect published(result.stdout) == "narrow" and result.exit_code == 1
+  })
+}
+
+test "one table's index never feeds another table's" with scenarios {
+  with_orders(() => {
+    _ = output_of("db load other - --int id,total", "id,customer,status,total\n9,cy,open,1\n")
+    _ = output_of(
+      "db build -",
+      "CREATE INDEX a ON orders (id, total); CREATE INDEX b ON other (id)",
+    )
+    expect output_of("db read b") == "id,#row\n9,1\n"
+  })
+}

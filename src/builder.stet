@@ -60,6 +60,8 @@ fn Builder.give_up(edit self, editor: Editor, take duplicate: Duplicate) {
   @sorter.clear(editor.scratch)
 }
 
+pub fn Builder.temp_peak(self) -> Size { @sorter.temp_peak() }
+
 // Completes the draft, or removes it if it failed its uniqueness check.
 pub fn Builder.finish(take self, editor: Editor) -> Outcome {
   if @duplicate is some(duplicate) {

@@ -10,6 +10,7 @@ import ./csv_rows
 import ./database
 import ./fields { Value }
 import ./loading
+import ./progress
 import ./refusal { Refusal }
 import ./relation
 import ./schema
@@ -62,9 +63,10 @@ fn load(folder: Path, table: Str, file: Path?, options: Load) {
 fn build(folder: Path, file: Path?, options: Build) -> u8 {
   budget = options.budget()
   statements = read_statements(file)
-  failed_count = database.change(folder, editor => batch.build(editor, statements, budget))
-  if failed_count == 0 { return 0 }
-  report(not_unique, "{failed_count.with_noun("index", "indexes")} had a duplicate key")
+  totals = database.change(folder, editor => batch.build(editor, statements, budget))
+  progress.finished(totals)
+  if totals.failed_count == 0 { return 0 }
+  report(not_unique, "{totals.failed_count.with_noun("index", "indexes")} had a duplicate key")
 }
 
 fn Build.budget(self) -> Budget {

@@ -2,9 +2,33 @@
 import io
 import printf
 import ./fields { Value }
+import ./planner { Scan, Target }
 import ./relation { Summary }
 import ./schema { Definition }
 import ./uniqueness { Duplicate }
+
+pub data Totals {
+  built_count: Size = 0,
+  failed_count: Size = 0,
+  scan_count: Size = 0,
+  temp_peak: Size = 0,  // as if the indexes of a scan all had their peaks at once
+}
+
+pub fn scanning(scan: Scan) {
+  source = scan.source.definition
+  say("scan {if source.is_table() { "table" } else { "index" }} {source.name}")
+  for target in scan.targets {
+    say("  for {target.request.definition.name}: {method(target)}")
+  }
+}
+
+fn method(target: Target) -> Text {
+  if not target.needs_sorting() { return "already in order" }
+  if target.presorted == 0 { return "full sort" }
+  index = target.request.definition
+  names = index.key[..target.presorted].map(part => index.columns[part.column].name)
+  "sort within each ({names.join(", ")})"
+}
 
 pub fn published(index: Summary) {
   say("published {index.definition.name}: {index.entry_count.with_noun("entry", "entries")}")
@@ -22,6 +46,18 @@ pub fn not_unique(index: Definition, duplicate: Duplicate) {
   say(
     "failed {index.name}: rows {literal(earlier[size])} and {literal(later[size])} both have the key ({key})"
   )
+}
+
+pub fn finished(totals: Totals) {
+  if totals.scan_count == 0 { return say("nothing is left to build") }
+  indexes = totals.built_count.with_noun("index", "indexes")
+  scans = totals.scan_count.with_noun("scan", "scans")
+  say("built {indexes} in {scans}, with {temp_space(totals.temp_peak)}")
+}
+
+fn temp_space(bytes: Int) -> Text {
+  if bytes == 0 { return "no temporary space" }
+  "up to {printf.format_size(bytes, :binary)} of temporary space"
 }
 
 fn literal(value: Value) -> Text {

@@ -56,6 +56,8 @@ pub fn Sorter.new(index: Str, budget: Budget) -> Sorter {
   Sorter { memory: budget.memory, buffer: SortBuffer(), runs: Runs(index, budget.temp) }
 }
 
+pub fn Sorter.temp_peak(self) -> Size { @runs.peak }
+
 // The entry's first `group_size` bytes say which group it's in.
 pub fn Sorter.add(edit self, entry: [u8], group_size: Size) {
   if @floor is some(floor) and entry <= floor[..] { return }
