@@ -1,6 +1,9 @@
 // Builds a batch of indexes, and publishes each as it's finished.
+import io
+import ./blocks { Damaged }
 import ./builder { Builder }
-import ./database { Editor }
+import ./database { Database, Editor }
+import ./estimates
 import ./planner { Scan }
 import ./progress { Totals }
 import ./refusal { Refusal }
@@ -9,8 +12,13 @@ import ./rows
 import ./sorter { Budget }
 import ./sql { Request }
 
+pub data Settings {
+  budget: Budget,
+  direct: Bool,  // Build each index alone from its table.
+}
+
 // Returns the requests that aren't built yet, so that running a batch again resumes it.
-pub fn pending_requests(statements: Str, catalog: [Summary]) -> List<Request> {
+fn pending_requests(statements: Str, catalog: [Summary]) -> List<Request> {
   existing = Map.of(catalog, summary => (summary.definition.name, summary.definition))
   tables = existing.values().filter(definition => definition.is_table())
   var pending = List<Request>()
@@ -28,16 +36,57 @@ pub fn pending_requests(statements: Str, catalog: [Summary]) -> List<Request> {
   pending
 }
 
-// Builds every index but those that fail their uniqueness checks.
-pub fn build(editor: Editor, statements: Str, budget: Budget) -> Totals {
-  var catalog = editor.database.catalog(), totals = Totals {}
+// Passes each scan of the schedule to `run`, which adds the indexes that it makes to the catalog.
+fn each_scan<E>(
+  database: Database,
+  statements: Str,
+  settings: Settings,
+  run: fn(Scan, edit List<Summary>) fails E | Refusal | Damaged | io.Error,
+) {
+  var catalog = database.catalog()
   var waiting = planner.in_build_order(pending_requests(statements, catalog))
   while waiting.size > 0 {
-    scan = planner.next_scan(catalog, waiting, budget)
-    catalog.append(run_scan(editor, scan, budget, edit totals))
+    invariant planner.is_by_priority(waiting)
+
+    scan = if settings.direct {
+      planner.direct_scan(catalog, waiting, settings.budget)
+    } else {
+      planner.next_scan(catalog, waiting, settings.budget)
+    }
+
+    run(scan, edit catalog)
     waiting = scan.waiting
   }
+}
 
+// Prints the schedule that a build would follow if every guess at a size were right.
+pub fn plan(database: Database, statements: Str, settings: Settings) {
+  var totals = Totals {}
+  each_scan(database, statements, settings, (scan, edit catalog) => {
+    progress.scanning(scan)
+    shares = planner.divide(settings.budget, scan.targets)
+    for i, target in scan.targets {
+      index = target.request.definition
+      if target.temp_need(shares[i].memory) > shares[i].temp { progress.may_scan_again(index) }
+      catalog.push(estimates.forecast(planner.table_of(catalog, index), index))
+    }
+
+    totals.scan_count += 1
+    totals.built_count += scan.targets.size
+    totals.temp_peak = max(totals.temp_peak, shares.sum(share => share.temp))
+  })
+
+  progress.total("would build", totals)
+}
+
+// Builds every index but those that fail their uniqueness checks.
+pub fn build(editor: Editor, statements: Str, settings: Settings) -> Totals {
+  var totals = Totals {}
+  each_scan(editor.database, statements, settings, (scan, edit catalog) => {
+    catalog.append(run_scan(editor, scan, settings.budget, edit totals))
+  })
+
+  progress.total("built", totals)
   totals
 }
 

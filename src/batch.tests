@@ -149,3 +149,38 @@ test "one table's index never feeds another table's" with scenarios {
     expect output_of("db read b") == "id,#row\n9,1\n"
   })
 }
+
+const nested =
+  "CREATE INDEX narrow ON orders (customer); CREATE INDEX wide ON orders (customer, id)"
+
+test "a plan shows the schedule, and builds nothing" with scenarios {
+  with_orders(() => {
+    expect output_of("db plan - --memory 100 --temp-limit 10", nested) == """
+      scan table orders
+        for wide: full sort
+        wide may take several scans, to stay within the temporary space
+      scan index wide
+        for narrow: sort within each (customer)
+        narrow may take several scans, to stay within the temporary space
+      would build 2 indexes in 2 scans, with up to 10 B of temporary space
+
+      """
+    expect output_of("db list").lines().size == 2
+    expect output_of("db build - --memory 100 --temp-limit 10", nested).contains("scanning again")
+    expect output_of("db plan -", nested) == "nothing is left to build\n"
+    expect run_command("db plan - --temp-limit lots", nested)
+      == refusal("--temp-limit takes a size, such as 500K, 64M or 2G")
+  })
+}
+
+test "a direct build makes the very same files" with scenarios {
+  with_orders(() => {
+    _ = output_of("other load orders orders.csv --int id,total")
+    expect output_of("db build -", nested).count("scan table") == 1
+    expect output_of("other build - --direct", nested).count("scan table") == 2
+    for name in ["narrow", "wide"] {
+      file = scenarios.read_file_bytes("db/{name}.index")
+      expect file is not none and file == scenarios.read_file_bytes("other/{name}.index")
+    }
+  })
+}

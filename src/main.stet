@@ -10,7 +10,6 @@ import ./csv_rows
 import ./database
 import ./fields { Value }
 import ./loading
-import ./progress
 import ./refusal { Refusal }
 import ./relation
 import ./schema
@@ -24,6 +23,7 @@ data Options {
 
 type Command =
   | load(table: Text, file: cli.FileOrDash, Load)  // make a table from CSV with a header row
+  | plan(file: cli.FileOrDash, Build)              // print how a build would go, and change nothing
   | build(file: cli.FileOrDash, Build)             // build the indexes in a file of SQL
   | list                                           // print the tables and the finished indexes
   | drop(name: Text)                               // remove an index, or a table that has none
@@ -36,6 +36,7 @@ data Load {
 data Build {
   memory: Text = "256M",  // how much memory to sort in
   temp_limit: Text?,      // the most disk space for temporary files
+  direct: Bool,           // build each index alone from its table, for comparison
 }
 
 data Read {
@@ -60,17 +61,20 @@ fn load(folder: Path, table: Str, file: Path?, options: Load) {
   Console.print("loaded {name}: {summary.entry_count.with_noun("row", "rows")}")
 }
 
+fn plan(folder: Path, file: Path?, options: Build) {
+  batch.plan(database.open(folder), read_statements(file), options.settings())
+}
+
 fn build(folder: Path, file: Path?, options: Build) -> u8 {
-  budget = options.budget()
+  build_settings = options.settings()
   statements = read_statements(file)
-  totals = database.change(folder, editor => batch.build(editor, statements, budget))
-  progress.finished(totals)
+  totals = database.change(folder, editor => batch.build(editor, statements, build_settings))
   if totals.failed_count == 0 { return 0 }
   report(not_unique, "{totals.failed_count.with_noun("index", "indexes")} had a duplicate key")
 }
 
-fn Build.budget(self) -> Budget {
-  Budget {
+fn Build.settings(self) -> batch.Settings {
+  budget = Budget {
     memory: parse_size("--memory", @memory),
     temp: if @temp_limit is some(limit) {
       parse_size("--temp-limit", limit)
@@ -78,6 +82,8 @@ fn Build.budget(self) -> Budget {
       system.no_limit
     },
   }
+
+  batch.Settings { budget, direct: @direct }
 }
 
 fn parse_size(option: Str, text: Str) -> Size {
@@ -123,6 +129,7 @@ fn run(options: Options) -> u8 {
   folder = options.folder.path()
   match options.command {
     :load(table, file, load_options) => load(folder, table, file.path(), load_options)
+    :plan(file, build_options) => plan(folder, file.path(), build_options)
     :build(file, build_options) => return build(folder, file.path(), build_options)
     :list => list(folder)
     :drop(name) => drop(folder, name)

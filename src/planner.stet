@@ -81,6 +81,16 @@ pub fn next_scan(catalog: [Summary], requests: [Request], budget: Budget) -> Sca
   Scan { source: choice.source, targets, waiting }
 }
 
+// Plans to build just the first request, from its table, as if there were no other indexes.
+pub fn direct_scan(catalog: [Summary], requests: [Request], budget: Budget) -> Scan {
+  require requests.size > 0
+  proved require is_by_priority(requests)
+  claim is_by_priority(result.waiting)
+
+  tables = catalog.filter(summary => summary.definition.is_table())
+  Scan { ..next_scan(tables, requests[..1], budget), waiting: requests[1..] }
+}
+
 // What's needed to choose the indexes that share a scan.
 type Choice {
   table: Summary,
@@ -90,11 +100,15 @@ type Choice {
 }
 
 fn Choice.new(catalog: [Summary], first: Definition, budget: Budget) -> Choice {
+  table = table_of(catalog, first)
   alternatives = catalog.filter(summary => summary.definition.table == first.table)
-  table = alternatives.first_where(summary => summary.definition.is_table())
-    else panic("an index's table was found when it was parsed")
   source = alternatives[best_route(alternatives, forecast(table, first)).source]
   Choice { table, source, alternatives, budget }
+}
+
+pub fn table_of(catalog: [Summary], index: Definition) -> Summary {
+  catalog.first_where(summary => summary.definition.name == index.table)
+    else panic("an index's table was found when it was parsed")
 }
 
 // Notes an index that will be built before the requests that are still to be considered.

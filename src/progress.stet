@@ -34,6 +34,10 @@ pub fn published(index: Summary) {
   say("published {index.definition.name}: {index.entry_count.with_noun("entry", "entries")}")
 }
 
+pub fn may_scan_again(index: Definition) {
+  say("  {index.name} may take several scans, to stay within the temporary space")
+}
+
 pub fn scanning_again(index: Definition) {
   say("scanning again for the rest of {index.name}, to stay within the temporary space")
 }
@@ -48,11 +52,11 @@ pub fn not_unique(index: Definition, duplicate: Duplicate) {
   )
 }
 
-pub fn finished(totals: Totals) {
+pub fn total(verb: Str, totals: Totals) {
   if totals.scan_count == 0 { return say("nothing is left to build") }
   indexes = totals.built_count.with_noun("index", "indexes")
   scans = totals.scan_count.with_noun("scan", "scans")
-  say("built {indexes} in {scans}, with {temp_space(totals.temp_peak)}")
+  say("{verb} {indexes} in {scans}, with {temp_space(totals.temp_peak)}")
 }
 
 fn temp_space(bytes: Int) -> Text {
