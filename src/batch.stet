@@ -96,7 +96,7 @@ fn run_scan(editor: Editor, scan: Scan, budget: Budget, edit totals: Totals) -> 
   source = editor.database.reader(scan.source.definition.name)
   shares = planner.divide(budget, scan.targets)
   var builders = List.filled_by(shares.size, i => {
-    Builder(editor, source.summary.definition, scan.targets[i].request.definition, shares[i])
+    Builder(source.summary.definition, scan.targets[i].request.definition, shares[i])
   })
 
   read_into(edit builders, editor, source)

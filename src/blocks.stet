@@ -34,9 +34,6 @@ pub inline fn next_entry(records: [u8], edit at: Int) -> [u8] {
 // The block's position is part of its checksum, so a block in the wrong place counts as damage.
 fn checksum(at: Size, contents: [u8]) -> u32 { crc.crc32c(u32.wrap(at), contents) }
 
-// Ends a block that will be at `at` in its file.
-pub fn seal(edit block: List<u8>, at: Size) { block.put_le32(checksum(at, block)) }
-
 // Returns what a block holds, without its checksum.
 pub fn read(file: io.File, at: Size, size: Size) -> List<u8> {
   var block = file.read_exact(at, size) else fail Damaged { file: file.name }
@@ -68,13 +65,20 @@ pub fn Packer.add(edit self, entry: [u8]) {
 
 pub fn Packer.end_block(edit self) {
   if @open.is_empty() { return }
-  seal(edit @open, @sealed_size)
-  var at = 0
-  first = next_entry(@open, edit at)
-  @fences.push(Fence { first, at: @sealed_size, size: @open.size })
-  @sealed_size += @open.size
-  @sealed.extend(@open)
+  var offset = 0
+  first = copy next_entry(@open, edit offset)
+  at = @add_block(@open)
+  @fences.push(Fence { first, at, size: @sealed_size - at })
   @open.clear()
+}
+
+// Adds a block with any contents, and no fence. Returns its position in the file.
+pub fn Packer.add_block(edit self, contents: [u8]) -> Size {
+  at = @sealed_size
+  @sealed.extend(contents)
+  @sealed.put_le32(checksum(at, contents))
+  @sealed_size += contents.size + checksum_size
+  at
 }
 
 // The finished blocks that haven't been discarded yet.

@@ -10,6 +10,7 @@ import ./uniqueness { Duplicate }
 pub type Outcome = built(Summary) | not_unique(Duplicate)
 
 pub type Builder {
+  name: Text,
   feed: Feed,
   sorter: Sorter,
   writer: relation.Writer,
@@ -17,16 +18,12 @@ pub type Builder {
   entry: List<u8> = [],  // reused for each row
 }
 
-pub fn Builder.new(
-  editor: Editor,
-  source: Definition,
-  target: Definition,
-  budget: Budget,
-) -> Builder {
+pub fn Builder.new(source: Definition, target: Definition, budget: Budget) -> Builder {
   Builder {
+    name: target.name,
     feed: feed.between(source, target) else panic("the source was chosen for this index"),
     sorter: Sorter(target.name, budget),
-    writer: relation.Writer(editor.create_draft(target.name), target),
+    writer: relation.Writer(target),
   }
 }
 
@@ -41,7 +38,10 @@ pub fn Builder.absorb(edit self, editor: Editor, rows: Rows) {
 }
 
 fn Builder.make_room(edit self, editor: Editor) {
-  @sorter.make_room(editor.scratch, entry => write(edit @writer, entry)) catch Duplicate(found) {
+  @sorter.make_room(
+    editor.scratch,
+    entry => write(edit @writer, editor, @name, entry),
+  ) catch Duplicate(found) {
     @give_up(editor, found)
   }
 }
@@ -49,7 +49,10 @@ fn Builder.make_room(edit self, editor: Editor) {
 // Writes the entries of the scan that has just ended. Returns false if another scan is needed.
 pub fn Builder.end_scan(edit self, editor: Editor) -> Bool {
   if @duplicate is not none { return true }
-  @sorter.drain(editor.scratch, entry => write(edit @writer, entry)) catch Duplicate(found) {
+  @sorter.drain(
+    editor.scratch,
+    entry => write(edit @writer, editor, @name, entry),
+  ) catch Duplicate(found) {
     @give_up(editor, found)
     true
   }
@@ -65,14 +68,15 @@ pub fn Builder.temp_peak(self) -> Size { @sorter.temp_peak() }
 // Completes the draft, or removes it if it failed its uniqueness check.
 pub fn Builder.finish(take self, editor: Editor) -> Outcome {
   if @duplicate is some(duplicate) {
-    editor.discard_draft(@writer.summary.definition.name)
+    editor.discard_draft(@name)
     return :not_unique(duplicate)
   }
 
-  :built((take @writer).finish())
+  :built((take @writer).finish(bytes => editor.append_to_draft(@name, bytes)))
 }
 
-fn write(edit writer: relation.Writer, entry: [u8]) {
+fn write(edit writer: relation.Writer, editor: Editor, name: Str, entry: [u8]) {
   uniqueness.check(writer.summary.definition, writer.last, entry)
   writer.add(entry)
+  writer.flush(bytes => editor.append_to_draft(name, bytes))
 }

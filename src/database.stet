@@ -96,9 +96,11 @@ pub fn Editor.drop(self, name: Str) {
   @database.folder.remove(file_name(name, role))
 }
 
-// Creates the file that `publish` will give this name.
-pub fn Editor.create_draft(self, name: Str) -> io.File {
-  @scratch.create_new(draft_name(name), none)
+// Adds to the file that `publish` will give this name, and creates it if it's new.
+pub fn Editor.append_to_draft(self, name: Str, bytes: [u8]) {
+  file = @scratch.open_to_write(draft_name(name), durable: false)
+  file.add(bytes)
+  file.close()
 }
 
 // Makes a finished draft visible, and durable.

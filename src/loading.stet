@@ -23,18 +23,22 @@ pub fn load(editor: Editor, name: Str, edit input: io.Reader, int_names: [Text])
 
   var loader: Loader? = none
   csv_rows.each_row(edit input, (cells, nulls) => {
-    if edit loader is some(started) { return started.add_row(cells, nulls) }
+    if edit loader is some(started) {
+      started.add_row(cells, nulls)
+      return started.writer.flush(bytes => editor.append_to_draft(name, bytes))
+    }
+
     columns = parse_header(cells, int_names)
     loader = Loader {
       columns,
-      writer: relation.Writer(editor.create_draft(name), schema.table_definition(name, columns)),
+      writer: relation.Writer(schema.table_definition(name, columns)),
       column_bytes: List.filled(columns.size + 1, 0),
     }
   })
 
   Loader { writer, column_bytes, .. } = take loader
     else fail Refusal { message: "the input has no header row" }
-  summary = writer.finish(column_bytes)
+  summary = writer.finish(column_bytes, bytes => editor.append_to_draft(name, bytes))
   editor.publish(name, :table)
   summary
 }

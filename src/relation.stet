@@ -26,15 +26,15 @@ data Directory { fences: List<Fence> }
 
 Directory is Bytes { is_saved = true }
 
+// Makes the bytes of the file. It holds no open file, so it can work on any core.
 pub type Writer {
-  file: io.File,
   packer: blocks.Packer,
   pub readonly summary: Summary,
   pub readonly last: List<u8> = [],  // the latest entry
 }
 
-pub fn Writer.new(take file: io.File, definition: Definition) -> Writer {
-  Writer { file, packer: blocks.Packer(block_size), summary: Summary { definition } }
+pub fn Writer.new(definition: Definition) -> Writer {
+  Writer { packer: blocks.Packer(block_size), summary: Summary { definition } }
 }
 
 pub fn Writer.add(edit self, entry: [u8]) {
@@ -44,36 +44,28 @@ pub fn Writer.add(edit self, entry: [u8]) {
   @summary.entry_count += 1
   @summary.entry_bytes += entry.size
   @packer.add(entry)
-  if @packer.bytes().size >= write_size { @flush() }
 }
 
-fn Writer.flush(edit self) {
-  @file.add(@packer.bytes())
+// Passes on the file's next bytes, if enough have gathered to be worth a write.
+pub fn Writer.flush<E>(edit self, append: fn([u8]) fails E) {
+  if @packer.bytes().size < write_size { return }
+  append(@packer.bytes())
   @packer.discard_bytes()
 }
 
-// Completes the file and closes it. It isn't synced.
-pub fn Writer.finish(take self, column_bytes: [Size] = []) -> Summary {
+// Passes on the rest of the file.
+pub fn Writer.finish<E>(take self, column_bytes: [Size] = [], append: fn([u8]) fails E) -> Summary {
   @summary.column_bytes = column_bytes
   @packer.end_block()
-  @flush()
-
-  directory_at = append_block(@file, bytes.encode(Directory { fences: @packer.fences }))
-  summary_at = append_block(@file, bytes.encode(@summary))
+  directory_at = @packer.add_block(bytes.encode(Directory { fences: @packer.fences }))
+  summary_at = @packer.add_block(bytes.encode(@summary))
   var trailer = List<u8>()
   trailer.put_le_i64(directory_at)
   trailer.put_le_i64(summary_at)
   trailer.extend(magic)
-  _ = append_block(@file, trailer)
-  (take @file).close()
+  _ = @packer.add_block(trailer)
+  append(@packer.bytes())
   @summary
-}
-
-fn append_block(file: io.File, take contents: List<u8>) -> Size {
-  at = file.size()
-  blocks.seal(edit contents, at)
-  file.add(contents)
-  at
 }
 
 pub type Reader {

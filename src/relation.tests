@@ -8,12 +8,13 @@ fn notes_table() -> Definition {
 }
 
 fn write_notes(notes: [Text]) -> Summary {
-  var writer = Writer(io.create_new("notes", none), notes_table())
+  file = io.create_new("notes", none)
+  var writer = Writer(notes_table())
   for i, note in notes {
     writer.add(fields.encode(:int(i + 1)) + fields.encode(:text(note)))
   }
 
-  writer.finish()
+  writer.finish(bytes => file.add(bytes))
 }
 
 fn read_notes() -> List<Text> {
@@ -58,9 +59,10 @@ test "damage anywhere in the file is noticed" {
 test "a lookup finds every entry with its prefix, wherever the blocks end" {
   padding = List.filled(block_size / 4, u8(7))
   keys: List<u8> = [1, 1, 2, 2, 2, 2, 2, 2, 2, 4, 4, 5, 6]
-  var writer = Writer(io.create_new("keys", none), notes_table())
+  file = io.create_new("keys", none)
+  var writer = Writer(notes_table())
   for i, key in keys { writer.add(concat([[key, u8(i)], padding])) }
-  _ = writer.finish()
+  _ = writer.finish(bytes => file.add(bytes))
 
   for wanted in u8(0)..8 {
     var found = List<u8>()
