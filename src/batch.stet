@@ -8,7 +8,6 @@ import ./planner { Scan }
 import ./progress { Totals }
 import ./refusal { Refusal }
 import ./relation { Summary }
-import ./rows
 import ./sorter { Budget }
 import ./sql { Request }
 
@@ -99,7 +98,7 @@ fn run_scan(editor: Editor, scan: Scan, budget: Budget, edit totals: Totals) -> 
     Builder(source.summary.definition, scan.targets[i].request.definition, shares[i])
   })
 
-  read_into(edit builders, editor, source)
+  builder.read_into(edit builders, editor, source)
   totals.scan_count += 1
 
   var published = List<Summary>(), temp_peak = 0
@@ -107,7 +106,7 @@ fn run_scan(editor: Editor, scan: Scan, budget: Budget, edit totals: Totals) -> 
     index = scan.targets[i].request.definition
     while not builders[0].end_scan(editor) {
       progress.scanning_again(index)
-      read_into(edit builders[..1], editor, source)
+      builder.read_into(edit builders[..1], editor, source)
       totals.scan_count += 1
     }
 
@@ -128,11 +127,4 @@ fn run_scan(editor: Editor, scan: Scan, budget: Budget, edit totals: Totals) -> 
 
   totals.temp_peak = max(totals.temp_peak, temp_peak)
   published
-}
-
-fn read_into(edit builders: [Builder], editor: Editor, source: relation.Reader) {
-  for fence in source.fences() {
-    block = rows.split(source.block(fence), source.summary.definition)
-    for edit builder in builders { builder.absorb(editor, block) }
-  }
 }

@@ -1,4 +1,5 @@
 // Makes one index from the rows of a source.
+import parallel
 import ./database { Editor }
 import ./feed { Feed }
 import ./relation { Summary }
@@ -7,13 +8,19 @@ import ./schema { Definition }
 import ./sorter { Budget, Sorter }
 import ./uniqueness { Duplicate }
 
+const batch_block_count = 64
+
 pub type Outcome = built(Summary) | not_unique(Duplicate)
+
+// The next row to take from the current batch.
+data Position { block: Size = 0, row: Size = 0 }
 
 pub type Builder {
   name: Text,
   feed: Feed,
   sorter: Sorter,
   writer: relation.Writer,
+  position: Position = Position {},
   duplicate: Duplicate? = none,
   entry: List<u8> = [],  // reused for each row
 }
@@ -27,22 +34,57 @@ pub fn Builder.new(source: Definition, target: Definition, budget: Budget) -> Bu
   }
 }
 
-pub fn Builder.absorb(edit self, editor: Editor, rows: Rows) {
-  for row in 0..rows.count {
-    if @duplicate is not none { return }
-    if rows.make_entry(row, @feed, edit @entry) is some(size) { @sorter.add(@entry, size) }
-    if @sorter.is_full() { @make_room(editor) }
+// Reads a source once, and gives its rows to all the builders. They work on separate cores until
+// they have used up a batch of blocks or their memory, and then write their files in turn.
+pub fn read_into(edit builders: [Builder], editor: Editor, source: relation.Reader) {
+  definition = source.summary.definition
+  for fences in source.fences().chunks(batch_block_count) {
+    blocks = fences.map(fence => source.block(fence))
+    batch = parallel.map(blocks, records => rows.split(records, definition))
+    for edit builder in builders { builder.position = Position {} }
+    while builders.any(builder => builder.wants_more(batch)) {
+      builders.parallel_each((_, edit builder) => builder.absorb(batch))
+      for edit builder in builders { builder.make_room(editor) }
+    }
   }
+}
 
-  @make_room(editor)
+fn Builder.wants_more(self, batch: [Rows]) -> Bool {
+  @position.block < batch.size and @duplicate is none
+}
+
+fn Builder.absorb(edit self, batch: [Rows]) {
+  if not @wants_more(batch) { return }
+  @take_rows(batch)
+  @sorter.emit_from_memory(entry => add_checked(edit @writer, entry)) catch Duplicate(found) {
+    @duplicate = found
+  }
+}
+
+fn Builder.take_rows(edit self, batch: [Rows]) {
+  while @wants_more(batch) {
+    block = batch[@position.block]
+    for row in @position.row..block.count {
+      group_size = block.make_entry(row, @feed, edit @entry) else continue
+      @sorter.add(@entry, group_size)
+      if @sorter.is_full() {
+        @position.row = row + 1
+        return
+      }
+    }
+
+    @position = Position { block: @position.block + 1 }
+  }
 }
 
 fn Builder.make_room(edit self, editor: Editor) {
+  if @duplicate is not none { return }
+  @writer.flush(bytes => editor.append_to_draft(@name, bytes))
   @sorter.make_room(
     editor.scratch,
     entry => write(edit @writer, editor, @name, entry),
   ) catch Duplicate(found) {
-    @give_up(editor, found)
+    @duplicate = found
   }
 }
 
@@ -53,21 +95,17 @@ pub fn Builder.end_scan(edit self, editor: Editor) -> Bool {
     editor.scratch,
     entry => write(edit @writer, editor, @name, entry),
   ) catch Duplicate(found) {
-    @give_up(editor, found)
+    @duplicate = found
     true
   }
 }
 
-fn Builder.give_up(edit self, editor: Editor, take duplicate: Duplicate) {
-  @duplicate = duplicate
-  @sorter.clear(editor.scratch)
-}
-
 pub fn Builder.temp_peak(self) -> Size { @sorter.temp_peak() }
 
-// Completes the draft, or removes it if it failed its uniqueness check.
+// Completes the draft, or removes all its files if it failed its uniqueness check.
 pub fn Builder.finish(take self, editor: Editor) -> Outcome {
   if @duplicate is some(duplicate) {
+    @sorter.clear(editor.scratch)
     editor.discard_draft(@name)
     return :not_unique(duplicate)
   }
@@ -75,8 +113,12 @@ pub fn Builder.finish(take self, editor: Editor) -> Outcome {
   :built((take @writer).finish(bytes => editor.append_to_draft(@name, bytes)))
 }
 
-fn write(edit writer: relation.Writer, editor: Editor, name: Str, entry: [u8]) {
+fn add_checked(edit writer: relation.Writer, entry: [u8]) {
   uniqueness.check(writer.summary.definition, writer.last, entry)
   writer.add(entry)
+}
+
+fn write(edit writer: relation.Writer, editor: Editor, name: Str, entry: [u8]) {
+  add_checked(edit writer, entry)
   writer.flush(bytes => editor.append_to_draft(name, bytes))
 }

@@ -9,7 +9,7 @@ import ./schema { Definition }
 import ./sorter { Budget }
 import ./sql { Request }
 
-const max_sharers = 32  // Each has an open file and its buffers.
+const max_sharers = 32  // Each has buffers that are outside its share of memory.
 
 // An index that joins a scan is charged this part of the reading, for the room that it takes.
 const shared_read_charge = 0.5

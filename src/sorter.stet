@@ -81,6 +81,14 @@ fn is_above(entry: [u8], ceiling: List<u8>?) -> Bool { ceiling is some(top) and 
 // It always has room for two entries, so that it gets somewhere with any share of memory.
 pub fn Sorter.is_full(self) -> Bool { @buffer.count() >= 2 and @buffer.memory() > @memory }
 
+// Passes on the entries whose place is settled, unless that takes reading runs. It uses no files,
+// so it can be done on any core, to leave less for `make_room`.
+pub fn Sorter.emit_from_memory<E>(edit self, emit: fn([u8]) fails E) {
+  if @closed_count == 0 or not @runs.is_empty() { return }
+  @buffer.each_entry(@closed_count, emit)
+  @forget_closed()
+}
+
 // Passes on the entries whose place is settled, and then frees memory until the sorter isn't full.
 pub fn Sorter.make_room<E>(
   edit self,
@@ -128,17 +136,17 @@ fn Sorter.emit_closed<E>(
   scratch: io.Folder,
   emit: fn([u8]) fails E | Damaged | io.Error,
 ) {
-  if @runs.is_empty() {
-    @buffer.each_entry(@closed_count, emit)
-  } else {
-    var records = List<u8>()
-    @buffer.each_entry(@closed_count, entry => blocks.put_record(edit records, entry))
+  if @runs.is_empty() { return @emit_from_memory(emit) }
+  var records = List<u8>()
+  @buffer.each_entry(@closed_count, entry => blocks.put_record(edit records, entry))
 
-    // A run is cut between blocks, so its last one may go past the ceiling.
-    @runs.merge(scratch, records, entry => if not is_above(entry, @ceiling) { emit(entry) })
-    @runs.clear(scratch)
-  }
+  // A run is cut between blocks, so its last one may go past the ceiling.
+  @runs.merge(scratch, records, entry => if not is_above(entry, @ceiling) { emit(entry) })
+  @runs.clear(scratch)
+  @forget_closed()
+}
 
+fn Sorter.forget_closed(edit self) {
   @buffer.keep(@closed_count, @buffer.count())
   @closed_count = 0
 }
