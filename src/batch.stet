@@ -80,6 +80,16 @@ pub fn plan(database: Database, statements: Str, settings: Settings) {
 
 // Builds every index but those that fail their uniqueness checks.
 pub fn build(editor: Editor, statements: Str, settings: Settings) -> Totals {
+  // A build removes nothing outside the scratch folder, so it can't discard a finished index.
+  claim before io.Folder.remove(folder) { identical(folder, editor.scratch) }
+  claim io.Folder.remove_tree never called
+    and io.remove never called
+    and io.remove_tree never called
+
+  // It publishes only a draft that has just been completed, and says so only once that's durable.
+  claim before Editor.publish(_, _, _) { last Builder.finish returned :built(_) }
+  claim before progress.published(_) { last Editor.publish returned _ }
+
   var totals = Totals {}
   each_scan(editor.database, statements, settings, (scan, edit catalog) => {
     catalog.append(run_scan(editor, scan, settings.budget, edit totals))
@@ -91,6 +101,8 @@ pub fn build(editor: Editor, statements: Str, settings: Settings) -> Totals {
 
 // Returns the indexes that it published.
 fn run_scan(editor: Editor, scan: Scan, budget: Budget, edit totals: Totals) -> List<Summary> {
+  claim before io.Folder.remove(folder) { identical(folder, editor.scratch) }
+
   progress.scanning(scan)
   source = editor.database.reader(scan.source.definition.name)
   shares = planner.divide(budget, scan.targets)

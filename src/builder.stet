@@ -1,4 +1,5 @@
 // Makes one index from the rows of a source.
+import io
 import parallel
 import ./database { Editor }
 import ./feed { Feed }
@@ -37,6 +38,8 @@ pub fn Builder.new(source: Definition, target: Definition, budget: Budget) -> Bu
 // Reads a source once, and gives its rows to all the builders. They work on separate cores until
 // they have used up a batch of blocks or their memory, and then write their files in turn.
 pub fn read_into(edit builders: [Builder], editor: Editor, source: relation.Reader) {
+  claim before io.Folder.remove(folder) { identical(folder, editor.scratch) }
+
   definition = source.summary.definition
   for fences in source.fences().chunks(batch_block_count) {
     blocks = fences.map(fence => source.block(fence))
@@ -78,6 +81,8 @@ fn Builder.take_rows(edit self, batch: [Rows]) {
 }
 
 fn Builder.make_room(edit self, editor: Editor) {
+  claim before io.Folder.remove(folder) { identical(folder, editor.scratch) }
+
   if @duplicate is not none { return }
   @writer.flush(bytes => editor.append_to_draft(@name, bytes))
   @sorter.make_room(
@@ -90,6 +95,8 @@ fn Builder.make_room(edit self, editor: Editor) {
 
 // Writes the entries of the scan that has just ended. Returns false if another scan is needed.
 pub fn Builder.end_scan(edit self, editor: Editor) -> Bool {
+  claim before io.Folder.remove(folder) { identical(folder, editor.scratch) }
+
   if @duplicate is not none { return true }
   @sorter.drain(
     editor.scratch,
