@@ -49,10 +49,24 @@ fn Database.summaries(self, role: Role) -> List<Summary> {
 
     // A reader holds no lock, so a file may be dropped after it was listed.
     file = @folder.open(name) catch io.Error { reason: :missing, .. } { continue }
-    summaries.push(relation.Reader(file).summary)
+    reader = relation.Reader(file)
+    summary = reader.summary
+    if name != file_name(summary.definition.name, role) {
+      fail Refusal {
+        message: "{name} holds {summary.definition.name}, so it was renamed or copied",
+      }
+    }
+
+    summaries.push(summary)
   }
 
   summaries
+}
+
+pub fn Database.check_has_no_index(self, table: Str) {
+  if @summaries(:index).first_where(index => index.definition.table == table) is some(index) {
+    fail Refusal { message: "{table} still has the index {index.definition.name}" }
+  }
 }
 
 // The right to change a database, which one process has at a time.
@@ -85,14 +99,7 @@ fn Editor.remove_scratch(self) { @database.folder.remove_tree(scratch_name, dura
 // Removes an index, or a table that has none. It doesn't read the file, which may be damaged.
 pub fn Editor.drop(self, name: Str) {
   role = @database.role_of(name) else fail no_such_name(name)
-  if role is :table {
-    for index in @database.summaries(:index) {
-      if index.definition.table == name {
-        fail Refusal { message: "{name} still has the index {index.definition.name}" }
-      }
-    }
-  }
-
+  if role is :table { @database.check_has_no_index(name) }
   @database.folder.remove(file_name(name, role))
 }
 

@@ -21,6 +21,9 @@ pub fn load(editor: Editor, name: Str, edit input: io.Reader, int_names: [Text])
     fail Refusal { message: "the {role.name} {name} already exists" }
   }
 
+  // If a table's file was removed by hand, its old indexes mustn't pass for the new table's.
+  editor.database.check_has_no_index(name)
+
   var loader: Loader? = none
   csv_rows.each_row(edit input, (cells, nulls) => {
     if edit loader is some(started) {

@@ -113,3 +113,14 @@ test "a drop is safe beside a build or a reader" with scenarios {
     check_concurrent(other, "db drop orders", reads: ["db list"])
   })
 }
+
+test "files that were moved by hand aren't taken for something else" with scenarios {
+  with_orders(() => {
+    _ = output_of("db build -", "CREATE INDEX i ON orders (id)")
+    scenarios.remove_file("db/orders.table")
+    expect run_command("db load orders orders.csv") == refusal("orders still has the index i")
+
+    scenarios.write_file("db/j.index", scenarios.read_file_bytes("db/i.index") else [])
+    expect run_command("db list") == refusal("j.index holds i, so it was renamed or copied")
+  })
+}
