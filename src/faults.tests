@@ -48,13 +48,20 @@ fn run_sizes() -> List<Int> {
 
 test "whatever fails, finished indexes are kept, and the next run builds the rest" with scenarios {
   set_time_limit(120s)
+  has_power_cuts = each(false, true)
   with_batch(() => {
-    first = simulate(() => run_command(build))
-    kept = visible_indexes()
-    expect kept.has(:earlier)
-    for index in Built.all {
-      if first.stdout.contains("published {index.name}") { expect kept.has(index) }
-    }
+    left_out: List<sim.FaultKind> = if has_power_cuts { [] } else { [:power_loss] }
+    first = simulate(except: left_out, () => run_command(build))
+    visible = visible_indexes()
+    reported = Built.all.filter(index => {
+      index is :earlier or first.stdout.contains("published {index.name}")
+    })
+
+    expect reported.all(index => visible.has(index))
+
+    // An index is visible from its rename, but durable only from the sync just before it's
+    // reported.
+    kept = if has_power_cuts { reported } else { visible }
 
     second = run_command(build)
     expect second.exit_code == 1 and second.stdout.contains("failed clash")
