@@ -14,8 +14,26 @@ SPEC.md is a brief, so these were decided here. The owner may want another answe
 ## Rules that must always hold
 1. Every index has exactly the entries that building it alone from its table would give, in order.
 2. An index of only some rows feeds another only if it has every row that the other needs.
-3. A kill, a power cut or a failed uniqueness check never costs me an index that had finished, and
-   nobody ever sees half of one.
+3. A kill, a power cut or a failed uniqueness check never costs me an index that was reported
+   as published, and nobody ever sees half of one.
 4. A unique index is never published with a key in it twice.
 5. The temporary files never take more space than I allowed.
 6. No index is published while a more useful one is still waiting to be built.
+
+## Other rules
+- Text is ordered by its UTF-8 bytes. Nulls come last in an ascending key and first in a descending
+  one, and entries with the same key are in order of row number.
+- A null passes no comparison, and a key with a null in it never counts as a duplicate.
+- Names are letters, digits and underscores, up to 240 of them so that they fit in a file's name. Case
+  is ignored, and tables and indexes share one set of names.
+- In CSV, a blank line is a row with one null, so it's refused in a table of several columns.
+- A mistake in any statement refuses the whole batch before any work, and so does a name that already
+  exists with another definition. A changed priority isn't another definition.
+- An index that failed its uniqueness check is tried again by each run of its batch.
+- A kill loses the work on the indexes of the current scan that weren't published yet.
+- A damaged file stops a build or a listing, which names it. Drop it, and build again.
+- `load`, `build` and `drop` wait for each other.
+- `plan` guesses the sizes of partial indexes, and `build` uses the real ones, so their scans can differ.
+- One filter is seen to include another only one condition at a time, and not by arithmetic. So
+  `a >= 5` isn't known to include `a > 4`, and that index is built from another source.
+- At most 32 indexes share one scan.
