@@ -40,7 +40,8 @@ the page cache, where sharing a scan saves the least.
 | `read NAME [--key VALUES]` | Prints a table or an index as CSV. `--key` is a row of CSV that the key has to begin with. `#row` is the row's number in its table. |
 | `drop NAME` | Removes an index, or a table that has none. |
 
-A FILE of `-` is standard input. `list` and `read` work while a build runs.
+A FILE of `-` is standard input, and a SIZE is 0 or has a unit, as in 500K, 64M or 2G.
+`list` and `read` work while a build runs.
 
 | Option of `build` and `plan` | |
 |-|-|

@@ -155,7 +155,7 @@ const nested =
 
 test "a plan shows the schedule, and builds nothing" with scenarios {
   with_orders(() => {
-    expect output_of("db plan - --memory 100 --temp-limit 10", nested) == """
+    expect output_of("db plan - --memory 100B --temp-limit 10B", nested) == """
       scan table orders
         for wide: full sort
         wide may take several scans, to stay within the temporary space
@@ -166,10 +166,12 @@ test "a plan shows the schedule, and builds nothing" with scenarios {
 
       """
     expect output_of("db list").lines().size == 2
-    expect output_of("db build - --memory 100 --temp-limit 10", nested).contains("scanning again")
+    expect output_of("db build - --memory 100B --temp-limit 10B", nested).contains("scanning again")
     expect output_of("db plan -", nested) == "nothing is left to build\n"
-    expect run_command("db plan - --temp-limit lots", nested)
-      == refusal("--temp-limit takes a size, such as 500K, 64M or 2G")
+    for size in ["lots", "256"] {
+      expect run_command("db plan - --temp-limit {size}", nested)
+        == refusal("--temp-limit takes a size with a unit, such as 500K, 64M or 2G")
+    }
   })
 }
 

@@ -4,7 +4,7 @@ import server/scenarios { check_concurrent, main_host, power_loss, run_command, 
 import ./commands { output_of, with_orders }
 
 // With so little room, this spills, scans twice for one index, derives another and fails a check.
-const build = "db build batch.sql --memory 100 --temp-limit 60"
+const build = "db build batch.sql --memory 100B --temp-limit 60B"
 const batch = """
   CREATE INDEX wide ON orders (customer, total) PRIORITY 3;
   CREATE UNIQUE INDEX clash ON orders (total) PRIORITY 2;

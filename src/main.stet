@@ -86,12 +86,12 @@ fn Build.settings(self) -> batch.Settings {
   batch.Settings { budget, direct: @direct }
 }
 
+// A unit is required, since someone who writes 256 means megabytes, and would wait for days.
 fn parse_size(option: Str, text: Str) -> Size {
-  if settings.SizeBase.binary.parse_size(text) is some(bytes) and Size.of(bytes) is some(size) {
-    return size
-  }
-
-  fail Refusal { message: "{option} takes a size, such as 500K, 64M or 2G" }
+  refusal = Refusal { message: "{option} takes a size with a unit, such as 500K, 64M or 2G" }
+  if text != "0" and text.to_float() is not none { fail refusal }
+  bytes = settings.SizeBase.binary.parse_size(text) else fail refusal
+  Size.of(bytes) else fail refusal
 }
 
 fn read_statements(file: Path?) -> Text {

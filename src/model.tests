@@ -161,7 +161,7 @@ test "every index matches the model, and they finish in order of priority" (seed
       indexes = List.filled_by(1 + rng.below(8), i => random_index(edit rng, "{batch}_{i}"))
       memory = [0, 300, 2000, 1 << 20][rng.below(4)]
       temp = [0, 200, 1000, 1 << 20][rng.below(4)]
-      check_batch(rows, indexes, "--memory {memory} --temp-limit {temp}")
+      check_batch(rows, indexes, "--memory {memory}B --temp-limit {temp}B")
     }
   })
 }

@@ -76,7 +76,7 @@ def spilled_bytes(folder):
 
 def check_temp_limit(limit):
     folder = copy_of_table(f"limit{limit}")
-    options = ["--memory", "2M", "--temp-limit", str(limit)]
+    options = ["--memory", "2M", "--temp-limit", f"{limit}B"]
     with subprocess.Popen([PROGRAM, folder, "build", BATCH, *options], stdout=subprocess.DEVNULL) as build:
         # The build is stopped for each look, so that the sizes are all from one moment.
         while build.poll() is None:
