@@ -85,7 +85,8 @@ pub fn next_scan(catalog: [Summary], requests: [Request], budget: Budget) -> Sca
 pub fn direct_scan(catalog: [Summary], requests: [Request], budget: Budget) -> Scan {
   require requests.size > 0
   proved require is_by_priority(requests)
-  claim is_by_priority(result.waiting)
+  claim result.targets.size == 1 and result.targets[0].request == requests[0]
+  claim result.waiting == requests[1..] and is_by_priority(result.waiting)
 
   tables = catalog.filter(summary => summary.definition.is_table())
   Scan { ..next_scan(tables, requests[..1], budget), waiting: requests[1..] }
