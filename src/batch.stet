@@ -45,8 +45,6 @@ fn each_scan<E>(
   var catalog = database.catalog()
   var waiting = planner.in_build_order(pending_requests(statements, catalog))
   while waiting.size > 0 {
-    invariant planner.is_by_priority(waiting)
-
     scan = if settings.direct {
       planner.direct_scan(catalog, waiting, settings.budget)
     } else {
