@@ -25,9 +25,9 @@ A build reports as it goes:
     published to_pick: 28,733 entries
     published open_by_day: 14,369 entries
 
-With 5 million rows (717 MB of CSV) on four cores, the forty indexes take 19 s, and the most urgent
-is ready after 1.4 s. Built one at a time with `--direct`, they take 34 s. That's with the table in
-the page cache, where sharing a scan saves the least.
+With 5 million rows (717 MB of CSV) on four cores, the forty indexes take 19 to 27 s, and the most
+urgent is ready after about 2 s. Built one at a time with `--direct`, they take 34 to 57 s. That's
+with the table in the page cache, where sharing a scan saves the least.
 
 ## Commands
 
