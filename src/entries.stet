@@ -1,0 +1,187 @@
+// Entries that are a few 64-bit words each, and are ordered by their first word, then their second,
+// and so on. Each word has a list of its own, called a plane, so a loop only handles plain numbers.
+import sorted/numbers
+import ./packing { low_bits, range_of }
+
+const max_digit_width = 11
+const max_insertion_count = 8
+
+pub data Entries { planes: List<List<u64>> }
+
+// Where an entry's first few fields end: they take the earlier planes, and this one's bits from
+// `shift` up.
+pub data Boundary { plane: Size, shift: Shift }
+
+pub type Shift = Int where 0 <= it < 64
+
+pub fn Entries.new(plane_count: Size, count: Size = 0) -> Entries {
+  Entries { planes: List.filled_by(plane_count, _ => List.filled(count, u64(0))) }
+}
+
+pub fn Entries.count(self) -> Size { @planes[0].size }
+
+pub fn Entries.entry(self, at: Size) -> List<u64> { @planes.map(plane => plane[at]) }
+
+pub fn Entries.part(self, start: Size, end: Size) -> Entries {
+  Entries { planes: @planes.map(plane => copy plane[start..end]) }
+}
+
+pub fn Entries.extend(edit self, other: Entries, start: Size, end: Size) {
+  for i, plane in other.planes { @planes[i].extend(plane[start..end]) }
+}
+
+pub fn Entries.clear(edit self) {
+  for edit plane in @planes { plane.clear() }
+}
+
+pub fn Entries.is_before(self, a: Size, b: Size) -> Bool {
+  for plane in @planes {
+    if plane[a] != plane[b] { return plane[a] < plane[b] }
+  }
+
+  false
+}
+
+// Says whether an entry comes before the one that has these words.
+pub fn Entries.is_below(self, at: Size, words: [u64]) -> Bool {
+  for i, plane in @planes {
+    if plane[at] != words[i] { return plane[at] < words[i] }
+  }
+
+  false
+}
+
+pub fn Entries.agree(self, a: Size, b: Size, up_to: Boundary) -> Bool {
+  last = @planes[up_to.plane]
+  (last[a] ^ last[b]) >> up_to.shift == 0
+    and @planes[..up_to.plane].all(plane => plane[a] == plane[b])
+}
+
+// The lists that sorting works in, which are kept from one call to the next.
+pub data Scratch { tags: List<u64> = [], spare: List<u64> = [] }
+
+// Sorts the entries from `start` to `end`. Those that agree up to `key` have to be in order
+// already, as a table's rows are if the row's number comes next. So those bits needn't be sorted.
+pub fn Entries.sort(edit self, start: Size, end: Size, key: Boundary, edit scratch: Scratch) {
+  if @planes.size == 1 {
+    return sort_words(edit @planes[0][start..end], key.shift, edit scratch.spare)
+  }
+
+  if end - start <= max_insertion_count { return @sort_few(start, end) }
+  for plane in 0..=key.plane {
+    shift = if plane == key.plane { key.shift } else { 0 }
+    (low, high) = range_of(@planes[plane][start..end])
+    width = ((high >> shift) - (low >> shift)).bit_width()
+    if width == 0 { continue }
+
+    // A tag has as many of the highest bits that differ as there's room for, and then a position.
+    position_width = (end - start).bit_width()
+    dropped = max(width + position_width - 63, 0)
+    scratch.tags.grow_to(end - start, 0)
+    edit tags = scratch.tags[..end - start]
+    make_tags(@planes[plane][start..end], low, shift + dropped, position_width, edit tags)
+    sort_words(edit tags, position_width, edit scratch.spare)
+    for edit words in @planes[plane..] {
+      rearrange(edit words[start..end], tags, position_width, edit scratch.spare)
+    }
+
+    if plane < key.plane or dropped > 0 {
+      @sort_ties(start, end, Boundary { plane, shift: shift + dropped }, key, edit scratch)
+    }
+
+    return
+  }
+}
+
+// Sorts each stretch of entries that agree in the bits that have just been sorted.
+fn Entries.sort_ties(
+  edit self,
+  start: Size,
+  end: Size,
+  sorted: Boundary,
+  key: Boundary,
+  edit scratch: Scratch,
+) {
+  var from = start
+  while find_tie(@planes[sorted.plane][..end], from, sorted.shift) is some((first, after)) {
+    @sort(first, after, key, edit scratch)
+    from = after
+  }
+}
+
+// Finds the next stretch of several words that are the same from `shift` up.
+pub fn find_tie(words: [u64], from: Size, shift: Shift) -> (Size, Size)? {
+  for i in from + 1..words.size {
+    if (words[i - 1] ^ words[i]) >> shift != 0 { continue }
+    var after = i + 1
+    while after < words.size and (words[after] ^ words[i]) >> shift == 0 { after += 1 }
+    return (i - 1, after)
+  }
+
+  none
+}
+
+fn Entries.sort_few(edit self, start: Size, end: Size) {
+  for next in start + 1..end {
+    var at = next
+    while at > start and @is_before(at, at - 1) {
+      for edit plane in @planes { plane.swap(at, at - 1) }
+      at -= 1
+    }
+  }
+}
+
+simd fn make_tags(words: [u64], low: u64, shift: Shift, position_width: Shift, edit tags: [u64]) {
+  require tags.size == words.size
+
+  for i in 0..words.size {
+    tags[i] = (((words[i] >> shift) -% (low >> shift)) <<% position_width) | u64(i)
+  }
+}
+
+fn rearrange(edit words: [u64], tags: [u64], position_width: Shift, edit spare: List<u64>) {
+  require tags.size == words.size
+
+  spare.grow_to(words.size, 0)
+  edit before = spare[..words.size]
+  before.copy_from(words)
+  mask = low_bits(position_width)
+  for i, tag in tags { words[i] = before[Int(tag & mask)] }
+}
+
+// Sorts words, of which those that are the same from `shift` up are in order already.
+fn sort_words(edit words: [u64], shift: Shift, edit spare: List<u64>) {
+  if words.size < 512 or words.size >= 1 << 32 { return numbers.sort_u64s(edit words) }
+  (low, high) = range_of(words)
+  width = ((high >> shift) - (low >> shift)).bit_width()
+  if width == 0 { return }
+  digit_width = if width <= max_digit_width { width } else { width.ceil_div(2) }
+  if digit_width > max_digit_width or (1 << digit_width) > words.size / 2 {
+    return numbers.sort_u64s(edit words)
+  }
+
+  spare.grow_to(words.size, 0)
+  edit other = spare[..words.size]
+  base = low & ~low_bits(shift)
+  sort_by_digit(words, edit other, base, shift, digit_width)
+  if digit_width == width { return words.copy_from(other) }
+  sort_by_digit(other, edit words, base, shift + digit_width, width - digit_width)
+}
+
+// A stable counting sort, by `width` bits of each word's distance from `base`.
+simd fn sort_by_digit(from: [u64], edit to: [u64], base: u64, shift: Shift, width: Int) {
+  require width <= max_digit_width
+
+  var places = [u32(0); 1 << max_digit_width]
+  mask = low_bits(width) & ((1 << max_digit_width) - 1)
+  for word in from { places[Int(((word -% base) >> shift) & mask)] +%= 1 }
+
+  var total: u32 = 0
+  for edit place in places[..1 << width] { (place, total) = (total, total + place) }
+  for word in from {
+    digit = Int(((word -% base) >> shift) & mask)
+    place = places[digit]
+    to[place] = word
+    places[digit] = place +% 1
+  }
+}
