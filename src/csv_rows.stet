@@ -7,6 +7,61 @@ import ./fields { Value }
 import ./refusal { Refusal }
 import ./schema { Column, Definition }
 
+// A mistake in CSV. Lines are counted from the start of the text that was being read.
+pub data BadLine { number: Size, message: Text }
+
+pub fn BadLine.refusal(self, lines_before: Size = 0) -> Refusal {
+  Refusal { message: "line {lines_before + @number}: {@message}" }
+}
+
+// Passes on each row's cells, and which of them are null. Only the input's start may have a
+// byte-order mark.
+pub fn each_row_in(text: [u8], is_start: Bool, visit: fn([Text], [Bool]) fails Refusal) {
+  var lines = streams.LineReader.new(system.no_limit), parser = new_parser(), nulls = List<Bool>()
+  var unread: List<u8>? = concat([if is_start { "" } else { "\n" }, text])
+  skipped_count = Int(not is_start)
+  loop {
+    has_line = lines.next(() => unread.take()) catch streams.LineTooLong(_) {
+      panic("lines have no limit")
+    }
+
+    if not has_line and not parser.is_mid_row() { return }
+
+    // The parser skips a blank line, but that's how a row with a single null is written.
+    is_blank = has_line and lines.line().is_empty() and not parser.is_mid_row()
+    step = if has_line { parser.add_line(lines.line_with_ending()) } else { parser.end() }
+    if lines.number == skipped_count { continue }
+    {
+      match step {
+        :row => {
+          parser.find_nulls(edit nulls)
+          visit(parser.row, nulls)
+        }
+        :need_input => if is_blank { visit([""], [true]) }
+        :invalid(kind) => fail Refusal { message: "{kind.message()}" }
+      }
+    } catch refusal {
+      fail BadLine { number: lines.number - skipped_count, message: refusal.message }
+    }
+  }
+}
+
+pub fn check_row(cells: [Text], nulls: [Bool], columns: [Column]) {
+  if cells.size != columns.size {
+    expected = columns.size.with_noun("cell", "cells")
+    fail Refusal { message: "expected {expected}, but found {cells.size}" }
+  }
+
+  for i, column in columns {
+    if column.kind is :int and not nulls[i] { _ = number_in(cells[i], column) }
+  }
+}
+
+fn number_in(cell: Str, column: Column) -> Int {
+  cell.to_int()
+    else fail Refusal { message: "{column.name} holds 64-bit integers, and '{cell}' isn't one" }
+}
+
 // Passes on each row's cells, and which of them are null. A refusal gains the number of its line.
 pub fn each_row<E>(edit input: io.Reader, visit: fn([Text], [Bool]) fails E | Refusal | io.Error) {
   var lines = streams.LineReader.new(system.no_limit), parser = new_parser(), nulls = List<Bool>()
@@ -44,11 +99,7 @@ pub fn put_cell(edit out: List<u8>, column: Column, cell: Str, is_null: Bool) {
   if is_null { return fields.put_null(edit out) }
   match column.kind {
     :text => fields.put_text(edit out, cell)
-    :int => {
-      number = cell.to_int()
-        else fail Refusal { message: "{column.name} holds 64-bit integers, and '{cell}' isn't one" }
-      fields.put_int(edit out, number)
-    }
+    :int => fields.put_int(edit out, number_in(cell, column))
   }
 }
 

@@ -1,5 +1,5 @@
 // Makes a table from CSV whose first row names the columns.
-import io
+import ./csv_input
 import ./csv_rows
 import ./database { Editor }
 import ./fields
@@ -16,7 +16,7 @@ type Loader {
 }
 
 // The columns in `int_names` hold integers, and the others hold text.
-pub fn load(editor: Editor, name: Str, edit input: io.Reader, int_names: [Text]) -> Summary {
+pub fn load(editor: Editor, name: Str, edit input: csv_input.Input, int_names: [Text]) -> Summary {
   if editor.database.role_of(name) is some(role) {
     fail Refusal { message: "the {role.name} {name} already exists" }
   }
@@ -24,26 +24,47 @@ pub fn load(editor: Editor, name: Str, edit input: io.Reader, int_names: [Text])
   // If a table's file was removed by hand, its old indexes mustn't pass for the new table's.
   editor.database.check_has_no_index(name)
 
-  var loader: Loader? = none
-  csv_rows.each_row(edit input, (cells, nulls) => {
-    if edit loader is some(started) {
-      started.add_row(cells, nulls)
-      return started.writer.flush(bytes => editor.append_to_draft(name, bytes))
+  var (columns, line_count) = read_header(edit input, int_names)
+  var loader = Loader {
+    columns,
+    writer: relation.Writer(schema.table_definition(name, columns)),
+    column_bytes: List.filled(columns.size + 1, 0),
+  }
+
+  while input.next(1 << 20) is some(chunk) {
+    csv_rows.each_row_in(chunk.rows(), is_start: false, (cells, nulls) => {
+      loader.add_row(cells, nulls)
+    }) catch bad {
+      fail bad.refusal(line_count)
     }
 
-    columns = parse_header(cells, int_names)
-    loader = Loader {
-      columns,
-      writer: relation.Writer(schema.table_definition(name, columns)),
-      column_bytes: List.filled(columns.size + 1, 0),
-    }
-  })
+    line_count += chunk.line_count()
+    loader.writer.flush(bytes => editor.append_to_draft(name, bytes))
+  }
 
   Loader { writer, column_bytes, .. } = take loader
-    else fail Refusal { message: "the input has no header row" }
   summary = writer.finish(column_bytes, bytes => editor.append_to_draft(name, bytes))
   editor.publish(name, :table)
   summary
+}
+
+// Returns the columns, and the number of lines that it read.
+fn read_header(edit input: csv_input.Input, int_names: [Text]) -> (List<Column>, Size) {
+  var columns = List<Column>(), line_count = 0
+
+  // A line that has only a byte-order mark isn't a row.
+  while columns.is_empty() {
+    chunk = input.next_row() else fail Refusal { message: "the input has no header row" }
+    csv_rows.each_row_in(chunk.rows(), is_start: line_count == 0, (cells, _) => {
+      columns = parse_header(cells, int_names)
+    }) catch bad {
+      fail bad.refusal(line_count)
+    }
+
+    line_count += chunk.line_count()
+  }
+
+  (columns, line_count)
 }
 
 fn parse_header(cells: [Text], int_names: [Text]) -> List<Column> {
@@ -62,11 +83,7 @@ fn parse_header(cells: [Text], int_names: [Text]) -> List<Column> {
 }
 
 fn Loader.add_row(edit self, cells: [Text], nulls: [Bool]) {
-  if cells.size != @columns.size {
-    expected = @columns.size.with_noun("cell", "cells")
-    fail Refusal { message: "expected {expected}, but found {cells.size}" }
-  }
-
+  csv_rows.check_row(cells, nulls, @columns)
   @row_count += 1
   @entry.clear()
   fields.put_int(edit @entry, @row_count)

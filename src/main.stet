@@ -6,6 +6,7 @@ import system
 import unicode
 import ./batch
 import ./blocks { Damaged }
+import ./csv_input
 import ./csv_rows
 import ./database
 import ./fields { Value }
@@ -55,7 +56,7 @@ const storage_failed: u8 = 3
 fn load(folder: Path, table: Str, file: Path?, options: Load) {
   name = schema.parse_name(table)
   int_names = options.int.flat_map(list => list.split(',').map(word => schema.parse_name(word)))
-  var input = io.reader_or_stdin(file)
+  var input = csv_input.open(file)
   io.make_folders(folder)
   summary = database.change(folder, editor => loading.load(editor, name, edit input, int_names))
   Console.print("loaded {name}: {summary.entry_count.with_noun("row", "rows")}")

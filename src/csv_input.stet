@@ -1,0 +1,112 @@
+// Cuts CSV into chunks of whole rows, which can then be parsed on any core.
+//
+// A line's end is a row's if an even number of quotes come before it. That only goes wrong after a
+// misplaced quote, and the parser refuses the chunk that has that.
+import io
+import ./cells { padding }
+import ./csv_rows
+
+// The rows are the first `size` bytes, and at least `padding` more follow.
+pub data Chunk { text: List<u8>, size: Size }
+
+pub fn Chunk.rows(self) -> [u8] { @text[..@size] }
+
+pub fn Chunk.line_count(self) -> Size { @rows().count(byte => byte == '\n') }
+
+pub type Input {
+  reader: io.Reader,
+  file: io.File?,  // A large file is read through this, which saves a copy.
+  file_size: Size,
+  at: Size = 0,
+}
+
+// Reads standard input if there's no path.
+pub fn open(path: Path?) -> Input {
+  reader = io.reader_or_stdin(path)
+  file_size = reader.size() else 0
+  is_large = file_size >= 1 << 20 and reader.position() == 0
+  file = if is_large and path is some(name) { io.open(name) } else { none }
+  Input { reader, file, file_size }
+}
+
+// Returns one row, or none at the end.
+pub fn Input.next_row(edit self) -> Chunk? {
+  var chunk = try @peek_rows(4096), end = 0
+  loop {
+    end = min(end + chunk.rows()[end..].find_or_end('\n') + 1, chunk.size)
+    if end == chunk.size or not is_in_quotes(chunk.rows()[..end]) { break }
+  }
+
+  chunk.size = end
+  @skip(end)
+  chunk
+}
+
+// Returns about `size` bytes of rows, or none at the end.
+pub fn Input.next(edit self, size: Size) -> Chunk? {
+  chunk = try @peek_rows(size)
+  @skip(chunk.size)
+  chunk
+}
+
+fn Input.peek_rows(edit self, usual_size: Size) -> Chunk? {
+  var size = usual_size
+  loop {
+    var text = @peek(size + padding)
+    if text.is_empty() { return none }
+    if text.size < size + padding {
+      size = text.size
+      text.grow_by(padding, 0)
+      return Chunk { text, size }
+    }
+
+    if end_of_rows(text[..size], is_start: @at == 0) is some(end) {
+      return Chunk { text, size: end }
+    }
+
+    size *= 2
+  }
+}
+
+// Returns the next `size` bytes, or all that are left.
+fn Input.peek(edit self, size: Size) -> List<u8> {
+  if @file is some(file) {
+    return file.read_exact(@at, min(size, @file_size - @at)) else fail file.error(:busy)
+  }
+
+  _ = @reader.fill(size)
+  @reader.buffered().first_items(size)
+}
+
+fn Input.skip(edit self, size: Size) {
+  if @file is none { @reader.skip(size) }
+  @at += size
+}
+
+fn end_of_rows(text: [u8], is_start: Bool) -> Size? {
+  lines = text[..(try text.find_last('\n')) + 1]
+  var end = lines.size, is_open = is_in_quotes(lines)
+  while is_open {
+    start = (lines[..end - 1].find_last('\n') else -1) + 1
+    is_open = not is_in_quotes(lines[start..end])
+    end = start
+  }
+
+  // After a misplaced quote, looking for a row's end could take all the rest of the input.
+  if end > 0 { end } else if has_mistake(lines, is_start) { lines.size } else { none }
+}
+
+simd fn is_in_quotes(text: [u8]) -> Bool {
+  var count: u8 = 0
+  for byte in text { count +%= u8(byte == '"') }
+  count % 2 == 1
+}
+
+// A mistake on the last line doesn't count, as that's where a quote that's still open is reported.
+fn has_mistake(lines: [u8], is_start: Bool) -> Bool {
+  csv_rows.each_row_in(lines, is_start, (_, _) => {}) catch bad {
+    return bad.number < lines.count(byte => byte == '\n')
+  }
+
+  false
+}
