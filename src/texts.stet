@@ -1,0 +1,142 @@
+// A list of cells of text, stored without the start that they all share.
+import ./cells { Strip, empty_text }
+import ./fields
+import ./packing { low_bits }
+
+pub type Texts {
+  pub readonly prefix: List<u8>? = none,  // It's none until a cell isn't null.
+  sizes: List<u64> = [],  // 0 for a null, and otherwise one more than the size of its rest
+  rests: List<u8> = [],
+}
+
+pub fn Texts.new() -> Texts { Texts {} }
+
+pub fn Texts.count(self) -> Size { @sizes.size }
+
+pub fn Texts.byte_count(self) -> Size { @rests.size }
+
+pub fn Texts.has_null(self) -> Bool { packing.range_of(@sizes).0 == 0 }
+
+// The size of the longest cell, with its prefix.
+pub fn Texts.longest(self) -> Size {
+  if @prefix is some(prefix) { prefix.size + Int(packing.range_of(@sizes).1) - 1 } else { 0 }
+}
+
+pub fn Texts.add(edit self, cell: [u8]) {
+  if cell.is_empty() { return @sizes.push(0) }
+  if @prefix is none { @prefix = cell }
+  known = @prefix else panic("it was just set")
+  shared_size = if cell.starts_with(known) { known.size } else { cell.common_prefix(known).size }
+  if shared_size < known.size { @shorten_prefix(shared_size) }
+  @sizes.push(u64(cell.size - shared_size + 1))
+  @rests.extend(cell[shared_size..])
+}
+
+pub fn Texts.add_all(edit self, strip: Strip) {
+  for row in 0..strip.count { @add(strip.cell(row)) }
+}
+
+// Moves the end of the prefix into each cell's rest.
+pub fn Texts.shorten_prefix(edit self, size: Size) {
+  edit prefix = @prefix else return
+  if size == prefix.size { return }
+  moved = prefix.split_off(size)
+  var rests = List<u8>(), at = 0
+  for edit stored in @sizes {
+    if stored == 0 { continue }
+    end = at + Int(stored) - 1
+    rests.extend(moved)
+    rests.extend(@rests[at..end])
+    (at, stored) = (end, stored + u64(moved.size))
+  }
+
+  @rests = rests
+}
+
+pub fn Texts.put(self, edit out: List<u8>) {
+  out.put_le_i64(@sizes.size)
+  out.put_le_i64(if @prefix is some(prefix) { prefix.size } else { -1 })
+  if @prefix is some(prefix) { out.extend(prefix) }
+  packing.put(edit out, @sizes)
+  out.extend(@rests)
+}
+
+// Reads what `put` wrote, which takes the rest of the bytes.
+pub fn read(take bytes: List<u8>, start: Size) -> Texts {
+  var sizes = List.filled(Int(bytes.load_le64(start)), u64(0))
+  prefix_size = Int.wrap(bytes.load_le64(start + 8))
+  var at: Size = start + 16 + max(prefix_size, 0)
+  prefix: List<u8>? = if prefix_size < 0 { none } else { copy bytes[start + 16..at] }
+  packing.read(bytes, edit at, edit sizes)
+  bytes.remove_range(0, at)
+  Texts { prefix, sizes, rests: bytes }
+}
+
+// Returns, for each cell, `width` bits of its rest from byte `offset` on. These compare as the
+// cells' fields do, and a null has all its bits set.
+pub fn Texts.lane(self, offset: Size, width: Int) -> List<u64> {
+  require 8 <= width <= 64
+
+  var lane = List.filled(@sizes.size, u64(0)), at: Size = 0
+  for i, stored in @sizes {
+    size = max(Int(stored) - 1, 0)
+    word = @rests[min(at + offset, @rests.size)..].load_le64_padded() +% 0x0101_0101_0101_0101
+    kept = word & byte_masks[(size - offset).clamp(0, 8)]
+    lane[i] = (if stored == 0 { u64.max_value() } else { kept.swap_bytes() }) >> (64 - width)
+    at += size
+  }
+
+  lane
+}
+
+const byte_masks: List<u64> = List.filled_by(9, size => low_bits(8 * size))
+
+// Texts that can be read in any order.
+pub type Dictionary { pub readonly texts: Texts, starts: List<Size> }
+
+pub fn Dictionary.new(take texts: Texts = Texts {}) -> Dictionary {
+  var starts = List.filled(texts.sizes.size, Size(0)), at = 0
+  for i, stored in texts.sizes {
+    starts[i] = at
+    at += max(Int(stored) - 1, 0)
+  }
+
+  Dictionary { texts, starts }
+}
+
+pub fn Dictionary.count(self) -> Size { @starts.size }
+
+pub fn Dictionary.put_cell(self, position: Size, edit out: List<u8>) {
+  stored = Int(@texts.sizes[position])
+  if stored == 0 { return }
+  out.extend(@texts.prefix else panic("a cell isn't null"))
+  out.extend(@texts.rests[@starts[position]..@starts[position] + stored - 1])
+}
+
+pub fn Dictionary.put_field(self, position: Size, edit out: List<u8>) {
+  start = out.size
+  @put_cell(position, edit out)
+  turn_into_field(edit out, start)
+}
+
+// Turns the cell at the end of `out` into a field.
+pub fn turn_into_field(edit out: List<u8>, start: Size) {
+  if out.size == start { return fields.put_null(edit out) }
+  if out[start] == empty_text { out.truncate(start) }
+  for edit byte in out[start..] { byte += 1 }
+  out.push(0)
+}
+
+// Returns the texts with the same positions, but with only the prefix of those that aren't kept.
+pub fn Dictionary.keeping(self, is_kept: [Bool]) -> Texts {
+  var kept = Texts { prefix: @texts.prefix }
+  for i, stored in @texts.sizes {
+    if is_kept[i] and stored > 0 {
+      kept.rests.extend(@texts.rests[@starts[i]..@starts[i] + Int(stored) - 1])
+    }
+
+    kept.sizes.push(if is_kept[i] { stored } else { min(stored, 1) })
+  }
+
+  kept
+}
