@@ -38,10 +38,15 @@ pub inline fn Strip.cell(self, row: Size) -> [u8] {
   @text[start..start + size]
 }
 
-pub fn Strip.longest(self) -> Size {
-  var longest = 0
-  for row in 0..@count { longest = max(longest, @place(row).1) }
-  longest
+// Returns the size of the longest cell, and of them all.
+pub fn Strip.sizes(self) -> (Size, Size) {
+  var longest = 0, total = 0
+  for row in 0..@count {
+    (_, size) = @place(row)
+    (longest, total) = (max(longest, size), total + size)
+  }
+
+  (longest, total)
 }
 
 // Finds the cells of the lines from `start` to `end`. Returns false unless those are simple: they

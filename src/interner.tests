@@ -6,7 +6,7 @@ fn ids_in(interner: Interner, given: [List<u8>]) -> List<u64?> {
   var sheet = Sheet(1), ids = List.filled(given.size, u64(0)), missing = List<Size>()
   for cell in given { sheet.add(cell) }
   strip = sheet.cells.strip(sheet.text(), 0)
-  interner.look_up(strip, strip.longest(), edit ids, row => missing.push(row))
+  interner.look_up(strip, strip.sizes().0, edit ids, row => missing.push(row))
   List.filled_by(ids.size, row => if missing.has(row) { none } else { some(ids[row]) })
 }
 
