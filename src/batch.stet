@@ -6,6 +6,7 @@ import ./database { Database, Editor }
 import ./estimates
 import ./planner { Scan }
 import ./progress { Totals }
+import ./records
 import ./refusal { Refusal }
 import ./relation { Summary }
 import ./sorter { Budget }
@@ -102,10 +103,11 @@ fn run_scan(editor: Editor, scan: Scan, budget: Budget, edit totals: Totals) -> 
   claim before io.Folder.remove(folder) { identical(folder, editor.scratch) }
 
   progress.scanning(scan)
-  source = editor.database.reader(scan.source.definition.name)
+  needed = scan.targets.flat_map(target => target.request.definition.used_columns())
+  source = records.open(editor.database.reader(scan.source.definition.name), needed)
   shares = planner.divide(budget, scan.targets)
   var builders = List.filled_by(shares.size, i => {
-    Builder(source.summary.definition, scan.targets[i].request.definition, shares[i])
+    Builder(source.definition, scan.targets[i].request.definition, shares[i])
   })
 
   builder.read_into(edit builders, editor, source)

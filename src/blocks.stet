@@ -10,6 +10,8 @@ pub const checksum_size = 4
 // Where a block is in its file, and the entry that it begins with.
 pub data Fence { first: List<u8>, at: Size, size: Size }
 
+pub data Extent { at: Size, size: Size }
+
 pub data Damaged { file: Text }
 
 pub fn put_record(edit out: List<u8>, entry: [u8]) {
@@ -56,7 +58,10 @@ pub type Packer {
   open: List<u8> = [],
 }
 
-pub fn Packer.new(block_size: Size) -> Packer { Packer { block_size } }
+// `at` is where in its file the first block will go.
+pub fn Packer.new(block_size: Size, at: Size = 0) -> Packer {
+  Packer { block_size, sealed_size: at }
+}
 
 pub fn Packer.add(edit self, entry: [u8]) {
   if @open.size + entry.size >= @block_size { @end_block() }
@@ -85,3 +90,27 @@ pub fn Packer.add_block(edit self, contents: [u8]) -> Size {
 pub fn Packer.bytes(self) -> [u8] { @sealed }
 
 pub fn Packer.discard_bytes(edit self) { @sealed.clear() }
+
+// Blocks that are made before their place in a file is known, so they have no checksums yet.
+pub type Loose { pub bytes: List<u8> = [], ends: List<Size> = [] }
+
+pub fn Loose.new() -> Loose { Loose {} }
+
+// Makes a block of the bytes that were added since the last one, and returns its number.
+pub fn Loose.end_block(edit self) -> ignorable Size {
+  @bytes.grow_by(checksum_size, 0)
+  @ends.push(@bytes.size)
+  @ends.size - 1
+}
+
+// Fills in the checksums for a file in which the bytes begin at `at`.
+pub fn Loose.seal(edit self, at: Size) -> List<Extent> {
+  var extents = List<Extent>(), start = 0
+  for end in @ends {
+    @bytes.store_le32(end - checksum_size, checksum(at + start, @bytes[start..end - checksum_size]))
+    extents.push(Extent { at: at + start, size: end - start })
+    start = end
+  }
+
+  extents
+}

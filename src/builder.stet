@@ -1,15 +1,14 @@
 // Makes one index from the rows of a source.
+import cores
 import io
-import parallel
 import ./database { Editor }
 import ./feed { Feed }
+import ./records { Records }
 import ./relation { Summary }
 import ./rows { Rows }
 import ./schema { Definition }
 import ./sorter { Budget, Sorter }
 import ./uniqueness { Duplicate }
-
-const batch_block_count = 64
 
 pub type Outcome = built(Summary) | not_unique(Duplicate)
 
@@ -37,13 +36,11 @@ pub fn Builder.new(source: Definition, target: Definition, budget: Budget) -> Bu
 
 // Reads a source once, and gives its rows to all the builders. They work on separate cores until
 // they have used up a batch of blocks or their memory, and then write their files in turn.
-pub fn read_into(edit builders: [Builder], editor: Editor, source: relation.Reader) {
+pub fn read_into(edit builders: [Builder], editor: Editor, source: Records) {
   claim before io.Folder.remove(folder) { identical(folder, editor.scratch) }
 
-  definition = source.summary.definition
-  for fences in source.fences().chunks(batch_block_count) {
-    blocks = fences.map(fence => source.block(fence))
-    batch = parallel.map(blocks, records => rows.split(records, definition))
+  for positions in List.filled_by(source.block_count(), i => i).chunks(source.batch_size()) {
+    batch = cores.map(positions, position => rows.split(source.block(position), source.definition))
     for edit builder in builders { builder.position = Position {} }
     while builders.any(builder => builder.wants_more(batch)) {
       builders.parallel_each((_, edit builder) => builder.absorb(batch))

@@ -300,3 +300,9 @@ pub fn Survey.coding(self, kind: fields.Kind, dictionary: Texts, row_count: Size
   all.add(self)
   coding.for_texts(all.prefix else [], all.longest, @cell_bytes / max(row_count, 1))
 }
+
+// The most that the column's fields add up to.
+pub fn Survey.field_bytes(self, kind: fields.Kind, row_count: Size) -> Size {
+  if kind is :text { return @cell_bytes + row_count }
+  row_count * max(fields.encode(:int(signed(@low))).size, fields.encode(:int(signed(@high))).size)
+}

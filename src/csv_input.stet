@@ -7,7 +7,7 @@ import ./cells { padding }
 import ./csv_rows
 
 // The rows are the first `size` bytes, and at least `padding` more follow.
-pub data Chunk { text: List<u8>, size: Size }
+pub data Chunk { text: List<u8>, size: Size, at: Size }
 
 pub fn Chunk.rows(self) -> [u8] { @text[..@size] }
 
@@ -57,11 +57,11 @@ fn Input.peek_rows(edit self, usual_size: Size) -> Chunk? {
     if text.size < size + padding {
       size = text.size
       text.grow_by(padding, 0)
-      return Chunk { text, size }
+      return Chunk { text, size, at: @at }
     }
 
     if end_of_rows(text[..size], is_start: @at == 0) is some(end) {
-      return Chunk { text, size: end }
+      return Chunk { text, size: end, at: @at }
     }
 
     size *= 2

@@ -4,6 +4,7 @@
 // need no lock, and whatever a kill leaves behind is in the scratch folder, for the next change to
 // remove.
 import io
+import ./blocks { Extent, Loose }
 import ./refusal { Refusal }
 import ./relation { Summary }
 
@@ -108,6 +109,23 @@ pub fn Editor.append_to_draft(self, name: Str, bytes: [u8]) {
   file = @scratch.open_to_write(draft_name(name), durable: false)
   file.add(bytes)
   file.close()
+}
+
+// A draft that's written in blocks.
+pub type Draft { pub readonly name: Text, pub readonly size: Size = 0 }
+
+pub fn Draft.new(name: Str) -> Draft { Draft { name } }
+
+// Returns where each block went.
+pub fn Draft.add(edit self, editor: Editor, take loose: Loose) -> List<Extent> {
+  extents = loose.seal(@size)
+  if loose.bytes.size > 0 { editor.append_to_draft(@name, loose.bytes) }
+  @size += loose.bytes.size
+  extents
+}
+
+pub fn Draft.finish(self, editor: Editor, directory: [u8], summary: Summary) {
+  editor.append_to_draft(@name, relation.ending(@size, directory, summary))
 }
 
 // Makes a finished draft visible, and durable.

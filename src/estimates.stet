@@ -16,6 +16,7 @@ pub fn upper_bound(table: Summary, source: Summary, index: Definition) -> Summar
     definition: index,
     entry_count: source.entry_count,
     entry_bytes: min(all_rows_bytes, source.entry_bytes),
+    codings: [],
   }
 }
 

@@ -1,22 +1,59 @@
 // Makes a table from CSV whose first row names the columns.
-import ./csv_input
-import ./csv_rows
-import ./database { Editor }
+//
+// The input is read in rounds. In each, the cores encode chunks of it, and look texts up in
+// dictionaries that don't change until the round is over. The stripes are written in order, and
+// that's where a new text gets its id, so the file doesn't depend on how the cores are scheduled.
+import cores
+import ./blocks { Loose }
+import ./cells { Sheet }
+import ./coding { Coding, Span }
+import ./columns { Survey }
+import ./csv_input { Input }
+import ./csv_rows { BadLine }
+import ./database { Draft, Editor }
 import ./fields
+import ./interner { Interner }
+import ./packing
 import ./refusal { Refusal }
 import ./relation { Summary }
 import ./schema { Column }
+import ./stripes { Encoded, Known }
+import ./table_file { Directory, Stripe, Vocabulary }
 
-type Loader {
-  columns: List<Column>,  // without the row's number
-  writer: relation.Writer,
-  column_bytes: List<Size>,
-  row_count: Size = 0,
-  entry: List<u8> = [],
+pub data Limits {
+  chunk_size: Size = 1 << 20,
+  dictionary_size: Size = 32 << 20,  // A column whose dictionary outgrows this stores its texts.
+  sample_count: Size = 8192,         // the number of sampled rows that are worth a stripe
 }
 
+const max_round_size = 64  // chunks
+const max_distinct_count = 2_000_000
+
+// A table with no more rows than this is its own sample.
+pub const max_unsampled_count = 4096
+
+type Loader {
+  draft: Draft,
+  line_count: Size,
+  surveys: List<Survey>,
+  fresh: List<Interner>,  // each column's texts that are new in this round
+  row_count: Size = 0,
+  directory: Directory = Directory {},
+  sample: stripes.Sample = stripes.Sample {},
+}
+
+data Round { input: Input, chunks_left: Size }
+
+type Outcome = encoded(Encoded) | refused(BadLine)
+
 // The columns in `int_names` hold integers, and the others hold text.
-pub fn load(editor: Editor, name: Str, edit input: csv_input.Input, int_names: [Text]) -> Summary {
+pub fn load(
+  editor: Editor,
+  name: Str,
+  take input: Input,
+  int_names: [Text],
+  limits: Limits = Limits {},
+) -> Summary {
   if editor.database.role_of(name) is some(role) {
     fail Refusal { message: "the {role.name} {name} already exists" }
   }
@@ -24,32 +61,51 @@ pub fn load(editor: Editor, name: Str, edit input: csv_input.Input, int_names: [
   // If a table's file was removed by hand, its old indexes mustn't pass for the new table's.
   editor.database.check_has_no_index(name)
 
-  var (columns, line_count) = read_header(edit input, int_names)
+  (columns, line_count) = read_header(edit input, int_names)
+  var known = columns.map(column => Known { column }), round_size = 1
   var loader = Loader {
-    columns,
-    writer: relation.Writer(schema.table_definition(name, columns)),
-    column_bytes: List.filled(columns.size + 1, 0),
+    draft: Draft(name),
+    line_count,
+    surveys: columns.map(_ => Survey {}),
+    fresh: columns.map(_ => Interner()),
   }
 
-  while input.next(1 << 20) is some(chunk) {
-    csv_rows.each_row_in(chunk.rows(), is_start: false, (cells, nulls) => {
-      loader.add_row(cells, nulls)
-    }) catch bad {
-      fail bad.refusal(line_count)
+  loop {
+    (done, round) = cores.fold_stream(
+      Round { input, chunks_left: round_size },
+      (edit round) => round.next(limits.chunk_size),
+      :in_order,
+      loader,
+      (take chunk) => Outcome.encoded(stripes.encode(chunk, known)) catch bad { :refused(bad) },
+      (edit state, take outcome) => state.add(editor, outcome),
+    )
+
+    is_over = round.chunks_left > 0
+    (loader, input) = (done, take round.input)
+    loader.end_round(edit known, limits)
+    if loader.row_count > max_unsampled_count
+        and (is_over or loader.sample.rows.size >= limits.sample_count) {
+      loader.write_sample(editor, edit known, limits)
     }
 
-    line_count += chunk.line_count()
-    loader.writer.flush(bytes => editor.append_to_draft(name, bytes))
+    if is_over { break }
+    round_size = min(2 * round_size, max_round_size)
   }
 
-  Loader { writer, column_bytes, .. } = take loader
-  summary = writer.finish(column_bytes, bytes => editor.append_to_draft(name, bytes))
+  summary = loader.finish(editor, known)
   editor.publish(name, :table)
   summary
 }
 
+fn Round.next(edit self, size: Size) -> csv_input.Chunk? {
+  if @chunks_left == 0 { return none }
+  chunk = try @input.next(size)
+  @chunks_left -= 1
+  chunk
+}
+
 // Returns the columns, and the number of lines that it read.
-fn read_header(edit input: csv_input.Input, int_names: [Text]) -> (List<Column>, Size) {
+fn read_header(edit input: Input, int_names: [Text]) -> (List<Column>, Size) {
   var columns = List<Column>(), line_count = 0
 
   // A line that has only a byte-order mark isn't a row.
@@ -82,17 +138,101 @@ fn parse_header(cells: [Text], int_names: [Text]) -> List<Column> {
   names.map(name => Column { name, kind: if int_names.has(name) { :int } else { :text } })
 }
 
-fn Loader.add_row(edit self, cells: [Text], nulls: [Bool]) {
-  csv_rows.check_row(cells, nulls, @columns)
-  @row_count += 1
-  @entry.clear()
-  fields.put_int(edit @entry, @row_count)
-  @column_bytes[0] += @entry.size
-  for i, column in @columns {
-    start = @entry.size
-    csv_rows.put_cell(edit @entry, column, cells[i], nulls[i])
-    @column_bytes[i + 1] += @entry.size - start
+fn Loader.add(edit self, editor: Editor, take outcome: Outcome) {
+  var encoded = match take outcome {
+    :encoded(stripe) => stripe
+    :refused(bad) => fail bad.refusal(@line_count)
   }
 
-  @writer.add(@entry)
+  @line_count += encoded.line_count
+  @sample.rows.append(encoded.sample.rows.map(row => @row_count + row))
+  @sample.cells.append(encoded.sample.cells.take())
+  stripe = @write(editor, encoded)
+  @directory.stripes.push(stripe)
+  @row_count += stripe.count
+}
+
+fn Loader.write(edit self, editor: Editor, take encoded: Encoded) -> Stripe {
+  var positions = List<Size>()
+  for column, segment in take encoded.segments {
+    match take segment {
+      :done(block, survey) => {
+        @surveys[column].add(survey)
+        positions.push(block)
+      }
+      :lacking_ids(lacking) => {
+        var encoder = lacking
+        encoder.add_ids(edit @fresh[column])
+        @surveys[column].add(encoder.finish(edit encoded.blocks.bytes))
+        positions.push(encoded.blocks.end_block())
+      }
+    }
+  }
+
+  extents = @draft.add(editor, take encoded.blocks)
+  Stripe {
+    rows_before: @row_count,
+    count: encoded.row_count,
+    segments: positions.map(i => extents[i]),
+  }
+}
+
+fn Loader.end_round(edit self, edit known: [Known], limits: Limits) {
+  for i, edit each in known {
+    each.interner.absorb(@fresh[i])
+    @fresh[i] = Interner(each.interner.next_id)
+    if each.interner.byte_count() > limits.dictionary_size
+        or looks_unique(@row_count, each.interner.next_id) {
+      each.has_dictionary = false
+    }
+  }
+}
+
+// By the time that n distinct values have been drawn from d, about n² / 2d have been repeated.
+fn looks_unique(row_count: Size, distinct_count: Size) -> Bool {
+  repeat_count = row_count - distinct_count
+  distinct_count * distinct_count > 2 * max_distinct_count * (repeat_count + 1)
+}
+
+fn Loader.write_sample(edit self, editor: Editor, edit known: [Known], limits: Limits) {
+  var sheet = Sheet(known.size)
+  for cell in @sample.cells.take() { sheet.add(cell) }
+  stripe = @write(editor, stripes.encode_sheet(sheet, known, 0))
+  @directory.samples.push(table_file.Sample { stripe, rows_before: @sample.rows.take() })
+  @end_round(edit known, limits)
+}
+
+fn Loader.finish(take self, editor: Editor, take known: List<Known>) -> Summary {
+  definition = schema.table_definition(@draft.name, known.map(each => each.column))
+  var codings: List<Coding> = [:offset(Span { low: 1, high: max(@row_count, 1), has_null: false })]
+  var column_bytes: List<Size> = [@row_count * fields.encode(:int(@row_count)).size]
+  for i, each in take known {
+    kind = each.column.kind
+    (sorted, ranks) = (take each.interner).into_sorted()
+    codings.push(@surveys[i].coding(kind, sorted, @row_count))
+    column_bytes.push(@surveys[i].field_bytes(kind, @row_count))
+    if kind is :int {
+      @directory.vocabularies.push(none)
+      continue
+    }
+
+    var loose = Loose()
+    sorted.put(edit loose.bytes)
+    loose.end_block()
+    packing.put(edit loose.bytes, ranks)
+    loose.end_block()
+    extents = @draft.add(editor, loose)
+    @directory.vocabularies.push(Vocabulary { texts: extents[0], ranks: extents[1] })
+  }
+
+  summary = Summary {
+    definition,
+    entry_count: @row_count,
+    entry_bytes: column_bytes.sum(),
+    column_bytes,
+    codings,
+  }
+
+  @draft.finish(editor, @directory.encode(), summary)
+  summary
 }

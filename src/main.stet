@@ -11,6 +11,7 @@ import ./csv_rows
 import ./database
 import ./fields { Value }
 import ./loading
+import ./records
 import ./refusal { Refusal }
 import ./relation
 import ./schema
@@ -56,9 +57,12 @@ const storage_failed: u8 = 3
 fn load(folder: Path, table: Str, file: Path?, options: Load) {
   name = schema.parse_name(table)
   int_names = options.int.flat_map(list => list.split(',').map(word => schema.parse_name(word)))
-  var input = csv_input.open(file)
+  var input: csv_input.Input? = csv_input.open(file)
   io.make_folders(folder)
-  summary = database.change(folder, editor => loading.load(editor, name, edit input, int_names))
+  summary = database.change(folder, editor => {
+    loading.load(editor, name, input.take() else panic("it's loaded once"), int_names)
+  })
+
   Console.print("loaded {name}: {summary.entry_count.with_noun("row", "rows")}")
 }
 
@@ -117,12 +121,13 @@ fn drop(folder: Path, name: Str) {
 
 fn read(folder: Path, name: Str, options: Read) {
   reader = database.open(folder).reader(schema.parse_name(name))
-  definition = reader.summary.definition
+  definition = copy reader.summary.definition
   prefix = if options.key is some(key) { csv_rows.key_prefix(key.text(), definition) } else { [] }
   header = definition.parts().map(part => Value.text(definition.columns[part.column].name))
+  source = records.open(reader, definition.used_columns())
   io.with_stdout(add => {
     add(csv_rows.line_of(header))
-    reader.each_entry(prefix, entry => add(csv_rows.line_of(relation.values_of(entry, definition))))
+    source.each_entry(prefix, entry => add(csv_rows.line_of(relation.values_of(entry, definition))))
   })
 }
 

@@ -124,3 +124,20 @@ test "files that were moved by hand aren't taken for something else" with scenar
     expect run_command("db list") == refusal("j.index holds i, so it was renamed or copied")
   })
 }
+
+// These were written by the first release, whose files are all plain.
+const first_format = embed "../test/first_format/"
+
+test "the first release's files can be read, and feed new indexes" with scenarios {
+  with_orders(() => {
+    for (name, contents) in first_format { scenarios.write_file("old/{name}", contents) }
+    expect output_of("old read orders") == output_of("db read orders")
+    expect output_of("old read wide --key ann") == "customer,total,#row\nann,,3\nann,30,1\n"
+    batch = "CREATE INDEX narrow ON orders (customer); CREATE INDEX other ON orders (status, id)"
+    expect output_of("old build -", batch).contains("scan index wide\n")
+    _ = output_of("db build -", batch)
+    for name in ["narrow", "other"] {
+      expect output_of("old read {name}") == output_of("db read {name}")
+    }
+  })
+}

@@ -1,10 +1,12 @@
 // The file that holds a table or an index. It's written once, from start to end, and never changed.
 //
-// It has the blocks of entries, a block of their fences, a block with the summary, and last a
-// trailer of a fixed size, which says where those two begin.
+// It has the blocks of entries, a block with their directory, a block with the summary, and last a
+// trailer of a fixed size, which says where those two begin. In a plain file the blocks have
+// records, and the directory has their fences. `table_file` and `index_file` have the coded forms.
 import bytes { Bytes }
 import io
-import ./blocks { Damaged, Fence }
+import ./blocks { Damaged, Extent, Fence }
+import ./coding { Coding }
 import ./fields
 import ./schema { Definition }
 
@@ -17,8 +19,11 @@ pub data Summary {
   definition: Definition,
   entry_count: Size = 0,
   entry_bytes: Size = 0,
-  column_bytes: List<Size> = [],  // for a table, the total size of each column's fields
+  column_bytes: List<Size> = [],  // for a table, the most that each column's fields add up to
+  codings: List<Coding> = [],     // one for each of the table's columns, unless the file is plain
 }
+
+pub fn Summary.is_coded(self) -> Bool { @codings.size > 0 }
 
 Summary is Bytes { is_saved = true }
 
@@ -57,15 +62,26 @@ pub fn Writer.flush<E>(edit self, append: fn([u8]) fails E) {
 pub fn Writer.finish<E>(take self, column_bytes: [Size] = [], append: fn([u8]) fails E) -> Summary {
   @summary.column_bytes = column_bytes
   @packer.end_block()
-  directory_at = @packer.add_block(bytes.encode(Directory { fences: @packer.fences }))
-  summary_at = @packer.add_block(bytes.encode(@summary))
+  put_ending(edit @packer, bytes.encode(Directory { fences: @packer.fences }), @summary)
+  append(@packer.bytes())
+  @summary
+}
+
+// Returns the rest of a file whose blocks of entries end at `at`.
+pub fn ending(at: Size, directory: [u8], summary: Summary) -> List<u8> {
+  var packer = blocks.Packer(block_size, at)
+  put_ending(edit packer, directory, summary)
+  packer.bytes()
+}
+
+fn put_ending(edit packer: blocks.Packer, directory: [u8], summary: Summary) {
+  directory_at = packer.add_block(directory)
+  summary_at = packer.add_block(bytes.encode(summary))
   var trailer = List<u8>()
   trailer.put_le_i64(directory_at)
   trailer.put_le_i64(summary_at)
   trailer.extend(magic)
-  _ = @packer.add_block(trailer)
-  append(@packer.bytes())
-  @summary
+  _ = packer.add_block(trailer)
 }
 
 pub type Reader {
@@ -89,28 +105,18 @@ pub fn Reader.new(take file: io.File) -> Reader {
   Reader { file, summary, directory_at, summary_at }
 }
 
+pub fn Reader.directory(self) -> List<u8> {
+  blocks.read(@file, @directory_at, @summary_at - @directory_at)
+}
+
+pub fn Reader.damaged(self) -> Damaged { Damaged { file: @file.name } }
+
+// The directory of a plain file.
 pub fn Reader.fences(self) -> List<Fence> {
-  block = blocks.read(@file, @directory_at, @summary_at - @directory_at)
-  directory = bytes.try_decode<Directory>(block) else fail Damaged { file: @file.name }
-  directory.fences
+  (bytes.try_decode<Directory>(@directory()) else fail @damaged()).fences
 }
 
-pub fn Reader.block(self, fence: Fence) -> List<u8> { blocks.read(@file, fence.at, fence.size) }
-
-// Visits the entries that begin with a prefix, and reads only the blocks that may have one.
-pub fn Reader.each_entry<E>(self, prefix: [u8] = [], visit: fn([u8]) fails E | Damaged | io.Error) {
-  fences = @fences()
-  before_count = fences.partition_point(fence => fence.first[..] < prefix)
-  for fence in fences[max(before_count - 1, 0)..] {
-    if fence.first[..] > prefix and not fence.first.starts_with(prefix) { return }
-    records = @block(fence)
-    var at = 0
-    while at < records.size {
-      entry = blocks.next_entry(records, edit at)
-      if entry.starts_with(prefix) { visit(entry) }
-    }
-  }
-}
+pub fn Reader.block(self, extent: Extent) -> List<u8> { blocks.read(@file, extent.at, extent.size) }
 
 // Returns an entry's values, in the order of its definition's parts.
 pub fn values_of(entry: [u8], definition: Definition) -> List<fields.Value> {

@@ -1,4 +1,5 @@
 import system { FakeDisk }
+import ./records
 import ./schema { Column }
 
 with Fs, Disk, FileInfo, FileControl = FakeDisk.new()
@@ -18,7 +19,7 @@ fn write_notes(notes: [Text]) -> Summary {
 }
 
 fn read_notes() -> List<Text> {
-  reader = Reader(io.open("notes"))
+  reader = records.open(Reader(io.open("notes")), [])
   var notes = List<Text>()
   reader.each_entry(entry => {
     [:int(number), :text(note)] = values_of(entry, notes_table()) else panic("it's a note")
@@ -66,7 +67,7 @@ test "a lookup finds every entry with its prefix, wherever the blocks end" {
 
   for wanted in u8(0)..8 {
     var found = List<u8>()
-    Reader(io.open("keys")).each_entry([wanted], entry => found.push(entry[0]))
+    records.open(Reader(io.open("keys")), []).each_entry([wanted], entry => found.push(entry[0]))
     expect found == keys.filter(key => key == wanted)
   }
 }

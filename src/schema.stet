@@ -42,6 +42,11 @@ pub fn Definition.declared_key(self) -> [Part] { @key[..@key.size - 1] }
 // The fields of an entry, in order.
 pub fn Definition.parts(self) -> List<Part> { @key + @included }
 
+// The columns that it stores or tests.
+pub fn Definition.used_columns(self) -> List<Size> {
+  @parts().map(part => part.column) + @filter.map(condition => condition.column)
+}
+
 pub fn Definition.kind_of(self, part: Part) -> fields.Kind { @columns[part.column].kind }
 
 // A name becomes a file's, so it has to fit in one, and mean the same where case is ignored.

@@ -1,0 +1,70 @@
+// Reads a table or an index as blocks of records, in whichever form it's stored.
+import io
+import ./blocks { Damaged, Extent, Fence }
+import ./fields
+import ./relation { Reader }
+import ./schema { Definition }
+import ./table_file { Table }
+
+type Form = plain(Reader, List<Fence>) | table(Table)
+
+pub type Records { pub readonly definition: Definition, form: Form }
+
+// Columns other than those `wanted` may read as null.
+pub fn open(take reader: Reader, wanted: [Size]) -> Records {
+  definition = copy reader.summary.definition
+  if reader.summary.is_coded() {
+    return Records { definition, form: :table(table_file.open(reader, wanted)) }
+  }
+
+  fences = reader.fences()
+  Records { definition, form: :plain(reader, fences) }
+}
+
+pub fn Records.block_count(self) -> Size {
+  match @form {
+    :plain(_, fences) => fences.size
+    :table(table) => table.directory.stripes.size
+  }
+}
+
+// How many blocks make a few megabytes.
+pub fn Records.batch_size(self) -> Size {
+  if @form is :plain(_, _) { 64 } else { 4 }
+}
+
+pub fn Records.block(self, position: Size) -> List<u8> {
+  match @form {
+    :plain(reader, fences) =>
+      reader.block(Extent { at: fences[position].at, size: fences[position].size })
+    :table(table) => table.records(table.directory.stripes[position])
+  }
+}
+
+// Returns the first entry of a block, or at least its key.
+fn Records.first_key(self, position: Size) -> List<u8> {
+  match @form {
+    :plain(_, fences) => fences[position].first
+    :table(table) => fields.encode(:int(table.directory.stripes[position].rows_before + 1))
+  }
+}
+
+// Visits the entries whose keys begin with a prefix, and reads only the blocks that may have one.
+pub fn Records.each_entry<E>(
+  self,
+  prefix: [u8] = [],
+  visit: fn([u8]) fails E | Damaged | io.Error,
+) {
+  positions = List.filled_by(@block_count(), i => i)
+  before_count = positions.partition_point(position => @first_key(position)[..] < prefix)
+  for position in positions[max(before_count - 1, 0)..] {
+    first = @first_key(position)
+    if first[..] > prefix and not first.starts_with(prefix) { return }
+    records = @block(position)
+    var at = 0
+    while at < records.size {
+      entry = blocks.next_entry(records, edit at)
+      if entry.starts_with(prefix) { visit(entry) }
+    }
+  }
+}

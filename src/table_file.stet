@@ -1,0 +1,84 @@
+// A table that's stored by columns, so that a scan reads only the columns that it needs.
+//
+// The rows are in stripes, each with a block for each column's segment. A few more stripes repeat a
+// random sample of the rows, and each column of text has a dictionary.
+import bytes { Bytes }
+import ./blocks { Extent }
+import ./columns { Decoder }
+import ./fields
+import ./packing
+import ./relation { Reader }
+import ./texts { Dictionary }
+
+pub data Stripe {
+  rows_before: Size,
+  count: Size,
+  segments: List<Extent>,  // one for each column but the row's number
+}
+
+pub data Sample { stripe: Stripe, rows_before: List<Size> }
+
+// A column's texts in order, and then the position there of each id.
+pub data Vocabulary { texts: Extent, ranks: Extent }
+
+pub data Directory {
+  stripes: List<Stripe> = [],
+  samples: List<Sample> = [],
+  vocabularies: List<Vocabulary?> = [],  // one for each column but the row's number
+}
+
+Directory is Bytes { is_saved = true }
+
+pub fn Directory.encode(self) -> List<u8> { bytes.encode(self) }
+
+// A table that's open for reading some of its columns.
+pub type Table {
+  reader: Reader,
+  pub readonly directory: Directory,
+  pub readonly decoders: List<Decoder?>,  // one for each column, or none if it isn't being read
+}
+
+pub fn open(take reader: Reader, wanted: [Size]) -> Table {
+  directory = bytes.try_decode<Directory>(reader.directory()) else fail reader.damaged()
+  var decoders = List<Decoder?>()
+  for column, coding in reader.summary.codings {
+    if not wanted.has(column) {
+      decoders.push(none)
+    } else if column > 0 and directory.vocabularies[column - 1] is some(vocabulary) {
+      dictionary = Dictionary(texts.read(reader.block(vocabulary.texts), 0))
+      var ranks = List.filled(dictionary.count(), u64(0)), at: Size = 0
+      packing.read(reader.block(vocabulary.ranks), edit at, edit ranks)
+      decoders.push(Decoder { coding, dictionary, ranks: ranks.map(rank => u32(rank)) })
+    } else {
+      decoders.push(Decoder { coding })
+    }
+  }
+
+  Table { reader, directory, decoders }
+}
+
+// Returns a stripe's rows as the records of a plain table, with nulls in the columns that aren't
+// being read.
+pub fn Table.records(self, stripe: Stripe) -> List<u8> {
+  found = List.filled_by(stripe.segments.size, i => {
+    decoder = try @decoders[i + 1]
+    some(decoder.fields(@reader.block(stripe.segments[i]), stripe.count))
+  })
+
+  var records = List<u8>(), entry = List<u8>()
+  for row in 0..stripe.count {
+    entry.clear()
+    fields.put_int(edit entry, stripe.rows_before + row + 1)
+    for column in found {
+      if column is some(known) {
+        entry.extend(known.field(row))
+      } else {
+        fields.put_null(edit entry)
+      }
+    }
+
+    blocks.put_record(edit records, entry)
+  }
+
+  records
+}
