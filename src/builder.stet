@@ -8,9 +8,7 @@ import ./relation { Summary }
 import ./rows { Rows }
 import ./schema { Definition }
 import ./sorter { Budget, Sorter }
-import ./uniqueness { Duplicate }
-
-pub type Outcome = built(Summary) | not_unique(Duplicate)
+import ./uniqueness { Duplicate, Outcome }
 
 // The next row to take from the current batch.
 data Position { block: Size = 0, row: Size = 0 }

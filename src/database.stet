@@ -124,6 +124,10 @@ pub fn Draft.add(edit self, editor: Editor, take loose: Loose) -> List<Extent> {
   extents
 }
 
+pub fn Draft.read(edit self, editor: Editor, extent: Extent) -> List<u8> {
+  blocks.read(editor.scratch.open(draft_name(@name)), extent.at, extent.size)
+}
+
 pub fn Draft.finish(self, editor: Editor, directory: [u8], summary: Summary) {
   editor.append_to_draft(@name, relation.ending(@size, directory, summary))
 }

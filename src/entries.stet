@@ -22,6 +22,11 @@ pub fn Entries.count(self) -> Size { @planes[0].size }
 
 pub fn Entries.entry(self, at: Size) -> List<u64> { @planes.map(plane => plane[at]) }
 
+pub fn Entries.copy_entry(self, at: Size, edit words: List<u64>) {
+  words.clear()
+  for plane in @planes { words.push(plane[at]) }
+}
+
 pub fn Entries.part(self, start: Size, end: Size) -> Entries {
   Entries { planes: @planes.map(plane => copy plane[start..end]) }
 }
@@ -103,14 +108,16 @@ fn Entries.sort_ties(
   edit scratch: Scratch,
 ) {
   var from = start
-  while find_tie(@planes[sorted.plane][..end], from, sorted.shift) is some((first, after)) {
+  while @find_tie(from, end, sorted) is some((first, after)) {
     @sort(first, after, key, edit scratch)
     from = after
   }
 }
 
-// Finds the next stretch of several words that are the same from `shift` up.
-pub fn find_tie(words: [u64], from: Size, shift: Shift) -> (Size, Size)? {
+// Finds the next stretch of several entries whose words in the boundary's plane agree up to it.
+pub fn Entries.find_tie(self, from: Size, end: Size, boundary: Boundary) -> (Size, Size)? {
+  words = @planes[boundary.plane][..end]
+  shift = boundary.shift
   for i in from + 1..words.size {
     if (words[i - 1] ^ words[i]) >> shift != 0 { continue }
     var after = i + 1

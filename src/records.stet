@@ -2,29 +2,38 @@
 import io
 import ./blocks { Damaged, Extent, Fence }
 import ./fields
+import ./index_file { Index }
 import ./relation { Reader }
 import ./schema { Definition }
 import ./table_file { Table }
+import ./texts { Dictionary }
 
-type Form = plain(Reader, List<Fence>) | table(Table)
+type Form = plain(Reader, List<Fence>) | table(Table) | index(Index, List<Dictionary>)
 
 pub type Records { pub readonly definition: Definition, form: Form }
 
 // Columns other than those `wanted` may read as null.
 pub fn open(take reader: Reader, wanted: [Size]) -> Records {
   definition = copy reader.summary.definition
-  if reader.summary.is_coded() {
+  if not reader.summary.is_coded() {
+    fences = reader.fences()
+    return Records { definition, form: :plain(reader, fences) }
+  }
+
+  if definition.is_table() {
     return Records { definition, form: :table(table_file.open(reader, wanted)) }
   }
 
-  fences = reader.fences()
-  Records { definition, form: :plain(reader, fences) }
+  index = index_file.open(reader)
+  dictionaries = index.dictionaries()
+  Records { definition, form: :index(index, dictionaries) }
 }
 
 pub fn Records.block_count(self) -> Size {
   match @form {
     :plain(_, fences) => fences.size
     :table(table) => table.directory.stripes.size
+    :index(index, _) => index.block_count()
   }
 }
 
@@ -38,6 +47,18 @@ pub fn Records.block(self, position: Size) -> List<u8> {
     :plain(reader, fences) =>
       reader.block(Extent { at: fences[position].at, size: fences[position].size })
     :table(table) => table.records(table.directory.stripes[position])
+    :index(index, dictionaries) => {
+      found = index.block(position)
+      var records = List<u8>(), entry = List<u8>(), words = List<u64>()
+      for at in 0..found.count() {
+        entry.clear()
+        found.copy_entry(at, edit words)
+        index.layout.put_entry(words, dictionaries, edit entry)
+        blocks.put_record(edit records, entry)
+      }
+
+      records
+    }
   }
 }
 
@@ -46,6 +67,11 @@ fn Records.first_key(self, position: Size) -> List<u8> {
   match @form {
     :plain(_, fences) => fences[position].first
     :table(table) => fields.encode(:int(table.directory.stripes[position].rows_before + 1))
+    :index(index, dictionaries) => {
+      var entry = List<u8>()
+      index.layout.put_entry(index.first(position), dictionaries, edit entry)
+      entry
+    }
   }
 }
 

@@ -1,0 +1,271 @@
+// An index that's stored as codes.
+//
+// Each block but the last has the same number of entries, so the file is the same however the work
+// was divided. A block has the steps between its entries' first words, and then their other words.
+// The file has its own copy of the dictionaries, so it can be read without its table.
+import bytes { Bytes }
+import ./blocks { Extent, Loose }
+import ./columns { Decoder }
+import ./database { Draft, Editor }
+import ./entries { Boundary, Entries }
+import ./layout { Layout }
+import ./packing
+import ./relation { Reader, Summary }
+import ./texts { Dictionary }
+import ./uniqueness { Duplicate, Outcome }
+
+pub const entries_per_block = 4096
+
+pub data Directory {
+  blocks: List<Extent> = [],
+  firsts: List<u64> = [],            // the words of each block's first entry
+  dictionaries: List<Extent?> = [],  // one for each field
+}
+
+Directory is Bytes { is_saved = true }
+
+fn put_block(edit out: Loose, edit firsts: List<u64>, entries: Entries, start: Size, end: Size) {
+  packing.put_rising(edit out.bytes, entries.planes[0][start..end])
+  for plane in entries.planes[1..] { packing.put(edit out.bytes, plane[start..end]) }
+  for plane in entries.planes { firsts.push(plane[start]) }
+  out.end_block()
+}
+
+fn read_block(block: [u8], plane_count: Size, count: Size) -> Entries {
+  var found = Entries(plane_count, count), at: Size = 0
+  packing.read_rising(block, edit at, edit found.planes[0])
+  for edit plane in found.planes[1..] { packing.read(block, edit at, edit plane) }
+  found
+}
+
+// What an index's entries are checked for.
+// the number of fields that can't all repeat
+pub data Shape { layout: Layout, unique_count: Size? }
+
+pub fn shape_of(index: Summary) -> Shape {
+  Shape {
+    layout: layout.of_index(index.definition, index.codings),
+    unique_count: if index.definition.unique { index.definition.declared_key().size } else { none },
+  }
+}
+
+// Returns the first entry whose key is the same as the one before it. As in SQL, a key with a null
+// in it is distinct from every other.
+fn Shape.check(self, entries: Entries) -> Size? {
+  if not is_rising(entries.planes[0]) {
+    for at in 1..entries.count() {
+      if not entries.is_before(at - 1, at) {
+        panic("entries are written in order, and each only once")
+      }
+    }
+  }
+
+  key_count = try @unique_count
+  key = @layout.boundary(key_count)
+  key_start = if key.plane == 0 { key } else { Boundary { plane: 0, shift: 0 } }
+  var from = 0, words = List<u64>()
+  while entries.find_tie(from, entries.count(), key_start) is some((first, after)) {
+    for at in first + 1..after {
+      if not entries.agree(at - 1, at, key) { continue }
+      entries.copy_entry(at, edit words)
+      if @layout.fields[..key_count].all(
+        field => field.first_lane(words) != field.coding.null_code()
+      ) {
+        return at
+      }
+    }
+
+    from = after
+  }
+
+  none
+}
+
+simd fn is_rising(words: [u64]) -> Bool {
+  var falls: u64 = 0
+  for i in 1..words.size { falls |= u64(words[i] <= words[i - 1]) }
+  falls == 0
+}
+
+// Some consecutive entries of an index, made ready on any core to be written.
+pub type Piece {
+  count: Size,
+  head: Entries,  // those before the first whole block
+  blocks: Loose,
+  firsts: List<u64>,
+  tail: Entries,    // those after the last
+  edges: Entries,   // the first entry and the last
+  clash: Entries?,  // the first two that have the same key, if the index is unique
+}
+
+// `position` is the number of entries before these. If that isn't known, the writer makes the
+// blocks.
+pub fn Piece.new(shape: Shape, take entries: Entries, position: Size?) -> Piece {
+  count = entries.count()
+  clash = shape.check(entries).map(at => entries.part(at - 1, at + 1))
+  var edges = entries.part(0, min(count, 1)), blocks = Loose(), firsts = List<u64>()
+  edges.extend(entries, max(count - 1, 0), count)
+  before_count = position else return Piece {
+    count,
+    tail: entries.part(0, 0),
+    head: entries,
+    blocks,
+    firsts,
+    edges,
+    clash,
+  }
+
+  var at = min((-before_count).floor_mod(entries_per_block), count)
+  head = entries.part(0, at)
+  blocks.bytes.reserve((count - at) * shape.layout.bit_count() / 8)
+  while at + entries_per_block <= count {
+    put_block(edit blocks, edit firsts, entries, at, at + entries_per_block)
+    at += entries_per_block
+  }
+
+  Piece { count, head, blocks, firsts, tail: entries.part(at, count), edges, clash }
+}
+
+pub type Writer {
+  shape: Shape,
+  draft: Draft,
+  directory: Directory = Directory {},
+  pub readonly count: Size = 0,
+  open: Entries,  // those that aren't in a block yet
+  last: Entries,
+  clash: Entries? = none,
+}
+
+pub fn Writer.new(name: Str, take shape: Shape) -> Writer {
+  empty = Entries(shape.layout.plane_count)
+  Writer { shape, draft: Draft(name), open: empty, last: empty }
+}
+
+pub fn Writer.has_failed(self) -> Bool { @clash is not none }
+
+pub fn Writer.add(edit self, editor: Editor, take piece: Piece) {
+  if piece.count == 0 or @has_failed() { return }
+  @last.extend(piece.edges, 0, 1)
+  @clash = if @shape.check(@last) is not none { @last } else { piece.clash }
+  if @has_failed() { return }
+
+  @last = piece.edges.part(1, 2)
+  @count += piece.count
+  @open.extend(piece.head, 0, piece.head.count())
+  @write_open(editor, @open.count() - @open.count() % entries_per_block)
+  if piece.head.count() == piece.count { return }
+  if @open.count() > 0 { panic("a piece was told its position") }
+  @directory.firsts.extend(piece.firsts)
+  @directory.blocks.append(@draft.add(editor, take piece.blocks))
+  @open = take piece.tail
+}
+
+fn Writer.write_open(edit self, editor: Editor, count: Size) {
+  if count == 0 { return }
+  var loose = Loose()
+  for at in 0..count by entries_per_block {
+    put_block(edit loose, edit @directory.firsts, @open, at, min(at + entries_per_block, count))
+  }
+
+  @directory.blocks.append(@draft.add(editor, loose))
+  for edit plane in @open.planes { plane.remove_range(0, count) }
+}
+
+// Completes the draft, or removes it if it failed its uniqueness check. `decoders` are the table's.
+pub fn Writer.finish(take self, editor: Editor, index: Summary, decoders: [Decoder?]) -> Outcome {
+  if @clash is some(pair) {
+    editor.discard_draft(@draft.name)
+    dictionaries = @shape.layout.fields.map(field => decoder_of(field, decoders).dictionary)
+    var earlier = List<u8>(), later = List<u8>()
+    @shape.layout.put_entry(pair.entry(0), dictionaries, edit earlier)
+    @shape.layout.put_entry(pair.entry(1), dictionaries, edit later)
+    return :not_unique(Duplicate { earlier, later })
+  }
+
+  @write_open(editor, @open.count())
+  for i in 0..@shape.layout.fields.size {
+    field = copy @shape.layout.fields[i]
+    extent = if field.coding is :ranked(_) {
+      some(@write_dictionary(editor, field, decoder_of(field, decoders).dictionary))
+    } else {
+      none
+    }
+
+    @directory.dictionaries.push(extent)
+  }
+
+  summary = Summary {
+    definition: index.definition,
+    entry_count: @count,
+    entry_bytes: @count * @shape.layout.bit_count() / 8,
+    column_bytes: [],
+    codings: index.codings,
+  }
+
+  @draft.finish(editor, bytes.encode(@directory), summary)
+  :built(summary)
+}
+
+fn decoder_of(field: layout.Field, decoders: [Decoder?]) -> read Decoder {
+  from decoders
+
+  decoders[field.part.column] else panic("the index's columns are being read")
+}
+
+// A small index doesn't get all of a large dictionary, but only the texts that it uses.
+fn Writer.write_dictionary(
+  edit self,
+  editor: Editor,
+  field: layout.Field,
+  dictionary: Dictionary,
+) -> Extent {
+  var loose = Loose()
+  if 2 * @count >= dictionary.count() {
+    dictionary.texts.put(edit loose.bytes)
+  } else {
+    var is_used = List.filled(dictionary.count(), false), words = List<u64>()
+    for i, extent in @directory.blocks {
+      count = min(entries_per_block, @count - i * entries_per_block)
+      found = read_block(@draft.read(editor, extent), @shape.layout.plane_count, count)
+      for at in 0..count {
+        found.copy_entry(at, edit words)
+        is_used[Int(field.first_lane(words))] = true
+      }
+    }
+
+    dictionary.keeping(is_used).put(edit loose.bytes)
+  }
+
+  loose.end_block()
+  @draft.add(editor, loose)[0]
+}
+
+// An index that's open for reading.
+pub type Index { reader: Reader, pub readonly layout: Layout, directory: Directory }
+
+pub fn open(take reader: Reader) -> Index {
+  directory = bytes.try_decode<Directory>(reader.directory()) else fail reader.damaged()
+  Index { layout: shape_of(reader.summary).layout, reader, directory }
+}
+
+pub fn Index.block_count(self) -> Size { @directory.blocks.size }
+
+pub fn Index.first(self, position: Size) -> [u64] {
+  @directory.firsts.chunk(position, @layout.plane_count)
+}
+
+pub fn Index.block(self, position: Size) -> Entries {
+  count = min(entries_per_block, @reader.summary.entry_count - position * entries_per_block)
+  read_block(@reader.block(@directory.blocks[position]), @layout.plane_count, count)
+}
+
+// Returns one for each field.
+pub fn Index.dictionaries(self) -> List<Dictionary> {
+  @directory.dictionaries.map(place => {
+    if place is some(extent) {
+      Dictionary(texts.read(@reader.block(extent), 0))
+    } else {
+      Dictionary()
+    }
+  })
+}

@@ -1,0 +1,97 @@
+// Where the codes of an entry's fields are, in its words.
+//
+// Lanes follow one another from the highest bits down, and none is split between words. Those of a
+// descending field have their bits flipped. So entries sort by their words.
+import ./coding { Coding }
+import ./entries { Boundary, Shift }
+import ./fields
+import ./packing { low_bits }
+import ./schema { Definition, Part }
+import ./texts { Dictionary }
+
+pub data Lane { plane: Size, shift: Shift, width: Int }
+
+pub inline fn Lane.of(self, word: u64) -> u64 { (word >> @shift) & low_bits(@width) }
+
+pub data Field { part: Part, coding: Coding, lanes: List<Lane> }
+
+// Returns the field's first lane, as it would be if the field were ascending.
+pub fn Field.first_lane(self, words: [u64]) -> u64 { @ascending(@lanes[0], words) }
+
+fn Field.ascending(self, lane: Lane, words: [u64]) -> u64 {
+  lane.of(if @part.descending { ~words[lane.plane] } else { words[lane.plane] })
+}
+
+// Adds the ascending field that an entry has here. `lanes` is scratch space.
+pub fn Field.put(
+  self,
+  words: [u64],
+  dictionary: Dictionary,
+  edit lanes: List<u64>,
+  edit out: List<u8>,
+) {
+  lanes.clear()
+  for lane in @lanes { lanes.push(@ascending(lane, words)) }
+  @coding.put_field(lanes, dictionary, edit out)
+}
+
+pub data Layout { fields: List<Field>, plane_count: Size }
+
+pub fn of_index(index: Definition, codings: [Coding]) -> Layout {
+  var placed = List<Field>(), used: List<Int> = [0]
+  for part in index.parts() {
+    var lanes = List<Lane>()
+    for needed in codings[part.column].widths() {
+      width = max(needed, 1)
+      if used[used.size - 1] + width > 64 { used.push(0) }
+      used[used.size - 1] += width
+      lanes.push(Lane { plane: used.size - 1, shift: 64 - used[used.size - 1], width })
+    }
+
+    placed.push(Field { part, coding: codings[part.column], lanes })
+  }
+
+  // The bits that are left over are the highest, so that they take no space when they're packed.
+  for edit field in placed {
+    for edit lane in field.lanes { lane.shift -= 64 - used[lane.plane] }
+  }
+
+  Layout { fields: placed, plane_count: used.size }
+}
+
+// Each lane of the `wanted` columns has a plane to itself, and the other columns have no lanes.
+pub fn of_table(table: Definition, codings: [Coding], wanted: [Size]) -> Layout {
+  var placed = List<Field>(), plane_count = 0
+  for part in table.parts() {
+    coding = codings[part.column]
+    widths = if wanted.has(part.column) { coding.widths() } else { [] }
+    lanes = List.filled_by(widths.size, i => Lane {
+      plane: plane_count + i,
+      shift: 0,
+      width: max(widths[i], 1),
+    })
+
+    plane_count += lanes.size
+    placed.push(Field { part, coding, lanes })
+  }
+
+  Layout { fields: placed, plane_count }
+}
+
+pub fn Layout.bit_count(self) -> Size { @fields.sum(field => field.lanes.sum(lane => lane.width)) }
+
+// Where the first `count` fields end.
+pub fn Layout.boundary(self, count: Size) -> Boundary {
+  lane = @fields[count - 1].lanes.last() else panic("the field is being read")
+  Boundary { plane: lane.plane, shift: lane.shift }
+}
+
+// Adds an entry's plain form. There's a dictionary for each field.
+pub fn Layout.put_entry(self, words: [u64], dictionaries: [Dictionary], edit out: List<u8>) {
+  var lanes = List<u64>()
+  for i, field in @fields {
+    start = out.size
+    field.put(words, dictionaries[i], edit lanes, edit out)
+    if field.part.descending { fields.flip(edit out[start..]) }
+  }
+}
