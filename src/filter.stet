@@ -27,6 +27,16 @@ pub fn Test.accepts(self, field: [u8]) -> Bool {
   }
 }
 
+// The fields that it compares with.
+pub fn Test.values(self) -> List<List<u8>> {
+  match self {
+    :is_null | :not_null => []
+    :one_of(choices) => choices
+    :other_than(excluded) => [excluded]
+    :above(bound) | :below(bound) => [bound.field]
+  }
+}
+
 // Says whether every field that passes this test passes the other. It may miss a case, such as that
 // an int above 4 is at least 5, which only costs a chance to share work.
 pub fn Test.implies(self, other: Test) -> Bool {
