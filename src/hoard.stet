@@ -1,0 +1,90 @@
+// The runs of one index, which are held in memory or else spilled to a file of the scratch folder.
+import io
+import ./blocks { Extent, Loose }
+import ./buckets { Run }
+import ./entries { Entries }
+import ./sorter { Budget }
+
+type Spill { file: Text, allowance: Size, size: Size = 0 }
+  claim @size <= @allowance
+
+// Adds blocks to the file, or returns none if that would take more than the allowance.
+fn Spill.add(edit self, scratch: io.Folder, take loose: Loose) -> List<Extent>? {
+  claim before io.File.add(_, data) { old @size + data.size <= old @allowance }
+  claim @size >= old @size
+
+  extents = loose.seal(@size)
+  if @size + loose.bytes.size > @allowance { return none }
+  @size += loose.bytes.size
+  file = scratch.open_to_write(@file, durable: false)
+  file.add(loose.bytes)
+  file.close()
+  extents
+}
+
+pub type Hoard {
+  memory: Size,
+  spill: Spill,
+  counts: List<Size>,           // for each bucket
+  spilled: List<List<Extent>>,  // for each bucket, its blocks of parcels
+  held: List<Run> = [],         // These came after all that were spilled.
+  held_size: Size = 0,
+}
+
+pub fn Hoard.new(index: Str, bucket_count: Size, budget: Budget) -> Hoard {
+  Hoard {
+    memory: budget.memory,
+    spill: Spill { file: "{index}.runs", allowance: budget.temp },
+    counts: List.filled(bucket_count, Size(0)),
+    spilled: List.filled_by(bucket_count, _ => List<Extent>()),
+  }
+}
+
+pub fn Hoard.counts(self) -> [Size] { @counts }
+
+pub fn Hoard.spilled_size(self) -> Size { @spill.size }
+
+// The buckets were chosen to fit, going by a sample. If they don't quite, memory takes the excess.
+pub fn Hoard.add(edit self, scratch: io.Folder, take run: Run) {
+  for bucket, count in run.counts { @counts[bucket] += count }
+  @held_size += run.bytes.size
+  @held.push(run)
+  needed = @held_size + @counts.size * blocks.checksum_size
+  if @held_size > @memory and @spill.size + needed <= @spill.allowance { @spill_held(scratch) }
+}
+
+// Each bucket's parcels are put together, so that they take one read.
+fn Hoard.spill_held(edit self, scratch: io.Folder) {
+  var loose = Loose(), first = 0
+  for bucket in 0..@counts.size {
+    for run in @held { loose.bytes.extend(run.bucket(bucket)) }
+    loose.end_block()
+    if loose.bytes.size < 1 << 20 and bucket + 1 < @counts.size { continue }
+    extents = @spill.add(scratch, replace(edit loose, Loose())) else panic("there was room")
+    for i, extent in extents {
+      if extent.size > blocks.checksum_size { @spilled[first + i].push(extent) }
+    }
+
+    first = bucket + 1
+  }
+
+  (@held, @held_size) = ([], 0)
+}
+
+// Returns a bucket's entries, in the order that they were added.
+pub fn Hoard.gather(self, scratch: io.Folder, bucket: Size, plane_count: Size) -> Entries {
+  var found = Entries(plane_count, @counts[bucket]), at: Size = 0
+  if @spilled[bucket].size > 0 {
+    file = scratch.open(@spill.file)
+    for extent in @spilled[bucket] {
+      buckets.unpack(blocks.read(file, extent.at, extent.size), edit found, edit at)
+    }
+  }
+
+  for run in @held { buckets.unpack(run.bucket(bucket), edit found, edit at) }
+  found
+}
+
+pub fn Hoard.discard(take self, scratch: io.Folder) {
+  if @spill.size > 0 { scratch.remove(@spill.file, durable: false) }
+}
