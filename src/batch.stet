@@ -2,6 +2,7 @@
 import io
 import ./blocks { Damaged }
 import ./builder { Builder }
+import ./coded_scan
 import ./database { Database, Editor }
 import ./estimates
 import ./planner { Scan }
@@ -9,8 +10,11 @@ import ./progress { Totals }
 import ./records
 import ./refusal { Refusal }
 import ./relation { Summary }
+import ./schema { Definition }
 import ./sorter { Budget }
+import ./source
 import ./sql { Request }
+import ./uniqueness { Outcome }
 
 pub data Settings {
   budget: Budget,
@@ -65,7 +69,10 @@ pub fn plan(database: Database, statements: Str, settings: Settings) {
     shares = planner.divide(settings.budget, scan.targets)
     for i, target in scan.targets {
       index = target.request.definition
-      if target.temp_need(shares[i].memory) > shares[i].temp { progress.may_scan_again(index) }
+      if target.temp_need(settings.budget, shares.size) > shares[i].temp {
+        progress.may_scan_again(index)
+      }
+
       catalog.push(estimates.forecast(planner.table_of(catalog, index), index))
     }
 
@@ -103,40 +110,63 @@ fn run_scan(editor: Editor, scan: Scan, budget: Budget, edit totals: Totals) -> 
   claim before io.Folder.remove(folder) { identical(folder, editor.scratch) }
 
   progress.scanning(scan)
-  needed = scan.targets.flat_map(target => target.request.definition.used_columns())
-  source = records.open(editor.database.reader(scan.source.definition.name), needed)
   shares = planner.divide(budget, scan.targets)
-  var builders = List.filled_by(shares.size, i => {
-    Builder(source.definition, scan.targets[i].request.definition, shares[i])
-  })
-
-  builder.read_into(edit builders, editor, source)
-  totals.scan_count += 1
-
+  columns = scan.targets.flat_map(target => target.request.definition.used_columns())
   var published = List<Summary>(), temp_peak = 0
-  for i in 0..shares.size {
-    index = scan.targets[i].request.definition
-    while not builders[0].end_scan(editor) {
-      progress.scanning_again(index)
-      builder.read_into(edit builders[..1], editor, source)
-      totals.scan_count += 1
-    }
+  totals.scan_count += 1
+  if scan.targets[0].bound.is_coded() {
+    from = source.open(editor.database, scan.source, columns)
+    for i, started in take coded_scan.start(editor, from, scan, shares) {
+      index = scan.targets[i].request.definition
+      (outcome, temp_size) = started.finish(editor, from, () => {
+        progress.scanning_again(index)
+        totals.scan_count += 1
+      })
 
-    temp_peak += builders[0].temp_peak()
-    match builders.remove(0).finish(editor) {
-      :built(summary) => {
-        editor.publish(index.name, :index)
-        progress.published(summary)
-        totals.built_count += 1
-        published.push(summary)
+      temp_peak += temp_size
+      conclude(editor, index, outcome, edit published, edit totals)
+    }
+  } else {
+    from = records.open(editor.database.reader(scan.source.definition.name), columns)
+    var builders = List.filled_by(shares.size, i => {
+      Builder(from.definition, scan.targets[i].request.definition, shares[i])
+    })
+
+    builder.read_into(edit builders, editor, from)
+    for target in scan.targets {
+      index = target.request.definition
+      while not builders[0].end_scan(editor) {
+        progress.scanning_again(index)
+        builder.read_into(edit builders[..1], editor, from)
+        totals.scan_count += 1
       }
-      :not_unique(duplicate) => {
-        progress.not_unique(index, duplicate)
-        totals.failed_count += 1
-      }
+
+      temp_peak += builders[0].temp_peak()
+      conclude(editor, index, builders.remove(0).finish(editor), edit published, edit totals)
     }
   }
 
   totals.temp_peak = max(totals.temp_peak, temp_peak)
   published
+}
+
+fn conclude(
+  editor: Editor,
+  index: Definition,
+  take outcome: Outcome,
+  edit published: List<Summary>,
+  edit totals: Totals,
+) {
+  match take outcome {
+    :built(summary) => {
+      editor.publish(index.name, :index)
+      progress.published(summary)
+      totals.built_count += 1
+      published.push(summary)
+    }
+    :not_unique(duplicate) => {
+      progress.not_unique(index, duplicate)
+      totals.failed_count += 1
+    }
+  }
 }

@@ -1,8 +1,8 @@
 import server/scenarios { run_command }
-import ./commands { output_of, refusal, with_orders }
+import ./commands { Form, output_of, refusal, with_orders, with_orders_as }
 
 test "an index has the chosen rows in order, with nulls last and ties by row" with scenarios {
-  with_orders(() => {
+  with_orders_as(each(Form.all), () => {
     _ = output_of(
       "db build -",
       """
@@ -33,7 +33,7 @@ fn published(output: Str) -> Text {
 }
 
 test "the most useful index is published first" with scenarios {
-  with_orders(() => {
+  with_orders_as(each(Form.all), () => {
     output = output_of(
       "db build -",
       """
@@ -48,7 +48,7 @@ test "the most useful index is published first" with scenarios {
 
 test "an index that's already built is kept, and can't be redefined" with scenarios {
   first = "CREATE INDEX a ON orders (id);"
-  with_orders(() => {
+  with_orders_as(each(Form.all), () => {
     _ = output_of("db build -", first)
     expect published(output_of("db build -", "{first} CREATE INDEX b ON orders (total)")) == "b"
     for name in ["a", "orders"] {
@@ -59,7 +59,7 @@ test "an index that's already built is kept, and can't be redefined" with scenar
 }
 
 test "a failed uniqueness check costs only its own index" with scenarios {
-  with_orders(() => {
+  with_orders_as(each(Form.all), () => {
     result = run_command(
       "db build -",
       """
@@ -78,7 +78,7 @@ test "a failed uniqueness check costs only its own index" with scenarios {
 
 test "keys with a null in them never clash" with scenarios {
   direction = each("ASC", "DESC")
-  with_orders(() => {
+  with_orders_as(each(Form.all), () => {
     _ = output_of("db load t -", "a,b\nx,\nx,\n,\"\"\n,\"\"\nx,\"\"\n")
     _ = output_of("db build -", "CREATE UNIQUE INDEX i ON t (a {direction}, b {direction})")
     expect output_of("db read i").lines().size == 6
@@ -86,7 +86,7 @@ test "keys with a null in them never clash" with scenarios {
 }
 
 test "a build shares scans, derives indexes and reuses their order" with scenarios {
-  with_orders(() => {
+  with_orders_as(each(Form.all), () => {
     output = output_of(
       "db build -",
       """
@@ -118,7 +118,7 @@ test "a build shares scans, derives indexes and reuses their order" with scenari
 }
 
 test "an index from an earlier batch feeds a later one" with scenarios {
-  with_orders(() => {
+  with_orders_as(each(Form.all), () => {
     _ = output_of("db build -", "CREATE INDEX wide ON orders (customer, total)")
     output = output_of("db build -", "CREATE INDEX narrow ON orders (customer)")
     expect output.starts_with("scan index wide\n")
@@ -126,7 +126,7 @@ test "an index from an earlier batch feeds a later one" with scenarios {
 }
 
 test "an index whose source fails its uniqueness check is built from another" with scenarios {
-  with_orders(() => {
+  with_orders_as(each(Form.all), () => {
     result = run_command(
       "db build -",
       """
@@ -140,7 +140,7 @@ test "an index whose source fails its uniqueness check is built from another" wi
 }
 
 test "one table's index never feeds another table's" with scenarios {
-  with_orders(() => {
+  with_orders_as(each(Form.all), () => {
     _ = output_of("db load other - --int id,total", "id,customer,status,total\n9,cy,open,1\n")
     _ = output_of(
       "db build -",
@@ -154,8 +154,10 @@ const nested =
   "CREATE INDEX narrow ON orders (customer); CREATE INDEX wide ON orders (customer, id)"
 
 test "a plan shows the schedule, and builds nothing" with scenarios {
-  with_orders(() => {
-    expect output_of("db plan - --memory 100B --temp-limit 10B", nested) == """
+  form = each(Form.all)
+  options = "{form.little_memory} --temp-limit 10B"
+  with_orders_as(form, () => {
+    expect output_of("db plan - {options}", nested) == """
       scan table orders
         for wide: full sort
         wide may take several scans, to stay within the temporary space
@@ -166,7 +168,7 @@ test "a plan shows the schedule, and builds nothing" with scenarios {
 
       """
     expect output_of("db list").lines().size == 2
-    expect output_of("db build - --memory 100B --temp-limit 10B", nested).contains("scanning again")
+    expect output_of("db build - {options}", nested).contains("scanning again")
     expect output_of("db plan -", nested) == "nothing is left to build\n"
     for size in ["lots", "256"] {
       expect run_command("db plan - --temp-limit {size}", nested)

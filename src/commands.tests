@@ -24,6 +24,26 @@ pub fn with_orders(scene: fn()) {
   })
 }
 
+// These were written by the first release, whose files are all plain.
+pub const first_format = embed "../test/first_format/"
+
+// How a table is stored, with options that leave too little room to sort the orders in.
+pub table Form | little_memory: Str {
+  plain        | "--memory 100B"
+  coded        | "--memory 0"
+}
+
+// Runs a scene like `with_orders`, but with the table in either form.
+pub fn with_orders_as(form: Form, scene: fn()) {
+  with_orders(() => {
+    for (name, contents) in first_format {
+      if form is :plain and name == "orders.table" { scenarios.write_file("db/{name}", contents) }
+    }
+
+    scene()
+  })
+}
+
 // Runs a command that has to succeed.
 pub fn output_of(arguments: Str, input: Str = "") -> Text {
   result = run_command(arguments, input)

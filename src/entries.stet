@@ -12,6 +12,19 @@ pub data Entries { planes: List<List<u64>> }
 // `shift` up.
 pub data Boundary { plane: Size, shift: Shift }
 
+// Returns the lowest words that agree with these up to the boundary.
+pub fn Boundary.start_of(self, words: [u64]) -> List<u64> {
+  List.filled_by(words.size, plane => {
+    if plane < @plane {
+      words[plane]
+    } else if plane == @plane {
+      words[plane] & ~low_bits(@shift)
+    } else {
+      0
+    }
+  })
+}
+
 pub type Shift = Int where 0 <= it < 64
 
 pub fn Entries.new(plane_count: Size, count: Size = 0) -> Entries {
@@ -35,8 +48,8 @@ pub fn Entries.extend(edit self, other: Entries, start: Size, end: Size) {
   for i, plane in other.planes { @planes[i].extend(plane[start..end]) }
 }
 
-pub fn Entries.clear(edit self) {
-  for edit plane in @planes { plane.clear() }
+pub fn Entries.reserve(edit self, count: Size) {
+  for edit plane in @planes { plane.reserve(count) }
 }
 
 pub fn Entries.is_before(self, a: Size, b: Size) -> Bool {
@@ -60,6 +73,28 @@ pub fn Entries.agree(self, a: Size, b: Size, up_to: Boundary) -> Bool {
   last = @planes[up_to.plane]
   (last[a] ^ last[b]) >> up_to.shift == 0
     and @planes[..up_to.plane].all(plane => plane[a] == plane[b])
+}
+
+// Returns how many entries are below the one with these words. They have to be sorted.
+pub fn Entries.count_below(self, words: [u64]) -> Size {
+  first_failing(0, @count(), at => @is_below(at, words))
+}
+
+// Returns the end of the entries that agree with this one up to a boundary, which are together.
+pub fn Entries.end_of_group(self, at: Size, group: Boundary) -> Size {
+  var step = 16
+  while at + step < @count() and @agree(at, at + step, group) { step *= 4 }
+  first_failing(at + 1, min(at + step, @count()), other => @agree(at, other, group))
+}
+
+inline fn first_failing(start: Size, end: Size, passes: fn(Size) -> Bool) -> Size {
+  var low = start, high = end
+  while low < high {
+    middle = (low + high) / 2
+    (low, high) = if passes(middle) { (middle + 1, high) } else { (low, middle) }
+  }
+
+  low
 }
 
 // The lists that sorting works in, which are kept from one call to the next.

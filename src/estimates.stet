@@ -1,7 +1,8 @@
 // How large an index will be, and how much work each source would make of it.
 //
 // Work is in rough nanoseconds. A bad estimate makes a build slower, but can't make it wrong.
-import ./feed
+import ./feed { Feed }
+import ./layout
 import ./relation { Summary }
 import ./schema { Definition }
 
@@ -9,12 +10,29 @@ const read_work_per_byte = 1.0
 const read_work_per_entry = 4.0
 const sort_work_per_entry = 100.0
 
-// The most that an index can hold, if it's fed from this source.
+// The same for coded relations. A table's rows are read only in the few columns that are needed.
+const coded_read_work_per_row = 1.6
+const coded_read_work_per_entry = 0.7
+const coded_read_work_per_byte = 0.1
+const group_sort_work_per_entry = 2.4
+const table_sort_work_per_entry = 4.0  // Its rows' numbers are in order already.
+const index_sort_work_per_entry = 6.0
+
+const max_small_group_size = 32_768.0
+
+// The most that an index can hold, if it's fed from this source. It's coded if all its columns are.
 pub fn upper_bound(table: Summary, source: Summary, index: Definition) -> Summary {
+  entry_count = source.entry_count
+  if table.is_coded()
+      and index.used_columns().all(column => table.codings[column] is not :uncoded) {
+    entry_bytes = entry_count * layout.of_index(index, table.codings).bit_count() / 8
+    return Summary { definition: index, entry_count, entry_bytes, codings: table.codings }
+  }
+
   all_rows_bytes = index.parts().sum(part => table.column_bytes[part.column])
   Summary {
     definition: index,
-    entry_count: source.entry_count,
+    entry_count,
     entry_bytes: min(all_rows_bytes, source.entry_bytes),
     codings: [],
   }
@@ -32,13 +50,45 @@ pub fn forecast(table: Summary, index: Definition) -> Summary {
 }
 
 pub fn read_work(source: Summary) -> F64 {
-  F64(source.entry_bytes) * read_work_per_byte + F64(source.entry_count) * read_work_per_entry
+  (count, bytes) = (F64(source.entry_count), F64(source.entry_bytes))
+  if not source.is_coded() {
+    return bytes * read_work_per_byte + count * read_work_per_entry
+  }
+
+  if source.definition.is_table() { return count * coded_read_work_per_row }
+  bytes * coded_read_work_per_byte + count * coded_read_work_per_entry
 }
 
 // Each field that's already in order leaves smaller groups to sort.
-pub fn sort_work(index: Summary, presorted: Size) -> F64 {
+pub fn sort_work(source: Summary, index: Summary, presorted: Size) -> F64 {
   if presorted == index.definition.key.size { return 0.0 }
-  F64(index.entry_count) * sort_work_per_entry / F64(1 + presorted)
+  F64(index.entry_count)
+    * if not index.is_coded() {
+      sort_work_per_entry / F64(1 + presorted)
+    } else if has_small_groups(index, presorted) {
+      group_sort_work_per_entry
+    } else if source.definition.is_table() {
+      table_sort_work_per_entry
+    } else {
+      index_sort_work_per_entry
+    }
+}
+
+// Guesses whether a coded index's groups can each be sorted as they're read, by supposing that
+// every code is as common as any other.
+pub fn has_small_groups(index: Summary, presorted: Size) -> Bool {
+  var size = F64(index.entry_count)
+  for part in index.definition.key[..presorted] {
+    size /= F64(index.codings[part.column].highest()) + 1.0
+  }
+
+  presorted > 0 and size <= max_small_group_size
+}
+
+// An index feeds only those that are stored as it is, but a table feeds both kinds.
+pub fn way_between(source: Summary, index: Summary) -> Feed? {
+  if not source.definition.is_table() and source.is_coded() != index.is_coded() { return none }
+  feed.between(source.definition, index.definition)
 }
 
 pub data Route { source: Size, work: F64 }
@@ -47,8 +97,8 @@ pub data Route { source: Size, work: F64 }
 pub fn best_route(sources: [Summary], index: Summary) -> Route {
   var best: Route? = none
   for position, source in sources {
-    way = feed.between(source.definition, index.definition) else continue
-    work = read_work(source) + sort_work(index, way.presorted)
+    way = way_between(source, index) else continue
+    work = read_work(source) + sort_work(source, index, way.presorted)
     if best is some(known) and known.work <= work { continue }
     best = Route { source: position, work }
   }

@@ -1,10 +1,11 @@
 // What a build leaves behind when it's interrupted, or watched while it runs.
 import sim
 import server/scenarios { check_concurrent, main_host, power_loss, run_command, write_file }
-import ./commands { output_of, with_orders }
+import ./commands { Form, output_of, with_orders_as }
 
 // With so little room, this spills, scans twice for one index, derives another and fails a check.
-const build = "db build batch.sql --memory 100B --temp-limit 60B"
+fn build_command(form: Form) -> Text { "db build batch.sql {form.little_memory} --temp-limit 60B" }
+
 const batch = """
   CREATE INDEX wide ON orders (customer, total) PRIORITY 3;
   CREATE UNIQUE INDEX clash ON orders (total) PRIORITY 2;
@@ -17,11 +18,13 @@ table Built | contents: Str {
   narrow    | "customer,#row\nann,1\nann,3\nbo,2\nbo,5\n,4\n"
 }
 
-fn with_batch(scene: fn()) {
-  with_orders(() => {
+// Passes the command to a scene, for each form of the table.
+fn with_batch(scene: fn(Str)) {
+  form = each(Form.all)
+  with_orders_as(form, () => {
     _ = output_of("db build -", "CREATE INDEX earlier ON orders (status)")
     write_file("batch.sql", batch)
-    scene()
+    scene(build_command(form))
   })
 }
 
@@ -49,7 +52,7 @@ fn run_sizes() -> List<Int> {
 test "whatever fails, finished indexes are kept, and the next run builds the rest" with scenarios {
   set_time_limit(120s)
   has_power_cuts = each(false, true)
-  with_batch(() => {
+  with_batch(build => {
     left_out: List<sim.FaultKind> = if has_power_cuts { [] } else { [:power_loss] }
     first = simulate(except: left_out, () => run_command(build))
     visible = visible_indexes()
@@ -76,7 +79,7 @@ test "whatever fails, finished indexes are kept, and the next run builds the res
 test "at every step, runs are within the limit and finished indexes can be read" with scenarios {
   set_time_limit(120s)
   var most_seen = 0, counts_seen = List<Int>()
-  with_batch(() => {
+  with_batch(build => {
     for operation in 1..10_000 {
       (_, seen) = sim.pause_at_file_operation(
         operation,
@@ -98,7 +101,7 @@ test "at every step, runs are within the limit and finished indexes can be read"
 
 test "two builds at once act as if one ran after the other" with scenarios {
   set_time_limit(120s)
-  with_batch(() => check_concurrent(build, "db build batch.sql", reads: [
+  with_batch(build => check_concurrent(build, "db build batch.sql", reads: [
     "db list", "db read narrow",
   ]))
 }

@@ -1,5 +1,5 @@
 import server/scenarios { CommandResult, check_all_or_nothing, check_concurrent, run_command }
-import ./commands { output_of, refusal, with_empty_machine, with_orders }
+import ./commands { first_format, output_of, refusal, with_empty_machine, with_orders }
 
 test "a table reads back with its rows numbered" with scenarios {
   with_orders(() => {
@@ -124,9 +124,6 @@ test "files that were moved by hand aren't taken for something else" with scenar
     expect run_command("db list") == refusal("j.index holds i, so it was renamed or copied")
   })
 }
-
-// These were written by the first release, whose files are all plain.
-const first_format = embed "../test/first_format/"
 
 test "the first release's files can be read, and feed new indexes" with scenarios {
   with_orders(() => {

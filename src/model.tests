@@ -7,9 +7,21 @@ import ./commands { output_of, with_empty_machine }
 // A cell is null, or a position in its column's values, which are listed in increasing order.
 type Row = List<Int?>
 
-const names: List<Text> = ["a", "b", "s", "t"]
+const names: List<Text> = ["a", "b", "s", "t", "spelled", "uncoded"]
 const ints: List<Text> = ["-300", "0", "7", "70000"]
 const texts: List<Text> = ["", "a long shared start", "a long shared start, and more", "é"]
+
+// The last two columns have texts that are too long for a dictionary. One's differ only at their
+// ends, so they're spelled out as codes. The other's can't be, so its indexes are plain.
+const long_text = "x".repeat(1100)
+
+fn text_in(column: Int, value: Int) -> Text {
+  match names[column] {
+    "spelled" => long_text + texts[value]
+    "uncoded" if value == 2 => long_text
+    else => texts[value]
+  }
+}
 
 table Operator | sign: Str {
   equal        | "="
@@ -40,8 +52,8 @@ fn random_rows(edit rng: Rng) -> List<Row> {
   })
 }
 
-fn random_index(edit rng: Rng, name: Str) -> Index {
-  var columns: List<Int> = [2, 0, 1, 3]
+fn random_index(edit rng: Rng, name: Str, other_text: Int) -> Index {
+  var columns: List<Int> = [2, 0, 1, other_text]
   rng.shuffle(edit columns[rng.below(4)..])
   key_size = 1 + rng.below(3)
   Index {
@@ -62,11 +74,12 @@ fn random_index(edit rng: Rng, name: Str) -> Index {
 fn as_csv(column: Int, cell: Int?) -> Text {
   value = cell else return ""
   if column < 2 { return ints[value] }
-  if texts[value].is_empty() or texts[value].has(',') { "\"{texts[value]}\"" } else { texts[value] }
+  text = text_in(column, value)
+  if text.is_empty() or text.has(',') { "\"{text}\"" } else { text }
 }
 
 fn as_sql(column: Int, value: Int) -> Text {
-  if column < 2 { ints[value] } else { "'{texts[value]}'" }
+  if column < 2 { ints[value] } else { "'{text_in(column, value)}'" }
 }
 
 fn Condition.sql(self) -> Text {
@@ -152,13 +165,17 @@ test "every index matches the model, and they finish in order of priority" (seed
   set_time_limit(120s)
   var rng = random.new(seed)
   rows = random_rows(edit rng)
-  lines = rows.map(row => List.filled_by(4, column => as_csv(column, row[column])).join(",") + "\n")
+  lines = rows.map(
+    row => List.filled_by(row.size, column => as_csv(column, row[column])).join(",") + "\n"
+  )
+  other_text = 3 + rng.below(3)
   with_empty_machine(() => {
-    _ = output_of("db load rows - --int a,b", "a,b,s,t\n{lines.join("")}")
+    _ = output_of("db load rows - --int a,b", "{names.join(",")}\n{lines.join("")}")
 
     // The second batch finds the indexes of the first already there.
     for batch in ["first", "second"] {
-      indexes = List.filled_by(1 + rng.below(8), i => random_index(edit rng, "{batch}_{i}"))
+      indexes =
+        List.filled_by(1 + rng.below(8), i => random_index(edit rng, "{batch}_{i}", other_text))
       memory = [0, 300, 2000, 1 << 20][rng.below(4)]
       temp = [0, 200, 1000, 1 << 20][rng.below(4)]
       check_batch(rows, indexes, "--memory {memory}B --temp-limit {temp}B")

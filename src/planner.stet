@@ -6,6 +6,7 @@ import ./estimates { best_route, forecast, read_work, sort_work }
 import ./feed
 import ./relation { Summary }
 import ./schema { Definition }
+import ./slices
 import ./sorter { Budget }
 import ./sql { Request }
 
@@ -18,6 +19,7 @@ pub data Target {
   request: Request,
   presorted: Size,
   bound: Summary,  // the most that it can hold
+  expected: Summary,
 }
 
 pub data Scan {
@@ -120,10 +122,13 @@ fn Choice.count_on(edit self, index: Definition) {
 fn Choice.target_for(self, request: Request) -> Target? {
   claim if result is some(target) { target.request == request }
 
+  if request.definition.table != @table.definition.name { return none }
+  expected = forecast(@table, request.definition)
   Target {
     request,
-    presorted: (try feed.between(@source.definition, request.definition)).presorted,
+    presorted: (try estimates.way_between(@source, expected)).presorted,
     bound: estimates.upper_bound(@table, @source, request.definition),
+    expected,
   }
 }
 
@@ -133,8 +138,9 @@ fn Choice.admit(self, request: Request, targets: [Target], rest: [Request]) -> T
 
   if targets.size == max_sharers { return none }
   target = try @target_for(request)
-  expected = forecast(@table, request.definition)
-  sorting = sort_work(expected, target.presorted)
+  expected = target.expected
+  if targets.any(other => other.expected.is_coded() != expected.is_coded()) { return none }
+  sorting = sort_work(@source, expected, target.presorted)
   reading = read_work(@source)
   if best_route(@alternatives, expected).work < sorting + reading * shared_read_charge {
     return none
@@ -149,17 +155,30 @@ fn Choice.admit(self, request: Request, targets: [Target], rest: [Request]) -> T
 }
 
 // Says whether the targets can share a budget, and each be sure of finishing in one scan.
+// Coded ones are quicker to scan for again than to spill, so they share only if they fit in memory.
 fn fits(targets: [Target], budget: Budget) -> Bool {
+  if targets[0].bound.is_coded() {
+    held = targets.filter(target => target.needs_buckets())
+    return held.size <= 1
+      or held.sum(target => target.expected.entry_bytes) <= slices.room_in(budget.memory)
+  }
+
   memory = budget.memory / targets.size
-  targets.sum(target => target.temp_need(memory)) <= budget.temp
+  targets.sum(target => target.temp_need(budget, targets.size)) <= budget.temp
     and targets.all(target => not target.needs_sorting() or sorter.can_merge(target.bound, memory))
 }
 
 pub fn Target.needs_sorting(self) -> Bool { @presorted < @request.definition.key.size }
 
+fn Target.needs_buckets(self) -> Bool {
+  @needs_sorting() and not estimates.has_small_groups(@expected, @presorted)
+}
+
 // Nothing is known about the sizes of groups, so this allows for one that has every entry.
-pub fn Target.temp_need(self, memory: Size) -> Size {
-  if @needs_sorting() { sorter.temp_for(@bound, memory) } else { 0 }
+pub fn Target.temp_need(self, budget: Budget, sharer_count: Size) -> Size {
+  if not @needs_sorting() { return 0 }
+  if @bound.is_coded() { return slices.temp_for(@bound.entry_bytes, budget.memory) }
+  sorter.temp_for(@bound, budget.memory / sharer_count)
 }
 
 // Gives each target an equal share of memory, and the space that it needs while any is left.
@@ -174,7 +193,7 @@ pub fn divide(budget: Budget, targets: [Target]) -> List<Budget> {
   for target in targets {
     invariant shares.sum(share => share.memory) == shares.size * memory
 
-    temp = min(target.temp_need(memory), temp_left)
+    temp = min(target.temp_need(budget, targets.size), temp_left)
     temp_left -= temp
     shares.push(Budget { memory, temp })
   }

@@ -5,9 +5,10 @@
 import bytes { Bytes }
 import ./blocks { Extent }
 import ./columns { Decoder }
+import ./entries { Entries }
 import ./fields
 import ./packing
-import ./relation { Reader }
+import ./relation { Reader, Summary }
 import ./texts { Dictionary }
 
 pub data Stripe {
@@ -55,6 +56,20 @@ pub fn open(take reader: Reader, wanted: [Size]) -> Table {
   }
 
   Table { reader, directory, decoders }
+}
+
+pub fn Table.summary(self) -> read Summary { @reader.summary }
+
+// Returns a plane for each lane of the columns that are being read. The first is for the rows'
+// numbers, whose codes are the numbers of rows before them.
+pub fn Table.lanes(self, stripe: Stripe, take rows_before: List<u64>) -> Entries {
+  var found = Entries { planes: [rows_before] }
+  for i, segment in stripe.segments {
+    decoder = @decoders[i + 1] else continue
+    found.planes.append(decoder.lanes(@reader.block(segment), stripe.count))
+  }
+
+  found
 }
 
 // Returns a stripe's rows as the records of a plain table, with nulls in the columns that aren't

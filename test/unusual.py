@@ -1,0 +1,102 @@
+#!/usr/bin/env python3
+"""Builds generated indexes on a table that's unlike the example's, and compares them with SQLite's.
+
+It has enough rows for many blocks, buckets and stretches. Usage: unusual.py [SEED]
+"""
+import filecmp
+import os
+import random
+import shutil
+import sqlite3
+import subprocess
+import sys
+
+ROW_COUNT = 200_000
+rng = random.Random(int(sys.argv[1]) if len(sys.argv) > 1 else 1)
+
+
+def sometimes(chance, value, otherwise):
+    return value if rng.random() < chance else otherwise
+
+
+INTS = {
+    "skewed": lambda row: sometimes(0.9, 5, sometimes(0.2, None, rng.randrange(3000))),
+    "outliers": lambda row: sometimes(0.001, rng.choice([-(2**62), 2**62]), rng.randrange(-99, 99)),
+    "wide": lambda row: rng.randrange(-(2**63), 2**63),
+    "falling": lambda row: -row // 7,
+    "extreme": lambda row: rng.choice([-(2**63), 2**63 - 1, 0, None]),
+    "few": lambda row: rng.randrange(20),
+}
+TEXTS = {
+    "rare": lambda row: sometimes(0.02, rng.choice(["", "é", "it's", "a b"]), None),
+    "stamp": lambda row: sometimes(0.0005, None, f"2026-{row // 20_000:02}T{row * 31 % 20_000:05}Z"),
+    "long": lambda row: sometimes(0.0001, "z" * 2000, f"{rng.randrange(50)}"),
+    "word": lambda row: f"w{int(rng.paretovariate(0.3)) % 100_000}",
+}
+COLUMNS = INTS | TEXTS
+ROWS = [[make(row) for make in COLUMNS.values()] for row in range(ROW_COUNT)]
+
+
+def run(*arguments, text=None):
+    command = [os.environ["PROGRAM"], *arguments]
+    return subprocess.run(command, input=text, check=True, stdout=subprocess.PIPE, text=True).stdout
+
+
+def as_csv(row):
+    return ",".join("" if cell is None else '""' if cell == "" else str(cell) for cell in row)
+
+
+def random_condition():
+    position = rng.randrange(len(COLUMNS))
+    column, value = list(COLUMNS)[position], rng.choice(ROWS)[position]
+    if value is None:
+        return f"{column} IS {rng.choice(['', 'NOT'])} NULL"
+    literal = value if column in INTS else "'" + value.replace("'", "''") + "'"
+    return f"{column} {rng.choice(['=', '<>', '<', '>='])} {literal}"
+
+
+def random_family():
+    """Yields a wide index, and then some that it can feed."""
+    columns = [(column, rng.random() < 0.3) for column in rng.sample(list(COLUMNS), 3)]
+    yield columns[:2], [columns[2][0]], None
+    yield [columns[0], columns[2]], [], None
+    yield columns[: rng.randrange(1, 3)], [], sometimes(0.6, random_condition(), None)
+
+
+def statement(number, key, included, condition):
+    parts = ", ".join(column + " DESC" * descending for column, descending in key)
+    text = f"CREATE INDEX i{number} ON t ({parts})"
+    text += f" INCLUDE ({', '.join(included)})" if included else ""
+    return text + (f" WHERE {condition};" if condition else ";")
+
+
+def query(key, included, condition):
+    shown = ", ".join([column for column, _ in key] + ["rowid"] + included)
+    order = ", ".join(column + (" DESC NULLS FIRST" if down else " NULLS LAST") for column, down in key)
+    return f"SELECT {shown} FROM t WHERE {condition or 1} ORDER BY {order}, rowid"
+
+
+lines = [as_csv(row) for row in ROWS]
+with open("t.csv", "w") as file:
+    file.write("\n".join([",".join(COLUMNS)] + lines) + "\n")
+run("unusual", "load", "t", "t.csv", "--int", ",".join(INTS))
+assert run("unusual", "read", "t").splitlines()[1:] == [f"{i + 1},{line}" for i, line in enumerate(lines)]
+
+reference = sqlite3.connect(":memory:")
+reference.execute(f"CREATE TABLE t ({', '.join(COLUMNS)})")
+reference.executemany(f"INSERT INTO t VALUES ({', '.join('?' * len(COLUMNS))})", ROWS)
+
+indexes = [index for _ in range(8) for index in random_family()]
+batch = "\n".join(statement(number, *index) for number, index in enumerate(indexes))
+run("unusual", "build", "-", text=batch)
+for number, index in enumerate(indexes):
+    expected = [as_csv(row) for row in reference.execute(query(*index))]
+    assert run("unusual", "read", f"i{number}").splitlines()[1:] == expected, statement(number, *index)
+
+for options in [["--direct"], ["--memory", "300K"], ["--memory", "1M", "--temp-limit", "500K"]]:
+    os.mkdir("other")
+    shutil.copy("unusual/t.table", "other")
+    run("other", "build", "-", *options, text=batch)
+    for name in os.listdir("unusual"):
+        assert filecmp.cmp(f"unusual/{name}", f"other/{name}", shallow=False), (name, options)
+    shutil.rmtree("other")
