@@ -7,14 +7,13 @@ import ./database { Database, Editor }
 import ./estimates
 import ./planner { Scan }
 import ./progress { Totals }
+import ./publisher { Event }
 import ./records
 import ./refusal { Refusal }
 import ./relation { Summary }
-import ./schema { Definition }
 import ./sorter { Budget }
 import ./source
 import ./sql { Request }
-import ./uniqueness { Outcome }
 
 pub data Settings {
   budget: Budget,
@@ -92,81 +91,89 @@ pub fn build(editor: Editor, statements: Str, settings: Settings) -> Totals {
     and io.remove never called
     and io.remove_tree never called
 
-  // It publishes only a draft that has just been completed, and says so only once that's durable.
-  claim before Editor.publish(_, _, _) { last Builder.finish returned :built(_) }
-  claim before progress.published(_) { last Editor.publish returned _ }
-
   var totals = Totals {}
-  each_scan(editor.database, statements, settings, (scan, edit catalog) => {
-    catalog.append(run_scan(editor, scan, settings.budget, edit totals))
+  publisher.alongside(editor, tell => {
+    each_scan(editor.database, statements, settings, (scan, edit catalog) => {
+      temp_peak = run_scan(editor, scan, settings.budget, (take event) => {
+        count(edit totals, event)
+        if event is :finished(_, :built(summary)) { catalog.push(summary) }
+        tell(event)
+      })
+
+      totals.temp_peak = max(totals.temp_peak, temp_peak)
+    })
   })
 
   progress.total("built", totals)
   totals
 }
 
-// Returns the indexes that it published.
-fn run_scan(editor: Editor, scan: Scan, budget: Budget, edit totals: Totals) -> List<Summary> {
-  claim before io.Folder.remove(folder) { identical(folder, editor.scratch) }
-
-  progress.scanning(scan)
-  shares = planner.divide(budget, scan.targets)
-  columns = scan.targets.flat_map(target => target.request.definition.used_columns())
-  var published = List<Summary>(), temp_peak = 0
-  totals.scan_count += 1
-  if scan.targets[0].bound.is_coded() {
-    from = source.open(editor.database, scan.source, columns)
-    for i, started in take coded_scan.start(editor, from, scan, shares) {
-      index = scan.targets[i].request.definition
-      (outcome, temp_size) = started.finish(editor, from, () => {
-        progress.scanning_again(index)
-        totals.scan_count += 1
-      })
-
-      temp_peak += temp_size
-      conclude(editor, index, outcome, edit published, edit totals)
-    }
-  } else {
-    from = records.open(editor.database.reader(scan.source.definition.name), columns)
-    var builders = List.filled_by(shares.size, i => {
-      Builder(from.definition, scan.targets[i].request.definition, shares[i])
-    })
-
-    builder.read_into(edit builders, editor, from)
-    for target in scan.targets {
-      index = target.request.definition
-      while not builders[0].end_scan(editor) {
-        progress.scanning_again(index)
-        builder.read_into(edit builders[..1], editor, from)
-        totals.scan_count += 1
-      }
-
-      temp_peak += builders[0].temp_peak()
-      conclude(editor, index, builders.remove(0).finish(editor), edit published, edit totals)
-    }
+fn count(edit totals: Totals, event: Event) {
+  match event {
+    :scanning(_) | :scanning_again(_) => totals.scan_count += 1
+    :finished(_, :built(_)) => totals.built_count += 1
+    :finished(_, :not_unique(_)) => totals.failed_count += 1
+    :grown(_) | :catch_up => {}
   }
-
-  totals.temp_peak = max(totals.temp_peak, temp_peak)
-  published
 }
 
-fn conclude(
+// Returns the most temporary space that it may have taken.
+fn run_scan(
   editor: Editor,
-  index: Definition,
-  take outcome: Outcome,
-  edit published: List<Summary>,
-  edit totals: Totals,
-) {
-  match take outcome {
-    :built(summary) => {
-      editor.publish(index.name, :index)
-      progress.published(summary)
-      totals.built_count += 1
-      published.push(summary)
-    }
-    :not_unique(duplicate) => {
-      progress.not_unique(index, duplicate)
-      totals.failed_count += 1
-    }
+  scan: Scan,
+  budget: Budget,
+  tell: fn(take Event) fails io.Error,
+) -> Size {
+  tell(:scanning(scan))
+  shares = planner.divide(budget, scan.targets)
+  columns = scan.targets.flat_map(target => target.request.definition.used_columns())
+  if not scan.targets[0].bound.is_coded() {
+    return run_plain_scan(editor, scan, shares, columns, tell)
   }
+
+  from = source.open(editor, scan.source, columns)
+  var temp_peak = 0
+  for i, started in take coded_scan.start(editor, from, scan, shares) {
+    index = scan.targets[i].request.definition
+    (outcome, temp_size) = started.finish(editor, from, () => {
+      tell(:grown(index.name))
+      tell(:scanning_again(copy index))
+    })
+
+    temp_peak += temp_size
+    tell(:finished(index, outcome))
+  }
+
+  temp_peak
+}
+
+// This work seldom lets the publisher have a turn, so it waits for it instead.
+fn run_plain_scan(
+  editor: Editor,
+  scan: Scan,
+  shares: [Budget],
+  columns: [Size],
+  tell: fn(take Event) fails io.Error,
+) -> Size {
+  tell(:catch_up)
+  from = records.open(editor.reader(scan.source.definition.name), columns)
+  var temp_peak = 0
+  var builders = List.filled_by(shares.size, i => {
+    Builder(from.definition, scan.targets[i].request.definition, shares[i])
+  })
+
+  builder.read_into(edit builders, editor, from)
+  for target in scan.targets {
+    index = target.request.definition
+    while not builders[0].end_scan(editor) {
+      tell(:scanning_again(copy index))
+      builder.read_into(edit builders[..1], editor, from)
+    }
+
+    temp_peak += builders[0].temp_peak()
+    tell(:finished(index, builders.remove(0).finish(editor)))
+    tell(:catch_up)
+  }
+
+  temp_peak
 }

@@ -188,3 +188,18 @@ test "a direct build makes the very same files" with scenarios {
     }
   })
 }
+
+test "an index that was finished is published even if the next scan fails" with scenarios {
+  with_orders_as(each(Form.all), () => {
+    _ = output_of("db build -", "CREATE INDEX wide ON orders (customer, total)")
+    var bytes = scenarios.read_file_bytes("db/wide.index") else panic("it was built")
+    bytes[0] ^= 1
+    scenarios.write_file("db/wide.index", bytes)
+    result = run_command(
+      "db build -",
+      "CREATE INDEX urgent ON orders (id) PRIORITY 9; CREATE INDEX narrow ON orders (customer)",
+    )
+    expect result.exit_code == 3 and result.stderr == "reindex: db/wide.index is damaged\n"
+    expect published(result.stdout) == "urgent"
+  })
+}

@@ -132,6 +132,21 @@ pub fn Draft.finish(self, editor: Editor, directory: [u8], summary: Summary) {
   editor.append_to_draft(@name, relation.ending(@size, directory, summary))
 }
 
+// Makes what a draft has so far durable, unless it has been discarded.
+pub fn Editor.sync_draft(self, name: Str) {
+  file = @scratch.open(draft_name(name)) catch io.Error { reason: :missing, .. } { return }
+  file.sync()
+}
+
+// Opens a table or a finished index, which may still be waiting to be published.
+pub fn Editor.reader(self, name: Str) -> relation.Reader {
+  file = @scratch.open(draft_name(name)) catch io.Error { reason: :missing, .. } {
+    return @database.reader(name)
+  }
+
+  relation.Reader(file)
+}
+
 // Makes a finished draft visible, and durable.
 pub fn Editor.publish(self, name: Str, role: Role) {
   @scratch.rename(draft_name(name), file_name(name, role), into: @database.folder)

@@ -4,6 +4,7 @@
 // dictionaries that don't change until the round is over. The stripes are written in order, and
 // that's where a new text gets its id, so the file doesn't depend on how the cores are scheduled.
 import cores
+import io
 import ./blocks { Loose }
 import ./cells { Sheet }
 import ./coding { Coding, Span }
@@ -14,6 +15,7 @@ import ./database { Draft, Editor }
 import ./fields
 import ./interner { Interner }
 import ./packing
+import ./publisher
 import ./refusal { Refusal }
 import ./relation { Summary }
 import ./schema { Column }
@@ -61,6 +63,30 @@ pub fn load(
   // If a table's file was removed by hand, its old indexes mustn't pass for the new table's.
   editor.database.check_has_no_index(name)
 
+  var unread: Input? = input
+  summary = publisher.alongside(editor, tell => {
+    write_table(
+      editor,
+      name,
+      unread.take() else panic("it's read once"),
+      int_names,
+      limits,
+      () => tell(:grown(name)),
+    )
+  })
+
+  editor.publish(name, :table)
+  summary
+}
+
+fn write_table(
+  editor: Editor,
+  name: Str,
+  take input: Input,
+  int_names: [Text],
+  limits: Limits,
+  on_growth: fn() fails io.Error,
+) -> Summary {
   (columns, line_count) = read_header(edit input, int_names)
   var known = columns.map(column => Known { column }), round_size = 1
   var loader = Loader {
@@ -88,13 +114,12 @@ pub fn load(
       loader.write_sample(editor, edit known, limits)
     }
 
+    if round_size == max_round_size { on_growth() }
     if is_over { break }
     round_size = min(2 * round_size, max_round_size)
   }
 
-  summary = loader.finish(editor, known)
-  editor.publish(name, :table)
-  summary
+  loader.finish(editor, known)
 }
 
 fn Round.next(edit self, size: Size) -> csv_input.Chunk? {

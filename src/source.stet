@@ -1,5 +1,5 @@
 // The coded table or index that a scan reads, in stretches that any core can take.
-import ./database { Database }
+import ./database { Editor }
 import ./entries { Boundary, Entries }
 import ./index_file { Index, entries_per_block }
 import ./layout { Layout }
@@ -19,15 +19,11 @@ pub type Source {
 pub data Stretch { first: Size, end: Size }
 
 // `wanted` are the columns that the scan's indexes use.
-pub fn open(database: Database, summary: Summary, wanted: [Size]) -> Source {
+pub fn open(editor: Editor, summary: Summary, wanted: [Size]) -> Source {
   definition = summary.definition
-  reader = database.reader(definition.table)
+  reader = editor.reader(definition.table)
   table_layout = layout.of_table(reader.summary.definition, reader.summary.codings, wanted)
-  index = if definition.is_table() {
-    none
-  } else {
-    index_file.open(database.reader(definition.name))
-  }
+  index = if definition.is_table() { none } else { index_file.open(editor.reader(definition.name)) }
 
   Source { table: table_file.open(reader, wanted), table_layout, index }
 }
