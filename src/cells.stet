@@ -2,8 +2,10 @@
 //
 // A cell is its text without any quotes. An empty one is null, and the empty text is a byte that
 // UTF-8 never has.
+import hint
 import masks
 import ./csv_rows
+import ./packing
 import ./schema { Column }
 
 pub const empty_text: u8 = 0xff
@@ -11,42 +13,97 @@ pub const empty_text: u8 = 0xff
 // This many bytes follow the last cell, so that a short cell can be loaded whole words at a time.
 pub const padding = 32
 
+pub type Position = Int where 0 <= it <= 1 << 58
+
+// Returns how many of the first `padding` bytes are the same, up to the first that isn't.
+pub inline fn shared_size(a: [u8], b: [u8]) -> Size {
+  require a.size >= padding, b.size >= padding
+
+  var first = [u8(0); padding], second = [u8(0); padding]
+  for k in 0..padding { first[k] = a[k] }
+  for k in 0..padding { second[k] = b[k] }
+  masks.bitmask_x32(k => first[k] != second[k]).trailing_zeros()
+}
+
 // Where the cells of some rows are in a text. Each is followed by one byte that isn't part of it.
 pub type Cells {
-  bounds: List<Int>,  // where each cell begins, and then where the next row would
-  stride: Size,       // the number of bounds for each row
+  bounds: List<Position>,  // where each cell begins, and then where the next row would
+  stride: Size,            // the number of bounds for each row
   pub readonly row_count: Size = 0,
 }
 
 pub fn Cells.new(column_count: Size) -> Cells { Cells { bounds: [0], stride: column_count } }
 
-// The cells of one column. A row's begins at `bounds[row * stride]`.
-pub type Strip { pub text: [u8], bounds: [Int], stride: Size, pub readonly count: Size }
+pub fn Cells.cell(self, text: [u8], row: Size, column: Size) -> [u8] {
+  from text
 
-pub fn Cells.strip(self, text: [u8], column: Size) -> Strip {
-  Strip { text, bounds: @bounds[min(column, @bounds.size)..], stride: @stride, count: @row_count }
+  at = row * @stride + column
+  text[@bounds[at]..@bounds[at + 1] - 1]
 }
 
-// Returns where a cell begins, and its size.
-pub inline fn Strip.place(self, row: Size) -> (Size, Size) {
-  start = @bounds[row * @stride]
-  (start, @bounds[row * @stride + 1] - start - 1)
+// The cells of one column, in lists that vectors can work through. It's reused for each column.
+pub type Strip {
+  pub readonly starts: List<Position> = [],
+  pub readonly sizes: List<u64> = [],
+  pub readonly heads: List<u64> = [],  // the eight bytes from each start
+  pub readonly shortest: Size = 0,
+  pub readonly longest: Size = 0,
+  pub spare: List<u64> = [],
 }
 
-pub inline fn Strip.cell(self, row: Size) -> [u8] {
-  (start, size) = @place(row)
-  @text[start..start + size]
+pub fn Strip.new() -> Strip { Strip {} }
+
+pub fn Strip.count(self) -> Size { @starts.size }
+
+pub inline fn Strip.cell(self, text: [u8], row: Size) -> [u8] {
+  from text
+
+  text[@starts[row]..@starts[row] + Int(@sizes[row])]
 }
 
-// Returns the size of the longest cell, and of them all.
-pub fn Strip.sizes(self) -> (Size, Size) {
-  var longest = 0, total = 0
-  for row in 0..@count {
-    (_, size) = @place(row)
-    (longest, total) = (max(longest, size), total + size)
+pub fn Strip.fill(edit self, cells: Cells, text: [u8], column: Size) {
+  count = cells.row_count
+  @starts.truncate(count)
+  @starts.grow_to(count, 0)
+  resize(edit @sizes, count)
+  resize(edit @heads, count)
+  resize(edit @spare, count)
+  if count == 0 { return }
+  gather(cells.bounds[column..], cells.stride, text, edit @starts, edit @sizes, edit @heads)
+  (shortest, longest) = packing.range_of(@sizes)
+  (@shortest, @longest) = (Int(shortest), Int(longest))
+}
+
+fn resize(edit numbers: List<u64>, count: Size) {
+  numbers.truncate(count)
+  numbers.grow_to(count, 0)
+}
+
+fn gather(
+  bounds: [Position],
+  stride: Size,
+  text: [u8],
+  edit starts: [Position],
+  edit sizes: [u64],
+  edit heads: [u64],
+) {
+  require sizes.size == starts.size, heads.size == starts.size
+
+  hint.no_inline()
+  var at = 0
+  for row in 0..starts.size {
+    end = bounds[at + 1]
+    start = bounds[at]
+    (starts[row], sizes[row], heads[row]) =
+      (start, u64.wrap(end - start - 1), text.load_le64(start))
+    at += stride
   }
+}
 
-  (longest, total)
+pub simd fn Strip.total_size(self) -> Size {
+  var total: u64 = 0
+  for size in @sizes { total +%= size }  // They're all parts of one text.
+  Int(total)
 }
 
 // Finds the cells of the lines from `start` to `end`. Returns false unless those are simple: they
@@ -58,11 +115,13 @@ pub fn Cells.split(edit self, text: [u8], start: Size, end: Size, column_count: 
   if found.has_quote or (found.has_high_byte and lines.utf8() is none) { return false }
 
   // A carriage return counts as a separator, with an empty cell between it and the line feed.
-  has_returns = found.return_count > 0
+  has_returns = lines.ends_with("\r\n")
   @stride = column_count + Int(has_returns)
-  @row_count = found.line_count
-  if found.count != @row_count * @stride { return false }
-  if has_returns and found.return_count != @row_count { return false }
+  @row_count = found.count / @stride
+  if found.count % @stride != 0 or found.comma_count != @row_count * (column_count - 1) {
+    return false
+  }
+
   for row in 1..=@row_count {
     next = @bounds[row * @stride]
     if text[next - 1] != '\n' { return false }
@@ -72,47 +131,69 @@ pub fn Cells.split(edit self, text: [u8], start: Size, end: Size, column_count: 
   true
 }
 
-data Separators {
-  count: Size = 0,
-  line_count: Size = 0,
-  return_count: Size = 0,
-  has_quote: Bool = false,
-  has_high_byte: Bool = false,
-}
+data Separators { count: Size, comma_count: Size, has_quote: Bool, has_high_byte: Bool }
+
+const span_size = 4096
+const step_count = 11
 
 // Puts `offset` in `bounds`, and then the position after each separator, counted from there.
-simd fn find_separators(lines: [u8], offset: Size, edit bounds: List<Int>) -> Separators {
-  var found = Separators {}, quotes: u64 = 0, high_bytes: u64 = 0, last = [u8(0); 64]
+fn find_separators(lines: [u8], offset: Size, edit bounds: List<Position>) -> Separators {
+  var found = Separators { count: 0, comma_count: 0, has_quote: false, has_high_byte: false }
   whole_size = lines.size - lines.size % 64
-  last[..lines.size - whole_size].copy_from(lines[whole_size..])
   bounds[0] = offset
-  for at in 0..lines.size by 64 {
-    if bounds.size < found.count + 66 { bounds.grow_to(2 * found.count + 66, 0) }
-    source = if at < whole_size { lines[at..at + 64] } else { last[..] }
+  for at in 0..whole_size by span_size {
+    bounds.grow_to(found.count + span_size + 2 * 64, 0)
+    find_in_blocks(
+      lines[at..min(at + span_size, whole_size)],
+      offset + at,
+      edit bounds[1..],
+      edit found,
+    )
+  }
+
+  var last = [u8(0); 64]
+  last[..lines.size - whole_size].copy_from(lines[whole_size..])
+  bounds.grow_to(found.count + 2 * 64, 0)
+  find_in_blocks(last, offset + whole_size, edit bounds[1..], edit found)
+  found
+}
+
+simd fn find_in_blocks(text: [u8], offset: Size, edit bounds: [Position], edit found: Separators) {
+  require text.size <= span_size
+
+  var count: Int = found.count, comma_count = 0, quotes: u64 = 0, bits = [u8(0); 64], at: Size = 0
+  while at + 64 <= text.size {
     var block = [u8(0); 64]
-    for k in 0..64 { block[k] = source[k] }
-    feeds = masks.bitmask_x64(k => block[k] == '\n')
-    returns = masks.bitmask_x64(k => block[k] == '\r')
+    for k in 0..64 { block[k] = text[at + k] }
+    for k in 0..64 { bits[k] |= block[k] }
+    commas = masks.bitmask_x64(k => block[k] == ',')
     quotes |= masks.bitmask_x64(k => block[k] == '"')
-    high_bytes |= masks.bitmask_x64(k => block[k] >= 0x80)
-    var left = masks.bitmask_x64(k => block[k] == ',') | feeds | returns
-    edit next = bounds[found.count + 1..found.count + 65]
-    found.count += left.count_ones()
-    found.line_count += feeds.count_ones()
-    found.return_count += returns.count_ones()
+    var left = commas | masks.bitmask_x64(k => (block[k] == '\n') | (block[k] == '\r')), to = count
+    count += left.count_ones()
+    comma_count += commas.count_ones()
+    after = offset + at + 1
 
     // Writing a few too many costs less than a branch for each.
-    for first in 0..64 by 12 {
-      for k in 0..12 {
-        if first + k < 64 { next[first + k] = offset + at + 1 + left.trailing_zeros() }
+    loop {
+      edit next = bounds[to..to + step_count]
+      for k in 0..step_count {
+        next[k] = after + left.trailing_zeros()
         left = masks.clear_first_set_bit(left)
       }
 
       if left == 0 { break }
+      to += step_count
     }
+
+    at += 64
   }
 
-  Separators { ..found, has_quote: quotes != 0, has_high_byte: high_bytes != 0 }
+  found = Separators {
+    count,
+    comma_count: found.comma_count + comma_count,
+    has_quote: found.has_quote or quotes != 0,
+    has_high_byte: found.has_high_byte or masks.bitmask_x64(k => bits[k] >= 0x80) != 0,
+  }
 }
 
 // Cells that have a text of their own.

@@ -6,7 +6,7 @@ fn text_columns(count: Size) -> List<Column> {
 
 fn rows_of(cells: Cells, text: [u8], column_count: Size) -> List<List<List<u8>>> {
   List.filled_by(cells.row_count, row => {
-    List.filled_by(column_count, column => copy cells.strip(text, column).cell(row))
+    List.filled_by(column_count, column => copy cells.cell(text, row, column))
   })
 }
 

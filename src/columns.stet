@@ -6,8 +6,9 @@
 //   texts   the texts themselves, for a column with too many for a dictionary
 import ./cells { Strip }
 import ./coding { Coding, signed, unsigned }
+import ./digits
 import ./fields
-import ./interner { Interner }
+import ./interner { Interner, Missing }
 import ./packing
 import ./texts { Dictionary, Texts }
 
@@ -43,9 +44,10 @@ pub fn survey_of(texts: Texts) -> Survey {
 // Makes a segment from cells.
 pub type Encoder {
   content: Content,
-  numbers: List<u64> = [],  // ints or ids
-  gaps: List<Size> = [],    // the rows whose int is null, or whose text has no id yet
-  texts: Texts = Texts(),   // all of the texts, or those that have no id yet
+  numbers: List<u64> = [],       // ints or ids
+  gaps: List<Size> = [],         // the rows whose int is null, or whose text has no id yet
+  missing: Missing = Missing(),  // those texts
+  texts: Texts = Texts(),
   cell_bytes: Size = 0,
 }
 
@@ -53,97 +55,50 @@ pub fn Encoder.new(kind: fields.Kind, has_dictionary: Bool) -> Encoder {
   Encoder { content: if kind is :int { :ints } else if has_dictionary { :ids } else { :texts } }
 }
 
+pub fn Encoder.reserve(edit self, count: Size) {
+  if @content is not :texts { @numbers.reserve(count) }
+}
+
 // Returns false if a cell isn't an int, or if it's too long for an id and isn't among the first.
-pub fn Encoder.add(edit self, strip: Strip, known: Interner) -> Bool {
+pub fn Encoder.add(edit self, edit strip: Strip, text: [u8], known: Interner) -> Bool {
   start = @numbers.size
   if @content is :ints {
-    @numbers.grow_by(strip.count, 0)
-    return parse_ints(strip, edit @numbers[start..], row => @gaps.push(start + row))
+    @numbers.grow_by(strip.count(), 0)
+    if strip.shortest == 0 {
+      for row, size in strip.sizes {
+        if size == 0 { @gaps.push(start + row) }
+      }
+    }
+
+    return digits.parse(edit strip, text, edit @numbers[start..])
   }
 
-  (longest, total) = strip.sizes()
-  @cell_bytes += total
-  if @content is :ids and longest > interner.max_cell_size {
+  @cell_bytes += strip.total_size()
+  if @content is :ids and strip.longest > interner.max_cell_size {
     if start > 0 { return false }
     @content = :texts
   }
 
   if @content is :texts {
-    @texts.add_all(strip)
+    @texts.add_all(strip, text)
     return true
   }
 
-  @numbers.grow_by(strip.count, 0)
-  known.look_up(strip, longest, edit @numbers[start..], row => {
+  @numbers.grow_by(strip.count(), 0)
+  for row in known.look_up(edit strip, text, edit @numbers[start..]) {
     @gaps.push(start + row)
-    @texts.add(strip.cell(row))
-  })
-
-  true
-}
-
-inline fn parse_ints(strip: Strip, edit numbers: [u64], on_null: fn(Size)) -> Bool {
-  var marks: u64 = 0
-  for row in 0..numbers.size {
-    (start, size) = strip.place(row)
-    bytes = strip.text[start..start + 24]
-    sign_size = Int(bytes[0] == '-')
-    count = size - sign_size
-    var number = 0
-    if 1 <= count <= 8 {
-      number = value_of(bytes.load_le64(sign_size), count, edit marks)
-    } else if 8 < count <= 16 {
-      high = value_of(bytes.load_le64(sign_size), count - 8, edit marks)
-      number = high * 100_000_000 + value_of(bytes.load_le64(size - 8), 8, edit marks)
-    } else {
-      if size == 0 {
-        on_null(row)
-      } else {
-        numbers[row] = unsigned(strip.cell(row).to_int() else return false)
-      }
-
-      continue
-    }
-
-    numbers[row] = unsigned((number ^ -sign_size) + sign_size)
-  }
-
-  marks & 0x8080_8080_8080_8080 == 0 or reparse_ints(strip, edit numbers)
-}
-
-// The long way, for numbers that have a plus sign or aren't numbers at all.
-fn reparse_ints(strip: Strip, edit numbers: [u64]) -> Bool {
-  for row in 0..numbers.size {
-    cell = strip.cell(row)
-    if cell.size > 0 { numbers[row] = unsigned(cell.to_int() else return false) }
+    @missing.add(strip.cell(text, row))
   }
 
   true
-}
-
-// Reads the first `count` bytes of a word as digits. Any other byte sets a byte's top bit in
-// `marks`.
-inline fn value_of(word: u64, count: Int, edit marks: u64) -> u32 {
-  require 1 <= count <= 8
-
-  digits = (word ^ 0x3030_3030_3030_3030) <<% (64 - 8 * count)
-  marks |= digits | (digits +% 0x7676_7676_7676_7676)
-  pairs = ((digits *% (1 + (10 << 8))) >> 8) & 0x00ff_00ff_00ff_00ff
-  fours = ((pairs *% (1 + (100 << 16))) >> 16) & 0x0000_ffff_0000_ffff
-  u32((fours *% (1 + (10_000 << 32))) >> 32)
 }
 
 pub fn Encoder.lacks_ids(self) -> Bool { @content is :ids and @gaps.size > 0 }
 
 // Gives ids to the texts that weren't known.
 pub fn Encoder.add_ids(edit self, edit fresh: Interner) {
-  missing = Dictionary(replace(edit @texts, Texts()))
-  var cell = List<u8>()
-  for i, row in @gaps.take() {
-    cell.clear()
-    missing.put_cell(i, edit cell)
-    @numbers[row] = fresh.add(cell)
-  }
+  ids = fresh.add_all(@missing)
+  for i, row in @gaps.take() { @numbers[row] = ids[i] }
 }
 
 pub fn Encoder.finish(take self, edit out: List<u8>) -> Survey {

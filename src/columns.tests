@@ -10,9 +10,10 @@ fn cell_of(value: Value) -> List<u8> {
 }
 
 fn encode(given: [List<u8>], edit encoder: Encoder, known: Interner) -> Bool {
-  var sheet = Sheet(1)
+  var sheet = Sheet(1), strip = Strip()
   for cell in given { sheet.add(cell) }
-  encoder.add(sheet.cells.strip(sheet.text(), 0), known)
+  strip.fill(sheet.cells, sheet.text(), 0)
+  encoder.add(edit strip, sheet.text(), known)
 }
 
 // Stores each list as a segment, and checks that its fields and its codes stand for its values.
@@ -26,7 +27,7 @@ fn check_column(kind: fields.Kind, parts: [List<Value>], dictionary_count: Size)
     segments.push(segment)
   }
 
-  (sorted, ranks) = known.into_sorted()
+  (sorted, ranks) = Dictionary(known.into_texts()).sorted()
   decoder = Decoder {
     coding: survey.coding(kind, sorted, parts.sum(part => part.size)),
     dictionary: Dictionary(sorted),

@@ -1,6 +1,8 @@
 // Numbers the distinct cells of a column, in the order that they first come.
+import hint
+import cpu/simd512
 import ./cells { Strip, padding }
-import ./sort_buffer { SortBuffer }
+import ./entries
 import ./texts { Texts }
 
 pub const max_cell_size = 1024
@@ -10,17 +12,13 @@ const cached_slot_count = 1 << 14  // With more slots than this, a lookup is wor
 const multiplier: u64 = 0x9e37_79b9_7f4a_7c15
 const low_half: u64 = 0xffff_ffff
 
-// A cell's mask is `padding` bytes of this, from `padding - size` on.
-const mask_bytes: List<u8> =
-  List.filled_by(2 * padding, i => if i < padding { u8(0xff) } else { 0 })
-
 pub type Interner {
   // A slot is 0, or has the high half of a cell's hash and then where its record begins.
   slots: List<u64> = List.filled(16, u64(0)),
-  shift: Int = 60,  // What's left of a hash after this shift is its first slot.
+  shift: entries.Shift = 60,  // What's left of a hash after this shift is its first slot.
 
-  // A record has a cell's size and its id, and then the cell. None begins at 0.
-  records: List<u8> = List.filled(1 + padding, u8(0)),
+  // A record has a cell's size and its id, and then the cell. The one at 0 matches no cell.
+  records: List<u8> = List.filled(header_size + padding, u8(0xff)),
   used_count: Size = 0,
   pub readonly next_id: Size,
 }
@@ -57,9 +55,34 @@ fn Interner.slot_for(self, cell: [u8], hash: u64) -> Size {
 
 fn Interner.id_in(self, slot: u64) -> u64 { @records.load_le32(Int(slot & low_half) + 4) }
 
-// Returns the cell's id, which is the next one if it's new.
-pub fn Interner.add(edit self, cell: [u8]) -> u64 {
-  hash = hash_of(cell)
+// Cells that an interner didn't have.
+pub type Missing { bytes: List<u8> = [], ends: List<Size> = [], hashes: List<u64> = [] }
+
+pub fn Missing.new() -> Missing { Missing {} }
+
+pub fn Missing.add(edit self, cell: [u8]) {
+  @bytes.extend(cell)
+  @ends.push(@bytes.size)
+  @hashes.push(hash_of(cell))
+}
+
+// Returns each cell's id, which is the next one if it's new.
+pub fn Interner.add_all(edit self, missing: Missing) -> List<u64> {
+  var ids = List<u64>(), start = 0
+  for i, end in missing.ends {
+    if missing.hashes.get(i + 12) is some(hash) { @slots.prefetch(Int(hash >> @shift)) }
+    if missing.hashes.get(i + 6) is some(hash) {
+      @records.prefetch(Int(@slots[Int(hash >> @shift)] & low_half))
+    }
+
+    ids.push(@add(missing.bytes[start..end], missing.hashes[i]))
+    start = end
+  }
+
+  ids
+}
+
+fn Interner.add(edit self, cell: [u8], hash: u64) -> u64 {
   at = @slot_for(cell, hash)
   if @slots[at] != 0 { return @id_in(@slots[at]) }
 
@@ -102,117 +125,120 @@ pub fn Interner.absorb(edit self, later: Interner) {
   @used_count += later.used_count
   @make_room()
   @records.truncate(@records.size - padding)
-  @put_slots(later.slots, @records.size - 1)
-  @records.extend(later.records[1..])
+  @put_slots(later.slots, @records.size - header_size)
+  @records.extend(later.records[header_size..])
 }
 
-// Puts each cell's id in `ids`, and passes on the rows of those that have none.
-pub fn Interner.look_up(self, strip: Strip, longest: Size, edit ids: [u64], on_missing: fn(Size)) {
-  require ids.size == strip.count
+// Puts each cell's id in `ids`, and returns the rows of those that have none.
+pub fn Interner.look_up(self, edit strip: Strip, text: [u8], edit ids: [u64]) -> List<Size> {
+  require ids.size == strip.count()
 
-  if longest <= 8 {
-    @look_up_short(strip, 1, edit ids, on_missing)
-  } else if longest <= 16 {
-    @look_up_short(strip, 2, edit ids, on_missing)
-  } else if longest <= 32 {
-    @look_up_short(strip, 4, edit ids, on_missing)
+  var rows = List<Size>()
+  if strip.longest > padding {
+    rows = List.filled_by(ids.size, row => row)
   } else {
-    for row in 0..strip.count {
-      ids[row] = @find(strip.cell(row)) else {
-        on_missing(row)
-        continue
-      }
+    hash_all(edit strip, text, edit ids)
+    find_records(@slots, @shift, @records, edit ids)
+    read_ids(@records, strip.starts, strip.sizes, text, edit ids, edit rows)
+  }
+
+  rows.retain(row => {
+    cell = strip.cell(text, row)
+    slot = @slots[@slot_for(cell, hash_of(cell))]
+    if slot != 0 { ids[row] = @id_in(slot) }
+    slot == 0
+  })
+
+  rows
+}
+
+// Gives what `hash_of` does, a word of every cell at a time. `hashes` has to be all zeros.
+fn hash_all(edit strip: Strip, text: [u8], edit hashes: [u64]) {
+  for i in reverse 1..strip.longest.ceil_div(8) {
+    gather_words(strip.starts, text[8 * i..], edit strip.spare)
+    mix_all(strip.spare, strip.sizes, u64(8 * i), edit hashes)
+  }
+
+  mix_all(strip.heads, strip.sizes, 0, edit hashes)
+}
+
+fn gather_words(starts: [cells.Position], text: [u8], edit words: [u64]) {
+  require words.size == starts.size
+
+  hint.no_inline()
+  for row, start in starts { words[row] = text.load_le64(start) }
+}
+
+simd fn mix_all(words: [u64], sizes: [u64], offset: u64, edit hashes: [u64]) {
+  require words.size == hashes.size, sizes.size == hashes.size
+
+  simd512.enable()
+  for row in 0..hashes.size {
+    size = max(sizes[row], offset) - offset
+    kept = if size >= 8 {
+      words[row]
+    } else {
+      words[row] & ~(u64.max_value() <<% Int((size <<% 3) & 63))
     }
+
+    hashes[row] = mix(hashes[row], kept)
   }
 }
 
-fn Interner.find(self, cell: [u8]) -> u64? {
-  slot = @slots[@slot_for(cell, hash_of(cell))]
-  if slot == 0 { none } else { @id_in(slot) }
-}
-
-// The same, for cells of up to `word_count` words, which it handles with no branch on their sizes.
-inline fn Interner.look_up_short(
-  self,
-  strip: Strip,
-  word_count: Size,
-  edit ids: [u64],
-  on_missing: fn(Size),
-) {
-  slots = @slots[..]
-  records = @records[..]
-  shift = @shift & 63
-  span = 8 * word_count
+// Replaces each hash with the first record that has the same, or with 0.
+simd fn find_records(slots: [u64], shift: entries.Shift, records: [u8], edit hashes: [u64]) {
   is_large = slots.size > cached_slot_count
-  for row in 0..ids.size {
-    (start, size) = strip.place(row)
-    words = strip.text[start..start + span]
-    mask = mask_bytes[padding - size..padding - size + span]
-    var hash: u64 = 0
-    for i in reverse 0..word_count {
-      hash = mix(hash, words.load_le64(8 * i) & mask.load_le64(8 * i))
-    }
-
-    ids[row] = hash
-    if is_large { slots.prefetch(Int(hash >> shift)) }
+  if is_large {
+    for hash in hashes { slots.prefetch(Int(hash >> shift)) }
   }
 
-  // Each hash gives way to the first record that has the same.
-  for edit hash in ids {
+  for edit hash in hashes {
     var at = Int(hash >> shift)
     while (slots[at] ^ hash) >> 32 != 0 and slots[at] != 0 { at = (at + 1) & (slots.size - 1) }
     hash = slots[at] & low_half
-    if is_large {
-      records.prefetch(Int(hash))
-      records.prefetch(Int(hash) + span)
-    }
   }
 
-  for row in 0..ids.size {
-    (start, size) = strip.place(row)
-    at = Int(ids[row] & low_half)
-    if at == 0 {
-      on_missing(row)
-      continue
-    }
-
-    words = strip.text[start..start + span]
-    mask = mask_bytes[padding - size..padding - size + span]
-    record = records[at..at + header_size + span]
-    var difference = u64(record.load_le32(0)) ^ u64(size)
-    for i in 0..word_count {
-      stored = record.load_le64(header_size + 8 * i)
-      difference |= (stored ^ words.load_le64(8 * i)) & mask.load_le64(8 * i)
-    }
-
-    ids[row] = record.load_le32(4)
-    if difference != 0 {
-      if @find(strip.cell(row)) is some(id) { ids[row] = id } else { on_missing(row) }
+  if is_large {
+    for record in hashes {
+      records.prefetch(Int(record & low_half))
+      records.prefetch(Int(record & low_half) + header_size + padding - 1)
     }
   }
 }
 
-// Returns the cells in the order of their fields, and the position there of each id.
-pub fn Interner.into_sorted(take self) -> (Texts, List<u64>) {
+// Replaces each record with its id, and notes the rows whose cells it doesn't have.
+simd fn read_ids(
+  records: [u8],
+  starts: [cells.Position],
+  sizes: [u64],
+  text: [u8],
+  edit ids: [u64],
+  edit doubtful: List<Size>,
+) {
+  require starts.size == ids.size, sizes.size == ids.size
+
+  for row, start in starts {
+    at = Int(ids[row] & low_half)
+    record = records[at..at + header_size + padding]
+    size = u64(record.load_le32(0))
+    ids[row] = record.load_le32(4)
+    same_size = cells.shared_size(record[header_size..], text[start..start + padding])
+    if size != sizes[row] or u64(same_size) < size {
+      hint.cold_path()
+      doubtful.push(row)
+    }
+  }
+}
+
+// Returns the cells in order of id.
+pub fn Interner.into_texts(take self) -> Texts {
   @slots = []
-  var buffer = SortBuffer(), entry = List<u8>(), record = 1
+  var all = Texts(), record = header_size
   while record < @records.size - padding {
     cell = @cell_at(record)
-    entry.clear()
-    entry.extend(cell)
-    texts.turn_into_field(edit entry, 0)
-    entry.put_le32(u32(record))
-    buffer.add(entry)
+    all.add(cell)
     record += header_size + cell.size
   }
 
-  buffer.sort_from(0)
-  var sorted = Texts(), ranks = List.filled(@next_id, u64(0))
-  buffer.each_entry(buffer.count(), found => {
-    at = Int(found.load_le32(found.size - 4))
-    ranks[@records.load_le32(at + 4)] = u64(sorted.count())
-    sorted.add(@cell_at(at))
-  })
-
-  (sorted, ranks)
+  all
 }

@@ -3,10 +3,10 @@ import ./cells { Sheet, empty_text }
 import ./texts { Dictionary }
 
 fn ids_in(interner: Interner, given: [List<u8>]) -> List<u64?> {
-  var sheet = Sheet(1), ids = List.filled(given.size, u64(0)), missing = List<Size>()
+  var sheet = Sheet(1), strip = Strip(), ids = List.filled(given.size, u64(0))
   for cell in given { sheet.add(cell) }
-  strip = sheet.cells.strip(sheet.text(), 0)
-  interner.look_up(strip, strip.sizes().0, edit ids, row => missing.push(row))
+  strip.fill(sheet.cells, sheet.text(), 0)
+  missing = interner.look_up(edit strip, sheet.text(), edit ids)
   List.filled_by(ids.size, row => if missing.has(row) { none } else { some(ids[row]) })
 }
 
@@ -23,7 +23,7 @@ test "ids are positions among the distinct cells, however they're added" (seed: 
     var later = Interner(interner.next_id)
     for cell in given.filter(cell => not distinct.has(cell)) {
       distinct.push_unique(cell)
-      expect Int(later.add(cell)) == distinct.find(cell)
+      expect Int(later.add(cell, hash_of(cell))) == distinct.find(cell)
     }
 
     interner.absorb(later)
@@ -33,15 +33,15 @@ test "ids are positions among the distinct cells, however they're added" (seed: 
 test "it finds cells in a table that's large enough to prefetch" {
   var interner = Interner()
   given = List.filled_by(cached_slot_count, i => copy "cell {i}".bytes)
-  for cell in given { _ = interner.add(cell) }
+  for cell in given { _ = interner.add(cell, hash_of(cell)) }
   expect ids_in(interner, given) == List.filled_by(given.size, i => some(u64(i)))
 }
 
 test "it ranks the empty text first, and null last" {
   var interner = Interner(), second = List<u8>()
   given: List<List<u8>> = [[], [98], [empty_text], [97, 0], [97]]
-  for cell in given { _ = interner.add(cell) }
-  (sorted, ranks) = interner.into_sorted()
+  for cell in given { _ = interner.add(cell, hash_of(cell)) }
+  (sorted, ranks) = Dictionary(interner.into_texts()).sorted()
   Dictionary(sorted).put_cell(2, edit second)
   expect ranks == [4, 3, 0, 2, 1] and second == [97, 0]
 }

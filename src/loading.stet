@@ -21,6 +21,7 @@ import ./relation { Summary }
 import ./schema { Column }
 import ./stripes { Encoded, Known }
 import ./table_file { Directory, Stripe, Vocabulary }
+import ./texts { Dictionary }
 
 pub data Limits {
   chunk_size: Size = 1 << 20,
@@ -233,7 +234,7 @@ fn Loader.finish(take self, editor: Editor, take known: List<Known>) -> Summary 
   var column_bytes: List<Size> = [@row_count * fields.encode(:int(@row_count)).size]
   for i, each in take known {
     kind = each.column.kind
-    (sorted, ranks) = (take each.interner).into_sorted()
+    (sorted, ranks) = Dictionary((take each.interner).into_texts()).sorted()
     codings.push(@surveys[i].coding(kind, sorted, @row_count))
     column_bytes.push(@surveys[i].field_bytes(kind, @row_count))
     if kind is :int {

@@ -1,7 +1,7 @@
 // Turns a chunk of CSV into a stripe of a table. This is the part of loading that any core can do.
 import random
 import ./blocks { Loose }
-import ./cells { Cells, Sheet }
+import ./cells { Cells, Sheet, Strip }
 import ./columns { Encoder, Survey }
 import ./csv_input { Chunk }
 import ./interner { Interner }
@@ -29,6 +29,7 @@ pub data Sample { rows: List<Size> = [], cells: List<List<u8>> = [] }
 type Progress {
   encoders: List<Encoder>,
   rng: random.Rng,
+  strip: Strip = Strip(),
   row_count: Size = 0,
   next_sampled: Size,
   sample: Sample = Sample {},
@@ -53,6 +54,11 @@ pub fn encode(chunk: Chunk, known: [Known]) -> Encoded {
       return Encoded { ..encode_sheet(sheet, known, chunk.at), line_count: chunk.line_count() }
     }
 
+    if start == 0 {
+      expected_count = progress.row_count * chunk.size / end * 9 / 8
+      for edit encoder in progress.encoders { encoder.reserve(expected_count) }
+    }
+
     start = end
   }
 
@@ -67,13 +73,14 @@ pub fn encode_sheet(sheet: Sheet, known: [Known], seed: Size) -> Encoded {
 
 fn Progress.add(edit self, found: Cells, text: [u8], known: [Known]) -> Bool {
   for i, edit encoder in @encoders {
-    if not encoder.add(found.strip(text, i), known[i].interner) { return false }
+    @strip.fill(found, text, i)
+    if not encoder.add(edit @strip, text, known[i].interner) { return false }
   }
 
   while @next_sampled < @row_count + found.row_count {
     @sample.rows.push(@next_sampled)
     for i in 0..known.size {
-      @sample.cells.push(found.strip(text, i).cell(@next_sampled - @row_count))
+      @sample.cells.push(found.cell(text, @next_sampled - @row_count, i))
     }
 
     @next_sampled += 1 + @rng.below(2 * sample_spacing - 1)

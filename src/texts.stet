@@ -1,5 +1,6 @@
 // A list of cells of text, stored without the start that they all share.
-import ./cells { Strip, empty_text }
+import ./cells { Strip, empty_text, padding }
+import ./entries { Boundary, Entries, Scratch }
 import ./fields
 import ./packing { low_bits }
 
@@ -32,8 +33,70 @@ pub fn Texts.add(edit self, cell: [u8]) {
   @rests.extend(cell[shared_size..])
 }
 
-pub fn Texts.add_all(edit self, strip: Strip) {
-  for row in 0..strip.count { @add(strip.cell(row)) }
+pub fn Texts.add_all(edit self, strip: Strip, text: [u8]) {
+  var row = 0
+  while row < strip.count() {
+    if @prefix is some(prefix) {
+      row = add_sharing(
+        concat([prefix, [u8(0); padding]]),
+        strip,
+        text,
+        row,
+        edit @sizes,
+        edit @rests,
+      )
+      if row == strip.count() { return }
+    }
+
+    @add(strip.cell(text, row))
+    row += 1
+  }
+}
+
+// Adds cells from row `first` on while they begin with a prefix, and returns the row where it
+// stopped.
+simd fn add_sharing(
+  padded_prefix: [u8],
+  strip: Strip,
+  text: [u8],
+  first: Size,
+  edit sizes: List<u64>,
+  edit rests: List<u8>,
+) -> Size {
+  prefix_size = padded_prefix.size - padding
+  var to: Size = rests.size
+  for row in first..strip.count() {
+    (start, size) = (strip.starts[row], Int(strip.sizes[row]))
+    if size == 0 {
+      sizes.push(0)
+      continue
+    }
+
+    cell = text[start..start + size + padding]
+    var at: Size = 0
+    while at < prefix_size <= size {
+      same = cells.shared_size(cell[at..], padded_prefix[at..])
+      at += same
+      if same < padding { break }
+    }
+
+    if at < prefix_size {
+      rests.truncate(to)
+      return row
+    }
+
+    rest = cell[prefix_size..]
+    if rests.size < to + rest.size { rests.grow_by(rest.size + 4096, 0) }
+    for from in 0..size - prefix_size by padding {
+      rests[to + from..to + from + padding].copy_from(rest[from..from + padding])
+    }
+
+    to += size - prefix_size
+    sizes.push(u64(size - prefix_size + 1))
+  }
+
+  rests.truncate(to)
+  strip.count()
 }
 
 // Moves the end of the prefix into each cell's rest.
@@ -120,12 +183,54 @@ pub fn Dictionary.put_field(self, position: Size, edit out: List<u8>) {
 }
 
 // Turns the cell at the end of `out` into a field.
-pub fn turn_into_field(edit out: List<u8>, start: Size) {
+fn turn_into_field(edit out: List<u8>, start: Size) {
   if out.size == start { return fields.put_null(edit out) }
   if out[start] == empty_text { out.truncate(start) }
   for edit byte in out[start..] { byte += 1 }
   out.push(0)
 }
+
+fn Dictionary.rest(self, position: Size) -> [u8] {
+  @texts.rests[@starts[position]..@starts[position] + max(Int(@texts.sizes[position]) - 1, 0)]
+}
+
+// Returns the texts in the order of their fields, and each one's position there. They're distinct.
+pub fn Dictionary.sorted(self) -> (Texts, List<u64>) {
+  count = @count()
+  lane_count =
+    (@texts.longest() - (@texts.prefix?.size else 0)).ceil_div(8).clamp(1, max_sorted_lane_count)
+  var keys = Entries { planes: List.filled_by(lane_count, i => @texts.lane(8 * i, 64)) }
+  var scratch = Scratch {}
+  keys.planes.push(List.filled_by(count, i => u64(i)))
+  key = Boundary { plane: lane_count - 1, shift: 0 }
+  keys.sort(0, count, key, edit scratch)
+
+  var order = keys.planes[lane_count].take(), start = 0
+  while start < count {
+    var end = start + 1
+    while end < count and keys.agree(start, end, key) { end += 1 }
+    if end > start + 1 {
+      order[start..end].sort_with((a, b) => @rest(Int(a)) < @rest(Int(b)))
+    }
+
+    start = end
+  }
+
+  var ordered = Texts { prefix: @texts.prefix }, ranks = keys.planes[0].take()
+  ordered.sizes = order.map(position => @texts.sizes[Int(position)])
+  ordered.rests.reserve(@texts.rests.size)
+  for rank, position in order {
+    if order.get(rank + 32) is some(later) { @starts.prefetch(Int(later)) }
+    if order.get(rank + 16) is some(later) { @texts.rests.prefetch(@starts[Int(later)]) }
+    from = @starts[Int(position)]
+    ordered.rests.extend(@texts.rests[from..from + max(Int(ordered.sizes[rank]) - 1, 0)])
+    ranks[Int(position)] = u64(rank)
+  }
+
+  (ordered, ranks)
+}
+
+const max_sorted_lane_count = 2  // Texts that agree for longer are sorted by comparing them.
 
 // Returns the texts with the same positions, but with only the prefix of those that aren't kept.
 pub fn Dictionary.keeping(self, is_kept: [Bool]) -> Texts {

@@ -41,3 +41,12 @@ test "a dictionary can drop the texts that aren't needed" {
   kept = Dictionary(texts_of(["xab", "xcd", "xef", none])).keeping([false, true, false, true])
   expect kept == Texts { prefix: copy "x".bytes, sizes: [1, 3, 1, 0], rests: copy "cd".bytes }
 }
+
+test "a dictionary sorts its texts as their fields sort" (shared: Text, ends: Set<Text>) {
+  var given: List<Text?> = [none, "", "\u{0}"]
+  for end in ends { given.push_unique(shared.repeat(3) + end) }
+  (sorted, ranks) = Dictionary(texts_of(given)).sorted()
+  expected = given.sorted_by(field_of)
+  expect sorted == texts_of(expected)
+  expect ranks.map(rank => expected[Int(rank)]) == given
+}
