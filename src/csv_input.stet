@@ -2,6 +2,9 @@
 //
 // A line's end is a row's if an even number of quotes come before it. That only goes wrong after a
 // misplaced quote, and the parser refuses the chunk that has that.
+//
+// Counting quotes takes reading in order, so a large file is first cut at guesses: the ends of
+// lines. Those are right unless a cell has several lines, and each core can read its own chunk.
 import io
 import ./cells { padding }
 import ./csv_rows
@@ -17,14 +20,15 @@ pub type Input {
   reader: io.Reader,
   file: io.File?,  // A large file is read through this, which saves a copy.
   file_size: Size,
-  at: Size = 0,
+  pub readonly at: Size = 0,
+  has_guessed_wrong: Bool = false,
 }
 
 // Reads standard input if there's no path.
-pub fn open(path: Path?) -> Input {
+pub fn open(path: Path?, min_large_size: Size = 1 << 20) -> Input {
   reader = io.reader_or_stdin(path)
   file_size = reader.size() else 0
-  is_large = file_size >= 1 << 20 and reader.position() == 0
+  is_large = file_size >= min_large_size and reader.position() == 0
   file = if is_large and path is some(name) { io.open(name) } else { none }
   Input { reader, file, file_size }
 }
@@ -48,6 +52,37 @@ pub fn Input.next(edit self, size: Size) -> Chunk? {
   @skip(chunk.size)
   chunk
 }
+
+// A chunk from the last line end before `start` to the last before `end`.
+pub data Guess { start: Size, end: Size }
+
+const max_guessed_line_size = 8192
+
+// Returns up to `count` guesses at the next chunks, or none if they have to be read in order.
+pub fn Input.guesses(self, size: Size, count: Size) -> List<Guess> {
+  if @file is none or @has_guessed_wrong { return [] }
+  List.filled_by(min(count, max(@file_size - padding - @at, 0) / size), i => {
+    Guess { start: @at + i * size, end: @at + (i + 1) * size }
+  })
+}
+
+// Returns none if a line is too long to find its end. The chunk may begin or end inside quotes.
+pub fn Input.read_guess(self, guess: Guess) -> Chunk? {
+  file = @file else panic("only a file has guesses")
+  earlier_size = min(guess.start, max_guessed_line_size)
+  earlier = file.read_exact(guess.start - earlier_size, earlier_size) else fail file.error(:busy)
+  at = guess.start - earlier_size + (try earlier.find_last('\n')) + 1
+  text = file.read_exact(at, guess.end - at + padding) else fail file.error(:busy)
+  size = (try text[..guess.end - at].find_last('\n')) + 1
+  Chunk { text, size, at }
+}
+
+// Goes on from `at`, which is where the guesses that were right ended.
+pub fn Input.resume(edit self, at: Size, were_all_right: Bool) {
+  (@at, @has_guessed_wrong) = (at, not were_all_right)
+}
+
+pub fn Chunk.ends_in_quotes(self) -> Bool { is_in_quotes(@rows()) }
 
 fn Input.peek_rows(edit self, usual_size: Size) -> Chunk? {
   var size = usual_size

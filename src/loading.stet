@@ -9,7 +9,7 @@ import ./blocks { Loose }
 import ./cells { Sheet }
 import ./coding { Coding, Span }
 import ./columns { Survey }
-import ./csv_input { Input }
+import ./csv_input { Chunk, Input }
 import ./csv_rows { BadLine }
 import ./database { Draft, Editor }
 import ./fields
@@ -37,6 +37,7 @@ pub const max_unsampled_count = 4096
 
 type Loader {
   draft: Draft,
+  read_size: Size,  // of the input that has been loaded
   line_count: Size,
   surveys: List<Survey>,
   fresh: List<Interner>,  // each column's texts that are new in this round
@@ -47,7 +48,10 @@ type Loader {
 
 data Round { input: Input, chunks_left: Size }
 
-type Outcome = encoded(Encoded) | refused(BadLine)
+// What came of the chunk from `start` to `end`.
+data Outcome { start: Size, end: Size, verdict: Verdict }
+
+type Verdict = encoded(Encoded) | refused(BadLine)
 
 // The columns in `int_names` hold integers, and the others hold text.
 pub fn load(
@@ -92,23 +96,43 @@ fn write_table(
   var known = columns.map(column => Known { column }), round_size = 1
   var loader = Loader {
     draft: Draft(name),
+    read_size: input.at,
     line_count,
     surveys: columns.map(_ => Survey {}),
     fresh: columns.map(_ => Interner()),
   }
 
   loop {
-    (done, round) = cores.fold_stream(
-      Round { input, chunks_left: round_size },
-      (edit round) => round.next(limits.chunk_size),
-      :in_order,
-      loader,
-      (take chunk) => Outcome.encoded(stripes.encode(chunk, known)) catch bad { :refused(bad) },
-      (edit state, take outcome) => state.add(editor, outcome),
-    )
+    guesses = input.guesses(limits.chunk_size, round_size)
+    var is_over = false
+    if guesses.size > 0 {
+      expected_count = loader.directory.stripes.size + guesses.size
+      loader = cores.fold(
+        guesses,
+        :in_order,
+        loader,
+        guess => encode_guess(input, guess, known),
+        (edit state, take outcome) => state.add(editor, outcome),
+      )
 
-    is_over = round.chunks_left > 0
-    (loader, input) = (done, take round.input)
+      input.resume(
+        loader.read_size,
+        were_all_right: loader.directory.stripes.size == expected_count,
+      )
+    } else {
+      (done, round) = cores.fold_stream(
+        Round { input, chunks_left: round_size },
+        (edit round) => round.next(limits.chunk_size),
+        :in_order,
+        loader,
+        (take chunk) => encode(chunk, known),
+        (edit state, take outcome) => state.add(editor, outcome),
+      )
+
+      is_over = round.chunks_left > 0
+      (loader, input) = (done, take round.input)
+    }
+
     loader.end_round(edit known, limits)
     if loader.row_count > max_unsampled_count
         and (is_over or loader.sample.rows.size >= limits.sample_count) {
@@ -123,7 +147,7 @@ fn write_table(
   loader.finish(editor, known)
 }
 
-fn Round.next(edit self, size: Size) -> csv_input.Chunk? {
+fn Round.next(edit self, size: Size) -> Chunk? {
   if @chunks_left == 0 { return none }
   chunk = try @input.next(size)
   @chunks_left -= 1
@@ -164,8 +188,23 @@ fn parse_header(cells: [Text], int_names: [Text]) -> List<Column> {
   names.map(name => Column { name, kind: if int_names.has(name) { :int } else { :text } })
 }
 
-fn Loader.add(edit self, editor: Editor, take outcome: Outcome) {
-  var encoded = match take outcome {
+fn encode(chunk: Chunk, known: [Known]) -> Outcome? {
+  verdict = Verdict.encoded(stripes.encode(chunk, known)) catch bad { :refused(bad) }
+  Outcome { start: chunk.at, end: chunk.at + chunk.size, verdict }
+}
+
+fn encode_guess(input: Input, guess: csv_input.Guess, known: [Known]) -> Outcome? {
+  chunk = try input.read_guess(guess)
+  outcome = try encode(chunk, known)
+  if outcome.verdict is :refused(_) and chunk.ends_in_quotes() { none } else { outcome }
+}
+
+// After a wrong guess, no other chunk of the round begins where the last good one ended.
+fn Loader.add(edit self, editor: Editor, take found: Outcome?) {
+  outcome = take found else return
+  if outcome.start != @read_size { return }
+  @read_size = outcome.end
+  var encoded = match take outcome.verdict {
     :encoded(stripe) => stripe
     :refused(bad) => fail bad.refusal(@line_count)
   }

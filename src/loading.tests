@@ -30,11 +30,11 @@ fn plain_load(text: [u8]) -> Loaded {
   :entries(entries)
 }
 
-fn real_load(text: [u8], limits: Limits) -> Loaded {
+fn real_load(text: [u8], limits: Limits, min_large_size: Size = 0) -> Loaded {
   Fs.files["in"] = copy text
   io.make_folders("db")
   _ = database.change("db", editor => {
-    load(editor, "t", csv_input.open("in"), int_names, limits)
+    load(editor, "t", csv_input.open("in", min_large_size), int_names, limits)
   }) catch Refusal(refusal) {
     return :refused(refusal.message)
   }
@@ -74,7 +74,7 @@ test "a table has the rows that a plain loader finds, or is refused in the same 
 
   if rng.below(4) == 0 { text.pop() }
   limits = Limits { chunk_size: 1 + rng.below(600), dictionary_size: rng.below(1500) }
-  expect real_load(text, limits) == plain_load(text)
+  expect real_load(text, limits, min_large_size: rng.below(2) << 20) == plain_load(text)
 }
 
 test "a larger table has a sample, and no dictionary for texts that never repeat" {
