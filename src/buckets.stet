@@ -3,24 +3,27 @@
 //
 // Entries keep their order within a bucket. So those from a table only need their keys sorted.
 import hint
-import ./entries { Entries }
-import ./packing
+import cpu/simd512
+import ./entries { Entries, Shift }
+import ./packing { low_bits, range_of }
 
 pub const max_bucket_count = 1024
+pub const max_cell_bits = 16
 
-const max_step_count = 3
+const count_size = 4
+const plane_header_size = 9
 
 // Finds an entry's bucket, which is the number of splitters that it isn't below.
 pub type Splitters {
   splitters: List<List<u64>>,
   firsts: List<u64>,  // each splitter's first word, and then the highest word that there is
 
-  // First words are looked up by their highest bits, in cells that begin at `low`. Each cell has
-  // the number of splitters before it, and `step_count` comparisons usually get past the rest.
+  // First words are looked up by their highest bits, in cells. The first cell is for those below
+  // `low`, and each has the bucket that it begins in.
   cells: List<u16>,
   low: u64,
-  shift: entries.Shift,
-  step_count: Size,
+  shift: Shift,
+  are_aligned: Bool,  // Each splitter is the start of a cell, so a cell has only one bucket.
 }
 
 pub fn Splitters.new(take splitters: List<List<u64>>) -> Splitters {
@@ -28,123 +31,169 @@ pub fn Splitters.new(take splitters: List<List<u64>>) -> Splitters {
 
   firsts = splitters.map(words => words[0])
   low = firsts.first() else 0
-  span = (firsts.last() else 0) - low
-  var shift = 0, step_count = 0
-  for cell_bits in [11, 14, 16] {
-    shift = max(span.bit_width() - cell_bits, 0)
-    step_count =
-      firsts.chunks_by(first => (first - low) >> shift).map(cell => cell.size).max() else 0
-    if step_count <= 1 { break }
-  }
+  finest = max(((firsts.last() else 0) - low).bit_width() - max_cell_bits - 1, 0)
+  coarsest = min(firsts.map(first => (first - low).trailing_zeros()).min() else 0, 63)
+  are_aligned = finest <= coarsest and splitters.all(words => words[1..].all(word => word == 0))
+  shift = if are_aligned { coarsest } else { finest }
 
   var cells = List<u16>()
-  for i, first in firsts { cells.grow_to(Int((first - low) >> shift) + 1, u16(i)) }
+  for i, first in firsts {
+    cells.grow_to(Int((first - low) >> shift) + 2 - Int(are_aligned), u16(i))
+  }
+
   cells.push(u16(firsts.size))
-  Splitters {
-    splitters,
-    firsts: firsts + [u64.max_value()],
-    cells,
-    low,
-    shift,
-    step_count: min(step_count, max_step_count),
-  }
+  Splitters { splitters, firsts: firsts + [u64.max_value()], cells, low, shift, are_aligned }
 }
 
-// Returns each entry's bucket, and how many each bucket has.
-fn Splitters.classify(self, given: Entries) -> (List<u16>, List<u32>) {
-  var found = List.filled(given.count(), u16(0)), counts = List.filled(@firsts.size, u32(0))
-  match @step_count {
-    0 | 1 => @classify_in_steps(1, given, edit found, edit counts)
-    else => @classify_in_steps(max_step_count, given, edit found, edit counts)
+type Counts = [u32; 2 * max_bucket_count]
+
+// Returns each entry's bucket, and counts how many each bucket has.
+fn Splitters.classify(self, given: Entries, edit counts: Counts) -> List<u32> {
+  var found = cells_of(given.planes[0], @low, @shift, u64(@cells.size - 1))
+  cells = @cells[..]
+  if @are_aligned {
+    for edit place in found {
+      place = cells[place]
+      counts[place] +%= 1
+    }
+
+    return found
   }
 
-  (found, counts)
-}
-
-inline fn Splitters.classify_in_steps(
-  self,
-  step_count: Size,
-  given: Entries,
-  edit found: [u16],
-  edit counts: [u32],
-) {
-  words = given.planes[0][..found.size]
-  (firsts, cells, low, shift) = (@firsts[..counts.size], @cells[..], @low, @shift)
-  last_cell = u64(cells.size - 1)
+  (words, firsts) = (given.planes[0][..found.size], @firsts[..])
   for i, word in words {
-    var bucket = Int(cells[Int(min((max(word, low) - low) >> shift, last_cell))])
-    for _ in 0..step_count { bucket += Int(word > firsts[bucket]) }
+    var bucket = Int(cells[found[i]])
+    bucket += Int(word > firsts[bucket])
     if word >= firsts[bucket] {
       hint.cold_path()
       bucket += @splitters[bucket..].partition_point(splitter => not given.is_below(i, splitter))
     }
 
-    found[i] = u16.wrap(bucket)
+    found[i] = u32(bucket)
     counts[bucket] +%= 1
   }
+
+  found
 }
 
-// Entries in order of bucket. Each bucket's are in parcels, which have a count and then each plane,
-// packed.
+simd fn cells_of(words: [u64], low: u64, shift: Shift, last: u64) -> List<u32> {
+  simd512.enable()
+  words.map(
+    word => u32.wrap(if word < low { 0 } else { min(min((word - low) >> shift, last) +% 1, last) })
+  )
+}
+
+// Entries in order of bucket. A bucket's are in a parcel, which has their count and then each
+// plane. That has its least word and a size, and then only so many low bytes of each word.
 pub data Run { bytes: List<u8>, ends: List<Size>, counts: List<Size> }
 
-pub fn Run.bucket(self, bucket: Size) -> [u8] {
-  @bytes[if bucket == 0 { 0 } else { @ends[bucket - 1] }..@ends[bucket]]
-}
-
 // Makes a run of the entries that belong in the buckets from `first` to `end`.
-pub fn Splitters.distribute(self, take given: Entries, first: Size, end: Size) -> Run {
-  (found, counts) = @classify(given)
-  var starts: List<u32> = [0], spare = List.filled(given.count(), u64(0)), total: u32 = 0
-  for count in counts {
-    total += count
-    starts.push(total)
-  }
-
-  var bit_count = 0
-  for edit plane in given.planes {
-    scatter(plane, found, starts, edit spare)
-    swap(edit plane, edit spare)
-    bit_count += (plane.last() else 0).bit_width()
-  }
-
-  var run = Run { bytes: [], ends: [], counts: counts[first..end].map(count => Size(count)) }
-  run.bytes.reserve(Int(starts[end] - starts[first]) * bit_count / 8)
+pub fn Splitters.distribute(self, given: Entries, first: Size, end: Size) -> Run {
+  var counts: Counts = [0; 2 * max_bucket_count]
+  found = @classify(given, edit counts)
+  ranges = given.planes.map(plane => range_of(plane))
+  var lows = List<u64>(), sizes = List<Size>(), starts = List<Size>(), ends = List<Size>(), at = 0
   for bucket in first..end {
-    if counts[bucket] > 0 {
-      run.bytes.put_le32(counts[bucket])
-      for plane in given.planes {
-        packing.put(edit run.bytes, plane[starts[bucket]..starts[bucket + 1]])
-      }
+    if counts[bucket] > 0 { at += count_size }
+    for plane, (least, most) in ranges {
+      low = if plane == 0 and bucket > 0 { max(least, @firsts[bucket - 1]) } else { least }
+      high = if plane == 0 { min(most, @firsts[bucket]) } else { most }
+      size = if counts[bucket] > 0 { (high - low).bit_width().ceil_div(8) } else { 0 }
+      if counts[bucket] > 0 { at += plane_header_size }
+      lows.push(low)
+      sizes.push(size)
+      starts.push(at)
+      at += Int(counts[bucket]) * size
     }
 
-    run.ends.push(run.bytes.size)
+    ends.push(at)
   }
 
-  run
+  // Whole words are stored, so each one runs over what follows it. That's the next word, or a
+  // header, which is written last, or some spare bytes at the end. Other buckets' words all land
+  // there too.
+  var bytes = List.filled(at + 8, u8(0))
+  var cursors = [Cursor { at: u64(at), step: 0 }; 2 * max_bucket_count]
+  for plane, words in given.planes {
+    for bucket in first..end {
+      i = (bucket - first) * ranges.size + plane
+      cursors[bucket] = Cursor { at: u64(starts[i]), step: u64(sizes[i]) }
+    }
+
+    scatter(words, found, edit cursors, edit bytes)
+  }
+
+  for bucket in first..end {
+    if counts[bucket] == 0 { continue }
+    row = (bucket - first) * ranges.size
+    bytes.store_le32(starts[row] - plane_header_size - count_size, counts[bucket])
+    for i in row..row + ranges.size {
+      bytes.store_le64(starts[i] - plane_header_size, lows[i])
+      bytes[starts[i] - 1] = u8(sizes[i])
+    }
+  }
+
+  Run { bytes, ends, counts: counts[first..end].map(count => Size(count)) }
 }
 
-fn scatter(words: [u64], found: [u16], starts: [u32], edit to: [u64]) {
+data Cursor { at: u64, step: u64 }
+
+fn scatter(
+  words: [u64],
+  found: [u32],
+  edit cursors: [Cursor; 2 * max_bucket_count],
+  edit bytes: [u8],
+) {
   require found.size == words.size
 
-  var places = copy starts
+  hint.no_inline()
   for i, word in words {
-    edit place = places[found[i]]
-    to[place] = word
-    place +%= 1
+    edit cursor = cursors[found[i]]
+    at = cursor.at
+    cursor.at = at +% cursor.step
+    bytes.store_le64(Int.wrap(at), word)
   }
 }
 
-// Unpacks parcels to `at`, and moves that on.
-pub fn unpack(parcels: [u8], edit to: Entries, edit at: Size) {
+// Unpacks the parcels in the first `size` bytes to `at`, and moves that on. Eight more bytes
+// follow.
+pub fn unpack(parcels: [u8], size: Size, edit to: Entries, edit at: Size) {
   var offset: Size = 0
-  while offset < parcels.size {
+  while offset < size {
     count = Int(parcels.load_le32(offset))
-    offset += 4
+    offset += count_size
     for edit plane in to.planes {
-      packing.read(parcels, edit offset, edit plane[at..at + count])
+      step = parcels[offset + 8]
+      start = offset + plane_header_size
+      low = parcels.load_le64(offset)
+      offset = start + count * Int(step)
+      widen(parcels[start..offset + 8], step, low, edit plane[at..at + count])
     }
 
     at += count
+  }
+}
+
+// Gives each word the first value from `low` up that has its low bytes.
+fn widen(bytes: [u8], step: u8, low: u64, edit words: [u64]) {
+  match step {
+    0 => words.fill(low)
+    1 => widen_by(1, bytes, low, edit words)
+    2 => widen_by(2, bytes, low, edit words)
+    3 => widen_by(3, bytes, low, edit words)
+    4 => widen_by(4, bytes, low, edit words)
+    5 => widen_by(5, bytes, low, edit words)
+    6 => widen_by(6, bytes, low, edit words)
+    7 => widen_by(7, bytes, low, edit words)
+    else => widen_by(8, bytes, low, edit words)
+  }
+}
+
+inline fn widen_by(step: Size, bytes: [u8], low: u64, edit words: [u64]) {
+  require bytes.size >= words.size * step + 8
+
+  mask = low_bits(8 * step)
+  for i in 0..words.size {
+    words[i] = ((bytes.load_le64(i * step) -% low) & mask) +% low
   }
 }

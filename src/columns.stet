@@ -4,6 +4,7 @@
 //   ints    the numbers, packed, and then which are null, if any is
 //   ids     each text's id in the column's dictionary, packed
 //   texts   the texts themselves, for a column with too many for a dictionary
+import cpu/simd512
 import ./cells { Strip }
 import ./coding { Coding, signed, unsigned }
 import ./digits
@@ -200,6 +201,7 @@ pub fn Decoder.lanes(self, take segment: List<u8>, count: Size) -> List<List<u64
 
 // What stands in for a null may wrap around.
 simd fn lower_by(edit numbers: [u64], low: u64) {
+  simd512.enable()
   for edit number in numbers { number -%= low }
 }
 

@@ -1,5 +1,6 @@
 // Entries that are a few 64-bit words each, and are ordered by their first word, then their second,
 // and so on. Each word has a list of its own, called a plane, so a loop only handles plain numbers.
+import cpu/simd512
 import sorted/numbers
 import ./packing { low_bits, range_of }
 
@@ -176,6 +177,7 @@ fn Entries.sort_few(edit self, start: Size, end: Size) {
 simd fn make_tags(words: [u64], low: u64, shift: Shift, position_width: Shift, edit tags: [u64]) {
   require tags.size == words.size
 
+  simd512.enable()
   for i in 0..words.size {
     tags[i] = (((words[i] >> shift) -% (low >> shift)) <<% position_width) | u64(i)
   }

@@ -5,6 +5,8 @@ import ./buckets { Run }
 import ./entries { Entries }
 import ./sorter { Budget }
 
+const prefetch_distance = 3
+
 type Spill { file: Text, allowance: Size, size: Size = 0 }
   claim @size <= @allowance
 
@@ -57,7 +59,10 @@ pub fn Hoard.add(edit self, scratch: io.Folder, take run: Run) {
 fn Hoard.spill_held(edit self, scratch: io.Folder) {
   var loose = Loose(), first = 0
   for bucket in 0..@counts.size {
-    for run in @held { loose.bytes.extend(run.bucket(bucket)) }
+    for run in @held {
+      loose.bytes.extend(run.bytes[start_of(run, bucket)..run.ends[bucket]])
+    }
+
     loose.end_block()
     if loose.bytes.size < 1 << 20 and bucket + 1 < @counts.size { continue }
     extents = @spill.add(scratch, replace(edit loose, Loose())) else panic("there was room")
@@ -77,12 +82,30 @@ pub fn Hoard.gather(self, scratch: io.Folder, bucket: Size, plane_count: Size) -
   if @spilled[bucket].size > 0 {
     file = scratch.open(@spill.file)
     for extent in @spilled[bucket] {
-      buckets.unpack(blocks.read(file, extent.at, extent.size), edit found, edit at)
+      var parcels = blocks.read(file, extent.at, extent.size)
+      parcels.grow_by(8, 0)
+      buckets.unpack(parcels, parcels.size - 8, edit found, edit at)
     }
   }
 
-  for run in @held { buckets.unpack(run.bucket(bucket), edit found, edit at) }
+  // Each parcel is short and far from the last, so it's fetched while earlier ones are unpacked.
+  places = @held.map(run => (start_of(run, bucket), run.ends[bucket]))
+  for i, (start, end) in places {
+    if places.get(i + prefetch_distance) is some((later_start, later_end)) {
+      later = @held[i + prefetch_distance].bytes[..]
+      for byte in later_start..min(later_end + 63, later_start + 2048) by 64 {
+        later.prefetch(byte)
+      }
+    }
+
+    buckets.unpack(@held[i].bytes[start..], end - start, edit found, edit at)
+  }
+
   found
+}
+
+fn start_of(run: Run, bucket: Size) -> Size {
+  if bucket == 0 { 0 } else { run.ends[bucket - 1] }
 }
 
 pub fn Hoard.discard(take self, scratch: io.Folder) {

@@ -2,6 +2,7 @@ import random { Rng }
 import system { FakeDisk }
 import ./blocks { Damaged }
 import ./buckets { Splitters }
+import ./packing
 
 with Fs, Disk, FileInfo, FileControl = FakeDisk.new()
 
@@ -15,6 +16,10 @@ test "each bucket gets its range's entries in order, within any budget" (seed: u
   var rng = random.new(seed), all = List<List<u64>>()
   spread = 1 + rng.below(62)
   var limits = List.filled_by(rng.below(12), _ => random_entry(edit rng, spread)).sorted()
+  if rng.below(2) == 0 {
+    limits = limits.map(words => [words[0] & ~packing.low_bits(spread / 2), 0])
+  }
+
   limits.dedup()
   first = rng.below(limits.size + 1)
   end = first + 1 + rng.below(limits.size + 1 - first)

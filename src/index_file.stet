@@ -4,6 +4,7 @@
 // was divided. A block has the steps between its entries' first words, and then their other words.
 // The file has its own copy of the dictionaries, so it can be read without its table.
 import bytes { Bytes }
+import cpu/simd512
 import ./blocks { Extent, Loose }
 import ./columns { Decoder }
 import ./database { Draft, Editor }
@@ -82,6 +83,7 @@ fn Shape.check(self, entries: Entries) -> Size? {
 }
 
 simd fn is_rising(words: [u64]) -> Bool {
+  simd512.enable()
   var falls: u64 = 0
   for i in 1..words.size { falls |= u64(words[i] <= words[i - 1]) }
   falls == 0

@@ -5,6 +5,7 @@
 // distances are dealt out to eight streams of bits, so that eight are handled at once.
 
 import hint
+import cpu/simd512
 
 const group_size = 512
 const header_size = 11
@@ -159,6 +160,7 @@ pub fn put_rising(edit out: List<u8>, numbers: [u64]) {
 simd fn subtract(later: [u64], earlier: [u64], edit steps: [u64]) {
   require later.size == steps.size, earlier.size == steps.size
 
+  simd512.enable()
   for i in 0..steps.size { steps[i] = later[i] -% earlier[i] }
 }
 

@@ -1,5 +1,6 @@
 // Makes the coded entries of an index from those of a source, many at a time.
 import masks
+import cpu/simd512
 import ./columns { Decoder }
 import ./entries { Entries }
 import ./fields
@@ -142,6 +143,7 @@ pub fn Recipe.apply(self, source: Entries, start: Size, end: Size, edit out: Ent
 simd fn move_all(move: Move, from: [u64], edit to: [u64]) {
   require to.size == from.size
 
+  simd512.enable()
   mask = low_bits(move.from.width)
   flipped = if move.flip { mask } else { 0 }
   (down, up) = (move.from.shift, move.to.shift)

@@ -1,11 +1,12 @@
 // Chooses an index's buckets from a sample of its entries, and divides them into slices that each
 // fit in its budget. A slice takes one scan of the source.
-import ./buckets { Splitters, max_bucket_count }
-import ./entries { Entries }
+import ./buckets { Splitters, max_bucket_count, max_cell_bits }
+import ./entries { Boundary, Entries }
 import ./sorter { Budget }
 
-const bucket_word_count = 32 << 10  // This many words are sorted within a core's own cache.
-const bucket_overhead = 20          // the fewest bytes that a bucket takes
+const bucket_entry_count = 32 << 10  // So many are sorted within a core's own cache,
+const bucket_word_count = 96 << 10   // unless they have more words than this.
+const bucket_overhead = 20           // the fewest bytes that a bucket takes
 
 // Each core sorts a bucket in a few copies, and those that are sorted wait to be written.
 const buckets_in_memory = 16
@@ -26,23 +27,37 @@ pub type Slices { splitters: List<List<u64>>, bucket_count: Size, pub readonly c
 
 // `sample` is sorted, and stands for `entry_count` entries of `bytes` in all.
 pub fn Slices.new(sample: Entries, entry_count: Size, bytes: Size, budget: Budget) -> Slices {
-  word_count = entry_count * sample.planes.size
-  largest = max(budget.memory / (8 * buckets_in_memory), 1)
-  size = min(max(bucket_word_count, word_count.ceil_div(max_bucket_count)), largest)
-  bucket_count = word_count.ceil_div(size).clamp(1, max(sample.count(), 1))
+  plane_count = sample.planes.size
+  ideal = min(bucket_entry_count, bucket_word_count / plane_count)
+  largest = budget.memory / (8 * plane_count * buckets_in_memory)
+  size = max(min(max(ideal, entry_count.ceil_div(max_bucket_count)), largest), 1)
+  splitters = splitters_of(sample, entry_count.ceil_div(size).clamp(1, max(sample.count(), 1)))
+  bucket_count = splitters.size + 1
 
   needed = bytes + bucket_count * bucket_overhead
   spills = needed > max_slices_in_memory * budget.memory
   room = max(budget.memory, if spills { budget.temp / 8 * 7 } else { 0 })
   count = max(needed.ceil_div(max(room, 1)), bucket_count.ceil_div(max_bucket_count))
-  Slices {
-    splitters: List.filled_by(
-      bucket_count - 1,
-      i => sample.entry((i + 1) * sample.count() / bucket_count),
-    ),
-    bucket_count,
-    count: min(count, bucket_count),
+  Slices { splitters, bucket_count, count: min(count, bucket_count) }
+}
+
+// Divides a sample into about `count` equal parts. Round splitters are the quickest to look up, so
+// they're rounded down unless that makes a bucket much too large.
+fn splitters_of(sample: Entries, count: Size) -> List<List<u64>> {
+  exact = List.filled_by(count - 1, i => sample.entry((i + 1) * sample.count() / count))
+  span = if exact is [lowest, .., highest] { highest[0] - lowest[0] } else { 0 }
+  for (cell_bits, tolerance) in [(12, 3), (max_cell_bits, 4)] {
+    round = Boundary { plane: 0, shift: max(span.bit_width() - cell_bits, 0) }
+    var rounded = exact.map(words => round.start_of(words)), before = 0, most = 0
+    rounded.dedup()
+    for position in rounded.map(words => sample.count_below(words)) + [sample.count()] {
+      (most, before) = (max(most, position - before), position)
+    }
+
+    if 2 * most * count <= tolerance * sample.count() { return rounded }
   }
+
+  exact
 }
 
 // The buckets from `first` to `end` are the slice's. Any before or after have the other slices'.
