@@ -155,9 +155,8 @@ fn scatter(
   }
 }
 
-// Unpacks the parcels in the first `size` bytes to `at`, and moves that on. Eight more bytes
-// follow.
-pub fn unpack(parcels: [u8], size: Size, edit to: Entries, edit at: Size) {
+// Adds the entries of the parcels in the first `size` bytes. Eight more bytes follow.
+pub fn unpack(parcels: [u8], size: Size, edit to: Entries) {
   var offset: Size = 0
   while offset < size {
     count = Int(parcels.load_le32(offset))
@@ -167,33 +166,31 @@ pub fn unpack(parcels: [u8], size: Size, edit to: Entries, edit at: Size) {
       start = offset + plane_header_size
       low = parcels.load_le64(offset)
       offset = start + count * Int(step)
-      widen(parcels[start..offset + 8], step, low, edit plane[at..at + count])
+      widen(parcels[start..offset + 8], step, low, count, edit plane)
     }
-
-    at += count
   }
 }
 
-// Gives each word the first value from `low` up that has its low bytes.
-fn widen(bytes: [u8], step: u8, low: u64, edit words: [u64]) {
+// Adds, for each word's low bytes, the first value from `low` up that has them.
+fn widen(bytes: [u8], step: u8, low: u64, count: Size, edit words: List<u64>) {
   match step {
-    0 => words.fill(low)
-    1 => widen_by(1, bytes, low, edit words)
-    2 => widen_by(2, bytes, low, edit words)
-    3 => widen_by(3, bytes, low, edit words)
-    4 => widen_by(4, bytes, low, edit words)
-    5 => widen_by(5, bytes, low, edit words)
-    6 => widen_by(6, bytes, low, edit words)
-    7 => widen_by(7, bytes, low, edit words)
-    else => widen_by(8, bytes, low, edit words)
+    0 => words.grow_by(count, low)
+    1 => widen_by(1, bytes, low, count, edit words)
+    2 => widen_by(2, bytes, low, count, edit words)
+    3 => widen_by(3, bytes, low, count, edit words)
+    4 => widen_by(4, bytes, low, count, edit words)
+    5 => widen_by(5, bytes, low, count, edit words)
+    6 => widen_by(6, bytes, low, count, edit words)
+    7 => widen_by(7, bytes, low, count, edit words)
+    else => widen_by(8, bytes, low, count, edit words)
   }
 }
 
-inline fn widen_by(step: Size, bytes: [u8], low: u64, edit words: [u64]) {
-  require bytes.size >= words.size * step + 8
+inline fn widen_by(step: Size, bytes: [u8], low: u64, count: Size, edit words: List<u64>) {
+  require bytes.size >= count * step + 8
 
   mask = low_bits(8 * step)
-  for i in 0..words.size {
-    words[i] = ((bytes.load_le64(i * step) -% low) & mask) +% low
+  for i in 0..count {
+    words.push(((bytes.load_le64(i * step) -% low) & mask) +% low)
   }
 }

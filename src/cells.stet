@@ -25,6 +25,11 @@ pub inline fn shared_size(a: [u8], b: [u8]) -> Size {
   masks.bitmask_x32(k => first[k] != second[k]).trailing_zeros()
 }
 
+// Keeps the first `count` bytes of a word that was loaded from a text.
+pub inline fn first_bytes(word: u64, count: u64) -> u64 {
+  if count >= 8 { word } else { word & ~(u64.max_value() <<% Int((count <<% 3) & 63)) }
+}
+
 // Where the cells of some rows are in a text. Each is followed by one byte that isn't part of it.
 pub type Cells {
   bounds: List<Position>,  // where each cell begins, and then where the next row would

@@ -4,7 +4,7 @@
 //   ints    the numbers, packed, and then which are null, if any is
 //   ids     each text's id in the column's dictionary, packed
 //   texts   the texts themselves, for a column with too many for a dictionary
-import cpu/simd512
+import hint
 import ./cells { Strip }
 import ./coding { Coding, signed, unsigned }
 import ./digits
@@ -147,15 +147,10 @@ pub data Decoder {
 fn content_of(segment: [u8]) -> Content { Content.all[segment[0]] }
 
 // Returns the first list of numbers in a segment, and the second if it has one.
-fn numbers_in(segment: [u8], count: Size) -> (List<u64>, List<u64>) {
-  var first = List.filled(count, u64(0)), second = List<u64>(), at: Size = 1
-  packing.read(segment, edit at, edit first)
-  if at < segment.size {
-    second.grow_to(count, 0)
-    packing.read(segment, edit at, edit second)
-  }
-
-  (first, second)
+fn numbers_in(segment: [u8], count: Size, lowered: u64 = 0) -> (List<u64>, List<u64>) {
+  var at: Size = 1
+  first = packing.read(segment, edit at, count, lowered)
+  (first, if at < segment.size { packing.read(segment, edit at, count) } else { [] })
 }
 
 fn Decoder.texts_in(self, take segment: List<u8>, count: Size) -> Texts {
@@ -174,8 +169,7 @@ fn Decoder.texts_in(self, take segment: List<u8>, count: Size) -> Texts {
 pub fn Decoder.lanes(self, take segment: List<u8>, count: Size) -> List<List<u64>> {
   match @coding {
     :offset(span) => {
-      var (codes, nulls) = numbers_in(segment, count)
-      lower_by(edit codes, unsigned(span.low))
+      var (codes, nulls) = numbers_in(segment, count, lowered: unsigned(span.low))
       null_code = @coding.highest()
       for i, is_null in nulls {
         codes[i] = if is_null == 1 { null_code } else { codes[i] }
@@ -185,24 +179,21 @@ pub fn Decoder.lanes(self, take segment: List<u8>, count: Size) -> List<List<u64
     }
     :ranked(_) => {
       var (codes, _) = numbers_in(segment, count)
-      ranks = @ranks[..]
-      for edit code in codes { code = ranks[Int(code)] }
+      rank_all(edit codes, @ranks)
       [codes]
     }
     :spelled(spelling) => {
       var found = @texts_in(segment, count)
       found.shorten_prefix(spelling.prefix.size)
-      widths = @coding.widths()
-      List.filled_by(widths.size, i => found.lane(8 * i, widths[i]))
+      found.lanes(@coding.widths())
     }
     :uncoded => panic("it has no codes")
   }
 }
 
-// What stands in for a null may wrap around.
-simd fn lower_by(edit numbers: [u64], low: u64) {
-  simd512.enable()
-  for edit number in numbers { number -%= low }
+fn rank_all(edit ids: [u64], ranks: [u32]) {
+  hint.no_inline()
+  for edit id in ids { id = ranks[Int.wrap(id)] }
 }
 
 // Fields that lie one after another.

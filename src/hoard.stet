@@ -78,13 +78,14 @@ fn Hoard.spill_held(edit self, scratch: io.Folder) {
 
 // Returns a bucket's entries, in the order that they were added.
 pub fn Hoard.gather(self, scratch: io.Folder, bucket: Size, plane_count: Size) -> Entries {
-  var found = Entries(plane_count, @counts[bucket]), at: Size = 0
+  var found = Entries(plane_count)
+  found.reserve(@counts[bucket])
   if @spilled[bucket].size > 0 {
     file = scratch.open(@spill.file)
     for extent in @spilled[bucket] {
       var parcels = blocks.read(file, extent.at, extent.size)
       parcels.grow_by(8, 0)
-      buckets.unpack(parcels, parcels.size - 8, edit found, edit at)
+      buckets.unpack(parcels, parcels.size - 8, edit found)
     }
   }
 
@@ -98,9 +99,10 @@ pub fn Hoard.gather(self, scratch: io.Folder, bucket: Size, plane_count: Size) -
       }
     }
 
-    buckets.unpack(@held[i].bytes[start..], end - start, edit found, edit at)
+    buckets.unpack(@held[i].bytes[start..], end - start, edit found)
   }
 
+  if found.count() != @counts[bucket] { panic("a bucket has all that was put in it") }
   found
 }
 

@@ -33,9 +33,9 @@ fn put_block(edit out: Loose, edit firsts: List<u64>, entries: Entries, start: S
 }
 
 fn read_block(block: [u8], plane_count: Size, count: Size) -> Entries {
-  var found = Entries(plane_count, count), at: Size = 0
-  packing.read_rising(block, edit at, edit found.planes[0])
-  for edit plane in found.planes[1..] { packing.read(block, edit at, edit plane) }
+  var at: Size = 0
+  var found = Entries { planes: [packing.read_rising(block, edit at, count)] }
+  for _ in 1..plane_count { found.planes.push(packing.read(block, edit at, count)) }
   found
 }
 

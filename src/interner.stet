@@ -174,14 +174,7 @@ simd fn mix_all(words: [u64], sizes: [u64], offset: u64, edit hashes: [u64]) {
 
   simd512.enable()
   for row in 0..hashes.size {
-    size = max(sizes[row], offset) - offset
-    kept = if size >= 8 {
-      words[row]
-    } else {
-      words[row] & ~(u64.max_value() <<% Int((size <<% 3) & 63))
-    }
-
-    hashes[row] = mix(hashes[row], kept)
+    hashes[row] = mix(hashes[row], cells.first_bytes(words[row], max(sizes[row], offset) - offset))
   }
 }
 

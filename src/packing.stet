@@ -97,34 +97,40 @@ inline fn store_row(edit bytes: [u8], row: Row) {
   for k in 0..8 { bytes.store_le64(8 * k, row[k]) }
 }
 
-// Fills `numbers` from the groups at `at`, and moves `at` past them.
-pub fn read(bytes: [u8], edit at: Size, edit numbers: [u64]) {
-  var done = 0
-  while done < numbers.size {
-    count = Int(bytes.load_le16(at))
-    width = Int(bytes[at + 2])
-    low = bytes.load_le64(at + 3)
-    start = at + header_size
-    at = start + body_size(count, width)
-    if width == 0 {
-      numbers[done..done + count].fill(low)
-    } else {
-      unpack(bytes[start..at], low, width, edit numbers[done..done + count])
-    }
+// Returns `count` numbers from the groups at `at`, and moves `at` past them. Each is made less by
+// `lowered`, and wraps around if it was less than that.
+pub fn read(bytes: [u8], edit at: Size, count: Size, lowered: u64 = 0) -> List<u64> {
+  var numbers = List<u64>()
+  read_onto(bytes, edit at, count, lowered, edit numbers)
+  numbers
+}
 
-    done += count
+fn read_onto(bytes: [u8], edit at: Size, count: Size, lowered: u64, edit out: List<u64>) {
+  end = out.size + count
+  out.reserve(count + 8)
+  while out.size < end {
+    size = Int(bytes.load_le16(at))
+    width = Int(bytes[at + 2])
+    low = bytes.load_le64(at + 3) -% lowered
+    start = at + header_size
+    at = start + body_size(size, width)
+    if width == 0 {
+      out.grow_by(size, low)
+    } else {
+      unpack(bytes[start..at], low, width, size, edit out)
+    }
   }
 }
 
-simd fn unpack(body: [u8], low: u64, width: Int, edit numbers: [u64]) {
-  require 1 <= width <= 64, body.size >= row_size
+simd fn unpack(body: [u8], low: u64, width: Int, count: Size, edit out: List<u64>) {
+  require 1 <= width <= 64, body.size >= row_size, count <= group_size
 
   mask = low_bits(width)
-  var bit: Size = 0, to: Size = 0
-  while to < numbers.size {
+  end = out.size + count
+  for i in 0..count.ceil_div(8) {
     // A number may go on in the next row. If it doesn't, the mask drops what's taken from there.
-    at = bit / 64 * row_size
-    shift = bit % 64
+    at = i * width / 64 * row_size
+    shift = i * width % 64
     next_at = min(at + row_size, body.size - row_size)
     first = body[at..at + row_size]
     second = body[next_at..next_at + row_size]
@@ -134,16 +140,10 @@ simd fn unpack(body: [u8], low: u64, width: Int, edit numbers: [u64]) {
       row[k] = (bits & mask) +% low
     }
 
-    if to + 8 > numbers.size { return copy_start(row, edit numbers[to..]) }
-    for k in 0..8 { numbers[to + k] = row[k] }
-    to += 8
-    bit += width
+    out.extend(row)
   }
-}
 
-fn copy_start(take row: Row, edit numbers: [u64]) {
-  hint.no_inline()
-  numbers.copy_from(row[..numbers.size])
+  out.truncate(end)
 }
 
 // Stores the first number and then the steps between them, which is smaller if they're in order.
@@ -164,14 +164,15 @@ simd fn subtract(later: [u64], earlier: [u64], edit steps: [u64]) {
   for i in 0..steps.size { steps[i] = later[i] -% earlier[i] }
 }
 
-pub fn read_rising(bytes: [u8], edit at: Size, edit numbers: [u64]) {
-  if numbers.is_empty() { return }
-  numbers[0] = bytes.load_le64(at)
+pub fn read_rising(bytes: [u8], edit at: Size, count: Size) -> List<u64> {
+  if count == 0 { return [] }
+  var numbers: List<u64> = [bytes.load_le64(at)], total: u64 = 0
   at += 8
-  read(bytes, edit at, edit numbers[1..])
-  var total: u64 = 0
+  read_onto(bytes, edit at, count - 1, 0, edit numbers)
   for edit number in numbers {
     total +%= number
     number = total
   }
+
+  numbers
 }

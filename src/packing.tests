@@ -1,14 +1,11 @@
 import random
 
 fn check_reads_back(numbers: [u64]) {
-  var bytes: List<u8> = [7], found = List.filled(numbers.size, u64(1)), at: Size = 1
+  var bytes: List<u8> = [7], at: Size = 1
   put(edit bytes, numbers)
   put_rising(edit bytes, numbers)
-  read(bytes, edit at, edit found)
-  expect found == numbers
-  found.fill(1)
-  read_rising(bytes, edit at, edit found)
-  expect found == numbers and at == bytes.size
+  expect read(bytes, edit at, numbers.size) == numbers
+  expect read_rising(bytes, edit at, numbers.size) == numbers and at == bytes.size
 }
 
 test "numbers read back" (numbers: List<u64>) { check_reads_back(numbers) }
@@ -25,11 +22,10 @@ test "numbers of every width read back, wherever a group ends" {
 }
 
 test "packed lists are joined by joining their bytes" (first: List<u64>, second: List<u64>) {
-  var bytes = List<u8>(), found = List.filled(first.size + second.size, u64(0)), at: Size = 0
+  var bytes = List<u8>(), at: Size = 0
   put(edit bytes, first)
   put(edit bytes, second)
-  read(bytes, edit at, edit found)
-  expect found == first + second
+  expect read(bytes, edit at, first.size + second.size) == first + second
 }
 
 test "a number takes only the bits of its group's range" {

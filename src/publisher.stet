@@ -10,7 +10,7 @@ import ./progress
 import ./schema { Definition }
 import ./uniqueness { Outcome }
 
-const max_waiting_count = 8
+const max_waiting_count = 32
 
 pub type Event =
   | scanning(Scan)

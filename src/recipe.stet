@@ -2,7 +2,7 @@
 import masks
 import cpu/simd512
 import ./columns { Decoder }
-import ./entries { Entries }
+import ./entries { Entries, Shift }
 import ./fields
 import ./feed { Feed }
 import ./filter { Test }
@@ -116,13 +116,14 @@ pub fn Recipe.chooses_all(self) -> Bool { @checks.is_empty() }
 pub fn Recipe.apply(self, source: Entries, start: Size, end: Size, edit out: Entries) {
   at = out.count()
   if @chooses_all() {
-    for edit plane in out.planes { plane.grow_by(end - start, 0) }
     for move in @moves {
-      move_all(
-        move,
-        source.planes[move.from.plane][start..end],
-        edit out.planes[move.to.plane][at..],
-      )
+      from = source.planes[move.from.plane][start..end]
+      edit to = out.planes[move.to.plane]
+      if to.size == at {
+        push_all(move, from, edit to)
+      } else {
+        move_all(move, from, edit to[at..])
+      }
     }
 
     return
@@ -140,23 +141,35 @@ pub fn Recipe.apply(self, source: Entries, start: Size, end: Size, edit out: Ent
   }
 }
 
+// The parts of a move that a loop needs.
+data Mover { down: Shift, mask: u64, flipped: u64, up: Shift }
+
+inline fn Move.mover(self) -> Mover {
+  mask = low_bits(@from.width)
+  Mover { down: @from.shift, mask, flipped: if @flip { mask } else { 0 }, up: @to.shift }
+}
+
+inline fn Mover.moved(self, word: u64) -> u64 { (((word >> @down) & @mask) ^ @flipped) <<% @up }
+
+simd fn push_all(move: Move, from: [u64], edit to: List<u64>) {
+  simd512.enable()
+  mover = move.mover()
+  for word in from { to.push(mover.moved(word)) }
+}
+
 simd fn move_all(move: Move, from: [u64], edit to: [u64]) {
   require to.size == from.size
 
   simd512.enable()
-  mask = low_bits(move.from.width)
-  flipped = if move.flip { mask } else { 0 }
-  (down, up) = (move.from.shift, move.to.shift)
-  for i in 0..from.size { to[i] |= (((from[i] >> down) & mask) ^ flipped) <<% up }
+  mover = move.mover()
+  for i in 0..from.size { to[i] |= mover.moved(from[i]) }
 }
 
 simd fn move_chosen(move: Move, from: [u64], chosen: [u32], edit to: [u64]) {
   require to.size == chosen.size
 
-  mask = low_bits(move.from.width)
-  flipped = if move.flip { mask } else { 0 }
-  (down, up) = (move.from.shift, move.to.shift)
-  for i, row in chosen { to[i] |= (((from[row] >> down) & mask) ^ flipped) <<% up }
+  mover = move.mover()
+  for i, row in chosen { to[i] |= mover.moved(from[row]) }
 }
 
 // Returns the entries that pass every check, counted from `start`.

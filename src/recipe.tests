@@ -25,8 +25,7 @@ fn random_code(edit rng: Rng, coding: Coding) -> List<u64> {
     spelled.add(cell)
   }
 
-  widths = coding.widths()
-  List.filled_by(widths.size, i => spelled.lane(8 * i, widths[i])[2])
+  spelled.lanes(coding.widths()).map(lane => lane[2])
 }
 
 fn plain_entries(found: Entries, stored: Layout) -> List<List<u8>> {

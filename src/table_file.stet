@@ -47,8 +47,8 @@ pub fn open(take reader: Reader, wanted: [Size]) -> Table {
       decoders.push(none)
     } else if column > 0 and directory.vocabularies[column - 1] is some(vocabulary) {
       dictionary = Dictionary(texts.read(reader.block(vocabulary.texts), 0))
-      var ranks = List.filled(dictionary.count(), u64(0)), at: Size = 0
-      packing.read(reader.block(vocabulary.ranks), edit at, edit ranks)
+      var at: Size = 0
+      ranks = packing.read(reader.block(vocabulary.ranks), edit at, dictionary.count())
       decoders.push(Decoder { coding, dictionary, ranks: ranks.map(rank => u32(rank)) })
     } else {
       decoders.push(Decoder { coding })

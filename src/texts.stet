@@ -1,8 +1,9 @@
 // A list of cells of text, stored without the start that they all share.
-import ./cells { Strip, empty_text, padding }
+import cpu/simd512
+import ./cells { Strip, empty_text, first_bytes, padding }
 import ./entries { Boundary, Entries, Scratch }
 import ./fields
-import ./packing { low_bits }
+import ./packing
 
 pub type Texts {
   pub readonly prefix: List<u8>? = none,  // It's none until a cell isn't null.
@@ -126,33 +127,46 @@ pub fn Texts.put(self, edit out: List<u8>) {
 
 // Reads what `put` wrote, which takes the rest of the bytes.
 pub fn read(take bytes: List<u8>, start: Size) -> Texts {
-  var sizes = List.filled(Int(bytes.load_le64(start)), u64(0))
   prefix_size = Int.wrap(bytes.load_le64(start + 8))
   var at: Size = start + 16 + max(prefix_size, 0)
   prefix: List<u8>? = if prefix_size < 0 { none } else { copy bytes[start + 16..at] }
-  packing.read(bytes, edit at, edit sizes)
+  sizes = packing.read(bytes, edit at, Int(bytes.load_le64(start)))
   bytes.remove_range(0, at)
   Texts { prefix, sizes, rests: bytes }
 }
 
-// Returns, for each cell, `width` bits of its rest from byte `offset` on. These compare as the
-// cells' fields do, and a null has all its bits set.
-pub fn Texts.lane(self, offset: Size, width: Int) -> List<u64> {
-  require 8 <= width <= 64
-
-  var lane = List.filled(@sizes.size, u64(0)), at: Size = 0
+// Returns a lane for each width, which has that many of the next bits of each cell's rest. These
+// compare as the cells' fields do, and a null has all its bits set.
+pub fn Texts.lanes(self, widths: [Int]) -> List<List<u64>> {
+  var starts = List.filled(@sizes.size, u64(0)), at: u64 = 0
   for i, stored in @sizes {
-    size = max(Int(stored) - 1, 0)
-    word = @rests[min(at + offset, @rests.size)..].load_le64_padded() +% 0x0101_0101_0101_0101
-    kept = word & byte_masks[(size - offset).clamp(0, 8)]
-    lane[i] = (if stored == 0 { u64.max_value() } else { kept.swap_bytes() }) >> (64 - width)
-    at += size
+    starts[i] = at
+    at +%= max(stored, 1) - 1
   }
 
-  lane
+  List.filled_by(widths.size, i => {
+    rests = @rests[min(8 * i, @rests.size)..]
+    var lane = starts.map(start => word_at(rests, start))
+    spell(edit lane, @sizes, u64(8 * i), 64 - widths[i])
+    lane
+  })
 }
 
-const byte_masks: List<u64> = List.filled_by(9, size => low_bits(8 * size))
+inline fn word_at(bytes: [u8], at: u64) -> u64 {
+  bytes.le64(Int.wrap(at)) else bytes[min(Int(at), bytes.size)..].load_le64_padded()
+}
+
+// Turns the words at an offset in some rests into those of their fields.
+simd fn spell(edit words: [u64], sizes: [u64], offset: u64, dropped: entries.Shift) {
+  require sizes.size == words.size
+
+  simd512.enable()
+  for i in 0..words.size {
+    kept =
+      first_bytes(words[i] +% 0x0101_0101_0101_0101, max(sizes[i], offset +% 1) -% (offset +% 1))
+    words[i] = (if sizes[i] == 0 { u64.max_value() } else { kept.swap_bytes() }) >> dropped
+  }
+}
 
 // Texts that can be read in any order.
 pub type Dictionary { pub readonly texts: Texts, starts: List<Size> }
@@ -199,7 +213,7 @@ pub fn Dictionary.sorted(self) -> (Texts, List<u64>) {
   count = @count()
   lane_count =
     (@texts.longest() - (@texts.prefix?.size else 0)).ceil_div(8).clamp(1, max_sorted_lane_count)
-  var keys = Entries { planes: List.filled_by(lane_count, i => @texts.lane(8 * i, 64)) }
+  var keys = Entries { planes: @texts.lanes(List.filled(lane_count, 64)) }
   var scratch = Scratch {}
   keys.planes.push(List.filled_by(count, i => u64(i)))
   key = Boundary { plane: lane_count - 1, shift: 0 }

@@ -31,7 +31,7 @@ test "texts read back as fields, whatever start they share" (shared: Text, ends:
 test "lanes compare as fields do" (shared: Text, a: Text?, b: Text?) {
   given: List<Text?> = [a.map(end => shared + end), b.map(end => shared + end)]
   texts = texts_of(given)
-  lanes = List.filled_by(texts.longest() / 8 + 1, i => texts.lane(8 * i, 64))
+  lanes = texts.lanes(List.filled(texts.longest() / 8 + 1, 64))
   (first, second) = (lanes.map(lane => lane[0]), lanes.map(lane => lane[1]))
   expect (first < second) == (field_of(given[0]) < field_of(given[1]))
   expect (first == second) == (given[0] == given[1])
