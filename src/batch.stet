@@ -126,12 +126,9 @@ fn run_scan(
 ) -> Size {
   tell(:scanning(scan))
   shares = planner.divide(budget, scan.targets)
-  columns = scan.targets.flat_map(target => target.request.definition.used_columns())
-  if not scan.targets[0].bound.is_coded() {
-    return run_plain_scan(editor, scan, shares, columns, tell)
-  }
+  if not scan.targets[0].bound.is_coded() { return run_plain_scan(editor, scan, shares, tell) }
 
-  from = source.open(editor, scan.source, columns)
+  from = source.open(editor, scan.source, scan.targets.map(target => target.request.definition))
   var temp_peak = 0
   for i, started in take coded_scan.start(editor, from, scan, shares) {
     index = scan.targets[i].request.definition
@@ -152,10 +149,10 @@ fn run_plain_scan(
   editor: Editor,
   scan: Scan,
   shares: [Budget],
-  columns: [Size],
   tell: fn(take Event) fails io.Error,
 ) -> Size {
   tell(:catch_up)
+  columns = scan.targets.flat_map(target => target.request.definition.used_columns())
   from = records.open(editor.reader(scan.source.definition.name), columns)
   var temp_peak = 0
   var builders = List.filled_by(shares.size, i => {

@@ -217,7 +217,10 @@ pub fn Started.finish(
     }
   }
 
-  ((take work.writer).finish(editor, index, source.table.decoders), temp_peak)
+  (
+    (take work.writer).finish(editor, index, column => source.table.stored_dictionary(column)),
+    temp_peak,
+  )
 }
 
 fn write_buckets(editor: Editor, job: Job, hoard: Hoard, take writer: Writer) -> Writer {

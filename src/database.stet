@@ -124,7 +124,7 @@ pub fn Draft.add(edit self, editor: Editor, take loose: Loose) -> List<Extent> {
   extents
 }
 
-pub fn Draft.read(edit self, editor: Editor, extent: Extent) -> List<u8> {
+pub fn Draft.read(self, editor: Editor, extent: Extent) -> List<u8> {
   blocks.read(editor.scratch.open(draft_name(@name)), extent.at, extent.size)
 }
 

@@ -4,9 +4,9 @@
 // was divided. A block has the steps between its entries' first words, and then their other words.
 // The file has its own copy of the dictionaries, so it can be read without its table.
 import bytes { Bytes }
+import io
 import cpu/simd512
-import ./blocks { Extent, Loose }
-import ./columns { Decoder }
+import ./blocks { Damaged, Extent, Loose }
 import ./database { Draft, Editor }
 import ./entries { Boundary, Entries }
 import ./layout { Layout }
@@ -173,11 +173,21 @@ fn Writer.write_open(edit self, editor: Editor, count: Size) {
   for edit plane in @open.planes { plane.remove_range(0, count) }
 }
 
-// Completes the draft, or removes it if it failed its uniqueness check. `decoders` are the table's.
-pub fn Writer.finish(take self, editor: Editor, index: Summary, decoders: [Decoder?]) -> Outcome {
+// Completes the draft, or removes it if it failed its uniqueness check. `stored_dictionary` reads a
+// column's from the table.
+pub fn Writer.finish(
+  take self,
+  editor: Editor,
+  index: Summary,
+  stored_dictionary: fn(Size) -> List<u8> fails Damaged | io.Error,
+) -> Outcome {
   if @clash is some(pair) {
     editor.discard_draft(@draft.name)
-    dictionaries = @shape.layout.fields.map(field => decoder_of(field, decoders).dictionary)
+    dictionaries = @shape.layout.fields.map(field => {
+      if field.coding is not :ranked(_) { return Dictionary() }
+      Dictionary(texts.read(stored_dictionary(field.part.column), 0))
+    })
+
     var earlier = List<u8>(), later = List<u8>()
     @shape.layout.put_entry(pair.entry(0), dictionaries, edit earlier)
     @shape.layout.put_entry(pair.entry(1), dictionaries, edit later)
@@ -185,15 +195,17 @@ pub fn Writer.finish(take self, editor: Editor, index: Summary, decoders: [Decod
   }
 
   @write_open(editor, @open.count())
-  for i in 0..@shape.layout.fields.size {
-    field = copy @shape.layout.fields[i]
-    extent = if field.coding is :ranked(_) {
-      some(@write_dictionary(editor, field, decoder_of(field, decoders).dictionary))
-    } else {
-      none
+  for field in copy @shape.layout.fields {
+    :ranked(ranking) = field.coding else {
+      @directory.dictionaries.push(none)
+      continue
     }
 
-    @directory.dictionaries.push(extent)
+    var loose = Loose()
+    loose.bytes = stored_dictionary(field.part.column)
+    if 2 * @count < ranking.count { loose.bytes = @used_part(editor, field, loose.bytes.take()) }
+    loose.end_block()
+    @directory.dictionaries.push(@draft.add(editor, loose)[0])
   }
 
   summary = Summary {
@@ -208,38 +220,21 @@ pub fn Writer.finish(take self, editor: Editor, index: Summary, decoders: [Decod
   :built(summary)
 }
 
-fn decoder_of(field: layout.Field, decoders: [Decoder?]) -> read Decoder {
-  from decoders
-
-  decoders[field.part.column] else panic("the index's columns are being read")
-}
-
 // A small index doesn't get all of a large dictionary, but only the texts that it uses.
-fn Writer.write_dictionary(
-  edit self,
-  editor: Editor,
-  field: layout.Field,
-  dictionary: Dictionary,
-) -> Extent {
-  var loose = Loose()
-  if 2 * @count >= dictionary.count() {
-    dictionary.texts.put(edit loose.bytes)
-  } else {
-    var is_used = List.filled(dictionary.count(), false), words = List<u64>()
-    for i, extent in @directory.blocks {
-      count = min(entries_per_block, @count - i * entries_per_block)
-      found = read_block(@draft.read(editor, extent), @shape.layout.plane_count, count)
-      for at in 0..count {
-        found.copy_entry(at, edit words)
-        is_used[Int(field.first_lane(words))] = true
-      }
+fn Writer.used_part(self, editor: Editor, field: layout.Field, take stored: List<u8>) -> List<u8> {
+  dictionary = Dictionary(texts.read(stored, 0))
+  var is_used = List.filled(dictionary.count(), false), words = List<u64>(), kept = List<u8>()
+  for i, extent in @directory.blocks {
+    count = min(entries_per_block, @count - i * entries_per_block)
+    found = read_block(@draft.read(editor, extent), @shape.layout.plane_count, count)
+    for at in 0..count {
+      found.copy_entry(at, edit words)
+      is_used[Int(field.first_lane(words))] = true
     }
-
-    dictionary.keeping(is_used).put(edit loose.bytes)
   }
 
-  loose.end_block()
-  @draft.add(editor, loose)[0]
+  dictionary.keeping(is_used).put(edit kept)
+  kept
 }
 
 // An index that's open for reading.

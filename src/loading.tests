@@ -83,7 +83,7 @@ test "a larger table has a sample, and no dictionary for texts that never repeat
   expect real_load(text, Limits { chunk_size: 70_000, sample_count: 2 }) == plain_load(text)
   reader = database.open("db").reader("t")
   expect reader.summary.codings is [_, :ranked(_), :offset(_), :spelled(_)]
-  table = table_file.open(reader, [])
+  table = table_file.open(reader, [], [])
   samples = table.directory.samples
   expect 7 <= samples.sum(sample => sample.stripe.count) <= 28
 }

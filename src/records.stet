@@ -21,7 +21,7 @@ pub fn open(take reader: Reader, wanted: [Size]) -> Records {
   }
 
   if definition.is_table() {
-    return Records { definition, form: :table(table_file.open(reader, wanted)) }
+    return Records { definition, form: :table(table_file.open(reader, wanted, decoded: wanted)) }
   }
 
   index = index_file.open(reader)

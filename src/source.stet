@@ -5,6 +5,7 @@ import ./index_file { Index, entries_per_block }
 import ./layout { Layout }
 import ./recipe { Recipe }
 import ./relation { Summary }
+import ./schema { Definition }
 import ./table_file { Table }
 
 const stretch_word_count = 48 << 10  // This many words of entries stay in a core's own cache.
@@ -18,14 +19,16 @@ pub type Source {
 // Some consecutive stripes or blocks.
 pub data Stretch { first: Size, end: Size }
 
-// `wanted` are the columns that the scan's indexes use.
-pub fn open(editor: Editor, summary: Summary, wanted: [Size]) -> Source {
+// Opens the columns that some indexes use.
+pub fn open(editor: Editor, summary: Summary, indexes: [Definition]) -> Source {
+  wanted = indexes.flat_map(index => index.used_columns())
+  tested = indexes.flat_map(index => index.filter.map(condition => condition.column))
   definition = summary.definition
   reader = editor.reader(definition.table)
   table_layout = layout.of_table(reader.summary.definition, reader.summary.codings, wanted)
   index = if definition.is_table() { none } else { index_file.open(editor.reader(definition.name)) }
 
-  Source { table: table_file.open(reader, wanted), table_layout, index }
+  Source { table: table_file.open(reader, wanted, decoded: tested), table_layout, index }
 }
 
 pub fn Source.layout(self) -> Layout {

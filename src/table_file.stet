@@ -30,6 +30,8 @@ pub data Directory {
 
 Directory is Bytes { is_saved = true }
 
+fn Directory.vocabulary(self, column: Size) -> Vocabulary? { try @vocabularies.get(column - 1) }
+
 pub fn Directory.encode(self) -> List<u8> { bytes.encode(self) }
 
 // A table that's open for reading some of its columns.
@@ -39,23 +41,45 @@ pub type Table {
   pub readonly decoders: List<Decoder?>,  // one for each column, or none if it isn't being read
 }
 
-pub fn open(take reader: Reader, wanted: [Size]) -> Table {
+// Reading only the codes of a ranked column doesn't take its dictionary, which may be large. So
+// that is left empty, unless the column is among those that will be `decoded`.
+pub fn open(take reader: Reader, wanted: [Size], decoded: [Size]) -> Table {
   directory = bytes.try_decode<Directory>(reader.directory()) else fail reader.damaged()
-  var decoders = List<Decoder?>()
-  for column, coding in reader.summary.codings {
-    if not wanted.has(column) {
-      decoders.push(none)
-    } else if column > 0 and directory.vocabularies[column - 1] is some(vocabulary) {
-      dictionary = Dictionary(texts.read(reader.block(vocabulary.texts), 0))
-      var at: Size = 0
-      ranks = packing.read(reader.block(vocabulary.ranks), edit at, dictionary.count())
-      decoders.push(Decoder { coding, dictionary, ranks: ranks.map(rank => u32(rank)) })
+  var table = Table { reader, directory, decoders: [] }
+  for column in 0..table.summary().codings.size {
+    decoder = if wanted.has(column) {
+      some(table.decoder(column, decoded.has(column)))
     } else {
-      decoders.push(Decoder { coding })
+      none
     }
+
+    table.decoders.push(decoder)
   }
 
-  Table { reader, directory, decoders }
+  table
+}
+
+fn Table.decoder(self, column: Size, is_decoded: Bool) -> Decoder {
+  var decoder = Decoder { coding: @summary().codings[column] }, at: Size = 0
+  vocabulary = @directory.vocabulary(column) else return decoder
+  if is_decoded or decoder.coding is not :ranked(_) {
+    decoder.dictionary = Dictionary(texts.read(@stored_dictionary(column), 0))
+  }
+
+  count = if decoder.coding is :ranked(ranking) {
+    ranking.count
+  } else {
+    decoder.dictionary.count()
+  }
+
+  decoder.ranks =
+    packing.read(@reader.block(vocabulary.ranks), edit at, count).map(rank => u32(rank))
+  decoder
+}
+
+// Returns the bytes that `texts.read` makes a column's sorted texts from.
+pub fn Table.stored_dictionary(self, column: Size) -> List<u8> {
+  @reader.block((@directory.vocabulary(column) else panic("the column holds text")).texts)
 }
 
 pub fn Table.summary(self) -> read Summary { @reader.summary }
