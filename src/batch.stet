@@ -110,7 +110,7 @@ pub fn build(editor: Editor, statements: Str, settings: Settings) -> Totals {
 
 fn count(edit totals: Totals, event: Event) {
   match event {
-    :scanning(_) | :scanning_again(_) => totals.scan_count += 1
+    :scanning(_) | :scanning_again(_, _) => totals.scan_count += 1
     :finished(_, :built(_)) => totals.built_count += 1
     :finished(_, :not_unique(_)) => totals.failed_count += 1
     :grown(_) | :catch_up => {}
@@ -132,9 +132,11 @@ fn run_scan(
   var temp_peak = 0
   for i, started in take coded_scan.start(editor, from, scan, shares) {
     index = scan.targets[i].request.definition
+    is_limited = scan.targets[i].temp_need(budget, shares.size) > shares[i].temp
+    reason: progress.Reason = if is_limited { :limit } else { :speed }
     (outcome, temp_size) = started.finish(editor, from, () => {
       tell(:grown(index.name))
-      tell(:scanning_again(copy index))
+      tell(:scanning_again(index, reason))
     })
 
     temp_peak += temp_size
@@ -163,7 +165,7 @@ fn run_plain_scan(
   for target in scan.targets {
     index = target.request.definition
     while not builders[0].end_scan(editor) {
-      tell(:scanning_again(copy index))
+      tell(:scanning_again(copy index, :limit))
       builder.read_into(edit builders[..1], editor, from)
     }
 

@@ -203,3 +203,23 @@ test "an index that was finished is published even if the next scan fails" with 
     expect published(result.stdout) == "urgent"
   })
 }
+
+test "an index that nearly fits in memory is scanned for again, and not spilled" with scenarios {
+  rows = List.filled_by(200, i => "{i * 37 % 200}\n").join("")
+  with_orders(() => {
+    _ = output_of("db load t - --int n", "n\n{rows}")
+    output = output_of("db build - --memory 1K", "CREATE INDEX i ON t (n)")
+    expect output.contains("scanning again for the rest of i, which is quicker than spilling it\n")
+    expect output.ends_with("with no temporary space\n")
+  })
+}
+
+test "a small index doesn't copy all of a large dictionary" with scenarios {
+  rows = List.filled_by(200, i => "{i},{i} {"x".repeat(100)}\n").join("")
+  with_orders(() => {
+    _ = output_of("db load t - --int n", "n,s\n{rows}")
+    _ = output_of("db build -", "CREATE INDEX i ON t (s DESC) WHERE n = 7")
+    expect output_of("db read i") == "s,#row\n7 {"x".repeat(100)},8\n"
+    expect scenarios.read_file_bytes("db/i.index") is some(bytes) and bytes.size < 1000
+  })
+}

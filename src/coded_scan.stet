@@ -197,40 +197,32 @@ pub fn Started.finish(
   source: Source,
   on_rescan: fn() fails io.Error,
 ) -> (Outcome, Size) {
-  Started { index, job: first_job, work: first_work, slices: sliced, budget } = take self
-  var job = first_job, work = first_work, temp_peak = 0
-  if sliced is some(known) {
-    for number in 0..known.count {
-      if number > 0 {
-        on_rescan()
-        job.method = :in_buckets(known.slice(number))
-        work.hoard = Hoard(index.definition.name, job.bucket_count(), budget)
-        work = read_source(editor, source, [copy job], [work]).remove(0)
-      }
-
-      Work { writer, hoard } = take work
-      written = write_buckets(editor, job, hoard, writer)
-      temp_peak = max(temp_peak, hoard.spilled_size())
-      hoard.discard(editor.scratch)
-      work = Work { writer: written, hoard: Hoard("", 0, budget) }
-      if work.writer.has_failed() { break }
-    }
+  Started { index, job: first_job, work, slices: sliced, budget } = take self
+  Work { writer: first_writer, hoard: first_hoard } = take work
+  var job = first_job, writer = first_writer, temp_peak = first_hoard.spilled_size()
+  writer = write_buckets(editor, job, first_hoard, writer)
+  for number in 1..(sliced?.count else 1) {
+    if writer.has_failed() { break }
+    on_rescan()
+    job.method = :in_buckets((sliced else panic("it has several slices")).slice(number))
+    empty = Work { writer, hoard: Hoard(index.definition.name, job.bucket_count(), budget) }
+    Work { writer: waiting, hoard } =
+      take read_source(editor, source, [copy job], [empty]).remove(0)
+    temp_peak = max(temp_peak, hoard.spilled_size())
+    writer = write_buckets(editor, job, hoard, waiting)
   }
 
-  (
-    (take work.writer).finish(editor, index, column => source.table.stored_dictionary(column)),
-    temp_peak,
-  )
+  (writer.finish(editor, index, column => source.table.stored_dictionary(column)), temp_peak)
 }
 
-fn write_buckets(editor: Editor, job: Job, hoard: Hoard, take writer: Writer) -> Writer {
+fn write_buckets(editor: Editor, job: Job, take hoard: Hoard, take writer: Writer) -> Writer {
   var places = List<(Size, Size)>(), position = writer.count
   for bucket, count in hoard.counts() {
     if count > 0 { places.push((bucket, position)) }
     position += count
   }
 
-  cores.fold(
+  finished = cores.fold(
     places,
     :in_order,
     writer,
@@ -242,4 +234,7 @@ fn write_buckets(editor: Editor, job: Job, hoard: Hoard, take writer: Writer) ->
     },
     (edit written, take piece) => written.add(editor, piece),
   )
+
+  hoard.discard(editor.scratch)
+  finished
 }

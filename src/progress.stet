@@ -38,8 +38,14 @@ pub fn may_scan_again(index: Definition) {
   say("  {index.name} may take several scans, to stay within the temporary space")
 }
 
-pub fn scanning_again(index: Definition) {
-  say("scanning again for the rest of {index.name}, to stay within the temporary space")
+// Why an index takes another scan.
+pub table Reason | words: Str {
+  limit          | "to stay within the temporary space"
+  speed          | "which is quicker than spilling it"
+}
+
+pub fn scanning_again(index: Definition, reason: Reason) {
+  say("scanning again for the rest of {index.name}, {reason.words}")
 }
 
 pub fn not_unique(index: Definition, duplicate: Duplicate) {

@@ -14,7 +14,7 @@ const max_waiting_count = 32
 
 pub type Event =
   | scanning(Scan)
-  | scanning_again(Definition)
+  | scanning_again(Definition, progress.Reason)
   | finished(Definition, Outcome)
   | grown(Text)  // This draft is worth syncing now, to leave less for when it's published.
   | catch_up     // Telling this waits until the earlier events have been handled.
@@ -64,7 +64,7 @@ fn handle(editor: Editor, event: Event) {
 
   match event {
     :scanning(scan) => progress.scanning(scan)
-    :scanning_again(index) => progress.scanning_again(index)
+    :scanning_again(index, reason) => progress.scanning_again(index, reason)
     :finished(index, :built(summary)) => {
       editor.publish(index.name, :index)
       progress.published(summary)
