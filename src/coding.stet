@@ -17,6 +17,7 @@ pub data Ranking { count: Size, has_null: Bool }
 pub data Spelling { prefix: List<u8>, rest_size: Size }
 
 const max_rest_size = 128
+pub const max_lane_count = max_rest_size / 8
 
 // Returns a number that sorts as the int does.
 pub inline fn unsigned(number: Int) -> u64 { u64.wrap(number) ^ (1 << 63) }

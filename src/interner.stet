@@ -25,7 +25,7 @@ pub type Interner {
 
 pub fn Interner.new(first_id: Size = 0) -> Interner { Interner { next_id: first_id } }
 
-pub fn Interner.byte_count(self) -> Size { @records.size }
+pub fn Interner.memory(self) -> Size { @records.size + 8 * @slots.size }
 
 inline fn mix(hash: u64, word: u64) -> u64 { (hash.rotate_left(26) +% word) *% multiplier }
 

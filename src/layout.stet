@@ -22,17 +22,11 @@ fn Field.ascending(self, lane: Lane, words: [u64]) -> u64 {
   lane.of(if @part.descending { ~words[lane.plane] } else { words[lane.plane] })
 }
 
-// Adds the ascending field that an entry has here. `lanes` is scratch space.
-pub fn Field.put(
-  self,
-  words: [u64],
-  dictionary: Dictionary,
-  edit lanes: List<u64>,
-  edit out: List<u8>,
-) {
-  lanes.clear()
-  for lane in @lanes { lanes.push(@ascending(lane, words)) }
-  @coding.put_field(lanes, dictionary, edit out)
+// Adds the ascending field that an entry has here.
+pub fn Field.put(self, words: [u64], dictionary: Dictionary, edit out: List<u8>) {
+  var lanes = [u64(0); coding.max_lane_count]
+  for i, lane in @lanes { lanes[i] = @ascending(lane, words) }
+  @coding.put_field(lanes[..@lanes.size], dictionary, edit out)
 }
 
 pub data Layout { fields: List<Field>, plane_count: Size }
@@ -88,10 +82,9 @@ pub fn Layout.boundary(self, count: Size) -> Boundary {
 
 // Adds an entry's plain form. There's a dictionary for each field.
 pub fn Layout.put_entry(self, words: [u64], dictionaries: [Dictionary], edit out: List<u8>) {
-  var lanes = List<u64>()
   for i, field in @fields {
     start = out.size
-    field.put(words, dictionaries[i], edit lanes, edit out)
+    field.put(words, dictionaries[i], edit out)
     if field.part.descending { fields.flip(edit out[start..]) }
   }
 }

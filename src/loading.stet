@@ -25,8 +25,10 @@ import ./texts { Dictionary }
 
 pub data Limits {
   chunk_size: Size = 1 << 20,
-  dictionary_size: Size = 32 << 20,  // A column whose dictionary outgrows this stores its texts.
-  sample_count: Size = 8192,         // the number of sampled rows that are worth a stripe
+  sample_count: Size = 8192,  // the number of sampled rows that are worth a stripe
+
+  // A column stores its texts once its dictionary outgrows this, or all of them outgrow twice this.
+  dictionary_size: Size = 40 << 20,
 }
 
 const max_round_size = 64  // chunks
@@ -243,11 +245,14 @@ fn Loader.write(edit self, editor: Editor, take encoded: Encoded) -> Stripe {
 }
 
 fn Loader.end_round(edit self, edit known: [Known], limits: Limits) {
+  is_crowded = known.sum(each => each.interner.memory()) + @fresh.sum(fresh => fresh.memory())
+    > 2 * limits.dictionary_size
   for i, edit each in known {
+    has_grown = @fresh[i].next_id > each.interner.next_id
     each.interner.absorb(@fresh[i])
     @fresh[i] = Interner(each.interner.next_id)
-    if each.interner.byte_count() > limits.dictionary_size
-        or looks_unique(@row_count, each.interner.next_id) {
+    is_large = is_crowded or each.interner.memory() > limits.dictionary_size
+    if (has_grown and is_large) or looks_unique(@row_count, each.interner.next_id) {
       each.has_dictionary = false
     }
   }

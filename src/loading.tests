@@ -73,7 +73,7 @@ test "a table has the rows that a plain loader finds, or is refused in the same 
   }
 
   if rng.below(4) == 0 { text.pop() }
-  limits = Limits { chunk_size: 1 + rng.below(600), dictionary_size: rng.below(1500) }
+  limits = Limits { chunk_size: 1 + rng.below(600), dictionary_size: rng.below(6000) }
   expect real_load(text, limits, min_large_size: rng.below(2) << 20) == plain_load(text)
 }
 

@@ -199,12 +199,12 @@ fn Check.marks(self, source: Entries, start: Size, end: Size) -> List<u64> {
     }
   } else {
     // A field of several lanes is spelled, so it has no dictionary.
-    var entry = List<u64>(), lanes = List<u64>(), plain = List<u8>()
+    var entry = List<u64>(), plain = List<u8>()
     dictionary = Dictionary()
     for i in 0..words.size {
       source.copy_entry(start + i, edit entry)
       plain.clear()
-      @field.put(entry, dictionary, edit lanes, edit plain)
+      @field.put(entry, dictionary, edit plain)
       marks[i / 64] |= u64(@test.accepts(plain)) << (i % 64)
     }
   }

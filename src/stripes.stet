@@ -8,6 +8,7 @@ import ./interner { Interner }
 import ./schema { Column }
 
 const piece_size = 32 << 10  // This much CSV stays in the fastest cache while each column is read.
+const min_column_share = 1 << 10  // With many columns, a piece is larger, to have enough rows.
 pub const sample_spacing = 512
 
 // What's known of a column's texts. It doesn't change while chunks are being encoded.
@@ -45,7 +46,7 @@ fn Progress.new(known: [Known], seed: Size) -> Progress {
 pub fn encode(chunk: Chunk, known: [Known]) -> Encoded {
   var progress = Progress(known, chunk.at), found = Cells(known.size), start = 0
   while start < chunk.size {
-    middle = min(start + piece_size, chunk.size)
+    middle = min(start + max(piece_size, known.size * min_column_share), chunk.size)
     end = min(middle + chunk.rows()[middle..].find_or_end('\n') + 1, chunk.size)
     if not (found.split(chunk.text, start, end, known.size)
         and progress.add(found, chunk.text, known)) {

@@ -15,8 +15,6 @@ pub fn Texts.new() -> Texts { Texts {} }
 
 pub fn Texts.count(self) -> Size { @sizes.size }
 
-pub fn Texts.byte_count(self) -> Size { @rests.size }
-
 pub fn Texts.has_null(self) -> Bool { packing.range_of(@sizes).0 == 0 }
 
 // The size of the longest cell, with its prefix.
