@@ -2,7 +2,7 @@ import io
 import system { FakeDisk }
 import ./coding { Coding, Span }
 import ./fields
-import ./records
+import ./reading { entries_of }
 import ./samples { index_on_t }
 import ./schema
 
@@ -63,9 +63,7 @@ test "the file is the same however its entries are divided, and reads back" {
   }
 
   // This key's entries are in two blocks.
-  var found = List<List<u8>>()
-  source = records.open(database.open("db").reader("i"), [])
-  source.each_entry(fields.encode(:int(409)), entry => found.push(entry))
+  found = entries_of(database.open("db").reader("i"), fields.encode(:int(409)))
   expect found == List.filled_by(10, i => plain_entry(409, 4090 + i))
 }
 

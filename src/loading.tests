@@ -3,7 +3,7 @@ import io
 import random { Rng }
 import system { FakeDisk }
 import ./database
-import ./records
+import ./reading { entries_of }
 
 with Fs, Disk, FileInfo, FileControl = FakeDisk.new()
 
@@ -39,9 +39,7 @@ fn real_load(text: [u8], limits: Limits, min_large_size: Size = 0) -> Loaded {
     return :refused(refusal.message)
   }
 
-  var entries = List<List<u8>>()
-  records.open(database.open("db").reader("t"), [0, 1, 2, 3]).each_entry(e => entries.push(e))
-  :entries(entries)
+  :entries(entries_of(database.open("db").reader("t")))
 }
 
 fn random_cell(edit rng: Rng, is_int: Bool, oddness: Int) -> Text {

@@ -9,11 +9,10 @@ import ./blocks { Damaged }
 import ./csv_input
 import ./csv_rows
 import ./database
-import ./fields { Value }
 import ./loading
+import ./printing
 import ./records
 import ./refusal { Refusal }
-import ./relation
 import ./schema
 import ./sorter { Budget }
 
@@ -123,12 +122,7 @@ fn read(folder: Path, name: Str, options: Read) {
   reader = database.open(folder).reader(schema.parse_name(name))
   definition = copy reader.summary.definition
   prefix = if options.key is some(key) { csv_rows.key_prefix(key.text(), definition) } else { [] }
-  header = definition.parts().map(part => Value.text(definition.columns[part.column].name))
-  source = records.open(reader, definition.used_columns())
-  io.with_stdout(add => {
-    add(csv_rows.line_of(header))
-    source.each_entry(prefix, entry => add(csv_rows.line_of(relation.values_of(entry, definition))))
-  })
+  printing.print(records.open(reader, definition.used_columns()), prefix)
 }
 
 fn run(options: Options) -> u8 {

@@ -1,5 +1,4 @@
 // Reads a table or an index as blocks of records, in whichever form it's stored.
-import io
 import ./blocks { Damaged, Extent, Fence }
 import ./fields
 import ./index_file { Index }
@@ -39,7 +38,11 @@ pub fn Records.block_count(self) -> Size {
 
 // How many blocks make a few megabytes.
 pub fn Records.batch_size(self) -> Size {
-  if @form is :plain(_, _) { 64 } else { 4 }
+  match @form {
+    :plain(_, _) => 64
+    :table(_) => 4
+    :index(_, _) => 16
+  }
 }
 
 pub fn Records.block(self, position: Size) -> List<u8> {
@@ -75,22 +78,22 @@ fn Records.first_key(self, position: Size) -> List<u8> {
   }
 }
 
-// Visits the entries whose keys begin with a prefix, and reads only the blocks that may have one.
-pub fn Records.each_entry<E>(
-  self,
-  prefix: [u8] = [],
-  visit: fn([u8]) fails E | Damaged | io.Error,
-) {
+// Returns the blocks that may have an entry whose key begins with a prefix.
+pub fn Records.blocks_with(self, prefix: [u8]) -> List<Int> {
   positions = List.filled_by(@block_count(), i => i)
   before_count = positions.partition_point(position => @first_key(position)[..] < prefix)
-  for position in positions[max(before_count - 1, 0)..] {
-    first = @first_key(position)
-    if first[..] > prefix and not first.starts_with(prefix) { return }
-    records = @block(position)
-    var at = 0
-    while at < records.size {
-      entry = blocks.next_entry(records, edit at)
-      if entry.starts_with(prefix) { visit(entry) }
-    }
+  end = positions.partition_point(
+    position => @first_key(position).first_items(prefix.size) <= prefix
+  )
+  positions[max(before_count - 1, 0)..end]
+}
+
+// Visits those of a block's entries that begin with a prefix.
+pub fn Records.each_entry(self, position: Size, prefix: [u8], visit: fn([u8])) {
+  records = @block(position)
+  var at = 0
+  while at < records.size {
+    entry = blocks.next_entry(records, edit at)
+    if entry.starts_with(prefix) { visit(entry) }
   }
 }

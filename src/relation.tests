@@ -1,5 +1,5 @@
 import system { FakeDisk }
-import ./records
+import ./reading { entries_of }
 import ./schema { Column }
 
 with Fs, Disk, FileInfo, FileControl = FakeDisk.new()
@@ -19,13 +19,12 @@ fn write_notes(notes: [Text]) -> Summary {
 }
 
 fn read_notes() -> List<Text> {
-  reader = records.open(Reader(io.open("notes")), [])
   var notes = List<Text>()
-  reader.each_entry(entry => {
+  for entry in entries_of(Reader(io.open("notes"))) {
     [:int(number), :text(note)] = values_of(entry, notes_table()) else panic("it's a note")
     expect number == notes.size + 1
     notes.push(note)
-  })
+  }
 
   notes
 }
@@ -66,8 +65,7 @@ test "a lookup finds every entry with its prefix, wherever the blocks end" {
   _ = writer.finish(bytes => file.add(bytes))
 
   for wanted in u8(0)..8 {
-    var found = List<u8>()
-    records.open(Reader(io.open("keys")), []).each_entry([wanted], entry => found.push(entry[0]))
+    found = entries_of(Reader(io.open("keys")), [wanted]).map(entry => entry[0])
     expect found == keys.filter(key => key == wanted)
   }
 }
