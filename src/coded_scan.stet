@@ -19,8 +19,8 @@ import ./sorter { Budget }
 import ./source { Source, Stretch }
 import ./uniqueness { Outcome }
 
-const max_group_size = 160 << 10  // A group that's any larger is put in buckets.
-const min_sorted_count = 128      // Groups are sorted together until they have this many entries.
+const max_group_word_count = 256 << 10  // Groups that are any larger are put in buckets.
+const min_sorted_count = 128  // Groups are sorted together until they have this many entries.
 
 type Method = in_order | in_groups(Groups) | in_buckets(Slice)
 
@@ -57,7 +57,10 @@ fn streaming_method(way: Feed, index: Summary, shape: Shape, source: Source) -> 
   if way.presorted == index.definition.key.size { return :in_order }
   if way.presorted == 0 { return none }
   in_source = source.layout().boundary(way.picks[way.presorted - 1].position + 1)
-  if source.largest_group(in_source) > max_group_size { return none }
+  if source.largest_group(in_source) * shape.layout.plane_count > max_group_word_count {
+    return none
+  }
+
   :in_groups(Groups { in_source, in_index: shape.layout.boundary(way.presorted) })
 }
 

@@ -48,7 +48,7 @@ pub fn Hoard.spilled_size(self) -> Size { @spill.size }
 
 // The buckets were chosen to fit, going by a sample. If they don't quite, memory takes the excess.
 pub fn Hoard.add(edit self, scratch: io.Folder, take run: Run) {
-  for bucket, count in run.counts { @counts[bucket] += count }
+  for bucket, count in run.counts.take() { @counts[bucket] += count }
   @held_size += run.bytes.size
   @held.push(run)
   needed = @held_size + @counts.size * blocks.checksum_size
