@@ -1,7 +1,7 @@
 // Cuts CSV into chunks of whole rows, which can then be parsed on any core.
 //
 // A line's end is a row's if an even number of quotes come before it. That only goes wrong after a
-// misplaced quote, and the parser refuses the chunk that has that.
+// misplaced quote, and then the parser says where the rows end.
 //
 // Counting quotes takes reading in order, so a large file is first cut at guesses: the ends of
 // lines. Those are right unless a cell has several lines, and each core can read its own chunk.
@@ -35,14 +35,9 @@ pub fn open(path: Path?, min_large_size: Size = 1 << 20) -> Input {
 
 // Returns one row, or none at the end.
 pub fn Input.next_row(edit self) -> Chunk? {
-  var chunk = try @peek_rows(4096), end = 0
-  loop {
-    end = min(end + chunk.rows()[end..].find_or_end('\n') + 1, chunk.size)
-    if end == chunk.size or not is_in_quotes(chunk.rows()[..end]) { break }
-  }
-
-  chunk.size = end
-  @skip(end)
+  var chunk = try @peek_rows(4096)
+  chunk.size = csv_rows.row_ends(chunk.rows(), is_start: @at == 0).first() else chunk.size
+  @skip(chunk.size)
   chunk
 }
 
@@ -82,8 +77,6 @@ pub fn Input.resume(edit self, at: Size, were_all_right: Bool) {
   (@at, @has_guessed_wrong) = (at, not were_all_right)
 }
 
-pub fn Chunk.ends_in_quotes(self) -> Bool { is_in_quotes(@rows()) }
-
 fn Input.peek_rows(edit self, usual_size: Size) -> Chunk? {
   var size = usual_size
   loop {
@@ -120,28 +113,16 @@ fn Input.skip(edit self, size: Size) {
 
 fn end_of_rows(text: [u8], is_start: Bool) -> Size? {
   lines = text[..(try text.find_last('\n')) + 1]
-  var end = lines.size, is_open = is_in_quotes(lines)
-  while is_open {
-    start = (lines[..end - 1].find_last('\n') else -1) + 1
-    is_open = not is_in_quotes(lines[start..end])
-    end = start
+  var at = 0, end: Size? = none
+  while lines[at..].find('"') is some(distance) {
+    opening = at + distance
+    if opening > 0 and lines[opening - 1] is not (',' | '\n' | '"') {
+      return csv_rows.row_ends(lines, is_start).last()
+    }
+
+    if lines[at..opening].find_last('\n') is some(feed) { end = at + feed + 1 }
+    at = opening + 2 + (lines[opening + 1..].find('"') else return end)
   }
 
-  // After a misplaced quote, looking for a row's end could take all the rest of the input.
-  if end > 0 { end } else if has_mistake(lines, is_start) { lines.size } else { none }
-}
-
-simd fn is_in_quotes(text: [u8]) -> Bool {
-  var count: u8 = 0
-  for byte in text { count +%= u8(byte == '"') }
-  count % 2 == 1
-}
-
-// A mistake on the last line doesn't count, as that's where a quote that's still open is reported.
-fn has_mistake(lines: [u8], is_start: Bool) -> Bool {
-  csv_rows.each_row_in(lines, is_start, (_, _) => {}) catch bad {
-    return bad.number < lines.count(byte => byte == '\n')
-  }
-
-  false
+  lines.size
 }

@@ -46,6 +46,19 @@ pub fn each_row_in(text: [u8], is_start: Bool, visit: fn([Text], [Bool]) fails R
   }
 }
 
+// Returns where each row of some lines ends, whether or not it has a mistake.
+pub fn row_ends(lines: [u8], is_start: Bool) -> List<Size> {
+  var parser = new_parser(), ends = List<Size>(), at = 0
+  if not is_start { _ = parser.add_line("\n") }
+  for line in lines.split_inclusive('\n') {
+    _ = parser.add_line(line)
+    at += line.size
+    if not parser.is_mid_row() { ends.push(at) }
+  }
+
+  ends
+}
+
 pub fn check_row(cells: [Text], nulls: [Bool], columns: [Column]) {
   if cells.size != columns.size {
     expected = columns.size.with_noun("cell", "cells")

@@ -198,7 +198,9 @@ fn encode(chunk: Chunk, known: [Known]) -> Outcome? {
 fn encode_guess(input: Input, guess: csv_input.Guess, known: [Known]) -> Outcome? {
   chunk = try input.read_guess(guess)
   outcome = try encode(chunk, known)
-  if outcome.verdict is :refused(_) and chunk.ends_in_quotes() { none } else { outcome }
+
+  // What looks like a mistake may only be a cell that goes on in the next chunk.
+  if outcome.verdict is :refused(_) and chunk.rows().has('"') { none } else { outcome }
 }
 
 // After a wrong guess, no other chunk of the round begins where the last good one ended.

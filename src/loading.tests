@@ -85,3 +85,14 @@ test "a larger table has a sample, and no dictionary for texts that never repeat
   samples = table.directory.samples
   expect 7 <= samples.sum(sample => sample.stripe.count) <= 28
 }
+
+test "a mistake is reported in the same words if its row has a cell of several lines" {
+  text = concat([
+    each("", "a,n,b\n1,2,3\n"),
+    each("x\"y", "7\r\""),
+    ",2,\"one\ntwo\"\n",
+    "1,2,3\n".repeat(9),
+  ])
+  limits = Limits { chunk_size: each(1..30) }
+  expect real_load(text, limits, min_large_size: each(0, 1 << 20)) == plain_load(text)
+}
