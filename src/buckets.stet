@@ -2,7 +2,6 @@
 // in a core's cache.
 //
 // Entries keep their order within a bucket. So those from a table only need their keys sorted.
-import hint
 import cpu/simd512
 import ./entries { Entries, Shift }
 import ./packing { low_bits, range_of }
@@ -65,7 +64,6 @@ fn Splitters.classify(self, given: Entries, edit counts: Counts) -> List<u32> {
     var bucket = Int(cells[found[i]])
     bucket += Int(word > firsts[bucket])
     if word >= firsts[bucket] {
-      hint.cold_path()
       bucket += @splitters[bucket..].partition_point(splitter => not given.is_below(i, splitter))
     }
 
@@ -146,7 +144,6 @@ fn scatter(
 ) {
   require found.size == words.size
 
-  hint.no_inline()
   for i, word in words {
     edit cursor = cursors[found[i]]
     at = cursor.at

@@ -2,7 +2,6 @@
 //
 // A cell is its text without any quotes. An empty one is null, and the empty text is a byte that
 // UTF-8 never has.
-import hint
 import masks
 import ./csv_rows
 import ./packing
@@ -94,7 +93,6 @@ fn gather(
 ) {
   require sizes.size == starts.size, heads.size == starts.size
 
-  hint.no_inline()
   var at = 0
   for row in 0..starts.size {
     end = bounds[at + 1]

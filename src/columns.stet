@@ -4,7 +4,6 @@
 //   ints    the numbers, packed, and then which are null, if any is
 //   ids     each text's id in the column's dictionary, packed
 //   texts   the texts themselves, for a column with too many for a dictionary
-import hint
 import ./cells { Strip }
 import ./coding { Coding, signed, unsigned }
 import ./digits
@@ -192,7 +191,6 @@ pub fn Decoder.lanes(self, take segment: List<u8>, count: Size) -> List<List<u64
 }
 
 fn rank_all(edit ids: [u64], ranks: [u32]) {
-  hint.no_inline()
   for edit id in ids { id = ranks[Int.wrap(id)] }
 }
 

@@ -1,5 +1,4 @@
 // Numbers the distinct cells of a column, in the order that they first come.
-import hint
 import cpu/simd512
 import ./cells { Strip, padding }
 import ./entries
@@ -165,7 +164,6 @@ fn hash_all(edit strip: Strip, text: [u8], edit hashes: [u64]) {
 fn gather_words(starts: [cells.Position], text: [u8], edit words: [u64]) {
   require words.size == starts.size
 
-  hint.no_inline()
   for row, start in starts { words[row] = text.load_le64(start) }
 }
 
@@ -216,10 +214,7 @@ simd fn read_ids(
     size = u64(record.load_le32(0))
     ids[row] = record.load_le32(4)
     same_size = cells.shared_size(record[header_size..], text[start..start + padding])
-    if size != sizes[row] or u64(same_size) < size {
-      hint.cold_path()
-      doubtful.push(row)
-    }
+    if size != sizes[row] or u64(same_size) < size { doubtful.push(row) }
   }
 }
 

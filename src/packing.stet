@@ -4,7 +4,6 @@
 // a count, a width and its least number, and then each number's distance from that one. The
 // distances are dealt out to eight streams of bits, so that eight are handled at once.
 
-import hint
 import cpu/simd512
 
 const group_size = 512
@@ -85,7 +84,6 @@ simd fn pack(numbers: [u64], low: u64, width: Int, edit body: [u8]) {
 }
 
 fn short_row(numbers: [u64], low: u64) -> Row {
-  hint.no_inline()
   var row: Row = [0; 8]
   for k, number in numbers { row[k] = number - low }
   row
