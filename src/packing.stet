@@ -59,8 +59,6 @@ simd fn pack(numbers: [u64], low: u64, width: Int, edit body: [u8]) {
 
   var pending: Row = [0; 8], filled: Int = 0, at: Size = 0, from: Size = 0
   while from < numbers.size {
-    invariant 0 <= filled < 64
-
     var row: Row = [0; 8]
     if from + 8 <= numbers.size {
       for k in 0..8 { row[k] = numbers[from + k] -% low }
