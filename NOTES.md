@@ -30,10 +30,15 @@ SPEC.md is a brief, so these were decided here. The owner may want another answe
 - A mistake in any statement refuses the whole batch before any work, and so does a name that already
   exists with another definition. A changed priority isn't another definition.
 - An index that failed its uniqueness check is tried again by each run of its batch.
-- A kill loses the work on the indexes of the current scan that weren't published yet.
-- A damaged file stops a build or a listing, which names it. Drop it, and build again.
+- A kill loses the work on the indexes that weren't published yet. On a slow disk, those can include
+  several that were finished and waiting to be synced.
+- A damaged file stops a build or a listing, which names it. Drop it, and build again. A build reads
+  only the columns and blocks that it needs, so it doesn't notice damage in the others.
+- An index that's up to twice too large for memory takes a second scan and no temporary space, even
+  with no limit, since that's quicker than spilling.
 - `load`, `build` and `drop` wait for each other.
 - `plan` guesses the sizes of partial indexes, and `build` uses the real ones, so their scans can differ.
 - One filter is seen to include another only one condition at a time, and not by arithmetic. So
   `a >= 5` isn't known to include `a > 4`, and that index is built from another source.
-- At most 32 indexes share one scan.
+- At most 32 indexes share one scan. Coded and plain indexes (see README.md) neither share a scan nor
+  feed each other.

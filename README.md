@@ -20,14 +20,22 @@ useful first. If it's killed, run it again, and it builds what's left.
 A build reports as it goes:
 
     scan index status_day
-      for to_pick: full sort
       for open_by_day: already in order
-    published to_pick: 28,733 entries
     published open_by_day: 14,369 entries
+    scan index to_pick
+      for paid_to_pick: already in order
+    published paid_to_pick: 14,364 entries
 
-With 5 million rows (717 MB of CSV) on four cores, the forty indexes take 19 to 27 s, and the most
-urgent is ready after about 2 s. Built one at a time with `--direct`, they take 34 to 57 s. That's
-with the table in the page cache, where sharing a scan saves the least.
+With 10 million rows (1.4 GB of CSV) on four cores, with the input in the page cache and a fast disk:
+
+| | Time | Memory |
+|-|-|-|
+| `load` | 0.4 s | 70 MB |
+| `build`, until the two most urgent are published | 0.1 s | |
+| `build` of all forty, with or without `--temp-limit 400M` | 0.85 s | 140 MB |
+| The same with `--direct` | 1.0 s | 135 MB |
+
+The table takes 335 MB and the indexes 1.2 GB, so on a slower disk, writing those sets the time.
 
 ## Commands
 
@@ -46,7 +54,7 @@ A FILE of `-` is standard input, and a SIZE is 0 or has a unit, as in 500K, 64M 
 | Option of `build` and `plan` | |
 |-|-|
 | `--temp-limit SIZE` | The most disk space for sorted runs, with no limit by default. Any limit works, even 0, but an index that doesn't fit takes several scans. The indexes' own files don't count. |
-| `--memory SIZE` | The memory to sort in, 256M by default. It isn't a hard limit: allow for the process to take twice that, and 50 MB more. |
+| `--memory SIZE` | The memory to sort in, 256M by default. It isn't a hard limit: allow for the process to take twice that, and 60 MB more. |
 | `--direct` | Builds each index alone from its table. The files come out the same, byte for byte. |
 
 The exit code is 1 if a unique index had a duplicate key (the others are still built), 2 for a mistake
@@ -63,19 +71,33 @@ default is 1.
 
 ## How it works
 
-Tables and indexes are the same kind of file: checksummed blocks of entries that sort by their bytes
-(`fields`, `blocks`, `relation`). So any of them can feed an index, if it has the rows and columns
-(`feed`, `filter`). The `planner` picks the cheapest source for the most useful index that's left, and
-lets others join that scan where they gain and fit. Each gets a `builder` and a `sorter`, which spills
-`runs` when its memory is full. `batch` runs the scans, and `database` publishes each file by a rename.
+A table is stored by columns (`table_file`, `columns`), and loaded on all cores (`loading`, `stripes`).
+Each column gets a `coding`, which turns its values into small numbers that sort as they do: an int's
+distance from the least, a text's rank in a dictionary, or its bytes after the start that they all
+share. An index's entry is then a word or a few (`layout`, `entries`), and its file has the steps
+between them (`index_file`).
+
+A table or an index can feed another if it has the rows and columns (`feed`, `filter`). The `planner`
+picks the cheapest `source` for the most useful index that's left, and lets others join that scan where
+they gain and fit. `coded_scan` makes their entries by a `recipe`, and sorts small groups as it reads
+them. Other entries go to `buckets` that fit in a core's cache, and wait in a `hoard`, which spills if
+it has to. An index that's too large for its budget is built in `slices`. `batch` runs the scans, and
+the `publisher` syncs and renames each file while the next is built.
+
+Some columns have no coding: texts that are both too many or too long for a dictionary and very uneven
+or long past their shared start, and ints that use the whole range and null as well. An index that uses
+one is *plain*: its entries are bytes (`fields`, `relation`), which a `builder` and a `sorter` put in
+order by merging `runs`. That's many times slower. The first release's files are all plain, and so
+is any index on one of its tables, so load such a table again to get the speed. That release can't read
+the files of this one.
 
 ## What's proved, and what's tested
 
 Proved:
 - A source is accepted for an index only if its filter lets through every row that the index's
   does. The conditions that are left to check then choose exactly the index's rows, and each field is
-  taken from the right column. That a condition means what it does in SQL, and that useful sources are
-  found at all, is only tested.
+  taken from the right column. That a condition means what it does in SQL, that it's rightly turned into
+  ranges of codes, and that useful sources are found at all, is only tested.
 - The planner loses no index, and never schedules one ahead of a more useful one. That the build
   publishes them in the scheduled order is only tested.
 - The shares of temporary space in a scan add up to no more than the limit, and no run is written
@@ -84,13 +106,16 @@ Proved:
 - A build removes files only from its scratch folder, and says "published" only after a publishing
   call has succeeded.
 
-Checked at run time: each entry that's written is greater than the last, and each block that's read
-has the right checksum.
+Checked at run time: each entry that's written to an index is greater than the last, and each block
+that's read has the right checksum.
 
 Only tested:
+- A table has the rows of its CSV, and bad CSV is refused. Generated input is compared with a loader
+  that parses a row at a time.
 - Each index has exactly the entries of a direct build, and a unique index is published exactly when
-  it has no duplicate key. Generated tables, batches and limits are compared with a plain model, and the
-  forty examples with SQLite.
+  it has no duplicate key. Generated tables, batches and limits are compared with a plain model. The
+  forty examples, and generated indexes on a skewed table, are compared with SQLite.
 - Finished indexes survive a failed uniqueness check, and a kill, a power cut or a disk fault at each
   file operation of a simulated build. A real build is killed too.
 - Commands that run at the same time act as if one ran after the other.
+- The first release's files can be read, and feed new indexes.
