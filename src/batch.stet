@@ -96,7 +96,7 @@ pub fn build(editor: Editor, statements: Str, settings: Settings) -> Totals {
     each_scan(editor.database, statements, settings, (scan, edit catalog) => {
       temp_peak = run_scan(editor, scan, settings.budget, (take event) => {
         count(edit totals, event)
-        if event is :finished(_, :built(summary)) { catalog.push(summary) }
+        if event is :finished(_, :built(finished)) { catalog.push(finished.summary) }
         tell(event)
       })
 

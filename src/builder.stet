@@ -106,13 +106,15 @@ pub fn Builder.temp_peak(self) -> Size { @sorter.temp_peak() }
 
 // Completes the draft, or removes all its files if it failed its uniqueness check.
 pub fn Builder.finish(take self, editor: Editor) -> Outcome {
+  claim before Editor.finish_draft(_, _) { old @duplicate is none }
+
   if @duplicate is some(duplicate) {
     @sorter.clear(editor.scratch)
     editor.discard_draft(@name)
     return :not_unique(duplicate)
   }
 
-  :built((take @writer).finish(bytes => editor.append_to_draft(@name, bytes)))
+  :built(editor.finish_draft((take @writer).finish()))
 }
 
 fn add_checked(edit writer: relation.Writer, entry: [u8]) {

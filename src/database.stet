@@ -6,7 +6,7 @@
 import io
 import ./blocks { Extent, Loose }
 import ./refusal { Refusal }
-import ./relation { Summary }
+import ./relation { Ending, Summary }
 
 const scratch_name = "reindex.scratch"
 
@@ -128,8 +128,25 @@ pub fn Draft.read(self, editor: Editor, extent: Extent) -> List<u8> {
   blocks.read(editor.scratch.open(draft_name(@name)), extent.at, extent.size)
 }
 
-pub fn Draft.finish(self, editor: Editor, directory: [u8], summary: Summary) {
-  editor.append_to_draft(@name, relation.ending(@size, directory, summary))
+pub fn Draft.finish(self, editor: Editor, directory: [u8], summary: Summary) -> Finished {
+  editor.finish_draft(relation.ending(@size, directory, summary))
+}
+
+// A draft that has been written to its end. Nothing else can be published, and only `finish_draft`
+// makes one, so this is still known after it has been passed to another task.
+pub type Finished { pub readonly summary: Summary }
+
+pub fn Editor.finish_draft(self, ending: Ending) -> Finished {
+  claim if succeeds {
+    result.summary == ending.summary
+      and Editor.append_to_draft(
+        name: ending.summary.definition.name,
+        bytes: ending.bytes,
+      ) returned _
+  }
+
+  @append_to_draft(ending.summary.definition.name, ending.bytes)
+  Finished { summary: ending.summary }
 }
 
 // Makes what a draft has so far durable, unless it has been discarded.
@@ -148,8 +165,17 @@ pub fn Editor.reader(self, name: Str) -> relation.Reader {
 }
 
 // Makes a finished draft visible, and durable.
-pub fn Editor.publish(self, name: Str, role: Role) {
-  @scratch.rename(draft_name(name), file_name(name, role), into: @database.folder)
+pub fn Editor.publish(self, finished: Finished) {
+  claim before io.Folder.rename(_, from) { from == draft_name(finished.summary.definition.name) }
+  claim if succeeds { io.Folder.rename(durable: true) returned _ }
+
+  definition = finished.summary.definition
+  role: Role = if definition.is_table() { :table } else { :index }
+  @scratch.rename(
+    draft_name(definition.name),
+    file_name(definition.name, role),
+    into: @database.folder,
+  )
 }
 
 pub fn Editor.discard_draft(self, name: Str) { @scratch.remove(draft_name(name), durable: false) }

@@ -181,6 +181,8 @@ pub fn Writer.finish(
   index: Summary,
   stored_dictionary: fn(Size) -> List<u8> fails Damaged | io.Error,
 ) -> Outcome {
+  claim before Editor.finish_draft(_, _) { old @clash is none }
+
   if @clash is some(pair) {
     editor.discard_draft(@draft.name)
     dictionaries = @shape.layout.fields.map(field => {
@@ -216,8 +218,7 @@ pub fn Writer.finish(
     codings: index.codings,
   }
 
-  @draft.finish(editor, bytes.encode(@directory), summary)
-  :built(summary)
+  :built(@draft.finish(editor, bytes.encode(@directory), summary))
 }
 
 // A small index doesn't get all of a large dictionary, but only the texts that it uses.

@@ -44,7 +44,7 @@ fn write(keys: [u64], unique: Bool, piece_size: Size, knows_positions: Bool) -> 
     }
 
     outcome = writer.finish(editor, index, _ => panic("it has no text"))
-    if outcome is :built(_) { editor.publish("i", :index) }
+    if outcome is :built(finished) { editor.publish(finished) }
     outcome
   })
 }

@@ -11,7 +11,7 @@ import ./coding { Coding, Span }
 import ./columns { Survey }
 import ./csv_input { Chunk, Input }
 import ./csv_rows { BadLine }
-import ./database { Draft, Editor }
+import ./database { Draft, Editor, Finished }
 import ./fields
 import ./interner { Interner }
 import ./packing
@@ -71,7 +71,7 @@ pub fn load(
   editor.database.check_has_no_index(name)
 
   var unread: Input? = input
-  summary = publisher.alongside(editor, tell => {
+  finished = publisher.alongside(editor, tell => {
     write_table(
       editor,
       name,
@@ -82,8 +82,8 @@ pub fn load(
     )
   })
 
-  editor.publish(name, :table)
-  summary
+  editor.publish(finished)
+  finished.summary
 }
 
 fn write_table(
@@ -93,7 +93,7 @@ fn write_table(
   int_names: [Text],
   limits: Limits,
   on_growth: fn() fails io.Error,
-) -> Summary {
+) -> Finished {
   (columns, line_count) = read_header(edit input, int_names)
   var known = columns.map(column => Known { column }), round_size = 1
   var loader = Loader {
@@ -274,7 +274,7 @@ fn Loader.write_sample(edit self, editor: Editor, edit known: [Known], limits: L
   @end_round(edit known, limits)
 }
 
-fn Loader.finish(take self, editor: Editor, take known: List<Known>) -> Summary {
+fn Loader.finish(take self, editor: Editor, take known: List<Known>) -> Finished {
   definition = schema.table_definition(@draft.name, known.map(each => each.column))
   var codings: List<Coding> = [:offset(Span { low: 1, high: max(@row_count, 1), has_null: false })]
   var column_bytes: List<Size> = [@row_count * fields.encode(:int(@row_count)).size]
@@ -306,5 +306,4 @@ fn Loader.finish(take self, editor: Editor, take known: List<Known>) -> Summary 
   }
 
   @draft.finish(editor, @directory.encode(), summary)
-  summary
 }

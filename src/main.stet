@@ -6,15 +6,30 @@ import system
 import unicode
 import ./batch
 import ./blocks { Damaged }
+import ./builder
 import ./csv_input
 import ./csv_rows
 import ./database
+import ./index_file
 import ./loading
 import ./printing
+import ./progress
+import ./publisher
 import ./records
 import ./refusal { Refusal }
 import ./schema
 import ./sorter { Budget }
+
+// A draft is finished only by the code that builds it, and leaves the scratch folder only by being
+// published. Only the publisher says that one was.
+claim never uses database.Editor.finish_draft except [
+  builder.Builder.finish,
+  index_file.Writer.finish,
+  loading.load,
+]
+
+claim never uses io.Folder.rename except [database.Editor.publish]
+claim never uses progress.published except [publisher.handle]
 
 // Keeps tables in a folder, and builds many indexes on them together.
 data Options {

@@ -58,16 +58,18 @@ pub fn alongside<T: Owned, E>(
 }
 
 fn handle(editor: Editor, event: Event) {
-  // It publishes only a draft that was completed, and says so only once that's durable.
-  claim before Editor.publish(_, _, _) { event is :finished(_, :built(_)) }
-  claim before progress.published(_) { last Editor.publish returned _ }
+  // It publishes the draft that was built, and says so only once that very one is durable.
+  claim before Editor.publish(_, draft) { event is :finished(_, :built(built)) and built == draft }
+  claim before progress.published(summary) {
+    last Editor.publish(_, draft) returned _ and draft.summary == summary
+  }
 
   match event {
     :scanning(scan) => progress.scanning(scan)
     :scanning_again(index, reason) => progress.scanning_again(index, reason)
-    :finished(index, :built(summary)) => {
-      editor.publish(index.name, :index)
-      progress.published(summary)
+    :finished(_, :built(finished)) => {
+      editor.publish(finished)
+      progress.published(finished.summary)
     }
     :finished(index, :not_unique(duplicate)) => progress.not_unique(index, duplicate)
     :grown(name) => editor.sync_draft(name)

@@ -58,23 +58,24 @@ pub fn Writer.flush<E>(edit self, append: fn([u8]) fails E) {
   @packer.discard_bytes()
 }
 
-// Passes on the rest of the file.
-pub fn Writer.finish<E>(take self, column_bytes: [Size] = [], append: fn([u8]) fails E) -> Summary {
-  @summary.column_bytes = column_bytes
+// The last bytes of a file, which make it whole.
+pub type Ending { pub readonly bytes: List<u8>, pub readonly summary: Summary }
+
+// Returns the rest of the file.
+pub fn Writer.finish(take self) -> Ending {
   @packer.end_block()
-  put_ending(edit @packer, bytes.encode(Directory { fences: @packer.fences }), @summary)
-  append(@packer.bytes())
-  @summary
+  directory = bytes.encode(Directory { fences: @packer.fences })
+  ending_after(take @packer, directory, @summary)
 }
 
 // Returns the rest of a file whose blocks of entries end at `at`.
-pub fn ending(at: Size, directory: [u8], summary: Summary) -> List<u8> {
-  var packer = blocks.Packer(block_size, at)
-  put_ending(edit packer, directory, summary)
-  packer.bytes()
+pub fn ending(at: Size, directory: [u8], summary: Summary) -> Ending {
+  ending_after(blocks.Packer(block_size, at), directory, summary)
 }
 
-fn put_ending(edit packer: blocks.Packer, directory: [u8], summary: Summary) {
+fn ending_after(take packer: blocks.Packer, directory: [u8], summary: Summary) -> Ending {
+  claim result.summary == summary
+
   directory_at = packer.add_block(directory)
   summary_at = packer.add_block(bytes.encode(summary))
   var trailer = List<u8>()
@@ -82,6 +83,7 @@ fn put_ending(edit packer: blocks.Packer, directory: [u8], summary: Summary) {
   trailer.put_le_i64(summary_at)
   trailer.extend(magic)
   _ = packer.add_block(trailer)
+  Ending { bytes: packer.bytes(), summary }
 }
 
 pub type Reader {

@@ -15,7 +15,9 @@ fn write_notes(notes: [Text]) -> Summary {
     writer.add(fields.encode(:int(i + 1)) + fields.encode(:text(note)))
   }
 
-  writer.finish(bytes => file.add(bytes))
+  ending = writer.finish()
+  file.add(ending.bytes)
+  ending.summary
 }
 
 fn read_notes() -> List<Text> {
@@ -62,7 +64,7 @@ test "a lookup finds every entry with its prefix, wherever the blocks end" {
   file = io.create_new("keys", none)
   var writer = Writer(notes_table())
   for i, key in keys { writer.add(concat([[key, u8(i)], padding])) }
-  _ = writer.finish(bytes => file.add(bytes))
+  file.add(writer.finish().bytes)
 
   for wanted in u8(0)..8 {
     found = entries_of(Reader(io.open("keys")), [wanted]).map(entry => entry[0])

@@ -1,13 +1,13 @@
 // The check of a unique index, which is made on each entry as it's written in order.
+import ./database { Finished }
 import ./fields
-import ./relation { Summary }
 import ./schema { Definition }
 
 // Two entries of a unique index that have the same key.
 pub data Duplicate { earlier: List<u8>, later: List<u8> }
 
 // What came of building an index.
-pub type Outcome = built(Summary) | not_unique(Duplicate)
+pub type Outcome = built(Finished) | not_unique(Duplicate)
 
 // As in SQL, a key with a null in it is distinct from every other.
 pub fn check(index: Definition, earlier: [u8], later: [u8]) {
