@@ -1,6 +1,5 @@
 // Builds a batch of indexes, and publishes each as it's finished.
 import io
-import ./blocks { Damaged }
 import ./builder { Builder }
 import ./coded_scan
 import ./database { Database, Editor }
@@ -41,13 +40,12 @@ fn pending_requests(statements: Str, catalog: [Summary]) -> List<Request> {
 
 // Passes each scan of the schedule to `run`, which adds the indexes that it makes to the catalog.
 fn each_scan<E>(
-  database: Database,
-  statements: Str,
+  take catalog: List<Summary>,
+  requests: [Request],
   settings: Settings,
-  run: fn(Scan, edit List<Summary>) fails E | Refusal | Damaged | io.Error,
+  run: fn(Scan, edit List<Summary>) fails E,
 ) {
-  var catalog = database.catalog()
-  var waiting = planner.in_build_order(pending_requests(statements, catalog))
+  var waiting = planner.in_build_order(requests)
   while waiting.size > 0 {
     scan = if settings.direct {
       planner.direct_scan(catalog, waiting, settings.budget)
@@ -63,7 +61,8 @@ fn each_scan<E>(
 // Prints the schedule that a build would follow if every guess at a size were right.
 pub fn plan(database: Database, statements: Str, settings: Settings) {
   var totals = Totals {}
-  each_scan(database, statements, settings, (scan, edit catalog) => {
+  existing = database.catalog()
+  each_scan(existing, pending_requests(statements, existing), settings, (scan, edit catalog) => {
     progress.scanning(scan)
     shares = planner.divide(settings.budget, scan.targets)
     for i, target in scan.targets {
@@ -92,8 +91,10 @@ pub fn build(editor: Editor, statements: Str, settings: Settings) -> Totals {
     and io.remove_tree never called
 
   var totals = Totals {}
-  publisher.alongside(editor, tell => {
-    each_scan(editor.database, statements, settings, (scan, edit catalog) => {
+  existing = editor.database.catalog()
+  requests = pending_requests(statements, existing)
+  publisher.alongside(editor, requests, tell => {
+    each_scan(copy existing, requests, settings, (scan, edit catalog) => {
       temp_peak = run_scan(editor, scan, settings.budget, (take event) => {
         count(edit totals, event)
         if event is :finished(_, :built(finished)) { catalog.push(finished.summary) }
@@ -103,6 +104,10 @@ pub fn build(editor: Editor, statements: Str, settings: Settings) -> Totals {
       totals.temp_peak = max(totals.temp_peak, temp_peak)
     })
   })
+
+  if totals.built_count + totals.failed_count != requests.size {
+    panic("every index is either built or found to have a duplicate key")
+  }
 
   progress.total("built", totals)
   totals

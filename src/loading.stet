@@ -71,7 +71,7 @@ pub fn load(
   editor.database.check_has_no_index(name)
 
   var unread: Input? = input
-  finished = publisher.alongside(editor, tell => {
+  finished = publisher.alongside(editor, [], tell => {
     write_table(
       editor,
       name,

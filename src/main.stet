@@ -29,6 +29,7 @@ claim never uses database.Editor.finish_draft except [
 ]
 
 claim never uses io.Folder.rename except [database.Editor.publish]
+claim never uses database.Editor.publish except [publisher.handle_all, loading.load]
 claim never uses progress.published except [publisher.handle]
 
 // Keeps tables in a folder, and builds many indexes on them together.

@@ -8,6 +8,7 @@ import ./database { Editor }
 import ./planner { Scan }
 import ./progress
 import ./schema { Definition }
+import ./sql { Request }
 import ./uniqueness { Outcome }
 
 const max_waiting_count = 32
@@ -22,9 +23,10 @@ pub type Event =
 type Ending<T, E> = done(T) | failed(E)
 
 // Runs `work`, and handles the events that it tells meanwhile. Even if it fails, whatever it had
-// finished is published.
+// finished is published. `requests` are the indexes that it's to build.
 pub fn alongside<T: Owned, E>(
   editor: Editor,
+  requests: [Request],
   work: fn(fn(take Event) fails io.Error) -> T fails E,
 ) -> T fails E | io.Error {
   (ending, _) = Queue<Event>.new(max_waiting_count).with_handle(events => {
@@ -43,10 +45,7 @@ pub fn alongside<T: Owned, E>(
           queue.close(events)
           ended
         },
-        () => while queue.pop(events) is :ok(event) {
-          handle(editor, event)
-          if event is :catch_up { _ = queue.put(replies, true) }
-        },
+        () => handle_all(editor, requests, events, replies),
       )
     )
   })
@@ -55,6 +54,52 @@ pub fn alongside<T: Owned, E>(
     :done(result) => result
     :failed(failure) => fail failure
   }
+}
+
+// The user has been told that this index is published, or that it has a duplicate key.
+spec fn is_settled(request: Request) -> Bool {
+  (any progress.published(index) returned _ { index.definition == request.definition })
+    or any progress.not_unique(index, _) returned _ { index == request.definition }
+}
+
+// The events were put in order by another task, so that order is checked again here.
+fn handle_all(
+  editor: Editor,
+  requests: [Request],
+  events: fn(take queue.Request<Event>) -> queue.Response<Event>,
+  replies: fn(take queue.Request<Bool>) -> queue.Response<Bool>,
+) {
+  // No index is published while a more useful one is still waiting.
+  claim before Editor.publish(_, draft) {
+    any request in requests {
+      request.definition == draft.summary.definition
+        and every other in requests { other.priority <= request.priority or is_settled(other) }
+    }
+  }
+
+  var waiting = copy requests
+  while queue.pop(events) is :ok(event) {
+    invariant every request in waiting { requests.has(request) }
+    invariant every request in requests { waiting.has(request) or is_settled(request) }
+
+    if event is :finished(index, outcome) { cross_off(edit waiting, index, outcome) }
+    handle(editor, event)
+    if event is :catch_up { _ = queue.put(replies, true) }
+  }
+}
+
+fn cross_off(edit waiting: List<Request>, index: Definition, outcome: Outcome) {
+  if outcome is :built(draft) and draft.summary.definition != index {
+    panic("a draft holds the index that it was built for")
+  }
+
+  at = waiting.find_where(request => request.definition == index)
+    else panic("an index that was asked for is finished once")
+  if waiting.any(other => other.priority > waiting[at].priority) {
+    panic("indexes are finished in order of priority")
+  }
+
+  waiting.remove(at)
 }
 
 fn handle(editor: Editor, event: Event) {
