@@ -10,9 +10,11 @@ import ./publisher { Event }
 import ./records
 import ./refusal { Refusal }
 import ./relation { Summary }
+import ./schema { Definition }
 import ./sorter { Budget }
 import ./source
 import ./sql { Request }
+import ./uniqueness { Outcome }
 
 pub data Settings {
   budget: Budget,
@@ -45,16 +47,64 @@ fn each_scan<E>(
   settings: Settings,
   run: fn(Scan, edit List<Summary>) fails E,
 ) {
+  // Every index gets a scan, but only once each that's more useful has had one, or is ahead in it.
+  claim if succeeds {
+    every request in requests { is_scanned(request) }
+  }
+
+  claim before call_run(scan) {
+    every i, target in scan.targets {
+      every other in requests {
+        other.priority <= target.request.priority
+          or is_scanned(other)
+          or any k in 0..i { scan.targets[k].request == other }
+      }
+    }
+  }
+
   var waiting = planner.in_build_order(requests)
   while waiting.size > 0 {
+    invariant every request in waiting { requests.has(request) }
+    invariant every request in requests { waiting.has(request) or is_scanned(request) }
+
     scan = if settings.direct {
       planner.direct_scan(catalog, waiting, settings.budget)
     } else {
       planner.next_scan(catalog, waiting, settings.budget)
     }
 
-    run(scan, edit catalog)
+    proof takes_turns(scan, waiting)
+    call_run(scan, edit catalog, run)
     waiting = scan.waiting
+  }
+}
+
+fn call_run<E>(scan: Scan, edit catalog: List<Summary>, run: fn(Scan, edit List<Summary>) fails E) {
+  run(scan, edit catalog)
+}
+
+spec fn is_scanned(request: Request) -> Bool {
+  any call_run(scan) returned _ {
+    any target in scan.targets { target.request == request }
+  }
+}
+
+proof fn takes_turns(scan: Scan, waiting: [Request]) {
+  require planner.is_by_priority(scan.targets.map(target => target.request))
+  require every request in waiting {
+    (any target in scan.targets { target.request == request })
+      or every target in scan.targets { target.request.priority >= request.priority }
+  }
+
+  claim every i, target in scan.targets {
+    every other in waiting {
+      other.priority <= target.request.priority
+        or any k in 0..i { scan.targets[k].request == other }
+    }
+  }
+
+  prove every i, target in scan.targets {
+    scan.targets.map(each => each.request)[i] == target.request
   }
 }
 
@@ -122,6 +172,10 @@ fn count(edit totals: Totals, event: Event) {
   }
 }
 
+fn tell_finished(index: Definition, take outcome: Outcome, tell: fn(take Event) fails io.Error) {
+  tell(:finished(index, outcome))
+}
+
 // Returns the most temporary space that it may have taken.
 fn run_scan(
   editor: Editor,
@@ -129,6 +183,13 @@ fn run_scan(
   budget: Budget,
   tell: fn(take Event) fails io.Error,
 ) -> Size {
+  // It finishes each of the scan's indexes once, in the planner's order.
+  claim if succeeds { tell_finished.calls.size == scan.targets.size }
+  claim before tell_finished(index) {
+    scan.targets.get(tell_finished.calls.size) is some(target)
+      and target.request.definition == index
+  }
+
   tell(:scanning(scan))
   shares = planner.divide(budget, scan.targets)
   if not scan.targets[0].bound.is_coded() { return run_plain_scan(editor, scan, shares, tell) }
@@ -145,7 +206,7 @@ fn run_scan(
     })
 
     temp_peak += temp_size
-    tell(:finished(index, outcome))
+    tell_finished(index, outcome, tell)
   }
 
   temp_peak
@@ -175,7 +236,7 @@ fn run_plain_scan(
     }
 
     temp_peak += builders[0].temp_peak()
-    tell(:finished(index, builders.remove(0).finish(editor)))
+    tell_finished(index, builders.remove(0).finish(editor), tell)
     tell(:catch_up)
   }
 

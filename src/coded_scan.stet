@@ -66,6 +66,8 @@ fn streaming_method(way: Feed, index: Summary, shape: Shape, source: Source) -> 
 
 // Reads the source once, for all the indexes of a scan. They pool their shares of memory.
 pub fn start(editor: Editor, source: Source, scan: Scan, shares: [Budget]) -> List<Started> {
+  claim if succeeds { result.size == scan.targets.size }
+
   indexes = scan.targets.map(target => target.bound)
   ways = indexes.map(index => {
     feed.between(scan.source.definition, index.definition)
