@@ -224,7 +224,7 @@ fn run_plain_scan(
   from = records.open(editor.reader(scan.source.definition.name), columns)
   var temp_peak = 0
   var builders = List.filled_by(shares.size, i => {
-    Builder(from.definition, scan.targets[i].request.definition, shares[i])
+    Builder(scan.source, scan.targets[i].request.definition, shares[i])
   })
 
   builder.read_into(edit builders, editor, from)

@@ -13,22 +13,29 @@ import ./uniqueness { Duplicate, Outcome }
 // The next row to take from the current batch.
 data Position { block: Size = 0, row: Size = 0 }
 
+// How many rows the current scan has read, and how many of those the index is to have.
+data Tally { read_count: Size = 0, chosen_count: Size = 0 }
+
 pub type Builder {
   name: Text,
   feed: Feed,
   sorter: Sorter,
   writer: relation.Writer,
+  source_count: Size,
+  tally: Tally = Tally {},
   position: Position = Position {},
   duplicate: Duplicate? = none,
   entry: List<u8> = [],  // reused for each row
 }
 
-pub fn Builder.new(source: Definition, target: Definition, budget: Budget) -> Builder {
+pub fn Builder.new(source: Summary, target: Definition, budget: Budget) -> Builder {
   Builder {
     name: target.name,
-    feed: feed.between(source, target) else panic("the source was chosen for this index"),
+    feed: feed.between(source.definition, target)
+      else panic("the source was chosen for this index"),
     sorter: Sorter(target.name, budget),
     writer: relation.Writer(target),
+    source_count: source.entry_count,
   }
 }
 
@@ -37,6 +44,7 @@ pub fn Builder.new(source: Definition, target: Definition, budget: Budget) -> Bu
 pub fn read_into(edit builders: [Builder], editor: Editor, source: Records) {
   claim before io.Folder.remove(folder) { identical(folder, editor.scratch) }
 
+  for edit builder in builders { builder.tally = Tally {} }
   for positions in List.filled_by(source.block_count(), i => i).chunks(source.batch_size()) {
     batch = cores.map(positions, position => rows.split(source.block(position), source.definition))
     for edit builder in builders { builder.position = Position {} }
@@ -63,7 +71,9 @@ fn Builder.take_rows(edit self, batch: [Rows]) {
   while @wants_more(batch) {
     block = batch[@position.block]
     for row in @position.row..block.count {
+      @tally.read_count += 1
       group_size = block.make_entry(row, @feed, edit @entry) else continue
+      @tally.chosen_count += 1
       @sorter.add(@entry, group_size)
       if @sorter.is_full() {
         @position.row = row + 1
@@ -106,7 +116,12 @@ pub fn Builder.temp_peak(self) -> Size { @sorter.temp_peak() }
 
 // Completes the draft, or removes all its files if it failed its uniqueness check.
 pub fn Builder.finish(take self, editor: Editor) -> Outcome {
-  claim before Editor.finish_draft(_, _) { old @duplicate is none }
+  // It has no duplicate, and as many entries as were chosen from all the rows of its source.
+  claim before Editor.finish_draft(_, ending) {
+    old @duplicate is none
+      and old @tally.read_count == old @source_count
+      and ending.summary.entry_count == old @tally.chosen_count
+  }
 
   if @duplicate is some(duplicate) {
     @sorter.clear(editor.scratch)
@@ -114,6 +129,8 @@ pub fn Builder.finish(take self, editor: Editor) -> Outcome {
     return :not_unique(duplicate)
   }
 
+  if @tally.read_count != @source_count { panic("a scan reads each row of its source once") }
+  if @writer.summary.entry_count != @tally.chosen_count { panic("no chosen row is lost") }
   :built(editor.finish_draft((take @writer).finish()))
 }
 

@@ -31,7 +31,11 @@ data Groups { in_source: Boundary, in_index: Boundary }
 data Job { recipe: Recipe, shape: Shape, key: Boundary, method: Method }
 
 // What has been made of an index.
-data Work { writer: Writer, hoard: Hoard }
+data Work {
+  writer: Writer,
+  hoard: Hoard,
+  chosen_count: Size = 0,  // the entries that this scan has made, whichever slice they're in
+}
 
 type Product = nothing | piece(Piece) | run(Run)
 
@@ -116,6 +120,10 @@ pub fn start(editor: Editor, source: Source, scan: Scan, shares: [Budget]) -> Li
 
   var started = List<Started>()
   for i, work in take read_source(editor, source, jobs, works) {
+    if jobs[i].recipe.chooses_all() and work.chosen_count != scan.source.entry_count {
+      panic("a scan reads each row of its source once")
+    }
+
     started.push(Started {
       index: indexes[i],
       job: jobs[i],
@@ -146,7 +154,8 @@ fn read_source(editor: Editor, source: Source, jobs: [Job], take works: List<Wor
     works,
     stretch => products_of(source, stretch, group, jobs),
     (edit all, take products) => {
-      for i, product in take products {
+      for i, (chosen_count, product) in take products {
+        all[i].chosen_count += chosen_count
         match take product {
           :nothing => {}
           :piece(piece) => all[i].writer.add(editor, piece)
@@ -157,9 +166,16 @@ fn read_source(editor: Editor, source: Source, jobs: [Job], take works: List<Wor
   )
 }
 
-fn products_of(source: Source, stretch: Stretch, group: Boundary?, jobs: [Job]) -> List<Product> {
+// Returns each job's product, and the number of entries that went into making it.
+fn products_of(
+  source: Source,
+  stretch: Stretch,
+  group: Boundary?,
+  jobs: [Job],
+) -> List<(Size, Product)> {
   suited = jobs.map(job => source.may_suit(stretch, job.recipe))
-  var made = jobs.map(job => Entries(job.shape.layout.plane_count)), products = List<Product>()
+  var made = jobs.map(job => Entries(job.shape.layout.plane_count))
+  var products = List<(Size, Product)>()
   for i, job in jobs {
     if job.recipe.chooses_all() { made[i].reserve(source.size_of(stretch)) }
   }
@@ -170,7 +186,11 @@ fn products_of(source: Source, stretch: Stretch, group: Boundary?, jobs: [Job]) 
     }
   })
 
-  for i, found in take made { products.push(jobs[i].product(found, position)) }
+  for i, found in take made {
+    chosen_count = found.count()
+    products.push((chosen_count, jobs[i].product(found, position)))
+  }
+
   products
 }
 
@@ -203,7 +223,7 @@ pub fn Started.finish(
   on_rescan: fn() fails io.Error,
 ) -> (Outcome, Size) {
   Started { index, job: first_job, work, slices: sliced, budget } = take self
-  Work { writer: first_writer, hoard: first_hoard } = take work
+  Work { writer: first_writer, hoard: first_hoard, chosen_count } = take work
   var job = first_job, writer = first_writer, temp_peak = first_hoard.spilled_size()
   writer = write_buckets(editor, job, first_hoard, writer)
   for number in 1..(sliced?.count else 1) {
@@ -211,13 +231,15 @@ pub fn Started.finish(
     on_rescan()
     job.method = :in_buckets((sliced else panic("it has several slices")).slice(number))
     empty = Work { writer, hoard: Hoard(index.definition.name, job.bucket_count(), budget) }
-    Work { writer: waiting, hoard } =
+    Work { writer: waiting, hoard, .. } =
       take read_source(editor, source, [copy job], [empty]).remove(0)
     temp_peak = max(temp_peak, hoard.spilled_size())
     writer = write_buckets(editor, job, hoard, waiting)
   }
 
-  (writer.finish(editor, index, column => source.table.stored_dictionary(column)), temp_peak)
+  outcome =
+    writer.finish(editor, index, chosen_count, column => source.table.stored_dictionary(column))
+  (outcome, temp_peak)
 }
 
 fn write_buckets(editor: Editor, job: Job, take hoard: Hoard, take writer: Writer) -> Writer {

@@ -173,15 +173,19 @@ fn Writer.write_open(edit self, editor: Editor, count: Size) {
   for edit plane in @open.planes { plane.remove_range(0, count) }
 }
 
-// Completes the draft, or removes it if it failed its uniqueness check. `stored_dictionary` reads a
-// column's from the table.
+// Completes the draft, or removes it if it failed its uniqueness check. `chosen_count` is the
+// number of rows that passed its filter, and `stored_dictionary` reads a column's from the table.
 pub fn Writer.finish(
   take self,
   editor: Editor,
   index: Summary,
+  chosen_count: Size,
   stored_dictionary: fn(Size) -> List<u8> fails Damaged | io.Error,
 ) -> Outcome {
-  claim before Editor.finish_draft(_, _) { old @clash is none }
+  // It has no duplicate, and as many entries as were chosen for it.
+  claim before Editor.finish_draft(_, ending) {
+    old @clash is none and old @count == chosen_count and ending.summary.entry_count == chosen_count
+  }
 
   if @clash is some(pair) {
     editor.discard_draft(@draft.name)
@@ -196,6 +200,8 @@ pub fn Writer.finish(
     return :not_unique(Duplicate { earlier, later })
   }
 
+  stored_count = @directory.blocks.size * entries_per_block + @open.count()
+  if @count != chosen_count or stored_count != chosen_count { panic("no chosen row is lost") }
   @write_open(editor, @open.count())
   for field in copy @shape.layout.fields {
     :ranked(ranking) = field.coding else {

@@ -43,7 +43,7 @@ fn write(keys: [u64], unique: Bool, piece_size: Size, knows_positions: Bool) -> 
       writer.add(editor, Piece(shape, all.part(at, min(at + piece_size, keys.size)), position))
     }
 
-    outcome = writer.finish(editor, index, _ => panic("it has no text"))
+    outcome = writer.finish(editor, index, keys.size, _ => panic("it has no text"))
     if outcome is :built(finished) { editor.publish(finished) }
     outcome
   })
