@@ -54,8 +54,13 @@ A FILE of `-` is standard input, and a SIZE is 0 or has a unit, as in 500K, 64M 
 | Option of `build` and `plan` | |
 |-|-|
 | `--temp-limit SIZE` | The most disk space for sorted runs, with no limit by default. Any limit works, even 0, but an index that doesn't fit takes several scans. The indexes' own files don't count. |
-| `--memory SIZE` | The memory to sort in, 256M by default. It isn't a hard limit: allow for the process to take twice that, and 60 MB more. |
+| `--memory SIZE` | The memory to sort in, 256M by default. It isn't a hard limit: see below. |
 | `--direct` | Builds each index alone from its table. The files come out the same, byte for byte. |
+
+On four cores, allow for a build to take twice `--memory`, and 60 MB more. Two things come on top:
+- the dictionary of each column of text that a scan tests, or stores in a plain index or spelled out
+  (see "How it works"), which is up to about 40 MB
+- up to 130 MB for a plain index on a table whose rows are only a few bytes each
 
 The exit code is 1 if a unique index had a duplicate key (the others are still built), 2 for a mistake
 in the command or its input, and 3 if a file is damaged or couldn't be read or written.

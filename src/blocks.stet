@@ -91,6 +91,14 @@ pub fn Packer.bytes(self) -> [u8] { @sealed }
 
 pub fn Packer.discard_bytes(edit self) { @sealed.clear() }
 
+// Begins another file, in the same memory.
+pub fn Packer.clear(edit self) {
+  @sealed_size = 0
+  @fences.clear()
+  @sealed.clear()
+  @open.clear()
+}
+
 // Blocks that are made before their place in a file is known, so they have no checksums yet.
 pub type Loose { pub bytes: List<u8> = [], ends: List<Size> = [] }
 

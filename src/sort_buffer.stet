@@ -44,11 +44,23 @@ pub fn SortBuffer.count_up_to(self, ceiling: [u8]) -> Size {
   @slots.partition_point(slot => entry_of(slot, @records) <= ceiling)
 }
 
-// Keeps just the entries at these positions, and frees the memory of the others.
+// Keeps just the entries at these positions, in the order that they were added. They're moved down
+// where they are, so the buffer is never copied, and needn't grow again.
 pub fn SortBuffer.keep(edit self, start: Size, end: Size) {
-  var kept = SortBuffer()
-  for slot in @slots[start..end] { kept.add(entry_of(slot, @records)) }
-  self = kept
+  @slots.truncate(end)
+  @slots.remove_range(0, start)
+  @slots.sort_by_int(slot => slot.at)
+  var size = 0
+  for edit slot in @slots {
+    var after: Int = slot.at
+    word = word_of(blocks.next_entry(@records, edit after))
+    from = slot.at
+    @records.copy_items(from, size, after - from)
+    slot = Slot { word, at: size }
+    size += after - from
+  }
+
+  @records.truncate(size)
 }
 
 pub fn SortBuffer.clear(edit self) {

@@ -36,3 +36,20 @@ test "it sorts entries that agree for longer than the radix sort goes" {
 test "it sorts enough entries to share among cores" {
   check_sorts_from(0, similar_entries(2 * parallel_part_count + 100, 4, 1))
 }
+
+test "what's kept of sorted entries can be sorted again with more" (count: u8, seed: u32) {
+  var buffer = SortBuffer(), found = List<List<u8>>(), rng = random.new(seed)
+  (first, later) = (similar_entries(count, 9, seed), similar_entries(20, 9, seed +% 1))
+  start = rng.below(first.size + 1)
+  end = start + rng.below(first.size + 1 - start)
+  for entry in first { buffer.add(entry) }
+  buffer.sort_from(0)
+  buffer.keep(start, end)
+  kept = copy first.sorted()[start..end]
+  expect buffer.memory() == memory_for(kept.size, kept.sum(entry => 1 + entry.size))
+
+  for entry in later { buffer.add(entry) }
+  buffer.sort_from(0)
+  buffer.each_entry(buffer.count(), entry => found.push(entry))
+  expect found == (kept + later).sorted()
+}

@@ -45,6 +45,7 @@ fn memory_for(index: Summary) -> Int {
 pub type Sorter {
   memory: Size,
   buffer: SortBuffer,
+  packer: Packer,  // the latest run, whose memory is used again for the next
   runs: Runs,
   group: List<u8> = [],       // what each entry of the latest group begins with
   closed_count: Size = 0,     // The buffer begins with this many sorted entries, of earlier groups.
@@ -53,7 +54,12 @@ pub type Sorter {
 }
 
 pub fn Sorter.new(index: Str, budget: Budget) -> Sorter {
-  Sorter { memory: budget.memory, buffer: SortBuffer(), runs: Runs(index, budget.temp) }
+  Sorter {
+    memory: budget.memory,
+    buffer: SortBuffer(),
+    packer: Packer(block_size_for(budget.memory)),
+    runs: Runs(index, budget.temp),
+  }
 }
 
 pub fn Sorter.temp_peak(self) -> Size { @runs.peak }
@@ -98,17 +104,17 @@ pub fn Sorter.make_room<E>(
   if @closed_count > 0 { @emit_closed(scratch, emit) }
   while @is_full() {
     @buffer.sort_from(0)
-    var packer = Packer(block_size_for(@memory))
-    @buffer.each_entry(@buffer.count(), entry => packer.add(entry))
-    packer.end_block()
-    if @runs.add(scratch, packer) { @buffer.clear() } else { @lower_ceiling(scratch, packer) }
+    @packer.clear()
+    @buffer.each_entry(@buffer.count(), entry => @packer.add(entry))
+    @packer.end_block()
+    if @runs.add(scratch, @packer) { @buffer.clear() } else { @lower_ceiling(scratch) }
   }
 }
 
 // Lets go of the highest quarter of the blocks. A full buffer makes at least two, so that's never
 // none of them, and never all.
-fn Sorter.lower_ceiling(edit self, scratch: io.Folder, unsaved: Packer) {
-  sample = (@runs.sample() + unsaved.fences.map(fence => fence.first)).sorted()
+fn Sorter.lower_ceiling(edit self, scratch: io.Folder) {
+  sample = (@runs.sample() + @packer.fences.map(fence => fence.first)).sorted()
   if sample.size < 2 { panic("a full buffer makes at least two blocks") }
   ceiling = sample[(sample.size - 1) * 3 / 4]
   @runs.cut(scratch, ceiling)

@@ -1,0 +1,75 @@
+#!/usr/bin/env python3
+"""Measures the peak memory of builds on awkward tables, against what README.md allows.
+
+That depends on the machine's cores, so it isn't among the tests. Usage: memory.py PROGRAM
+"""
+import os
+import random
+import subprocess
+import sys
+import tempfile
+
+PROGRAM = os.path.abspath(sys.argv[1])
+BASE_MB = 60
+SHORT_ROWS_MB = 130
+rng = random.Random(1)
+
+
+def url(size=None):
+    size = size or (rng.randrange(190, 200) if rng.random() < 0.001 else rng.randrange(30, 56))
+    return f"https://example.com/{rng.randbytes(100).hex()}"[:size]
+
+
+def drawn_from(distinct_count):
+    pool = [url() for _ in range(distinct_count)]
+    return (rng.choice(pool) for _ in range(4_000_000))
+
+
+def short(cell):
+    return ("z" * 2000 if row == 5 else cell() for row in range(10_000_000))
+
+
+# Each table's texts, and the megabytes that README.md adds for it.
+TABLES = {
+    "uneven": (lambda: (url() for _ in range(4_000_000)), 0),
+    "even": (lambda: (url(130) for _ in range(2_000_000)), 0),
+    "in_dictionary": (lambda: drawn_from(300_000), 40),
+    "past_dictionary": (lambda: drawn_from(1_000_000), 40),
+    "digits": (lambda: short(lambda: str(rng.randrange(10))), SHORT_ROWS_MB),
+    "nulls": (lambda: short(lambda: ""), SHORT_ROWS_MB),
+}
+BUDGETS = [(1, "1000G"), (16, "30M"), (16, "1000G"), (64, "0"), (256, "30M")]
+BATCHES = [
+    "CREATE INDEX i0 ON t (s)",
+    "".join(f"CREATE INDEX i{n} ON t (s) WHERE s > '{n}';" for n in range(4)),
+]
+
+
+def peak_mb(folder, batch, memory, temp):
+    """A small process starts the build, since a child of this one would count its memory too."""
+    options = ["--memory", f"{memory}M", "--temp-limit", temp]
+    command = [sys.executable, "-c", MEASURE, PROGRAM, folder, "build", "-", *options]
+    peak = subprocess.run(command, input=batch, check=True, stdout=subprocess.PIPE, text=True).stdout
+    for name in os.listdir(folder):
+        if name.endswith(".index"):
+            os.remove(f"{folder}/{name}")
+    return int(peak) // 1024
+
+
+MEASURE = """
+import resource, subprocess, sys
+subprocess.run(sys.argv[1:], check=True, stdout=subprocess.DEVNULL)
+print(resource.getrusage(resource.RUSAGE_CHILDREN).ru_maxrss)
+"""
+
+is_over = False
+for name, (texts, extra_mb) in TABLES.items():
+    with tempfile.TemporaryDirectory() as folder:
+        rows = "s\n" + "\n".join(texts()) + "\n"
+        subprocess.run([PROGRAM, folder, "load", "t", "-"], input=rows, check=True, text=True)
+        for memory, temp in BUDGETS:
+            peak = max(peak_mb(folder, batch, memory, temp) for batch in BATCHES)
+            allowed = 2 * memory + BASE_MB + extra_mb
+            print(f"{name}, --memory {memory}M --temp-limit {temp}: {peak} MB of {allowed}", flush=True)
+            is_over |= peak > allowed
+sys.exit(is_over)
