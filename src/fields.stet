@@ -8,27 +8,83 @@
 //   int     a tag that gives the sign and the length, and then 0 to 8 bytes, highest first
 //   text    each byte of its UTF-8 plus one, and then 0
 
+part proofs/fields
+
 pub type Kind = int | text
 pub type Value = null | int(Int) | text(Text)
 
 const null_tag: u8 = 0xff
 const zero_tag = 0x80  // Tags count up from this for 0 and above, and down from below it otherwise.
 
+pub spec fn is_of(value: Value, kind: Kind) -> Bool {
+  value is :null or (value is :int(_)) == (kind is :int)
+}
+
+// The order of an ascending key.
+pub spec fn is_less(a: Value, b: Value) -> Bool {
+  match (a, b) {
+    (:int(x), :int(y)) => x < y
+    (:text(x), :text(y)) => x < y
+    else => a is not :null and b is :null
+  }
+}
+
+// A value's field, in a key of either direction.
+pub spec fn stored_as(value: Value, descending: Bool) -> [u8] {
+  if descending { flipped(field_of(value)) } else { field_of(value) }
+}
+
+pub spec fn flipped(bytes: [u8]) -> [u8] { bytes.map(byte => ~byte) }
+
+pub spec fn field_of(value: Value) -> [u8] {
+  match value {
+    :null => [null_tag]
+    :int(number) => int_field(number)
+    :text(text) => text_field(text.bytes)
+  }
+}
+
+// Whatever follows them, fields compare as their values do, or the other way if they're descending.
+pub proof fn sort_as_values_do(a: Value, b: Value, after_a: [u8], after_b: [u8]) {
+  require is_less(a, b)
+  claim stored_as(a, false) + after_a < stored_as(b, false) + after_b
+  claim stored_as(b, true) + after_b < stored_as(a, true) + after_a
+
+  fields_part(a, b)
+  parting_decides(field_of(a), field_of(b), after_a, after_b)
+}
+
+// Two values that a column can hold are the same, or else one is less.
+pub proof fn are_comparable(a: Value, b: Value, kind: Kind) {
+  require is_of(a, kind), is_of(b, kind)
+  claim a == b or is_less(a, b) or is_less(b, a)
+}
+
 pub fn put_null(edit out: List<u8>) { out.push(null_tag) }
 
 pub fn put_int(edit out: List<u8>, number: Int) {
+  claim out == old out + int_field(number)
+
   var size = 0, rest = if number < 0 { ~number } else { number }
   while rest != 0 {
+    invariant rest >= 0 and size + byte_count(rest) == int_size(number)
+
     size += 1
     rest >>= 8
   }
 
   out.push(u8(if number < 0 { zero_tag - 1 - size } else { zero_tag + size }))
-  for place in reverse 0..size { out.push(u8.wrap(number >> (8 * place))) }
+  for place in reverse 0..size {
+    invariant out == old out + int_field(number)[..1 + size - place]
+
+    out.push(u8.wrap(number >> (8 * place)))
+  }
 }
 
 // UTF-8 has no byte above 0xf4, so adding one frees 0 for the end and never makes null's tag.
 pub fn put_text(edit out: List<u8>, text: Str) {
+  claim out == old out + text_field(text.bytes)
+
   start = out.size
   out.extend(text)
   for edit byte in out[start..] { byte += 1 }
@@ -36,6 +92,8 @@ pub fn put_text(edit out: List<u8>, text: Str) {
 }
 
 pub fn encode(value: Value) -> List<u8> {
+  claim result == field_of(value)
+
   var field = List<u8>()
   match value {
     :null => put_null(edit field)
@@ -48,15 +106,31 @@ pub fn encode(value: Value) -> List<u8> {
 
 // Turns an ascending field into a descending one, or back.
 pub fn flip(edit field: [u8]) {
+  claim field == flipped(old field)
+
   for edit byte in field { byte = ~byte }
 }
 
 pub fn is_null(field: [u8], descending: Bool = false) -> Bool {
+  claim every value: Value {
+    if stored_as(value, descending).is_prefix_of(field) { result == (value is :null) }
+  } by {
+    shape_of(value, descending)
+  }
+
   field.first() == if descending { ~null_tag } else { null_tag }
 }
 
 // Returns the size of the field that `bytes` begins with.
 pub fn size_of_first(bytes: [u8], kind: Kind, descending: Bool) -> Size {
+  claim every value: Value {
+    if is_of(value, kind) and stored_as(value, descending).is_prefix_of(bytes) {
+      result == stored_as(value, descending).size
+    }
+  } by {
+    shape_of(value, descending)
+  }
+
   mask: u8 = if descending { 0xff } else { 0 }
   tag = bytes[0] ^ mask
   if tag == null_tag { return 1 }

@@ -3,7 +3,7 @@
 // Both are relations: sorted entries, each with a key and then some included columns. Every key
 // ends with the row's number, so no two entries tie. A table is just the relation whose key is that
 // number alone, and which includes every column.
-import ./fields
+import ./fields { Value }
 import ./filter { Condition }
 import ./refusal { Refusal }
 
@@ -48,6 +48,53 @@ pub fn Definition.used_columns(self) -> List<Size> {
 }
 
 pub fn Definition.kind_of(self, part: Part) -> fields.Kind { @columns[part.column].kind }
+
+// A row has a value for each column of its table.
+pub spec fn value_in(row: [Value], part: Part) -> Value { row.get(part.column) else :null }
+
+// A row's fields, one after another.
+pub spec fn fields_of(parts: [Part], row: [Value]) -> [u8] {
+  part = parts.first() else return []
+  fields.stored_as(value_in(row, part), part.descending) + fields_of(parts[1..], row)
+}
+
+// The order of rows under a key: the first part in which they differ decides.
+pub spec fn is_before(key: [Part], a: [Value], b: [Value]) -> Bool {
+  part = key.first() else return false
+  (x, y) = (value_in(a, part), value_in(b, part))
+  if x == y { return is_before(key[1..], a, b) }
+  if part.descending { fields.is_less(y, x) } else { fields.is_less(x, y) }
+}
+
+// Plain entries compare as bytes just as their rows do, whatever follows their keys.
+pub proof fn entries_sort_as_rows_do(
+  key: [Part],
+  a: [Value],
+  b: [Value],
+  after_a: [u8],
+  after_b: [u8],
+) {
+  require is_before(key, a, b)
+  decreases key.size
+  claim fields_of(key, a) + after_a < fields_of(key, b) + after_b
+
+  (x, y) = (value_in(a, key[0]), value_in(b, key[0]))
+  (rest_a, rest_b) = (fields_of(key[1..], a) + after_a, fields_of(key[1..], b) + after_b)
+  (field_a, field_b) =
+    (fields.stored_as(x, key[0].descending), fields.stored_as(y, key[0].descending))
+  prove fields_of(key, a) + after_a == field_a + rest_a
+  prove fields_of(key, b) + after_b == field_b + rest_b
+  if x == y {
+    entries_sort_as_rows_do(key[1..], a, b, after_a, after_b)
+    less_past(field_a + rest_a, field_b + rest_b, field_a.size)
+    prove (field_a + rest_a)[field_a.size..] == rest_a
+      and (field_b + rest_b)[field_a.size..] == rest_b
+  } else if key[0].descending {
+    fields.sort_as_values_do(y, x, rest_b, rest_a)
+  } else {
+    fields.sort_as_values_do(x, y, rest_a, rest_b)
+  }
+}
 
 // A name becomes a file's, so it has to fit in one, and mean the same where case is ignored.
 const max_name_size = 240

@@ -1,0 +1,152 @@
+// Why fields sort as their values do.
+part of fields
+
+spec fn byte_count(number: Int) -> Int {
+  claim result >= 0
+
+  if number <= 0 { 0 } else { 1 + byte_count(number / 256) }
+}
+
+spec fn int_size(number: Int) -> Int {
+  byte_count(if number < 0 { -1 - number } else { number })
+}
+
+spec fn int_tag(number: Int) -> Int {
+  if number < 0 { zero_tag - 1 - int_size(number) } else { zero_tag + int_size(number) }
+}
+
+// The lowest `size` bytes of a number, highest first.
+spec fn digits_of(number: Int, size: Int) -> [u8] {
+  range_list(0, size).map(i => u8((number >> (8 * (size - 1 - i))).floor_mod(256)))
+}
+
+spec fn int_field(number: Int) -> [u8] {
+  [u8(int_tag(number).floor_mod(256))] + digits_of(number, int_size(number))
+}
+
+spec fn text_field(text: [u8]) -> [u8] { text.map(byte => byte +% 1) + [0] }
+
+// The first byte at which they differ is lower in `low`, and neither ends before it.
+spec fn parts_below(low: [u8], high: [u8]) -> Bool { low < high and not low.is_prefix_of(high) }
+
+proof fn parting_decides(low: [u8], high: [u8], after_low: [u8], after_high: [u8]) {
+  require parts_below(low, high)
+  decreases low.size
+  claim low + after_low < high + after_high
+  claim flipped(high) + after_high < flipped(low) + after_low
+
+  if low[0] == high[0] {
+    less_past(low, high, 1)
+    parting_decides(low[1..], high[1..], after_low, after_high)
+    less_past(low + after_low, high + after_high, 1)
+    less_past(flipped(high) + after_high, flipped(low) + after_low, 1)
+    prove (low + after_low)[1..] == low[1..] + after_low
+    prove (high + after_high)[1..] == high[1..] + after_high
+    prove (flipped(low) + after_low)[1..] == flipped(low[1..]) + after_low
+    prove (flipped(high) + after_high)[1..] == flipped(high[1..]) + after_high
+  }
+}
+
+proof fn fields_part(a: Value, b: Value) {
+  require is_less(a, b)
+  claim parts_below(field_of(a), field_of(b))
+
+  if a is :int(x) {
+    size_bounds(x)
+    if b is :int(y) { ints_part(x, y) }
+  }
+
+  if a is :text(x) {
+    is_low(x.bytes)
+    if b is :text(y) {
+      is_low(y.bytes)
+      texts_part(x.bytes, y.bytes)
+    }
+  }
+}
+
+proof fn is_low(text: [u8]) {
+  require is_utf8(text)
+  decreases text.size
+  claim every byte in text { byte <= 0xf4 }
+
+  if text.size > 0 {
+    utf8_rest(text)
+    is_low(text[utf8_width(text[0])..])
+  }
+}
+
+proof fn texts_part(low: [u8], high: [u8]) {
+  require low < high, every byte in low { byte <= 0xf4 }, every byte in high { byte <= 0xf4 }
+  decreases low.size
+  claim parts_below(text_field(low), text_field(high))
+
+  if low.size > 0 and low[0] == high[0] {
+    less_past(low, high, 1)
+    texts_part(low[1..], high[1..])
+    prove text_field(low)[1..] == text_field(low[1..])
+    prove text_field(high)[1..] == text_field(high[1..])
+    less_past(text_field(low), text_field(high), 1)
+  }
+}
+
+proof fn size_bounds(number: Int) {
+  require Int.min_value() <= number <= Int.max_value()
+  claim int_size(number) <= 8
+  claim number >> (8 * int_size(number)) == if number < 0 { -1 } else { 0 } by {
+    cases int_size(number)
+  }
+}
+
+proof fn counts_rise(low: Int, high: Int) {
+  require low <= high
+  claim byte_count(low) <= byte_count(high)
+}
+
+proof fn digits_rise(low: Int, high: Int, size: Int) {
+  require low < high, 0 <= size <= 8, low >> (8 * size) == high >> (8 * size)
+  decreases size
+  claim digits_of(low, size) < digits_of(high, size)
+
+  prove size > 0
+
+  (x, y) = (low >> (8 * (size - 1)), high >> (8 * (size - 1)))
+  prove x <= y and x >> 8 == y >> 8 by { cases size }
+  if x == y {
+    digits_rise(low, high, size - 1)
+    prove digits_of(low, size)[1..] == digits_of(low, size - 1)
+    prove digits_of(high, size)[1..] == digits_of(high, size - 1)
+    less_past(digits_of(low, size), digits_of(high, size), 1)
+  } else {
+    prove digits_of(low, size)[0] < digits_of(high, size)[0]
+  }
+}
+
+proof fn ints_part(low: Int, high: Int) {
+  require Int.min_value() <= low < high <= Int.max_value()
+  claim parts_below(int_field(low), int_field(high))
+
+  size_bounds(low)
+  size_bounds(high)
+  counts_rise(low, high)
+  counts_rise(-1 - high, -1 - low)
+  prove int_tag(low) <= int_tag(high)
+  if int_tag(low) == int_tag(high) {
+    digits_rise(low, high, int_size(low))
+    less_past(int_field(low), int_field(high), 1)
+  }
+}
+
+// What a reader sees of a field: its first byte, and for a text, where its only end is.
+proof fn shape_of(value: Value, descending: Bool) {
+  spec field = stored_as(value, descending)
+  spec mask = u8(if descending { 0xff } else { 0 })
+  claim field.size > 0 and (field[0] ^ mask == null_tag) == (value is :null)
+  claim if value is :int(number) { field[0] ^ mask == int_tag(number) }
+  claim if value is :text(_) {
+    every i, byte in field { (byte == mask) == (i == field.size - 1) }
+  }
+
+  if value is :int(number) { size_bounds(number) }
+  if value is :text(text) { is_low(text.bytes) }
+}
