@@ -135,6 +135,14 @@ pub fn Builder.finish(take self, editor: Editor) -> Outcome {
 }
 
 fn add_checked(edit writer: relation.Writer, entry: [u8]) {
+  claim before relation.Writer.add(_, added) {
+    uniqueness.check(
+      index: old writer.summary.definition,
+      earlier: old writer.last,
+      later: added,
+    ) returned _
+  }
+
   uniqueness.check(writer.summary.definition, writer.last, entry)
   writer.add(entry)
 }

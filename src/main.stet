@@ -17,6 +17,7 @@ import ./progress
 import ./publisher
 import ./records
 import ./refusal { Refusal }
+import ./relation
 import ./schema
 import ./sorter { Budget }
 
@@ -31,6 +32,9 @@ claim never uses database.Editor.finish_draft except [
 claim never uses io.Folder.rename except [database.Editor.publish]
 claim never uses database.Editor.publish except [publisher.handle_all, loading.load]
 claim never uses progress.published except [publisher.handle]
+
+// No entry of a plain index goes around its uniqueness check.
+claim never uses relation.Writer.add except [builder.add_checked]
 
 // Keeps tables in a folder, and builds many indexes on them together.
 data Options {

@@ -43,6 +43,9 @@ pub fn Writer.new(definition: Definition) -> Writer {
 }
 
 pub fn Writer.add(edit self, entry: [u8]) {
+  claim old @last[..] < entry and @last[..] == entry
+  claim @summary.definition == old @summary.definition
+
   if entry <= @last[..] { panic("entries are written in order, and each only once") }
   @last.clear()
   @last.extend(entry)

@@ -1,7 +1,9 @@
 // The check of a unique index, which is made on each entry as it's written in order.
 import ./database { Finished }
-import ./fields
-import ./schema { Definition }
+import ./fields { Value }
+import ./schema { Definition, Part, fields_of, value_in }
+
+part proofs/uniqueness
 
 // Two entries of a unique index that have the same key.
 pub data Duplicate { earlier: List<u8>, later: List<u8> }
@@ -10,10 +12,71 @@ pub data Duplicate { earlier: List<u8>, later: List<u8> }
 pub type Outcome = built(Finished) | not_unique(Duplicate)
 
 // As in SQL, a key with a null in it is distinct from every other.
+pub spec fn have_same_key(key: [Part], a: [Value], b: [Value]) -> Bool {
+  every part in key {
+    value_in(a, part) == value_in(b, part) and value_in(b, part) is not :null
+  }
+}
+
+pub spec fn is_entry_for(index: Definition, entry: [u8], row: [Value]) -> Bool {
+  key = key_of(index)
+  fields_of(key, row).is_prefix_of(entry) and has_kinds(index, key, row)
+}
+
+pub spec fn key_of(index: Definition) -> [Part] { index.key[..max(index.key.size - 1, 0)] }
+
+spec fn has_kinds(index: Definition, key: [Part], row: [Value]) -> Bool {
+  every part in key {
+    index.columns.get(part.column) is some(column)
+      and fields.is_of(value_in(row, part), column.kind)
+  }
+}
+
 pub fn check(index: Definition, earlier: [u8], later: [u8]) {
+  // It fails just if the index is unique, and the two rows have the same key.
+  claim every a: List<Value>, b: List<Value> {
+    if is_entry_for(index, earlier, a) and is_entry_for(index, later, b) {
+      fails == (index.unique and have_same_key(key_of(index), a, b))
+    }
+  } by {
+    same_fields(index, key_of(index), a, b, earlier)
+  }
+
+  // If they're in order and it passes, no entry before them has the later one's key either.
+  claim every entry: List<u8>, a: List<Value>, b: List<Value> {
+    if index.unique
+        and succeeds
+        and entry[..] <= earlier
+        and earlier <= later
+        and is_entry_for(index, entry, a)
+        and is_entry_for(index, later, b) {
+      not have_same_key(key_of(index), a, b)
+    }
+  } by {
+    same_fields(index, key_of(index), a, b, entry)
+    keys_are_together(fields_of(key_of(index), b), entry, earlier, later)
+  }
+
   if not index.unique { return }
+  spec key = key_of(index)
   var end = 0
-  for part in index.declared_key() {
+  for i, part in index.declared_key() {
+    invariant every row: List<Value> {
+      if is_entry_for(index, later, row) {
+        end == fields_of(key[..i], row).size
+          and every k in 0..i { value_in(row, key[k]) is not :null }
+      }
+    }
+
+    prove every row: List<Value> {
+      if is_entry_for(index, later, row) {
+        spec field = fields.stored_as(value_in(row, part), part.descending)
+        field.is_prefix_of(later[end..]) and fields_of(key[..i + 1], row).size == end + field.size
+      }
+    } by {
+      next_field(key, i, row, later)
+    }
+
     if fields.is_null(later[end..], part.descending) { return }
     end += fields.size_of_first(later[end..], index.kind_of(part), part.descending)
   }
