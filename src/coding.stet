@@ -20,9 +20,17 @@ const max_rest_size = 128
 pub const max_lane_count = max_rest_size / 8
 
 // Returns a number that sorts as the int does.
-pub inline fn unsigned(number: Int) -> u64 { u64.wrap(number) ^ (1 << 63) }
+pub inline fn unsigned(number: Int) -> u64 {
+  claim result == number + (1 << 63)
 
-pub fn signed(number: u64) -> Int { Int.wrap(number ^ (1 << 63)) }
+  u64.wrap(number) ^ (1 << 63)
+}
+
+pub fn signed(number: u64) -> Int {
+  claim result == number - (1 << 63)
+
+  Int.wrap(number ^ (1 << 63))
+}
 
 pub fn for_ints(span: Span) -> Coding {
   is_full = span.low == Int.min_value() and span.high == Int.max_value()
@@ -56,8 +64,19 @@ pub fn Coding.highest(self) -> u64 {
   }
 }
 
+pub spec fn Coding.is_null_code(self, code: Int) -> Bool {
+  match self {
+    :offset(span) => span.has_null and code == span.high - span.low + 1
+    :ranked(ranking) => ranking.has_null and code == max(ranking.count - 1, 0)
+    :spelled(spelling) => code == (1 << (8 * min(spelling.rest_size, 8))) - 1
+    :uncoded => false
+  }
+}
+
 // What the first lane of a null is, if the column may have one.
 pub fn Coding.null_code(self) -> u64? {
+  claim every code: u64 { (result == code) == @is_null_code(code) }
+
   match self {
     :offset(Span { has_null, .. }) | :ranked(Ranking { has_null, .. }) => if has_null {
       @highest()

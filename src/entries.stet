@@ -9,9 +9,28 @@ const max_insertion_count = 8
 
 pub data Entries { planes: List<List<u64>> }
 
+pub spec fn Entries.words(self, at: Int) -> [u64] { @planes.map(plane => plane.get(at) else 0) }
+
+pub spec fn Entries.has_count(self, count: Int) -> Bool {
+  @planes.size > 0 and every plane in @planes { plane.size == count }
+}
+
+// The order of entries.
+pub spec fn is_lower(a: [u64], b: [u64]) -> Bool {
+  any plane in 0..min(a.size, b.size) {
+    a[plane] < b[plane] and every i in 0..plane { a[i] == b[i] }
+  }
+}
+
 // Where an entry's first few fields end: they take the earlier planes, and this one's bits from
 // `shift` up.
 pub data Boundary { plane: Size, shift: Shift }
+
+pub spec fn Boundary.joins(self, a: [u64], b: [u64]) -> Bool {
+  @plane < min(a.size, b.size)
+    and a[@plane] >> @shift == b[@plane] >> @shift
+    and every i in 0..@plane { a[i] == b[i] }
+}
 
 // Returns the lowest words that agree with these up to the boundary.
 pub fn Boundary.start_of(self, words: [u64]) -> List<u64> {
@@ -37,15 +56,23 @@ pub fn Entries.count(self) -> Size { @planes[0].size }
 pub fn Entries.entry(self, at: Size) -> List<u64> { @planes.map(plane => plane[at]) }
 
 pub fn Entries.copy_entry(self, at: Size, edit words: List<u64>) {
+  claim words == @words(at)
+
   words.clear()
   for plane in @planes { words.push(plane[at]) }
 }
 
 pub fn Entries.part(self, start: Size, end: Size) -> Entries {
+  claim result.planes.size == @planes.size
+  claim every i, plane in @planes { result.planes[i] == plane[start..end] }
+
   Entries { planes: @planes.map(plane => copy plane[start..end]) }
 }
 
 pub fn Entries.extend(edit self, other: Entries, start: Size, end: Size) {
+  claim @planes.size == old @planes.size
+  claim every i, plane in other.planes { @planes[i] == (old @planes)[i] + plane[start..end] }
+
   for i, plane in other.planes { @planes[i].extend(plane[start..end]) }
 }
 
@@ -54,7 +81,15 @@ pub fn Entries.reserve(edit self, count: Size) {
 }
 
 pub fn Entries.is_before(self, a: Size, b: Size) -> Bool {
-  for plane in @planes {
+  claim result == is_lower(@words(a), @words(b))
+
+  for i, plane in @planes {
+    invariant every k in 0..i { @words(a)[k] == @words(b)[k] }
+
+    prove if a < plane.size and b < plane.size {
+      @words(a)[i] == plane[a] and @words(b)[i] == plane[b]
+    }
+
     if plane[a] != plane[b] { return plane[a] < plane[b] }
   }
 
@@ -63,6 +98,8 @@ pub fn Entries.is_before(self, a: Size, b: Size) -> Bool {
 
 // Says whether an entry comes before the one that has these words.
 pub fn Entries.is_below(self, at: Size, words: [u64]) -> Bool {
+  claim result == is_lower(@words(at), words)
+
   for i, plane in @planes {
     if plane[at] != words[i] { return plane[at] < words[i] }
   }
@@ -71,7 +108,10 @@ pub fn Entries.is_below(self, at: Size, words: [u64]) -> Bool {
 }
 
 pub fn Entries.agree(self, a: Size, b: Size, up_to: Boundary) -> Bool {
+  claim result == up_to.joins(@words(a), @words(b))
+
   last = @planes[up_to.plane]
+  proof xor_compares(@words(a)[up_to.plane], @words(b)[up_to.plane], up_to.shift)
   (last[a] ^ last[b]) >> up_to.shift == 0
     and @planes[..up_to.plane].all(plane => plane[a] == plane[b])
 }
@@ -150,8 +190,20 @@ fn Entries.sort_ties(
   }
 }
 
+pub spec fn Entries.ties_at(self, at: Int, boundary: Boundary) -> Bool {
+  words = @planes.get(boundary.plane) else return false
+  0 < at < words.size and words[at - 1] >> boundary.shift == words[at] >> boundary.shift
+}
+
 // Finds the next stretch of several entries whose words in the boundary's plane agree up to it.
 pub fn Entries.find_tie(self, from: Size, end: Size, boundary: Boundary) -> (Size, Size)? {
+  spec first = if result is some(tie) { tie.0 } else { end }
+  spec after = if result is some(tie) { tie.1 } else { end }
+  claim if result is not none { from <= first and first + 2 <= after <= end }
+
+  // It passes over no tie, and doesn't stop in the middle of one.
+  claim every i in from + 1..min(after + 1, end) { @ties_at(i, boundary) == (first < i < after) }
+
   words = @planes[boundary.plane][..end]
   shift = boundary.shift
   for i in from + 1..words.size {
@@ -228,4 +280,8 @@ simd fn sort_by_digit(from: [u64], edit to: [u64], base: u64, shift: Shift, widt
     to[place] = word
     places[digit] = place +% 1
   }
+}
+
+proof fn xor_compares(a: u64, b: u64, shift: Shift) {
+  claim ((a ^ b) >> shift == 0) == (a >> shift == b >> shift) by bits
 }

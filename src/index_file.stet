@@ -8,7 +8,7 @@ import io
 import cpu/simd512
 import ./blocks { Damaged, Extent, Loose }
 import ./database { Draft, Editor }
-import ./entries { Boundary, Entries }
+import ./entries { Boundary, Entries, is_lower }
 import ./layout { Layout }
 import ./packing
 import ./relation { Reader, Summary }
@@ -40,19 +40,39 @@ fn read_block(block: [u8], plane_count: Size, count: Size) -> Entries {
 }
 
 // What an index's entries are checked for.
-// the number of fields that can't all repeat
-pub data Shape { layout: Layout, unique_count: Size? }
+pub data Shape {
+  layout: Layout,
+  unique_count: Size?,  // the number of fields that can't all repeat
+}
 
 pub fn shape_of(index: Summary) -> Shape {
+  claim result.unique_count
+    == if index.definition.unique { some(index.definition.key.size - 1) } else { none }
+
   Shape {
     layout: layout.of_index(index.definition, index.codings),
     unique_count: if index.definition.unique { index.definition.declared_key().size } else { none },
   }
 }
 
-// Returns the first entry whose key is the same as the one before it. As in SQL, a key with a null
-// in it is distinct from every other.
+// As in SQL, a key with a null in it is distinct from every other.
+spec fn Shape.clashes(self, earlier: [u64], later: [u64]) -> Bool {
+  count = @unique_count else return false
+  @layout.end_of(count) is some(key)
+    and key.joins(earlier, later)
+    and every i in 0..count { not @layout.fields[i].is_null_in(later) }
+}
+
+spec fn Shape.clashes_at(self, entries: Entries, at: Int) -> Bool {
+  @clashes(entries.words(at - 1), entries.words(at))
+}
+
+// Returns the first entry whose key is the same as the one before it.
 fn Shape.check(self, entries: Entries) -> Size? {
+  claim every at in 1..entries.count() { is_lower(entries.words(at - 1), entries.words(at)) }
+  claim every at in 1..(result else entries.count()) { not @clashes_at(entries, at) }
+  claim if result is some(at) { 0 < at < entries.count() and @clashes_at(entries, at) }
+
   if not is_rising(entries.planes[0]) {
     for at in 1..entries.count() {
       if not entries.is_before(at - 1, at) {
@@ -66,14 +86,15 @@ fn Shape.check(self, entries: Entries) -> Size? {
   key_start = if key.plane == 0 { key } else { Boundary { plane: 0, shift: 0 } }
   var from = 0, words = List<u64>()
   while entries.find_tie(from, entries.count(), key_start) is some((first, after)) {
+    invariant from <= entries.count()
+    invariant every at in 1..min(from + 1, entries.count()) { not @clashes_at(entries, at) }
+
     for at in first + 1..after {
+      invariant every i in 1..at { not @clashes_at(entries, i) }
+
       if not entries.agree(at - 1, at, key) { continue }
       entries.copy_entry(at, edit words)
-      if @layout.fields[..key_count].all(
-        field => field.first_lane(words) != field.coding.null_code()
-      ) {
-        return at
-      }
+      if @layout.fields[..key_count].all(field => not field.is_null(words)) { return at }
     }
 
     from = after
@@ -83,9 +104,16 @@ fn Shape.check(self, entries: Entries) -> Size? {
 }
 
 simd fn is_rising(words: [u64]) -> Bool {
+  claim result == every i in 1..words.size { words[i - 1] < words[i] }
+
   simd512.enable()
   var falls: u64 = 0
-  for i in 1..words.size { falls |= u64(words[i] <= words[i - 1]) }
+  for i in 1..words.size {
+    invariant (falls == 0) == every k in 1..i { words[k - 1] < words[k] }
+
+    falls |= u64(words[i] <= words[i - 1])
+  }
+
   falls == 0
 }
 
@@ -99,14 +127,29 @@ pub type Piece {
   edges: Entries,   // the first entry and the last
   clash: Entries?,  // the first two that have the same key, if the index is unique
 }
+  claim @count == 0 or @edges.has_count(2)
 
 // `position` is the number of entries before these. If that isn't known, the writer makes the
 // blocks.
 pub fn Piece.new(shape: Shape, take entries: Entries, position: Size?) -> Piece {
+  // It notes any duplicate among the entries, and keeps the two that other pieces will meet.
+  claim result.count == entries.count()
+  claim (result.clash is none)
+    == every at in 1..entries.count() { not shape.clashes_at(entries, at) }
+  claim if result.count > 0 {
+    result.edges.words(0) == entries.words(0)
+      and result.edges.words(1) == entries.words(result.count - 1)
+  }
+
   count = entries.count()
   clash = shape.check(entries).map(at => entries.part(at - 1, at + 1))
   var edges = entries.part(0, min(count, 1)), blocks = Loose(), firsts = List<u64>()
   edges.extend(entries, max(count - 1, 0), count)
+  prove if count > 0 {
+    every i, plane in edges.planes { plane[1] == entries.planes[i][count - 1] }
+  }
+
+  prove if count > 0 { edges.words(1) == entries.words(count - 1) }
   before_count = position else return Piece {
     count,
     tail: entries.part(0, 0),
@@ -134,9 +177,10 @@ pub type Writer {
   directory: Directory = Directory {},
   pub readonly count: Size = 0,
   open: Entries,  // those that aren't in a block yet
-  last: Entries,
+  last: Entries,  // the latest, if there's been one
   clash: Entries? = none,
 }
+  claim @last.planes.is_empty() or @last.has_count(min(@count, 1))
 
 pub fn Writer.new(name: Str, take shape: Shape) -> Writer {
   empty = Entries(shape.layout.plane_count)
@@ -146,9 +190,30 @@ pub fn Writer.new(name: Str, take shape: Shape) -> Writer {
 pub fn Writer.has_failed(self) -> Bool { @clash is not none }
 
 pub fn Writer.add(edit self, editor: Editor, take piece: Piece) {
+  require piece.edges.planes.size == @last.planes.size
+  spec is_added = (old piece).count > 0 and old @clash is none
+  spec follows = is_added and old @count > 0
+
+  // It fails just if there's a duplicate in the piece, or where that meets the last, and for good.
+  claim (@clash is not none)
+    == (old @clash is not none
+      or (is_added and piece.clash is not none)
+      or (follows and @shape.clashes((old @last).words(0), piece.edges.words(0))))
+  claim if follows { is_lower((old @last).words(0), piece.edges.words(0)) }
+  claim if is_added and @clash is none {
+    @count == old @count + piece.count and @last.words(0) == piece.edges.words(1)
+  }
+
+  claim @shape == old @shape
+
   if piece.count == 0 or @has_failed() { return }
-  @last.extend(piece.edges, 0, 1)
-  @clash = if @shape.check(@last) is not none { @last } else { piece.clash }
+  var seam = copy @last
+  seam.extend(piece.edges, 0, 1)
+  prove if follows {
+    seam.words(0) == @last.words(0) and seam.words(1) == piece.edges.words(0)
+  }
+
+  @clash = if @shape.check(seam) is not none { seam } else { piece.clash }
   if @has_failed() { return }
 
   @last = piece.edges.part(1, 2)

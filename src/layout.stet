@@ -18,6 +18,20 @@ pub data Field { part: Part, coding: Coding, lanes: List<Lane> }
 // Returns the field's first lane, as it would be if the field were ascending.
 pub fn Field.first_lane(self, words: [u64]) -> u64 { @ascending(@lanes[0], words) }
 
+pub fn Field.is_null(self, words: [u64]) -> Bool {
+  claim result == @is_null_in(words)
+
+  @first_lane(words) == @coding.null_code()
+}
+
+// A null has the highest code, which its first lane shows.
+pub spec fn Field.is_null_in(self, words: [u64]) -> Bool {
+  lane = @lanes.first() else return false
+  word = words.get(lane.plane) else return false
+  code = ((if @part.descending { ~word } else { word }) >> lane.shift) % (1 << max(lane.width, 0))
+  @coding.is_null_code(code)
+}
+
 fn Field.ascending(self, lane: Lane, words: [u64]) -> u64 {
   lane.of(if @part.descending { ~words[lane.plane] } else { words[lane.plane] })
 }
@@ -73,6 +87,11 @@ pub fn of_table(table: Definition, codings: [Coding], wanted: [Size]) -> Layout 
 }
 
 pub fn Layout.bit_count(self) -> Size { @fields.sum(field => field.lanes.sum(lane => lane.width)) }
+
+pub spec fn Layout.end_of(self, count: Int) -> Boundary? {
+  lane = try (try @fields.get(count - 1)).lanes.last()
+  Boundary { plane: lane.plane, shift: lane.shift }
+}
 
 // Where the first `count` fields end.
 pub fn Layout.boundary(self, count: Size) -> Boundary {

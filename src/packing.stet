@@ -14,6 +14,8 @@ type Row = [u64; 8]
 
 // The mask for the lowest `width` bits.
 pub fn low_bits(width: Int) -> u64 {
+  claim 0 <= width <= 64 and result == (1 << width) - 1
+
   if width == 0 { 0 } else { u64.max_value() >> (64 - width) }
 }
 
