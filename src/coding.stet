@@ -6,6 +6,8 @@ import ./fields
 import ./packing { low_bits }
 import ./texts { Dictionary }
 
+part proofs/coding
+
 pub type Coding =
   | offset(Span)       // an int's distance from the least in its column
   | ranked(Ranking)    // a text's position in its column's dictionary
@@ -32,6 +34,42 @@ pub fn signed(number: u64) -> Int {
   Int.wrap(number ^ (1 << 63))
 }
 
+// Each int has a code that stands for it, below null's, and a greater int has a higher one.
+pub proof fn ints_keep_order(span: Span, dictionary: Dictionary) {
+  require span.low <= span.high, for_ints(span) is :offset(_)
+
+  spec coding = Coding.offset(span)
+  claim coding.keeps_order(dictionary)
+  claim every number in span.low..span.high + 1 {
+    coding.field_for([u64(number - span.low)], dictionary) == fields.field_of(:int(number))
+  }
+
+  prove every low: u64, high: u64 {
+    if low <= high <= coding.top() {
+      fields.is_no_later(coding.field_for([low], dictionary), coding.field_for([high], dictionary))
+    }
+  } by {
+    if high <= span.high - span.low { ints_rise(span.low + low, span.low + high) }
+  }
+}
+
+// So do the codes of texts that are spelled out in one lane.
+pub proof fn spellings_keep_order(spelling: Spelling, dictionary: Dictionary) {
+  require 1 <= spelling.rest_size <= 8
+
+  spec coding = Coding.spelled(spelling)
+  claim coding.keeps_order(dictionary)
+
+  prove every low: u64, high: u64 {
+    if low <= high <= coding.top() {
+      fields.is_no_later(coding.field_for([low], dictionary), coding.field_for([high], dictionary))
+    }
+  } by {
+    spellings_rise(spelling, low, high)
+    ends_keep_order(spelling.bytes_for([low]), spelling.bytes_for([high]))
+  }
+}
+
 pub fn for_ints(span: Span) -> Coding {
   is_full = span.low == Int.min_value() and span.high == Int.max_value()
   if is_full and span.has_null { :uncoded } else { :offset(span) }
@@ -55,7 +93,34 @@ pub fn Coding.widths(self) -> List<Int> {
 }
 
 // The highest number that the first lane can have.
+pub spec fn Coding.top(self) -> Int {
+  claim 0 <= result <= u64.max_value()
+
+  match self {
+    :offset(span) => (span.high - span.low + Int(span.has_null)).clamp(0, u64.max_value())
+    :ranked(ranking) => max(ranking.count - 1, 0)
+    :spelled(spelling) => (1 << (8 * min(spelling.rest_size, 8))) - 1
+    :uncoded => 0
+  }
+}
+
+// A column with no rows has an empty dictionary, and no codes.
+pub spec fn Coding.has(self, code: u64) -> Bool {
+  code <= @top() and not (self is :ranked(ranking) and ranking.count == 0)
+}
+
+// Of two codes of one lane, the higher never stands for an earlier value.
+pub spec fn Coding.keeps_order(self, dictionary: Dictionary) -> Bool {
+  every low: u64, high: u64 {
+    if low <= high <= @top() {
+      fields.is_no_later(@field_for([low], dictionary), @field_for([high], dictionary))
+    }
+  }
+}
+
 pub fn Coding.highest(self) -> u64 {
+  claim result == @top()
+
   match self {
     :offset(span) => unsigned(span.high) - unsigned(span.low) + u64(span.has_null)
     :ranked(ranking) => u64(max(ranking.count - 1, 0))
@@ -88,8 +153,31 @@ pub fn Coding.null_code(self) -> u64? {
   }
 }
 
-// Adds the ascending field that a code stands for.
+// The ascending field that a code stands for.
+pub spec fn Coding.field_for(self, lanes: [u64], dictionary: Dictionary) -> [u8] {
+  first = lanes.first() else return []
+  if @is_null_code(first) { return fields.field_of(:null) }
+  match self {
+    :offset(span) => fields.field_of(:int(min(span.low + first, Int.max_value())))
+    :ranked(_) => dictionary.field_at(first)
+    :spelled(spelling) => up_to_end(spelling.bytes_for(lanes)) + [0]
+    :uncoded => []
+  }
+}
+
+spec fn Spelling.bytes_for(self, lanes: [u64]) -> [u8] {
+  last = lanes.last() else return @prefix.map(byte => byte +% 1)
+  size = (@rest_size - 8 * (lanes.size - 1)).clamp(0, 8)
+  @bytes_for(lanes[..lanes.size - 1]) + last.be_bytes()[8 - size..]
+}
+
+spec fn up_to_end(bytes: [u8]) -> [u8] {
+  bytes[..bytes.find_where(byte => byte == 0) else bytes.size]
+}
+
 pub fn Coding.put_field(self, lanes: [u64], dictionary: Dictionary, edit out: List<u8>) {
+  claim out == old out + @field_for(lanes, dictionary)
+
   if lanes[0] == @null_code() { return fields.put_null(edit out) }
   match self {
     :offset(span) => fields.put_int(edit out, signed(unsigned(span.low) + lanes[0]))
@@ -100,9 +188,13 @@ pub fn Coding.put_field(self, lanes: [u64], dictionary: Dictionary, edit out: Li
 }
 
 fn Spelling.put_field(self, lanes: [u64], edit out: List<u8>) {
+  claim out == old out + up_to_end(@bytes_for(lanes)) + [0]
+
   start = out.size
   for byte in @prefix { out.push(byte +% 1) }  // The empty text's cell wraps around to its field.
   for i, lane in lanes {
+    invariant out == old out + @bytes_for(lanes[..i])
+
     out.extend(lane.be_bytes()[8 - min(@rest_size - 8 * i, 8)..])
   }
 

@@ -60,6 +60,11 @@ pub proof fn are_comparable(a: Value, b: Value, kind: Kind) {
   claim a == b or is_less(a, b) or is_less(b, a)
 }
 
+// Whatever begins as a null does is taken for one.
+pub spec fn is_no_later(a: [u8], b: [u8]) -> Bool {
+  b.first() == null_tag or (a.first() != null_tag and a <= b)
+}
+
 pub fn put_null(edit out: List<u8>) { out.push(null_tag) }
 
 pub fn put_int(edit out: List<u8>, number: Int) {

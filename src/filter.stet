@@ -15,7 +15,30 @@ pub type Test =
 pub data Bound { field: List<u8>, inclusive: Bool }
 pub data Condition { column: Size, test: Test }
 
+// What `accepts` says, for a field that a proof has made.
+pub spec fn Test.passes(self, field: [u8]) -> Bool {
+  if field.first() == 0xff { return self is :is_null }
+  match self {
+    :is_null => false
+    :not_null => true
+    :one_of(choices) => any choice in choices { choice[..] == field }
+    :other_than(excluded) => field != excluded[..]
+    :above(bound) => if bound.inclusive {
+      bound.field[..] <= field
+    } else {
+      bound.field[..] < field
+    }
+    :below(bound) => if bound.inclusive {
+      field <= bound.field[..]
+    } else {
+      field < bound.field[..]
+    }
+  }
+}
+
 pub fn Test.accepts(self, field: [u8]) -> Bool {
+  claim result == @passes(field)
+
   if fields.is_null(field) { return self is :is_null }
   match self {
     :is_null => false
@@ -27,8 +50,19 @@ pub fn Test.accepts(self, field: [u8]) -> Bool {
   }
 }
 
+pub spec fn Test.compared(self) -> [List<u8>] {
+  match self {
+    :is_null | :not_null => []
+    :one_of(choices) => choices
+    :other_than(excluded) => [excluded]
+    :above(bound) | :below(bound) => [bound.field]
+  }
+}
+
 // The fields that it compares with.
 pub fn Test.values(self) -> List<List<u8>> {
+  claim result == @compared()
+
   match self {
     :is_null | :not_null => []
     :one_of(choices) => choices

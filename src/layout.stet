@@ -24,6 +24,12 @@ pub fn Field.is_null(self, words: [u64]) -> Bool {
   @first_lane(words) == @coding.null_code()
 }
 
+// What a field of one lane holds for a code.
+pub spec fn Field.stored(self, code: u64) -> Int {
+  lane = @lanes.first() else return code
+  if @part.descending { (1 << max(lane.width, 0)) - 1 - code } else { code }
+}
+
 // A null has the highest code, which its first lane shows.
 pub spec fn Field.is_null_in(self, words: [u64]) -> Bool {
   lane = @lanes.first() else return false

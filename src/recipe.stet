@@ -1,6 +1,7 @@
 // Makes the coded entries of an index from those of a source, many at a time.
 import masks
 import cpu/simd512
+import ./coding { Coding }
 import ./columns { Decoder }
 import ./entries { Entries, Shift }
 import ./fields
@@ -9,6 +10,8 @@ import ./filter { Test }
 import ./layout { Field, Lane, Layout }
 import ./packing { low_bits }
 import ./texts { Dictionary }
+
+part proofs/recipe
 
 data Move { from: Lane, to: Lane, flip: Bool }
 
@@ -48,56 +51,184 @@ pub fn Recipe.new(way: Feed, source: Layout, target: Layout, decoders: [Decoder?
   Recipe { moves, checks }
 }
 
-// A test's answer can only change at one of its own values, or at null. So one code is tried
-// between each two of those.
-fn passing(test: Test, field: Field, dictionary: Dictionary) -> List<Range> {
-  if field.coding is :ranked(ranking) and ranking.count == 0 { return [] }
-  highest = field.coding.highest()
-  var starts: List<u64> = [0], ranges = List<Range>()
-  for value in test.values() + [fields.encode(:null)] {
-    for is_inclusive in [true, false] {
-      found = first_code(highest, code => {
-        other = field_of(code, field, dictionary)
-        other > value or (is_inclusive and other == value)
-      })
+spec fn has_code(ranges: [Range], code: Int) -> Bool {
+  any range in ranges { range.low <= code <= range.high }
+}
 
-      if found is some(code) { starts.push(code) }
+spec fn are_in_order(ranges: [Range]) -> Bool {
+  every i, range in ranges {
+    range.low <= range.high and every k in 0..i { ranges[k].high < range.low }
+  }
+}
+
+// Returns the ranges of the numbers that a field stores for the values that pass a test.
+fn passing(test: Test, field: Field, dictionary: Dictionary) -> List<Range> {
+  spec coding = field.coding
+  claim are_in_order(result)
+  claim if coding.keeps_order(dictionary) {
+    every code: u64 {
+      if coding.has(code) {
+        has_code(result, field.stored(code)) == test.passes(coding.field_for([code], dictionary))
+      }
+    }
+  }
+
+  if field.coding is :ranked(ranking) and ranking.count == 0 { return [] }
+  ranges = passing_codes(test, field.coding, dictionary)
+  if not field.part.descending { return ranges }
+  flipped(ranges, low_bits(field.lanes[0].width))
+}
+
+fn flipped(ranges: [Range], all: u64) -> List<Range> {
+  claim if are_in_order(ranges) { are_in_order(result) }
+  claim every code: u64 { has_code(result, all - code) == has_code(ranges, code) }
+
+  ranges.reversed().map(range => Range { low: all - range.high, high: all - range.low })
+}
+
+// One code is tried from each stretch in which the answer can't change.
+fn passing_codes(test: Test, coding: Coding, dictionary: Dictionary) -> List<Range> {
+  claim are_in_order(result)
+  claim if coding.keeps_order(dictionary) {
+    every code in 0..coding.top() + 1 {
+      has_code(result, code) == accepts_code(test, coding, dictionary, code)
+    }
+  }
+
+  highest = coding.highest()
+  starts = turning_codes(test, coding, dictionary)
+  var ranges = List<Range>()
+  for i, low in starts {
+    spec done = if i < starts.size { Int(starts[i]) } else { coding.top() + 1 }
+
+    invariant are_in_order(ranges) and every range in ranges { range.high < done }
+    invariant if coding.keeps_order(dictionary) {
+      every code in 0..done {
+        has_code(ranges, code) == accepts_code(test, coding, dictionary, code)
+      }
+    }
+
+    high = if starts.get(i + 1) is some(next) { next - 1 } else { highest }
+    prove every code in Int(low) + 1..high + 1 { not starts.has(u64(code)) }
+    prove if coding.keeps_order(dictionary) {
+      every code in Int(low)..high + 1 {
+        accepts_code(test, coding, dictionary, code) == accepts_code(test, coding, dictionary, low)
+      }
+    } by {
+      stays_the_same(test, coding, dictionary, low, high)
+    }
+
+    if test.accepts(field_of(low, coding, dictionary)) {
+      add_range(edit ranges, Range { low, high })
+    }
+  }
+
+  ranges
+}
+
+fn add_range(edit ranges: List<Range>, added: Range) {
+  proved require are_in_order(ranges) and added.low <= added.high
+  proved require every range in ranges { range.high < added.low }
+  claim are_in_order(ranges) and every range in ranges { range.high <= added.high }
+  claim every code: u64 {
+    has_code(ranges, code) == (has_code(old ranges, code) or added.low <= code <= added.high)
+  }
+
+  if edit ranges.last() is some(last) and last.high + 1 == added.low {
+    last.high = added.high
+  } else {
+    ranges.push(added)
+  }
+}
+
+// A test's answer can only change at one of its own values, or at null.
+fn turning_codes(test: Test, coding: Coding, dictionary: Dictionary) -> List<u64> {
+  claim result.first() == 0 and every code in result { code <= coding.top() }
+  claim every i in 0..result.size {
+    every k in 0..i { result[k] < result[i] }
+  }
+
+  claim if coding.keeps_order(dictionary) {
+    every code in 1..coding.top() + 1 {
+      result.has(u64(code)) or not turns_at(test, coding, dictionary, code)
+    }
+  }
+
+  values = test.values() + [fields.encode(:null)]
+  var starts: List<u64> = [0]
+  for i, value in values {
+    invariant starts.has(0) and every code in starts { code <= coding.top() }
+    invariant if coding.keeps_order(dictionary) {
+      every code in 1..coding.top() + 1 {
+        every k in 0..i {
+          starts.has(u64(code)) or not crosses(coding, dictionary, values[k], code)
+        }
+      }
+    }
+
+    if first_code(coding, dictionary, value, is_inclusive: true) is some(code) { starts.push(code) }
+    if first_code(coding, dictionary, value, is_inclusive: false) is some(code) {
+      starts.push(code)
+    }
+  }
+
+  prove if coding.keeps_order(dictionary) {
+    every code in 1..coding.top() + 1 {
+      starts.has(u64(code)) or not turns_at(test, coding, dictionary, code)
+    }
+  } by {
+    prove every code in 1..coding.top() + 1 {
+      if turns_at(test, coding, dictionary, code) {
+        any value in values { crosses(coding, dictionary, value, code) }
+      }
+    } by {
+      turns_at_a_value(test, coding, dictionary, values, code)
     }
   }
 
   starts.sort()
   starts.dedup()
-  for i, low in starts {
-    if not test.accepts(field_of(low, field, dictionary)) { continue }
-    high = if starts.get(i + 1) is some(next) { next - 1 } else { highest }
-    if edit ranges.last() is some(last) and last.high + 1 == low {
-      last.high = high
-    } else {
-      ranges.push(Range { low, high })
-    }
-  }
-
-  if not field.part.descending { return ranges }
-  all = low_bits(field.lanes[0].width)
-  ranges.reversed().map(range => Range { low: all - range.high, high: all - range.low })
+  starts
 }
 
-fn field_of(code: u64, field: Field, dictionary: Dictionary) -> List<u8> {
+fn field_of(code: u64, coding: Coding, dictionary: Dictionary) -> List<u8> {
+  claim result == field_at(coding, dictionary, code)
+
   var out = List<u8>()
-  field.coding.put_field([code], dictionary, edit out)
+  coding.put_field([code], dictionary, edit out)
   out
 }
 
-// Finds the first code that's high enough, by halving.
-fn first_code(highest: u64, is_high_enough: fn(u64) -> Bool) -> u64? {
-  if not is_high_enough(highest) { return none }
-  var low: u64 = 0, high = highest
+// Finds the first code whose field is above a value, or else is that value, by halving.
+fn first_code(coding: Coding, dictionary: Dictionary, value: [u8], is_inclusive: Bool) -> u64? {
+  claim if result is some(code) {
+    code <= coding.top()
+      and reaches(field_at(coding, dictionary, code), value, is_inclusive)
+      and (code == 0 or not reaches(field_at(coding, dictionary, code - 1), value, is_inclusive))
+  } else {
+    not reaches(field_at(coding, dictionary, coding.top()), value, is_inclusive)
+  }
+
+  var low: u64 = 0, high = coding.highest()
+  if not is_high_enough(field_of(high, coding, dictionary), value, is_inclusive) { return none }
   while low < high {
+    invariant low <= high <= coding.top()
+      and reaches(field_at(coding, dictionary, high), value, is_inclusive)
+    invariant low == 0 or not reaches(field_at(coding, dictionary, low - 1), value, is_inclusive)
+
     middle = low + (high - low) / 2
-    if is_high_enough(middle) { high = middle } else { low = middle + 1 }
+    if is_high_enough(field_of(middle, coding, dictionary), value, is_inclusive) {
+      high = middle
+    } else {
+      low = middle + 1
+    }
   }
 
   low
+}
+
+fn is_high_enough(field: [u8], value: [u8], is_inclusive: Bool) -> Bool {
+  field > value or (is_inclusive and field == value)
 }
 
 // Says whether any entry from one to another can be chosen, in a source that's sorted by `leading`.

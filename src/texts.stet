@@ -181,7 +181,22 @@ pub fn Dictionary.new(take texts: Texts = Texts {}) -> Dictionary {
 
 pub fn Dictionary.count(self) -> Size { @starts.size }
 
+spec fn Dictionary.cell_at(self, position: Int) -> [u8] {
+  (stored, start) = (@texts.sizes.get(position) else 0, @starts.get(position) else 0)
+  if stored == 0 or start + stored - 1 > @texts.rests.size { return [] }
+  (@texts.prefix else []) + @texts.rests[start..start + stored - 1]
+}
+
+spec fn field_of_cell(cell: [u8]) -> [u8] {
+  first = cell.first() else return fields.field_of(:null)
+  if first == empty_text { [0] } else { cell.map(byte => byte +% 1) + [0] }
+}
+
+pub spec fn Dictionary.field_at(self, position: Int) -> [u8] { field_of_cell(@cell_at(position)) }
+
 pub fn Dictionary.put_cell(self, position: Size, edit out: List<u8>) {
+  claim out == old out + @cell_at(position)
+
   stored = Int(@texts.sizes[position])
   if stored == 0 { return }
   out.extend(@texts.prefix else panic("a cell isn't null"))
@@ -189,6 +204,8 @@ pub fn Dictionary.put_cell(self, position: Size, edit out: List<u8>) {
 }
 
 pub fn Dictionary.put_field(self, position: Size, edit out: List<u8>) {
+  claim out == old out + @field_at(position)
+
   start = out.size
   @put_cell(position, edit out)
   turn_into_field(edit out, start)
@@ -196,6 +213,8 @@ pub fn Dictionary.put_field(self, position: Size, edit out: List<u8>) {
 
 // Turns the cell at the end of `out` into a field.
 fn turn_into_field(edit out: List<u8>, start: Size) {
+  claim out == (old out)[..start] + field_of_cell((old out)[start..])
+
   if out.size == start { return fields.put_null(edit out) }
   if out[start] == empty_text { out.truncate(start) }
   for edit byte in out[start..] { byte += 1 }
