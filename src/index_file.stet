@@ -319,7 +319,16 @@ pub fn open(take reader: Reader) -> Index {
 
 pub fn Index.block_count(self) -> Size { @directory.blocks.size }
 
+pub spec fn Index.begins_with(self, block: Int, words: [u64]) -> Bool {
+  (start, end) = (block * @layout.plane_count, (block + 1) * @layout.plane_count)
+  0 <= start <= end <= @directory.firsts.size and @directory.firsts[start..end] == words
+}
+
 pub fn Index.first(self, position: Size) -> [u64] {
+  claim every words: List<u64> {
+    if @begins_with(position, words) { words == result }
+  }
+
   @directory.firsts.chunk(position, @layout.plane_count)
 }
 

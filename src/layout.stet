@@ -9,9 +9,12 @@ import ./packing { low_bits }
 import ./schema { Definition, Part }
 import ./texts { Dictionary }
 
-pub data Lane { plane: Size, shift: Shift, width: Int }
+pub data Lane { plane: Size, shift: Shift, width: Int } where 1 <= width <= 64 - shift
 
 pub inline fn Lane.of(self, word: u64) -> u64 { (word >> @shift) & low_bits(@width) }
+
+// The number that an entry stores here.
+pub spec fn Lane.in_entry(self, words: [u64]) -> u64 { @of(words.get(@plane) else 0) }
 
 pub data Field { part: Part, coding: Coding, lanes: List<Lane> }
 
@@ -27,15 +30,21 @@ pub fn Field.is_null(self, words: [u64]) -> Bool {
 // What a field of one lane holds for a code.
 pub spec fn Field.stored(self, code: u64) -> Int {
   lane = @lanes.first() else return code
-  if @part.descending { (1 << max(lane.width, 0)) - 1 - code } else { code }
+  if @part.descending { (1 << lane.width) - 1 - code } else { code }
+}
+
+// The code of an entry's value, as it would be if the field were ascending.
+pub spec fn Field.code_in(self, words: [u64]) -> [u64] {
+  @lanes.map(lane => if @part.descending {
+    lane.of(~(words.get(lane.plane) else 0))
+  } else {
+    lane.in_entry(words)
+  })
 }
 
 // A null has the highest code, which its first lane shows.
 pub spec fn Field.is_null_in(self, words: [u64]) -> Bool {
-  lane = @lanes.first() else return false
-  word = words.get(lane.plane) else return false
-  code = ((if @part.descending { ~word } else { word }) >> lane.shift) % (1 << max(lane.width, 0))
-  @coding.is_null_code(code)
+  @code_in(words).first() is some(code) and @coding.is_null_code(code)
 }
 
 fn Field.ascending(self, lane: Lane, words: [u64]) -> u64 {
@@ -44,8 +53,11 @@ fn Field.ascending(self, lane: Lane, words: [u64]) -> u64 {
 
 // Adds the ascending field that an entry has here.
 pub fn Field.put(self, words: [u64], dictionary: Dictionary, edit out: List<u8>) {
+  claim out == old out + @coding.field_for(@code_in(words), dictionary)
+
   var lanes = [u64(0); coding.max_lane_count]
   for i, lane in @lanes { lanes[i] = @ascending(lane, words) }
+  prove lanes[..@lanes.size] == @code_in(words)
   @coding.put_field(lanes[..@lanes.size], dictionary, edit out)
 }
 

@@ -20,7 +20,32 @@ pub data Range { low: u64, high: u64 }
 
 // A condition on a field of the source. If that has one lane, the test is turned into the ranges of
 // stored numbers that pass it.
-data Check { field: Field, test: Test, ranges: List<Range>? }
+type Check { field: Field, test: Test, ranges: List<Range>?, dictionary: ProofOnly<Dictionary> }
+  claim if @ranges is some(ranges) {
+    @field.lanes.size == 1
+      and are_in_order(ranges)
+      and are_exact(ranges, @test, @field, @dictionary)
+  }
+
+// The entry's value meets the condition.
+spec fn Check.is_met_by(self, words: [u64]) -> Bool {
+  @test.passes(@field.coding.field_for(@field.code_in(words), @dictionary))
+}
+
+// The entry has one of its column's codes, and those sort as their values do.
+spec fn Check.can_judge(self, words: [u64]) -> Bool {
+  if @ranges is none { return @field.coding is :spelled(_) }
+  @field.coding.keeps_order(@dictionary)
+    and every code in @field.code_in(words) { @field.coding.has(code) }
+}
+
+pub spec fn Recipe.can_judge(self, words: [u64]) -> Bool {
+  every check in @checks { check.can_judge(words) }
+}
+
+pub spec fn Recipe.wants(self, words: [u64]) -> Bool {
+  every check in @checks { check.is_met_by(words) }
+}
 
 pub type Recipe { moves: List<Move>, checks: List<Check> }
 
@@ -28,6 +53,10 @@ const max_compared_range_count = 8
 
 // `decoders` are the table's.
 pub fn Recipe.new(way: Feed, source: Layout, target: Layout, decoders: [Decoder?]) -> Recipe {
+  // It makes each of the feed's checks, on the right field and with that column's dictionary.
+  claim result.checks.size == way.checks.size
+  claim every i, check in way.checks { result.checks[i].is_for(check, source, decoders) }
+
   var moves = List<Move>(), checks = List<Check>()
   for i, pick in way.picks {
     for k, from in source.fields[pick.position].lanes {
@@ -35,7 +64,10 @@ pub fn Recipe.new(way: Feed, source: Layout, target: Layout, decoders: [Decoder?
     }
   }
 
-  for check in way.checks {
+  for i, check in way.checks {
+    invariant checks.size == i
+      and every k in 0..i { checks[k].is_for(way.checks[k], source, decoders) }
+
     field = source.fields[check.pick.position]
     test = check.condition.test
     decoder = decoders[field.part.column] else panic("a tested column is being read")
@@ -45,14 +77,31 @@ pub fn Recipe.new(way: Feed, source: Layout, target: Layout, decoders: [Decoder?
       none
     }
 
-    checks.push(Check { field, test, ranges })
+    checks.push(Check { field, test, ranges, dictionary: proof_only(decoder.dictionary) })
   }
 
   Recipe { moves, checks }
 }
 
+spec fn Check.is_for(self, check: feed.Check, source: Layout, decoders: [Decoder?]) -> Bool {
+  @test == check.condition.test
+    and source.fields.get(check.pick.position) == @field
+    and decoders.get(@field.part.column) is some(some(decoder))
+    and identical(@dictionary, decoder.dictionary)
+}
+
 spec fn has_code(ranges: [Range], code: Int) -> Bool {
   any range in ranges { range.low <= code <= range.high }
+}
+
+spec fn is_marked(marks: [u64], row: Int) -> Bool { has_bit(marks.get(row / 64) else 0, row % 64) }
+
+spec fn is_among(row: Int, rows: [u32]) -> Bool {
+  any other in rows { other == row }
+}
+
+spec fn is_rising(rows: [u32]) -> Bool {
+  every i in 1..rows.size { rows[i - 1] < rows[i] }
 }
 
 spec fn are_in_order(ranges: [Range]) -> Bool {
@@ -61,17 +110,18 @@ spec fn are_in_order(ranges: [Range]) -> Bool {
   }
 }
 
-// Returns the ranges of the numbers that a field stores for the values that pass a test.
-fn passing(test: Test, field: Field, dictionary: Dictionary) -> List<Range> {
-  spec coding = field.coding
-  claim are_in_order(result)
-  claim if coding.keeps_order(dictionary) {
-    every code: u64 {
-      if coding.has(code) {
-        has_code(result, field.stored(code)) == test.passes(coding.field_for([code], dictionary))
-      }
+// The ranges have the numbers that a field stores for the values that pass a test, and no others.
+spec fn are_exact(ranges: [Range], test: Test, field: Field, dictionary: Dictionary) -> Bool {
+  coding = field.coding
+  not coding.keeps_order(dictionary) or every code: u64 {
+    if coding.has(code) {
+      has_code(ranges, field.stored(code)) == test.passes(coding.field_for([code], dictionary))
     }
   }
+}
+
+fn passing(test: Test, field: Field, dictionary: Dictionary) -> List<Range> {
+  claim are_in_order(result) and are_exact(result, test, field, dictionary)
 
   if field.coding is :ranked(ranking) and ranking.count == 0 { return [] }
   ranges = passing_codes(test, field.coding, dictionary)
@@ -233,6 +283,18 @@ fn is_high_enough(field: [u8], value: [u8], is_inclusive: Bool) -> Bool {
 
 // Says whether any entry from one to another can be chosen, in a source that's sorted by `leading`.
 pub fn Recipe.may_choose(self, leading: Lane, first: [u64], last: [u64]?) -> Bool {
+  // It never rules out an entry that meets the conditions.
+  claim every words: List<u64> {
+    if @can_judge(words)
+        and @wants(words)
+        and leading.in_entry(first) <= leading.in_entry(words)
+        and (if last is some(end) { leading.in_entry(words) <= leading.in_entry(end) }) {
+      result
+    }
+  } by {
+    prove every check in @checks { check.agrees_on(words) } by { ranges_agree(check, words) }
+  }
+
   low = leading.of(first[leading.plane])
   high = if last is some(words) { leading.of(words[leading.plane]) } else { u64.max_value() }
   @checks.all(check => {
@@ -241,7 +303,13 @@ pub fn Recipe.may_choose(self, leading: Lane, first: [u64], last: [u64]?) -> Boo
   })
 }
 
-pub fn Recipe.chooses_all(self) -> Bool { @checks.is_empty() }
+pub fn Recipe.chooses_all(self) -> Bool {
+  claim if result {
+    every words: List<u64> { @wants(words) }
+  }
+
+  @checks.is_empty()
+}
 
 // Adds the entries for the source's from `start` to `end`.
 pub fn Recipe.apply(self, source: Entries, start: Size, end: Size, edit out: Entries) {
@@ -305,76 +373,183 @@ simd fn move_chosen(move: Move, from: [u64], chosen: [u32], edit to: [u64]) {
 
 // Returns the entries that pass every check, counted from `start`.
 fn Recipe.choose(self, source: Entries, start: Size, end: Size) -> List<u32> {
-  var marks = List.filled((end - start).ceil_div(64), u64.max_value())
-  if (end - start) % 64 > 0 { marks[marks.size - 1] = low_bits((end - start) % 64) }
-  for check in @checks {
-    passed = check.marks(source, start, end)
-    for i, edit mark in marks { mark &= passed[i] }
+  require start <= end
+  claim is_rising(result) and every row in result { row < end - start }
+  claim every row in 0..end - start {
+    spec words = source.words(start + row)
+    if @can_judge(words) { is_among(row, result) == @wants(words) }
+  }
+
+  var marks = all_marks(end - start)
+  for done, check in @checks {
+    invariant marks.size == (end - start).ceil_div(64)
+    invariant every row in end - start..64 * marks.size { not is_marked(marks, row) }
+    invariant every row in 0..end - start {
+      spec words = source.words(start + row)
+      if @can_judge(words) {
+        is_marked(marks, row) == every k in 0..done { @checks[k].is_met_by(words) }
+      }
+    }
+
+    keep_marks(edit marks, check.marks(source, start, end))
   }
 
   positions_of(marks)
 }
 
+fn all_marks(count: Size) -> List<u64> {
+  claim result.size == count.ceil_div(64)
+  claim every row in 0..64 * result.size { is_marked(result, row) == (row < count) }
+
+  var marks = List.filled(count.ceil_div(64), u64.max_value())
+  proof low_bits_are_set(count % 64)
+  if count % 64 > 0 { marks[marks.size - 1] = low_bits(count % 64) }
+  marks
+}
+
+fn keep_marks(edit marks: [u64], passed: [u64]) {
+  claim every row in 0..64 * marks.size {
+    is_marked(marks, row) == (is_marked(old marks, row) and is_marked(passed, row))
+  }
+
+  for i, edit mark in marks { mark &= passed[i] }
+}
+
+// Marks a row that wasn't yet, if it passes.
+inline fn mark_if(passes: Bool, row: Size, edit marks: [u64]) {
+  claim every other in 0..64 * marks.size {
+    is_marked(marks, other) == (is_marked(old marks, other) or (passes and other == row))
+  }
+
+  proof set_bit_if(marks.get(row / 64) else 0, row % 64, passes)
+  marks[row / 64] |= u64(passes) << (row % 64)
+}
+
 // Returns a bit for each entry, which is set if it passes.
 fn Check.marks(self, source: Entries, start: Size, end: Size) -> List<u64> {
+  claim every row in 0..end - start {
+    spec words = source.words(start + row)
+    if @can_judge(words) { is_marked(result, row) == @is_met_by(words) }
+  } by {
+    ranges_agree(self, source.words(start + row))
+  }
+
   var marks = List.filled((end - start).ceil_div(64), u64(0))
   lane = @field.lanes[0]
   words = source.planes[lane.plane][start..end]
   if @ranges is some(ranges) and ranges.size <= max_compared_range_count {
-    for range in ranges { mark_range(words, lane, range, edit marks) }
+    for k, range in ranges {
+      invariant every row, word in words {
+        is_marked(marks, row) == has_code(ranges[..k], lane.of(word))
+      }
+
+      mark_range(words, lane, range, edit marks)
+    }
   } else if @ranges is some(ranges) {
     for i, word in words {
-      code = lane.of(word)
-      next = ranges.get(ranges.partition_point(range => range.high < code)) else continue
-      marks[i / 64] |= u64(next.low <= code) << (i % 64)
+      invariant every row, other in words {
+        is_marked(marks, row) == (row < i and has_code(ranges, lane.of(other)))
+      }
+
+      mark_if(is_in(ranges, lane.of(word)), i, edit marks)
     }
   } else {
     // A field of several lanes is spelled, so it has no dictionary.
     var entry = List<u64>(), plain = List<u8>()
     dictionary = Dictionary()
     for i in 0..words.size {
+      invariant every row in 0..words.size {
+        if @field.coding is :spelled(_) {
+          is_marked(marks, row) == (row < i and @is_met_by(source.words(start + row)))
+        }
+      }
+
       source.copy_entry(start + i, edit entry)
       plain.clear()
       @field.put(entry, dictionary, edit plain)
-      marks[i / 64] |= u64(@test.accepts(plain)) << (i % 64)
+      mark_if(@test.accepts(plain), i, edit marks)
     }
   }
 
   marks
 }
 
+fn is_in(ranges: [Range], code: u64) -> Bool {
+  proved require are_in_order(ranges)
+  claim result == has_code(ranges, code)
+
+  ranges.get(ranges.partition_point(range => range.high < code)) is some(next) and next.low <= code
+}
+
 simd fn mark_range(words: [u64], lane: Lane, range: Range, edit marks: [u64]) {
+  claim every row, word in words {
+    is_marked(marks, row) == (is_marked(old marks, row) or range.low <= lane.of(word) <= range.high)
+  }
+
   (shift, mask, span) = (lane.shift, low_bits(lane.width), range.high - range.low)
   whole_count = words.size / 64
   for i in 0..whole_count {
+    invariant every row, word in words {
+      is_marked(marks, row)
+        == (is_marked(old marks, row)
+          or (row < 64 * i and range.low <= lane.of(word) <= range.high))
+    }
+
     block = words[64 * i..64 * i + 64]
     marks[i] |= masks.bitmask_x64(k => ((block[k] >> shift) & mask) -% range.low <= span)
   }
 
-  for k, word in words[64 * whole_count..] {
-    marks[whole_count] |= u64(((word >> shift) & mask) -% range.low <= span) << k
+  for i in 64 * whole_count..words.size {
+    invariant every row, word in words {
+      is_marked(marks, row)
+        == (is_marked(old marks, row) or (row < i and range.low <= lane.of(word) <= range.high))
+    }
+
+    mark_if(((words[i] >> shift) & mask) -% range.low <= span, i, edit marks)
   }
 }
 
 simd fn positions_of(marks: [u64]) -> List<u32> {
+  claim is_rising(result)
+    and every row in result { row < 64 * marks.size and is_marked(marks, row) }
+  claim every row in 0..64 * marks.size {
+    if is_marked(marks, row) { is_among(row, result) }
+  }
+
   var positions = List.filled(marks.sum(mark => mark.count_ones()) + 8, u32(0)), count = 0
   for i, mark in marks {
-    var left = mark, at = count
-    first = u32(64 * i)
+    invariant count == marked_rows(marks[..i]).size
+    invariant every k, row in marked_rows(marks[..i]) { positions.get(k) is some(at) and at == row }
+
+    prove marks[..i + 1][..i] == marks[..i]
+    put_positions(mark, u32(64 * i), edit positions[count..])
     count += mark.count_ones()
-
-    // Writing a few too many costs less than a branch for each.
-    while at < count {
-      edit next = positions[at..at + 8]
-      for k in 0..8 {
-        next[k] = first +% u32(left.trailing_zeros())
-        left = masks.clear_first_set_bit(left)
-      }
-
-      at += 8
-    }
   }
 
   positions.truncate(count)
   positions
+}
+
+// Writing a few too many costs less than a branch for each.
+inline fn put_positions(mark: u64, first: u32, edit out: [u32]) {
+  claim bits_of(mark).size == mark.count_ones() <= out.size
+  claim every i, bit in bits_of(mark) { out[i] == first +% u32(bit) }
+
+  spec bits = bits_of(mark)
+  var left = mark, at: Size = 0
+  while at < mark.count_ones() {
+    invariant at <= out.size and bits_of(left) == bits[min(at, bits.size)..]
+    invariant every i in 0..min(at, bits.size) { out[i] == first +% u32(bits[i]) }
+
+    edit next = out[at..at + 8]
+    for k in 0..8 {
+      invariant bits_of(left) == bits[min(at + k, bits.size)..]
+      invariant every i in 0..min(k, bits.size - at) { next[i] == first +% u32(bits[at + i]) }
+
+      next[k] = first +% u32(left.trailing_zeros())
+      left = masks.clear_first_set_bit(left)
+    }
+
+    at += 8
+  }
 }

@@ -67,11 +67,22 @@ pub fn Source.largest_group(self, group: Boundary) -> Size {
   largest * entries_per_block
 }
 
+spec fn follow_on(stretches: [Stretch], block_count: Int) -> Bool {
+  (stretches.last()?.end else 0) == block_count and every i, stretch in stretches {
+    stretch.first < stretch.end and stretch.first == if i == 0 { 0 } else { stretches[i - 1].end }
+  }
+}
+
 // Divides the source for making entries of `plane_count` words. If there's a `group`, each stretch
 // begins with a block whose first group begins in that block or the one before.
 pub fn Source.stretches(self, plane_count: Size, group: Boundary?) -> List<Stretch> {
+  // Each block is in exactly one of them.
+  claim follow_on(result, @block_count())
+
   var found = List<Stretch>(), first = 0, size = 0
   for block in 0..@block_count() {
+    invariant follow_on(found, first) and (first < block or first == 0)
+
     may_cut = if (@index, group) is (some(index), some(boundary)) {
       block > 0 and starts_apart(index, block, boundary)
     } else {
@@ -90,11 +101,51 @@ pub fn Source.stretches(self, plane_count: Size, group: Boundary?) -> List<Stret
   found
 }
 
+// These entries are in order of the index's first lane, and its blocks begin where they do.
+spec fn is_sorted_as(index: Index, all: [List<u64>]) -> Bool {
+  field = index.layout.fields.first() else return false
+  leading = field.lanes.first() else return false
+  (every j in 0..all.size {
+    every i in 0..j { leading.in_entry(all[i]) <= leading.in_entry(all[j]) }
+  })
+    and all.size <= index.block_count() * entries_per_block
+    and every block in 0..index.block_count() {
+      all.get(block * entries_per_block) is some(words) and index.begins_with(block, words)
+    }
+}
+
 // Says whether a recipe may choose any of a stretch's entries.
 pub fn Source.may_suit(self, stretch: Stretch, recipe: Recipe) -> Bool {
+  // No stretch is skipped if it, or the block before it, has an entry that the recipe wants.
+  claim every all: List<List<u64>>, at: Size {
+    if (if @index is some(index) { is_sorted_as(index, all) })
+        and (stretch.first - 1) * entries_per_block
+          <= at
+          < min(stretch.end * entries_per_block, all.size)
+        and recipe.can_judge(all[at])
+        and recipe.wants(all[at]) {
+      result
+    }
+  }
+
   index = @index else return true
   last = if stretch.end < index.block_count() { some(index.first(stretch.end)) } else { none }
-  recipe.may_choose(index.layout.fields[0].lanes[0], index.first(max(stretch.first - 1, 0)), last)
+  first_block = max(stretch.first - 1, 0)
+  (leading, first) = (index.layout.fields[0].lanes[0], index.first(first_block))
+  prove every all: List<List<u64>>, at: Size {
+    if is_sorted_as(index, all)
+        and first_block * entries_per_block <= at < min(stretch.end * entries_per_block, all.size) {
+      leading.in_entry(first) <= leading.in_entry(all[at])
+        and (if last is some(words) { leading.in_entry(all[at]) <= leading.in_entry(words) })
+    }
+  } by {
+    prove index.begins_with(first_block, all[first_block * entries_per_block])
+    prove if last is some(words) {
+      index.begins_with(stretch.end, all[stretch.end * entries_per_block])
+    }
+  }
+
+  recipe.may_choose(leading, first, last)
 }
 
 // Passes on a stretch's entries a block at a time, with where in the block they start and end. If
