@@ -1,6 +1,9 @@
 // Whether one relation can supply the entries of another, and how.
+import ./fields { Value }
 import ./filter { Condition, meets, meets_all }
-import ./schema { Definition, Part }
+import ./schema { Definition, Part, is_before, value_in }
+
+part proofs/feed
 
 // A field to take from each of the source's entries. It's flipped if its direction has to change.
 pub data Pick { position: Size, flip: Bool }
@@ -43,6 +46,9 @@ pub fn between(source: Definition, target: Definition) -> Feed? {
       }
   }
 
+  // What the target's first few fields put in one order, the source has in that order.
+  claim if result is some(feed) { arrives_in_order(source.key, target, feed.presorted) }
+
   if source.table != target.table { return none }
   if not source.filter.all(condition => filter.guarantees(target.filter, condition)) { return none }
 
@@ -54,18 +60,42 @@ pub fn between(source: Definition, target: Definition) -> Feed? {
   }
 }
 
+spec fn arrives_in_order(source_key: [Part], target: Definition, presorted: Int) -> Bool {
+  0 <= presorted <= target.key.size and every a: List<Value>, b: List<Value> {
+    if is_row_of(target, a) and is_row_of(target, b) and is_before(target.key[..presorted], a, b) {
+      is_before(source_key, a, b)
+    }
+  }
+}
+
+spec fn is_row_of(index: Definition, row: [Value]) -> Bool {
+  every condition in index.filter {
+    spec value = value_in(row, Part { column: condition.column })
+    index.columns.get(condition.column) is some(column)
+      and fields.is_of(value, column.kind)
+      and condition.test.passes(fields.field_of(value))
+  }
+}
+
 // A column that the target's filter fixes doesn't affect the order of its rows, in either key. So
 // an index on (status, day) has those with one status in order of day.
 fn presorted_count(source_key: [Part], target: Definition) -> Size {
+  claim arrives_in_order(source_key, target, result)
+
   arriving = source_key.filter(part => not filter.fixes(target.filter, part.column))
   var matched = 0, count = 0
   for i, part in target.key {
+    invariant count <= i and 0 <= matched <= arriving.size
+    invariant unfixed(target.key[..i], target) == arriving[..matched]
+    invariant unfixed(target.key[..count], target) == arriving[..matched]
+
     if filter.fixes(target.filter, part.column) { continue }
     if arriving.get(matched) != part { break }
     matched += 1
     count = i + 1
   }
 
+  proof same_start(source_key, target, count)
   count
 }
 

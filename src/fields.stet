@@ -60,6 +60,17 @@ pub proof fn are_comparable(a: Value, b: Value, kind: Kind) {
   claim a == b or is_less(a, b) or is_less(b, a)
 }
 
+// Different values have different fields, and only null's begins as null's does.
+pub proof fn are_distinct(a: Value, b: Value, kind: Kind) {
+  require is_of(a, kind), is_of(b, kind)
+  claim if field_of(a) == field_of(b) { a == b }
+  claim (field_of(a).first() == null_tag) == (a is :null)
+
+  shape_of(a, false)
+  if is_less(a, b) { fields_part(a, b) }
+  if is_less(b, a) { fields_part(b, a) }
+}
+
 // Whatever begins as a null does is taken for one.
 pub spec fn is_no_later(a: [u8], b: [u8]) -> Bool {
   b.first() == null_tag or (a.first() != null_tag and a <= b)

@@ -93,8 +93,17 @@ pub fn Test.implies(self, other: Test) -> Bool {
   }
 }
 
+pub spec fn is_fixed(conditions: [Condition], column: Int) -> Bool {
+  any condition in conditions {
+    condition.column == column
+      and (condition.test is :is_null or (condition.test is :one_of(choices) and choices.size == 1))
+  }
+}
+
 // Says whether all the rows that meet the conditions have the same value in a column.
 pub fn fixes(conditions: [Condition], column: Size) -> Bool {
+  claim result == is_fixed(conditions, column)
+
   conditions.any(condition => {
     condition.column == column and match condition.test {
       :is_null => true
