@@ -4,6 +4,8 @@ import cpu/simd512
 import sorted/numbers
 import ./packing { low_bits, range_of }
 
+part proofs/entries
+
 const max_digit_width = 11
 const max_insertion_count = 8
 
@@ -14,6 +16,21 @@ pub spec fn Entries.words(self, at: Int) -> [u64] { @planes.map(plane => plane.g
 pub spec fn Entries.has_count(self, count: Int) -> Bool {
   @planes.size > 0 and every plane in @planes { plane.size == count }
 }
+
+// It has the other's entries, each as many times, and only those from `start` to `end` have moved.
+spec fn Entries.is_reordering(self, other: Entries, start: Int, end: Int) -> Bool {
+  count = other.planes.first()?.size else 0
+  @planes.size == other.planes.size
+    and @has_count(count)
+    and is_permutation(@listed(0, count), other.listed(0, count))
+    and every at in 0..count { start <= at < end or @words(at) == other.words(at) }
+}
+
+spec fn Entries.listed(self, start: Int, end: Int) -> [[u64]] {
+  range_list(start, end).map(at => @words(at))
+}
+
+spec fn Entries.is_whole(self) -> Bool { @has_count(@planes.first()?.size else 0) }
 
 // The order of entries.
 pub spec fn is_lower(a: [u64], b: [u64]) -> Bool {
@@ -144,12 +161,19 @@ pub data Scratch { tags: List<u64> = [], spare: List<u64> = [] }
 // Sorts the entries from `start` to `end`. Those that agree up to `key` have to be in order
 // already, as a table's rows are if the row's number comes next. So those bits needn't be sorted.
 pub fn Entries.sort(edit self, start: Size, end: Size, key: Boundary, edit scratch: Scratch) {
+  claim if (old self).is_whole() { @is_reordering(old self, start, end) }
+
   if @planes.size == 1 {
-    return sort_words(edit @planes[0][start..end], key.shift, edit scratch.spare)
+    sort_words(edit @planes[0][start..end], key.shift, edit scratch.spare)
+    proof one_plane_moved(self, old self, start, end)
+    return
   }
 
   if end - start <= max_insertion_count { return @sort_few(start, end) }
-  for plane in 0..=key.plane {
+  for plane in 0..key.plane + 1 {
+    invariant identical(self, old self)
+    invariant plane > key.plane or every k in 0..plane { @is_flat(k, start, end) }
+
     shift = if plane == key.plane { key.shift } else { 0 }
     (low, high) = range_of(@planes[plane][start..end])
     width = ((high >> shift) - (low >> shift)).bit_width()
@@ -161,17 +185,48 @@ pub fn Entries.sort(edit self, start: Size, end: Size, key: Boundary, edit scrat
     scratch.tags.grow_to(end - start, 0)
     edit tags = scratch.tags[..end - start]
     make_tags(@planes[plane][start..end], low, shift + dropped, position_width, edit tags)
+    spec unsorted = tags
     sort_words(edit tags, position_width, edit scratch.spare)
-    for edit words in @planes[plane..] {
-      rearrange(edit words[start..end], tags, position_width, edit scratch.spare)
-    }
-
+    proof tags_are_positions(tags, unsorted, position_width)
+    @rearrange(plane, start, end, tags, position_width, edit scratch.spare)
     if plane < key.plane or dropped > 0 {
       @sort_ties(start, end, Boundary { plane, shift: shift + dropped }, key, edit scratch)
     }
 
     return
   }
+}
+
+// Puts entries in the order of their tags. They all have the same words in the earlier planes.
+inline fn Entries.rearrange(
+  edit self,
+  first_plane: Size,
+  start: Size,
+  end: Size,
+  tags: [u64],
+  position_width: Shift,
+  edit spare: List<u64>,
+) {
+  proved require start <= end and every k in 0..first_plane { @is_flat(k, start, end) }
+  proved require is_permutation(positions_in(tags, position_width), range_list(0, end - start))
+  claim if (old self).is_whole() { @is_reordering(old self, start, end) }
+
+  spec order = positions_in(tags, position_width)
+  proof flat_planes_stay(self, first_plane, start, end, order)
+  for plane in first_plane..@planes.size {
+    invariant @planes.size == old @planes.size
+    invariant every k, words in @planes {
+      if k < plane {
+        is_moved(words, (old @planes)[k], start, order)
+      } else {
+        words == (old @planes)[k]
+      }
+    }
+
+    rearrange_words(edit @planes[plane][start..end], tags, position_width, edit spare)
+  }
+
+  proof planes_moved(self, old self, start, order)
 }
 
 // Sorts each stretch of entries that agree in the bits that have just been sorted.
@@ -183,8 +238,12 @@ fn Entries.sort_ties(
   key: Boundary,
   edit scratch: Scratch,
 ) {
+  claim if (old self).is_whole() { @is_reordering(old self, start, end) }
+
   var from = start
   while @find_tie(from, end, sorted) is some((first, after)) {
+    invariant from >= start and if (old self).is_whole() { @is_reordering(old self, start, end) }
+
     @sort(first, after, key, edit scratch)
     from = after
   }
@@ -217,26 +276,48 @@ pub fn Entries.find_tie(self, from: Size, end: Size, boundary: Boundary) -> (Siz
 }
 
 fn Entries.sort_few(edit self, start: Size, end: Size) {
+  claim if (old self).is_whole() { @is_reordering(old self, start, end) }
+
   for next in start + 1..end {
+    invariant if (old self).is_whole() { @is_reordering(old self, start, end) }
+
     var at = next
     while at > start and @is_before(at, at - 1) {
-      for edit plane in @planes { plane.swap(at, at - 1) }
+      invariant at < end and if (old self).is_whole() { @is_reordering(old self, start, end) }
+
+      @swap(at - 1, at)
       at -= 1
     }
   }
 }
 
+inline fn Entries.swap(edit self, a: Size, b: Size) {
+  claim if (old self).is_whole() { @is_reordering(old self, min(a, b), max(a, b) + 1) }
+
+  for edit plane in @planes { plane.swap(a, b) }
+  proof planes_swapped(self, old self, a, b)
+}
+
 simd fn make_tags(words: [u64], low: u64, shift: Shift, position_width: Shift, edit tags: [u64]) {
   require tags.size == words.size
+  claim if words.size <= 1 << position_width {
+    every i, tag in tags { tag & low_bits(position_width) == i }
+  }
 
   simd512.enable()
   for i in 0..words.size {
+    invariant if words.size <= 1 << position_width {
+      every k in 0..i { tags[k] & low_bits(position_width) == k }
+    }
+
+    proof tag_has_position((words[i] >> shift) -% (low >> shift), position_width, u64(i))
     tags[i] = (((words[i] >> shift) -% (low >> shift)) <<% position_width) | u64(i)
   }
 }
 
-fn rearrange(edit words: [u64], tags: [u64], position_width: Shift, edit spare: List<u64>) {
+fn rearrange_words(edit words: [u64], tags: [u64], position_width: Shift, edit spare: List<u64>) {
   require tags.size == words.size
+  claim every i, from in positions_in(tags, position_width) { (old words).get(from) == words[i] }
 
   spare.grow_to(words.size, 0)
   edit before = spare[..words.size]
@@ -245,11 +326,39 @@ fn rearrange(edit words: [u64], tags: [u64], position_width: Shift, edit spare: 
   for i, tag in tags { words[i] = before[Int(tag & mask)] }
 }
 
+// Of two words whose distances from `base` are the same from `shift` up, the lower comes first.
+spec fn has_ties_in_order(words: [u64], base: u64, shift: Int) -> Bool {
+  every j, later in words {
+    every i in 0..j {
+      words[i] <= later or high_part(words[i], base, shift) != high_part(later, base, shift)
+    }
+  }
+}
+
+spec fn high_part(word: u64, base: u64, shift: Int) -> u64 {
+  if 0 <= shift < 64 { (word -% base) >> shift } else { 0 }
+}
+
 // Sorts words, of which those that are the same from `shift` up are in order already.
 fn sort_words(edit words: [u64], shift: Shift, edit spare: List<u64>) {
+  claim is_permutation(words, old words)
+  claim if has_ties_in_order(old words, 0, shift) {
+    every i in 1..words.size { words[i - 1] <= words[i] }
+  }
+
   if words.size < 512 or words.size >= 1 << 32 { return numbers.sort_u64s(edit words) }
   (low, high) = range_of(words)
   width = ((high >> shift) - (low >> shift)).bit_width()
+  spec aligned = low & ~low_bits(shift)
+  prove every word in words {
+    aligned <= word
+      and high_part(word, aligned, shift) + (low >> shift) == word >> shift
+      and high_part(word, aligned, shift + width) == 0
+  } by {
+    within_range(word, low, high, shift)
+  }
+
+  prove if has_ties_in_order(words, 0, shift) { has_ties_in_order(words, aligned, shift) }
   if width == 0 { return }
   digit_width = if width <= max_digit_width { width } else { width.ceil_div(2) }
   if digit_width > max_digit_width or (1 << digit_width) > words.size / 2 {
@@ -267,21 +376,45 @@ fn sort_words(edit words: [u64], shift: Shift, edit spare: List<u64>) {
 // A stable counting sort, by `width` bits of each word's distance from `base`.
 simd fn sort_by_digit(from: [u64], edit to: [u64], base: u64, shift: Shift, width: Int) {
   require width <= max_digit_width
+  proved require to.size == from.size < 1 << 32
+    and width >= 0
+    and every word in from { base <= word }
+  claim is_permutation(to, from)
+  claim if has_ties_in_order(from, base, shift) { has_ties_in_order(to, base, shift + width) }
 
+  spec by_digit = Digit { base, shift, width }
   var places = [u32(0); 1 << max_digit_width]
   mask = low_bits(width) & ((1 << max_digit_width) - 1)
-  for word in from { places[Int(((word -% base) >> shift) & mask)] +%= 1 }
+  prove mask == low_bits(width) by { cases width }
+  for i, word in from {
+    invariant every d in 0..1 << max_digit_width { places[d] == by_digit.among(from[..i], d).size }
+
+    proof one_more_word(by_digit, from, i)
+    places[Int(((word -% base) >> shift) & mask)] +%= 1
+  }
 
   var total: u32 = 0
-  for edit place in places[..1 << width] { (place, total) = (total, total + place) }
-  for word in from {
+  for digit in 0..1 << width {
+    invariant total == by_digit.below(from, digit).size
+    invariant every d in 0..1 << width {
+      places[d]
+        == if d < digit { by_digit.below(from, d).size } else { by_digit.among(from, d).size }
+    }
+
+    (places[digit], total) = (total, total + places[digit])
+  }
+
+  for i, word in from {
+    invariant every d in 0..1 << width { places[d] == by_digit.place(from, i, d) }
+    invariant by_digit.has_placed(from, i, to)
+
+    proof one_more_word(by_digit, from, i)
+    proof one_more_placed(by_digit, from, i, to)
     digit = Int(((word -% base) >> shift) & mask)
     place = places[digit]
     to[place] = word
     places[digit] = place +% 1
   }
-}
 
-proof fn xor_compares(a: u64, b: u64, shift: Shift) {
-  claim ((a ^ b) >> shift == 0) == (a >> shift == b >> shift) by bits
+  proof all_placed(by_digit, from, to)
 }

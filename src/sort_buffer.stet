@@ -29,7 +29,30 @@ pub fn SortBuffer.add(edit self, entry: [u8]) {
 }
 
 // Sorts the entries from position `start` on.
-pub fn SortBuffer.sort_from(edit self, start: Size) { sort(edit @slots[start..], @records, 0) }
+pub fn SortBuffer.sort_from(edit self, start: Size) {
+  claim @records == old @records and @slots[..start] == (old @slots)[..start]
+  claim has_same_entries(@slots[start..], (old @slots)[start..])
+
+  sort(edit @slots[start..], @records, 0)
+}
+
+// No entry is lost or repeated.
+spec fn has_same_entries(a: [Slot], b: [Slot]) -> Bool {
+  every at: Size {
+    a.count(slot => slot.at == at) == b.count(slot => slot.at == at)
+  }
+}
+
+proof fn same_around(a: [Slot], b: [Slot], start: Int, end: Int) {
+  require 0 <= start <= end <= a.size,
+    a.size == b.size,
+    a[..start] == b[..start],
+    a[end..] == b[end..]
+  require has_same_entries(a[start..end], b[start..end])
+  claim has_same_entries(a, b)
+
+  prove a == a[..start] + a[start..end] + a[end..] and b == b[..start] + b[start..end] + b[end..]
+}
 
 // Visits the first `count` entries.
 pub fn SortBuffer.each_entry<E>(self, count: Size, visit: fn([u8]) fails E) {
@@ -80,6 +103,8 @@ inline fn entry_of(slot: Slot, records: [u8]) -> [u8] {
 
 // Sorts slots whose entries agree before `depth`, and whose words hold the bytes from there on.
 fn sort(edit slots: [Slot], records: [u8], depth: Size) {
+  claim has_same_entries(slots, old slots)
+
   if slots.size < min_radix_count or depth >= max_radix_depth {
     return slots.sort_with((a, b) => {
       if a.word != b.word { a.word < b.word } else { entry_of(a, records) < entry_of(b, records) }
@@ -98,22 +123,34 @@ fn sort(edit slots: [Slot], records: [u8], depth: Size) {
     bounds.push(end)
   }
 
-  parallel.parts(edit slots, bounds, (_, edit part) => sort_ties(edit part, records, depth + 8))
+  parallel.parts(edit slots, bounds, (_, edit part) => {
+    invariant has_same_entries(slots, old slots)
+
+    sort_ties(edit part, records, depth + 8)
+  })
 }
 
 // Sorts each stretch of slots that have the same word, by their entries' bytes from `depth` on.
 fn sort_ties(edit slots: [Slot], records: [u8], depth: Size) {
+  claim has_same_entries(slots, old slots)
+
   var start = 0
   while start < slots.size {
+    invariant has_same_entries(slots, old slots)
+
     end = end_of_tie(slots, start)
     if end - start > 1 {
       for i in start..end {
+        invariant has_same_entries(slots, old slots)
+
         if slots.get(i + 8) is some(later) { records.prefetch(later.at) }
         entry = entry_of(slots[i], records)
         slots[i].word = word_of(entry[min(depth, entry.size)..])
       }
 
+      spec before = slots
       sort(edit slots[start..end], records, depth)
+      proof same_around(slots, before, start, end)
     }
 
     start = end
