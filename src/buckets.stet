@@ -3,8 +3,10 @@
 //
 // Entries keep their order within a bucket. So those from a table only need their keys sorted.
 import cpu/simd512
-import ./entries { Entries, Shift }
+import ./entries { Entries, Shift, is_lower }
 import ./packing { low_bits, range_of }
+
+part proofs/buckets
 
 pub const max_bucket_count = 1024
 pub const max_cell_bits = 16
@@ -12,9 +14,22 @@ pub const max_cell_bits = 16
 const count_size = 4
 const plane_header_size = 9
 
+// The entry is below the splitters from this one on, and no others.
+pub spec fn is_bucket(splitters: [List<u64>], words: [u64], bucket: Int) -> Bool {
+  0 <= bucket <= splitters.size
+    and every i, splitter in splitters { is_lower(words, splitter) == (i >= bucket) }
+}
+
+// They're entries of this many words, in order.
+pub spec fn are_sorted(splitters: [List<u64>], plane_count: Int) -> Bool {
+  every i, splitter in splitters {
+    splitter.size == plane_count and every k in 0..i { not is_lower(splitter, splitters[k]) }
+  }
+}
+
 // Finds an entry's bucket, which is the number of splitters that it isn't below.
 pub type Splitters {
-  splitters: List<List<u64>>,
+  pub readonly splitters: List<List<u64>>,
   firsts: List<u64>,  // each splitter's first word, and then the highest word that there is
 
   // First words are looked up by their highest bits, in cells. The first cell is for those below
@@ -24,9 +39,16 @@ pub type Splitters {
   shift: Shift,
   are_aligned: Bool,  // Each splitter is the start of a cell, so a cell has only one bucket.
 }
+  claim @firsts == firsts_of(@splitters) + [u64.max_value()]
+  claim every plane_count: Size {
+    if are_sorted(@splitters, plane_count) {
+      are_cells(@cells, @splitters, @low, @shift, @are_aligned)
+    }
+  }
 
 pub fn Splitters.new(take splitters: List<List<u64>>) -> Splitters {
   require splitters.size <= max_bucket_count + 1
+  claim result.splitters == old splitters
 
   firsts = splitters.map(words => words[0])
   low = firsts.first() else 0
@@ -36,8 +58,58 @@ pub fn Splitters.new(take splitters: List<List<u64>>) -> Splitters {
   shift = if are_aligned { coarsest } else { finest }
 
   var cells = List<u16>()
+  spec gap = 1 - Int(are_aligned)
+  spec is_ordered = every k in 0..firsts.size {
+    every j in 0..k { firsts[j] <= firsts[k] }
+  }
+
+  prove firsts == firsts_of(splitters)
+  prove every plane_count: Size {
+    if are_sorted(splitters, plane_count) { is_ordered }
+  } by {
+    firsts_rise(splitters, plane_count)
+  }
+
+  prove every first in firsts {
+    if is_ordered { cell_of(first, low, shift) <= 1 << 17 }
+  } by {
+    few_cells(first -% low, (firsts.last() else 0) - low, shift)
+  }
+
+  prove every first in firsts {
+    if are_aligned { (first -% low) & low_bits(shift) == 0 }
+  } by {
+    prove firsts.map(each => (each -% low).trailing_zeros()).has((first -% low).trailing_zeros())
+    zeros_align(first -% low, shift)
+  }
+
   for i, first in firsts {
+    invariant every k in 0..i { low <= firsts[k] }
+    invariant if is_ordered {
+      cells.size == if i == 0 { 0 } else { cell_of(firsts[i - 1], low, shift) + gap }
+    }
+
+    invariant if is_ordered {
+      every cell, bucket in cells {
+        bucket < i and every k in 0..i {
+          (k < bucket) == (cell_of(firsts[k], low, shift) + gap <= cell)
+        }
+      }
+    }
+
+    prove every k in 0..i {
+      if is_ordered { cell_of(firsts[k], low, shift) <= cell_of(first, low, shift) }
+    } by {
+      cells_rise(firsts[k], first, low, shift)
+    }
+
     cells.grow_to(Int((first - low) >> shift) + 2 - Int(are_aligned), u16(i))
+  }
+
+  prove every first in firsts {
+    if is_ordered { cell_of(first, low, shift) + gap <= cells.size }
+  } by {
+    cells_rise(first, firsts[firsts.size - 1], low, shift)
   }
 
   cells.push(u16(firsts.size))
@@ -48,10 +120,26 @@ type Counts = [u32; 2 * max_bucket_count]
 
 // Returns each entry's bucket, and counts how many each bucket has.
 fn Splitters.classify(self, given: Entries, edit counts: Counts) -> List<u32> {
+  spec is_valid = are_sorted(@splitters, given.planes.size)
+  claim result.size == given.count()
+  claim if is_valid {
+    every at, bucket in result { is_bucket(@splitters, given.words(at), bucket) }
+  }
+
   var found = cells_of(given.planes[0], @low, @shift, u64(@cells.size - 1))
+  spec looked_up = found
   cells = @cells[..]
   if @are_aligned {
-    for edit place in found {
+    for i, edit place in found {
+      invariant found[i..] == looked_up[i..]
+      invariant if is_valid {
+        every at in 0..i { is_bucket(@splitters, given.words(at), found[at]) }
+      }
+
+      prove if is_valid { is_bucket(@splitters, given.words(i), cells[place]) } by {
+        cell_bounds(self, given.words(i), place)
+      }
+
       place = cells[place]
       counts[place] +%= 1
     }
@@ -61,12 +149,32 @@ fn Splitters.classify(self, given: Entries, edit counts: Counts) -> List<u32> {
 
   (words, firsts) = (given.planes[0][..found.size], @firsts[..])
   for i, word in words {
+    invariant found.size == looked_up.size and found[i..] == looked_up[i..]
+    invariant if is_valid {
+      every at in 0..i { is_bucket(@splitters, given.words(at), found[at]) }
+    }
+
+    spec entry = given.words(i)
     var bucket = Int(cells[found[i]])
+    prove if is_valid {
+      every k in 0..bucket { @splitters[k][0] < word }
+    } by {
+      cell_bounds(self, entry, found[i])
+    }
+
     bucket += Int(word > firsts[bucket])
+    prove if is_valid {
+      every k in 0..bucket { not is_lower(entry, @splitters[k]) }
+    }
+
+    prove if is_valid { stays_lower(@splitters, entry) } by { lower_on(@splitters, entry) }
     if word >= firsts[bucket] {
       bucket += @splitters[bucket..].partition_point(splitter => not given.is_below(i, splitter))
     }
 
+    prove if is_valid and bucket < @splitters.size { is_lower(entry, @splitters[bucket]) }
+    prove if is_valid and bucket > 0 { not is_lower(entry, @splitters[bucket - 1]) }
+    prove if is_valid { is_bucket(@splitters, entry, bucket) }
     found[i] = u32(bucket)
     counts[bucket] +%= 1
   }
@@ -75,6 +183,11 @@ fn Splitters.classify(self, given: Entries, edit counts: Counts) -> List<u32> {
 }
 
 simd fn cells_of(words: [u64], low: u64, shift: Shift, last: u64) -> List<u32> {
+  claim result.size == words.size
+  claim if last < 1 << 32 {
+    every i, word in words { result[i] == min(cell_of(word, low, shift), last) }
+  }
+
   simd512.enable()
   words.map(
     word => u32.wrap(if word < low { 0 } else { min(min((word - low) >> shift, last) +% 1, last) })

@@ -1,6 +1,6 @@
 // Chooses an index's buckets from a sample of its entries, and divides them into slices that each
 // fit in its budget. A slice takes one scan of the source.
-import ./buckets { Splitters, max_bucket_count, max_cell_bits }
+import ./buckets { Splitters, is_bucket, max_bucket_count, max_cell_bits }
 import ./entries { Boundary, Entries }
 import ./sorter { Budget }
 
@@ -24,6 +24,32 @@ pub fn temp_for(bytes: Size, memory: Size) -> Size {
 }
 
 pub type Slices { splitters: List<List<u64>>, bucket_count: Size, pub readonly count: Size }
+  claim @bucket_count == @splitters.size + 1 and 1 <= @count <= @bucket_count
+
+spec fn Slices.first_bucket(self, number: Int) -> Int { number * @bucket_count / @count }
+
+spec fn Slices.has(self, number: Int, bucket: Int) -> Bool {
+  @first_bucket(number) <= bucket < @first_bucket(number + 1)
+}
+
+// Each bucket is in a slice, and a later slice has only later buckets.
+pub proof fn slices_cover(slices: Slices, bucket: Size) {
+  require bucket < slices.bucket_count
+  claim any number in 0..slices.count { slices.has(number, bucket) }
+  claim every number: Size, later: Size {
+    if slices.has(number, bucket) and number < later { bucket < slices.first_bucket(later) }
+  }
+
+  found_below(slices, bucket, slices.count)
+}
+
+proof fn found_below(slices: Slices, bucket: Size, end: Size) {
+  require bucket < slices.first_bucket(end)
+  decreases end
+  claim any number in 0..end { slices.has(number, bucket) }
+
+  if not slices.has(end - 1, bucket) { found_below(slices, bucket, end - 1) }
+}
 
 // `sample` is sorted, and stands for `entry_count` entries of `bytes` in all.
 pub fn Slices.new(sample: Entries, entry_count: Size, bytes: Size, budget: Budget) -> Slices {
@@ -64,9 +90,32 @@ fn splitters_of(sample: Entries, count: Size) -> List<List<u64>> {
 pub data Slice { splitters: Splitters, first: Size, end: Size }
 
 pub fn Slices.slice(self, number: Size) -> Slice {
+  require number < @count
+
+  // Its own splitters choose an entry just if the entry's bucket is in this slice.
+  claim every words: List<u64>, bucket: Size, own: Size {
+    if is_bucket(@splitters, words, bucket) and is_bucket(result.splitters.splitters, words, own) {
+      (result.first <= own < result.end) == @has(number, bucket)
+        and (not @has(number, bucket) or own - result.first == bucket - @first_bucket(number))
+    }
+  }
+
   start = number * @bucket_count / @count
   end = (number + 1) * @bucket_count / @count
+  prove start < end <= @bucket_count
   first = Int(start > 0)
   splitters = copy @splitters[start - first..min(end, @splitters.size)]
+  prove every words: List<u64>, bucket: Size, own: Size {
+    if is_bucket(@splitters, words, bucket) and is_bucket(splitters, words, own) {
+      own == (bucket - (start - first)).clamp(0, splitters.size)
+    }
+  } by {
+    if own > 0 {
+      prove splitters[own - 1] == @splitters[start - first + own - 1]
+    }
+
+    if own < splitters.size { prove splitters[own] == @splitters[start - first + own] }
+  }
+
   Slice { splitters: Splitters(splitters), first, end: first + end - start }
 }
