@@ -2,12 +2,15 @@
 //
 // Lanes follow one another from the highest bits down, and none is split between words. Those of a
 // descending field have their bits flipped. So entries sort by their words.
+import lemmas
 import ./coding { Coding }
 import ./entries { Boundary, Shift }
 import ./fields
 import ./packing { low_bits }
 import ./schema { Definition, Part }
 import ./texts { Dictionary }
+
+part proofs/layout
 
 pub data Lane { plane: Size, shift: Shift, width: Int } where 1 <= width <= 64 - shift
 
@@ -63,26 +66,100 @@ pub fn Field.put(self, words: [u64], dictionary: Dictionary, edit out: List<u8>)
 
 pub data Layout { fields: List<Field>, plane_count: Size }
 
+pub spec fn Layout.lanes(self) -> [Lane] { @fields.flat_map(field => field.lanes) }
+
+// Each lane has bits of its own, below those of the lanes before it or in a later plane.
+pub spec fn are_in_order(lanes: [Lane]) -> Bool {
+  every j, later in lanes {
+    every i in 0..j { lanes[i].is_above(later) }
+  }
+}
+
+spec fn Lane.is_above(self, later: Lane) -> Bool {
+  @plane < later.plane or (@plane == later.plane and @shift >= later.shift + later.width)
+}
+
+pub spec fn Lane.has(self, plane: Int, bit: Int) -> Bool {
+  @plane == plane and @shift <= bit < @shift + @width
+}
+
+// The entry has words for all the lanes, and no bit is set outside them.
+pub spec fn is_made_of(lanes: [Lane], words: [u64]) -> Bool {
+  (every lane in lanes { lane.plane < words.size }) and every plane, word in words {
+    every bit in 0..64 {
+      not has_bit(word, bit) or any lane in lanes { lane.has(plane, bit) }
+    }
+  }
+}
+
+// Entries sort as the numbers in their lanes do, and agree up to a lane's end just if those do.
+pub proof fn words_sort_as_lanes_do(lanes: [Lane], a: [u64], b: [u64], at: Size) {
+  require at < lanes.size,
+    are_in_order(lanes),
+    a.size == b.size,
+    is_made_of(lanes, a),
+    is_made_of(lanes, b)
+
+  spec lane = lanes[at]
+  spec tie_before = every i in 0..at { lanes[i].in_entry(a) == lanes[i].in_entry(b) }
+  claim if tie_before and lane.in_entry(a) < lane.in_entry(b) { entries.is_lower(a, b) }
+  claim Boundary { plane: lane.plane, shift: lane.shift }.joins(a, b)
+    == (tie_before and lane.in_entry(a) == lane.in_entry(b))
+
+  if tie_before {
+    same_above(lanes, a, b, at)
+    lane_decides(lane, a[lane.plane], b[lane.plane])
+  }
+
+  if (Boundary { plane: lane.plane, shift: lane.shift }).joins(a, b) {
+    prove every i in 0..at + 1 { lanes[i].in_entry(a) == lanes[i].in_entry(b) } by {
+      same_in_lane(lanes[i], a[lane.plane], b[lane.plane], lane.shift)
+    }
+  }
+}
+
 pub fn of_index(index: Definition, codings: [Coding]) -> Layout {
-  var placed = List<Field>(), used: List<Int> = [0]
-  for part in index.parts() {
-    var lanes = List<Lane>()
-    for needed in codings[part.column].widths() {
-      width = max(needed, 1)
-      if used[used.size - 1] + width > 64 { used.push(0) }
-      used[used.size - 1] += width
-      lanes.push(Lane { plane: used.size - 1, shift: 64 - used[used.size - 1], width })
+  claim are_in_order(result.lanes())
+    and every lane in result.lanes() { lane.plane < result.plane_count }
+  claim result.fields.map(field => field.part) == index.parts()
+
+  parts = index.parts()
+  widths = parts.map(part => codings[part.column].widths())
+  (lanes, plane_count) = lanes_for(widths.flatten())
+  var placed = List<Field>(), start: Size = 0
+  for i, part in parts {
+    invariant start <= lanes.size and placed.flat_map(field => field.lanes) == lanes[..start]
+    invariant placed.map(field => field.part) == parts[..i]
+
+    end = start + widths[i].size
+    placed.push(Field { part, coding: codings[part.column], lanes: lanes[start..end] })
+    start = end
+  }
+
+  Layout { fields: placed, plane_count }
+}
+
+// Returns the number of planes that they take, too.
+fn lanes_for(widths: [Int]) -> (List<Lane>, Size) {
+  claim are_in_order(result.0) and every lane in result.0 { lane.plane < result.1 }
+  claim result.0.size == widths.size and every i, lane in result.0 { lane.width >= widths[i] }
+
+  var lanes = List<Lane>(), used: List<Int> = [0]
+  for i, needed in widths {
+    invariant lanes.size == i and every k, lane in lanes { lane.width >= widths[k] }
+    invariant used.size > 0 and are_in_order(lanes)
+    invariant every lane in lanes {
+      lane.plane < used.size and lane.shift >= 64 - used[lane.plane]
     }
 
-    placed.push(Field { part, coding: codings[part.column], lanes })
+    width = max(needed, 1)
+    if used[used.size - 1] + width > 64 { used.push(0) }
+    used[used.size - 1] += width
+    lanes.push(Lane { plane: used.size - 1, shift: 64 - used[used.size - 1], width })
   }
 
   // The bits that are left over are the highest, so that they take no space when they're packed.
-  for edit field in placed {
-    for edit lane in field.lanes { lane.shift -= 64 - used[lane.plane] }
-  }
-
-  Layout { fields: placed, plane_count: used.size }
+  (lanes.map(lane => Lane { ..lane, shift: lane.shift - (64 - used[lane.plane]) }), used.size)
 }
 
 // Each lane of the `wanted` columns has a plane to itself, and the other columns have no lanes.

@@ -1,0 +1,73 @@
+// Why entries sort as their lanes do.
+part of layout
+
+pub proof fn bit_in_lane(lane: Lane, word: u64, bit: Shift) {
+  claim has_bit(lane.of(word), bit)
+    == (bit < lane.width and has_bit(word, lane.shift + bit)) by bits
+}
+
+proof fn bit_above(word: u64, shift: Shift, bit: Shift) {
+  claim has_bit(word >> shift, bit) == has_bit(word, shift + bit) by bits
+}
+
+proof fn same_bit(lanes: [Lane], a: [u64], b: [u64], at: Size, plane: Size, bit: Shift) {
+  require at < lanes.size,
+    are_in_order(lanes),
+    a.size == b.size,
+    is_made_of(lanes, a),
+    is_made_of(lanes, b)
+  require every i in 0..at { lanes[i].in_entry(a) == lanes[i].in_entry(b) }
+  require plane < lanes[at].plane
+    or (plane == lanes[at].plane and bit >= lanes[at].shift + lanes[at].width)
+  claim has_bit(a[plane], bit) == has_bit(b[plane], bit)
+
+  if lanes.find_where(lane => lane.has(plane, bit)) is some(i) {
+    prove i < at
+    bit_in_lane(lanes[i], a[plane], bit - lanes[i].shift)
+    bit_in_lane(lanes[i], b[plane], bit - lanes[i].shift)
+  }
+}
+
+proof fn same_above(lanes: [Lane], a: [u64], b: [u64], at: Size) {
+  require at < lanes.size,
+    are_in_order(lanes),
+    a.size == b.size,
+    is_made_of(lanes, a),
+    is_made_of(lanes, b)
+  require every i in 0..at { lanes[i].in_entry(a) == lanes[i].in_entry(b) }
+
+  spec plane = lanes[at].plane
+  spec top = lanes[at].shift + lanes[at].width
+  claim every earlier in 0..plane { a[earlier] == b[earlier] } by {
+    prove every bit in 0..64 { has_bit(a[earlier], bit) == has_bit(b[earlier], bit) } by {
+      same_bit(lanes, a, b, at, earlier, bit)
+    }
+
+    lemmas.same_bits_are_equal(a[earlier], b[earlier])
+  }
+
+  claim top == 64 or a[plane] >> top == b[plane] >> top
+
+  if top < 64 {
+    prove every bit in 0..64 {
+      has_bit(a[plane] >> top, bit) == has_bit(b[plane] >> top, bit)
+    } by {
+      bit_above(a[plane], top, bit)
+      bit_above(b[plane], top, bit)
+      if top + bit < 64 { same_bit(lanes, a, b, at, plane, top + bit) }
+    }
+
+    lemmas.same_bits_are_equal(a[plane] >> top, b[plane] >> top)
+  }
+}
+
+proof fn lane_decides(lane: Lane, a: u64, b: u64) {
+  require lane.shift + lane.width == 64
+    or a >> (lane.shift + lane.width) == b >> (lane.shift + lane.width)
+  claim if lane.of(a) < lane.of(b) { a < b } by { cases lane.shift }
+  claim if lane.of(a) == lane.of(b) { a >> lane.shift == b >> lane.shift } by { cases lane.shift }
+}
+
+proof fn same_in_lane(lane: Lane, a: u64, b: u64, shift: Shift) {
+  claim if lane.shift >= shift and a >> shift == b >> shift { lane.of(a) == lane.of(b) } by bits
+}
