@@ -1,4 +1,5 @@
 // Makes the coded entries of an index from those of a source, many at a time.
+import lemmas
 import masks
 import cpu/simd512
 import ./coding { Coding }
@@ -13,7 +14,7 @@ import ./texts { Dictionary }
 
 part proofs/recipe
 
-data Move { from: Lane, to: Lane, flip: Bool }
+data Move { from: Lane, to: Lane, flip: Bool } where from.width == to.width
 
 // The codes from `low` to `high`, inclusive.
 pub data Range { low: u64, high: u64 }
@@ -311,26 +312,121 @@ pub fn Recipe.chooses_all(self) -> Bool {
   @checks.is_empty()
 }
 
+// A word of the entry that some moves make from one of the source's.
+spec fn word_from(moves: [Move], words: [u64], plane: Int) -> u64 {
+  move = moves.last() else return 0
+  earlier = word_from(moves[..moves.size - 1], words, plane)
+  if move.to.plane == plane {
+    earlier | move.moved(words.get(move.from.plane) else 0)
+  } else {
+    earlier
+  }
+}
+
+spec fn Move.moved(self, word: u64) -> u64 {
+  @from.of(if @flip { ~word } else { word }) <<% @to.shift
+}
+
+// Each lane of a new entry has the code from the source's, flipped if it should be, and the entry
+// has nothing else.
+pub proof fn codes_are_kept(recipe: Recipe, words: [u64], plane_count: Size) {
+  require layout.are_in_order(recipe.moves.map(move => move.to))
+  require every move in recipe.moves { move.to.plane < plane_count }
+
+  spec made = range_list(0, plane_count).map(plane => word_from(recipe.moves, words, plane))
+  claim every i, move in recipe.moves {
+    spec word = words.get(move.from.plane) else 0
+    move.to.in_entry(made) == move.from.of(if move.flip { ~word } else { word })
+  } by {
+    lane_is_filled(recipe.moves, words, i, recipe.moves.size)
+  }
+
+  claim layout.is_made_of(recipe.moves.map(move => move.to), made)
+
+  prove recipe.moves[..recipe.moves.size] == recipe.moves
+  prove every plane, word in made {
+    every bit in 0..64 {
+      not has_bit(word, bit)
+        or any lane in recipe.moves.map(move => move.to) { lane.has(plane, bit) }
+    }
+  } by {
+    bit_has_a_lane(recipe.moves, words, plane, bit)
+  }
+}
+
 // Adds the entries for the source's from `start` to `end`.
 pub fn Recipe.apply(self, source: Entries, start: Size, end: Size, edit out: Entries) {
+  if @chooses_all() { return @add_all(source, start, end, edit out) }
+  @add_chosen(source, start, end, @choose(source, start, end), edit out)
+}
+
+inline fn Recipe.add_all(self, source: Entries, start: Size, end: Size, edit out: Entries) {
+  spec was = (old out).planes
+  spec is_whole = (old out).has_count(was[0].size) and start < end
+  claim out.planes.size == was.size
+  claim every plane, words in out.planes {
+    if is_whole and @moves.any(move => move.to.plane == plane) {
+      words
+        == was[plane]
+          + range_list(start, end).map(row => word_from(@moves, source.words(row), plane))
+    }
+  }
+
   at = out.count()
-  if @chooses_all() {
-    for move in @moves {
-      from = source.planes[move.from.plane][start..end]
-      edit to = out.planes[move.to.plane]
-      if to.size == at {
-        push_all(move, from, edit to)
+  for done, move in @moves {
+    invariant out.planes.size == was.size
+    invariant every plane, words in out.planes {
+      if not is_whole {
+        true
+      } else if any k in 0..done { @moves[k].to.plane == plane } {
+        words
+          == was[plane]
+            + range_list(start, end).map(row => word_from(@moves[..done], source.words(row), plane))
       } else {
-        move_all(move, from, edit to[at..])
+        words == was[plane]
+          and every row in start..end { word_from(@moves[..done], source.words(row), plane) == 0 }
       }
     }
 
-    return
+    prove @moves[..done + 1][..done] == @moves[..done]
+    from = source.planes[move.from.plane][start..end]
+    edit to = out.planes[move.to.plane]
+    if to.size == at { push_all(move, from, edit to) } else { move_all(move, from, edit to[at..]) }
   }
 
-  chosen = @choose(source, start, end)
+  prove @moves[..@moves.size] == @moves
+}
+
+inline fn Recipe.add_chosen(
+  self,
+  source: Entries,
+  start: Size,
+  end: Size,
+  chosen: [u32],
+  edit out: Entries,
+) {
+  spec was = (old out).planes
+  spec is_whole = (old out).has_count(was[0].size)
+  claim out.planes.size == was.size
+  claim every plane, words in out.planes {
+    if is_whole {
+      words == was[plane] + chosen.map(row => word_from(@moves, source.words(start + row), plane))
+    }
+  }
+
+  at = out.count()
   for edit plane in out.planes { plane.grow_by(chosen.size, 0) }
-  for move in @moves {
+  for done, move in @moves {
+    invariant out.planes.size == was.size
+    invariant every plane, words in out.planes {
+      if is_whole {
+        words
+          == was[plane]
+            + chosen.map(row => word_from(@moves[..done], source.words(start + row), plane))
+      }
+    }
+
+    prove @moves[..done + 1][..done] == @moves[..done]
     move_chosen(
       move,
       source.planes[move.from.plane][start..end],
@@ -338,12 +434,16 @@ pub fn Recipe.apply(self, source: Entries, start: Size, end: Size, edit out: Ent
       edit out.planes[move.to.plane][at..],
     )
   }
+
+  prove @moves[..@moves.size] == @moves
 }
 
 // The parts of a move that a loop needs.
 data Mover { down: Shift, mask: u64, flipped: u64, up: Shift }
 
 inline fn Move.mover(self) -> Mover {
+  claim every word: u64 { result.moved(word) == @moved(word) } by { flips_in_lane(@from, word) }
+
   mask = low_bits(@from.width)
   Mover { down: @from.shift, mask, flipped: if @flip { mask } else { 0 }, up: @to.shift }
 }
@@ -351,6 +451,8 @@ inline fn Move.mover(self) -> Mover {
 inline fn Mover.moved(self, word: u64) -> u64 { (((word >> @down) & @mask) ^ @flipped) <<% @up }
 
 simd fn push_all(move: Move, from: [u64], edit to: List<u64>) {
+  claim to == old to + from.map(word => move.moved(word))
+
   simd512.enable()
   mover = move.mover()
   for word in from { to.push(mover.moved(word)) }
@@ -358,6 +460,7 @@ simd fn push_all(move: Move, from: [u64], edit to: List<u64>) {
 
 simd fn move_all(move: Move, from: [u64], edit to: [u64]) {
   require to.size == from.size
+  claim every i, word in from { to[i] == (old to)[i] | move.moved(word) }
 
   simd512.enable()
   mover = move.mover()
@@ -366,6 +469,9 @@ simd fn move_all(move: Move, from: [u64], edit to: [u64]) {
 
 simd fn move_chosen(move: Move, from: [u64], chosen: [u32], edit to: [u64]) {
   require to.size == chosen.size
+  claim every i, row in chosen {
+    row < from.size and to[i] == (old to)[i] | move.moved(from[row])
+  }
 
   mover = move.mover()
   for i, row in chosen { to[i] |= mover.moved(from[row]) }

@@ -193,3 +193,77 @@ spec fn marked_rows(marks: [u64]) -> [Int] {
   last = marks.last() else return []
   marked_rows(marks[..marks.size - 1]) + bits_of(last).map(bit => 64 * (marks.size - 1) + bit)
 }
+
+proof fn flips_in_lane(lane: Lane, word: u64) {
+  claim lane.of(word) ^ low_bits(lane.width) == lane.of(~word) by bits
+}
+
+proof fn lane_takes(lane: Lane, word: u64, code: u64) {
+  require code <= low_bits(lane.width)
+  claim lane.of(word | (code <<% lane.shift)) == lane.of(word) | code by bits
+}
+
+proof fn lane_ignores(lane: Lane, other: Lane, word: u64, code: u64) {
+  require code <= low_bits(other.width)
+  require lane.shift >= other.shift + other.width or other.shift >= lane.shift + lane.width
+  claim lane.of(word | (code <<% other.shift)) == lane.of(word)
+
+  moved = code <<% other.shift
+  prove lane.of(word | moved) == lane.of(word) | lane.of(moved) by bits
+  prove every bit in 0..64 { has_bit(lane.of(moved), bit) == has_bit(0, bit) } by {
+    layout.bit_in_lane(lane, moved, bit)
+    if has_bit(0 | moved, lane.shift + bit) { bit_is_moved(other, 0, code, lane.shift + bit) }
+  }
+
+  lemmas.same_bits_are_equal(lane.of(moved), 0)
+}
+
+proof fn lane_is_filled(moves: [Move], words: [u64], at: Size, done: Size) {
+  require at < moves.size, done <= moves.size, layout.are_in_order(moves.map(move => move.to))
+  decreases done
+
+  spec own = moves[at]
+  spec word = words.get(own.from.plane) else 0
+  claim own.to.of(word_from(moves[..done], words, own.to.plane))
+    == if at < done {
+      own.from.of(if own.flip { ~word } else { word })
+    } else {
+      0
+    }
+
+  if done == 0 { return }
+  lane_is_filled(moves, words, at, done - 1)
+  prove moves[..done][..done - 1] == moves[..done - 1]
+  (last, earlier) = (moves[done - 1], word_from(moves[..done - 1], words, own.to.plane))
+  given = words.get(last.from.plane) else 0
+  code = last.from.of(if last.flip { ~given } else { given })
+  prove moves.map(move => move.to)[at] == own.to and moves.map(move => move.to)[done - 1] == last.to
+  if at == done - 1 {
+    lane_takes(own.to, earlier, code)
+  } else if last.to.plane == own.to.plane {
+    lane_ignores(own.to, last.to, earlier, code)
+  }
+}
+
+proof fn bit_is_moved(lane: Lane, word: u64, code: u64, bit: Shift) {
+  require code <= low_bits(lane.width), has_bit(word | (code <<% lane.shift), bit)
+  claim has_bit(word, bit) or lane.shift <= bit < lane.shift + lane.width by bits
+}
+
+proof fn bit_has_a_lane(moves: [Move], words: [u64], plane: Int, bit: Shift) {
+  decreases moves.size
+  claim not has_bit(word_from(moves, words, plane), bit)
+    or any move in moves { move.to.has(plane, bit) }
+
+  last = moves.last() else return
+  bit_has_a_lane(moves[..moves.size - 1], words, plane, bit)
+  given = words.get(last.from.plane) else 0
+  if last.to.plane == plane and has_bit(word_from(moves, words, plane), bit) {
+    bit_is_moved(
+      last.to,
+      word_from(moves[..moves.size - 1], words, plane),
+      last.from.of(if last.flip { ~given } else { given }),
+      bit,
+    )
+  }
+}
