@@ -1,23 +1,23 @@
 // Makes the coded entries of an index from those of a source, many at a time.
 import lemmas
-import masks
 import cpu/simd512
-import ./coding { Coding }
 import ./columns { Decoder }
 import ./entries { Entries, Shift }
-import ./fields
 import ./feed { Feed }
 import ./filter { Test }
 import ./layout { Field, Lane, Layout }
+import ./marking { all_marks, is_among, is_marked, is_rising, keep_marks, mark_if, mark_range }
 import ./packing { low_bits }
+import ./ranges { Range, are_exact, are_in_order, has_code, is_in, passing }
 import ./texts { Dictionary }
 
 part proofs/recipe
 
 data Move { from: Lane, to: Lane, flip: Bool } where from.width == to.width
 
-// The codes from `low` to `high`, inclusive.
-pub data Range { low: u64, high: u64 }
+pub type Recipe { moves: List<Move>, checks: List<Check> }
+
+const max_compared_range_count = 8
 
 // A condition on a field of the source. If that has one lane, the test is turned into the ranges of
 // stored numbers that pass it.
@@ -47,10 +47,6 @@ pub spec fn Recipe.can_judge(self, words: [u64]) -> Bool {
 pub spec fn Recipe.wants(self, words: [u64]) -> Bool {
   every check in @checks { check.is_met_by(words) }
 }
-
-pub type Recipe { moves: List<Move>, checks: List<Check> }
-
-const max_compared_range_count = 8
 
 // `decoders` are the table's.
 pub fn Recipe.new(way: Feed, source: Layout, target: Layout, decoders: [Decoder?]) -> Recipe {
@@ -89,197 +85,6 @@ spec fn Check.is_for(self, check: feed.Check, source: Layout, decoders: [Decoder
     and source.fields.get(check.pick.position) == @field
     and decoders.get(@field.part.column) is some(some(decoder))
     and identical(@dictionary, decoder.dictionary)
-}
-
-spec fn has_code(ranges: [Range], code: Int) -> Bool {
-  any range in ranges { range.low <= code <= range.high }
-}
-
-spec fn is_marked(marks: [u64], row: Int) -> Bool { has_bit(marks.get(row / 64) else 0, row % 64) }
-
-spec fn is_among(row: Int, rows: [u32]) -> Bool {
-  any other in rows { other == row }
-}
-
-spec fn is_rising(rows: [u32]) -> Bool {
-  every i in 1..rows.size { rows[i - 1] < rows[i] }
-}
-
-spec fn are_in_order(ranges: [Range]) -> Bool {
-  every i, range in ranges {
-    range.low <= range.high and every k in 0..i { ranges[k].high < range.low }
-  }
-}
-
-// The ranges have the numbers that a field stores for the values that pass a test, and no others.
-spec fn are_exact(ranges: [Range], test: Test, field: Field, dictionary: Dictionary) -> Bool {
-  coding = field.coding
-  not coding.keeps_order(dictionary) or every code: u64 {
-    if coding.has(code) {
-      has_code(ranges, field.stored(code)) == test.passes(coding.field_for([code], dictionary))
-    }
-  }
-}
-
-fn passing(test: Test, field: Field, dictionary: Dictionary) -> List<Range> {
-  claim are_in_order(result) and are_exact(result, test, field, dictionary)
-
-  if field.coding is :ranked(ranking) and ranking.count == 0 { return [] }
-  ranges = passing_codes(test, field.coding, dictionary)
-  if not field.part.descending { return ranges }
-  flipped(ranges, low_bits(field.lanes[0].width))
-}
-
-fn flipped(ranges: [Range], all: u64) -> List<Range> {
-  claim if are_in_order(ranges) { are_in_order(result) }
-  claim every code: u64 { has_code(result, all - code) == has_code(ranges, code) }
-
-  ranges.reversed().map(range => Range { low: all - range.high, high: all - range.low })
-}
-
-// One code is tried from each stretch in which the answer can't change.
-fn passing_codes(test: Test, coding: Coding, dictionary: Dictionary) -> List<Range> {
-  claim are_in_order(result)
-  claim if coding.keeps_order(dictionary) {
-    every code in 0..coding.top() + 1 {
-      has_code(result, code) == accepts_code(test, coding, dictionary, code)
-    }
-  }
-
-  highest = coding.highest()
-  starts = turning_codes(test, coding, dictionary)
-  var ranges = List<Range>()
-  for i, low in starts {
-    spec done = if i < starts.size { Int(starts[i]) } else { coding.top() + 1 }
-
-    invariant are_in_order(ranges) and every range in ranges { range.high < done }
-    invariant if coding.keeps_order(dictionary) {
-      every code in 0..done {
-        has_code(ranges, code) == accepts_code(test, coding, dictionary, code)
-      }
-    }
-
-    high = if starts.get(i + 1) is some(next) { next - 1 } else { highest }
-    prove every code in Int(low) + 1..high + 1 { not starts.has(u64(code)) }
-    prove if coding.keeps_order(dictionary) {
-      every code in Int(low)..high + 1 {
-        accepts_code(test, coding, dictionary, code) == accepts_code(test, coding, dictionary, low)
-      }
-    } by {
-      stays_the_same(test, coding, dictionary, low, high)
-    }
-
-    if test.accepts(field_of(low, coding, dictionary)) {
-      add_range(edit ranges, Range { low, high })
-    }
-  }
-
-  ranges
-}
-
-fn add_range(edit ranges: List<Range>, added: Range) {
-  proved require are_in_order(ranges) and added.low <= added.high
-  proved require every range in ranges { range.high < added.low }
-  claim are_in_order(ranges) and every range in ranges { range.high <= added.high }
-  claim every code: u64 {
-    has_code(ranges, code) == (has_code(old ranges, code) or added.low <= code <= added.high)
-  }
-
-  if edit ranges.last() is some(last) and last.high + 1 == added.low {
-    last.high = added.high
-  } else {
-    ranges.push(added)
-  }
-}
-
-// A test's answer can only change at one of its own values, or at null.
-fn turning_codes(test: Test, coding: Coding, dictionary: Dictionary) -> List<u64> {
-  claim result.first() == 0 and every code in result { code <= coding.top() }
-  claim every i in 0..result.size {
-    every k in 0..i { result[k] < result[i] }
-  }
-
-  claim if coding.keeps_order(dictionary) {
-    every code in 1..coding.top() + 1 {
-      result.has(u64(code)) or not turns_at(test, coding, dictionary, code)
-    }
-  }
-
-  values = test.values() + [fields.encode(:null)]
-  var starts: List<u64> = [0]
-  for i, value in values {
-    invariant starts.has(0) and every code in starts { code <= coding.top() }
-    invariant if coding.keeps_order(dictionary) {
-      every code in 1..coding.top() + 1 {
-        every k in 0..i {
-          starts.has(u64(code)) or not crosses(coding, dictionary, values[k], code)
-        }
-      }
-    }
-
-    if first_code(coding, dictionary, value, is_inclusive: true) is some(code) { starts.push(code) }
-    if first_code(coding, dictionary, value, is_inclusive: false) is some(code) {
-      starts.push(code)
-    }
-  }
-
-  prove if coding.keeps_order(dictionary) {
-    every code in 1..coding.top() + 1 {
-      starts.has(u64(code)) or not turns_at(test, coding, dictionary, code)
-    }
-  } by {
-    prove every code in 1..coding.top() + 1 {
-      if turns_at(test, coding, dictionary, code) {
-        any value in values { crosses(coding, dictionary, value, code) }
-      }
-    } by {
-      turns_at_a_value(test, coding, dictionary, values, code)
-    }
-  }
-
-  starts.sort()
-  starts.dedup()
-  starts
-}
-
-fn field_of(code: u64, coding: Coding, dictionary: Dictionary) -> List<u8> {
-  claim result == field_at(coding, dictionary, code)
-
-  var out = List<u8>()
-  coding.put_field([code], dictionary, edit out)
-  out
-}
-
-// Finds the first code whose field is above a value, or else is that value, by halving.
-fn first_code(coding: Coding, dictionary: Dictionary, value: [u8], is_inclusive: Bool) -> u64? {
-  claim if result is some(code) {
-    code <= coding.top()
-      and reaches(field_at(coding, dictionary, code), value, is_inclusive)
-      and (code == 0 or not reaches(field_at(coding, dictionary, code - 1), value, is_inclusive))
-  } else {
-    not reaches(field_at(coding, dictionary, coding.top()), value, is_inclusive)
-  }
-
-  var low: u64 = 0, high = coding.highest()
-  if not is_high_enough(field_of(high, coding, dictionary), value, is_inclusive) { return none }
-  while low < high {
-    invariant low <= high <= coding.top()
-      and reaches(field_at(coding, dictionary, high), value, is_inclusive)
-    invariant low == 0 or not reaches(field_at(coding, dictionary, low - 1), value, is_inclusive)
-
-    middle = low + (high - low) / 2
-    if is_high_enough(field_of(middle, coding, dictionary), value, is_inclusive) {
-      high = middle
-    } else {
-      low = middle + 1
-    }
-  }
-
-  low
-}
-
-fn is_high_enough(field: [u8], value: [u8], is_inclusive: Bool) -> Bool {
-  field > value or (is_inclusive and field == value)
 }
 
 // Says whether any entry from one to another can be chosen, in a source that's sorted by `leading`.
@@ -500,35 +305,7 @@ fn Recipe.choose(self, source: Entries, start: Size, end: Size) -> List<u32> {
     keep_marks(edit marks, check.marks(source, start, end))
   }
 
-  positions_of(marks)
-}
-
-fn all_marks(count: Size) -> List<u64> {
-  claim result.size == count.ceil_div(64)
-  claim every row in 0..64 * result.size { is_marked(result, row) == (row < count) }
-
-  var marks = List.filled(count.ceil_div(64), u64.max_value())
-  proof low_bits_are_set(count % 64)
-  if count % 64 > 0 { marks[marks.size - 1] = low_bits(count % 64) }
-  marks
-}
-
-fn keep_marks(edit marks: [u64], passed: [u64]) {
-  claim every row in 0..64 * marks.size {
-    is_marked(marks, row) == (is_marked(old marks, row) and is_marked(passed, row))
-  }
-
-  for i, edit mark in marks { mark &= passed[i] }
-}
-
-// Marks a row that wasn't yet, if it passes.
-inline fn mark_if(passes: Bool, row: Size, edit marks: [u64]) {
-  claim every other in 0..64 * marks.size {
-    is_marked(marks, other) == (is_marked(old marks, other) or (passes and other == row))
-  }
-
-  proof set_bit_if(marks.get(row / 64) else 0, row % 64, passes)
-  marks[row / 64] |= u64(passes) << (row % 64)
+  marking.positions_of(marks)
 }
 
 // Returns a bit for each entry, which is set if it passes.
@@ -578,84 +355,4 @@ fn Check.marks(self, source: Entries, start: Size, end: Size) -> List<u64> {
   }
 
   marks
-}
-
-fn is_in(ranges: [Range], code: u64) -> Bool {
-  proved require are_in_order(ranges)
-  claim result == has_code(ranges, code)
-
-  ranges.get(ranges.partition_point(range => range.high < code)) is some(next) and next.low <= code
-}
-
-simd fn mark_range(words: [u64], lane: Lane, range: Range, edit marks: [u64]) {
-  claim every row, word in words {
-    is_marked(marks, row) == (is_marked(old marks, row) or range.low <= lane.of(word) <= range.high)
-  }
-
-  (shift, mask, span) = (lane.shift, low_bits(lane.width), range.high - range.low)
-  whole_count = words.size / 64
-  for i in 0..whole_count {
-    invariant every row, word in words {
-      is_marked(marks, row)
-        == (is_marked(old marks, row)
-          or (row < 64 * i and range.low <= lane.of(word) <= range.high))
-    }
-
-    block = words[64 * i..64 * i + 64]
-    marks[i] |= masks.bitmask_x64(k => ((block[k] >> shift) & mask) -% range.low <= span)
-  }
-
-  for i in 64 * whole_count..words.size {
-    invariant every row, word in words {
-      is_marked(marks, row)
-        == (is_marked(old marks, row) or (row < i and range.low <= lane.of(word) <= range.high))
-    }
-
-    mark_if(((words[i] >> shift) & mask) -% range.low <= span, i, edit marks)
-  }
-}
-
-simd fn positions_of(marks: [u64]) -> List<u32> {
-  claim is_rising(result)
-    and every row in result { row < 64 * marks.size and is_marked(marks, row) }
-  claim every row in 0..64 * marks.size {
-    if is_marked(marks, row) { is_among(row, result) }
-  }
-
-  var positions = List.filled(marks.sum(mark => mark.count_ones()) + 8, u32(0)), count = 0
-  for i, mark in marks {
-    invariant count == marked_rows(marks[..i]).size
-    invariant every k, row in marked_rows(marks[..i]) { positions.get(k) is some(at) and at == row }
-
-    prove marks[..i + 1][..i] == marks[..i]
-    put_positions(mark, u32(64 * i), edit positions[count..])
-    count += mark.count_ones()
-  }
-
-  positions.truncate(count)
-  positions
-}
-
-// Writing a few too many costs less than a branch for each.
-inline fn put_positions(mark: u64, first: u32, edit out: [u32]) {
-  claim bits_of(mark).size == mark.count_ones() <= out.size
-  claim every i, bit in bits_of(mark) { out[i] == first +% u32(bit) }
-
-  spec bits = bits_of(mark)
-  var left = mark, at: Size = 0
-  while at < mark.count_ones() {
-    invariant at <= out.size and bits_of(left) == bits[min(at, bits.size)..]
-    invariant every i in 0..min(at, bits.size) { out[i] == first +% u32(bits[i]) }
-
-    edit next = out[at..at + 8]
-    for k in 0..8 {
-      invariant bits_of(left) == bits[min(at + k, bits.size)..]
-      invariant every i in 0..min(k, bits.size - at) { next[i] == first +% u32(bits[at + i]) }
-
-      next[k] = first +% u32(left.trailing_zeros())
-      left = masks.clear_first_set_bit(left)
-    }
-
-    at += 8
-  }
 }
