@@ -3,7 +3,7 @@ import lemmas
 import cpu/simd512
 import ./columns { Decoder }
 import ./entries { Entries, Shift }
-import ./feed { Feed }
+import ./feed { Feed, Pick }
 import ./filter { Test }
 import ./layout { Field, Lane, Layout }
 import ./marking { all_marks, is_among, is_marked, is_rising, keep_marks, mark_if, mark_range }
@@ -54,13 +54,7 @@ pub fn Recipe.new(way: Feed, source: Layout, target: Layout, decoders: [Decoder?
   claim result.checks.size == way.checks.size
   claim every i, check in way.checks { result.checks[i].is_for(check, source, decoders) }
 
-  var moves = List<Move>(), checks = List<Check>()
-  for i, pick in way.picks {
-    for k, from in source.fields[pick.position].lanes {
-      moves.push(Move { from, to: target.fields[i].lanes[k], flip: pick.flip })
-    }
-  }
-
+  var checks = List<Check>()
   for i, check in way.checks {
     invariant checks.size == i
       and every k in 0..i { checks[k].is_for(way.checks[k], source, decoders) }
@@ -77,7 +71,41 @@ pub fn Recipe.new(way: Feed, source: Layout, target: Layout, decoders: [Decoder?
     checks.push(Check { field, test, ranges, dictionary: proof_only(decoder.dictionary) })
   }
 
-  Recipe { moves, checks }
+  Recipe { moves: moves_for(way.picks, source, target), checks }
+}
+
+// Each of the target's lanes is filled once, from the same lane of the field that's picked for it.
+fn moves_for(picks: [Pick], source: Layout, target: Layout) -> List<Move> {
+  require picks.size == target.fields.size
+  claim result.map(move => move.to) == target.lanes()
+  claim every move in result { is_picked(move, picks, source, target) }
+
+  var moves = List<Move>()
+  for i, field in target.fields {
+    spec earlier = target.fields[..i].flat_map(each => each.lanes)
+
+    invariant moves.map(move => move.to) == earlier
+    invariant every move in moves { is_picked(move, picks, source, target) }
+
+    pick = picks[i]
+    for k, to in field.lanes {
+      invariant moves.map(move => move.to) == earlier + field.lanes[..k]
+      invariant every move in moves { is_picked(move, picks, source, target) }
+
+      moves.push(Move { from: source.fields[pick.position].lanes[k], to, flip: pick.flip })
+    }
+  }
+
+  moves
+}
+
+spec fn is_picked(move: Move, picks: [Pick], source: Layout, target: Layout) -> Bool {
+  any i, field in target.fields {
+    picks.get(i) is some(pick)
+      and move.flip == pick.flip
+      and source.fields.get(pick.position) is some(picked)
+      and any k, to in field.lanes { move.to == to and picked.lanes.get(k) == move.from }
+  }
 }
 
 spec fn Check.is_for(self, check: feed.Check, source: Layout, decoders: [Decoder?]) -> Bool {
