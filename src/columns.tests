@@ -91,3 +91,10 @@ test "a cell is an int just when the library says so" {
   expect encode([cell], edit encoder, Interner()) == (cell.is_empty() or cell.to_int() is not none)
   if cell.to_int() is some(number) { expect encoder.numbers == [unsigned(number)] }
 }
+
+test "texts are spelled out up to the most lanes that a field can have" {
+  longest = 8 * coding.max_lane_count
+  size = each(longest - 8..=longest + 8)
+  found = check_column(:text, [[:text("a".repeat(size)), :text("b".repeat(size)), :null]], 0)
+  expect (found is :spelled(_)) == (size <= longest)
+}
