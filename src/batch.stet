@@ -183,6 +183,10 @@ fn run_scan(
   budget: Budget,
   tell: fn(take Event) fails io.Error,
 ) -> Size {
+  // The engines get the planner's shares of the budget.
+  claim before coded_scan.start(_, _, _, shares) { shares.sum(share => share.temp) <= budget.temp }
+  claim before run_plain_scan(_, _, shares) { shares.sum(share => share.temp) <= budget.temp }
+
   // It finishes each of the scan's indexes once, in the planner's order.
   claim if succeeds { tell_finished.calls.size == scan.targets.size }
   claim before tell_finished(index) {
@@ -219,6 +223,8 @@ fn run_plain_scan(
   shares: [Budget],
   tell: fn(take Event) fails io.Error,
 ) -> Size {
+  claim before Builder.new(_, _, share) { shares.get(Builder.new.calls.size) == share }
+
   tell(:catch_up)
   columns = scan.targets.flat_map(target => target.request.definition.used_columns())
   from = records.open(editor.reader(scan.source.definition.name), columns)

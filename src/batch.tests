@@ -223,3 +223,19 @@ test "a small index doesn't copy all of a large dictionary" with scenarios {
     expect scenarios.read_file_bytes("db/i.index") is some(bytes) and bytes.size < 1000
   })
 }
+
+test "indexes that share a scan and are larger than was guessed share the limit too"
+    with scenarios {
+  rows = List.filled_by(2000, i => "{i * 37 % 2000},{i * 41 % 2000}\n").join("")
+  every_row = "WHERE a >= 0 AND a < 2000 AND b >= 0 AND b < 2000"
+  with_orders(() => {
+    _ = output_of("db load t - --int a,b", "a,b\n{rows}")
+    output = output_of(
+      "db build - --memory 4K --temp-limit 5K",
+      "CREATE INDEX i ON t (a) {every_row}; CREATE INDEX j ON t (b) {every_row}",
+    )
+    expect output.starts_with("scan table t\n  for i: full sort\n  for j: full sort\n")
+    peak = output.cut_text("with up to ").1?.strip_suffix(" KiB of temporary space\n")?.to_float()
+    expect peak is some(kib) and kib <= 5.0
+  })
+}

@@ -72,6 +72,12 @@ fn streaming_method(way: Feed, index: Summary, shape: Shape, source: Source) -> 
 pub fn start(editor: Editor, source: Source, scan: Scan, shares: [Budget]) -> List<Started> {
   claim if succeeds { result.size == scan.targets.size }
 
+  // Each index may spill only its own share, in this scan and in any later ones.
+  claim before Hoard.new(_, _, budget) { shares.get(Hoard.new.calls.size)?.temp == budget.temp }
+  claim if succeeds {
+    every i, started in result { shares.get(i)?.temp == started.budget.temp }
+  }
+
   indexes = scan.targets.map(target => target.bound)
   ways = indexes.map(index => {
     feed.between(scan.source.definition, index.definition)
@@ -90,6 +96,8 @@ pub fn start(editor: Editor, source: Source, scan: Scan, shares: [Budget]) -> Li
   total_weight = samples.sum(sample => (sample?.bytes else 0) + 1)
   var jobs = List<Job>(), works = List<Work>(), plans = List<(Slices?, Budget)>()
   for i, index in indexes {
+    invariant plans.size == i and every k, plan in plans { shares.get(k)?.temp == plan.1.temp }
+
     weight = (samples[i]?.bytes else 0) + 1
     budget = Budget { memory: Int(i128(room) * weight / total_weight), temp: shares[i].temp }
     sliced =
@@ -120,6 +128,8 @@ pub fn start(editor: Editor, source: Source, scan: Scan, shares: [Budget]) -> Li
 
   var started = List<Started>()
   for i, work in take read_source(editor, source, jobs, works) {
+    invariant started.size == i and every k, each in started { plans.get(k)?.1 == each.budget }
+
     if jobs[i].recipe.chooses_all() and work.chosen_count != scan.source.entry_count {
       panic("a scan reads each row of its source once")
     }
@@ -222,6 +232,11 @@ pub fn Started.finish(
   source: Source,
   on_rescan: fn() fails io.Error,
 ) -> (Outcome, Size) {
+  // A slice gets the index's share only once the last slice has given it back.
+  claim before Hoard.new(_, _, share) {
+    share == old @budget and Hoard.discard.calls.size == Hoard.new.calls.size + 1
+  }
+
   Started { index, job: first_job, work, slices: sliced, budget } = take self
   Work { writer: first_writer, hoard: first_hoard, chosen_count } = take work
   var job = first_job, writer = first_writer, temp_peak = first_hoard.spilled_size()

@@ -34,6 +34,8 @@ pub type Hoard {
 }
 
 pub fn Hoard.new(index: Str, bucket_count: Size, budget: Budget) -> Hoard {
+  claim result.spill.allowance == budget.temp and result.spill.size == 0
+
   Hoard {
     memory: budget.memory,
     spill: Spill { file: "{index}.runs", allowance: budget.temp },

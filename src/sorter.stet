@@ -54,6 +54,8 @@ pub type Sorter {
 }
 
 pub fn Sorter.new(index: Str, budget: Budget) -> Sorter {
+  claim result.runs.allowance == budget.temp
+
   Sorter {
     memory: budget.memory,
     buffer: SortBuffer(),
