@@ -64,7 +64,6 @@ fn each_scan<E>(
 
   var waiting = planner.in_build_order(requests)
   while waiting.size > 0 {
-    invariant every request in waiting { requests.has(request) }
     invariant every request in requests { waiting.has(request) or is_scanned(request) }
 
     scan = if settings.direct {
@@ -79,6 +78,7 @@ fn each_scan<E>(
   }
 }
 
+// A claim can name the calls of a function, but not those of a closure.
 fn call_run<E>(scan: Scan, edit catalog: List<Summary>, run: fn(Scan, edit List<Summary>) fails E) {
   run(scan, edit catalog)
 }
@@ -101,10 +101,6 @@ proof fn takes_turns(scan: Scan, waiting: [Request]) {
       other.priority <= target.request.priority
         or any k in 0..i { scan.targets[k].request == other }
     }
-  }
-
-  prove every i, target in scan.targets {
-    scan.targets.map(each => each.request)[i] == target.request
   }
 }
 
@@ -172,6 +168,7 @@ fn count(edit totals: Totals, event: Event) {
   }
 }
 
+// This is here for claims to name, as `call_run` is.
 fn tell_finished(index: Definition, take outcome: Outcome, tell: fn(take Event) fails io.Error) {
   tell(:finished(index, outcome))
 }

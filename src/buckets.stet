@@ -63,7 +63,6 @@ pub fn Splitters.new(take splitters: List<List<u64>>) -> Splitters {
     every j in 0..k { firsts[j] <= firsts[k] }
   }
 
-  prove firsts == firsts_of(splitters)
   prove every plane_count: Size {
     if are_sorted(splitters, plane_count) { is_ordered }
   } by {
@@ -79,7 +78,6 @@ pub fn Splitters.new(take splitters: List<List<u64>>) -> Splitters {
   prove every first in firsts {
     if are_aligned { (first -% low) & low_bits(shift) == 0 }
   } by {
-    prove firsts.map(each => (each -% low).trailing_zeros()).has((first -% low).trailing_zeros())
     zeros_align(first -% low, shift)
   }
 
@@ -131,13 +129,8 @@ fn Splitters.classify(self, given: Entries, edit counts: Counts) -> List<u32> {
   cells = @cells[..]
   if @are_aligned {
     for i, edit place in found {
-      invariant found[i..] == looked_up[i..]
       invariant if is_valid {
         every at in 0..i { is_bucket(@splitters, given.words(at), found[at]) }
-      }
-
-      prove if is_valid { is_bucket(@splitters, given.words(i), cells[place]) } by {
-        cell_bounds(self, given.words(i), place)
       }
 
       place = cells[place]

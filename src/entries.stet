@@ -103,10 +103,6 @@ pub fn Entries.is_before(self, a: Size, b: Size) -> Bool {
   for i, plane in @planes {
     invariant every k in 0..i { @words(a)[k] == @words(b)[k] }
 
-    prove if a < plane.size and b < plane.size {
-      @words(a)[i] == plane[a] and @words(b)[i] == plane[b]
-    }
-
     if plane[a] != plane[b] { return plane[a] < plane[b] }
   }
 
@@ -172,6 +168,8 @@ pub fn Entries.sort(edit self, start: Size, end: Size, key: Boundary, edit scrat
   if end - start <= max_insertion_count { return @sort_few(start, end) }
   for plane in 0..key.plane + 1 {
     invariant identical(self, old self)
+
+    // A plane is passed over only if its words are all the same, so it needn't be rearranged.
     invariant plane > key.plane or every k in 0..plane { @is_flat(k, start, end) }
 
     shift = if plane == key.plane { key.shift } else { 0 }
@@ -212,17 +210,7 @@ inline fn Entries.rearrange(
   claim if (old self).is_whole() { @is_reordering(old self, start, end) }
 
   spec order = positions_in(tags, position_width)
-  proof flat_planes_stay(self, first_plane, start, end, order)
   for plane in first_plane..@planes.size {
-    invariant @planes.size == old @planes.size
-    invariant every k, words in @planes {
-      if k < plane {
-        is_moved(words, (old @planes)[k], start, order)
-      } else {
-        words == (old @planes)[k]
-      }
-    }
-
     rearrange_words(edit @planes[plane][start..end], tags, position_width, edit spare)
   }
 
@@ -283,8 +271,6 @@ fn Entries.sort_few(edit self, start: Size, end: Size) {
 
     var at = next
     while at > start and @is_before(at, at - 1) {
-      invariant at < end and if (old self).is_whole() { @is_reordering(old self, start, end) }
-
       @swap(at - 1, at)
       at -= 1
     }
@@ -306,10 +292,6 @@ simd fn make_tags(words: [u64], low: u64, shift: Shift, position_width: Shift, e
 
   simd512.enable()
   for i in 0..words.size {
-    invariant if words.size <= 1 << position_width {
-      every k in 0..i { tags[k] & low_bits(position_width) == k }
-    }
-
     proof tag_has_position((words[i] >> shift) -% (low >> shift), position_width, u64(i))
     tags[i] = (((words[i] >> shift) -% (low >> shift)) <<% position_width) | u64(i)
   }
@@ -385,11 +367,10 @@ simd fn sort_by_digit(from: [u64], edit to: [u64], base: u64, shift: Shift, widt
   spec by_digit = Digit { base, shift, width }
   var places = [u32(0); 1 << max_digit_width]
   mask = low_bits(width) & ((1 << max_digit_width) - 1)
-  prove mask == low_bits(width) by { cases width }
+  prove mask == low_bits(width)
   for i, word in from {
     invariant every d in 0..1 << max_digit_width { places[d] == by_digit.among(from[..i], d).size }
 
-    proof one_more_word(by_digit, from, i)
     places[Int(((word -% base) >> shift) & mask)] +%= 1
   }
 
@@ -406,9 +387,10 @@ simd fn sort_by_digit(from: [u64], edit to: [u64], base: u64, shift: Shift, widt
 
   for i, word in from {
     invariant every d in 0..1 << width { places[d] == by_digit.place(from, i, d) }
+
+    // The words so far are at the starts of their digits' places, in the order that they came.
     invariant by_digit.has_placed(from, i, to)
 
-    proof one_more_word(by_digit, from, i)
     proof one_more_placed(by_digit, from, i, to)
     digit = Int(((word -% base) >> shift) & mask)
     place = places[digit]

@@ -85,9 +85,7 @@ fn presorted_count(source_key: [Part], target: Definition) -> Size {
   arriving = source_key.filter(part => not filter.fixes(target.filter, part.column))
   var matched = 0, count = 0
   for i, part in target.key {
-    invariant count <= i and 0 <= matched <= arriving.size
     invariant unfixed(target.key[..i], target) == arriving[..matched]
-    invariant unfixed(target.key[..count], target) == arriving[..matched]
 
     if filter.fixes(target.filter, part.column) { continue }
     if arriving.get(matched) != part { break }

@@ -86,7 +86,6 @@ fn Shape.check(self, entries: Entries) -> Size? {
   key_start = if key.plane == 0 { key } else { Boundary { plane: 0, shift: 0 } }
   var from = 0, words = List<u64>()
   while entries.find_tie(from, entries.count(), key_start) is some((first, after)) {
-    invariant from <= entries.count()
     invariant every at in 1..min(from + 1, entries.count()) { not @clashes_at(entries, at) }
 
     for at in first + 1..after {
@@ -108,12 +107,7 @@ simd fn is_rising(words: [u64]) -> Bool {
 
   simd512.enable()
   var falls: u64 = 0
-  for i in 1..words.size {
-    invariant (falls == 0) == every k in 1..i { words[k - 1] < words[k] }
-
-    falls |= u64(words[i] <= words[i - 1])
-  }
-
+  for i in 1..words.size { falls |= u64(words[i] <= words[i - 1]) }
   falls == 0
 }
 

@@ -129,7 +129,6 @@ pub fn of_index(index: Definition, codings: [Coding]) -> Layout {
   var placed = List<Field>(), start: Size = 0
   for i, part in parts {
     invariant start <= lanes.size and placed.flat_map(field => field.lanes) == lanes[..start]
-    invariant placed.map(field => field.part) == parts[..i]
 
     end = start + widths[i].size
     placed.push(Field { part, coding: codings[part.column], lanes: lanes[start..end] })
@@ -145,8 +144,7 @@ fn lanes_for(widths: [Int]) -> (List<Lane>, Size) {
   claim result.0.size == widths.size and every i, lane in result.0 { lane.width >= widths[i] }
 
   var lanes = List<Lane>(), used: List<Int> = [0]
-  for i, needed in widths {
-    invariant lanes.size == i and every k, lane in lanes { lane.width >= widths[k] }
+  for needed in widths {
     invariant used.size > 0 and are_in_order(lanes)
     invariant every lane in lanes {
       lane.plane < used.size and lane.shift >= 64 - used[lane.plane]

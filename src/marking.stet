@@ -23,7 +23,6 @@ pub fn all_marks(count: Size) -> List<u64> {
   claim every row in 0..64 * result.size { is_marked(result, row) == (row < count) }
 
   var marks = List.filled(count.ceil_div(64), u64.max_value())
-  proof low_bits_are_set(count % 64)
   if count % 64 > 0 { marks[marks.size - 1] = low_bits(count % 64) }
   marks
 }
@@ -42,7 +41,6 @@ pub inline fn mark_if(passes: Bool, row: Size, edit marks: [u64]) {
     is_marked(marks, other) == (is_marked(old marks, other) or (passes and other == row))
   }
 
-  proof set_bit_if(marks.get(row / 64) else 0, row % 64, passes)
   marks[row / 64] |= u64(passes) << (row % 64)
 }
 
@@ -86,7 +84,6 @@ pub simd fn positions_of(marks: [u64]) -> List<u32> {
     invariant count == marked_rows(marks[..i]).size
     invariant every k, row in marked_rows(marks[..i]) { positions.get(k) is some(at) and at == row }
 
-    prove marks[..i + 1][..i] == marks[..i]
     put_positions(mark, u32(64 * i), edit positions[count..])
     count += mark.count_ones()
   }

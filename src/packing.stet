@@ -29,12 +29,7 @@ pub simd fn range_of(numbers: [u64]) -> (u64, u64) {
 
   var lows = [u64.max_value(); 8], highs = [u64(0); 8], at: Size = 0
   while at + 8 <= numbers.size {
-    invariant at % 8 == 0 and at <= numbers.size
-    invariant every i in 0..at { lows[i % 8] <= numbers[i] <= highs[i % 8] }
-
     for k in 0..8 {
-      invariant every i in 0..at + k { lows[i % 8] <= numbers[i] <= highs[i % 8] }
-
       lows[k] = min(lows[k], numbers[at + k])
       highs[k] = max(highs[k], numbers[at + k])
     }
@@ -43,12 +38,7 @@ pub simd fn range_of(numbers: [u64]) -> (u64, u64) {
   }
 
   var low = u64.max_value(), high: u64 = 0
-  for k in 0..8 {
-    invariant every i in 0..k { low <= lows[i] and highs[i] <= high }
-
-    (low, high) = (min(low, lows[k]), max(high, highs[k]))
-  }
-
+  for k in 0..8 { (low, high) = (min(low, lows[k]), max(high, highs[k])) }
   for number in numbers[at..] { (low, high) = (min(low, number), max(high, number)) }
   (low, high)
 }
@@ -75,16 +65,10 @@ pub fn put(edit out: List<u8>, numbers: [u64]) {
   spec start = out.size
   var from: Size = 0
   while from < numbers.size {
-    invariant from <= numbers.size
-      and (old out).is_prefix_of(out)
-      and is_packed(out[start..], numbers[..from])
-
     end = min(from + group_size, numbers.size)
     spec before = out
     put_group(edit out, numbers[from..end])
     proof one_more_group(before[start..], numbers[..from], out[before.size..], numbers[from..end])
-    prove before[start..] + out[before.size..] == out[start..]
-    prove numbers[..from] + numbers[from..end] == numbers[..end]
     from = end
   }
 }
@@ -95,17 +79,12 @@ fn put_group(edit out: List<u8>, numbers: [u64]) {
 
   (low, high) = range_of(numbers)
   width = (high - low).bit_width()
-  prove fits(numbers, low, width)
   at = out.size
   out.grow_by(header_size + body_size(numbers.size, width), 0)
   out.store_le16(at, u16(numbers.size))
   out[at + 2] = u8(width)
   out.store_le64(at + 3, low)
   if width > 0 { pack(numbers, low, width, edit out[at + header_size..]) }
-  prove out[at..][header_size..] == out[at + header_size..]
-  prove out[at..].load_le16(0) == numbers.size
-    and out[at..].load_le64(3) == low
-    and out[at..][2] == width
 }
 
 simd fn pack(numbers: [u64], low: u64, width: Int, edit body: [u8]) {
@@ -119,8 +98,11 @@ simd fn pack(numbers: [u64], low: u64, width: Int, edit body: [u8]) {
     spec done = from / 8
 
     invariant from % 8 == 0 and from < numbers.size + 8 and at % row_size == 0
-    invariant 0 <= filled < 64 and at + filled == done * width
-    invariant has_rows(body, numbers, low, width, done, at / row_size)
+
+    // Each stream has `done` numbers, in the rows before `at` and in `filled` bits of the next.
+    invariant 0 <= filled < 64
+      and at + filled == done * width
+      and has_rows(body, numbers, low, width, done, at / row_size)
     invariant every k in 0..8 {
       pending[k] == word_of(numbers, low, width, done, at / row_size, k)
     }
@@ -140,7 +122,6 @@ simd fn pack(numbers: [u64], low: u64, width: Int, edit body: [u8]) {
     }
 
     store_row(edit body, at, pending)
-    prove has_rows(body, numbers, low, width, done + 1, at / row_size + 1)
     is_full = filled + width >= 64
     for k in 0..8 {
       pending[k] = if is_full { row[k] >> 1 >> (63 - filled) } else { pending[k] }
@@ -202,7 +183,6 @@ fn read_onto(bytes: [u8], edit at: Size, count: Size, lowered: u64, edit out: Li
   while out.size < end {
     spec done = out.size - old out.size
 
-    invariant done >= 0
     invariant every packed: List<u64>, last: Size {
       if packed.size == count
           and old at <= last <= bytes.size
@@ -279,10 +259,6 @@ simd fn unpack(body: [u8], low: u64, width: Int, count: Size, edit out: List<u64
     second = body[next_at..next_at + row_size]
     var row: Row = [0; 8]
     for k in 0..8 {
-      invariant every j in 0..k { row[j] == distance_in(body, width, i, j) +% low }
-
-      prove first.load_le64(8 * k) == word_in(body, at + 8 * k)
-        and second.load_le64(8 * k) == word_in(body, next_at + 8 * k)
       bits = (first.load_le64(8 * k) >> shift) | (second.load_le64(8 * k) <<% 1 <<% (63 - shift))
       row[k] = (bits & mask) +% low
     }
@@ -311,7 +287,6 @@ pub fn put_rising(edit out: List<u8>, numbers: [u64]) {
   var steps = [u64(0); group_size], from: Size = 1
   while from < numbers.size {
     invariant 1 <= from <= numbers.size and head.is_prefix_of(out)
-    invariant is_packed(out[head.size..], steps_of(numbers)[..from - 1])
 
     count = min(group_size, numbers.size - from)
     subtract(numbers[from..from + count], numbers[from - 1..from - 1 + count], edit steps[..count])
@@ -323,12 +298,9 @@ pub fn put_rising(edit out: List<u8>, numbers: [u64]) {
       out[before.size..],
       steps[..count],
     )
-    prove before[head.size..] + out[before.size..] == out[head.size..]
     prove steps_of(numbers)[..from - 1] + steps[..count] == steps_of(numbers)[..from + count - 1]
     from += count
   }
-
-  prove out[old out.size..][8..] == out[head.size..]
 }
 
 simd fn subtract(later: [u64], earlier: [u64], edit steps: [u64]) {
@@ -352,16 +324,6 @@ pub fn read_rising(bytes: [u8], edit at: Size, count: Size) -> List<u64> {
   var numbers: List<u64> = [bytes.load_le64(at)]
   at += 8
   read_onto(bytes, edit at, count - 1, 0, edit numbers)
-  prove every packed: List<u64>, end: Size {
-    if packed.size == count
-        and old at <= end <= bytes.size
-        and is_packed_rising(bytes[old at..end], packed) {
-      numbers == [packed[0]] + steps_of(packed) and at == end
-    }
-  } by {
-    prove bytes[old at..end][8..] == bytes[old at + 8..end]
-  }
-
   add_up(edit numbers)
   numbers
 }

@@ -77,7 +77,6 @@ fn passing_codes(test: Test, coding: Coding, dictionary: Dictionary) -> List<Ran
     }
 
     high = if starts.get(i + 1) is some(next) { next - 1 } else { highest }
-    prove every code in Int(low) + 1..high + 1 { not starts.has(u64(code)) }
     prove if coding.keeps_order(dictionary) {
       every code in Int(low)..high + 1 {
         accepts_code(test, coding, dictionary, code) == accepts_code(test, coding, dictionary, low)
@@ -182,7 +181,6 @@ fn first_code(coding: Coding, dictionary: Dictionary, value: [u8], is_inclusive:
   while low < high {
     invariant low <= high <= coding.top()
       and reaches(field_at(coding, dictionary, high), value, is_inclusive)
-    invariant low == 0 or not reaches(field_at(coding, dictionary, low - 1), value, is_inclusive)
 
     middle = low + (high - low) / 2
     if is_high_enough(field_of(middle, coding, dictionary), value, is_inclusive) {

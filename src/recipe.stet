@@ -55,10 +55,7 @@ pub fn Recipe.new(way: Feed, source: Layout, target: Layout, decoders: [Decoder?
   claim every i, check in way.checks { result.checks[i].is_for(check, source, decoders) }
 
   var checks = List<Check>()
-  for i, check in way.checks {
-    invariant checks.size == i
-      and every k in 0..i { checks[k].is_for(way.checks[k], source, decoders) }
-
+  for check in way.checks {
     field = source.fields[check.pick.position]
     test = check.condition.test
     decoder = decoders[field.part.column] else panic("a tested column is being read")
@@ -85,12 +82,10 @@ fn moves_for(picks: [Pick], source: Layout, target: Layout) -> List<Move> {
     spec earlier = target.fields[..i].flat_map(each => each.lanes)
 
     invariant moves.map(move => move.to) == earlier
-    invariant every move in moves { is_picked(move, picks, source, target) }
 
     pick = picks[i]
     for k, to in field.lanes {
       invariant moves.map(move => move.to) == earlier + field.lanes[..k]
-      invariant every move in moves { is_picked(move, picks, source, target) }
 
       moves.push(Move { from: source.fields[pick.position].lanes[k], to, flip: pick.flip })
     }
@@ -176,7 +171,6 @@ pub proof fn codes_are_kept(recipe: Recipe, words: [u64], plane_count: Size) {
 
   claim layout.is_made_of(recipe.moves.map(move => move.to), made)
 
-  prove recipe.moves[..recipe.moves.size] == recipe.moves
   prove every plane, word in made {
     every bit in 0..64 {
       not has_bit(word, bit)
@@ -207,7 +201,6 @@ inline fn Recipe.add_all(self, source: Entries, start: Size, end: Size, edit out
 
   at = out.count()
   for done, move in @moves {
-    invariant out.planes.size == was.size
     invariant every plane, words in out.planes {
       if not is_whole {
         true
@@ -221,13 +214,10 @@ inline fn Recipe.add_all(self, source: Entries, start: Size, end: Size, edit out
       }
     }
 
-    prove @moves[..done + 1][..done] == @moves[..done]
     from = source.planes[move.from.plane][start..end]
     edit to = out.planes[move.to.plane]
     if to.size == at { push_all(move, from, edit to) } else { move_all(move, from, edit to[at..]) }
   }
-
-  prove @moves[..@moves.size] == @moves
 }
 
 inline fn Recipe.add_chosen(
@@ -250,7 +240,6 @@ inline fn Recipe.add_chosen(
   at = out.count()
   for edit plane in out.planes { plane.grow_by(chosen.size, 0) }
   for done, move in @moves {
-    invariant out.planes.size == was.size
     invariant every plane, words in out.planes {
       if is_whole {
         words
@@ -259,7 +248,6 @@ inline fn Recipe.add_chosen(
       }
     }
 
-    prove @moves[..done + 1][..done] == @moves[..done]
     move_chosen(
       move,
       source.planes[move.from.plane][start..end],
@@ -267,8 +255,6 @@ inline fn Recipe.add_chosen(
       edit out.planes[move.to.plane][at..],
     )
   }
-
-  prove @moves[..@moves.size] == @moves
 }
 
 // The parts of a move that a loop needs.
@@ -321,7 +307,6 @@ fn Recipe.choose(self, source: Entries, start: Size, end: Size) -> List<u32> {
 
   var marks = all_marks(end - start)
   for done, check in @checks {
-    invariant marks.size == (end - start).ceil_div(64)
     invariant every row in end - start..64 * marks.size { not is_marked(marks, row) }
     invariant every row in 0..end - start {
       spec words = source.words(start + row)

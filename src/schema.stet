@@ -82,13 +82,9 @@ pub proof fn entries_sort_as_rows_do(
   (rest_a, rest_b) = (fields_of(key[1..], a) + after_a, fields_of(key[1..], b) + after_b)
   (field_a, field_b) =
     (fields.stored_as(x, key[0].descending), fields.stored_as(y, key[0].descending))
-  prove fields_of(key, a) + after_a == field_a + rest_a
-  prove fields_of(key, b) + after_b == field_b + rest_b
   if x == y {
     entries_sort_as_rows_do(key[1..], a, b, after_a, after_b)
     less_past(field_a + rest_a, field_b + rest_b, field_a.size)
-    prove (field_a + rest_a)[field_a.size..] == rest_a
-      and (field_b + rest_b)[field_a.size..] == rest_b
   } else if key[0].descending {
     fields.sort_as_values_do(y, x, rest_b, rest_a)
   } else {

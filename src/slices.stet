@@ -102,20 +102,8 @@ pub fn Slices.slice(self, number: Size) -> Slice {
 
   start = number * @bucket_count / @count
   end = (number + 1) * @bucket_count / @count
-  prove start < end <= @bucket_count
   first = Int(start > 0)
   splitters = copy @splitters[start - first..min(end, @splitters.size)]
-  prove every words: List<u64>, bucket: Size, own: Size {
-    if is_bucket(@splitters, words, bucket) and is_bucket(splitters, words, own) {
-      own == (bucket - (start - first)).clamp(0, splitters.size)
-    }
-  } by {
-    if own > 0 {
-      prove splitters[own - 1] == @splitters[start - first + own - 1]
-    }
-
-    if own < splitters.size { prove splitters[own] == @splitters[start - first + own] }
-  }
 
   Slice { splitters: Splitters(splitters), first, end: first + end - start }
 }

@@ -43,17 +43,6 @@ spec fn has_same_entries(a: [Slot], b: [Slot]) -> Bool {
   }
 }
 
-proof fn same_around(a: [Slot], b: [Slot], start: Int, end: Int) {
-  require 0 <= start <= end <= a.size,
-    a.size == b.size,
-    a[..start] == b[..start],
-    a[end..] == b[end..]
-  require has_same_entries(a[start..end], b[start..end])
-  claim has_same_entries(a, b)
-
-  prove a == a[..start] + a[start..end] + a[end..] and b == b[..start] + b[start..end] + b[end..]
-}
-
 // Visits the first `count` entries.
 pub fn SortBuffer.each_entry<E>(self, count: Size, visit: fn([u8]) fails E) {
   for i, slot in @slots[..count] {
@@ -123,11 +112,7 @@ fn sort(edit slots: [Slot], records: [u8], depth: Size) {
     bounds.push(end)
   }
 
-  parallel.parts(edit slots, bounds, (_, edit part) => {
-    invariant has_same_entries(slots, old slots)
-
-    sort_ties(edit part, records, depth + 8)
-  })
+  parallel.parts(edit slots, bounds, (_, edit part) => { sort_ties(edit part, records, depth + 8) })
 }
 
 // Sorts each stretch of slots that have the same word, by their entries' bytes from `depth` on.
@@ -136,21 +121,15 @@ fn sort_ties(edit slots: [Slot], records: [u8], depth: Size) {
 
   var start = 0
   while start < slots.size {
-    invariant has_same_entries(slots, old slots)
-
     end = end_of_tie(slots, start)
     if end - start > 1 {
       for i in start..end {
-        invariant has_same_entries(slots, old slots)
-
         if slots.get(i + 8) is some(later) { records.prefetch(later.at) }
         entry = entry_of(slots[i], records)
         slots[i].word = word_of(entry[min(depth, entry.size)..])
       }
 
-      spec before = slots
       sort(edit slots[start..end], records, depth)
-      proof same_around(slots, before, start, end)
     }
 
     start = end

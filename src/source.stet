@@ -132,18 +132,6 @@ pub fn Source.may_suit(self, stretch: Stretch, recipe: Recipe) -> Bool {
   last = if stretch.end < index.block_count() { some(index.first(stretch.end)) } else { none }
   first_block = max(stretch.first - 1, 0)
   (leading, first) = (index.layout.fields[0].lanes[0], index.first(first_block))
-  prove every all: List<List<u64>>, at: Size {
-    if is_sorted_as(index, all)
-        and first_block * entries_per_block <= at < min(stretch.end * entries_per_block, all.size) {
-      leading.in_entry(first) <= leading.in_entry(all[at])
-        and (if last is some(words) { leading.in_entry(all[at]) <= leading.in_entry(words) })
-    }
-  } by {
-    prove index.begins_with(first_block, all[first_block * entries_per_block])
-    prove if last is some(words) {
-      index.begins_with(stretch.end, all[stretch.end * entries_per_block])
-    }
-  }
 
   recipe.may_choose(leading, first, last)
 }

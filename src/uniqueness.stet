@@ -52,9 +52,6 @@ pub fn check(index: Definition, earlier: [u8], later: [u8]) {
         and is_entry_for(index, later, b) {
       not have_same_key(key_of(index), a, b)
     }
-  } by {
-    same_fields(index, key_of(index), a, b, entry)
-    keys_are_together(fields_of(key_of(index), b), entry, earlier, later)
   }
 
   if not index.unique { return }

@@ -37,9 +37,6 @@ proof fn firsts_rise(splitters: [List<u64>], plane_count: Int) {
   spec firsts = firsts_of(splitters)
   claim every k in 0..firsts.size {
     every j in 0..k { firsts[j] <= firsts[k] }
-  } by {
-    prove not is_lower(splitters[k], splitters[j])
-    if plane_count > 0 { prove splitters[j][0] <= splitters[k][0] }
   }
 }
 
@@ -82,11 +79,7 @@ proof fn cell_bounds(finder: Splitters, words: [u64], cell: Int) {
       k >= bucket or splitter[0] < words[0]
     }
   } by {
-    prove firsts_of(finder.splitters)[k] == splitter[0]
-    cells_rise(words[0], splitter[0], finder.low, finder.shift)
-    cells_rise(splitter[0], words[0], finder.low, finder.shift)
     cell_begins(splitter[0], words[0], finder.low, finder.shift)
-    prove if finder.are_aligned { (words[0] < splitter[0]) == (k >= bucket) }
   }
 }
 
@@ -117,9 +110,6 @@ proof fn lower_passes_on(a: [u64], b: [u64], c: [u64], plane: Int) {
   require 0 <= plane <= a.size, every i in 0..plane { a[i] == b[i] and b[i] == c[i] }
   decreases a.size - plane
   claim is_lower(a, c)
-
-  prove plane < a.size
-  prove a[plane] <= b[plane] and b[plane] <= c[plane]
 
   if a[plane] == c[plane] { lower_passes_on(a, b, c, plane + 1) }
 }

@@ -5,7 +5,6 @@ proof fn ints_rise(low: Int, high: Int) {
   require Int.min_value() <= low <= high <= Int.max_value()
   claim fields.is_no_later(fields.field_of(:int(low)), fields.field_of(:int(high)))
 
-  fields.sort_as_values_do(:int(low), :null, [], [])
   if low < high { fields.sort_as_values_do(:int(low), :int(high), [], []) }
 }
 
@@ -19,14 +18,11 @@ proof fn spellings_rise(spelling: Spelling, low: u64, high: u64) {
   low_bytes(low, size)
   low_bytes(high, size)
   big_endian_order(b, a)
-  prove spelling.bytes_for([low]) == prefix + a and spelling.bytes_for([high]) == prefix + b
-  less_past(prefix + b, prefix + a, prefix.size)
-  prove (prefix + a)[prefix.size..] == a and (prefix + b)[prefix.size..] == b
 }
 
 proof fn low_bytes(code: u64, size: Int) {
   require 1 <= size <= 8, code < 1 << (8 * size)
-  claim big_endian(code.be_bytes()[8 - size..]) == code by { cases size }
+  claim big_endian(code.be_bytes()[8 - size..]) == code
 }
 
 proof fn ends_keep_order(low: [u8], high: [u8]) {
@@ -37,8 +33,6 @@ proof fn ends_keep_order(low: [u8], high: [u8]) {
   if low.size > 0 and low[0] == high[0] and low[0] != 0 {
     less_past(high, low, 1)
     ends_keep_order(low[1..], high[1..])
-    prove (up_to_end(low) + [0])[1..] == up_to_end(low[1..]) + [0]
     prove (up_to_end(high) + [0])[1..] == up_to_end(high[1..]) + [0]
-    less_past(up_to_end(high) + [0], up_to_end(low) + [0], 1)
   }
 }

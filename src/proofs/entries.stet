@@ -48,23 +48,11 @@ spec fn Digit.has_placed(self, from: [u64], done: Int, to: [u64]) -> Bool {
   }
 }
 
-proof fn one_more_word(by_digit: Digit, from: [u64], at: Int) {
-  require 0 <= at < from.size
-  claim every digit: Int {
-    by_digit.among(from[..at + 1], digit)
-      == by_digit.among(from[..at], digit)
-        + if by_digit.in_word(from[at]) == digit { [from[at]] } else { [] }
-  }
-
-  prove from[..at + 1] == from[..at] + [from[at]]
-}
-
 proof fn places_rise(by_digit: Digit, from: [u64], done: Int, low: Int, high: Int) {
   require 0 <= low < high, 0 <= done <= from.size
   claim by_digit.place(from, done, low) <= by_digit.below(from, high).size
 
   prove from == from[..done] + from[done..]
-  prove by_digit.place(from, done, low) <= by_digit.below(from, low + 1).size
 }
 
 proof fn one_more_placed(by_digit: Digit, from: [u64], at: Int, to: [u64]) {
@@ -77,7 +65,6 @@ proof fn one_more_placed(by_digit: Digit, from: [u64], at: Int, to: [u64]) {
   claim place < to.size and by_digit.has_placed(from, at + 1, to.with_item_at(place, from[at]))
 
   own = by_digit.in_word(from[at])
-  one_more_word(by_digit, from, at)
   places_rise(by_digit, from, at + 1, own, own + 1)
   prove every digit in 0..1 << by_digit.width {
     every k, word in by_digit.among(from[..at + 1], digit) {
@@ -96,18 +83,7 @@ proof fn placed_below(by_digit: Digit, from: [u64], to: [u64], digit: Int) {
   decreases digit
   claim by_digit.below(from, digit).is_prefix_of(to)
 
-  prove from[..from.size] == from
-
-  if digit > 0 {
-    placed_below(by_digit, from, to, digit - 1)
-    (lower, last) = (by_digit.below(from, digit - 1), by_digit.among(from, digit - 1))
-    prove every k, word in last { to.get(lower.size + k) == word }
-    if last.size > 0 {
-      prove to.get(lower.size + last.size - 1) == last[last.size - 1]
-    }
-
-    prove to[lower.size..lower.size + last.size] == last
-  }
+  if digit > 0 { placed_below(by_digit, from, to, digit - 1) }
 }
 
 proof fn counts_below(by_digit: Digit, from: [u64], digit: Int, word: u64) {
@@ -131,7 +107,6 @@ proof fn digit_decides(by_digit: Digit, a: u64, b: u64) {
   shifts_add(a, base, shift, width)
   shifts_add(b, base, shift, width)
   low_bits_decide(high_part(a, base, shift), high_part(b, base, shift), width)
-  prove if high_part(a, base, shift) < high_part(b, base, shift) { a < b } by bits
 }
 
 proof fn shifts_add(word: u64, base: u64, shift: Shift, width: Shift) {
@@ -158,7 +133,6 @@ proof fn ties_below(by_digit: Digit, from: [u64], digit: Int) {
   ties_below(by_digit, from, digit - 1)
   (base, end) = (by_digit.base, by_digit.shift + by_digit.width)
   (all, last) = (by_digit.below(from, digit), by_digit.among(from, digit - 1))
-  prove has_ties_in_order(last, base, by_digit.shift)
   prove every j, later in all {
     every i in 0..j {
       all[i] <= later or high_part(all[i], base, end) != high_part(later, base, end)
@@ -215,19 +189,7 @@ proof fn tags_are_positions(tags: [u64], unsorted: [u64], width: Shift) {
   require is_permutation(tags, unsorted), every i, tag in unsorted { tag & low_bits(width) == i }
   claim is_permutation(positions_in(tags, width), range_list(0, unsorted.size))
 
-  permutation_map(tags, unsorted, tag => Int(tag & low_bits(width)))
   prove positions_in(unsorted, width) == range_list(0, unsorted.size)
-}
-
-proof fn flat_planes_stay(entries: Entries, count: Int, start: Int, end: Int, order: [Int]) {
-  require start <= end, is_permutation(order, range_list(0, end - start))
-  require every k in 0..count { entries.is_flat(k, start, end) }
-  claim order.size == end - start
-  claim every k in 0..count {
-    entries.planes.get(k) is some(words) and is_moved(words, words, start, order)
-  }
-
-  prove every from in order { 0 <= from < end - start }
 }
 
 proof fn part_moved(after: Entries, before: Entries, start: Int, end: Int) {
@@ -255,13 +217,7 @@ proof fn planes_moved(after: Entries, before: Entries, start: Int, order: [Int])
 
   if not before.is_whole() { return }
   end = start + order.size
-  prove is_moved(after.planes[0], before.planes[0], start, order)
-  prove every at in start..end { after.words(at) == before.words(start + order[at - start]) }
-  prove every at in 0..before.planes[0].size {
-    start <= at < end or after.words(at) == before.words(at)
-  }
 
-  permutation_map(order, range_list(0, order.size), from => before.words(start + from))
   prove after.listed(start, end) == order.map(from => before.words(start + from))
   prove before.listed(start, end)
     == range_list(0, order.size).map(from => before.words(start + from))
@@ -278,7 +234,6 @@ proof fn one_plane_moved(after: Entries, before: Entries, start: Int, end: Int) 
   claim after.is_reordering(before, start, end)
 
   (sorted, given) = (after.planes[0][start..end], before.planes[0][start..end])
-  permutation_map(sorted, given, word => alone(word))
   prove after.listed(start, end) == sorted.map(word => alone(word))
   prove before.listed(start, end) == given.map(word => alone(word))
   part_moved(after, before, start, end)
@@ -296,9 +251,6 @@ proof fn planes_swapped(after: Entries, before: Entries, a: Size, b: Size) {
 
   if not before.is_whole() { return }
   count = before.planes[0].size
-  prove every at in 0..count {
-    after.words(at) == before.words(if at == a { b } else if at == b { a } else { at })
-  }
 
   prove after.listed(0, count) == before.listed(0, count).swapped(a, b)
 }

@@ -16,7 +16,6 @@ proof fn same_start(source_key: [Part], target: Definition, count: Int) {
     }
   } by {
     fixed_parts_tie(source_key, target, a, b)
-    fixed_parts_tie(target.key[..count], target, a, b)
     start_decides(unfixed(target.key[..count], target), unfixed(source_key, target), a, b)
   }
 }
@@ -28,16 +27,10 @@ proof fn fixed_parts_tie(key: [Part], target: Definition, a: [Value], b: [Value]
 
   part = key.first() else return
   fixed_parts_tie(key[1..], target, a, b)
-  prove key == [part] + key[1..]
   if filter.is_fixed(target.filter, part.column) {
     (x, y, kind) = (value_in(a, part), value_in(b, part), target.columns[part.column].kind)
     fields.are_distinct(x, y, kind)
     fields.are_distinct(y, x, kind)
-    prove x == y
-    prove unfixed(key, target) == unfixed(key[1..], target)
-  } else {
-    prove unfixed(key, target) == [part] + unfixed(key[1..], target)
-    prove unfixed(key, target)[1..] == unfixed(key[1..], target)
   }
 }
 

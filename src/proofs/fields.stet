@@ -35,16 +35,7 @@ proof fn parting_decides(low: [u8], high: [u8], after_low: [u8], after_high: [u8
   claim low + after_low < high + after_high
   claim flipped(high) + after_high < flipped(low) + after_low
 
-  if low[0] == high[0] {
-    less_past(low, high, 1)
-    parting_decides(low[1..], high[1..], after_low, after_high)
-    less_past(low + after_low, high + after_high, 1)
-    less_past(flipped(high) + after_high, flipped(low) + after_low, 1)
-    prove (low + after_low)[1..] == low[1..] + after_low
-    prove (high + after_high)[1..] == high[1..] + after_high
-    prove (flipped(low) + after_low)[1..] == flipped(low[1..]) + after_low
-    prove (flipped(high) + after_high)[1..] == flipped(high[1..]) + after_high
-  }
+  if low[0] == high[0] { parting_decides(low[1..], high[1..], after_low, after_high) }
 }
 
 proof fn fields_part(a: Value, b: Value) {
@@ -58,10 +49,7 @@ proof fn fields_part(a: Value, b: Value) {
 
   if a is :text(x) {
     is_low(x.bytes)
-    if b is :text(y) {
-      is_low(y.bytes)
-      texts_part(x.bytes, y.bytes)
-    }
+    if b is :text(y) { texts_part(x.bytes, y.bytes) }
   }
 }
 
@@ -70,10 +58,7 @@ proof fn is_low(text: [u8]) {
   decreases text.size
   claim every byte in text { byte <= 0xf4 }
 
-  if text.size > 0 {
-    utf8_rest(text)
-    is_low(text[utf8_width(text[0])..])
-  }
+  if text.size > 0 { is_low(text[utf8_width(text[0])..]) }
 }
 
 proof fn texts_part(low: [u8], high: [u8]) {
@@ -85,17 +70,13 @@ proof fn texts_part(low: [u8], high: [u8]) {
     less_past(low, high, 1)
     texts_part(low[1..], high[1..])
     prove text_field(low)[1..] == text_field(low[1..])
-    prove text_field(high)[1..] == text_field(high[1..])
-    less_past(text_field(low), text_field(high), 1)
   }
 }
 
 proof fn size_bounds(number: Int) {
   require Int.min_value() <= number <= Int.max_value()
   claim int_size(number) <= 8
-  claim number >> (8 * int_size(number)) == if number < 0 { -1 } else { 0 } by {
-    cases int_size(number)
-  }
+  claim number >> (8 * int_size(number)) == if number < 0 { -1 } else { 0 }
 }
 
 proof fn counts_rise(low: Int, high: Int) {
@@ -108,17 +89,13 @@ proof fn digits_rise(low: Int, high: Int, size: Int) {
   decreases size
   claim digits_of(low, size) < digits_of(high, size)
 
-  prove size > 0
-
   (x, y) = (low >> (8 * (size - 1)), high >> (8 * (size - 1)))
-  prove x <= y and x >> 8 == y >> 8 by { cases size }
+  prove x <= y and x >> 8 == y >> 8
   if x == y {
     digits_rise(low, high, size - 1)
     prove digits_of(low, size)[1..] == digits_of(low, size - 1)
     prove digits_of(high, size)[1..] == digits_of(high, size - 1)
     less_past(digits_of(low, size), digits_of(high, size), 1)
-  } else {
-    prove digits_of(low, size)[0] < digits_of(high, size)[0]
   }
 }
 
@@ -130,11 +107,7 @@ proof fn ints_part(low: Int, high: Int) {
   size_bounds(high)
   counts_rise(low, high)
   counts_rise(-1 - high, -1 - low)
-  prove int_tag(low) <= int_tag(high)
-  if int_tag(low) == int_tag(high) {
-    digits_rise(low, high, int_size(low))
-    less_past(int_field(low), int_field(high), 1)
-  }
+  if int_tag(low) == int_tag(high) { digits_rise(low, high, int_size(low)) }
 }
 
 // What a reader sees of a field: its first byte, and for a text, where its only end is.

@@ -6,10 +6,6 @@ pub proof fn bit_in_lane(lane: Lane, word: u64, bit: Shift) {
     == (bit < lane.width and has_bit(word, lane.shift + bit)) by bits
 }
 
-proof fn bit_above(word: u64, shift: Shift, bit: Shift) {
-  claim has_bit(word >> shift, bit) == has_bit(word, shift + bit) by bits
-}
-
 proof fn same_bit(lanes: [Lane], a: [u64], b: [u64], at: Size, plane: Size, bit: Shift) {
   require at < lanes.size,
     are_in_order(lanes),
@@ -20,12 +16,6 @@ proof fn same_bit(lanes: [Lane], a: [u64], b: [u64], at: Size, plane: Size, bit:
   require plane < lanes[at].plane
     or (plane == lanes[at].plane and bit >= lanes[at].shift + lanes[at].width)
   claim has_bit(a[plane], bit) == has_bit(b[plane], bit)
-
-  if lanes.find_where(lane => lane.has(plane, bit)) is some(i) {
-    prove i < at
-    bit_in_lane(lanes[i], a[plane], bit - lanes[i].shift)
-    bit_in_lane(lanes[i], b[plane], bit - lanes[i].shift)
-  }
 }
 
 proof fn same_above(lanes: [Lane], a: [u64], b: [u64], at: Size) {
@@ -52,12 +42,8 @@ proof fn same_above(lanes: [Lane], a: [u64], b: [u64], at: Size) {
     prove every bit in 0..64 {
       has_bit(a[plane] >> top, bit) == has_bit(b[plane] >> top, bit)
     } by {
-      bit_above(a[plane], top, bit)
-      bit_above(b[plane], top, bit)
       if top + bit < 64 { same_bit(lanes, a, b, at, plane, top + bit) }
     }
-
-    lemmas.same_bits_are_equal(a[plane] >> top, b[plane] >> top)
   }
 }
 

@@ -1,13 +1,6 @@
 // Which rows some marks stand for.
 part of marking
 
-proof fn low_bits_are_set(count: Int) {
-  require 0 <= count < 64
-  claim every k in 0..64 {
-    has_bit(low_bits(count), k) == (k < count) and has_bit(u64.max_value(), k)
-  } by bits
-}
-
 // The bits that are set, from the lowest up.
 spec fn bits_of(word: u64) -> [Int] {
   decreases word

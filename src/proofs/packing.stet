@@ -94,15 +94,7 @@ proof fn rows_ahead_are_empty(
 
   if done > 0 {
     rows_ahead_are_empty(numbers, low, width, done - 1, row, stream)
-    no_spill(distance(numbers, low, 8 * (done - 1) + stream), (done - 1) * width - 64 * row, width)
   }
-}
-
-proof fn no_spill(number: u64, offset: Int, width: Int) {
-  require 0 <= width <= 64, number <= low_bits(width), offset + width <= 0
-  claim part_in(number, offset) == 0
-
-  if offset >= -64 { prove part_in(number, offset) == 0 by bits }
 }
 
 proof fn next_row(
@@ -228,7 +220,6 @@ proof fn body_reads_back(
     word_of(numbers, low, width, done, row, stream),
     word_of(numbers, low, width, done, row + 1, stream),
   )
-  prove (place + 1) * width <= done * width
   stream_reads_back(numbers, low, width, done, place, stream, row, shift)
   prove body.load_le64(8 * (8 * row + stream)) == first
   if row + 1 < row_count(numbers.size, width) {
@@ -252,8 +243,6 @@ proof fn group_reads_back(bytes: [u8], at: Int, end: Int, numbers: [u64], lowere
         distance_in(bytes[at + header_size..end], width, j / 8, j % 8) +% (low -% lowered)
       }
   } by {
-    prove bytes[at..end].load_le64(3) == low
-      and bytes[at..end][header_size..] == bytes[at + header_size..end]
     if width > 0 {
       body_reads_back(bytes[at + header_size..end], numbers, low, width, j / 8, j % 8)
     }
@@ -265,17 +254,9 @@ proof fn one_more_group(bytes: [u8], numbers: [u64], group: [u8], more: [u64]) {
   decreases bytes.size
   claim is_packed(bytes + group, numbers + more)
 
-  if bytes.size == 0 {
-    prove bytes + group == group and numbers + more == more
-    prove group[..group.size] == group and more[..more.size] == more
-    prove is_packed(group[group.size..], more[more.size..])
-  } else {
+  if bytes.size == 0 {} else {
     (count, end) = (Int(bytes.load_le16(0)), size_of_group(bytes))
     one_more_group(bytes[end..], numbers[count..], group, more)
-    prove (bytes + group).load_le16(0) == count and size_of_group(bytes + group) == end
-    prove (bytes + group)[..end] == bytes[..end] and (bytes + group)[end..] == bytes[end..] + group
-    prove (numbers + more)[..count] == numbers[..count]
-      and (numbers + more)[count..] == numbers[count..] + more
   }
 }
 
@@ -288,11 +269,4 @@ proof fn first_group(bytes: [u8], at: Int, last: Int, numbers: [u64], done: Int)
   claim end <= last and done + bytes.load_le16(at) <= numbers.size
   claim is_group(bytes[at..end], numbers[done..done + bytes.load_le16(at)])
   claim is_packed(bytes[end..last], numbers[done + bytes.load_le16(at)..])
-
-  count = Int(bytes.load_le16(at))
-  prove bytes[at..last].load_le16(0) == count and size_of_group(bytes[at..last]) == end - at
-  prove bytes[at..last][..end - at] == bytes[at..end]
-    and bytes[at..last][end - at..] == bytes[end..last]
-  prove numbers[done..][..count] == numbers[done..done + count]
-    and numbers[done..][count..] == numbers[done + count..]
 }

@@ -76,16 +76,6 @@ proof fn first_null(coding: Coding, dictionary: Dictionary, code: Int) {
   require field_at(coding, dictionary, code).first() == 0xff,
     field_at(coding, dictionary, code - 1).first() != 0xff
   claim is_first(coding, dictionary, [0xff], true, code)
-
-  prove every other in 0..coding.top() + 1 {
-    (field_at(coding, dictionary, other).first() == 0xff) == (other >= code)
-  }
-
-  prove every other in 0..coding.top() + 1 {
-    reaches(field_at(coding, dictionary, other), [0xff], true) == (other >= code)
-  } by {
-    nulls_are_last(field_at(coding, dictionary, other))
-  }
 }
 
 proof fn nulls_are_last(field: [u8]) {

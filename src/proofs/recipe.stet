@@ -11,9 +11,7 @@ proof fn ranges_agree(check: Check, words: [u64]) {
 
   if check.ranges is none { return }
   lane = check.field.lanes[0]
-  code = check.field.code_in(words)[0]
   lane_flips(lane, words.get(lane.plane) else 0)
-  prove check.field.code_in(words) == [code] and check.field.stored(code) == lane.in_entry(words)
 }
 
 proof fn lane_flips(lane: Lane, word: u64) {
@@ -37,7 +35,6 @@ proof fn lane_ignores(lane: Lane, other: Lane, word: u64, code: u64) {
   moved = code <<% other.shift
   prove lane.of(word | moved) == lane.of(word) | lane.of(moved) by bits
   prove every bit in 0..64 { has_bit(lane.of(moved), bit) == has_bit(0, bit) } by {
-    layout.bit_in_lane(lane, moved, bit)
     if has_bit(0 | moved, lane.shift + bit) { bit_is_moved(other, 0, code, lane.shift + bit) }
   }
 
@@ -59,11 +56,9 @@ proof fn lane_is_filled(moves: [Move], words: [u64], at: Size, done: Size) {
 
   if done == 0 { return }
   lane_is_filled(moves, words, at, done - 1)
-  prove moves[..done][..done - 1] == moves[..done - 1]
   (last, earlier) = (moves[done - 1], word_from(moves[..done - 1], words, own.to.plane))
   given = words.get(last.from.plane) else 0
   code = last.from.of(if last.flip { ~given } else { given })
-  prove moves.map(move => move.to)[at] == own.to and moves.map(move => move.to)[done - 1] == last.to
   if at == done - 1 {
     lane_takes(own.to, earlier, code)
   } else if last.to.plane == own.to.plane {
