@@ -83,11 +83,12 @@ share. An index's entry is then a word or a few (`layout`, `entries`), and its f
 between them (`index_file`).
 
 A table or an index can feed another if it has the rows and columns (`feed`, `filter`). The `planner`
-picks the cheapest `source` for the most useful index that's left, and lets others join that scan where
-they gain and fit. `coded_scan` makes their entries by a `recipe`, and sorts small groups as it reads
-them. Other entries go to `buckets` that fit in a core's cache, and wait in a `hoard`, which spills if
-it has to. An index that's too large for its budget is built in `slices`. `batch` runs the scans, and
-the `publisher` syncs and renames each file while the next is built.
+picks the cheapest `source` for the most useful index that's left, and lets others join that scan
+where they gain and fit. `coded_scan` makes their entries by a `recipe` (`ranges`, `marking`), and
+sorts small groups as it reads them. Other entries go to `buckets` that fit in a core's cache, and
+wait in a `hoard`, which spills if it has to. An index that's too large for its budget is built in
+`slices`. `batch` runs the scans, and the `publisher` syncs and renames each file while the next is
+built.
 
 Some columns have no coding: texts that are both too many or too long for a dictionary and very uneven
 or long past their shared start, and ints that use the whole range and null as well. An index that uses
@@ -98,29 +99,81 @@ the files of this one.
 
 ## What's proved, and what's tested
 
+The rules are those in NOTES.md. Each proof is about one stage of a build. That the stages are rightly
+joined is only tested, and so is all that reads or writes the blocks of a file.
+
+### 1. An index has exactly the entries of a direct build, in order
 Proved:
-- A source is accepted for an index only if its filter lets through every row that the index's
-  does. The conditions that are left to check then choose exactly the index's rows, and each field is
-  taken from the right column. That a condition means what it does in SQL, that it's rightly turned into
-  ranges of codes, and that useful sources are found at all, is only tested.
-- The planner loses no index, and never schedules one ahead of a more useful one. That the build
-  publishes them in the scheduled order is only tested.
-- The shares of temporary space in a scan add up to no more than the limit, and no run is written
-  that would take an index's recorded total past its share. That the records match the files is only
-  tested.
-- A build removes files only from its scratch folder, and says "published" only after a publishing
-  call has succeeded.
+- Plain fields sort as their values do, in both directions, and so do entries made of them.
+- The codes of an int column stand for its values in order, as do those of texts that are spelled in
+  up to eight bytes. An index's lanes don't overlap, and its entries sort as their lanes do.
+- Each field is taken from the right column of the source, and a coded one reaches its lanes unchanged
+  but for its direction. The part of a key that's taken to be in order already is so in the source.
+- Packed numbers read back.
+- Neither engine's sort in memory loses or repeats an entry. Entries of one word come out in order, if
+  their ties came in order.
+- A source's stretches have each of its blocks once. Given sorted splitters, each entry is given its
+  bucket, and each bucket is in just one slice.
 
-Checked at run time: each entry that's written to an index is greater than the last, and each block
-that's read has the right checksum.
+Checked on every build, which stops with a panic before it would publish the index:
+- Each entry is greater than the last, and there are as many as rows were chosen.
+- A plain index, or a coded one with no conditions left to check, was offered as many rows as its
+  source has. Any other may skip some, so a row that it never saw wouldn't be noticed.
 
-Only tested:
-- A table has the rows of its CSV, and bad CSV is refused. Generated input is compared with a loader
+Only tested: that a table has the rows of its CSV and each value gets the right code; the order of a
+dictionary and of longer spelled texts; the parcels that buckets are stored in; the merge of runs; where
+groups and stretches begin; and turning entries back into CSV.
+
+### 2. A partial index feeds another only if it has every row that's needed
+Proved:
+- A source is accepted only if its filter lets through every row that the index's does, and the
+  conditions that are left to check then choose exactly the index's rows.
+- If a column's codes are in order, a condition's ranges have exactly the codes that pass it, and a coded
+  scan chooses exactly the rows that pass them all. If the source is in order too, no stretch is ruled
+  out that has such a row.
+
+Only tested: that a condition means what it does in SQL, that each index of a shared scan is given the
+stretches that weren't ruled out for it, and that useful sources are found at all.
+
+### 3. A published index is never lost, and nobody sees half of one
+Proved:
+- Only a finished draft can be published. That's a type, which is made only once a draft's ending has
+  been written. An index's builder writes that only if it found no duplicate and its counts agree.
+- A build removes files only from its scratch folder, and says "published" only after that very index
+  was renamed with a sync.
+
+Only tested: that indexes survive a failed uniqueness check, and a kill, a power cut or a disk fault at
+each file operation of a simulated build. A real build is killed too. Commands that run at the same time
+act as if one ran after the other. Each block's checksum is checked as it's read.
+
+### 4. A unique index never has a key twice
+Proved:
+- The plain check fails just when two neighbors have the same values in their keys and no null, and no
+  entry is written without it. In sorted entries, that finds any duplicate.
+- The coded check fails just when two neighbors have the same bits in their keys and no null's code,
+  whether they're in one piece or where two meet. A failure is never forgotten.
+
+Only tested: that equal values get equal codes. A lone duplicate is put at every place in a small index,
+with little memory, and where a large one's blocks and stretches meet.
+
+### 5. Temporary files stay within the limit
+Proved: the shares in a scan add up to no more than the limit, each index is given its own, and nothing
+is spilled that would take its recorded total past that.
+
+Only tested: that the records match the files, and that one scan's files are gone before the next.
+
+### 6. No index is published while a more useful one waits
+Proved: the planner loses no index and schedules none ahead of a more useful one, and each scan finishes
+its indexes in that order.
+
+Checked on every build: the queue to the publisher is outside those proofs, so the publisher keeps its
+own list of what's waiting. It's proved to panic rather than publish an index before each more useful
+one has been reported as published or failed.
+
+### The tests
+- Generated tables, batches and limits are compared with a plain model, and generated CSV with a loader
   that parses a row at a time.
-- Each index has exactly the entries of a direct build, and a unique index is published exactly when
-  it has no duplicate key. Generated tables, batches and limits are compared with a plain model. The
-  forty examples, and generated indexes on a skewed table, are compared with SQLite.
-- Finished indexes survive a failed uniqueness check, and a kill, a power cut or a disk fault at each
-  file operation of a simulated build. A real build is killed too.
-- Commands that run at the same time act as if one ran after the other.
+- The forty examples, generated indexes on a skewed table, shared scans of a large index and unique
+  indexes that fail are compared with SQLite.
 - The first release's files can be read, and feed new indexes.
+- Memory is only measured, by hand, with `slow/memory.py tmp/reindex`.

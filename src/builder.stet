@@ -29,6 +29,8 @@ pub type Builder {
 }
 
 pub fn Builder.new(source: Summary, target: Definition, budget: Budget) -> Builder {
+  claim before Sorter.new(_, share) { share == budget }
+
   Builder {
     name: target.name,
     feed: feed.between(source.definition, target)
