@@ -2,7 +2,6 @@
 //
 // Lanes follow one another from the highest bits down, and none is split between words. Those of a
 // descending field have their bits flipped. So entries sort by their words.
-import lemmas
 import ./coding { Coding }
 import ./entries { Boundary, Shift }
 import ./fields

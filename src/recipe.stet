@@ -1,5 +1,4 @@
 // Makes the coded entries of an index from those of a source, many at a time.
-import lemmas
 import cpu/simd512
 import ./columns { Decoder }
 import ./entries { Entries, Shift }

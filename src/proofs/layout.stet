@@ -6,6 +6,10 @@ pub proof fn bit_in_lane(lane: Lane, word: u64, bit: Shift) {
     == (bit < lane.width and has_bit(word, lane.shift + bit)) by bits
 }
 
+pub proof fn same_bits_are_equal(a: u64, b: u64) {
+  claim if every bit in 0..64 { has_bit(a, bit) == has_bit(b, bit) } { a == b } by bits
+}
+
 proof fn same_bit(lanes: [Lane], a: [u64], b: [u64], at: Size, plane: Size, bit: Shift) {
   require at < lanes.size,
     are_in_order(lanes),
@@ -33,7 +37,7 @@ proof fn same_above(lanes: [Lane], a: [u64], b: [u64], at: Size) {
       same_bit(lanes, a, b, at, earlier, bit)
     }
 
-    lemmas.same_bits_are_equal(a[earlier], b[earlier])
+    same_bits_are_equal(a[earlier], b[earlier])
   }
 
   claim top == 64 or a[plane] >> top == b[plane] >> top

@@ -38,7 +38,7 @@ proof fn lane_ignores(lane: Lane, other: Lane, word: u64, code: u64) {
     if has_bit(0 | moved, lane.shift + bit) { bit_is_moved(other, 0, code, lane.shift + bit) }
   }
 
-  lemmas.same_bits_are_equal(lane.of(moved), 0)
+  layout.same_bits_are_equal(lane.of(moved), 0)
 }
 
 proof fn lane_is_filled(moves: [Move], words: [u64], at: Size, done: Size) {
