@@ -1,9 +1,17 @@
 // Files that someone replaces by hand, as a restore from a backup does.
+import random { Rng }
+import sim
 import server/scenarios { read_file_bytes, run_command, write_file }
 import ./commands { output_of, refusal, with_empty_machine }
 
 fn copy_file(from: Str, to: Str) {
   write_file(to, read_file_bytes(from) else panic("it's there"))
+}
+
+// Whoever has the old file open goes on reading that one.
+fn replace_file(from: Str, to: Str) {
+  scenarios.remove_file(to)
+  copy_file(from, to)
 }
 
 test "an index of a table that was replaced feeds nothing" with scenarios {
@@ -19,5 +27,94 @@ test "an index of a table that was replaced feeds nothing" with scenarios {
     _ = output_of("db drop wide")
     _ = output_of("db build -", narrow)
     expect output_of("db read narrow") == "k,#row,n\nann,1,30\nbob,2,11\ncyd,3,20\n"
+  })
+}
+
+// The first can feed the second.
+table Index | statement: Str {
+  wide      | "CREATE INDEX wide ON t (k, n);"
+  narrow    | "CREATE INDEX narrow ON t (k) INCLUDE (n);"
+}
+
+fn Index.read_from(self, folder: Str) -> scenarios.CommandResult {
+  run_command("{folder} read {@name}")
+}
+
+// Loads a table, and builds each index alone from it.
+fn make_reference(folder: Str, csv: Str) {
+  _ = output_of("{folder} load t - --int n", csv)
+  _ = output_of("{folder} build - --direct", Index.all.map(index => index.statement).join(""))
+}
+
+// Each index in `db` is either not to be had, or as it is in the reference for the table there.
+fn check_indexes_match(reference: Str) {
+  for index in Index.all {
+    found = index.read_from("db")
+    expect (found.exit_code == 2 and found.stdout.is_empty()) or found == index.read_from(reference)
+  }
+}
+
+// Two tables that differ so little that their sizes and codings are often the same.
+fn similar_tables(edit rng: Rng) -> (Text, Text) {
+  long_text = "x".repeat(1100 * rng.below(2))  // This makes the indexes plain.
+  var rows = List.filled_by(2 + rng.below(6), i => "{rng.below(3)},{i},{rng.below(3)}\n")
+  rows.push("{long_text},1,1\n")
+  first = "k,n,other\n{rows.join("")}"
+  var header: Str = "k,n,other"
+  match rng.below(4) {
+    0 => rows.swap(0, 1)
+    1 => rows.push("{rng.below(4)},{rng.below(9)},1\n")
+    2 => rows[1] = "{rng.below(4)},0,1\n"
+    else => header = "other,n,k"
+  }
+
+  (first, "{header}\n{rows.join("")}")
+}
+
+test "whichever file is replaced, no index passes for one of another table" (seed: u32)
+    with scenarios {
+  set_time_limit(120s)
+  var rng = random.new(seed)
+  (first, second) = similar_tables(edit rng)
+  (folder_of_table, folder_of_index) = [("first", "second"), ("second", "first")][rng.below(2)]
+  with_empty_machine(() => {
+    make_reference("first", first)
+    make_reference("second", second)
+    copy_file("{folder_of_table}/t.table", "db/t.table")
+    copy_file("{folder_of_index}/wide.index", "db/wide.index")
+    _ = run_command("db build -", Index.narrow.statement)
+    check_indexes_match(folder_of_table)
+
+    // An index is welcome beside its own table, wherever they came from.
+    copy_file("{folder_of_table}/wide.index", "db/wide.index")
+    _ = output_of("db build -", Index.narrow.statement)
+    for index in Index.all {
+      expect index.read_from("db") == index.read_from(folder_of_table)
+    }
+  })
+}
+
+test "nor does it if a file is replaced at any step of a build" with scenarios {
+  set_time_limit(120s)
+  file = each("t.table", "wide.index")
+  last_row = each("", "{"x".repeat(1100)},1\n")
+  with_empty_machine(() => {
+    for (folder, rows) in [("first", "ann,30\nbo,10\n"), ("second", "bo,31\ncy,11\n")] {
+      make_reference(folder, "k,n\n{rows}{last_row}")
+    }
+
+    for operation in 1..10_000 {
+      for name in ["t.table", "wide.index"] { copy_file("first/{name}", "db/{name}") }
+      (_, replaced) = sim.pause_at_file_operation(
+        operation,
+        1m,
+        () => run_command("db build -", Index.narrow.statement),
+        _ => replace_file("second/{file}", "db/{file}"),
+      )
+
+      if replaced is none { break }
+      check_indexes_match(if file == "t.table" { "second" } else { "first" })
+      _ = run_command("db drop narrow")
+    }
   })
 }
