@@ -9,7 +9,8 @@ SPEC.md is a brief, so these were decided here. The owner may want another answe
   unfinished file doesn't count, since it becomes the index without being copied.
 - **What if one index needs more temporary space than the limit?** It's still built, by reading its
   source several times.
-- **Do tables change?** No. A table is loaded once, as a restore does, so no index can go stale.
+- **Do tables change?** No. A table is loaded once, as a restore does. Its indexes carry its
+  fingerprint, so none goes stale unnoticed if its file is replaced by hand.
 
 ## Rules that must always hold
 1. Every index has exactly the entries that building it alone from its table would give, in order.
@@ -34,6 +35,9 @@ SPEC.md is a brief, so these were decided here. The owner may want another answe
   several that were finished and waiting to be synced.
 - A damaged file stops a build or a listing, which names it. Drop it, and build again. A build reads
   only the columns and blocks that it needs, so it doesn't notice damage in the others.
+- If a table's file is replaced by another's, `build`, `plan`, `list` and reading one of its indexes are
+  refused until those indexes are dropped. For a table that an earlier release loaded, only a change in
+  its columns or their codings is noticed.
 - An index that's up to twice too large for memory takes a second scan and no temporary space, even
   with no limit, since that's quicker than spilling.
 - `load`, `build` and `drop` wait for each other.

@@ -94,8 +94,8 @@ Some columns have no coding: texts that are both too many or too long for a dict
 or long past their shared start, and ints that use the whole range and null as well. An index that uses
 one is *plain*: its entries are bytes (`fields`, `relation`), which a `builder` and a `sorter` put in
 order by merging `runs`. That's many times slower. The first release's files are all plain, and so
-is any index on one of its tables, so load such a table again to get the speed. That release can't read
-the files of this one.
+is any index on one of its tables, so load such a table again to get the speed. Earlier releases can't
+read the files of this one.
 
 ## What's proved, and what's tested
 

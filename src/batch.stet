@@ -195,7 +195,12 @@ fn run_scan(
   shares = planner.divide(budget, scan.targets)
   if not scan.targets[0].bound.is_coded() { return run_plain_scan(editor, scan, shares, tell) }
 
-  from = source.open(editor, scan.source, scan.targets.map(target => target.request.definition))
+  from = source.open(
+    editor,
+    scan.table,
+    scan.source,
+    scan.targets.map(target => target.request.definition),
+  )
   var temp_peak = 0
   for i, started in take coded_scan.start(editor, from, scan, shares) {
     index = scan.targets[i].request.definition
@@ -224,7 +229,7 @@ fn run_plain_scan(
 
   tell(:catch_up)
   columns = scan.targets.flat_map(target => target.request.definition.used_columns())
-  from = records.open(editor.reader(scan.source.definition.name), columns)
+  from = records.open(editor.reader(scan.source), columns)
   var temp_peak = 0
   var builders = List.filled_by(shares.size, i => {
     Builder(scan.source, scan.targets[i].request.definition, shares[i])

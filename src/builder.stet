@@ -36,7 +36,7 @@ pub fn Builder.new(source: Summary, target: Definition, budget: Budget) -> Build
     feed: feed.between(source.definition, target)
       else panic("the source was chosen for this index"),
     sorter: Sorter(target.name, budget),
-    writer: relation.Writer(target),
+    writer: relation.Writer(target, source.fingerprint),
     source_count: source.entry_count,
   }
 }

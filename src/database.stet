@@ -3,8 +3,9 @@
 // A file is written in a scratch folder, and published by one rename when it's complete. So readers
 // need no lock, and whatever a kill leaves behind is in the scratch folder, for the next change to
 // remove.
+import crc
 import io
-import ./blocks { Extent, Loose }
+import ./blocks { Damaged, Extent, Loose }
 import ./refusal { Refusal }
 import ./relation { Ending, Summary }
 
@@ -27,7 +28,29 @@ pub fn Database.role_of(self, name: Str) -> Role? {
   none
 }
 
+// Opens a table, or an index unless it belongs to another table than the one that's here.
 pub fn Database.reader(self, name: Str) -> relation.Reader {
+  reader = @open_file(name)
+  index = reader.summary
+  if not index.definition.is_table() {
+    // An index can be read without its table, which may be missing or damaged.
+    table = some(@open_file(index.definition.table)) catch Refusal(_) | Damaged(_) { none }
+    if table is some(found) { check_built_on(index, found.summary) }
+  }
+
+  reader
+}
+
+fn check_built_on(index: Summary, table: Summary) {
+  if index.was_built_on(table) { return }
+  file = file_name(index.definition.table, :table)
+  fail Refusal {
+    message: "{file} isn't the table that {index.definition.name} was built on, so one of them "
+      + "was replaced",
+  }
+}
+
+fn Database.open_file(self, name: Str) -> relation.Reader {
   role = @role_of(name) else fail no_such_name(name)
   file = @folder.open(file_name(name, role)) catch io.Error { reason: :missing, .. } {
     fail no_such_name(name)
@@ -41,7 +64,15 @@ fn no_such_name(name: Str) -> Refusal {
 }
 
 // Returns the summaries of the tables and then of the indexes, each in order of name.
-pub fn Database.catalog(self) -> List<Summary> { @summaries(:table) + @summaries(:index) }
+pub fn Database.catalog(self) -> List<Summary> {
+  (tables, indexes) = (@summaries(:table), @summaries(:index))
+  for index in indexes {
+    table = tables.first_where(each => each.definition.name == index.definition.table) else continue
+    check_built_on(index, table)
+  }
+
+  tables + indexes
+}
 
 fn Database.summaries(self, role: Role) -> List<Summary> {
   var summaries = List<Summary>()
@@ -112,13 +143,22 @@ pub fn Editor.append_to_draft(self, name: Str, bytes: [u8]) {
 }
 
 // A draft that's written in blocks.
-pub type Draft { pub readonly name: Text, pub readonly size: Size = 0 }
+pub type Draft {
+  pub readonly name: Text,
+  pub readonly size: Size = 0,
+  pub readonly fingerprint: u64 = 0,  // a checksum of its blocks' checksums
+}
 
 pub fn Draft.new(name: Str) -> Draft { Draft { name } }
 
 // Returns where each block went.
 pub fn Draft.add(edit self, editor: Editor, take loose: Loose) -> List<Extent> {
   extents = loose.seal(@size)
+  for extent in extents {
+    end = extent.at + extent.size - @size
+    @fingerprint = crc.crc64(@fingerprint, loose.bytes[end - blocks.checksum_size..end])
+  }
+
   if loose.bytes.size > 0 { editor.append_to_draft(@name, loose.bytes) }
   @size += loose.bytes.size
   extents
@@ -155,13 +195,25 @@ pub fn Editor.sync_draft(self, name: Str) {
   file.sync()
 }
 
-// Opens a table or a finished index, which may still be waiting to be published.
-pub fn Editor.reader(self, name: Str) -> relation.Reader {
-  file = @scratch.open(draft_name(name)) catch io.Error { reason: :missing, .. } {
-    return @database.reader(name)
+// Opens the very table or finished index that a build was planned with. The lock doesn't keep
+// anyone from replacing its file by hand.
+pub fn Editor.reader(self, expected: Summary) -> relation.Reader {
+  claim if succeeds { result.summary == expected }
+
+  name = expected.definition.name
+
+  // An index may still be waiting to be published.
+  reader = relation.Reader(
+    @scratch.open(draft_name(name))
+  ) catch io.Error { reason: :missing, .. } {
+    @database.open_file(name)
   }
 
-  relation.Reader(file)
+  if reader.summary != expected {
+    fail Refusal { message: "{name} was replaced during the build" }
+  }
+
+  reader
 }
 
 // Makes a finished draft visible, and durable.

@@ -22,11 +22,17 @@ const max_small_group_size = 32_768.0
 
 // The most that an index can hold, if it's fed from this source. It's coded if all its columns are.
 pub fn upper_bound(table: Summary, source: Summary, index: Definition) -> Summary {
-  entry_count = source.entry_count
+  (entry_count, fingerprint) = (source.entry_count, table.fingerprint)
   if table.is_coded()
       and index.used_columns().all(column => table.codings[column] is not :uncoded) {
     entry_bytes = entry_count * layout.of_index(index, table.codings).bit_count() / 8
-    return Summary { definition: index, entry_count, entry_bytes, codings: table.codings }
+    return Summary {
+      definition: index,
+      entry_count,
+      entry_bytes,
+      codings: table.codings,
+      fingerprint,
+    }
   }
 
   all_rows_bytes = index.parts().sum(part => table.column_bytes[part.column])
@@ -35,6 +41,7 @@ pub fn upper_bound(table: Summary, source: Summary, index: Definition) -> Summar
     entry_count,
     entry_bytes: min(all_rows_bytes, source.entry_bytes),
     codings: [],
+    fingerprint,
   }
 }
 

@@ -276,11 +276,9 @@ pub fn Writer.finish(
   }
 
   summary = Summary {
-    definition: index.definition,
+    ..index,
     entry_count: @count,
     entry_bytes: @count * @shape.layout.bit_count() / 8,
-    column_bytes: [],
-    codings: index.codings,
   }
 
   :built(@draft.finish(editor, bytes.encode(@directory), summary))

@@ -303,6 +303,7 @@ fn Loader.finish(take self, editor: Editor, take known: List<Known>) -> Finished
     entry_bytes: column_bytes.sum(),
     column_bytes,
     codings,
+    fingerprint: @draft.fingerprint,
   }
 
   @draft.finish(editor, @directory.encode(), summary)

@@ -23,6 +23,7 @@ pub data Target {
 }
 
 pub data Scan {
+  table: Summary,
   source: Summary,
   targets: List<Target>,   // in the order to publish them
   waiting: List<Request>,  // what's left for later scans
@@ -80,7 +81,7 @@ pub fn next_scan(catalog: [Summary], requests: [Request], budget: Budget) -> Sca
     }
   }
 
-  Scan { source: choice.source, targets, waiting }
+  Scan { table: choice.table, source: choice.source, targets, waiting }
 }
 
 // Plans to build just the first request, from its table, as if there were no other indexes.

@@ -21,9 +21,17 @@ pub data Summary {
   entry_bytes: Size = 0,
   column_bytes: List<Size> = [],  // for a table, the most that each column's fields add up to
   codings: List<Coding> = [],     // one for each of the table's columns, unless the file is plain
+  fingerprint: u64 = 0,           // of the table's blocks, or 0 if an earlier release loaded it
 }
 
 pub fn Summary.is_coded(self) -> Bool { @codings.size > 0 }
+
+// An index's rows and codes mean nothing beside any other table, even one of the same name.
+pub fn Summary.was_built_on(self, table: Summary) -> Bool {
+  @fingerprint == table.fingerprint
+    and @definition.columns == table.definition.columns
+    and (not @is_coded() or @codings == table.codings)
+}
 
 Summary is Bytes { is_saved = true }
 
@@ -38,8 +46,8 @@ pub type Writer {
   pub readonly last: List<u8> = [],  // the latest entry
 }
 
-pub fn Writer.new(definition: Definition) -> Writer {
-  Writer { packer: blocks.Packer(block_size), summary: Summary { definition } }
+pub fn Writer.new(definition: Definition, fingerprint: u64) -> Writer {
+  Writer { packer: blocks.Packer(block_size), summary: Summary { definition, fingerprint } }
 }
 
 pub fn Writer.add(edit self, entry: [u8]) {

@@ -10,7 +10,7 @@ fn notes_table() -> Definition {
 
 fn write_notes(notes: [Text]) -> Summary {
   file = io.create_new("notes", none)
-  var writer = Writer(notes_table())
+  var writer = Writer(notes_table(), fingerprint: 1)
   for i, note in notes {
     writer.add(fields.encode(:int(i + 1)) + fields.encode(:text(note)))
   }
@@ -62,7 +62,7 @@ test "a lookup finds every entry with its prefix, wherever the blocks end" {
   padding = List.filled(block_size / 4, u8(7))
   keys: List<u8> = [1, 1, 2, 2, 2, 2, 2, 2, 2, 4, 4, 5, 6]
   file = io.create_new("keys", none)
-  var writer = Writer(notes_table())
+  var writer = Writer(notes_table(), fingerprint: 1)
   for i, key in keys { writer.add(concat([[key, u8(i)], padding])) }
   file.add(writer.finish().bytes)
 

@@ -20,13 +20,12 @@ pub type Source {
 pub data Stretch { first: Size, end: Size }
 
 // Opens the columns that some indexes use.
-pub fn open(editor: Editor, summary: Summary, indexes: [Definition]) -> Source {
+pub fn open(editor: Editor, table: Summary, source: Summary, indexes: [Definition]) -> Source {
   wanted = indexes.flat_map(index => index.used_columns())
   tested = indexes.flat_map(index => index.filter.map(condition => condition.column))
-  definition = summary.definition
-  reader = editor.reader(definition.table)
-  table_layout = layout.of_table(reader.summary.definition, reader.summary.codings, wanted)
-  index = if definition.is_table() { none } else { index_file.open(editor.reader(definition.name)) }
+  reader = editor.reader(table)
+  table_layout = layout.of_table(table.definition, table.codings, wanted)
+  index = if source.definition.is_table() { none } else { index_file.open(editor.reader(source)) }
 
   Source { table: table_file.open(reader, wanted, decoded: tested), table_layout, index }
 }
