@@ -118,3 +118,18 @@ test "nor does it if a file is replaced at any step of a build" with scenarios {
     }
   })
 }
+
+test "a CSV that's exported again while a load waits its turn isn't loaded in part" with scenarios {
+  with_empty_machine(() => {
+    write_file("t.csv", "n\n10\n20\n")
+    (result, _) = sim.pause_at_file_operation(
+      4,  // It has opened the CSV by now, but read none of it.
+      1m,
+      () => run_command("db load t t.csv --int n"),
+      _ => write_file("t.csv", "n\n1000\n2000\n3000\n"),
+    )
+
+    expect result.exit_code == 3 and result.stderr.contains("t.csv")
+    expect run_command("db read t") == refusal("there's no table or index called t")
+  })
+}
