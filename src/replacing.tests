@@ -133,3 +133,51 @@ test "a CSV that's exported again while a load waits its turn isn't loaded in pa
     expect run_command("db read t") == refusal("there's no table or index called t")
   })
 }
+
+type Change = longer | shorter | same_size | replaced
+
+test "whenever a CSV changes, the table has all of one version of it, or isn't made"
+    with scenarios {
+  set_time_limit(120s)
+  change = each(Change.all)
+  row_count = each(3, 300)  // A file of over a megabyte is read in another way.
+  count_after = match change {
+    :longer | :replaced => 2 * row_count
+    :shorter => row_count - 1
+    :same_size => row_count
+  }
+
+  before = "s\n" + "{"a".repeat(4000)}\n".repeat(row_count)
+  after =
+    "s\n" + "{"b".repeat(if change is :same_size { 4000 } else { 4010 })}\n".repeat(count_after)
+  with_empty_machine(() => {
+    write_file("after.csv", after)
+    versions = [("before", before), ("after", after)].map(((folder, csv)) => {
+      _ = output_of("{folder} load t -", csv)
+      output_of("{folder} read t")
+    })
+
+    for operation in 1..10_000 {
+      write_file("t.csv", before)
+      (result, changed) = sim.pause_at_file_operation(
+        operation,
+        1m,
+        () => run_command("db{operation} load t t.csv"),
+        _ => if change is :replaced {
+          replace_file("after.csv", "t.csv")
+        } else {
+          copy_file("after.csv", "t.csv")
+        },
+      )
+
+      found = run_command("db{operation} read t")
+      if result.exit_code == 0 {
+        expect versions.has(found.stdout)
+      } else {
+        expect changed is not none and result.exit_code == 3 and found.exit_code != 0
+      }
+
+      if changed is none { break }
+    }
+  })
+}
