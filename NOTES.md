@@ -28,6 +28,7 @@ SPEC.md is a brief, so these were decided here. The owner may want another answe
 - Names are letters, digits and underscores, up to 240 of them so that they fit in a file's name. Case
   is ignored, and tables and indexes share one set of names.
 - In CSV, a blank line is a row with one null, so it's refused in a table of several columns.
+- A load fails if its file's size or time changes after it's opened, even while it waits its turn.
 - A mistake in any statement refuses the whole batch before any work, and so does a name that already
   exists with another definition. A changed priority isn't another definition.
 - An index that failed its uniqueness check is tried again by each run of its batch.

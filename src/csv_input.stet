@@ -16,22 +16,25 @@ pub fn Chunk.rows(self) -> [u8] { @text[..@size] }
 
 pub fn Chunk.line_count(self) -> Size { @rows().count(byte => byte == '\n') }
 
-pub type Input {
-  reader: io.Reader,
-  file: io.File?,  // A large file is read through this, which saves a copy.
-  file_size: Size,
-  pub readonly at: Size = 0,
-  has_guessed_wrong: Bool = false,
-}
+// A file can be read at any place. It comes with its size and time when it was opened.
+type Origin = file(io.File, io.Stat) | stream(io.Reader)
+
+pub type Input { origin: Origin, pub readonly at: Size = 0, has_guessed_wrong: Bool = false }
 
 // Reads standard input if there's no path.
-pub fn open(path: Path?, min_large_size: Size = 1 << 20) -> Input {
+pub fn open(path: Path?) -> Input {
+  if path is none and io.open_stdin() is some(file) { return of_file(file) }
   reader = io.reader_or_stdin(path)
-  file_size = reader.size() else 0
-  is_large = file_size >= min_large_size and reader.position() == 0
-  file = if is_large and path is some(name) { io.open(name) } else { none }
-  Input { reader, file, file_size }
+  is_whole_file = (reader.size() else 0) > 0 and reader.position() == 0
+  if is_whole_file and path is some(name) { of_file(io.open(name)) } else { of_stream(reader) }
 }
+
+fn of_file(take file: io.File) -> Input {
+  opened = file.stat()
+  Input { origin: :file(file, opened) }
+}
+
+pub fn of_stream(take reader: io.Reader) -> Input { Input { origin: :stream(reader) } }
 
 // Returns one row, or none at the end.
 pub fn Input.next_row(edit self) -> Chunk? {
@@ -55,19 +58,20 @@ const max_guessed_line_size = 8192
 
 // Returns up to `count` guesses at the next chunks, or none if they have to be read in order.
 pub fn Input.guesses(self, size: Size, count: Size) -> List<Guess> {
-  if @file is none or @has_guessed_wrong { return [] }
-  List.filled_by(min(count, max(@file_size - padding - @at, 0) / size), i => {
+  :file(_, opened) = @origin else return []
+  if @has_guessed_wrong { return [] }
+  List.filled_by(min(count, max(opened.size - padding - @at, 0) / size), i => {
     Guess { start: @at + i * size, end: @at + (i + 1) * size }
   })
 }
 
 // Returns none if a line is too long to find its end. The chunk may begin or end inside quotes.
 pub fn Input.read_guess(self, guess: Guess) -> Chunk? {
-  file = @file else panic("only a file has guesses")
+  :file(file, _) = @origin else panic("only a file has guesses")
   earlier_size = min(guess.start, max_guessed_line_size)
-  earlier = file.read_exact(guess.start - earlier_size, earlier_size) else fail file.error(:busy)
+  earlier = file.read_exact(guess.start - earlier_size, earlier_size) else fail file.error(:changed)
   at = guess.start - earlier_size + (try earlier.find_last('\n')) + 1
-  text = file.read_exact(at, guess.end - at + padding) else fail file.error(:busy)
+  text = file.read_exact(at, guess.end - at + padding) else fail file.error(:changed)
   size = (try text[..guess.end - at].find_last('\n')) + 1
   Chunk { text, size, at }
 }
@@ -81,7 +85,11 @@ fn Input.peek_rows(edit self, usual_size: Size) -> Chunk? {
   var size = usual_size
   loop {
     var text = @peek(size + padding)
-    if text.is_empty() { return none }
+    if text.is_empty() {
+      @check_unchanged()
+      return none
+    }
+
     if text.size < size + padding {
       size = text.size
       text.grow_by(padding, 0)
@@ -98,16 +106,23 @@ fn Input.peek_rows(edit self, usual_size: Size) -> Chunk? {
 
 // Returns the next `size` bytes, or all that are left.
 fn Input.peek(edit self, size: Size) -> List<u8> {
-  if @file is some(file) {
-    return file.read_exact(@at, min(size, @file_size - @at)) else fail file.error(:busy)
+  match edit @origin {
+    :file(file, opened) =>
+      file.read_exact(@at, min(size, opened.size - @at)) else fail file.error(:changed)
+    :stream(reader) => {
+      _ = reader.fill(size)
+      reader.buffered().first_items(size)
+    }
   }
+}
 
-  _ = @reader.fill(size)
-  @reader.buffered().first_items(size)
+// A file that was written meanwhile may have been read only in part, or as a mix of two versions.
+fn Input.check_unchanged(self) {
+  if @origin is :file(file, opened) and file.stat() != opened { fail file.error(:changed) }
 }
 
 fn Input.skip(edit self, size: Size) {
-  if @file is none { @reader.skip(size) }
+  if edit @origin is :stream(reader) { reader.skip(size) }
   @at += size
 }
 

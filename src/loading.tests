@@ -30,11 +30,12 @@ fn plain_load(text: [u8]) -> Loaded {
   :entries(entries)
 }
 
-fn real_load(text: [u8], limits: Limits, min_large_size: Size = 0) -> Loaded {
+fn real_load(text: [u8], limits: Limits, is_streamed: Bool = false) -> Loaded {
   Fs.files["in"] = copy text
   io.make_folders("db")
   _ = database.change("db", editor => {
-    load(editor, "t", csv_input.open("in", min_large_size), int_names, limits)
+    input = if is_streamed { csv_input.of_stream(io.reader("in")) } else { csv_input.open("in") }
+    load(editor, "t", input, int_names, limits)
   }) catch Refusal(refusal) {
     return :refused(refusal.message)
   }
@@ -72,7 +73,7 @@ test "a table has the rows that a plain loader finds, or is refused in the same 
 
   if rng.below(4) == 0 { text.pop() }
   limits = Limits { chunk_size: 1 + rng.below(600), dictionary_size: rng.below(6000) }
-  expect real_load(text, limits, min_large_size: rng.below(2) << 20) == plain_load(text)
+  expect real_load(text, limits, is_streamed: rng.below(2) == 1) == plain_load(text)
 }
 
 test "a larger table has a sample, and no dictionary for texts that never repeat" {
@@ -94,5 +95,5 @@ test "a mistake is reported in the same words if its row has a cell of several l
     "1,2,3\n".repeat(9),
   ])
   limits = Limits { chunk_size: each(1..30) }
-  expect real_load(text, limits, min_large_size: each(0, 1 << 20)) == plain_load(text)
+  expect real_load(text, limits, is_streamed: each(false, true)) == plain_load(text)
 }

@@ -1,17 +1,29 @@
 // Files that someone replaces by hand, as a restore from a backup does.
+import io
 import random { Rng }
 import sim
 import server/scenarios { read_file_bytes, run_command, write_file }
 import ./commands { output_of, refusal, with_empty_machine }
+import ./main
 
 fn copy_file(from: Str, to: Str) {
   write_file(to, read_file_bytes(from) else panic("it's there"))
 }
 
+// A scene's own helpers can't rename, so its program also has the command `. mv FROM TO`.
+fn main_with_mv() -> u8 {
+  [_, command, from, to] = Env.args() else return main.main()
+  if command != "mv" { return main.main() }
+  io.rename("{from}", "{to}") catch e { panic("{e}") }
+  0
+}
+
+fn with_mv(scene: fn()) { scenarios.run(main_with_mv, autostart: false, scene) }
+
 // Whoever has the old file open goes on reading that one.
 fn replace_file(from: Str, to: Str) {
-  scenarios.remove_file(to)
-  copy_file(from, to)
+  copy_file(from, "spare")
+  _ = output_of(". mv spare {to}")
 }
 
 test "an index of a table that was replaced feeds nothing" with scenarios {
@@ -98,7 +110,7 @@ test "nor does it if a file is replaced at any step of a build" with scenarios {
   set_time_limit(120s)
   file = each("t.table", "wide.index")
   last_row = each("", "{"x".repeat(1100)},1\n")
-  with_empty_machine(() => {
+  with_mv(() => {
     for (folder, rows) in [("first", "ann,30\nbo,10\n"), ("second", "bo,31\ncy,11\n")] {
       make_reference(folder, "k,n\n{rows}{last_row}")
     }
@@ -123,7 +135,7 @@ test "a CSV that's exported again while a load waits its turn isn't loaded in pa
   with_empty_machine(() => {
     write_file("t.csv", "n\n10\n20\n")
     (result, _) = sim.pause_at_file_operation(
-      4,  // It has opened the CSV by now, but read none of it.
+      8,  // It has opened the CSV by now, but read none of it.
       1m,
       () => run_command("db load t t.csv --int n"),
       _ => write_file("t.csv", "n\n1000\n2000\n3000\n"),
@@ -140,7 +152,7 @@ test "whenever a CSV changes, the table has all of one version of it, or isn't m
     with scenarios {
   set_time_limit(120s)
   change = each(Change.all)
-  row_count = each(3, 300)  // A file of over a megabyte is read in another way.
+  row_count = each(3, 300)  // A file of over a megabyte is read by several cores.
   count_after = match change {
     :longer | :replaced => 2 * row_count
     :shorter => row_count - 1
@@ -150,7 +162,7 @@ test "whenever a CSV changes, the table has all of one version of it, or isn't m
   before = "s\n" + "{"a".repeat(4000)}\n".repeat(row_count)
   after =
     "s\n" + "{"b".repeat(if change is :same_size { 4000 } else { 4010 })}\n".repeat(count_after)
-  with_empty_machine(() => {
+  with_mv(() => {
     write_file("after.csv", after)
     versions = [("before", before), ("after", after)].map(((folder, csv)) => {
       _ = output_of("{folder} load t -", csv)
