@@ -1,0 +1,50 @@
+#!/usr/bin/env python3
+"""Checks that sharing scans doesn't multiply them, on tables that the planner guesses wrong about."""
+import filecmp
+import itertools
+import os
+import random
+import re
+import shutil
+import subprocess
+
+ROW_COUNT = 400_000
+OTHERS = [f"c{i}" for i in range(6)]
+PAIRS = [", ".join(pair) for pair in itertools.combinations(OTHERS, 2)]
+WIDE = f"CREATE INDEX wide ON t (g) INCLUDE ({', '.join(OTHERS)}) PRIORITY 2;"
+rng = random.Random(1)
+
+
+def run(*arguments, text=None):
+    command = [os.environ["PROGRAM"], *arguments]
+    return subprocess.run(command, input=text, check=True, stdout=subprocess.PIPE, text=True).stdout
+
+
+def load(make_g):
+    lines = (f"{make_g()},{','.join(map(str, rng.randbytes(len(OTHERS))))}\n" for _ in range(ROW_COUNT))
+    header = ",".join(["g"] + OTHERS)
+    shutil.rmtree("loaded", ignore_errors=True)
+    run("loaded", "load", "t", "-", "--int", header, text=header + "\n" + "".join(lines))
+
+
+def scan_count(folder, batch, options):
+    shutil.rmtree(folder, ignore_errors=True)
+    shutil.copytree("loaded", folder)
+    output = run(folder, "build", "-", *options, text=batch)
+    return int(re.search(r" in ([\d,]+) scans?,", output)[1].replace(",", ""))
+
+
+def check(batch, options):
+    together = scan_count("together", batch, options)
+    alone = scan_count("alone", batch, options + ["--direct"])
+    assert together <= alone, f"{together} scans, and {alone} with --direct: {options} {batch}"
+    for name in os.listdir("alone"):
+        assert filecmp.cmp(f"alone/{name}", f"together/{name}", shallow=False), name
+
+
+def mostly_null():
+    return "" if rng.random() < 0.9 else rng.randrange(5000)
+
+
+load(mostly_null)
+check(WIDE + "".join(f"CREATE INDEX i{n} ON t (g, {pair});" for n, pair in enumerate(PAIRS)), ["--memory", "8M"])
