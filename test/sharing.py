@@ -48,3 +48,28 @@ def mostly_null():
 
 load(mostly_null)
 check(WIDE + "".join(f"CREATE INDEX i{n} ON t (g, {pair});" for n, pair in enumerate(PAIRS)), ["--memory", "8M"])
+
+
+def random_batch():
+    """Each condition lets nearly every row through, where the planner expects half."""
+    start = rng.choice(["", "g, "])
+    conditions = " AND ".join(f"{column} > 0" for column in OTHERS[: rng.choice([0, 3, 6])])
+    clause = conditions and f"WHERE {conditions}"
+    keys = rng.sample(PAIRS, rng.randrange(2, len(PAIRS)))
+    statements = (f"CREATE INDEX i{n} ON t ({start}{key}) {clause};" for n, key in enumerate(keys))
+    return rng.choice(["", WIDE]) + "".join(statements)
+
+
+def even():
+    return rng.randrange(5000)
+
+
+def with_outliers():
+    return 10**6 if rng.random() < 0.0001 else 0
+
+
+for make_g in [even, mostly_null, with_outliers]:
+    load(make_g)
+    for _ in range(12):
+        limit = rng.choice([[], ["--temp-limit", "0"], ["--temp-limit", "2M"]])
+        check(random_batch(), ["--memory", rng.choice(["2M", "8M", "32M"])] + limit)
