@@ -42,7 +42,8 @@ SPEC.md is a brief, so these were decided here. The owner may want another answe
 - An index that's up to twice too large for memory takes a second scan and no temporary space, even
   with no limit, since that's quicker than spilling.
 - `load`, `build` and `drop` wait for each other.
-- `plan` guesses the sizes of partial indexes, and `build` uses the real ones, so their scans can differ.
+- `plan` guesses the sizes of partial indexes and of groups. `build` goes by the real ones, or a sample
+  of the table, so their scans can differ.
 - One filter is seen to include another only one condition at a time, and not by arithmetic. So
   `a >= 5` isn't known to include `a > 4`, and that index is built from another source.
 - At most 32 indexes share one scan. Coded and plain indexes (see README.md) neither share a scan nor

@@ -41,10 +41,13 @@ fn pending_requests(statements: Str, catalog: [Summary]) -> List<Request> {
 }
 
 // Passes each scan of the schedule to `run`, which adds the indexes that it makes to the catalog.
+// `fitting_count` says how many of a scan's indexes to keep in it, and the others are planned
+// again.
 fn each_scan<E>(
   take catalog: List<Summary>,
   requests: [Request],
   settings: Settings,
+  fitting_count: fn(Scan) -> Size fails E,
   run: fn(Scan, edit List<Summary>) fails E,
 ) {
   // Every index gets a scan, but only once each that's more useful has had one, or is ahead in it.
@@ -69,7 +72,13 @@ fn each_scan<E>(
     scan = if settings.direct {
       planner.direct_scan(catalog, waiting, settings.budget)
     } else {
-      planner.next_scan(catalog, waiting, settings.budget)
+      guessed = planner.next_scan(catalog, waiting, settings.budget)
+      kept_count = fitting_count(guessed)
+      if kept_count == guessed.targets.size {
+        guessed
+      } else {
+        planner.next_scan(catalog, waiting, settings.budget, kept_count)
+      }
     }
 
     proof takes_turns(scan, waiting)
@@ -108,22 +117,29 @@ proof fn takes_turns(scan: Scan, waiting: [Request]) {
 pub fn plan(database: Database, statements: Str, settings: Settings) {
   var totals = Totals {}
   existing = database.catalog()
-  each_scan(existing, pending_requests(statements, existing), settings, (scan, edit catalog) => {
-    progress.scanning(scan)
-    shares = planner.divide(settings.budget, scan.targets)
-    for i, target in scan.targets {
-      index = target.request.definition
-      if target.temp_need(settings.budget, shares.size) > shares[i].temp {
-        progress.may_scan_again(index)
+  requests = pending_requests(statements, existing)
+  each_scan(
+    existing,
+    requests,
+    settings,
+    scan => scan.targets.size,
+    (scan, edit catalog) => {
+      progress.scanning(scan)
+      shares = planner.divide(settings.budget, scan.targets)
+      for i, target in scan.targets {
+        index = target.request.definition
+        if target.temp_need(settings.budget, shares.size) > shares[i].temp {
+          progress.may_scan_again(index)
+        }
+
+        catalog.push(estimates.forecast(planner.table_of(catalog, index), index))
       }
 
-      catalog.push(estimates.forecast(planner.table_of(catalog, index), index))
-    }
-
-    totals.scan_count += 1
-    totals.built_count += scan.targets.size
-    totals.temp_peak = max(totals.temp_peak, shares.sum(share => share.temp))
-  })
+      totals.scan_count += 1
+      totals.built_count += scan.targets.size
+      totals.temp_peak = max(totals.temp_peak, shares.sum(share => share.temp))
+    },
+  )
 
   progress.total("would build", totals)
 }
@@ -140,15 +156,21 @@ pub fn build(editor: Editor, statements: Str, settings: Settings) -> Totals {
   existing = editor.database.catalog()
   requests = pending_requests(statements, existing)
   publisher.alongside(editor, requests, tell => {
-    each_scan(copy existing, requests, settings, (scan, edit catalog) => {
-      temp_peak = run_scan(editor, scan, settings.budget, (take event) => {
-        count(edit totals, event)
-        if event is :finished(_, :built(finished)) { catalog.push(finished.summary) }
-        tell(event)
-      })
+    each_scan(
+      copy existing,
+      requests,
+      settings,
+      scan => count_fitting(editor, scan, settings.budget),
+      (scan, edit catalog) => {
+        temp_peak = run_scan(editor, scan, settings.budget, (take event) => {
+          count(edit totals, event)
+          if event is :finished(_, :built(finished)) { catalog.push(finished.summary) }
+          tell(event)
+        })
 
-      totals.temp_peak = max(totals.temp_peak, temp_peak)
-    })
+        totals.temp_peak = max(totals.temp_peak, temp_peak)
+      },
+    )
   })
 
   if totals.built_count + totals.failed_count != requests.size {
@@ -157,6 +179,17 @@ pub fn build(editor: Editor, statements: Str, settings: Settings) -> Totals {
 
   progress.total("built", totals)
   totals
+}
+
+// Plain indexes are planned by the most that they can hold, but coded ones by guesses.
+fn count_fitting(editor: Editor, scan: Scan, budget: Budget) -> Size {
+  if scan.targets.size == 1 or not scan.is_coded() { return scan.targets.size }
+  coded_scan.fitting_count(source_of(editor, scan), scan, budget.memory)
+}
+
+fn source_of(editor: Editor, scan: Scan) -> source.Source {
+  indexes = scan.targets.map(target => target.request.definition)
+  source.open(editor, scan.table, scan.source, indexes)
 }
 
 fn count(edit totals: Totals, event: Event) {
@@ -193,14 +226,9 @@ fn run_scan(
 
   tell(:scanning(scan))
   shares = planner.divide(budget, scan.targets)
-  if not scan.targets[0].bound.is_coded() { return run_plain_scan(editor, scan, shares, tell) }
+  if not scan.is_coded() { return run_plain_scan(editor, scan, shares, tell) }
 
-  from = source.open(
-    editor,
-    scan.table,
-    scan.source,
-    scan.targets.map(target => target.request.definition),
-  )
+  from = source_of(editor, scan)
   var temp_peak = 0
   for i, started in take coded_scan.start(editor, from, scan, shares) {
     index = scan.targets[i].request.definition

@@ -224,8 +224,7 @@ test "a small index doesn't copy all of a large dictionary" with scenarios {
   })
 }
 
-test "indexes that share a scan and are larger than was guessed share the limit too"
-    with scenarios {
+test "indexes that are larger than was guessed take turns, within the limit" with scenarios {
   rows = List.filled_by(2000, i => "{i * 37 % 2000},{i * 41 % 2000}\n").join("")
   every_row = "WHERE a >= 0 AND a < 2000 AND b >= 0 AND b < 2000"
   with_orders(() => {
@@ -234,7 +233,7 @@ test "indexes that share a scan and are larger than was guessed share the limit 
       "db build - --memory 4K --temp-limit 5K",
       "CREATE INDEX i ON t (a) {every_row}; CREATE INDEX j ON t (b) {every_row}",
     )
-    expect output.starts_with("scan table t\n  for i: full sort\n  for j: full sort\n")
+    expect output.contains("published i: 2,000 entries\nscan table t\n  for j: full sort\n")
     peak = output.cut_text("with up to ").1?.strip_suffix(" KiB of temporary space\n")?.to_float()
     expect peak is some(kib) and kib <= 5.0
   })

@@ -68,6 +68,28 @@ fn streaming_method(way: Feed, index: Summary, shape: Shape, source: Source) -> 
   :in_groups(Groups { in_source, in_index: shape.layout.boundary(way.presorted) })
 }
 
+fn way_for(index: Summary, scan: Scan) -> Feed {
+  feed.between(scan.source.definition, index.definition) else panic("the source was chosen for it")
+}
+
+// Returns how many of a scan's first indexes fit in memory together, going by the source's real
+// groups and the table's sample. If more shared it, each would take many scans.
+pub fn fitting_count(source: Source, scan: Scan, memory: Size) -> Size {
+  rows = source.sample()
+  var held = List<Size>()  // the bytes of each index that needs buckets
+  for i, target in scan.targets {
+    index = target.bound
+    shape = index_file.shape_of(index)
+    if streaming_method(way_for(index, scan), index, shape, source) is none {
+      held.push(sample_for(index, shape, source, rows).bytes)
+    }
+
+    if not slices.can_share(held, memory) { return i }
+  }
+
+  scan.targets.size
+}
+
 // Reads the source once, for all the indexes of a scan. They pool their shares of memory.
 pub fn start(editor: Editor, source: Source, scan: Scan, shares: [Budget]) -> List<Started> {
   claim if succeeds { result.size == scan.targets.size }
@@ -79,11 +101,7 @@ pub fn start(editor: Editor, source: Source, scan: Scan, shares: [Budget]) -> Li
   }
 
   indexes = scan.targets.map(target => target.bound)
-  ways = indexes.map(index => {
-    feed.between(scan.source.definition, index.definition)
-      else panic("the source was chosen for it")
-  })
-
+  ways = indexes.map(index => way_for(index, scan))
   shapes = indexes.map(index_file.shape_of)
   methods =
     List.filled_by(indexes.size, i => streaming_method(ways[i], indexes[i], shapes[i], source))

@@ -29,6 +29,8 @@ pub data Scan {
   waiting: List<Request>,  // what's left for later scans
 }
 
+pub fn Scan.is_coded(self) -> Bool { @targets[0].bound.is_coded() }
+
 pub spec fn is_by_priority(requests: [Request]) -> Bool {
   every i in 0..requests.size {
     every j in i..requests.size { requests[i].priority >= requests[j].priority }
@@ -50,7 +52,12 @@ pub fn in_build_order(requests: [Request]) -> List<Request> {
 }
 
 // Plans a scan of the best source for the first request, which others join where they gain by it.
-pub fn next_scan(catalog: [Summary], requests: [Request], budget: Budget) -> Scan {
+pub fn next_scan(
+  catalog: [Summary],
+  requests: [Request],
+  budget: Budget,
+  max_count: Size = max_sharers,
+) -> Scan {
   require requests.size > 0
   proved require is_by_priority(requests)
 
@@ -74,7 +81,8 @@ pub fn next_scan(catalog: [Summary], requests: [Request], budget: Budget) -> Sca
   for i in 1..requests.size {
     choice.count_on(requests[i - 1].definition)
     is_outranked = waiting.size > 0 and waiting[0].priority > requests[i].priority
-    if not is_outranked and choice.admit(requests[i], targets, requests[i..]) is some(target) {
+    may_join = targets.size < max_count and not is_outranked
+    if may_join and choice.admit(requests[i], targets, requests[i..]) is some(target) {
       targets.push(target)
     } else {
       waiting.push(requests[i])
@@ -137,7 +145,6 @@ fn Choice.target_for(self, request: Request) -> Target? {
 fn Choice.admit(self, request: Request, targets: [Target], rest: [Request]) -> Target? {
   claim if result is some(target) { target.request == request }
 
-  if targets.size == max_sharers { return none }
   target = try @target_for(request)
   expected = target.expected
   if targets.any(other => other.expected.is_coded() != expected.is_coded()) { return none }
@@ -156,12 +163,10 @@ fn Choice.admit(self, request: Request, targets: [Target], rest: [Request]) -> T
 }
 
 // Says whether the targets can share a budget, and each be sure of finishing in one scan.
-// Coded ones are quicker to scan for again than to spill, so they share only if they fit in memory.
 fn fits(targets: [Target], budget: Budget) -> Bool {
   if targets[0].bound.is_coded() {
     held = targets.filter(target => target.needs_buckets())
-    return held.size <= 1
-      or held.sum(target => target.expected.entry_bytes) <= slices.room_in(budget.memory)
+    return slices.can_share(held.map(target => target.expected.entry_bytes), budget.memory)
   }
 
   memory = budget.memory / targets.size

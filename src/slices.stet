@@ -17,6 +17,12 @@ const max_slices_in_memory = 2
 // The part of `--memory` that holds runs. Fresh memory is slow to get, so more isn't faster.
 pub fn room_in(memory: Size) -> Size { memory / 8 * 3 }
 
+// Indexes are quicker to scan for again than to spill, so those of these sizes in bytes share a
+// scan only if they fit in memory.
+pub fn can_share(sizes: [Size], memory: Size) -> Bool {
+  sizes.size <= 1 or sizes.sum() <= room_in(memory)
+}
+
 // The temporary space that's ample for entries of this many bytes, if they need any.
 pub fn temp_for(bytes: Size, memory: Size) -> Size {
   if bytes + bucket_overhead <= max_slices_in_memory * room_in(memory) { return 0 }
