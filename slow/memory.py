@@ -3,6 +3,7 @@
 
 That depends on the machine's cores, so it isn't among the tests. Usage: memory.py PROGRAM
 """
+import itertools
 import os
 import random
 import subprocess
@@ -62,14 +63,34 @@ subprocess.run(sys.argv[1:], check=True, stdout=subprocess.DEVNULL)
 print(resource.getrusage(resource.RUSAGE_CHILDREN).ru_maxrss)
 """
 
-is_over = False
-for name, (texts, extra_mb) in TABLES.items():
+def measure(name, rows, load_options, batches, budgets, extra_mb=0):
+    """Returns whether any build took more than it's allowed."""
+    is_over = False
     with tempfile.TemporaryDirectory() as folder:
-        rows = "s\n" + "\n".join(texts()) + "\n"
-        subprocess.run([PROGRAM, folder, "load", "t", "-"], input=rows, check=True, text=True)
-        for memory, temp in BUDGETS:
-            peak = max(peak_mb(folder, batch, memory, temp) for batch in BATCHES)
+        command = [PROGRAM, folder, "load", "t", "-", *load_options]
+        subprocess.run(command, input="\n".join(rows) + "\n", check=True, text=True)
+        for memory, temp in budgets:
+            peak = max(peak_mb(folder, batch, memory, temp) for batch in batches)
             allowed = 2 * memory + BASE_MB + extra_mb
             print(f"{name}, --memory {memory}M --temp-limit {temp}: {peak} MB of {allowed}", flush=True)
             is_over |= peak > allowed
+    return is_over
+
+
+def measure_sharing(group_count, budgets):
+    """Many indexes sort within the groups of one. An outlier makes those look small to the planner."""
+    others = [f"c{i}" for i in range(8)]
+    header = ",".join(["g"] + others)
+    cells = [",".join(map(str, rng.randbytes(len(others)))) for _ in range(100_000)]
+    rows = (f"{rng.randrange(group_count)},{rng.choice(cells)}" for _ in range(4_000_000))
+    batch = f"CREATE INDEX wide ON t (g) INCLUDE ({', '.join(others)}) PRIORITY 2;" + "".join(
+        f"CREATE INDEX {a}_{b} ON t (g, {a}, {b});" for a, b in itertools.combinations(others, 2)
+    )
+    lines = itertools.chain([header, f"100000,{cells[0]}"], rows)
+    return measure(f"{group_count} groups", lines, ["--int", header], [batch], budgets)
+
+
+is_over = measure_sharing(17, [(16, "1000G")])
+for name, (texts, extra_mb) in TABLES.items():
+    is_over |= measure(name, itertools.chain(["s"], texts()), [], BATCHES, BUDGETS, extra_mb)
 sys.exit(is_over)
