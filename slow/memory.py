@@ -63,13 +63,13 @@ subprocess.run(sys.argv[1:], check=True, stdout=subprocess.DEVNULL)
 print(resource.getrusage(resource.RUSAGE_CHILDREN).ru_maxrss)
 """
 
-def measure(name, rows, load_options, batches, budgets, extra_mb=0):
+def measure(name, rows, load_options, batches, extra_mb=0):
     """Returns whether any build took more than it's allowed."""
     is_over = False
     with tempfile.TemporaryDirectory() as folder:
         command = [PROGRAM, folder, "load", "t", "-", *load_options]
         subprocess.run(command, input="\n".join(rows) + "\n", check=True, text=True)
-        for memory, temp in budgets:
+        for memory, temp in BUDGETS:
             peak = max(peak_mb(folder, batch, memory, temp) for batch in batches)
             allowed = 2 * memory + BASE_MB + extra_mb
             print(f"{name}, --memory {memory}M --temp-limit {temp}: {peak} MB of {allowed}", flush=True)
@@ -77,7 +77,7 @@ def measure(name, rows, load_options, batches, budgets, extra_mb=0):
     return is_over
 
 
-def measure_sharing(group_count, budgets):
+def measure_sharing(group_count):
     """Many indexes sort within the groups of one. An outlier makes those look small to the planner."""
     others = [f"c{i}" for i in range(8)]
     header = ",".join(["g"] + others)
@@ -87,10 +87,12 @@ def measure_sharing(group_count, budgets):
         f"CREATE INDEX {a}_{b} ON t (g, {a}, {b});" for a, b in itertools.combinations(others, 2)
     )
     lines = itertools.chain([header, f"100000,{cells[0]}"], rows)
-    return measure(f"{group_count} groups", lines, ["--int", header], [batch], budgets)
+    return measure(f"{group_count} groups", lines, ["--int", header], [batch])
 
 
-is_over = measure_sharing(17, [(16, "1000G")])
+is_over = False
+for group_count in [4, 17, 40, 130, 5000]:
+    is_over |= measure_sharing(group_count)
 for name, (texts, extra_mb) in TABLES.items():
-    is_over |= measure(name, itertools.chain(["s"], texts()), [], BATCHES, BUDGETS, extra_mb)
+    is_over |= measure(name, itertools.chain(["s"], texts()), [], BATCHES, extra_mb)
 sys.exit(is_over)
