@@ -46,5 +46,5 @@ SPEC.md is a brief, so these were decided here. The owner may want another answe
   of the table, so their scans can differ.
 - One filter is seen to include another only one condition at a time, and not by arithmetic. So
   `a >= 5` isn't known to include `a > 4`, and that index is built from another source.
-- At most 32 indexes share one scan. Coded and plain indexes (see README.md) neither share a scan nor
-  feed each other.
+- At most 32 indexes share one scan, and fewer with little memory. Coded and plain indexes (see
+  README.md) neither share a scan nor feed each other.

@@ -73,21 +73,42 @@ fn way_for(index: Summary, scan: Scan) -> Feed {
 }
 
 // Returns how many of a scan's first indexes fit in memory together, going by the source's real
-// groups and the table's sample. If more shared it, each would take many scans.
+// groups and the table's sample. With more, each would take many scans, or they'd overrun it.
 pub fn fitting_count(source: Source, scan: Scan, memory: Size) -> Size {
   rows = source.sample()
   var held = List<Size>()  // the bytes of each index that needs buckets
+  var methods = List<Method>(), plane_counts = List<Size>()
   for i, target in scan.targets {
     index = target.bound
     shape = index_file.shape_of(index)
-    if streaming_method(way_for(index, scan), index, shape, source) is none {
+    plane_counts.push(shape.layout.plane_count)
+    if streaming_method(way_for(index, scan), index, shape, source) is some(method) {
+      methods.push(method)
+    } else {
       held.push(sample_for(index, shape, source, rows).bytes)
     }
 
-    if not slices.can_share(held, memory) { return i }
+    if i == 0 { continue }
+    stretches = source.stretches(plane_counts.max() else 1, shared_group(methods))
+    longest = stretches.map(stretch => source.size_of(stretch)).max() else 0
+    if longest * plane_counts.sum() > max_words_at_hand(memory)
+        or not slices.can_share(held, memory) {
+      return i
+    }
   }
 
   scan.targets.size
+}
+
+// A core makes every index's entries for a stretch at once, and about eight stretches are being
+// made or waiting to be written. They may take 24 MiB and as much again as `memory`.
+fn max_words_at_hand(memory: Size) -> Size { ((24 << 20) + memory) / (8 * 8) }
+
+// The groups of the shortest boundary have all the others whole.
+fn shared_group(methods: [Method]) -> Boundary? {
+  methods
+    .filter_map(method => if method is :in_groups(groups) { groups.in_source } else { none })
+    .min_by(boundary => (boundary.plane, -boundary.shift))
 }
 
 // Reads the source once, for all the indexes of a scan. They pool their shares of memory.
@@ -169,10 +190,7 @@ fn Job.bucket_count(self) -> Size {
 }
 
 fn read_source(editor: Editor, source: Source, jobs: [Job], take works: List<Work>) -> List<Work> {
-  // The groups of the shortest boundary have all the others whole.
-  boundaries =
-    jobs.filter_map(job => if job.method is :in_groups(groups) { groups.in_source } else { none })
-  group: Boundary? = boundaries.min_by(boundary => (boundary.plane, -boundary.shift))
+  group = shared_group(jobs.map(job => job.method))
   plane_count = jobs.map(job => job.shape.layout.plane_count).max() else 1
   var stretches = source.stretches(plane_count, group)
   stretches.retain(stretch => jobs.any(job => source.may_suit(stretch, job.recipe)))
