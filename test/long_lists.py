@@ -16,7 +16,27 @@ def run(*arguments, text=None):
     return done.stdout
 
 
-run("load", "t", "-", "--int", "n", text="n\n" + "".join(f"{row}\n" for row in range(ROW_COUNT)))
-rows = rng.sample(range(ROW_COUNT), LISTED_COUNT)
-run("build", "-", text=f"CREATE INDEX i ON t (n) WHERE n IN ({', '.join(map(str, rows))})")
-assert run("read", "i").splitlines()[1:] == [f"{row},{row + 1}" for row in sorted(rows)]
+# A column for each way that a condition is tried: on ranges of codes, on spelled codes, and on fields.
+COLUMNS = {
+    "n": lambda row: row,
+    "ranked": lambda row: f"{row // 2}",
+    "spelled": lambda row: f"{row:06} and more",
+    "uncoded": lambda row: f"{row}" if row else "z" * 2000,
+}
+
+lines = (",".join(str(make(row)) for make in COLUMNS.values()) for row in range(ROW_COUNT))
+run("load", "t", "-", "--int", "n", text="\n".join([",".join(COLUMNS), *lines]))
+
+for column, make in COLUMNS.items():
+    # The longer list has all of the shorter, so one index can feed the other.
+    values = [make(row) for row in rng.sample(range(ROW_COUNT), LISTED_COUNT)]
+    lists = {f"{column}_all": values, f"{column}_half": values[::-2]}
+    batch = "".join(
+        f"CREATE INDEX {name} ON t ({column}) WHERE {column} IN ({', '.join(map(repr, listed))});"
+        for name, listed in lists.items()
+    )
+    assert f"scan index {column}_all\n" in run("build", "-", text=batch)
+    for name, listed in lists.items():
+        wanted = set(listed)
+        expected = sorted((make(row), row + 1) for row in range(ROW_COUNT) if make(row) in wanted)
+        assert run("read", name).splitlines()[1:] == [f"{value},{row}" for value, row in expected], name
