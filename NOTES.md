@@ -30,7 +30,8 @@ SPEC.md is a brief, so these were decided here. The owner may want another answe
 - In CSV, a blank line is a row with one null, so it's refused in a table of several columns.
 - A load fails if its file's size or time changes after it's opened, even while it waits its turn.
 - A mistake in any statement refuses the whole batch before any work, and so does a name that already
-  exists with another definition. A changed priority isn't another definition.
+  exists with another definition. A changed priority, or another order in an `IN` list, isn't another
+  definition.
 - An index that failed its uniqueness check is tried again by each run of its batch.
 - A kill loses the work on the indexes that weren't published yet. On a slow disk, those can include
   several that were finished and waiting to be synced.

@@ -175,5 +175,5 @@ one has been reported as published or failed.
   that parses a row at a time.
 - The forty examples, generated indexes on a skewed table, shared scans of a large index and unique
   indexes that fail are compared with SQLite.
-- The first release's files can be read, and feed new indexes.
+- Earlier releases' files can be read, and feed new indexes.
 - Memory is only measured, by hand, with `slow/memory.py tmp/reindex`.

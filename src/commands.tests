@@ -27,6 +27,9 @@ pub fn with_orders(scene: fn()) {
 // These were written by the first release, whose files are all plain.
 pub const first_format = embed "../test/first_format/"
 
+// These are from the second, which had no fingerprints and didn't sort a condition's list.
+pub const second_format = embed "../test/second_format/"
+
 // How a table is stored, with options that leave too little room to sort the orders in.
 pub table Form | little_memory: Str {
   plain        | "--memory 100B"

@@ -2,9 +2,43 @@
 //
 // They work on ascending fields, which compare as their values do. As in SQL, a null passes no
 // comparison.
+import bytes { Bytes }
 import ./fields
 
+// A list may be long, so it's kept in order and searched by halving.
+pub type Choices = List<List<u8>> where it.is_sorted()
+
 pub type Test =
+  | is_null
+  | not_null
+  | one_of(Choices)
+  | other_than(List<u8>)
+  | above(Bound)
+  | below(Bound)
+
+pub data Bound { field: List<u8>, inclusive: Bool }
+pub data Condition { column: Size, test: Test }
+
+pub Condition is Bytes {
+  version = 2
+  fn upgrade(take old: ConditionV1) -> Condition {
+    test: Test = match take old.test {
+      :is_null => :is_null
+      :not_null => :not_null
+      :one_of(listed) => :one_of(listed.sorted())
+      :other_than(excluded) => :other_than(excluded)
+      :above(bound) => :above(bound)
+      :below(bound) => :below(bound)
+    }
+
+    Condition { column: old.column, test }
+  }
+}
+
+// Earlier releases saved choices in the order that they were written.
+data ConditionV1 { column: Size, test: TestV1 }
+
+type TestV1 =
   | is_null
   | not_null
   | one_of(List<List<u8>>)
@@ -12,8 +46,7 @@ pub type Test =
   | above(Bound)
   | below(Bound)
 
-pub data Bound { field: List<u8>, inclusive: Bool }
-pub data Condition { column: Size, test: Test }
+pub ConditionV1 is Bytes
 
 // What `accepts` says, for a field that a proof has made.
 pub spec fn Test.passes(self, field: [u8]) -> Bool {
@@ -43,11 +76,18 @@ pub fn Test.accepts(self, field: [u8]) -> Bool {
   match self {
     :is_null => false
     :not_null => true
-    :one_of(choices) => choices.any(choice => choice[..] == field)
+    :one_of(choices) => is_among(choices, field)
     :other_than(excluded) => field != excluded[..]
     :above(bound) => bound.field[..] < field or (bound.inclusive and field == bound.field[..])
     :below(bound) => field < bound.field[..] or (bound.inclusive and field == bound.field[..])
   }
+}
+
+fn is_among(choices: Choices, field: [u8]) -> Bool {
+  claim result == any choice in choices { choice[..] == field }
+
+  choices.get(choices.partition_point(choice => choice[..] < field)) is some(next)
+    and next[..] == field
 }
 
 pub spec fn Test.compared(self) -> [List<u8>] {

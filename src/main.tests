@@ -1,5 +1,7 @@
 import server/scenarios { CommandResult, check_all_or_nothing, check_concurrent, run_command }
-import ./commands { first_format, output_of, refusal, with_empty_machine, with_orders }
+import ./commands {
+  first_format, output_of, refusal, second_format, with_empty_machine, with_orders,
+}
 
 test "a table reads back with its rows numbered" with scenarios {
   with_orders(() => {
@@ -136,5 +138,21 @@ test "the first release's files can be read, and feed new indexes" with scenario
     for name in ["narrow", "other"] {
       expect output_of("old read {name}") == output_of("db read {name}")
     }
+  })
+}
+
+test "so can the second release's, with a list that isn't in order" with scenarios {
+  with_empty_machine(() => {
+    for (name, contents) in second_format { scenarios.write_file("old/{name}", contents) }
+    output = output_of(
+      "old build -",
+      """
+        CREATE INDEX listed ON orders (id) INCLUDE (total) WHERE id IN (5, 1, 4, 2);
+        CREATE INDEX fewer ON orders (id) WHERE id IN (5, 1);
+        """,
+    )
+    expect output.starts_with("scan index listed\n  for fewer:")
+      and output.contains("built 1 index")
+    expect output_of("old read fewer") == "id,#row\n1,1\n5,5\n"
   })
 }

@@ -112,7 +112,7 @@ fn Parser.test(edit self, kind: fields.Kind) -> Test {
     var choices: List<List<u8>> = [@literal(kind)]
     while @scanner.eat_token(",") { choices.push(@literal(kind)) }
     @scanner.expect_token(")")
-    return :one_of(choices)
+    return :one_of(choices.sorted())
   }
 
   if @scanner.eat_token("=") { return :one_of([@literal(kind)]) }

@@ -22,7 +22,7 @@ test "a statement may have every clause" {
         },
         Condition {
           column: 4,
-          test: :one_of([fields.encode(:text("it's")), fields.encode(:text(""))]),
+          test: :one_of([fields.encode(:text("")), fields.encode(:text("it's"))]),
         },
       ],
       unique: true,
