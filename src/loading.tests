@@ -97,3 +97,19 @@ test "a mistake is reported in the same words if its row has a cell of several l
   limits = Limits { chunk_size: each(1..30) }
   expect real_load(text, limits, is_streamed: each(false, true)) == plain_load(text)
 }
+
+// The size of the texts in the first column's dictionary, which a build may have to hold.
+fn dictionary_size() -> Int {
+  table = table_file.open(database.open("db").reader("t"), [1], decoded: [1])
+  dictionary = (table.decoders[1] else panic("it's being read")).dictionary
+  var cells = List<u8>()
+  for position in 0..dictionary.count() { dictionary.put_cell(position, edit cells) }
+  cells.size
+}
+
+test "a dictionary stops growing in the middle of a round" {
+  lines = List.filled_by(1200, i => "{if i < 600 { "" } else { i.zero_pad(10) }},1\n")
+  text = "a,n\n" + lines.join("")
+  expect real_load(text, Limits { chunk_size: 30, dictionary_size: 1000 }) == plain_load(text)
+  expect dictionary_size() <= 1000 + 30
+}
