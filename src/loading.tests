@@ -113,3 +113,23 @@ test "a dictionary stops growing in the middle of a round" {
   expect real_load(text, Limits { chunk_size: 30, dictionary_size: 1000 }) == plain_load(text)
   expect dictionary_size() <= 1000 + 30
 }
+
+test "however texts repeat, a dictionary passes its limit by just a chunk or so" (seed: u32) {
+  var rng = random.new(seed), text = "a,n\n"
+  for _ in 0..1 + rng.below(4) {
+    distinct_count = [1, 20, 1 << 30][rng.below(3)]
+    for _ in 0..rng.below(300) {
+      cell: Text = if rng.below(10) == 0 {
+        ["", "\"\""][rng.below(2)]
+      } else {
+        rng.below(distinct_count).zero_pad(100)
+      }
+
+      text += "{cell},1\n"
+    }
+  }
+
+  limits = Limits { chunk_size: 110 + rng.below(200), dictionary_size: rng.below(8000) }
+  expect real_load(text, limits, is_streamed: rng.below(2) == 1) == plain_load(text)
+  expect dictionary_size() <= limits.dictionary_size + 2 * limits.chunk_size
+}
