@@ -36,6 +36,7 @@ TABLES = {
     "even": (lambda: (url(130) for _ in range(2_000_000)), 0),
     "in_dictionary": (lambda: drawn_from(300_000), 40),
     "past_dictionary": (lambda: drawn_from(1_000_000), 40),
+    "burst": (lambda: ("0000000" if row < 63 << 17 else f"{row * 7919 % 9999991:07}" for row in range(127 << 17)), 40),
     "digits": (lambda: short(lambda: str(rng.randrange(10))), SHORT_ROWS_MB),
     "nulls": (lambda: short(lambda: ""), SHORT_ROWS_MB),
 }

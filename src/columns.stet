@@ -101,6 +101,21 @@ pub fn Encoder.add_ids(edit self, edit fresh: Interner) {
   for i, row in @gaps.take() { @numbers[row] = ids[i] }
 }
 
+// Stores the texts themselves instead, if the dictionary has no room for those that weren't known.
+pub fn Encoder.give_up_ids(edit self, known: Interner) {
+  var gap = 0
+  for row, id in @numbers {
+    if @gaps.get(gap) == row {
+      @texts.add(@missing.cell(gap))
+      gap += 1
+    } else {
+      @texts.add(known.cell_of(Int(id)))
+    }
+  }
+
+  @content = :texts
+}
+
 pub fn Encoder.finish(take self, edit out: List<u8>) -> Survey {
   require not @lacks_ids()
 

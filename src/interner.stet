@@ -18,7 +18,7 @@ pub type Interner {
 
   // A record has a cell's size and its id, and then the cell. The one at 0 matches no cell.
   records: List<u8> = List.filled(header_size + padding, u8(0xff)),
-  used_count: Size = 0,
+  starts: List<u32> = [],  // of the records, in order of id
   pub readonly next_id: Size,
 }
 
@@ -37,6 +37,10 @@ fn hash_of(cell: [u8]) -> u64 {
 
 inline fn Interner.cell_at(self, record: Size) -> [u8] {
   @records[record + header_size..record + header_size + Int(@records.load_le32(record))]
+}
+
+pub fn Interner.cell_of(self, id: Size) -> [u8] {
+  @cell_at(@starts[id - (@next_id - @starts.size)])
 }
 
 // Returns the slot that has this cell, or the empty one where it belongs.
@@ -63,6 +67,10 @@ pub fn Missing.add(edit self, cell: [u8]) {
   @bytes.extend(cell)
   @ends.push(@bytes.size)
   @hashes.push(hash_of(cell))
+}
+
+pub fn Missing.cell(self, position: Size) -> [u8] {
+  @bytes[(@ends.get(position - 1) else 0)..@ends[position]]
 }
 
 // Returns each cell's id, which is the next one if it's new.
@@ -92,7 +100,7 @@ fn Interner.add(edit self, cell: [u8], hash: u64) -> u64 {
   @records.store_le32(record + 4, u32(@next_id))
   @records[record + header_size..record + header_size + cell.size].copy_from(cell)
   @next_id += 1
-  @used_count += 1
+  @starts.push(u32(record))
   @make_room()
   u64(@next_id - 1)
 }
@@ -100,7 +108,7 @@ fn Interner.add(edit self, cell: [u8], hash: u64) -> u64 {
 // A small table is kept emptier, since there a collision costs more than the rest of a lookup.
 fn Interner.make_room(edit self) {
   var size = @slots.size
-  while @used_count * (if size < cached_slot_count { 8 } else { 2 }) > size { size *= 2 }
+  while @starts.size * (if size < cached_slot_count { 8 } else { 2 }) > size { size *= 2 }
   if size == @slots.size { return }
   before = replace(edit @slots, List.filled(size, u64(0)))
   @shift = 64 - size.trailing_zeros()
@@ -118,13 +126,14 @@ fn Interner.put_slots(edit self, slots: [u64], moved_by: Size) {
 
 // Takes in cells that this one doesn't have, and whose ids go on from its own.
 pub fn Interner.absorb(edit self, later: Interner) {
-  require later.next_id == @next_id + later.used_count
+  require later.next_id == @next_id + later.starts.size
 
   @next_id = later.next_id
-  @used_count += later.used_count
-  @make_room()
   @records.truncate(@records.size - padding)
-  @put_slots(later.slots, @records.size - header_size)
+  moved_by = @records.size - header_size
+  for start in later.starts { @starts.push(u32(Int(start) + moved_by)) }
+  @make_room()
+  @put_slots(later.slots, moved_by)
   @records.extend(later.records[header_size..])
 }
 
@@ -221,12 +230,7 @@ simd fn read_ids(
 // Returns the cells in order of id.
 pub fn Interner.into_texts(take self) -> Texts {
   @slots = []
-  var all = Texts(), record = header_size
-  while record < @records.size - padding {
-    cell = @cell_at(record)
-    all.add(cell)
-    record += header_size + cell.size
-  }
-
+  var all = Texts()
+  for record in @starts { all.add(@cell_at(record)) }
   all
 }

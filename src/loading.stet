@@ -38,6 +38,7 @@ const max_distinct_count = 2_000_000
 pub const max_unsampled_count = 4096
 
 type Loader {
+  limits: Limits,
   draft: Draft,
   read_size: Size,  // of the input that has been loaded
   line_count: Size,
@@ -97,6 +98,7 @@ fn write_table(
   (columns, line_count) = read_header(edit input, int_names)
   var known = columns.map(column => Known { column }), round_size = 1
   var loader = Loader {
+    limits,
     draft: Draft(name),
     read_size: input.at,
     line_count,
@@ -114,7 +116,7 @@ fn write_table(
         :in_order,
         loader,
         guess => encode_guess(input, guess, known),
-        (edit state, take outcome) => state.add(editor, outcome),
+        (edit state, take outcome) => state.add(editor, outcome, known),
       )
 
       input.resume(
@@ -128,17 +130,17 @@ fn write_table(
         :in_order,
         loader,
         (take chunk) => encode(chunk, known),
-        (edit state, take outcome) => state.add(editor, outcome),
+        (edit state, take outcome) => state.add(editor, outcome, known),
       )
 
       is_over = round.chunks_left > 0
       (loader, input) = (done, take round.input)
     }
 
-    loader.end_round(edit known, limits)
+    loader.end_round(edit known)
     if loader.row_count > max_unsampled_count
         and (is_over or loader.sample.rows.size >= limits.sample_count) {
-      loader.write_sample(editor, edit known, limits)
+      loader.write_sample(editor, edit known)
     }
 
     if round_size == max_round_size { on_growth() }
@@ -204,7 +206,7 @@ fn encode_guess(input: Input, guess: csv_input.Guess, known: [Known]) -> Outcome
 }
 
 // After a wrong guess, no other chunk of the round begins where the last good one ended.
-fn Loader.add(edit self, editor: Editor, take found: Outcome?) {
+fn Loader.add(edit self, editor: Editor, take found: Outcome?, known: [Known]) {
   outcome = take found else return
   if outcome.start != @read_size { return }
   @read_size = outcome.end
@@ -216,12 +218,12 @@ fn Loader.add(edit self, editor: Editor, take found: Outcome?) {
   @line_count += encoded.line_count
   @sample.rows.append(encoded.sample.rows.map(row => @row_count + row))
   @sample.cells.append(encoded.sample.cells.take())
-  stripe = @write(editor, encoded)
+  stripe = @write(editor, encoded, known)
   @directory.stripes.push(stripe)
   @row_count += stripe.count
 }
 
-fn Loader.write(edit self, editor: Editor, take encoded: Encoded) -> Stripe {
+fn Loader.write(edit self, editor: Editor, take encoded: Encoded, known: [Known]) -> Stripe {
   var positions = List<Size>()
   for column, segment in take encoded.segments {
     match take segment {
@@ -231,7 +233,13 @@ fn Loader.write(edit self, editor: Editor, take encoded: Encoded) -> Stripe {
       }
       :lacking_ids(lacking) => {
         var encoder = lacking
-        encoder.add_ids(edit @fresh[column])
+        earlier = known[column].interner
+        if earlier.memory() + @fresh[column].memory() > @limits.dictionary_size {
+          encoder.give_up_ids(earlier)
+        } else {
+          encoder.add_ids(edit @fresh[column])
+        }
+
         @surveys[column].add(encoder.finish(edit encoded.blocks.bytes))
         positions.push(encoded.blocks.end_block())
       }
@@ -246,14 +254,14 @@ fn Loader.write(edit self, editor: Editor, take encoded: Encoded) -> Stripe {
   }
 }
 
-fn Loader.end_round(edit self, edit known: [Known], limits: Limits) {
+fn Loader.end_round(edit self, edit known: [Known]) {
   is_crowded = known.sum(each => each.interner.memory()) + @fresh.sum(fresh => fresh.memory())
-    > 2 * limits.dictionary_size
+    > 2 * @limits.dictionary_size
   for i, edit each in known {
     has_grown = @fresh[i].next_id > each.interner.next_id
     each.interner.absorb(@fresh[i])
     @fresh[i] = Interner(each.interner.next_id)
-    is_large = is_crowded or each.interner.memory() > limits.dictionary_size
+    is_large = is_crowded or each.interner.memory() > @limits.dictionary_size
     if (has_grown and is_large) or looks_unique(@row_count, each.interner.next_id) {
       each.has_dictionary = false
     }
@@ -266,12 +274,12 @@ fn looks_unique(row_count: Size, distinct_count: Size) -> Bool {
   distinct_count * distinct_count > 2 * max_distinct_count * (repeat_count + 1)
 }
 
-fn Loader.write_sample(edit self, editor: Editor, edit known: [Known], limits: Limits) {
+fn Loader.write_sample(edit self, editor: Editor, edit known: [Known]) {
   var sheet = Sheet(known.size)
   for cell in @sample.cells.take() { sheet.add(cell) }
-  stripe = @write(editor, stripes.encode_sheet(sheet, known, 0))
+  stripe = @write(editor, stripes.encode_sheet(sheet, known, 0), known)
   @directory.samples.push(table_file.Sample { stripe, rows_before: @sample.rows.take() })
-  @end_round(edit known, limits)
+  @end_round(edit known)
 }
 
 fn Loader.finish(take self, editor: Editor, take known: List<Known>) -> Finished {
