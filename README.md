@@ -175,5 +175,7 @@ one has been reported as published or failed.
   that parses a row at a time.
 - The forty examples, generated indexes on a skewed table, shared scans of a large index and unique
   indexes that fail are compared with SQLite.
+- Generated batches on skewed tables take no more scans than with `--direct`, and long lists take seconds.
+- Tables, indexes and CSV are replaced or rewritten at each step of a command that reads them.
 - Earlier releases' files can be read, and feed new indexes.
 - Memory is only measured, by hand, with `slow/memory.py tmp/reindex`.

@@ -112,6 +112,8 @@ fn Parser.test(edit self, kind: fields.Kind) -> Test {
     var choices: List<List<u8>> = [@literal(kind)]
     while @scanner.eat_token(",") { choices.push(@literal(kind)) }
     @scanner.expect_token(")")
+
+    // allow(slow-guard): the list's order is checked once, which costs less than sorting it
     return :one_of(choices.sorted())
   }
 
