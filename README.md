@@ -100,15 +100,18 @@ read the files of this one.
 ## What's proved, and what's tested
 
 The rules are those in NOTES.md. Each proof is about one stage of a build. That the stages are rightly
-joined is only tested, and so is all that reads or writes the blocks of a file.
+joined is only tested, and so is all that reads or writes the blocks of a file, or notices that a file
+was replaced. For a plain index, the choice of columns and conditions is proved, but applying that choice
+to each row is only tested.
 
 ### 1. An index has exactly the entries of a direct build, in order
 Proved:
 - Plain fields sort as their values do, in both directions, and so do entries made of them.
 - The codes of an int column stand for its values in order, as do those of texts that are spelled in
   up to eight bytes. An index's lanes don't overlap, and its entries sort as their lanes do.
-- Each field is taken from the right column of the source, and a coded one reaches its lanes unchanged
-  but for its direction. The part of a key that's taken to be in order already is so in the source.
+- The right column of the source is chosen for each field. A coded field is copied unchanged, but for
+  its direction.
+- If the start of a key is treated as sorted already, the source really has it in that order.
 - Packed numbers read back.
 - Neither engine's sort in memory loses or repeats an entry. Entries of one word come out in order, if
   their ties came in order.
@@ -117,12 +120,12 @@ Proved:
 
 Checked on every build, which stops with a panic before it would publish the index:
 - Each entry is greater than the last, and there are as many as rows were chosen.
-- A plain index, or a coded one with no conditions left to check, was offered as many rows as its
-  source has. Any other may skip some, so a row that it never saw wouldn't be noticed.
+- The index was offered as many rows as its source has. That isn't checked for a coded index with
+  conditions left to test, since it skips the parts of its source that can't match.
 
 Only tested: that a table has the rows of its CSV and each value gets the right code; the order of a
 dictionary and of longer spelled texts; the parcels that buckets are stored in; the merge of runs; where
-groups and stretches begin; and turning entries back into CSV.
+groups, stretches and a plain index's further scans begin; and turning entries back into CSV.
 
 ### 2. A partial index feeds another only if it has every row that's needed
 Proved:
@@ -137,14 +140,16 @@ stretches that weren't ruled out for it, and that useful sources are found at al
 
 ### 3. A published index is never lost, and nobody sees half of one
 Proved:
-- Only a finished draft can be published. That's a type, which is made only once a draft's ending has
-  been written. An index's builder writes that only if it found no duplicate and its counts agree.
-- A build removes files only from its scratch folder, and says "published" only after that very index
-  was renamed with a sync.
+- An index can be published only once its file has been written to the end. That's done only if no
+  duplicate was found, and it has as many entries as rows were chosen.
+- While it builds indexes, it removes files only from its scratch folder.
+- It says "published" only after that very index's draft was renamed with a sync.
 
-Only tested: that indexes survive a failed uniqueness check, and a kill, a power cut or a disk fault at
-each file operation of a simulated build. A real build is killed too. Commands that run at the same time
-act as if one ran after the other. Each block's checksum is checked as it's read.
+Only tested: that the rename gives the index its own name and replaces nothing, and that clearing the
+scratch folder before and after a build removes nothing else. Indexes are tested to survive a failed
+uniqueness check, and a kill, a power cut or a disk fault at each file operation of a simulated build.
+A real build is killed too. Commands that run at the same time are tested to act as if one ran after the
+other. Each block's checksum is checked as it's read.
 
 ### 4. A unique index never has a key twice
 Proved:
