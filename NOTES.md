@@ -3,10 +3,13 @@
 ## Open questions
 SPEC.md is a brief, so these were decided here. The owner may want another answer.
 
+- **Is an index "finished" before it's published?** Not here. A kill loses those that are written but
+  still waiting to be synced, which can be most of a batch on a slow disk. The next run builds them again.
 - **What makes an index "most useful"?** The consultant says, with `PRIORITY n`. The order is
   strict: an urgent narrow index never waits for a less urgent wide one, even if that would save work.
 - **What counts as temporary space?** The sorted runs that are spilled to disk. An index's own
-  unfinished file doesn't count, since it becomes the index without being copied.
+  unfinished file doesn't count, since it becomes the index without being copied. Runs count by their
+  sizes, which a disk rounds up to its blocks.
 - **What if one index needs more temporary space than the limit?** It's still built, by reading its
   source several times.
 - **Do tables change?** No. A table is loaded once, as a restore does. Its indexes carry its
@@ -33,10 +36,9 @@ SPEC.md is a brief, so these were decided here. The owner may want another answe
   exists with another definition. A changed priority, or another order in an `IN` list, isn't another
   definition.
 - An index that failed its uniqueness check is tried again by each run of its batch.
-- A kill loses the work on the indexes that weren't published yet. On a slow disk, those can include
-  several that were finished and waiting to be synced.
-- A damaged file stops a build or a listing, which names it. Drop it, and build again. A build reads
-  only the columns and blocks that it needs, so it doesn't notice damage in the others.
+- A damaged file stops a build or a listing, which names it. Drop it, and build again. A listing reads
+  only each file's ending, and a build only the blocks that it needs, so damage elsewhere goes unnoticed
+  until it's read.
 - If a table's file is replaced by another's, `build`, `plan`, `list` and reading one of its indexes are
   refused until those indexes are dropped. For a table that an earlier release loaded, only a change in
   its columns or their codings is noticed.

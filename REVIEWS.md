@@ -8,6 +8,8 @@ closed pipe, the program piped into itself, 1,600 indexes and 20,000 columns. No
 answer or a panic.
 
 ### Bugs, worst first
+All six have since been fixed.
+
 1. **An index of another table feeds new ones.** Load `k,n / ann,30 / bo,10 / cy,20` as `t`, and build
    `wide (k, n)`. Copy over `t.table` one that holds `ann,30 / bob,11 / cyd,20`, as a restore from another
    folder would, and build `narrow (k) INCLUDE (n)`. By rule 1 it has the table's values, or else the
@@ -25,3 +27,20 @@ answer or a panic.
    no condition.
 6. **A dictionary can take far more than README.md's 40 MB.** With one column, 8 million rows of one text
    and then 8 million distinct ones, a build with `--memory 16M` took 279 MB, where 132 are allowed.
+
+### For the owner to decide
+These are gaps that README.md or NOTES.md names. Each was tried, and left as it is.
+
+- **A kill discards indexes that are written but not yet published.** SPEC.md says that it never discards
+  finished ones. With each sync delayed by 0.3 s, a kill after 3 s left 3 of the forty published and 24
+  complete in the scratch folder, which the next run removed. On a fast disk it was one. Making the build
+  wait for each sync would publish no more by then. The alternative is for the next run to verify such
+  files and publish them, which here would save under a second.
+- **An index that's damaged inside still looks built.** `list` shows it, and `build` has nothing left to
+  do. Reading the damaged block fails, and no flipped bit gave a wrong answer. A `verify` command would
+  let a consultant find out before the users do.
+- **The temporary limit counts bytes, not the disk's blocks.** With `--memory 1M --temp-limit 30M`, a plain
+  index's runs had 29.97 MiB and took 30.08. That matters only if the limit is all the space that's free.
+- **A plain index with very little room is slow.** On 2 million rows, `--memory 1M --temp-limit 0` took 261
+  scans and 31 s, and `--memory 10K` took 16 s and 194 MB, which is over README.md's allowance. With the
+  defaults it takes 0.6 s. The alternative is a floor under `--memory`.
