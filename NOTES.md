@@ -1,19 +1,8 @@
 # Notes
 
 ## Open questions
-SPEC.md is a brief, so these were decided here. The owner may want another answer.
-
 - **Is an index "finished" before it's published?** Not here. A kill loses those that are written but
   still waiting to be synced, which can be most of a batch on a slow disk. The next run builds them again.
-- **What makes an index "most useful"?** The consultant says, with `PRIORITY n`. The order is
-  strict: an urgent narrow index never waits for a less urgent wide one, even if that would save work.
-- **What counts as temporary space?** The sorted runs that are spilled to disk. An index's own
-  unfinished file doesn't count, since it becomes the index without being copied. Runs count by their
-  sizes, which a disk rounds up to its blocks.
-- **What if one index needs more temporary space than the limit?** It's still built, by reading its
-  source several times.
-- **Do tables change?** No. A table is loaded once, as a restore does. Its indexes carry its
-  fingerprint, so none goes stale unnoticed if its file is replaced by hand.
 
 ## Rules that must always hold
 1. Every index has exactly the entries that building it alone from its table would give, in order.
@@ -23,8 +12,13 @@ SPEC.md is a brief, so these were decided here. The owner may want another answe
 4. A unique index is never published with a key in it twice.
 5. The temporary files never take more space than I allowed.
 6. No index is published while a more useful one is still waiting to be built.
+7. `verify` never says `ok` of a file with a flipped bit, or one that's cut short.
 
 ## Other rules
+- The order of priority is strict: an urgent narrow index never waits for a less urgent wide one, even
+  if that would save work.
+- Temporary space is the sorted runs alone, counted in bytes, which a disk rounds up to its blocks.
+- A table is loaded once, and never changes.
 - Text is ordered by its UTF-8 bytes. Nulls come last in an ascending key and first in a descending
   one, and entries with the same key are in order of row number.
 - A null passes no comparison, and a key with a null in it never counts as a duplicate.
@@ -38,7 +32,9 @@ SPEC.md is a brief, so these were decided here. The owner may want another answe
 - An index that failed its uniqueness check is tried again by each run of its batch.
 - A damaged file stops a build or a listing, which names it. Drop it, and build again. A listing reads
   only each file's ending, and a build only the blocks that it needs, so damage elsewhere goes unnoticed
-  until it's read.
+  until it's read or verified.
+- `verify` calls a file by the name that it has now. One that can't be read counts as damaged, and one
+  that's dropped meanwhile is left out.
 - If a table's file is replaced by another's, `build`, `plan`, `list` and reading one of its indexes are
   refused until those indexes are dropped. For a table that an earlier release loaded, only a change in
   its columns or their codings is noticed.
