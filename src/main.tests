@@ -156,3 +156,15 @@ test "so can the second release's, with a list that isn't in order" with scenari
     expect output_of("old read fewer") == "id,#row\n1,1\n5,5\n"
   })
 }
+
+const too_little_memory = "--memory has to be at least 1M"
+
+test "a --memory under 1M is refused" with scenarios {
+  (command, size) = (each("build", "plan"), each("0", "10K", "1023K"))
+  statements = "CREATE INDEX by_k ON t (k) PRIORITY 2;\nCREATE INDEX by_n ON t (n);\n"
+  scenarios.run(main, autostart: false, () => {
+    _ = output_of("db load t - --int n", "k,n\nbo,10\nann,30\ncy,20\n")
+    expect run_command("db {command} - --memory {size}", statements) == refusal(too_little_memory)
+    _ = output_of("db {command} - --memory 1M --temp-limit 0", statements)
+  })
+}
