@@ -1,24 +1,18 @@
 #!/usr/bin/env python3
 """Measures the peak memory of builds on awkward tables, against what README.md allows.
 
-That depends on the machine's cores, so it isn't among the tests. Usage: memory.py PROGRAM
+That takes minutes, so test/memory.py has only a few of them. Usage: memory.py PROGRAM
 """
 import itertools
 import os
-import random
-import subprocess
 import sys
 import tempfile
 
+sys.path.insert(0, os.path.join(os.path.dirname(__file__), "..", "test"))
+from measuring import allowed_mb, load, peak_mb, rng, url
+
 PROGRAM = os.path.abspath(sys.argv[1])
-BASE_MB = 60
 SHORT_ROWS_MB = 130
-rng = random.Random(1)
-
-
-def url(size=None):
-    size = size or (rng.randrange(190, 200) if rng.random() < 0.001 else rng.randrange(30, 56))
-    return f"https://example.com/{rng.randbytes(100).hex()}"[:size]
 
 
 def drawn_from(distinct_count):
@@ -47,32 +41,15 @@ BATCHES = [
 ]
 
 
-def peak_mb(folder, batch, memory, temp):
-    """A small process starts the build, since a child of this one would count its memory too."""
-    options = ["--memory", f"{memory}M", "--temp-limit", temp]
-    command = [sys.executable, "-c", MEASURE, PROGRAM, folder, "build", "-", *options]
-    peak = subprocess.run(command, input=batch, check=True, stdout=subprocess.PIPE, text=True).stdout
-    for name in os.listdir(folder):
-        if name.endswith(".index"):
-            os.remove(f"{folder}/{name}")
-    return int(peak) // 1024
-
-
-MEASURE = """
-import resource, subprocess, sys
-subprocess.run(sys.argv[1:], check=True, stdout=subprocess.DEVNULL)
-print(resource.getrusage(resource.RUSAGE_CHILDREN).ru_maxrss)
-"""
-
 def measure(name, rows, load_options, batches, extra_mb=0):
     """Returns whether any build took more than it's allowed."""
     is_over = False
     with tempfile.TemporaryDirectory() as folder:
-        command = [PROGRAM, folder, "load", "t", "-", *load_options]
-        subprocess.run(command, input="\n".join(rows) + "\n", check=True, text=True)
+        load(PROGRAM, folder, rows, load_options)
         for memory, temp in BUDGETS:
-            peak = max(peak_mb(folder, batch, memory, temp) for batch in batches)
-            allowed = 2 * memory + BASE_MB + extra_mb
+            options = ["--memory", f"{memory}M", "--temp-limit", temp]
+            peak = max(peak_mb(PROGRAM, folder, batch, options) for batch in batches)
+            allowed = allowed_mb(memory) + extra_mb
             print(f"{name}, --memory {memory}M --temp-limit {temp}: {peak} MB of {allowed}", flush=True)
             is_over |= peak > allowed
     return is_over

@@ -164,6 +164,10 @@ fn report(exit_code: u8, message: Str) -> u8 {
 }
 
 fn main() -> u8 {
+  // Nothing is built or planned with less than 1M to sort in.
+  claim before batch.build(_, _, given) { given.budget.memory >= 1 << 20 }
+  claim before batch.plan(_, _, given) { given.budget.memory >= 1 << 20 }
+
   options = cli.read<Options>("reindex") catch e { return cli.report(e) }
   run(options) catch failure {
     match failure {

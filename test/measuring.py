@@ -1,0 +1,42 @@
+"""Measures a build's peak memory, for memory.py here and in slow/."""
+import os
+import random
+import subprocess
+import sys
+
+BASE_MB = 60
+rng = random.Random(1)
+
+# README.md's allowance is for four cores.
+if hasattr(os, "sched_setaffinity"):
+    os.sched_setaffinity(0, sorted(os.sched_getaffinity(0))[:4])
+
+MEASURE = """
+import resource, subprocess, sys
+done = subprocess.run(sys.argv[1:], stdout=subprocess.DEVNULL, timeout=300)
+print(resource.getrusage(resource.RUSAGE_CHILDREN).ru_maxrss)
+sys.exit(done.returncode)
+"""
+
+
+def allowed_mb(memory_mb):
+    return 2 * memory_mb + BASE_MB
+
+
+def load(program, folder, lines, options=()):
+    subprocess.run([program, folder, "load", "t", "-", *options], input="\n".join(lines) + "\n", check=True, text=True)
+
+
+def peak_mb(program, folder, batch, options):
+    """A small process starts the build, since a child of this one would count its memory too."""
+    command = [sys.executable, "-c", MEASURE, program, folder, "build", "-", *options]
+    peak = subprocess.run(command, input=batch, check=True, stdout=subprocess.PIPE, text=True).stdout
+    for name in os.listdir(folder):
+        if name.endswith(".index"):
+            os.remove(f"{folder}/{name}")
+    return int(peak) // 1024
+
+
+def url(size=None):
+    size = size or (rng.randrange(190, 200) if rng.random() < 0.001 else rng.randrange(30, 56))
+    return f"https://example.com/{rng.randbytes(100).hex()}"[:size]
