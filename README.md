@@ -54,7 +54,7 @@ A FILE of `-` is standard input, and a SIZE is 0 or has a unit, as in 500K, 64M 
 | Option of `build` and `plan` | |
 |-|-|
 | `--temp-limit SIZE` | The most disk space for sorted runs, with no limit by default. Any limit works, even 0, but an index that doesn't fit takes several scans. The indexes' own files don't count. |
-| `--memory SIZE` | The memory to sort in, 256M by default. It isn't a hard limit: see below. |
+| `--memory SIZE` | The memory to sort in, which is at least 1M, and 256M by default. It isn't a hard limit: see below. |
 | `--direct` | Builds each index alone from its table. The files come out the same, byte for byte. |
 
 On four cores, allow for a build to take twice `--memory`, and 60 MB more. Two things come on top:

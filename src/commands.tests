@@ -12,8 +12,11 @@ pub const orders = """
 
   """
 
+// This takes any `--memory`, so that tiny tables can be spilled and scanned again.
+fn main_without_floor() -> u8 { main.main_with_floor(0) }
+
 pub fn with_empty_machine(scene: fn()) {
-  scenarios.run(main.main, autostart: false, files: [("orders.csv", orders)], scene)
+  scenarios.run(main_without_floor, autostart: false, files: [("orders.csv", orders)], scene)
 }
 
 // Runs a scene with the table `orders` in the database `db`.

@@ -55,7 +55,7 @@ data Load {
 }
 
 data Build {
-  memory: Text = "256M",  // how much memory to sort in
+  memory: Text = "256M",  // how much memory to sort in, which is at least 1M
   temp_limit: Text?,      // the most disk space for temporary files
   direct: Bool,           // build each index alone from its table, for comparison
 }
@@ -73,6 +73,9 @@ const not_unique: u8 = 1
 const refused: u8 = 2
 const storage_failed: u8 = 3
 
+// With less, the bookkeeping for so many tiny runs takes far more memory than was saved.
+const min_memory = 1 << 20
+
 fn load(folder: Path, table: Str, file: Path?, options: Load) {
   name = schema.parse_name(table)
   int_names = options.int.flat_map(list => list.split(',').map(word => schema.parse_name(word)))
@@ -85,23 +88,24 @@ fn load(folder: Path, table: Str, file: Path?, options: Load) {
   Console.print("loaded {name}: {summary.entry_count.with_noun("row", "rows")}")
 }
 
-fn plan(folder: Path, file: Path?, options: Build) {
-  batch.plan(database.open(folder), read_statements(file), options.settings())
+fn plan(folder: Path, file: Path?, build_settings: batch.Settings) {
+  batch.plan(database.open(folder), read_statements(file), build_settings)
 }
 
-fn build(folder: Path, file: Path?, options: Build) -> u8 {
-  build_settings = options.settings()
+fn build(folder: Path, file: Path?, build_settings: batch.Settings) -> u8 {
   statements = read_statements(file)
   totals = database.change(folder, editor => batch.build(editor, statements, build_settings))
   if totals.failed_count == 0 { return 0 }
   report(not_unique, "{totals.failed_count.with_noun("index", "indexes")} had a duplicate key")
 }
 
-fn Build.settings(self) -> batch.Settings {
+fn Build.settings(self, memory_floor: Size) -> batch.Settings {
+  memory = parse_size("--memory", @memory, example: "1M")
+  if memory < memory_floor { fail Refusal { message: "--memory has to be at least 1M" } }
   budget = Budget {
-    memory: parse_size("--memory", @memory),
+    memory,
     temp: if @temp_limit is some(limit) {
-      parse_size("--temp-limit", limit)
+      parse_size("--temp-limit", limit, example: "500K")
     } else {
       system.no_limit
     },
@@ -111,8 +115,8 @@ fn Build.settings(self) -> batch.Settings {
 }
 
 // A unit is required, since someone who writes 256 means megabytes, and would wait for days.
-fn parse_size(option: Str, text: Str) -> Size {
-  refusal = Refusal { message: "{option} takes a size with a unit, such as 500K, 64M or 2G" }
+fn parse_size(option: Str, text: Str, example: Str) -> Size {
+  refusal = Refusal { message: "{option} takes a size with a unit, such as {example}, 64M or 2G" }
   if text != "0" and text.to_float() is not none { fail refusal }
   bytes = settings.SizeBase.binary.parse_size(text) else fail refusal
   Size.of(bytes) else fail refusal
@@ -145,12 +149,13 @@ fn read(folder: Path, name: Str, options: Read) {
   printing.print(records.open(reader, definition.used_columns()), prefix)
 }
 
-fn run(options: Options) -> u8 {
+fn run(options: Options, memory_floor: Size) -> u8 {
   folder = options.folder.path()
   match options.command {
     :load(table, file, load_options) => load(folder, table, file.path(), load_options)
-    :plan(file, build_options) => plan(folder, file.path(), build_options)
-    :build(file, build_options) => return build(folder, file.path(), build_options)
+    :plan(file, build_options) => plan(folder, file.path(), build_options.settings(memory_floor))
+    :build(file, build_options) =>
+      return build(folder, file.path(), build_options.settings(memory_floor))
     :list => list(folder)
     :drop(name) => drop(folder, name)
     :read(name, read_options) => read(folder, name, read_options)
@@ -168,8 +173,13 @@ fn main() -> u8 {
   claim before batch.build(_, _, given) { given.budget.memory >= 1 << 20 }
   claim before batch.plan(_, _, given) { given.budget.memory >= 1 << 20 }
 
+  main_with_floor(min_memory)
+}
+
+// Tests lower the floor, so that a few rows are enough to reach spills, merges and further scans.
+pub fn main_with_floor(memory_floor: Size) -> u8 {
   options = cli.read<Options>("reindex") catch e { return cli.report(e) }
-  run(options) catch failure {
+  run(options, memory_floor) catch failure {
     match failure {
       Refusal(refusal) => report(refused, refusal.message)
       Damaged(damaged) => report(storage_failed, "{damaged.file} is damaged")

@@ -168,3 +168,11 @@ test "a --memory under 1M is refused" with scenarios {
     _ = output_of("db {command} - --memory 1M --temp-limit 0", statements)
   })
 }
+
+test "so is it in any unit, before the database or the statements are looked at" with scenarios {
+  (command, size) = (each("build", "plan"), each("1048575B", "0.99M", "0.0009G"))
+  scenarios.run(main, autostart: false, () => {
+    expect run_command("nowhere {command} missing.sql --memory {size}")
+      == refusal(too_little_memory)
+  })
+}

@@ -1,5 +1,6 @@
 #!/usr/bin/env python3
 """Puts one duplicate where a large index's blocks or stretches meet, and asks SQLite what's unique."""
+import functools
 import os
 import random
 import re
@@ -7,7 +8,7 @@ import shutil
 import sqlite3
 import subprocess
 
-ROW_COUNT = 110_000
+ROW_COUNT = 180_000  # Even the narrow entries are too many for the least memory that's allowed.
 BLOCK = 4096
 
 # An index is read in stretches of 12 blocks if its entries are one word, and 6 if they're two.
@@ -17,10 +18,16 @@ PLACES = [0, 1, BLOCK - 1, BLOCK, BLOCK + 1, 6 * BLOCK, 12 * BLOCK, 24 * BLOCK, 
 # How a key of some rank is written, for entries of one word, of two, and for plain ones.
 FORMS = {
     "narrow": lambda rank: rank,
-    "wide": lambda rank: rank << 46,
+    "wide": lambda rank: rank << 45,
     "plain": lambda rank: {0: -(2**63), ROW_COUNT - 1: 2**63 - 1}.get(rank, rank),
 }
-BUDGETS = [[], ["--memory", "200K"], ["--memory", "400K", "--temp-limit", "100K"]]
+
+# Each budget, and what a full sort says when it has been held to that.
+BUDGETS = [
+    ([], "with no temporary space"),
+    (["--memory", "1M"], "of temporary space"),
+    (["--memory", "1M", "--temp-limit", "500K"], "scanning again"),
+]
 
 
 def run(*arguments, text=None):
@@ -39,6 +46,7 @@ def make_table(write):
     return header, rows + [[None] * len(header)] * 2
 
 
+@functools.cache
 def duplicates_in(reference, key, condition):
     present = " AND ".join(f"{column} IS NOT NULL" for column in key.split(", "))
     query = f"SELECT min(rowid), max(rowid) FROM t WHERE {condition} AND {present} GROUP BY {key}"
@@ -59,11 +67,12 @@ def check(reference, key, condition, feeder, method):
         for pair in duplicates_in(reference, key.format(place), condition.format(place) or 1)
     }
     assert len(expected) == len(PLACES) - 1
-    for budget in BUDGETS:
+    for budget, sign in BUDGETS:
         result = run("db", "build", "-", *budget, text="".join(map(statement.format, PLACES)))
         failures = re.findall(r"^failed (\w+): rows (\d+) and (\d+) ", result.stdout, re.MULTILINE)
         assert {name: (int(a), int(b)) for name, a, b in failures} == expected, (statement, budget)
         assert result.returncode == 1 and result.stdout.count(method) == len(PLACES), result.stdout
+        assert feeder or sign in result.stdout, result.stdout
         assert [name for name in os.listdir("db") if name.startswith("i")] == ["i0.index"]
         assert run("db", "drop", "i0").returncode == 0
 

@@ -93,10 +93,15 @@ for number, index in enumerate(indexes):
     expected = [as_csv(row) for row in reference.execute(query(*index))]
     assert run("unusual", "read", f"i{number}").splitlines()[1:] == expected, statement(number, *index)
 
-for options in [["--direct"], ["--memory", "300K"], ["--memory", "1M", "--temp-limit", "500K"]]:
+# Each set of options, and what a build says when it has been held to them.
+for options, sign in [
+    (["--direct"], "in 24 scans"),
+    (["--memory", "1M"], "of temporary space"),
+    (["--memory", "1M", "--temp-limit", "500K"], "scanning again"),
+]:
     os.mkdir("other")
     shutil.copy("unusual/t.table", "other")
-    run("other", "build", "-", *options, text=batch)
+    assert sign in run("other", "build", "-", *options, text=batch), options
     for name in os.listdir("unusual"):
         assert filecmp.cmp(f"unusual/{name}", f"other/{name}", shallow=False), (name, options)
     shutil.rmtree("other")
