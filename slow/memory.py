@@ -9,7 +9,7 @@ import sys
 import tempfile
 
 sys.path.insert(0, os.path.join(os.path.dirname(__file__), "..", "test"))
-from measuring import allowed_mb, load, peak_mb, rng, url
+from measuring import allowed_mb, load, peak_mb, rng, sharing_case, url
 
 PROGRAM = os.path.abspath(sys.argv[1])
 SHORT_ROWS_MB = 130
@@ -56,16 +56,8 @@ def measure(name, rows, load_options, batches, extra_mb=0):
 
 
 def measure_sharing(group_count):
-    """Many indexes sort within the groups of one. An outlier makes those look small to the planner."""
-    others = [f"c{i}" for i in range(8)]
-    header = ",".join(["g"] + others)
-    cells = [",".join(map(str, rng.randbytes(len(others)))) for _ in range(100_000)]
-    rows = (f"{rng.randrange(group_count)},{rng.choice(cells)}" for _ in range(4_000_000))
-    batch = f"CREATE INDEX wide ON t (g) INCLUDE ({', '.join(others)}) PRIORITY 2;" + "".join(
-        f"CREATE INDEX {a}_{b} ON t (g, {a}, {b});" for a, b in itertools.combinations(others, 2)
-    )
-    lines = itertools.chain([header, f"100000,{cells[0]}"], rows)
-    return measure(f"{group_count} groups", lines, ["--int", header], [batch])
+    lines, load_options, batch = sharing_case(group_count)
+    return measure(f"{group_count} groups", lines, load_options, [batch])
 
 
 is_over = False

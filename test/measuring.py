@@ -1,4 +1,5 @@
 """Measures a build's peak memory, for memory.py here and in slow/."""
+import itertools
 import os
 import random
 import subprocess
@@ -40,3 +41,16 @@ def peak_mb(program, folder, batch, options):
 def url(size=None):
     size = size or (rng.randrange(190, 200) if rng.random() < 0.001 else rng.randrange(30, 56))
     return f"https://example.com/{rng.randbytes(100).hex()}"[:size]
+
+
+def sharing_case(group_count):
+    """Many indexes sort within the groups of one. An outlier makes those look small to the planner."""
+    others = [f"c{i}" for i in range(8)]
+    header = ",".join(["g"] + others)
+    cells = [",".join(map(str, rng.randbytes(len(others)))) for _ in range(100_000)]
+    rows = (f"{rng.randrange(group_count)},{rng.choice(cells)}" for _ in range(4_000_000))
+    batch = f"CREATE INDEX wide ON t (g) INCLUDE ({', '.join(others)}) PRIORITY 2;" + "".join(
+        f"CREATE INDEX {a}_{b} ON t (g, {a}, {b});" for a, b in itertools.combinations(others, 2)
+    )
+    lines = itertools.chain([header, f"100000,{cells[0]}"], rows)
+    return lines, ["--int", header], batch

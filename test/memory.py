@@ -3,7 +3,7 @@
 import os
 import subprocess
 
-from measuring import allowed_mb, load, peak_mb, url
+from measuring import allowed_mb, load, peak_mb, sharing_case, url
 
 PROGRAM = os.environ["PROGRAM"]
 
@@ -29,4 +29,13 @@ def check_small_budgets():
         check("urls", batch, memory_kb)
 
 
+def check_shared_scans():
+    """The cores hold a whole group for each index of a scan, so only so many can share it."""
+    lines, load_options, batch = sharing_case(17)
+    load(PROGRAM, "groups", lines, load_options)
+    for memory_mb in [1, 16, 64]:
+        check("groups", batch, memory_mb * 1024)
+
+
 check_small_budgets()
+check_shared_scans()
