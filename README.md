@@ -14,6 +14,7 @@ useful first. If it's killed, run it again, and it builds what's left.
     reindex tmp/db plan examples/forty.sql
     reindex tmp/db build examples/forty.sql --memory 8M --temp-limit 10M
     reindex tmp/db list
+    reindex tmp/db verify
     reindex tmp/db read customer_history --key 42
     reindex tmp/db drop by_note
 
@@ -45,11 +46,12 @@ The table takes 335 MB and the indexes 1.2 GB, so on a slower disk, writing thos
 | `build FILE` | Builds the indexes in a file of statements, apart from those that are already built. |
 | `plan FILE` | Prints the schedule that `build` would follow, with the same options. |
 | `list` | Prints the tables and the finished indexes. |
+| `verify` | Reads all of every table and published index, and prints `ok NAME` or `damaged NAME` for each. A file that was renamed is damaged, and so is an index of another table than the one that's there, unless that table is damaged itself. |
 | `read NAME [--key VALUES]` | Prints a table or an index as CSV. `--key` is a row of CSV that the key has to begin with. `#row` is the row's number in its table. |
 | `drop NAME` | Removes an index, or a table that has none. |
 
 A FILE of `-` is standard input, and a SIZE is 0 or has a unit, as in 500K, 64M or 2G.
-`list` and `read` work while a build runs.
+`list`, `verify` and `read` change nothing, and work while a build runs.
 
 | Option of `build` and `plan` | |
 |-|-|

@@ -52,11 +52,7 @@ fn check_built_on(index: Summary, table: Summary) {
 
 fn Database.open_file(self, name: Str) -> relation.Reader {
   role = @role_of(name) else fail no_such_name(name)
-  file = @folder.open(file_name(name, role)) catch io.Error { reason: :missing, .. } {
-    fail no_such_name(name)
-  }
-
-  relation.Reader(file)
+  @find(name, role) else fail no_such_name(name)
 }
 
 fn no_such_name(name: Str) -> Refusal {
@@ -74,18 +70,26 @@ pub fn Database.catalog(self) -> List<Summary> {
   tables + indexes
 }
 
+// Returns the names that the files of a role have, in order.
+pub fn Database.names(self, role: Role) -> List<Text> {
+  @folder.list_names().filter_map(file => file.strip_suffix(".{role.name}").map(name => "{name}"))
+}
+
+// A reader holds no lock, so a file may be dropped after it was listed. Then this returns none.
+pub fn Database.find(self, name: Str, role: Role) -> relation.Reader? {
+  file = @folder.open(file_name(name, role)) catch io.Error { reason: :missing, .. } { return none }
+  relation.Reader(file)
+}
+
 fn Database.summaries(self, role: Role) -> List<Summary> {
   var summaries = List<Summary>()
-  for name in @folder.list_names() {
-    if not name.ends_with(".{role.name}") { continue }
-
-    // A reader holds no lock, so a file may be dropped after it was listed.
-    file = @folder.open(name) catch io.Error { reason: :missing, .. } { continue }
-    reader = relation.Reader(file)
+  for name in @names(role) {
+    reader = @find(name, role) else continue
     summary = reader.summary
-    if name != file_name(summary.definition.name, role) {
+    if name != summary.definition.name {
       fail Refusal {
-        message: "{name} holds {summary.definition.name}, so it was renamed or copied",
+        message: "{file_name(name, role)} holds {summary.definition.name}, so it was renamed or "
+          + "copied",
       }
     }
 

@@ -25,6 +25,13 @@ pub data Directory {
 
 Directory is Bytes { is_saved = true }
 
+pub fn directory_of(reader: Reader) -> Directory {
+  bytes.try_decode<Directory>(reader.directory()) else fail reader.damaged()
+}
+
+// Where each of the file's blocks is.
+pub fn Directory.extents(self) -> List<Extent> { @blocks + @dictionaries.filter_map(each => each) }
+
 fn put_block(edit out: Loose, edit firsts: List<u64>, entries: Entries, start: Size, end: Size) {
   packing.put_rising(edit out.bytes, entries.planes[0][start..end])
   for plane in entries.planes[1..] { packing.put(edit out.bytes, plane[start..end]) }
@@ -305,7 +312,7 @@ fn Writer.used_part(self, editor: Editor, field: layout.Field, take stored: List
 pub type Index { reader: Reader, pub readonly layout: Layout, directory: Directory }
 
 pub fn open(take reader: Reader) -> Index {
-  directory = bytes.try_decode<Directory>(reader.directory()) else fail reader.damaged()
+  directory = directory_of(reader)
   Index { layout: shape_of(reader.summary).layout, reader, directory }
 }
 

@@ -20,6 +20,7 @@ import ./refusal { Refusal }
 import ./relation
 import ./schema
 import ./sorter { Budget }
+import ./verify
 
 // A draft is finished only by the code that builds it, and leaves the scratch folder only by being
 // published. Only the publisher says that one was.
@@ -47,6 +48,7 @@ type Command =
   | plan(file: cli.FileOrDash, Build)              // print how a build would go, and change nothing
   | build(file: cli.FileOrDash, Build)             // build the indexes in a file of SQL
   | list                                           // print the tables and the finished indexes
+  | verify                                         // read every file, and say which are damaged
   | drop(name: Text)                               // remove an index, or a table that has none
   | read(name: Text, Read)                         // print a table or an index as CSV
 
@@ -138,6 +140,12 @@ fn list(folder: Path) {
   io.write_stdout(unicode.format_table(lines, [:left, :left, :right]))
 }
 
+fn verify_all(folder: Path) -> u8 {
+  damaged_count = verify.run(database.open(folder))
+  if damaged_count == 0 { return 0 }
+  report(storage_failed, "{damaged_count.with_noun("file is", "files are")} damaged")
+}
+
 fn drop(folder: Path, name: Str) {
   database.change(folder, editor => editor.drop(schema.parse_name(name)))
 }
@@ -157,6 +165,7 @@ fn run(options: Options, memory_floor: Size) -> u8 {
     :build(file, build_options) =>
       return build(folder, file.path(), build_options.settings(memory_floor))
     :list => list(folder)
+    :verify => return verify_all(folder)
     :drop(name) => drop(folder, name)
     :read(name, read_options) => read(folder, name, read_options)
   }

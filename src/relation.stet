@@ -131,6 +131,29 @@ pub fn Reader.fences(self) -> List<Fence> {
 
 pub fn Reader.block(self, extent: Extent) -> List<u8> { blocks.read(@file, extent.at, extent.size) }
 
+// Checks the blocks that the directory lists, which have to fill the file up to there.
+pub fn Reader.check_blocks(self, extents: [Extent]) {
+  // No byte before the directory goes without a checksum that matches.
+  claim if succeeds {
+    every at in 0..@directory_at { is_checked(at) }
+  }
+
+  var end = 0
+  for extent in extents.sorted_by(each => each.at) {
+    invariant every at in 0..end { is_checked(at) }
+
+    if extent.at != end { fail @damaged() }
+    _ = @block(extent)
+    end += extent.size
+  }
+
+  if end != @directory_at { fail @damaged() }
+}
+
+spec fn is_checked(at: Int) -> Bool {
+  any blocks.read(_, start, size) returned _ { start <= at < start + size }
+}
+
 // Returns an entry's values, in the order of its definition's parts.
 pub fn values_of(entry: [u8], definition: Definition) -> List<fields.Value> {
   var values = List<fields.Value>(), at = 0

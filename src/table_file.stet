@@ -34,6 +34,18 @@ fn Directory.vocabulary(self, column: Size) -> Vocabulary? { try @vocabularies.g
 
 pub fn Directory.encode(self) -> List<u8> { bytes.encode(self) }
 
+pub fn directory_of(reader: Reader) -> Directory {
+  bytes.try_decode<Directory>(reader.directory()) else fail reader.damaged()
+}
+
+// Where each of the file's blocks is.
+pub fn Directory.extents(self) -> List<Extent> {
+  vocabularies = @vocabularies.filter_map(each => each)
+  @stripes.flat_map(stripe => stripe.segments)
+    + @samples.flat_map(sample => sample.stripe.segments)
+    + vocabularies.flat_map(vocabulary => [vocabulary.texts, vocabulary.ranks])
+}
+
 // A table that's open for reading some of its columns.
 pub type Table {
   reader: Reader,
@@ -44,7 +56,7 @@ pub type Table {
 // Reading only the codes of a ranked column doesn't take its dictionary, which may be large. So
 // that is left empty, unless the column is among those that will be `decoded`.
 pub fn open(take reader: Reader, wanted: [Size], decoded: [Size]) -> Table {
-  directory = bytes.try_decode<Directory>(reader.directory()) else fail reader.damaged()
+  directory = directory_of(reader)
   var table = Table { reader, directory, decoders: [] }
   for column in 0..table.summary().codings.size {
     decoder = if wanted.has(column) {

@@ -105,3 +105,16 @@ for options, sign in [
     for name in os.listdir("unusual"):
         assert filecmp.cmp(f"unusual/{name}", f"other/{name}", shallow=False), (name, options)
     shutil.rmtree("other")
+
+# These files have every kind of block, and many of each.
+names = [line.split()[0] for line in run("unusual", "list").splitlines()[1:]]
+assert run("unusual", "verify").splitlines() == [f"ok {name}" for name in names]
+shutil.copytree("unusual", "sound")
+for _ in range(20):
+    for name in os.listdir("sound"):
+        with open(f"sound/{name}", "rb") as sound, open(f"unusual/{name}", "wb") as damaged:
+            contents = bytearray(sound.read())
+            contents[rng.randrange(len(contents))] ^= 1 << rng.randrange(8)
+            damaged.write(contents)
+    result = subprocess.run([os.environ["PROGRAM"], "unusual", "verify"], capture_output=True, text=True)
+    assert result.returncode == 3 and result.stdout.splitlines() == [f"damaged {name}" for name in names]

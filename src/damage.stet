@@ -1,0 +1,20 @@
+// Looks for damage anywhere in the file of a table or an index.
+import ./blocks { Extent }
+import ./index_file
+import ./relation { Reader }
+import ./table_file
+
+// Opening the file checked its trailer and its summary. This checks the directory, and the rest.
+pub fn check(reader: Reader) {
+  claim if succeeds { Reader.check_blocks returned _ }
+
+  extents = if not reader.summary.is_coded() {
+    reader.fences().map(fence => Extent { at: fence.at, size: fence.size })
+  } else if reader.summary.definition.is_table() {
+    table_file.directory_of(reader).extents()
+  } else {
+    index_file.directory_of(reader).extents()
+  }
+
+  reader.check_blocks(extents)
+}
