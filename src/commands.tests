@@ -1,4 +1,5 @@
 // Helpers for the tests that run the real main on a simulated machine.
+import sim
 import server/scenarios { CommandResult, run_command }
 import ./main
 
@@ -56,6 +57,18 @@ pub fn output_of(arguments: Str, input: Str = "") -> Text {
   expect result == CommandResult { stdout: result.stdout }
   result.stdout
 }
+
+// Runs a command, and kills it just before one of its file operations, if it makes that many.
+pub fn kill_at(operation: Int, arguments: Str, input: Str) -> CommandResult {
+  sim.pause_at_file_operation(
+    operation,
+    1m,
+    () => run_command(arguments, input),
+    caller => sim.kill(caller),
+  ).0
+}
+
+pub fn draft_path(name: Str) -> Text { "db/reindex.scratch/{name}.draft" }
 
 pub fn refusal(message: Str) -> CommandResult {
   CommandResult { exit_code: 2, stderr: "reindex: {message}\n" }

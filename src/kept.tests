@@ -1,21 +1,6 @@
 // Indexes that were written to the end, but not yet published when their build was killed.
-import sim
 import server/scenarios { read_file_bytes, run_command }
-import ./commands { Form, output_of, with_orders_as }
-
-fn draft_path(name: Str) -> Text { "db/reindex.scratch/{name}.draft" }
-
-// Kills a command just before one of its file operations. Returns false if it ended first.
-fn kill_at(operation: Int, command: Str, input: Str) -> Bool {
-  (_, killed) = sim.pause_at_file_operation(
-    operation,
-    1m,
-    () => run_command(command, input),
-    caller => sim.kill(caller),
-  )
-
-  killed is not none
-}
+import ./commands { Form, draft_path, kill_at, output_of, with_orders_as }
 
 test "an index that's written to the end is published by the next build, with no scan"
     with scenarios {
@@ -25,7 +10,7 @@ test "an index that's written to the end is published by the next build, with no
     direct = read_file_bytes("db/i.index")
     _ = output_of("db drop i")
     for operation in 1..10_000 {
-      expect kill_at(operation, "db build -", statement)
+      expect kill_at(operation, "db build -", statement).exit_code != 0
       if read_file_bytes(draft_path("i")) == direct { break }
     }
 
