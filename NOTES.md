@@ -1,8 +1,7 @@
 # Notes
 
 ## Open questions
-- **Is an index "finished" before it's published?** Not here. A kill loses those that are written but
-  still waiting to be synced, which can be most of a batch on a slow disk. The next run builds them again.
+None.
 
 ## Rules that must always hold
 1. Every index has exactly the entries that building it alone from its table would give, in order.
@@ -11,12 +10,19 @@
    as published, and nobody ever sees half of one.
 4. A unique index is never published with a key in it twice.
 5. The temporary files never take more space than I allowed.
-6. No index is published while a more useful one is still waiting to be built.
+6. No index is published while a more useful one is still waiting, whether it was kept or is built
+   afresh.
 7. `verify` never says `ok` of a file with a flipped bit, or one that's cut short.
+8. A kill never costs me a finished index, which is one whose file is written to the end, and one that's
+   kept is exactly what a direct build would give.
 
 ## Other rules
 - The order of priority is strict: an urgent narrow index never waits for a less urgent wide one, even
   if that would save work.
+- A kept index is checked in its turn, ahead of others of its priority, and feeds only those after it.
+  No scan is shared between indexes that come before it and after it. `--direct` publishes it too.
+- A build that stops on a fault keeps its finished indexes as a kill does, except one whose own sync or
+  rename failed. A kept index that can't be read counts as damaged.
 - Temporary space is the sorted runs alone, counted in bytes, which a disk rounds up to its blocks.
 - A table is loaded once, and never changes.
 - Text is ordered by its UTF-8 bytes. Nulls come last in an ascending key and first in a descending

@@ -67,6 +67,15 @@ On four cores, allow for a build to take twice `--memory`, and 60 MB more. Two t
 The exit code is 1 if a unique index had a duplicate key (the others are still built), 2 for a mistake
 in the command or its input, and 3 if a file is damaged or couldn't be read or written.
 
+## After a kill
+
+An index is finished once its file is written to the end, though it may then wait to be published. A
+kill leaves it in `DB/reindex.scratch`, where nobody sees it and it isn't counted as temporary space. A
+build that asks for it, with the same definition on the same table, checks the whole file and publishes
+it in its turn, with no scan. If it's damaged, or was made for another definition or table, it's built
+afresh. It's kept through further kills, refused batches, `load` and `drop`, until a build runs to its
+end without asking for it.
+
 ## Statements
 
     CREATE [UNIQUE] INDEX name ON table (column [ASC | DESC], ...)
@@ -90,7 +99,7 @@ where they gain and fit. `coded_scan` makes their entries by a `recipe` (`ranges
 sorts small groups as it reads them. Other entries go to `buckets` that fit in a core's cache, and
 wait in a `hoard`, which spills if it has to. An index that's too large for its budget is built in
 `slices`. `batch` runs the scans, and the `publisher` syncs and renames each file while the next is
-built.
+built. `damage` checks a whole file, for `verify` and for an index that was kept.
 
 Some columns have no coding: texts that are both too many or too long for a dictionary and very uneven
 or long past their shared start, and ints that use the whole range and null as well. An index that uses

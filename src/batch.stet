@@ -40,11 +40,79 @@ fn pending_requests(statements: Str, catalog: [Summary]) -> List<Request> {
   pending
 }
 
+// Goes through a batch in order of priority. An index that has a kept draft is passed to `resume`
+// in its turn, which returns its summary if the draft is sound. All the others go to `scan_all`.
+fn each_turn<E>(
+  database: Database,
+  take catalog: List<Summary>,
+  requests: [Request],
+  resume: fn(Definition, Summary) -> Summary? fails E,
+  scan_all: fn([Request], edit List<Summary>) fails E,
+) {
+  // Every index has its turn, but only once each that's more useful has had one, or shares it.
+  claim if succeeds {
+    every request in requests { has_had_turn(request) }
+  }
+
+  claim before call_resume(request) {
+    every other in requests { other.priority <= request.priority or has_had_turn(other) }
+  }
+
+  claim before call_scan_all(some_requests) {
+    every request in some_requests {
+      every other in requests {
+        other.priority <= request.priority or has_had_turn(other) or some_requests.has(other)
+      }
+    }
+  }
+
+  kept = requests.filter(request => {
+    index = request.definition
+    database.find_kept(index, planner.table_of(catalog, index)) is not none
+  })
+
+  var waiting = copy requests
+  for next in kept.sorted_by(request => -request.priority) {
+    invariant every request in requests { waiting.has(request) or has_had_turn(request) }
+
+    more_useful = waiting.filter(request => request.priority > next.priority)
+    call_scan_all(more_useful, edit catalog, scan_all)
+    waiting.retain(request => request.priority <= next.priority)
+    if call_resume(next, edit catalog, resume) { waiting.retain(request => request != next) }
+  }
+
+  call_scan_all(waiting, edit catalog, scan_all)
+}
+
+// A claim can name the calls of a function, but not those of a closure.
+fn call_scan_all<E>(
+  requests: [Request],
+  edit catalog: List<Summary>,
+  scan_all: fn([Request], edit List<Summary>) fails E,
+) {
+  scan_all(requests, edit catalog)
+}
+
+fn call_resume<E>(
+  request: Request,
+  edit catalog: List<Summary>,
+  resume: fn(Definition, Summary) -> Summary? fails E,
+) -> Bool {
+  index = request.definition
+  catalog.push(resume(index, planner.table_of(catalog, index)) else return false)
+  true
+}
+
+spec fn has_had_turn(request: Request) -> Bool {
+  (any call_resume(resumed) returned true { resumed == request })
+    or any call_scan_all(scanned) returned _ { scanned.has(request) }
+}
+
 // Passes each scan of the schedule to `run`, which adds the indexes that it makes to the catalog.
 // `fitting_count` says how many of a scan's indexes to keep in it, and the others are planned
 // again.
 fn each_scan<E>(
-  take catalog: List<Summary>,
+  edit catalog: List<Summary>,
   requests: [Request],
   settings: Settings,
   fitting_count: fn(Scan) -> Size fails E,
@@ -87,7 +155,7 @@ fn each_scan<E>(
   }
 }
 
-// A claim can name the calls of a function, but not those of a closure.
+// This is here for claims to name, as `call_scan_all` is.
 fn call_run<E>(scan: Scan, edit catalog: List<Summary>, run: fn(Scan, edit List<Summary>) fails E) {
   run(scan, edit catalog)
 }
@@ -115,11 +183,28 @@ proof fn takes_turns(scan: Scan, waiting: [Request]) {
 
 // Prints the schedule that a build would follow if every guess at a size were right.
 pub fn plan(database: Database, statements: Str, settings: Settings) {
-  var totals = Totals {}
   existing = database.catalog()
   requests = pending_requests(statements, existing)
-  each_scan(
+  var totals = Totals { built_count: requests.size }
+  each_turn(
+    database,
     existing,
+    requests,
+    (index, table) => (try database.check_kept(index, table)).summary,
+    (fresh, edit catalog) => plan_scans(fresh, settings, edit catalog, edit totals),
+  )
+
+  progress.total("would build", totals)
+}
+
+fn plan_scans(
+  requests: [Request],
+  settings: Settings,
+  edit existing: List<Summary>,
+  edit totals: Totals,
+) {
+  each_scan(
+    edit existing,
     requests,
     settings,
     scan => scan.targets.size,
@@ -136,12 +221,9 @@ pub fn plan(database: Database, statements: Str, settings: Settings) {
       }
 
       totals.scan_count += 1
-      totals.built_count += scan.targets.size
       totals.temp_peak = max(totals.temp_peak, shares.sum(share => share.temp))
     },
   )
-
-  progress.total("would build", totals)
 }
 
 // Builds every index but those that fail their uniqueness checks.
@@ -152,33 +234,58 @@ pub fn build(editor: Editor, statements: Str, settings: Settings) -> Totals {
     and io.remove never called
     and io.remove_tree never called
 
-  var totals = Totals {}
+  var totals = Totals {}, kept_count = 0
   existing = editor.database.catalog()
   requests = pending_requests(statements, existing)
   publisher.alongside(editor, requests, tell => {
-    each_scan(
+    each_turn(
+      editor.database,
       copy existing,
       requests,
-      settings,
-      scan => count_fitting(editor, scan, settings.budget),
-      (scan, edit catalog) => {
-        temp_peak = run_scan(editor, scan, settings.budget, (take event) => {
-          count(edit totals, event)
-          if event is :finished(_, :built(finished)) { catalog.push(finished.summary) }
-          tell(event)
-        })
-
-        totals.temp_peak = max(totals.temp_peak, temp_peak)
+      (index, table) => {
+        tell(:catch_up)  // Checking a file doesn't let the publisher have a turn.
+        kept = try editor.database.check_kept(index, table)
+        kept_count += 1
+        tell(:finished(index, :built(kept)))
+        kept.summary
       },
+      (fresh, edit catalog) => run_scans(editor, fresh, settings, edit catalog, edit totals, tell),
     )
   })
 
+  totals.built_count += kept_count
   if totals.built_count + totals.failed_count != requests.size {
     panic("every index is either built or found to have a duplicate key")
   }
 
   progress.total("built", totals)
+  editor.discard_all_drafts()  // Any that are left were kept for indexes that it wasn't asked for.
   totals
+}
+
+fn run_scans(
+  editor: Editor,
+  requests: [Request],
+  settings: Settings,
+  edit existing: List<Summary>,
+  edit totals: Totals,
+  tell: fn(take Event) fails io.Error,
+) {
+  each_scan(
+    edit existing,
+    requests,
+    settings,
+    scan => count_fitting(editor, scan, settings.budget),
+    (scan, edit catalog) => {
+      temp_peak = run_scan(editor, scan, settings.budget, (take event) => {
+        count(edit totals, event)
+        if event is :finished(_, :built(finished)) { catalog.push(finished.summary) }
+        tell(event)
+      })
+
+      totals.temp_peak = max(totals.temp_peak, temp_peak)
+    },
+  )
 }
 
 // Plain indexes are planned by the most that they can hold, but coded ones by guesses.
@@ -201,7 +308,7 @@ fn count(edit totals: Totals, event: Event) {
   }
 }
 
-// This is here for claims to name, as `call_run` is.
+// This is here for claims to name, as `call_scan_all` is.
 fn tell_finished(index: Definition, take outcome: Outcome, tell: fn(take Event) fails io.Error) {
   tell(:finished(index, outcome))
 }
@@ -223,6 +330,9 @@ fn run_scan(
     scan.targets.get(tell_finished.calls.size) is some(target)
       and target.request.definition == index
   }
+
+  // Drafts are only ever added to, so any that an earlier build left of these have to go first.
+  for target in scan.targets { editor.discard_draft(target.request.definition.name) }
 
   tell(:scanning(scan))
   shares = planner.divide(budget, scan.targets)

@@ -1,15 +1,18 @@
 // A database is a folder, with a file for each table and each index.
 //
 // A file is written in a scratch folder, and published by one rename when it's complete. So readers
-// need no lock, and whatever a kill leaves behind is in the scratch folder, for the next change to
-// remove.
+// need no lock, and whatever a kill leaves behind is in the scratch folder. The next change removes
+// it all, but for the drafts of indexes that were written to the end, which are kept for a build.
 import crc
 import io
 import ./blocks { Damaged, Extent, Loose }
+import ./damage
 import ./refusal { Refusal }
 import ./relation { Ending, Summary }
+import ./schema { Definition }
 
 const scratch_name = "reindex.scratch"
+const draft_extension = ".draft"
 
 // A case's name is also the extension of its files. Tables and indexes share one set of names.
 pub type Role = table | index
@@ -105,32 +108,86 @@ pub fn Database.check_has_no_index(self, table: Str) {
   }
 }
 
+// Opens a draft, which fails unless it has been written to its end.
+fn Database.open_draft(self, name: Str) -> relation.Reader {
+  relation.Reader(@folder.open("{scratch_name}/{draft_name(name)}"))
+}
+
+// Returns the draft that an earlier build left of this very index, going only by its ending. Here
+// and below, one that can't be read is as good as damaged, since the index can be built afresh.
+pub fn Database.find_kept(self, index: Definition, table: Summary) -> relation.Reader? {
+  reader = @open_draft(index.name) catch _ { return none }
+  if reader.summary.definition != index or not reader.summary.was_built_on(table) { return none }
+  reader
+}
+
+// Returns that draft as finished, if all of it is sound.
+pub fn Database.check_kept(self, index: Definition, table: Summary) -> Finished? {
+  claim if result is some(kept) {
+    kept.summary.definition == index
+      and kept.summary.was_built_on(table)
+      and any damage.check(checked) returned _ { checked.summary == kept.summary }
+  }
+
+  reader = try @find_kept(index, table)
+  damage.check(reader) catch _ { return none }
+  Finished { summary: reader.summary }
+}
+
+// Removes all but the finished drafts of indexes, and the folder too if there are none.
+fn Database.tidy_scratch(self) {
+  entries = @folder.list(scratch_name) catch io.Error {
+    reason: :missing | :not_folder | :link,
+    ..,
+  } {
+    return @folder.remove(scratch_name, durable: false)
+  }
+
+  for entry in entries {
+    if entry.stat.kind is :file and @may_be_finished(entry.name) { continue }
+    @folder.remove_tree("{scratch_name}/{entry.name}", durable: false)
+  }
+
+  _ = @folder.remove_folder_if_empty(scratch_name, durable: false)
+}
+
+// A draft that can't be read just now is left for a build to judge.
+fn Database.may_be_finished(self, file: Str) -> Bool {
+  name = file.strip_suffix(draft_extension) else return false
+  reader = @open_draft(name) catch failure { return failure is io.Error(_) }
+  not reader.summary.definition.is_table()
+}
+
 // The right to change a database, which one process has at a time.
-pub type Editor { pub readonly database: Database, pub readonly scratch: io.Folder }
+pub type Editor { pub readonly database: read Database, pub readonly scratch: io.Folder }
 
 // Waits for any other change to end, and then makes this one.
 pub fn change<T: Owned, E>(path: Path, make: fn(Editor) -> T fails E | io.Error) -> T {
-  folder = io.Folder.open_to_edit(path)
-  _lock = folder.lock()
-  folder.remove_tree(scratch_name, durable: false)
-  folder.make_folders(scratch_name, durable: false)
+  database = Database { folder: io.Folder.open_to_edit(path) }
+  _lock = database.folder.lock()
+  database.tidy_scratch()
+  database.folder.make_folders(scratch_name, durable: false)
 
   // A run that was killed just after a rename may have left a file whose name isn't durable yet.
-  folder.sync()
+  database.folder.sync()
 
-  scratch = folder.subfolder(scratch_name)
-  editor = Editor { database: Database { folder }, scratch }
+  scratch = database.folder.subfolder(scratch_name)
+  editor = Editor { database, scratch }
   outcome = make(editor) catch failure {
     // The first failure is the one to report, and the next change tries this again.
-    editor.remove_scratch() catch _ {}
+    database.tidy_scratch() catch _ {}
     fail failure
   }
 
-  editor.remove_scratch()
+  database.tidy_scratch()
   outcome
 }
 
-fn Editor.remove_scratch(self) { @database.folder.remove_tree(scratch_name, durable: false) }
+// A table's draft gets a folder of its own, since a kept index may have its name.
+pub fn Editor.for_table(self) -> Editor {
+  @scratch.make_folders("table", durable: false)
+  Editor { database: @database, scratch: @scratch.subfolder("table") }
+}
 
 // Removes an index, or a table that has none. It doesn't read the file, which may be damaged.
 pub fn Editor.drop(self, name: Str) {
@@ -177,7 +234,7 @@ pub fn Draft.finish(self, editor: Editor, directory: [u8], summary: Summary) -> 
 }
 
 // A draft that has been written to its end. Nothing else can be published, and only `finish_draft`
-// makes one, so this is still known after it has been passed to another task.
+// and `check_kept` make one, so this is still known after it has been passed to another task.
 pub type Finished { pub readonly summary: Summary }
 
 pub fn Editor.finish_draft(self, ending: Ending) -> Finished {
@@ -196,7 +253,14 @@ pub fn Editor.finish_draft(self, ending: Ending) -> Finished {
 // Makes what a draft has so far durable, unless it has been discarded.
 pub fn Editor.sync_draft(self, name: Str) {
   file = @scratch.open(draft_name(name)) catch io.Error { reason: :missing, .. } { return }
-  file.sync()
+  file.sync() catch failure { fail @distrust_draft(name, failure) }
+}
+
+// Bytes that a sync failed to save still read back, and no later sync saves them. So a draft whose
+// sync may have failed mustn't be kept, as it would pass its check.
+fn Editor.distrust_draft(self, name: Str, take failure: io.Error) -> io.Error {
+  @discard_draft(name) catch _ {}  // The first failure is the one to report.
+  failure
 }
 
 // Opens the very table or finished index that a build was planned with. The lock doesn't keep
@@ -206,10 +270,10 @@ pub fn Editor.reader(self, expected: Summary) -> relation.Reader {
 
   name = expected.definition.name
 
-  // An index may still be waiting to be published.
-  reader = relation.Reader(
-    @scratch.open(draft_name(name))
-  ) catch io.Error { reason: :missing, .. } {
+  // An index may still be waiting to be published. But a kept draft can share a name that's taken.
+  reader = if @database.role_of(name) is none {
+    @database.open_draft(name) catch io.Error { reason: :missing, .. } { @database.open_file(name) }
+  } else {
     @database.open_file(name)
   }
 
@@ -231,9 +295,15 @@ pub fn Editor.publish(self, finished: Finished) {
     draft_name(definition.name),
     file_name(definition.name, role),
     into: @database.folder,
-  )
+  ) catch failure {
+    fail @distrust_draft(definition.name, failure)
+  }
 }
 
 pub fn Editor.discard_draft(self, name: Str) { @scratch.remove(draft_name(name), durable: false) }
 
-fn draft_name(name: Str) -> Text { "{name}.draft" }
+pub fn Editor.discard_all_drafts(self) {
+  for file in @scratch.list_names() { @scratch.remove(file, durable: false) }
+}
+
+fn draft_name(name: Str) -> Text { "{name}{draft_extension}" }

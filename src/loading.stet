@@ -72,9 +72,10 @@ pub fn load(
   editor.database.check_has_no_index(name)
 
   var unread: Input? = input
-  finished = publisher.alongside(editor, [], tell => {
+  table_editor = editor.for_table()
+  finished = publisher.alongside(table_editor, [], tell => {
     write_table(
-      editor,
+      table_editor,
       name,
       unread.take() else panic("it's read once"),
       int_names,
@@ -83,7 +84,7 @@ pub fn load(
     )
   })
 
-  editor.publish(finished)
+  table_editor.publish(finished)
   finished.summary
 }
 

@@ -59,7 +59,7 @@ pub fn not_unique(index: Definition, duplicate: Duplicate) {
 }
 
 pub fn total(verb: Str, totals: Totals) {
-  if totals.scan_count == 0 { return say("nothing is left to build") }
+  if totals.built_count + totals.failed_count == 0 { return say("nothing is left to build") }
   indexes = totals.built_count.with_noun("index", "indexes")
   scans = totals.scan_count.with_noun("scan", "scans")
   say("{verb} {indexes} in {scans}, with {temp_space(totals.temp_peak)}")

@@ -90,18 +90,26 @@ def check_temp_limit(limit):
     check_complete(folder)
 
 
+def finished_drafts(folder):
+    drafts = pathlib.Path(folder).glob("reindex.scratch/*.draft")
+    return {draft.stem for draft in drafts if filecmp.cmp(draft, f"direct/{draft.stem}.index", shallow=False)}
+
+
 def check_kills():
     folder = copy_of_table("killed")
     command = [PROGRAM, folder, "build", BATCH, "--memory", "2M"]
-    published = []
+    published, kept = [], set()
     for _ in range(4):
         with subprocess.Popen(command, stdout=subprocess.PIPE, text=True) as build:
             names = (line.split()[1].rstrip(":") for line in build.stdout if "published" in line)
             published += itertools.islice(names, 5)
             build.kill()
         check_same_as_direct(folder, published)
+        assert all(name in finished_drafts(folder) or os.path.exists(f"{folder}/{name}.index") for name in kept)
+        kept = finished_drafts(folder)
     assert len(published) == len(set(published))
-    run(*command[1:])
+    output = run(*command[1:])
+    assert all(f"published {name}:" in output and f"for {name}:" not in output for name in kept), output
     check_complete(folder)
 
 
