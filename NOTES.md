@@ -1,7 +1,10 @@
 # Notes
 
 ## Open questions
-None.
+- **How is a table that an earlier release loaded told from another?** It has no fingerprint. If its file
+  has been copied, moved or changed in any way since a kill, the indexes that were kept for it are built
+  afresh, as rule 1 outranks rule 8. For a published index only the columns and their codings can be
+  compared, so `verify` misses a replacement that has the same. Loading the table again ends both doubts.
 
 ## Rules that must always hold
 1. Every index has exactly the entries that building it alone from its table would give, in order.

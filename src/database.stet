@@ -4,6 +4,7 @@
 // need no lock, and whatever a kill leaves behind is in the scratch folder. The next change removes
 // it all, but for the drafts of indexes that were written to the end, which are kept for a build.
 import crc
+import file_details
 import io
 import ./blocks { Damaged, Extent, Loose }
 import ./damage
@@ -118,7 +119,17 @@ fn Database.open_draft(self, name: Str) -> relation.Reader {
 pub fn Database.find_kept(self, index: Definition, table: Summary) -> relation.Reader? {
   reader = @open_draft(index.name) catch _ { return none }
   if reader.summary.definition != index or not reader.summary.was_built_on(table) { return none }
+
+  // An earlier release's table has no fingerprint, so it might be another with the same columns.
+  if table.fingerprint == 0 and (@is_older_than_table(index) catch _ { true }) { return none }
   reader
+}
+
+// This goes by the time that a file last changed in any way, which a copy or a rename can't keep.
+fn Database.is_older_than_table(self, index: Definition) -> Bool {
+  draft = file_details.metadata_of(@folder.open("{scratch_name}/{draft_name(index.name)}"))
+  table = file_details.metadata_of(@folder.open(file_name(index.table, :table)))
+  draft.changed < table.changed
 }
 
 // Returns that draft as finished, if all of it is sound.

@@ -3,7 +3,7 @@ import io
 import random { Rng }
 import sim
 import server/scenarios { read_file_bytes, run_command, write_file }
-import ./commands { output_of, refusal, with_empty_machine }
+import ./commands { draft_path, first_format, kill_at, output_of, refusal, with_empty_machine }
 import ./main
 
 fn copy_file(from: Str, to: Str) {
@@ -128,6 +128,27 @@ test "nor does it if a file is replaced at any step of a build" with scenarios {
       check_indexes_match(if file == "t.table" { "second" } else { "first" })
       _ = run_command("db drop narrow")
     }
+  })
+}
+
+// The first release's orders again, but for the last row's customer.
+const first_format_backup: [u8] = embed "../test/first_format_backup/orders.table"
+
+test "nor is a kept one published, even if the tables have no fingerprints" with scenarios {
+  statement = "CREATE INDEX wide ON orders (customer, total)"
+  with_mv(() => {
+    for (name, contents) in first_format { write_file("db/{name}", contents) }
+    write_file("backup/orders.table", first_format_backup)
+    _ = output_of("db drop wide")
+    for operation in 1..10_000 {
+      expect kill_at(operation, "db build -", statement).exit_code != 0
+      if read_file_bytes(draft_path("wide")) is some(draft) and draft.size > 0 { break }
+    }
+
+    expect output_of("db plan -", statement).contains("in 0 scans")
+    replace_file("backup/orders.table", "db/orders.table")
+    for folder in ["db", "backup"] { _ = output_of("{folder} build -", statement) }
+    expect output_of("db read wide") == output_of("backup read wide")
   })
 }
 
