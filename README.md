@@ -151,8 +151,9 @@ stretches that weren't ruled out for it, and that useful sources are found at al
 
 ### 3. A published index is never lost, and nobody sees half of one
 Proved:
-- An index can be published only once its file has been written to the end. That's done only if no
-  duplicate was found, and it has as many entries as rows were chosen.
+- An index can be published only once its file has been written to the end, or was kept and has been
+  checked (see rule 8). A file is ended only if no duplicate was found, and it has as many entries as rows
+  were chosen.
 - While it builds indexes, it removes files only from its scratch folder.
 - It says "published" only after that very index's draft was renamed with a sync.
 
@@ -161,6 +162,9 @@ scratch folder before and after a build removes nothing else. Indexes are tested
 uniqueness check, and a kill, a power cut or a disk fault at each file operation of a simulated build.
 A real build is killed too. Commands that run at the same time are tested to act as if one ran after the
 other. Each block's checksum is checked as it's read.
+
+Not covered: a draft whose sync fails is discarded, but a kill at that very moment leaves it to be kept.
+Its unsaved bytes may then pass the check from memory, and be lost in a later power cut.
 
 ### 4. A unique index never has a key twice
 Proved:
@@ -180,11 +184,27 @@ Only tested: that the records match the files, and that one scan's files are gon
 
 ### 6. No index is published while a more useful one waits
 Proved: the planner loses no index and schedules none ahead of a more useful one, and each scan finishes
-its indexes in that order.
+its indexes in that order. A kept index has its turn after all that are more useful, and before all that
+are less.
 
 Checked on every build: the queue to the publisher is outside those proofs, so the publisher keeps its
 own list of what's waiting. It's proved to panic rather than publish an index before each more useful
 one has been reported as published or failed.
+
+### 7. `verify` never says `ok` of a file with a flipped bit, or one that's cut short
+Proved: a file passes only if each byte before its directory was in a block that was read without a
+fault. `verify` only reads files.
+
+Only tested: that a block's checksum catches damage, the checks of a file's ending, and what's printed. A
+bit is flipped and the file is cut at every byte of small files from each release, and bits are flipped at
+random in large ones.
+
+### 8. A kill never costs a finished index, and one that's kept is what a direct build would give
+Proved: a kept draft is accepted only if it has the definition that was asked for, has its table's
+fingerprint, and has passed the check of its blocks in rule 7.
+
+Only tested: that finished drafts survive, and that sound ones are accepted. Drawn histories of kills,
+refused batches, loads and drops are compared with direct builds, and a real build is killed too.
 
 ### The tests
 - Generated tables, batches and limits are compared with a plain model, and generated CSV with a loader
@@ -194,4 +214,5 @@ one has been reported as published or failed.
 - Generated batches on skewed tables take no more scans than with `--direct`, and long lists take seconds.
 - Tables, indexes and CSV are replaced or rewritten at each step of a command that reads them.
 - Earlier releases' files can be read, and feed new indexes.
-- Memory is only measured, by hand, with `slow/memory.py tmp/reindex`.
+- Memory is only measured: for a shared scan and for the smallest budgets by `test/memory.py`, and for
+  many more by hand, with `slow/memory.py tmp/reindex`. That no budget under 1M is used is proved.

@@ -29,7 +29,8 @@ All six have since been fixed.
    and then 8 million distinct ones, a build with `--memory 16M` took 279 MB, where 132 are allowed.
 
 ### For the owner to decide
-These are gaps that README.md or NOTES.md names. Each was tried, and left as it is.
+These are gaps that README.md or NOTES.md names. Each was tried, and left as it was. The owner has since
+had finished indexes kept, `verify` added and a floor put under `--memory`. The limit still counts bytes.
 
 - **A kill discards indexes that are written but not yet published.** SPEC.md says that it never discards
   finished ones. With each sync delayed by 0.3 s, a kill after 3 s left 3 of the forty published and 24
