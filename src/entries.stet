@@ -167,8 +167,6 @@ pub fn Entries.sort(edit self, start: Size, end: Size, key: Boundary, edit scrat
 
   if end - start <= max_insertion_count { return @sort_few(start, end) }
   for plane in 0..key.plane + 1 {
-    invariant identical(self, old self)
-
     // A plane is passed over only if its words are all the same, so it needn't be rearranged.
     invariant plane > key.plane or every k in 0..plane { @is_flat(k, start, end) }
 

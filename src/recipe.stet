@@ -80,6 +80,7 @@ fn moves_for(picks: [Pick], source: Layout, target: Layout) -> List<Move> {
   for i, field in target.fields {
     spec earlier = target.fields[..i].flat_map(each => each.lanes)
 
+    // The moves so far fill the lanes of the earlier fields.
     invariant moves.map(move => move.to) == earlier
 
     pick = picks[i]

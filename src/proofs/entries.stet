@@ -72,6 +72,8 @@ proof fn one_more_placed(by_digit: Digit, from: [u64], at: Int, to: [u64]) {
     }
   } by {
     if digit < own { places_rise(by_digit, from, at, digit, own) }
+
+    // A higher digit's places all come after the new one, as a lower digit's come before it.
     if own < digit { places_rise(by_digit, from, at + 1, own, digit) }
   }
 }

@@ -67,7 +67,6 @@ proof fn texts_part(low: [u8], high: [u8]) {
   claim parts_below(text_field(low), text_field(high))
 
   if low.size > 0 and low[0] == high[0] {
-    less_past(low, high, 1)
     texts_part(low[1..], high[1..])
     prove text_field(low)[1..] == text_field(low[1..])
   }
