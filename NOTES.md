@@ -1,13 +1,14 @@
 # Notes
 
 ## Open questions
-- **How is a table that an earlier release loaded told from another?** It has no fingerprint. If its file
-  has been copied, moved or changed in any way since a kill, the indexes that were kept for it are built
-  afresh, as rule 1 outranks rule 8. For a published index only the columns and their codings can be
-  compared, so `verify` misses a replacement that has the same. Loading the table again ends both doubts.
+- **May `::integer` or `::bigint` be put on a column?** The ticket allows `::text` on "a column or value",
+  but these only on "an integer". So `(cents)::bigint > 5` is refused, or skipped in a dump.
+- **May `--first` name an index that's built, but that FILE doesn't define?** The ticket both ignores a
+  built name and refuses an undefined one. It's refused, since it suggests the wrong file.
 
 ## Rules that must always hold
-1. Every index has exactly the entries that building it alone from its table would give, in order.
+1. Every index has exactly the entries that building it alone from its table would give, in order. That
+   includes one with OR or `lower`, and any that it feeds.
 2. An index of only some rows feeds another only if it has every row that the other needs.
 3. A kill, a power cut or a failed uniqueness check never costs me an index that was reported
    as published, and nobody ever sees half of one.
@@ -18,12 +19,18 @@
 7. `verify` never says `ok` of a file with a flipped bit, or one that's cut short.
 8. A kill never costs me a finished index, which is one whose file is written to the end, and one that's
    kept is exactly what a direct build would give.
+9. A primary key is never published with a null or a duplicate in it.
+10. Every index that a dump defines is built with all its clauses' meaning, or is reported as failed or
+    skipped. Nothing else is built.
 
 ## Other rules
 - The order of priority is strict: an urgent narrow index never waits for a less urgent wide one, even
   if that would save work.
 - A kept index is checked in its turn, ahead of others of its priority, and feeds only those after it.
   No scan is shared between indexes that come before it and after it. `--direct` publishes it too.
+- A table that an earlier release loaded has no fingerprint. If its file has been copied, moved or changed
+  since a kill, its kept indexes are built afresh, as rule 1 outranks rule 8. `verify` misses a replacement
+  for it that has the same columns and codings. Loading the table again ends both doubts.
 - A build that stops on a fault keeps its finished indexes as a kill does, except one whose own sync or
   rename failed. A kept index that can't be read counts as damaged.
 - Temporary space is the sorted runs alone, counted in bytes, which a disk rounds up to its blocks.
@@ -32,13 +39,22 @@
   one, and entries with the same key are in order of row number.
 - A null passes no comparison, and a key with a null in it never counts as a duplicate.
 - Names are letters, digits and underscores, up to 240 of them so that they fit in a file's name. Case
-  is ignored, and tables and indexes share one set of names.
+  is ignored, even in double quotes, and tables and indexes share one set of names.
 - In CSV, a blank line is a row with one null, so it's refused in a table of several columns.
 - A load fails if its file's size or time changes after it's opened, even while it waits its turn.
 - A mistake in any statement refuses the whole batch before any work, and so does a name that already
-  exists with another definition. A changed priority, or another order in an `IN` list, isn't another
-  definition.
-- An index that failed its uniqueness check is tried again by each run of its batch.
+  exists with another definition. In a dump, an index with a mistake is skipped instead, whatever its name.
+- A changed priority, another order in a list, or `NOT IN` of one value for `<>`, isn't another definition.
+  Another order of the conditions is.
+- Parentheses in WHERE nest up to 10,000 deep, which is more than PostgreSQL can parse.
+- A table may have several primary keys. A constraint's key may have DESC and `lower`, as an index's may.
+- An index that failed on a duplicate or a null is tried again by each run of its batch.
+- In a dump, these are reported as skipped too: an EXCLUDE constraint, a key inside CREATE TABLE, each key
+  of an ALTER TABLE that does several things, and an index with no name, which is called `(unnamed)`.
+- A dump is read as PostgreSQL reads it: comments nest, and `E'…'` has escapes. After `SET search_path` has
+  put another schema first, an index on a table with no `public.` is skipped. While
+  `standard_conforming_strings` is off, so is one with a backslash in a text.
+- A dump that ends inside a comment is refused too. A refused dump prints no `skipped` lines.
 - A damaged file stops a build or a listing, which names it. Drop it, and build again. A listing reads
   only each file's ending, and a build only the blocks that it needs, so damage elsewhere goes unnoticed
   until it's read or verified.
@@ -53,6 +69,7 @@
 - `plan` guesses the sizes of partial indexes and of groups. `build` goes by the real ones, or a sample
   of the table, so their scans can differ.
 - One filter is seen to include another only one condition at a time, and not by arithmetic. So
-  `a >= 5` isn't known to include `a > 4`, and that index is built from another source.
+  `a >= 5` isn't known to include `a > 4`, nor `a = 1 OR a = 2` to include `a IN (1, 2)`, and that index is
+  built from another source.
 - At most 32 indexes share one scan, and fewer with little memory. Coded and plain indexes (see
-  README.md) neither share a scan nor feed each other.
+  README.md) neither share a scan nor feed each other. An index with `lower` is plain.
