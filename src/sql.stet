@@ -1,7 +1,10 @@
-// Reads a batch of index definitions, each of this form:
+// Reads a batch of index definitions, each in one of these forms:
 //
-//   CREATE [UNIQUE] INDEX name ON table (column [ASC | DESC], ...)
-//     [INCLUDE (column, ...)] [WHERE condition AND ...] [PRIORITY n];
+//   CREATE [UNIQUE] INDEX name ON table [USING btree] (column [ASC | DESC], ...)
+//     [INCLUDE (column, ...)] [WITH (...)] [WHERE condition AND ...] [PRIORITY n];
+//
+//   ALTER TABLE [ONLY] table ADD CONSTRAINT name UNIQUE (column, ...)
+//     [INCLUDE (column, ...)] [WITH (...)] [PRIORITY n];
 import scan { Scanner }
 import ./fields
 import ./filter { Bound, Condition, Test }
@@ -46,16 +49,72 @@ fn Parser.requests(edit self, tables: [Definition]) -> List<Request> {
 }
 
 fn Parser.request(edit self, tables: [Definition]) -> Request {
+  Request {
+    definition: if @eat_keyword("ALTER") { @constraint(tables) } else { @index(tables) },
+    priority: if @eat_keyword("PRIORITY") { @priority() } else { 1 },
+  }
+}
+
+fn Parser.index(edit self, tables: [Definition]) -> Definition {
   @expect_keyword("CREATE")
   unique = @eat_keyword("UNIQUE")
   @expect_keyword("INDEX")
   name = @name()
   @expect_keyword("ON")
-  table_at = @next_offset()
-  table_name = @name()
-  table = tables.first_where(each => each.name == table_name)
-    else fail @scanner.error_at(table_at, "there's no table called {table_name}")
+  table = @table(tables)
+  if @eat_keyword("USING") {
+    start = @next_offset()
+    if not @eat_name("btree") { fail @scanner.error_at(start, "the only method is btree") }
+  }
 
+  (key, included) = @stored_parts(table)
+  var conditions = List<Condition>()
+  if @eat_keyword("WHERE") {
+    conditions.push(@condition(table))
+    while @eat_keyword("AND") { conditions.push(@condition(table)) }
+  }
+
+  Definition { ..table, name, key, included, filter: conditions, unique }
+}
+
+// Reads what follows ALTER.
+fn Parser.constraint(edit self, tables: [Definition]) -> Definition {
+  @expect_keyword("TABLE")
+
+  // A table may be called "only".
+  var ahead = copy self
+  if not (ahead.eat_keyword("ONLY")
+      and ahead.eat_keyword("ADD")
+      and ahead.eat_keyword("CONSTRAINT")) {
+    _ = @eat_keyword("ONLY")
+  }
+
+  table = @table(tables)
+  @expect_keyword("ADD")
+  @expect_keyword("CONSTRAINT")
+  name = @name()
+  @expect_keyword("UNIQUE")
+  (key, included) = @stored_parts(table)
+  Definition { ..table, name, key, included, unique: true }
+}
+
+fn Parser.table(edit self, tables: [Definition]) -> Definition {
+  start = @next_offset()
+  var name = @name()
+  if @scanner.eat_token(".") {
+    if name != "public" {
+      fail @scanner.error_at(start, "the only schema is public, not {name}")
+    }
+
+    name = @name()
+  }
+
+  tables.first_where(each => each.name == name)
+    else fail @scanner.error_at(start, "there's no table called {name}")
+}
+
+// Reads the key and the included columns, and passes over any settings for their storage.
+fn Parser.stored_parts(edit self, table: Definition) -> (List<Part>, List<Part>) {
   key = @parts(table, taken: [], may_descend: true) + [schema.row_number]
   included = if @eat_keyword("INCLUDE") {
     @parts(table, taken: key, may_descend: false)
@@ -63,15 +122,19 @@ fn Parser.request(edit self, tables: [Definition]) -> Request {
     []
   }
 
-  var conditions = List<Condition>()
-  if @eat_keyword("WHERE") {
-    conditions.push(@condition(table))
-    while @eat_keyword("AND") { conditions.push(@condition(table)) }
-  }
+  if @eat_keyword("WITH") { @skip_settings() }
+  (key, included)
+}
 
-  Request {
-    definition: Definition { ..table, name, key, included, filter: conditions, unique },
-    priority: if @eat_keyword("PRIORITY") { @priority() } else { 1 },
+fn Parser.skip_settings(edit self) {
+  @scanner.expect_token("(")
+  loop {
+    match @scanner.skip_to_token() {
+      none | some('(' | ')' | ';') => return @scanner.expect_token(")")
+      some('\'') => _ = @quoted_text()
+      some('"') => _ = @quoted('"')
+      else => _ = @scanner.next()
+    }
   }
 }
 
@@ -146,14 +209,20 @@ fn Parser.integer(edit self) -> Int {
 }
 
 fn Parser.quoted_text(edit self) -> Text {
-  start = @next_offset()
-  if not @scanner.eat("'") { fail @scanner.error("expected text in single quotes") }
+  if @scanner.skip_to_token() != '\'' { fail @scanner.error("expected text in single quotes") }
+  @quoted('\'')
+}
+
+// Reads from an opening quote to its closing one. Two in a row stand for one.
+fn Parser.quoted(edit self, quote: Ascii) -> Text {
+  start = @scanner.offset()
   var text = ""
   loop {
-    text.add(@scanner.eat_until('\''))
-    if not @scanner.eat("'") { fail @scanner.error_at(start, "this quote isn't closed") }
-    if not @scanner.eat("'") { return text }
-    text.push('\'')
+    _ = @scanner.next()
+    text.add(@scanner.eat_until(quote))
+    if @scanner.next() is none { fail @scanner.error_at(start, "this quote isn't closed") }
+    if @scanner.peek_byte() != quote { return text }
+    text.push(quote)
   }
 }
 
@@ -171,9 +240,19 @@ fn Parser.column(edit self, table: Definition) -> Size {
 
 fn Parser.name(edit self) -> Text {
   start = @next_offset()
-  word = @scanner.eat_word(name_characters)
+  word: Text = if @scanner.peek_byte() == '"' {
+    @quoted('"')
+  } else {
+    @scanner.eat_word(name_characters)
+  }
+
   if word.is_empty() { fail @scanner.error("expected a name") }
   schema.parse_name(word) catch refusal { fail @scanner.error_at(start, refusal.message) }
+}
+
+// Reads the name of something that's built in, which a dump may have put in quotes.
+fn Parser.eat_name(edit self, name: Str) -> Bool {
+  @eat_keyword(name) or @scanner.eat_token("\"{name}\"")
 }
 
 fn Parser.eat_keyword(edit self, keyword: Str) -> Bool {

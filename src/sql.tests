@@ -78,3 +78,50 @@ test "nothing after a statement is silently ignored" {
   rest = each("WHERE a = 1 OR a = 2", "WHERE a = 1.5", "; /* CREATE INDEX j ON t (b)")
   expect mistake("CREATE INDEX i ON t (a) {rest}") != "none"
 }
+
+// The statements' definitions, on t and on two tables whose names are also words of SQL.
+fn defined(text: Str) -> List<Definition> {
+  tables = ["t", "only", "public"].map(name => Definition { ..table_t(), name, table: name })
+  parse(text, tables).map(request => request.definition)
+}
+
+test "PostgreSQL's spellings don't make another definition" {
+  spelling = each(
+    `CREATE UNIQUE INDEX i ON public.t USING btree (a, b) INCLUDE (s)`,
+    `CREATE UNIQUE INDEX "I" ON "public"."T" USING "btree" ("a", "B") INCLUDE ("s")`,
+    `CREATE UNIQUE INDEX i ON t (a, b) INCLUDE (s) WITH (fillfactor='70', "x)"=1.5, y = ');')`,
+    `ALTER TABLE t ADD CONSTRAINT i UNIQUE (a, b) INCLUDE (s) PRIORITY 2`,
+    `alter table only public.t add constraint "i" unique (a, b) include (s) with (fillfactor=70);`,
+  )
+
+  expect defined(spelling) == defined("CREATE UNIQUE INDEX i ON t (a, b) INCLUDE (s)")
+}
+
+test "a table may be called only or public" {
+  (name, before) = (each("only", "public"), each("", "ONLY ", "ONLY public."))
+  expect defined("ALTER TABLE {before}{name} ADD CONSTRAINT i UNIQUE (a)")
+    == defined("CREATE UNIQUE INDEX i ON {name} (a)")
+}
+
+test "what PostgreSQL has beyond that is refused" {
+  statement = each(
+    `CREATE INDEX i ON audit.t (a)`,
+    `CREATE INDEX i ON "public.t" (a)`,
+    `CREATE INDEX i ON ONLY t (a)`,
+    `CREATE INDEX "i j" ON t (a)`,
+    `CREATE INDEX "i""j" ON t (a)`,
+    `CREATE INDEX "" ON t (a)`,
+    `CREATE INDEX i ON t USING hash (a)`,
+    `CREATE INDEX i ON t (a DESC NULLS LAST)`,
+    `CREATE INDEX i ON t (s COLLATE "C")`,
+    `CREATE INDEX i ON t (s text_pattern_ops)`,
+    `CREATE UNIQUE INDEX i ON t (a) NULLS NOT DISTINCT`,
+    `CREATE INDEX i ON t (a) TABLESPACE fast`,
+    `CREATE INDEX i ON t (a) WITH (x = 1; CREATE INDEX j ON t (b)`,
+    `ALTER TABLE t ADD CONSTRAINT i UNIQUE (a) DEFERRABLE`,
+    `ALTER TABLE t ADD CONSTRAINT i UNIQUE (a) WHERE a > 1`,
+    `ALTER TABLE t ADD CONSTRAINT i CHECK (a > 1)`,
+  )
+
+  expect mistake(statement) != "none"
+}
