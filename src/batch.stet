@@ -226,7 +226,7 @@ fn plan_scans(
   )
 }
 
-// Builds every index but those that fail their uniqueness checks.
+// Builds every index but those that fail on a duplicate or a null.
 pub fn build(editor: Editor, statements: Str, settings: Settings) -> Totals {
   // A build removes nothing outside the scratch folder, so it can't discard a finished index.
   claim before io.Folder.remove(folder) { identical(folder, editor.scratch) }
@@ -254,8 +254,8 @@ pub fn build(editor: Editor, statements: Str, settings: Settings) -> Totals {
   })
 
   totals.built_count += kept_count
-  if totals.built_count + totals.failed_count != requests.size {
-    panic("every index is either built or found to have a duplicate key")
+  if totals.settled_count() != requests.size {
+    panic("every index is either built or found to have a violation")
   }
 
   progress.total("built", totals)
@@ -303,7 +303,8 @@ fn count(edit totals: Totals, event: Event) {
   match event {
     :scanning(_) | :scanning_again(_, _) => totals.scan_count += 1
     :finished(_, :built(_)) => totals.built_count += 1
-    :finished(_, :not_unique(_)) => totals.failed_count += 1
+    :finished(_, :failed(:duplicate(_))) => totals.duplicate_count += 1
+    :finished(_, :failed(:null(_))) => totals.null_count += 1
     :grown(_) | :catch_up => {}
   }
 }

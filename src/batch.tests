@@ -85,6 +85,25 @@ test "keys with a null in them never clash" with scenarios {
   })
 }
 
+test "a primary key fails on a null or a duplicate, and costs no other index" with scenarios {
+  with_orders_as(each(Form.all), () => {
+    result = run_command(
+      "db build -",
+      """
+        ALTER TABLE orders ADD CONSTRAINT both PRIMARY KEY (customer, total) PRIORITY 3;
+        ALTER TABLE orders ADD CONSTRAINT twice PRIMARY KEY (status) PRIORITY 2;
+        ALTER TABLE orders ADD CONSTRAINT sound PRIMARY KEY (id) INCLUDE (customer);
+        """,
+    )
+    expect result.stdout.contains("failed both: row 3 has a null in its key\n")
+    expect result.stdout.contains("failed twice: rows 1 and 4 both have the key ('open')\n")
+    expect result.exit_code == 1 and published(result.stdout) == "sound"
+    expect result.stderr == "reindex: 1 index had a duplicate key, and 1 primary key had a null\n"
+    expect run_command("db build -", "CREATE UNIQUE INDEX sound ON orders (id) INCLUDE (customer)")
+      == refusal("sound already exists, with another definition")
+  })
+}
+
 test "a build shares scans, derives indexes and reuses their order" with scenarios {
   with_orders_as(each(Form.all), () => {
     output = output_of(

@@ -8,7 +8,7 @@ import ./relation { Summary }
 import ./rows { Rows }
 import ./schema { Definition }
 import ./sorter { Budget, Sorter }
-import ./uniqueness { Duplicate, Outcome }
+import ./uniqueness { Duplicate, Outcome, Violation }
 
 // The next row to take from the current batch.
 data Position { block: Size = 0, row: Size = 0 }
@@ -24,7 +24,7 @@ pub type Builder {
   source_count: Size,
   tally: Tally = Tally {},
   position: Position = Position {},
-  duplicate: Duplicate? = none,
+  violation: Violation? = none,
   entry: List<u8> = [],  // reused for each row
 }
 
@@ -57,15 +57,17 @@ pub fn read_into(edit builders: [Builder], editor: Editor, source: Records) {
   }
 }
 
+// A primary key that has failed still looks at every row, for the lowest that has a null.
 fn Builder.wants_more(self, batch: [Rows]) -> Bool {
-  @position.block < batch.size and @duplicate is none
+  @position.block < batch.size and (@violation is none or @writer.summary.definition.primary)
 }
 
 fn Builder.absorb(edit self, batch: [Rows]) {
   if not @wants_more(batch) { return }
   @take_rows(batch)
+  if @violation is not none { return }
   @sorter.emit_from_memory(entry => add_checked(edit @writer, entry)) catch Duplicate(found) {
-    @duplicate = found
+    @violation = :duplicate(found)
   }
 }
 
@@ -76,6 +78,12 @@ fn Builder.take_rows(edit self, batch: [Rows]) {
       @tally.read_count += 1
       group_size = block.make_entry(row, @feed, edit @entry) else continue
       @tally.chosen_count += 1
+      if uniqueness.null_row(@writer.summary.definition, @entry) is some(number) {
+        @violation =
+          :null(if @violation is some(:null(known)) { min(known, number) } else { number })
+      }
+
+      if @violation is not none { continue }
       @sorter.add(@entry, group_size)
       if @sorter.is_full() {
         @position.row = row + 1
@@ -90,13 +98,13 @@ fn Builder.take_rows(edit self, batch: [Rows]) {
 fn Builder.make_room(edit self, editor: Editor) {
   claim before io.Folder.remove(folder) { identical(folder, editor.scratch) }
 
-  if @duplicate is not none { return }
+  if @violation is not none { return }
   @writer.flush(bytes => editor.append_to_draft(@name, bytes))
   @sorter.make_room(
     editor.scratch,
     entry => write(edit @writer, editor, @name, entry),
   ) catch Duplicate(found) {
-    @duplicate = found
+    @violation = :duplicate(found)
   }
 }
 
@@ -104,31 +112,31 @@ fn Builder.make_room(edit self, editor: Editor) {
 pub fn Builder.end_scan(edit self, editor: Editor) -> Bool {
   claim before io.Folder.remove(folder) { identical(folder, editor.scratch) }
 
-  if @duplicate is not none { return true }
+  if @violation is not none { return true }
   @sorter.drain(
     editor.scratch,
     entry => write(edit @writer, editor, @name, entry),
   ) catch Duplicate(found) {
-    @duplicate = found
+    @violation = :duplicate(found)
     true
   }
 }
 
 pub fn Builder.temp_peak(self) -> Size { @sorter.temp_peak() }
 
-// Completes the draft, or removes all its files if it failed its uniqueness check.
+// Completes the draft, or removes all its files if it has a violation.
 pub fn Builder.finish(take self, editor: Editor) -> Outcome {
-  // It has no duplicate, and as many entries as were chosen from all the rows of its source.
+  // It has no violation, and as many entries as were chosen from all the rows of its source.
   claim before Editor.finish_draft(_, ending) {
-    old @duplicate is none
+    old @violation is none
       and old @tally.read_count == old @source_count
       and ending.summary.entry_count == old @tally.chosen_count
   }
 
-  if @duplicate is some(duplicate) {
+  if @violation is some(violation) {
     @sorter.clear(editor.scratch)
     editor.discard_draft(@name)
-    return :not_unique(duplicate)
+    return :failed(violation)
   }
 
   if @tally.read_count != @source_count { panic("a scan reads each row of its source once") }

@@ -260,7 +260,7 @@ fn sort_groups(edit found: Entries, group: Boundary, key: Boundary) {
   }
 }
 
-// Completes the index's draft, unless it fails its uniqueness check. `on_rescan` is told of each
+// Completes the index's draft, unless it has a violation. `on_rescan` is told of each
 // further scan that it takes. Returns the most temporary space that it took, too.
 pub fn Started.finish(
   take self,
@@ -278,7 +278,7 @@ pub fn Started.finish(
   var job = first_job, writer = first_writer, temp_peak = first_hoard.spilled_size()
   writer = write_buckets(editor, job, first_hoard, writer)
   for number in 1..(sliced?.count else 1) {
-    if writer.has_failed() { break }
+    if not writer.wants_more() { break }
     on_rescan()
     job.method = :in_buckets((sliced else panic("it has several slices")).slice(number))
     empty = Work { writer, hoard: Hoard(index.definition.name, job.bucket_count(), budget) }

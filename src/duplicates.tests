@@ -72,3 +72,31 @@ test "a lone duplicate is found wherever it is, and no other row is taken for on
     }
   })
 }
+
+test "a primary key names its lowest row with a null, wherever a duplicate is" with scenarios {
+  set_time_limit(120s)
+  (storage, direction) = (each(Storage.all), each("ASC", "DESC"))
+  key = "(g {direction}, k {direction})"
+  feeder = each("", "CREATE INDEX feeder ON t {key}", "CREATE INDEX feeder ON t (k DESC, g)")
+  ints = if storage is :offset | :uncoded { "g,k" } else { "g" }
+  ranks = List.filled_by(row_count, rank => rank).sorted_by(row_of)
+  with_empty_machine(() => {
+    // The lowest key and the highest are there twice, and each column has a null after this row.
+    for row in 2..=row_count {
+      var lines = ranks.map(rank => "{rank / 4},{storage.cell(rank)}\n")
+      lines[row - 1] = if row % 2 == 0 { "{row / 4},\n" } else { ",{storage.cell(row)}\n" }
+      highest = "3,{storage.cell(row_count)}\n"
+      lines.extend([lines[0], highest, highest, "0,\n", ",{storage.cell(0)}\n"])
+      _ = output_of("db{row} load t - --int {ints}", "g,k\n{lines.join("")}")
+      _ = output_of("db{row} build -", feeder)
+      for budget in budgets {
+        result = run_command(
+          "db{row} build - {budget}",
+          "ALTER TABLE t ADD CONSTRAINT i PRIMARY KEY {key}",
+        )
+        expect result.stdout.contains("\nfailed i: row {row} has a null in its key\n")
+        expect result.exit_code == 1 and run_command("db{row} read i").exit_code == 2
+      }
+    }
+  })
+}

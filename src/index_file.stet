@@ -50,15 +50,18 @@ fn read_block(block: [u8], plane_count: Size, count: Size) -> Entries {
 pub data Shape {
   layout: Layout,
   unique_count: Size?,  // the number of fields that can't all repeat
+  is_primary: Bool,     // None of those may be null.
 }
 
 pub fn shape_of(index: Summary) -> Shape {
   claim result.unique_count
     == if index.definition.unique { some(index.definition.key.size - 1) } else { none }
+  claim result.is_primary == index.definition.primary
 
   Shape {
     layout: layout.of_index(index.definition, index.codings),
     unique_count: if index.definition.unique { index.definition.declared_key().size } else { none },
+    is_primary: index.definition.primary,
   }
 }
 
@@ -109,6 +112,27 @@ fn Shape.check(self, entries: Entries) -> Size? {
   none
 }
 
+// Returns the lowest of the entries' rows that has a null in a primary key.
+fn Shape.null_row(self, entries: Entries) -> Int? {
+  if not @is_primary { return none }
+  key_count = @unique_count else panic("a primary key is unique")
+  var lowest: Int? = none, words = List<u64>()
+  for field in @layout.fields[..key_count] {
+    if field.coding.null_code() is none { continue }
+    for at in 0..entries.count() {
+      entries.copy_entry(at, edit words)
+      if not field.is_null(words) { continue }
+
+      // A row's code is the number of rows before it.
+      lowest = lower_row(lowest, Int(@layout.fields[key_count].first_lane(words)) + 1)
+    }
+  }
+
+  lowest
+}
+
+fn lower_row(a: Int?, b: Int?) -> Int? { min(a else return b, b else return a) }
+
 simd fn is_rising(words: [u64]) -> Bool {
   claim result == every i in 1..words.size { words[i - 1] < words[i] }
 
@@ -127,6 +151,7 @@ pub type Piece {
   tail: Entries,    // those after the last
   edges: Entries,   // the first entry and the last
   clash: Entries?,  // the first two that have the same key, if the index is unique
+  null_row: Int?,
 }
   claim @count == 0 or @edges.has_count(2)
 
@@ -144,6 +169,7 @@ pub fn Piece.new(shape: Shape, take entries: Entries, position: Size?) -> Piece 
 
   count = entries.count()
   clash = shape.check(entries).map(at => entries.part(at - 1, at + 1))
+  null_row = shape.null_row(entries)
   var edges = entries.part(0, min(count, 1)), blocks = Loose(), firsts = List<u64>()
   edges.extend(entries, max(count - 1, 0), count)
   prove if count > 0 {
@@ -159,6 +185,7 @@ pub fn Piece.new(shape: Shape, take entries: Entries, position: Size?) -> Piece 
     firsts,
     edges,
     clash,
+    null_row,
   }
 
   var at = min((-before_count).floor_mod(entries_per_block), count)
@@ -169,7 +196,7 @@ pub fn Piece.new(shape: Shape, take entries: Entries, position: Size?) -> Piece 
     at += entries_per_block
   }
 
-  Piece { count, head, blocks, firsts, tail: entries.part(at, count), edges, clash }
+  Piece { count, head, blocks, firsts, tail: entries.part(at, count), edges, clash, null_row }
 }
 
 pub type Writer {
@@ -180,6 +207,7 @@ pub type Writer {
   open: Entries,  // those that aren't in a block yet
   last: Entries,  // the latest, if there's been one
   clash: Entries? = none,
+  null_row: Int? = none,  // the lowest so far
 }
   claim @last.planes.is_empty() or @last.has_count(min(@count, 1))
 
@@ -188,7 +216,8 @@ pub fn Writer.new(name: Str, take shape: Shape) -> Writer {
   Writer { shape, draft: Draft(name), open: empty, last: empty }
 }
 
-pub fn Writer.has_failed(self) -> Bool { @clash is not none }
+// A primary key that has failed still wants every entry, for the lowest row that has a null.
+pub fn Writer.wants_more(self) -> Bool { @clash is none or @shape.is_primary }
 
 pub fn Writer.add(edit self, editor: Editor, take piece: Piece) {
   require piece.edges.planes.size == @last.planes.size
@@ -207,7 +236,8 @@ pub fn Writer.add(edit self, editor: Editor, take piece: Piece) {
 
   claim @shape == old @shape
 
-  if piece.count == 0 or @has_failed() { return }
+  @null_row = lower_row(@null_row, piece.null_row)
+  if piece.count == 0 or @clash is not none { return }
   var seam = copy @last
   seam.extend(piece.edges, 0, 1)
   prove if follows {
@@ -215,7 +245,7 @@ pub fn Writer.add(edit self, editor: Editor, take piece: Piece) {
   }
 
   @clash = if @shape.check(seam) is not none { seam } else { piece.clash }
-  if @has_failed() { return }
+  if @clash is not none { return }
 
   @last = piece.edges.part(1, 2)
   @count += piece.count
@@ -239,7 +269,7 @@ fn Writer.write_open(edit self, editor: Editor, count: Size) {
   for edit plane in @open.planes { plane.remove_range(0, count) }
 }
 
-// Completes the draft, or removes it if it failed its uniqueness check. `chosen_count` is the
+// Completes the draft, or removes it if it has a violation. `chosen_count` is the
 // number of rows that passed its filter, and `stored_dictionary` reads a column's from the table.
 pub fn Writer.finish(
   take self,
@@ -248,9 +278,17 @@ pub fn Writer.finish(
   chosen_count: Size,
   stored_dictionary: fn(Size) -> List<u8> fails Damaged | io.Error,
 ) -> Outcome {
-  // It has no duplicate, and as many entries as were chosen for it.
+  // It has no violation, and as many entries as were chosen for it.
   claim before Editor.finish_draft(_, ending) {
-    old @clash is none and old @count == chosen_count and ending.summary.entry_count == chosen_count
+    old @null_row is none
+      and old @clash is none
+      and old @count == chosen_count
+      and ending.summary.entry_count == chosen_count
+  }
+
+  if @null_row is some(row) {
+    editor.discard_draft(@draft.name)
+    return :failed(:null(row))
   }
 
   if @clash is some(pair) {
@@ -263,7 +301,7 @@ pub fn Writer.finish(
     var earlier = List<u8>(), later = List<u8>()
     @shape.layout.put_entry(pair.entry(0), dictionaries, edit earlier)
     @shape.layout.put_entry(pair.entry(1), dictionaries, edit later)
-    return :not_unique(Duplicate { earlier, later })
+    return :failed(:duplicate(Duplicate { earlier, later }))
   }
 
   stored_count = @directory.blocks.size * entries_per_block + @open.count()

@@ -71,5 +71,5 @@ test "the first duplicate is found, within a piece or between two, but nulls don
   size = each(1..6)
   expect write([1, 2, null_code, null_code], true, size, true) is :built(_)
   expect write([1, 2, 2, 3, 3], true, size, true)
-    == :not_unique(Duplicate { earlier: plain_entry(2, 1), later: plain_entry(2, 2) })
+    == :failed(:duplicate(Duplicate { earlier: plain_entry(2, 1), later: plain_entry(2, 2) }))
 }

@@ -29,6 +29,10 @@ test "an index that's written to the end is published by the next build, with no
 // Builds an index, and then leaves it as a kill just before its rename would have.
 fn keep(name: Str, clauses: Str) {
   _ = output_of("db build -", "CREATE INDEX {name} ON orders {clauses}")
+  unpublish(name)
+}
+
+fn unpublish(name: Str) {
   write_file(draft_path(name), read_file_bytes("db/{name}.index") else panic("it was built"))
   remove_file("db/{name}.index")
 }
@@ -94,6 +98,17 @@ test "an index isn't taken for a unique one on the same key" with scenarios {
     keep("i", "(total)")
     expect run_command("db build -", "CREATE UNIQUE INDEX i ON orders (total)").exit_code == 1
     expect run_command("db read i").exit_code == 2
+  })
+}
+
+test "nor is a unique one taken for a primary key" with scenarios {
+  with_orders_as(each(Form.all), () => {
+    _ = output_of("db build -", "ALTER TABLE orders ADD CONSTRAINT i UNIQUE (id, total)")
+    unpublish("i")
+    result =
+      run_command("db build -", "ALTER TABLE orders ADD CONSTRAINT i PRIMARY KEY (id, total)")
+    expect result.stdout.contains("failed i: row 3 has a null in its key\n")
+    expect run_command("db read i").exit_code == 2 and scratch_files().is_empty()
   })
 }
 

@@ -71,7 +71,7 @@ Load is cli.Cli { int as "--int COLUMNS" }
 Build is cli.Cli { memory as "--memory SIZE", temp_limit as "--temp-limit SIZE" }
 Read is cli.Cli { key as "--key VALUES" }
 
-const not_unique: u8 = 1
+const not_all_built: u8 = 1
 const refused: u8 = 2
 const storage_failed: u8 = 3
 
@@ -96,9 +96,21 @@ fn plan(folder: Path, file: Path?, build_settings: batch.Settings) {
 
 fn build(folder: Path, file: Path?, build_settings: batch.Settings) -> u8 {
   statements = read_statements(file)
-  totals = database.change(folder, editor => batch.build(editor, statements, build_settings))
-  if totals.failed_count == 0 { return 0 }
-  report(not_unique, "{totals.failed_count.with_noun("index", "indexes")} had a duplicate key")
+  conclude(database.change(folder, editor => batch.build(editor, statements, build_settings)))
+}
+
+// Says how many of a batch's indexes were left out, if any were.
+fn conclude(totals: progress.Totals) -> u8 {
+  var problems = List<Text>()
+  if totals.duplicate_count > 0 {
+    problems.push("{totals.duplicate_count.with_noun("index", "indexes")} had a duplicate key")
+  }
+
+  if totals.null_count > 0 {
+    problems.push("{totals.null_count.with_noun("primary key", "primary keys")} had a null")
+  }
+
+  if problems.is_empty() { 0 } else { report(not_all_built, problems.join(", and ")) }
 }
 
 fn Build.settings(self, memory_floor: Size) -> batch.Settings {

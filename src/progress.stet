@@ -5,14 +5,17 @@ import ./fields { Value }
 import ./planner { Scan, Target }
 import ./relation { Summary }
 import ./schema { Definition }
-import ./uniqueness { Duplicate }
+import ./uniqueness { Duplicate, Violation }
 
 pub data Totals {
   built_count: Size = 0,
-  failed_count: Size = 0,
+  duplicate_count: Size = 0,  // the indexes that failed on a duplicate
+  null_count: Size = 0,       // and on a null
   scan_count: Size = 0,
   temp_peak: Size = 0,  // as if the indexes of a scan all had their peaks at once
 }
+
+pub fn Totals.settled_count(self) -> Int { @built_count + @duplicate_count + @null_count }
 
 pub fn scanning(scan: Scan) {
   source = scan.source.definition
@@ -48,7 +51,14 @@ pub fn scanning_again(index: Definition, reason: Reason) {
   say("scanning again for the rest of {index.name}, {reason.words}")
 }
 
-pub fn not_unique(index: Definition, duplicate: Duplicate) {
+pub fn failed(index: Definition, violation: Violation) {
+  match violation {
+    :duplicate(duplicate) => not_unique(index, duplicate)
+    :null(row) => say("failed {index.name}: row {row} has a null in its key")
+  }
+}
+
+fn not_unique(index: Definition, duplicate: Duplicate) {
   earlier = relation.values_of(duplicate.earlier, index)
   later = relation.values_of(duplicate.later, index)
   size = index.declared_key().size
@@ -59,7 +69,7 @@ pub fn not_unique(index: Definition, duplicate: Duplicate) {
 }
 
 pub fn total(verb: Str, totals: Totals) {
-  if totals.built_count + totals.failed_count == 0 { return say("nothing is left to build") }
+  if totals.settled_count() == 0 { return say("nothing is left to build") }
   indexes = totals.built_count.with_noun("index", "indexes")
   scans = totals.scan_count.with_noun("scan", "scans")
   say("{verb} {indexes} in {scans}, with {temp_space(totals.temp_peak)}")

@@ -56,10 +56,10 @@ pub fn alongside<T: Owned, E>(
   }
 }
 
-// The user has been told that this index is published, or that it has a duplicate key.
+// The user has been told that this index is published, or that it has failed.
 spec fn is_settled(request: Request) -> Bool {
   (any progress.published(index) returned _ { index.definition == request.definition })
-    or any progress.not_unique(index, _) returned _ { index == request.definition }
+    or any progress.failed(index, _) returned _ { index == request.definition }
 }
 
 // The events were put in order by another task, so that order is checked again here.
@@ -116,7 +116,7 @@ fn handle(editor: Editor, event: Event) {
       editor.publish(finished)
       progress.published(finished.summary)
     }
-    :finished(index, :not_unique(duplicate)) => progress.not_unique(index, duplicate)
+    :finished(index, :failed(violation)) => progress.failed(index, violation)
     :grown(name) => editor.sync_draft(name)
     :catch_up => {}
   }

@@ -20,6 +20,7 @@ pub data Definition {
   included: List<Part>,
   filter: List<Condition> = [],  // It has an entry for each row that meets all of these.
   unique: Bool = false,
+  primary: Bool = false,  // A primary key is a unique index that allows no null in its key.
 }
 
 pub const row_number = Part { column: 0 }

@@ -3,7 +3,7 @@
 //   CREATE [UNIQUE] INDEX name ON table [USING btree] (column [ASC | DESC], ...)
 //     [INCLUDE (column, ...)] [WITH (...)] [WHERE condition AND ...] [PRIORITY n];
 //
-//   ALTER TABLE [ONLY] table ADD CONSTRAINT name UNIQUE (column, ...)
+//   ALTER TABLE [ONLY] table ADD CONSTRAINT name {UNIQUE | PRIMARY KEY} (column, ...)
 //     [INCLUDE (column, ...)] [WITH (...)] [PRIORITY n];
 import scan { Scanner }
 import ./fields
@@ -93,9 +93,10 @@ fn Parser.constraint(edit self, tables: [Definition]) -> Definition {
   @expect_keyword("ADD")
   @expect_keyword("CONSTRAINT")
   name = @name()
-  @expect_keyword("UNIQUE")
+  primary = @eat_keyword("PRIMARY")
+  @expect_keyword(if primary { "KEY" } else { "UNIQUE" })
   (key, included) = @stored_parts(table)
-  Definition { ..table, name, key, included, unique: true }
+  Definition { ..table, name, key, included, unique: true, primary }
 }
 
 fn Parser.table(edit self, tables: [Definition]) -> Definition {

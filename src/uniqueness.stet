@@ -1,6 +1,8 @@
-// The check of a unique index, which is made on each entry as it's written in order.
+// The check of a unique index, which is made on each entry as it's written in order, and the
+// further check of a primary key.
 import ./database { Finished }
 import ./fields { Value }
+import ./relation
 import ./schema { Definition, Part, fields_of, value_in }
 
 part proofs/uniqueness
@@ -8,8 +10,11 @@ part proofs/uniqueness
 // Two entries of a unique index that have the same key.
 pub data Duplicate { earlier: List<u8>, later: List<u8> }
 
+// Why an index can't be built: a duplicate, or the lowest row with a null in a primary key.
+pub type Violation = duplicate(Duplicate) | null(row: Int)
+
 // What came of building an index.
-pub type Outcome = built(Finished) | not_unique(Duplicate)
+pub type Outcome = built(Finished) | failed(Violation)
 
 // As in SQL, a key with a null in it is distinct from every other.
 pub spec fn have_same_key(key: [Part], a: [Value], b: [Value]) -> Bool {
@@ -79,4 +84,22 @@ pub fn check(index: Definition, earlier: [u8], later: [u8]) {
   }
 
   if earlier.starts_with(later[..end]) { fail Duplicate { earlier, later } }
+}
+
+// Returns the number of an entry's row, if it has a null in a primary key.
+pub fn null_row(index: Definition, entry: [u8]) -> Int? {
+  if not (index.primary and has_null(index, entry)) { return none }
+  :int(row) = relation.values_of(entry, index)[index.declared_key().size]
+    else panic("a key ends with its row's number")
+  row
+}
+
+fn has_null(index: Definition, entry: [u8]) -> Bool {
+  var end = 0
+  for part in index.declared_key() {
+    if fields.is_null(entry[end..], part.descending) { return true }
+    end += fields.size_of_first(entry[end..], index.kind_of(part), part.descending)
+  }
+
+  false
 }
