@@ -5,32 +5,36 @@ fn can_feed(source: Str, target: Str) -> Bool {
 }
 
 test can_feed {
-  "(a, b)", "(b DESC)"                              => true
-  "(a) INCLUDE (b)", "(b, a)"                       => true
-  "(a)", "(a, b)"                                   => false
-  "(a)", "(a) INCLUDE (b)"                          => false
+  "(a, b)", "(b DESC)"                               => true
+  "(a) INCLUDE (b)", "(b, a)"                        => true
+  "(a)", "(a, b)"                                    => false
+  "(a)", "(a) INCLUDE (b)"                           => false
 
   // The source needs the column of a condition, unless its own filter has settled that.
-  "(a, b)", "(a) WHERE b > 5"                       => true
-  "(a)", "(a) WHERE b > 5"                          => false
-  "(a) WHERE b > 5", "(a) WHERE b > 5"              => true
-  "(a) WHERE b > 5", "(a) WHERE b > 6"              => false
+  "(a, b)", "(a) WHERE b > 5"                        => true
+  "(a)", "(a) WHERE b > 5"                           => false
+  "(a) WHERE b > 5", "(a) WHERE b > 5"               => true
+  "(a) WHERE b > 5", "(a) WHERE b > 6"               => false
 
   // The source needs every row.
-  "(a) WHERE a > 5", "(a)"                          => false
-  "(a) WHERE a > 5", "(a) WHERE a > 6"              => true
-  "(a) WHERE a > 5", "(a) WHERE a >= 5"             => false
-  "(a) WHERE a >= 5", "(a) WHERE a > 5"             => true
-  "(a) WHERE a < 5", "(a) WHERE a <= 4"             => true
-  "(a) WHERE a < 5", "(a) WHERE a IN (1, 4)"        => true
-  "(a) WHERE a < 5", "(a) WHERE a IN (1, 5)"        => false
-  "(a) WHERE a <> 5", "(a) WHERE a > 5"             => true
-  "(a) WHERE a <> 5", "(a) WHERE a IS NULL"         => false
-  "(a) WHERE a <> 5", "(a) WHERE a IS NOT NULL"     => false
-  "(a) WHERE a IS NOT NULL", "(a) WHERE a <> 5"     => true
-  "(a, b) WHERE a > 5", "(a) WHERE b > 5"           => false
-  "(a, b) WHERE a > 5", "(a) WHERE b = 1 AND a = 6" => true
-  "(a, b) WHERE a > 5 AND b = 1", "(a) WHERE a = 6" => false
+  "(a) WHERE a > 5", "(a)"                           => false
+  "(a) WHERE a > 5", "(a) WHERE a > 6"               => true
+  "(a) WHERE a > 5", "(a) WHERE a >= 5"              => false
+  "(a) WHERE a >= 5", "(a) WHERE a > 5"              => true
+  "(a) WHERE a < 5", "(a) WHERE a <= 4"              => true
+  "(a) WHERE a < 5", "(a) WHERE a IN (1, 4)"         => true
+  "(a) WHERE a < 5", "(a) WHERE a IN (1, 5)"         => false
+  "(a) WHERE a <> 5", "(a) WHERE a > 5"              => true
+  "(a) WHERE a <> 5", "(a) WHERE a IS NULL"          => false
+  "(a) WHERE a <> 5", "(a) WHERE a IS NOT NULL"      => false
+  "(a) WHERE a IS NOT NULL", "(a) WHERE a <> 5"      => true
+  "(a) WHERE a NOT IN (1, 2)", "(a) WHERE a > 2"     => true
+  "(a) WHERE a NOT IN (1, 2)", "(a) WHERE a <> 2"    => false
+  "(a) WHERE a NOT IN (1, 2)", "(a) WHERE a IS NULL" => false
+  "(a) WHERE a <> 2", "(a) WHERE a NOT IN (1, 2)"    => true
+  "(a, b) WHERE a > 5", "(a) WHERE b > 5"            => false
+  "(a, b) WHERE a > 5", "(a) WHERE b = 1 AND a = 6"  => true
+  "(a, b) WHERE a > 5 AND b = 1", "(a) WHERE a = 6"  => false
 }
 
 test "a relation of another table feeds nothing" {

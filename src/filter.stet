@@ -15,6 +15,7 @@ pub type Test =
   | other_than(List<u8>)
   | above(Bound)
   | below(Bound)
+  | none_of(Choices)  // One value alone is an `other_than`.
 
 pub data Bound { field: List<u8>, inclusive: Bool }
 pub data Condition { column: Size, test: Test }
@@ -56,6 +57,7 @@ pub spec fn Test.passes(self, field: [u8]) -> Bool {
     :not_null => true
     :one_of(choices) => any choice in choices { choice[..] == field }
     :other_than(excluded) => field != excluded[..]
+    :none_of(choices) => every choice in choices { choice[..] != field }
     :above(bound) => if bound.inclusive {
       bound.field[..] <= field
     } else {
@@ -78,6 +80,7 @@ pub fn Test.accepts(self, field: [u8]) -> Bool {
     :not_null => true
     :one_of(choices) => is_among(choices, field)
     :other_than(excluded) => field != excluded[..]
+    :none_of(choices) => not is_among(choices, field)
     :above(bound) => bound.field[..] < field or (bound.inclusive and field == bound.field[..])
     :below(bound) => field < bound.field[..] or (bound.inclusive and field == bound.field[..])
   }
@@ -93,7 +96,7 @@ fn is_among(choices: Choices, field: [u8]) -> Bool {
 pub spec fn Test.compared(self) -> [List<u8>] {
   match self {
     :is_null | :not_null => []
-    :one_of(choices) => choices
+    :one_of(choices) | :none_of(choices) => choices
     :other_than(excluded) => [excluded]
     :above(bound) | :below(bound) => [bound.field]
   }
@@ -105,7 +108,7 @@ pub fn Test.values(self) -> List<List<u8>> {
 
   match self {
     :is_null | :not_null => []
-    :one_of(choices) => choices
+    :one_of(choices) | :none_of(choices) => choices
     :other_than(excluded) => [excluded]
     :above(bound) | :below(bound) => [bound.field]
   }
@@ -126,6 +129,7 @@ pub fn Test.implies(self, other: Test) -> Bool {
     :not_null => self is not :is_null
     :one_of(_) => false
     :other_than(excluded) => self is not :is_null and not @accepts(excluded)
+    :none_of(choices) => self is not :is_null and choices.all(choice => not @accepts(choice))
     :above(wide) =>
       self is :above(narrow) and (wide.field < narrow.field or narrow.ties_within(wide))
     :below(wide) =>
@@ -148,7 +152,7 @@ pub fn fixes(conditions: [Condition], column: Size) -> Bool {
     condition.column == column and match condition.test {
       :is_null => true
       :one_of(choices) => choices.size == 1
-      :not_null | :other_than(_) | :above(_) | :below(_) => false
+      :not_null | :other_than(_) | :none_of(_) | :above(_) | :below(_) => false
     }
   })
 }

@@ -31,6 +31,7 @@ table Operator | sign: Str {
   more         | ">"
   at_least     | ">="
   among        | "IN"
+  not_among    | "NOT IN"
   null         | "IS NULL"
   not_null     | "IS NOT NULL"
 }
@@ -85,7 +86,7 @@ fn as_sql(column: Int, value: Int) -> Text {
 fn Condition.sql(self) -> Text {
   operand: Text = match @operator {
     :null | :not_null => ""
-    :among => "({as_sql(@column, @value)}, {as_sql(@column, @other_value)})"
+    :among | :not_among => "({as_sql(@column, @value)}, {as_sql(@column, @other_value)})"
     else => as_sql(@column, @value)
   }
 
@@ -118,6 +119,7 @@ fn Condition.holds(self, row: Row) -> Bool {
     :more => cell > @value
     :at_least => cell >= @value
     :among => cell == @value or cell == @other_value
+    :not_among => cell != @value and cell != @other_value
     :null => false
     :not_null => true
   }

@@ -13,7 +13,7 @@ fn random_condition(edit rng: Rng) -> Text {
 
   match rng.below(4) {
     0 => "{column} IS {["", "NOT"][rng.below(2)]} NULL"
-    1 => "{column} IN ({values.join(", ")})"
+    1 => "{column} {["", "NOT"][rng.below(2)]} IN ({values.join(", ")})"
     else => "{column} {["=", "<>", "<", "<=", ">", ">="][rng.below(6)]} {values[0]}"
   }
 }

@@ -7,9 +7,11 @@
 //     [INCLUDE (column, ...)] [WITH (...)] [PRIORITY n];
 import scan { Scanner }
 import ./fields
-import ./filter { Bound, Condition, Test }
+import ./filter { Bound, Choices, Condition, Test }
 import ./refusal { Refusal }
 import ./schema { Definition, Part, name_characters }
+
+part sql_terms
 
 // A higher priority is more useful. It's also a weight, when a delay is set against a saving.
 pub type Priority = Int where it >= 1
@@ -145,7 +147,7 @@ fn Parser.parts(edit self, table: Definition, taken: [Part], may_descend: Bool) 
   @scanner.expect_token("(")
   loop {
     start = @next_offset()
-    column = @column(table)
+    column = @whole_column(table)
     if taken.any(part => part.column == column) or parts.any(part => part.column == column) {
       fail @scanner.error_at(start, "the index already has {table.columns[column].name}")
     }
@@ -157,48 +159,6 @@ fn Parser.parts(edit self, table: Definition, taken: [Part], may_descend: Bool) 
 
   @scanner.expect_token(")")
   parts
-}
-
-fn Parser.condition(edit self, table: Definition) -> Condition {
-  column = @column(table)
-  Condition { column, test: @test(table.columns[column].kind) }
-}
-
-fn Parser.test(edit self, kind: fields.Kind) -> Test {
-  if @eat_keyword("IS") {
-    is_negated = @eat_keyword("NOT")
-    @expect_keyword("NULL")
-    return if is_negated { :not_null } else { :is_null }
-  }
-
-  if @eat_keyword("IN") {
-    @scanner.expect_token("(")
-    var choices: List<List<u8>> = [@literal(kind)]
-    while @scanner.eat_token(",") { choices.push(@literal(kind)) }
-    @scanner.expect_token(")")
-
-    // allow(slow-guard): the list's order is checked once, which costs less than sorting it
-    return :one_of(choices.sorted())
-  }
-
-  if @scanner.eat_token("=") { return :one_of([@literal(kind)]) }
-  if @scanner.eat_token("<>") or @scanner.eat_token("!=") { return :other_than(@literal(kind)) }
-  if @scanner.eat_token(">") { return :above(@bound(kind)) }
-  if @scanner.eat_token("<") { return :below(@bound(kind)) }
-  fail @scanner.error("expected =, <>, <, <=, >, >=, IN or IS")
-}
-
-// Reads what follows a < or a >.
-fn Parser.bound(edit self, kind: fields.Kind) -> Bound {
-  inclusive = @scanner.eat("=")
-  Bound { field: @literal(kind), inclusive }
-}
-
-fn Parser.literal(edit self, kind: fields.Kind) -> List<u8> {
-  fields.encode(match kind {
-    :int => :int(@integer())
-    :text => :text(@quoted_text())
-  })
 }
 
 fn Parser.integer(edit self) -> Int {

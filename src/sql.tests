@@ -43,16 +43,18 @@ fn accepted(condition: Str) -> Text {
 }
 
 test accepted {
-  "a = 2"         => "-y--"
-  "a <> 2"        => "y-y-"
-  "a != 2"        => "y-y-"
-  "a < 2"         => "y---"
-  "a <= 2"        => "yy--"
-  "a > 2"         => "--y-"
-  "a >= 2"        => "-yy-"
-  "a IN (3, 1)"   => "y-y-"
-  "a IS NULL"     => "---y"
-  "a IS NOT NULL" => "yyy-"
+  "a = 2"           => "-y--"
+  "a <> 2"          => "y-y-"
+  "a != 2"          => "y-y-"
+  "a < 2"           => "y---"
+  "a <= 2"          => "yy--"
+  "a > 2"           => "--y-"
+  "a >= 2"          => "-yy-"
+  "a IN (3, 1)"     => "y-y-"
+  "a NOT IN (3, 1)" => "-y--"
+  "a NOT IN (2)"    => "y-y-"
+  "a IS NULL"       => "---y"
+  "a IS NOT NULL"   => "yyy-"
 }
 
 fn mistake(text: Str) -> Text {
@@ -124,4 +126,55 @@ test "what PostgreSQL has beyond that is refused" {
   )
 
   expect mistake(statement) != "none"
+}
+
+test "nor do casts, needless parentheses or the spelling of a list" {
+  (dumped, plain) = each(
+    ("((s)::text, ((a)) DESC)", "(s, a DESC)"),
+    (`(a) WHERE ("s")::"text" = ('x'::character varying)::text`, "(a) WHERE s = 'x'"),
+    ("(a) WHERE s >= '2026-01-01'::date", "(a) WHERE s >= '2026-01-01'"),
+    ("(a) WHERE a < '-5'::integer AND b > (7)::bigint", "(a) WHERE a < -5 AND b > 7"),
+    ("(a) WHERE a = ('-9223372036854775808'::bigint)", "(a) WHERE a = -9223372036854775808"),
+    ("(a) WHERE a = ANY (ARRAY[2, '-1'::integer])", "(a) WHERE a IN (-1, 2)"),
+    ("(a) WHERE a <> ALL (ARRAY[2, 1])", "(a) WHERE a NOT IN (1, 2)"),
+    ("(a) WHERE a != ALL (ARRAY[2]) AND b NOT IN (3)", "(a) WHERE a <> 2 AND b <> 3"),
+    (
+      "(a) WHERE (s)::text = ANY ((ARRAY['x'::character varying, ('')::text])::text[])",
+      "(a) WHERE s IN ('', 'x')",
+    ),
+  )
+
+  expect index_on_t(dumped) == index_on_t(plain)
+}
+
+test "any other cast or list is refused" {
+  condition = each(
+    "(a)::text = '1'",
+    "(a)::bigint = 1",
+    "(s)::date = '2026-01-01'",
+    "(s)::integer = 1",
+    "(s)::character varying(3) = 'x'",
+    "s = 'xy'::character varying(1)",
+    "s = 'x'::character",
+    "s = 'x'::bpchar",
+    "s = 'x'::text[]",
+    "s = '1'::integer",
+    "s = 1::text",
+    "s = '2026-1-1'::date::text",
+    "s = ANY ('\{x}'::text[])",
+    "s = ANY (ARRAY['x']::text)",
+    "s = ANY (ARRAY['2026-1-1'::date]::text[])",
+    "a = '1'",
+    "a = '1.5'::integer",
+    "a = 1::numeric",
+    "a = 1::date",
+    "a = ANY (ARRAY[1]::text[])",
+    "a = ANY (ARRAY[1]::integer[])",
+    "a = ALL (ARRAY[1, 2])",
+    "a <> ANY (ARRAY[1, 2])",
+    "a NOT IN (1, NULL)",
+    "a = (1",
+  )
+
+  expect mistake("CREATE INDEX i ON t (a) WHERE {condition}") != "none"
 }
