@@ -136,6 +136,17 @@ test "a build shares scans, derives indexes and reuses their order" with scenari
   })
 }
 
+test "an OR is saved with its index, which then feeds one of its branches" with scenarios {
+  either = "CREATE INDEX either ON orders (total, id) INCLUDE (customer) WHERE total = 10 OR (customer = 'ann' AND (id = 9 OR total IS NULL));"
+  with_orders_as(each(Form.all), () => {
+    _ = output_of("db build -", either)
+    expect output_of("db read either") == "total,id,#row,customer\n10,2,2,bo\n10,5,5,bo\n,3,3,ann\n"
+    output = output_of("db build -", "{either} CREATE INDEX tens ON orders (id) WHERE total = 10")
+    expect output.starts_with("scan index either\n") and published(output) == "tens"
+    expect output_of("db read tens") == "id,#row\n2,2\n5,5\n"
+  })
+}
+
 test "an index from an earlier batch feeds a later one" with scenarios {
   with_orders_as(each(Form.all), () => {
     _ = output_of("db build -", "CREATE INDEX wide ON orders (customer, total)")

@@ -45,7 +45,7 @@ pub fn upper_bound(table: Summary, source: Summary, index: Definition) -> Summar
   }
 }
 
-// A guess at an index that isn't built yet, which supposes that half of all rows meet a condition.
+// A guess at an index that isn't built yet, which supposes that half of all rows meet a clause.
 pub fn forecast(table: Summary, index: Definition) -> Summary {
   var summary = upper_bound(table, table, index)
   for _ in index.filter {

@@ -1,6 +1,6 @@
 // Whether one relation can supply the entries of another, and how.
 import ./fields { Value }
-import ./filter { Condition, meets, meets_all }
+import ./filter { Clause, Condition, meets, meets_all }
 import ./schema { Definition, Part, is_before, value_in }
 
 part proofs/feed
@@ -8,8 +8,26 @@ part proofs/feed
 // A field to take from each of the source's entries. It's flipped if its direction has to change.
 pub data Pick { position: Size, flip: Bool }
 
-// A condition that the source's entries may not meet, and the field to try it on.
-pub data Check { pick: Pick, condition: Condition }
+// A clause that the source's entries may not meet, with the field to try each condition on.
+pub type Check = single(Pick, Condition) | any_of(branches: List<List<Check>>)
+
+spec fn Check.is_met_by(self, row: [List<u8>]) -> Bool {
+  match self {
+    :single(_, condition) => condition.is_met_by(row)
+    :any_of(branches) => any branch in branches {
+      every check in branch { check.is_met_by(row) }
+    }
+  }
+}
+
+spec fn Check.picks_from(self, stored: [Part]) -> Bool {
+  match self {
+    :single(pick, condition) => yields(stored, pick, Part { column: condition.column })
+    :any_of(branches) => every branch in branches {
+      every check in branch { check.picks_from(stored) }
+    }
+  }
+}
 
 pub data Feed {
   picks: List<Pick>,  // one for each field of the target's entries
@@ -32,7 +50,7 @@ pub fn between(source: Definition, target: Definition) -> Feed? {
   claim if result is some(feed) {
     every row: [List<u8>] {
       if meets_all(row, source.filter) {
-        meets_all(row, target.filter) == every check in feed.checks { meets(row, check.condition) }
+        meets_all(row, target.filter) == every check in feed.checks { check.is_met_by(row) }
       }
     }
   }
@@ -41,21 +59,21 @@ pub fn between(source: Definition, target: Definition) -> Feed? {
   claim if result is some(feed) {
     feed.picks.size == target.parts().size
       and (every i, part in target.parts() { yields(source.parts(), feed.picks[i], part) })
-      and every check in feed.checks {
-        yields(source.parts(), check.pick, Part { column: check.condition.column })
-      }
+      and every check in feed.checks { check.picks_from(source.parts()) }
   }
 
   // What the target's first few fields put in one order, the source has in that order.
   claim if result is some(feed) { arrives_in_order(source.key, target, feed.presorted) }
 
   if source.table != target.table { return none }
-  if not source.filter.all(condition => filter.guarantees(target.filter, condition)) { return none }
+  if not source.filter.all(clause => filter.guarantees(target.filter, clause)) { return none }
 
+  // A clause that the source's own filter guarantees needs no check, and so no column either.
+  unsettled = target.filter.filter(clause => not filter.guarantees(source.filter, clause))
   stored = source.parts()
   Feed {
     picks: try picks_for(stored, target.parts()),
-    checks: try checks_for(stored, source.filter, target.filter),
+    checks: try checks_for(stored, unsettled),
     presorted: presorted_count(source.key, target),
   }
 }
@@ -69,11 +87,13 @@ spec fn arrives_in_order(source_key: [Part], target: Definition, presorted: Int)
 }
 
 spec fn is_row_of(index: Definition, row: [Value]) -> Bool {
-  every condition in index.filter {
-    spec value = value_in(row, Part { column: condition.column })
-    index.columns.get(condition.column) is some(column)
-      and fields.is_of(value, column.kind)
-      and condition.test.passes(fields.field_of(value))
+  every clause in index.filter {
+    if clause is :single(condition) {
+      spec value = value_in(row, Part { column: condition.column })
+      index.columns.get(condition.column) is some(column)
+        and fields.is_of(value, column.kind)
+        and condition.test.passes(fields.field_of(value))
+    }
   }
 }
 
@@ -120,25 +140,28 @@ fn picks_for(stored: [Part], wanted: [Part]) -> List<Pick>? {
   picks
 }
 
-// A condition that the source's own filter guarantees needs no check, and so no column either.
-fn checks_for(stored: [Part], known: [Condition], wanted: [Condition]) -> List<Check>? {
+fn checks_for(stored: [Part], clauses: [Clause]) -> List<Check>? {
   claim if result is some(checks) {
-    every check in checks {
-      wanted.has(check.condition)
-        and yields(stored, check.pick, Part { column: check.condition.column })
-    }
+    every check in checks { check.picks_from(stored) }
   }
 
   claim if result is some(checks) {
-    every condition in wanted {
-      filter.guarantees(known, condition) or any check in checks { check.condition == condition }
+    every row: [List<u8>] {
+      meets_all(row, clauses) == every check in checks { check.is_met_by(row) }
     }
   }
 
   var checks = List<Check>()
-  for condition in wanted {
-    if filter.guarantees(known, condition) { continue }
-    checks.push(Check { pick: try pick_for(stored, Part { column: condition.column }), condition })
+  for clause in clauses {
+    checks.push(match clause {
+      :single(condition) =>
+        :single(try pick_for(stored, Part { column: condition.column }), condition)
+      :any_of(branches) => {
+        var checked = List<List<Check>>()
+        for branch in branches { checked.push(try checks_for(stored, branch)) }
+        :any_of(checked)
+      }
+    })
   }
 
   checks

@@ -37,6 +37,33 @@ test can_feed {
   "(a, b) WHERE a > 5 AND b = 1", "(a) WHERE a = 6"  => false
 }
 
+test "an OR feeds what's within it, if the source has the columns that are left to test" {
+  (source, target, can) = each(
+    ("(a, b) WHERE a = 1 OR b = 2", "(a) WHERE b = 2", true),
+    ("(a) WHERE a = 1 OR b = 2", "(a) WHERE b = 2", false),
+    ("(a) WHERE a = 1 OR b = 2", "(a) WHERE b = 2 OR a = 1", true),
+    ("(a, b) WHERE b = 2", "(a) WHERE a = 1 OR b = 2", false),
+    ("(a, b) WHERE a = 1 OR b = 2", "(a)", false),
+    ("(a, b)", "(a) WHERE a = 1 OR c = 3", false),
+    ("(a) WHERE b = 2", "(a) WHERE b = 2 AND (b > 0 OR c = 3)", true),
+    ("(a) WHERE a > 0", "(a) WHERE a = 1 OR a > 5", true),
+    ("(a) WHERE a > 0", "(a) WHERE a = 1 OR a IS NULL", false),
+    ("(a, b, c) WHERE a = 1 AND b = 2 OR c = 3", "(a) WHERE a = 1", false),
+    (
+      "(a, b, c) WHERE a = 1 AND b = 2 OR c > 2 OR c < 0",
+      "(a) WHERE c = 3 OR b = 2 AND a = 1",
+      true,
+    ),
+    (
+      "(a, b, c) WHERE (a = 1 OR b = 2) AND c = 3 OR c = 4",
+      "(a) WHERE (a = 1 OR b = 2) AND c = 3",
+      true,
+    ),
+  )
+
+  expect can_feed(source, target) == can
+}
+
 test "a relation of another table feeds nothing" {
   expect between(Definition { ..table_t(), table: "u" }, index_on_t("(a)")) is none
 }
@@ -63,6 +90,7 @@ test presorted {
   "(a, b)", "(b) WHERE a = 1"          => 2
   "(a, b)", "(b) WHERE a IS NULL"      => 2
   "(a, b)", "(b) WHERE a IN (1, 2)"    => 0
+  "(a, b)", "(b) WHERE a = 1 OR b = 2" => 0
   "(a, b, c)", "(c, a, b) WHERE c = 1" => 4
   "(b, a, c)", "(a, c) WHERE a = 1"    => 0
 }

@@ -20,6 +20,61 @@ pub type Test =
 pub data Bound { field: List<u8>, inclusive: Bool }
 pub data Condition { column: Size, test: Test }
 
+// A filter is a list of clauses, and a row has to meet them all. Each branch of an OR is a filter
+// too.
+pub type Clause = single(Condition) | any_of(branches: List<List<Clause>>)
+
+// A file's values can't nest as deep as a filter may, so a clause is saved much as it's written.
+pub type Symbol = condition(Condition) | open | branch | close
+
+pub Clause is StandIn {
+  fn stand_in(self) -> List<Symbol> {
+    var symbols = List<Symbol>()
+    @put_symbols(edit symbols)
+    symbols
+  }
+
+  fn from_stand_in(take symbols: List<Symbol>) -> Clause? {
+    var outer = List<List<List<Clause>>>(), branches: List<List<Clause>> = [[]]
+    for symbol in take symbols {
+      match take symbol {
+        :condition(condition) => (try branches.last()).push(:single(condition))
+        :open => outer.push(branches.take())
+        :branch => branches.push([])
+        :close => {
+          closed = replace(edit branches, try outer.pop())
+          (try branches.last()).push(:any_of(closed))
+        }
+      }
+    }
+
+    if outer.is_empty() and branches is [[clause]] { clause } else { none }
+  }
+}
+
+fn Clause.put_symbols(self, edit out: List<Symbol>) {
+  match self {
+    :single(condition) => out.push(:condition(condition))
+    :any_of(branches) => {
+      out.push(:open)
+      for branch in branches {
+        out.push(:branch)
+        for clause in branch { clause.put_symbols(edit out) }
+      }
+
+      out.push(:close)
+    }
+  }
+}
+
+// The columns that some clauses test.
+pub fn columns_of(clauses: [Clause]) -> List<Size> {
+  clauses.flat_map(clause => match clause {
+    :single(condition) => [condition.column]
+    :any_of(branches) => branches.flat_map(branch => columns_of(branch))
+  })
+}
+
 pub Condition is Bytes {
   version = 2
   fn upgrade(take old: ConditionV1) -> Condition {
@@ -137,19 +192,20 @@ pub fn Test.implies(self, other: Test) -> Bool {
   }
 }
 
-pub spec fn is_fixed(conditions: [Condition], column: Int) -> Bool {
-  any condition in conditions {
-    condition.column == column
+pub spec fn is_fixed(clauses: [Clause], column: Int) -> Bool {
+  any clause in clauses {
+    clause is :single(condition)
+      and condition.column == column
       and (condition.test is :is_null or (condition.test is :one_of(choices) and choices.size == 1))
   }
 }
 
-// Says whether all the rows that meet the conditions have the same value in a column.
-pub fn fixes(conditions: [Condition], column: Size) -> Bool {
-  claim result == is_fixed(conditions, column)
+// Says whether all the rows that meet the clauses have the same value in a column.
+pub fn fixes(clauses: [Clause], column: Size) -> Bool {
+  claim result == is_fixed(clauses, column)
 
-  conditions.any(condition => {
-    condition.column == column and match condition.test {
+  clauses.any(clause => {
+    clause is :single(condition) and condition.column == column and match condition.test {
       :is_null => true
       :one_of(choices) => choices.size == 1
       :not_null | :other_than(_) | :none_of(_) | :above(_) | :below(_) => false
@@ -162,21 +218,54 @@ fn Bound.ties_within(self, wide: Bound) -> Bool {
 }
 
 // A row has an ascending field for each column of its table.
-pub spec fn meets(row: [List<u8>], condition: Condition) -> Bool {
-  row.get(condition.column) is some(field) and condition.test.accepts(field)
+pub spec fn Condition.is_met_by(self, row: [List<u8>]) -> Bool {
+  row.get(@column) is some(field) and @test.accepts(field)
 }
 
-pub spec fn meets_all(row: [List<u8>], conditions: [Condition]) -> Bool {
-  every condition in conditions { meets(row, condition) }
+pub spec fn meets(row: [List<u8>], clause: Clause) -> Bool {
+  match clause {
+    :single(condition) => condition.is_met_by(row)
+    :any_of(branches) => any branch in branches {
+      every inner in branch { meets(row, inner) }
+    }
+  }
 }
 
-// Says whether a row that meets all the `known` conditions is sure to meet the wanted one.
-pub fn guarantees(known: [Condition], wanted: Condition) -> Bool {
+pub spec fn meets_all(row: [List<u8>], clauses: [Clause]) -> Bool {
+  every clause in clauses { meets(row, clause) }
+}
+
+// Says whether a row that meets all the `known` clauses is sure to meet the wanted one.
+//
+// It takes the known ORs apart first, and only then the wanted ones. Trying them in every order
+// would miss less, but the time that takes doubles with each level.
+pub fn guarantees(known: [Clause], wanted: Clause) -> Bool {
   claim if result {
     every row: [List<u8>] {
       if meets_all(row, known) { meets(row, wanted) }
     }
   }
 
-  known.any(condition => condition.column == wanted.column and condition.test.implies(wanted.test))
+  follows_from(known, wanted) or known.any(clause => {
+    clause is :any_of(branches) and branches.all(branch => guarantees(branch, wanted))
+  })
+}
+
+// The same, without looking into any OR that's known.
+fn follows_from(known: [Clause], wanted: Clause) -> Bool {
+  claim if result {
+    every row: [List<u8>] {
+      if meets_all(row, known) { meets(row, wanted) }
+    }
+  }
+
+  match wanted {
+    :single(condition) => known.any(clause => {
+      clause is :single(other)
+        and other.column == condition.column
+        and other.test.implies(condition.test)
+    })
+    :any_of(branches) =>
+      known.has(wanted) or branches.any(branch => branch.all(clause => follows_from(known, clause)))
+  }
 }

@@ -35,6 +35,14 @@ pub fn keep_marks(edit marks: [u64], passed: [u64]) {
   for i, edit mark in marks { mark &= passed[i] }
 }
 
+pub fn add_marks(edit marks: [u64], passed: [u64]) {
+  claim every row in 0..64 * marks.size {
+    is_marked(marks, row) == (is_marked(old marks, row) or is_marked(passed, row))
+  }
+
+  for i, edit mark in marks { mark |= passed[i] }
+}
+
 // Marks a row that wasn't yet, if it passes.
 pub inline fn mark_if(passes: Bool, row: Size, edit marks: [u64]) {
   claim every other in 0..64 * marks.size {

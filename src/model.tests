@@ -38,11 +38,13 @@ table Operator | sign: Str {
 
 data Condition { column: Int, operator: Operator, value: Int, other_value: Int }
 
+type Filter = condition(Condition) | both(Filter, Filter) | either(Filter, Filter)
+
 data Index {
   name: Text,
   key: List<(Int, Bool)>,  // each column, and whether it's descending
   included: List<Int>,
-  conditions: List<Condition>,
+  conditions: List<Filter>,
   unique: Bool,
   priority: Int,
 }
@@ -50,6 +52,21 @@ data Index {
 fn random_rows(edit rng: Rng) -> List<Row> {
   List.filled_by(rng.below(2) * rng.below(50) + rng.below(8), _ => {
     names.map(_ => if rng.below(7) == 0 { none } else { some(rng.below(4)) })
+  })
+}
+
+fn random_filter(edit rng: Rng, columns: [Int], depth: Int) -> Filter {
+  if depth > 0 and rng.below(3) > 0 {
+    left = random_filter(edit rng, columns, depth - 1)
+    right = random_filter(edit rng, columns, depth - 1)
+    return if rng.below(3) == 0 { :both(left, right) } else { :either(left, right) }
+  }
+
+  :condition(Condition {
+    column: columns[rng.below(2) * (1 + rng.below(2) * rng.below(3))],
+    operator: Operator.all[rng.below(2) * rng.below(Operator.all.size)],
+    value: rng.below(4),
+    other_value: rng.below(4),
   })
 }
 
@@ -61,12 +78,7 @@ fn random_index(edit rng: Rng, name: Str, other_text: Int) -> Index {
     name,
     key: columns[..key_size].map(column => (column, rng.below(6) == 0)),
     included: columns[key_size..key_size + rng.below(2)],
-    conditions: List.filled_by(rng.below(3), _ => Condition {
-      column: columns[rng.below(2)],
-      operator: Operator.all[rng.below(2) * rng.below(Operator.all.size)],
-      value: rng.below(4),
-      other_value: rng.below(4),
-    }),
+    conditions: List.filled_by(rng.below(3), _ => random_filter(edit rng, columns, rng.below(4))),
     unique: rng.below(5) == 0,
     priority: 1 + rng.below(2) * rng.below(3),
   }
@@ -93,6 +105,16 @@ fn Condition.sql(self) -> Text {
   "{names[@column]} {@operator.sign} {operand}"
 }
 
+// It has parentheses only where an OR is inside an AND.
+fn Filter.sql(self, is_in_and: Bool) -> Text {
+  match self {
+    :condition(condition) => condition.sql()
+    :both(left, right) => "{left.sql(true)} AND {right.sql(true)}"
+    :either(left, right) if is_in_and => "({left.sql(false)} OR {right.sql(false)})"
+    :either(left, right) => "{left.sql(false)} OR {right.sql(false)}"
+  }
+}
+
 fn Index.sql(self) -> Text {
   key = @key.map(
     ((column, descending)) => "{names[column]} {if descending { "DESC" } else { "ASC" }}"
@@ -103,7 +125,7 @@ fn Index.sql(self) -> Text {
   }
 
   if @conditions.size > 0 {
-    text += " WHERE {@conditions.map(each => each.sql()).join(" AND ")}"
+    text += " WHERE {@conditions.map(each => each.sql(@conditions.size > 1)).join(" AND ")}"
   }
 
   "{text} PRIORITY {@priority};\n"
@@ -122,6 +144,14 @@ fn Condition.holds(self, row: Row) -> Bool {
     :not_among => cell != @value and cell != @other_value
     :null => false
     :not_null => true
+  }
+}
+
+fn Filter.holds(self, row: Row) -> Bool {
+  match self {
+    :condition(condition) => condition.holds(row)
+    :both(left, right) => left.holds(row) and right.holds(row)
+    :either(left, right) => left.holds(row) or right.holds(row)
   }
 }
 

@@ -5,7 +5,9 @@ import ./entries { Entries, Shift }
 import ./feed { Feed, Pick }
 import ./filter { Test }
 import ./layout { Field, Lane, Layout }
-import ./marking { all_marks, is_among, is_marked, is_rising, keep_marks, mark_if, mark_range }
+import ./marking {
+  add_marks, all_marks, is_among, is_marked, is_rising, keep_marks, mark_if, mark_range,
+}
 import ./packing { low_bits }
 import ./ranges { Range, are_exact, are_in_order, has_code, is_in, passing }
 import ./texts { Dictionary }
@@ -14,7 +16,10 @@ part proofs/recipe
 
 data Move { from: Lane, to: Lane, flip: Bool } where from.width == to.width
 
-pub type Recipe { moves: List<Move>, checks: List<Check> }
+pub type Recipe { moves: List<Move>, rules: List<Rule> }
+
+// One of the feed's checks, made ready for codes.
+type Rule = single(Check) | any_of(branches: List<List<Rule>>)
 
 const max_compared_range_count = 8
 
@@ -39,35 +44,68 @@ spec fn Check.can_judge(self, words: [u64]) -> Bool {
     and every code in @field.code_in(words) { @field.coding.has(code) }
 }
 
-pub spec fn Recipe.can_judge(self, words: [u64]) -> Bool {
-  every check in @checks { check.can_judge(words) }
+spec fn Rule.can_judge(self, words: [u64]) -> Bool {
+  match self {
+    :single(check) => check.can_judge(words)
+    :any_of(branches) => every branch in branches {
+      every rule in branch { rule.can_judge(words) }
+    }
+  }
 }
 
-pub spec fn Recipe.wants(self, words: [u64]) -> Bool {
-  every check in @checks { check.is_met_by(words) }
+spec fn Rule.is_met_by(self, words: [u64]) -> Bool {
+  match self {
+    :single(check) => check.is_met_by(words)
+    :any_of(branches) => any branch in branches {
+      every rule in branch { rule.is_met_by(words) }
+    }
+  }
 }
+
+spec fn can_judge_all(rules: [Rule], words: [u64]) -> Bool {
+  every rule in rules { rule.can_judge(words) }
+}
+
+spec fn are_met_by(rules: [Rule], words: [u64]) -> Bool {
+  every rule in rules { rule.is_met_by(words) }
+}
+
+pub spec fn Recipe.can_judge(self, words: [u64]) -> Bool { can_judge_all(@rules, words) }
+pub spec fn Recipe.wants(self, words: [u64]) -> Bool { are_met_by(@rules, words) }
 
 // `decoders` are the table's.
 pub fn Recipe.new(way: Feed, source: Layout, target: Layout, decoders: [Decoder?]) -> Recipe {
   // It makes each of the feed's checks, on the right field and with that column's dictionary.
-  claim result.checks.size == way.checks.size
-  claim every i, check in way.checks { result.checks[i].is_for(check, source, decoders) }
+  claim result.rules.size == way.checks.size
+  claim every i, check in way.checks { result.rules[i].is_for(check, source, decoders) }
 
-  var checks = List<Check>()
-  for check in way.checks {
-    field = source.fields[check.pick.position]
-    test = check.condition.test
-    decoder = decoders[field.part.column] else panic("a tested column is being read")
-    ranges = if field.lanes.size == 1 {
-      some(passing(test, field, decoder.dictionary))
-    } else {
-      none
-    }
+  Recipe {
+    moves: moves_for(way.picks, source, target),
+    rules: rules_for(way.checks, source, decoders),
+  }
+}
 
-    checks.push(Check { field, test, ranges, dictionary: proof_only(decoder.dictionary) })
+fn rules_for(checks: [feed.Check], source: Layout, decoders: [Decoder?]) -> List<Rule> {
+  claim result.size == checks.size
+  claim every i, check in checks { result[i].is_for(check, source, decoders) }
+
+  var rules = List<Rule>()
+  for check in checks {
+    rules.push(match check {
+      :single(pick, condition) =>
+        :single(Check(source.fields[pick.position], condition.test, decoders))
+      :any_of(branches) => :any_of(branches.map(branch => rules_for(branch, source, decoders)))
+    })
   }
 
-  Recipe { moves: moves_for(way.picks, source, target), checks }
+  rules
+}
+
+fn Check.new(field: Field, test: Test, decoders: [Decoder?]) -> Check {
+  decoder = decoders[field.part.column] else panic("a tested column is being read")
+  ranges = if field.lanes.size == 1 { some(passing(test, field, decoder.dictionary)) } else { none }
+
+  Check { field, test, ranges, dictionary: proof_only(decoder.dictionary) }
 }
 
 // Each of the target's lanes is filled once, from the same lane of the field that's picked for it.
@@ -103,11 +141,20 @@ spec fn is_picked(move: Move, picks: [Pick], source: Layout, target: Layout) -> 
   }
 }
 
-spec fn Check.is_for(self, check: feed.Check, source: Layout, decoders: [Decoder?]) -> Bool {
-  @test == check.condition.test
-    and source.fields.get(check.pick.position) == @field
-    and decoders.get(@field.part.column) is some(some(decoder))
-    and identical(@dictionary, decoder.dictionary)
+spec fn Rule.is_for(self, wanted: feed.Check, source: Layout, decoders: [Decoder?]) -> Bool {
+  match self {
+    :single(check) => wanted is :single(pick, condition)
+      and check.test == condition.test
+      and source.fields.get(pick.position) == check.field
+      and decoders.get(check.field.part.column) is some(some(decoder))
+      and identical(check.dictionary, decoder.dictionary)
+    :any_of(branches) => wanted is :any_of(others)
+      and branches.size == others.size
+      and every i, branch in branches {
+        branch.size == others[i].size
+          and every k, rule in branch { rule.is_for(others[i][k], source, decoders) }
+      }
+  }
 }
 
 // Says whether any entry from one to another can be chosen, in a source that's sorted by `leading`.
@@ -120,16 +167,33 @@ pub fn Recipe.may_choose(self, leading: Lane, first: [u64], last: [u64]?) -> Boo
         and (if last is some(end) { leading.in_entry(words) <= leading.in_entry(end) }) {
       result
     }
-  } by {
-    prove every check in @checks { check.agrees_on(words) } by { ranges_agree(check, words) }
   }
 
   low = leading.of(first[leading.plane])
   high = if last is some(words) { leading.of(words[leading.plane]) } else { u64.max_value() }
-  @checks.all(check => {
-    ranges = check.ranges else return true
-    check.field.lanes[0] != leading or ranges.any(range => range.low <= high and low <= range.high)
-  })
+  @rules.all(rule => rule.may_pass(leading, Range { low, high }))
+}
+
+// Says whether it may be met by an entry that has one of these numbers in a lane.
+fn Rule.may_pass(self, lane: Lane, numbers: Range) -> Bool {
+  claim every words: List<u64> {
+    if @can_judge(words)
+        and @is_met_by(words)
+        and numbers.low <= lane.in_entry(words) <= numbers.high {
+      result
+    }
+  } by {
+    if self is :single(check) { ranges_agree(check, words) }
+  }
+
+  match self {
+    :single(check) => {
+      ranges = check.ranges else return true
+      check.field.lanes[0] != lane
+        or ranges.any(range => range.low <= numbers.high and numbers.low <= range.high)
+    }
+    :any_of(branches) => branches.any(branch => branch.all(rule => rule.may_pass(lane, numbers)))
+  }
 }
 
 pub fn Recipe.chooses_all(self) -> Bool {
@@ -137,7 +201,7 @@ pub fn Recipe.chooses_all(self) -> Bool {
     every words: List<u64> { @wants(words) }
   }
 
-  @checks.is_empty()
+  @rules.is_empty()
 }
 
 // A word of the entry that some moves make from one of the source's.
@@ -305,20 +369,60 @@ fn Recipe.choose(self, source: Entries, start: Size, end: Size) -> List<u32> {
     if @can_judge(words) { is_among(row, result) == @wants(words) }
   }
 
+  marking.positions_of(marks_for(@rules, source, start, end))
+}
+
+// Returns a bit for each entry, which is set if it meets all the rules.
+fn marks_for(rules: [Rule], source: Entries, start: Size, end: Size) -> List<u64> {
+  require start <= end
+  claim result.size == (end - start).ceil_div(64)
+  claim every row in end - start..64 * result.size { not is_marked(result, row) }
+  claim every row in 0..end - start {
+    spec words = source.words(start + row)
+    if can_judge_all(rules, words) { is_marked(result, row) == are_met_by(rules, words) }
+  }
+
   var marks = all_marks(end - start)
-  for done, check in @checks {
+  for done, rule in rules {
     invariant every row in end - start..64 * marks.size { not is_marked(marks, row) }
     invariant every row in 0..end - start {
       spec words = source.words(start + row)
-      if @can_judge(words) {
-        is_marked(marks, row) == every k in 0..done { @checks[k].is_met_by(words) }
+      if can_judge_all(rules, words) {
+        is_marked(marks, row) == every k in 0..done { rules[k].is_met_by(words) }
       }
     }
 
-    keep_marks(edit marks, check.marks(source, start, end))
+    keep_marks(edit marks, rule.marks(source, start, end))
   }
 
-  marking.positions_of(marks)
+  marks
+}
+
+fn Rule.marks(self, source: Entries, start: Size, end: Size) -> List<u64> {
+  require start <= end
+  claim every row in 0..end - start {
+    spec words = source.words(start + row)
+    if @can_judge(words) { is_marked(result, row) == @is_met_by(words) }
+  }
+
+  match self {
+    :single(check) => check.marks(source, start, end)
+    :any_of(branches) => {
+      var marks = List.filled((end - start).ceil_div(64), u64(0))
+      for done, branch in branches {
+        invariant every row in 0..end - start {
+          spec words = source.words(start + row)
+          if @can_judge(words) {
+            is_marked(marks, row) == any k in 0..done { are_met_by(branches[k], words) }
+          }
+        }
+
+        add_marks(edit marks, marks_for(branch, source, start, end))
+      }
+
+      marks
+    }
+  }
 }
 
 // Returns a bit for each entry, which is set if it passes.

@@ -6,6 +6,10 @@ import ./rows
 import ./samples { index_on_t }
 
 fn random_condition(edit rng: Rng) -> Text {
+  if rng.below(3) == 0 {
+    return "({random_condition(edit rng)} {["AND", "OR", "OR"][rng.below(3)]} {random_condition(edit rng)})"
+  }
+
   column: Str = ["a", "b", "c", "s"][rng.below(4)]
   values = List.filled_by(1 + rng.below(30), _ => {
     if column == "s" { "'x{"ab".repeat(rng.below(6))}'" } else { "{rng.below(60) - 10}" }

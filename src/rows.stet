@@ -1,6 +1,6 @@
 // A block whose entries have been split into fields, once for all the indexes that share a scan.
 import ./blocks
-import ./feed { Feed, Pick }
+import ./feed { Check, Feed, Pick }
 import ./fields
 import ./schema { Definition }
 
@@ -32,17 +32,24 @@ pub fn split(take records: List<u8>, definition: Definition) -> Rows {
 // Puts a row's entry for the feed's target in `entry`, and returns the size of its presorted
 // fields. Returns none if the target leaves the row out.
 pub fn Rows.make_entry(self, row: Size, feed: Feed, edit entry: List<u8>) -> Size? {
-  for check in feed.checks {
-    entry.clear()
-    @put_field(row, check.pick, edit entry)
-    if not check.condition.test.accepts(entry) { return none }
-  }
-
+  if not (feed.checks.is_empty() or @passes(row, feed.checks, edit entry)) { return none }
   entry.clear()
   for pick in feed.picks[..feed.presorted] { @put_field(row, pick, edit entry) }
   presorted_size = entry.size
   for pick in feed.picks[feed.presorted..] { @put_field(row, pick, edit entry) }
   presorted_size
+}
+
+// `field` is only somewhere to work.
+fn Rows.passes(self, row: Size, checks: [Check], edit field: List<u8>) -> Bool {
+  checks.all(check => match check {
+    :single(pick, condition) => {
+      field.clear()
+      @put_field(row, pick, edit field)
+      condition.test.accepts(field)
+    }
+    :any_of(branches) => branches.any(branch => @passes(row, branch, edit field))
+  })
 }
 
 inline fn Rows.put_field(self, row: Size, pick: Pick, edit out: List<u8>) {

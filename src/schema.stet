@@ -3,8 +3,9 @@
 // Both are relations: sorted entries, each with a key and then some included columns. Every key
 // ends with the row's number, so no two entries tie. A table is just the relation whose key is that
 // number alone, and which includes every column.
+import bytes { Bytes }
 import ./fields { Value }
-import ./filter { Condition }
+import ./filter { Clause, Condition }
 import ./refusal { Refusal }
 
 pub data Column { name: Text, kind: fields.Kind }
@@ -18,10 +19,38 @@ pub data Definition {
   columns: List<Column>,  // all of the table's, beginning with the row's number
   key: List<Part>,
   included: List<Part>,
-  filter: List<Condition> = [],  // It has an entry for each row that meets all of these.
+  filter: List<Clause> = [],  // It has an entry for each row that meets all of these.
   unique: Bool = false,
   primary: Bool = false,  // A primary key is a unique index that allows no null in its key.
 }
+
+pub Definition is Bytes {
+  version = 2
+  fn upgrade(take old: DefinitionV1) -> Definition {
+    Definition {
+      name: old.name,
+      table: old.table,
+      columns: old.columns,
+      key: old.key,
+      included: old.included,
+      filter: old.filter.map(condition => Clause.single(condition)),
+      unique: old.unique,
+    }
+  }
+}
+
+// Earlier releases had no OR.
+data DefinitionV1 {
+  name: Text,
+  table: Text,
+  columns: List<Column>,
+  key: List<Part>,
+  included: List<Part>,
+  filter: List<Condition> = [],
+  unique: Bool = false,
+}
+
+pub DefinitionV1 is Bytes
 
 pub const row_number = Part { column: 0 }
 
@@ -45,7 +74,7 @@ pub fn Definition.parts(self) -> List<Part> { @key + @included }
 
 // The columns that it stores or tests.
 pub fn Definition.used_columns(self) -> List<Size> {
-  @parts().map(part => part.column) + @filter.map(condition => condition.column)
+  @parts().map(part => part.column) + filter.columns_of(@filter)
 }
 
 pub fn Definition.kind_of(self, part: Part) -> fields.Kind { @columns[part.column].kind }

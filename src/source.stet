@@ -1,6 +1,7 @@
 // The coded table or index that a scan reads, in stretches that any core can take.
 import ./database { Editor }
 import ./entries { Boundary, Entries }
+import ./filter
 import ./index_file { Index, entries_per_block }
 import ./layout { Layout }
 import ./recipe { Recipe }
@@ -22,7 +23,7 @@ pub data Stretch { first: Size, end: Size }
 // Opens the columns that some indexes use.
 pub fn open(editor: Editor, table: Summary, source: Summary, indexes: [Definition]) -> Source {
   wanted = indexes.flat_map(index => index.used_columns())
-  tested = indexes.flat_map(index => index.filter.map(condition => condition.column))
+  tested = indexes.flat_map(index => filter.columns_of(index.filter))
   reader = editor.reader(table)
   table_layout = layout.of_table(table.definition, table.codings, wanted)
   index = if source.definition.is_table() { none } else { index_file.open(editor.reader(source)) }

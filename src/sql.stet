@@ -1,13 +1,13 @@
 // Reads a batch of index definitions, each in one of these forms:
 //
 //   CREATE [UNIQUE] INDEX name ON table [USING btree] (column [ASC | DESC], ...)
-//     [INCLUDE (column, ...)] [WITH (...)] [WHERE condition AND ...] [PRIORITY n];
+//     [INCLUDE (column, ...)] [WITH (...)] [WHERE filter] [PRIORITY n];
 //
 //   ALTER TABLE [ONLY] table ADD CONSTRAINT name {UNIQUE | PRIMARY KEY} (column, ...)
 //     [INCLUDE (column, ...)] [WITH (...)] [PRIORITY n];
 import scan { Scanner }
 import ./fields
-import ./filter { Bound, Choices, Condition, Test }
+import ./filter { Bound, Choices, Clause, Condition, Test }
 import ./refusal { Refusal }
 import ./schema { Definition, Part, name_characters }
 
@@ -70,13 +70,8 @@ fn Parser.index(edit self, tables: [Definition]) -> Definition {
   }
 
   (key, included) = @stored_parts(table)
-  var conditions = List<Condition>()
-  if @eat_keyword("WHERE") {
-    conditions.push(@condition(table))
-    while @eat_keyword("AND") { conditions.push(@condition(table)) }
-  }
-
-  Definition { ..table, name, key, included, filter: conditions, unique }
+  clauses = if @eat_keyword("WHERE") { @filter(table) } else { [] }
+  Definition { ..table, name, key, included, filter: clauses, unique }
 }
 
 // Reads what follows ALTER.

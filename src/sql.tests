@@ -16,14 +16,14 @@ test "a statement may have every clause" {
       key: [Part { column: 1, descending: true }, Part { column: 2 }, schema.row_number],
       included: [Part { column: 4 }],
       filter: [
-        Condition {
+        :single(Condition {
           column: 3,
           test: :above(Bound { field: fields.encode(:int(-5)), inclusive: true }),
-        },
-        Condition {
+        }),
+        :single(Condition {
           column: 4,
           test: :one_of([fields.encode(:text("")), fields.encode(:text("it's"))]),
-        },
+        }),
       ],
       unique: true,
     },
@@ -35,7 +35,8 @@ test "a statement may have every clause" {
 
 // Which of 1, 2, 3 and null meet the condition.
 fn accepted(condition: Str) -> Text {
-  test = index_on_t("(a) WHERE {condition}").filter[0].test
+  [:single(Condition { test, .. })] =
+    index_on_t("(a) WHERE {condition}").filter else panic("it has one condition")
   values: List<Value> = [:int(1), :int(2), :int(3), :null]
   values
     .map(value => if test.accepts(fields.encode(value)) { Text("y") } else { Text("-") })
@@ -77,7 +78,7 @@ test mistake {
 }
 
 test "nothing after a statement is silently ignored" {
-  rest = each("WHERE a = 1 OR a = 2", "WHERE a = 1.5", "; /* CREATE INDEX j ON t (b)")
+  rest = each("WHERE a = 1 XOR a = 2", "WHERE a = 1.5", "; /* CREATE INDEX j ON t (b)")
   expect mistake("CREATE INDEX i ON t (a) {rest}") != "none"
 }
 
@@ -136,6 +137,16 @@ test "nor do casts, needless parentheses or the spelling of a list" {
     ("(a) WHERE a < '-5'::integer AND b > (7)::bigint", "(a) WHERE a < -5 AND b > 7"),
     ("(a) WHERE a = ('-9223372036854775808'::bigint)", "(a) WHERE a = -9223372036854775808"),
     ("(a) WHERE a = ANY (ARRAY[2, '-1'::integer])", "(a) WHERE a IN (-1, 2)"),
+    ("(a) WHERE ((a = 1) AND ((b = 2) AND (c = 3)))", "(a) WHERE a = 1 AND b = 2 AND c = 3"),
+    (
+      "(a) WHERE (a = 1 OR b = 2) OR ((c = 3 OR a = 4))",
+      "(a) WHERE a = 1 OR b = 2 OR c = 3 OR a = 4",
+    ),
+    (
+      "(a) WHERE ((((s))::text = 'x') OR (b = 2 AND c = 3))",
+      "(a) WHERE s = 'x' OR b = 2 AND c = 3",
+    ),
+    ("(a) WHERE (a = 1 AND b = 2) OR (c) = 3", "(a) WHERE a = 1 AND b = 2 OR c = 3"),
     ("(a) WHERE a <> ALL (ARRAY[2, 1])", "(a) WHERE a NOT IN (1, 2)"),
     ("(a) WHERE a != ALL (ARRAY[2]) AND b NOT IN (3)", "(a) WHERE a <> 2 AND b <> 3"),
     (
@@ -147,7 +158,7 @@ test "nor do casts, needless parentheses or the spelling of a list" {
   expect index_on_t(dumped) == index_on_t(plain)
 }
 
-test "any other cast or list is refused" {
+test "any other cast, list or condition is refused" {
   condition = each(
     "(a)::text = '1'",
     "(a)::bigint = 1",
@@ -174,6 +185,11 @@ test "any other cast or list is refused" {
     "a <> ANY (ARRAY[1, 2])",
     "a NOT IN (1, NULL)",
     "a = (1",
+    "(a = 1 OR b = 2",
+    "a = 1 OR b = 2)",
+    "a = 1 OR",
+    "(a = 1)::text",
+    "NOT (a = 1)",
   )
 
   expect mistake("CREATE INDEX i ON t (a) WHERE {condition}") != "none"

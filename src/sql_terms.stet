@@ -1,4 +1,4 @@
-// Reads conditions, and the columns and values in them, which PostgreSQL wraps in parentheses and
+// Reads filters, and the columns and values in them, which PostgreSQL wraps in parentheses and
 // casts. Only casts that change nothing are accepted.
 part of sql
 
@@ -7,9 +7,59 @@ type Cast = text | texts | date | integer
 // A date is compared as text, but takes no other cast.
 type Literal = int(Int) | text(Text) | date(Text)
 
-fn Parser.condition(edit self, table: Definition) -> Condition {
-  column = @whole_column(table)
-  Condition { column, test: @test(table.columns[column].kind) }
+// PostgreSQL can't parse any more, and code that follows a filter down needs stack for each level.
+const max_open_count = 10_000
+
+// What has been read so far of a filter, or of a part that's in parentheses.
+data Group {
+  branches: List<List<Clause>> = [],  // those before the last OR
+  clauses: List<Clause> = [],
+}
+
+// An OR that's directly in another is merged with it, and so is an AND. So needless parentheses
+// leave no trace.
+fn Group.end_branch(edit self) {
+  if edit @clauses is [:any_of(inner)] {
+    @branches.append(inner.take())
+    @clauses.clear()
+  } else {
+    @branches.push(@clauses.take())
+  }
+}
+
+fn Group.close(take self) -> List<Clause> {
+  if @branches.is_empty() { return @clauses }
+  @end_branch()
+  [:any_of(@branches)]
+}
+
+fn Parser.filter(edit self, table: Definition) -> List<Clause> {
+  var outer = List<Group>(), group = Group {}
+  loop {
+    // The parentheses before a column are its own if they close before its test.
+    var open_count = @opening_count()
+    if outer.size + open_count > max_open_count {
+      fail @scanner.error("parentheses nest more than {max_open_count.with_commas()} deep")
+    }
+
+    column = @column(table)
+    kind = table.columns[column].kind
+    @skip_casts(kind, edit open_count)
+    for _ in 0..open_count { outer.push(replace(edit group, Group {})) }
+    group.clauses.push(:single(Condition { column, test: @test(kind) }))
+
+    while not @eat_keyword("AND") {
+      if @eat_keyword("OR") {
+        group.end_branch()
+        break
+      }
+
+      closed = group.close()
+      group = outer.pop() else return closed
+      @scanner.expect_token(")")
+      group.clauses.append(closed)
+    }
+  }
 }
 
 fn Parser.test(edit self, kind: fields.Kind) -> Test {
