@@ -147,6 +147,29 @@ test "an OR is saved with its index, which then feeds one of its branches" with 
   })
 }
 
+test "a lowered key orders, checks and reads by its lowered values" with scenarios {
+  with_orders(() => {
+    _ = output_of("db load t -", "lower,s\n1,Bo\n2,_\n3,bO\n4,ÉVA\n5,\n")
+    result = run_command(
+      "db build -",
+      """
+        CREATE INDEX wide ON t (lower(s) DESC, lower) INCLUDE (s) PRIORITY 2;
+        CREATE UNIQUE INDEX once ON t (lower(s) DESC);
+        """,
+    )
+    expect result.stdout.contains("""
+      scan index wide
+        for once: sort within each (lower(s))
+      failed once: rows 1 and 3 both have the key ('bo')
+      """)
+    header = "lower(s),lower,#row,s\n"
+    expect output_of("db read wide")
+      == "{header},5,5,\nÉva,4,4,ÉVA\nbo,1,1,Bo\nbo,3,3,bO\n_,2,2,_\n"
+    expect output_of("db read wide --key bo,3") == "{header}bo,3,3,bO\n"
+    expect output_of("db read wide --key Bo") == header
+  })
+}
+
 test "an index from an earlier batch feeds a later one" with scenarios {
   with_orders_as(each(Form.all), () => {
     _ = output_of("db build -", "CREATE INDEX wide ON orders (customer, total)")

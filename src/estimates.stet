@@ -20,10 +20,12 @@ const index_sort_work_per_entry = 6.0
 
 const max_small_group_size = 32_768.0
 
-// The most that an index can hold, if it's fed from this source. It's coded if all its columns are.
+// The most that an index can hold, if it's fed from this source. It's coded if all its columns are,
+// and none is lowered, since a lowered text may have no code.
 pub fn upper_bound(table: Summary, source: Summary, index: Definition) -> Summary {
   (entry_count, fingerprint) = (source.entry_count, table.fingerprint)
   if table.is_coded()
+      and not index.has_lowered_part()
       and index.used_columns().all(column => table.codings[column] is not :uncoded) {
     entry_bytes = entry_count * layout.of_index(index, table.codings).bit_count() / 8
     return Summary {
@@ -35,11 +37,13 @@ pub fn upper_bound(table: Summary, source: Summary, index: Definition) -> Summar
     }
   }
 
+  // It may hold a field of the source twice, if it lowers one of them.
+  source_bytes = source.entry_bytes * if index.has_lowered_part() { 2 } else { 1 }
   all_rows_bytes = index.parts().sum(part => table.column_bytes[part.column])
   Summary {
     definition: index,
     entry_count,
-    entry_bytes: min(all_rows_bytes, source.entry_bytes),
+    entry_bytes: min(all_rows_bytes, source_bytes),
     codings: [],
     fingerprint,
   }

@@ -22,3 +22,8 @@ test "an index is no larger than its columns, or than its source" {
   small = Summary { definition: index, entry_count: 10, entry_bytes: 70 }
   expect upper_bound(large_t(), small, index) == small
 }
+
+test "unless it has a column twice" {
+  source = Summary { definition: index_on_t("(s)"), entry_count: 10, entry_bytes: 70 }
+  expect upper_bound(large_t(), source, index_on_t("(lower(s), s)")).entry_bytes == 140
+}

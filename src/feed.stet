@@ -6,7 +6,12 @@ import ./schema { Definition, Part, is_before, value_in }
 part proofs/feed
 
 // A field to take from each of the source's entries. It's flipped if its direction has to change.
-pub data Pick { position: Size, flip: Bool }
+pub data Pick {
+  position: Size,
+  flip: Bool,
+  lower: Bool,       // It has to be lowered, since the source has it as it is.
+  descending: Bool,  // the direction that it ends up in
+}
 
 // A clause that the source's entries may not meet, with the field to try each condition on.
 pub type Check = single(Pick, Condition) | any_of(branches: List<List<Check>>)
@@ -55,7 +60,7 @@ pub fn between(source: Definition, target: Definition) -> Feed? {
     }
   }
 
-  // Each field comes from the right column, and ends up in the right direction.
+  // Each field comes from the right column, and ends up in the right case and direction.
   claim if result is some(feed) {
     feed.picks.size == target.parts().size
       and (every i, part in target.parts() { yields(source.parts(), feed.picks[i], part) })
@@ -120,14 +125,23 @@ fn presorted_count(source_key: [Part], target: Definition) -> Size {
 spec fn yields(stored: [Part], pick: Pick, wanted: Part) -> Bool {
   stored.get(pick.position) is some(part)
     and part.column == wanted.column
+    and (part.lowered or pick.lower) == wanted.lowered
     and (if pick.flip { not part.descending } else { part.descending }) == wanted.descending
+    and pick.descending == wanted.descending
 }
 
 fn pick_for(stored: [Part], wanted: Part) -> Pick? {
   claim if result is some(pick) { yields(stored, pick, wanted) }
 
-  position = try stored.find_where(part => part.column == wanted.column)
-  Pick { position, flip: stored[position].descending != wanted.descending }
+  // A column can supply its lowered form, but can't be got back from that.
+  position = stored.find_where(part => part.is_like(wanted))
+    else try stored.find_where(part => part.column == wanted.column and not part.lowered)
+  Pick {
+    position,
+    flip: stored[position].descending != wanted.descending,
+    lower: stored[position].lowered != wanted.lowered,
+    descending: wanted.descending,
+  }
 }
 
 fn picks_for(stored: [Part], wanted: [Part]) -> List<Pick>? {

@@ -10,6 +10,14 @@ test can_feed {
   "(a)", "(a, b)"                                    => false
   "(a)", "(a) INCLUDE (b)"                           => false
 
+  // A column can be lowered, but not raised again.
+  "(lower(s), b)", "(lower(s))"                      => true
+  "(s, b)", "(lower(s), s)"                          => true
+  "(lower(s), b)", "(s)"                             => false
+  "(lower(s), b)", "(b) INCLUDE (s)"                 => false
+  "(lower(s), b)", "(lower(s)) WHERE s = 'x'"        => false
+  "(lower(s)) INCLUDE (s)", "(s) WHERE s > 'x'"      => true
+
   // The source needs the column of a condition, unless its own filter has settled that.
   "(a, b)", "(a) WHERE b > 5"                        => true
   "(a)", "(a) WHERE b > 5"                           => false
@@ -91,6 +99,9 @@ test presorted {
   "(a, b)", "(b) WHERE a IS NULL"      => 2
   "(a, b)", "(b) WHERE a IN (1, 2)"    => 0
   "(a, b)", "(b) WHERE a = 1 OR b = 2" => 0
+  "(lower(s), b)", "(lower(s))"        => 1
+  "(s, b)", "(lower(s), b)"            => 0
+  "(lower(s), s)", "(s)"               => 0
   "(a, b, c)", "(c, a, b) WHERE c = 1" => 4
   "(b, a, c)", "(a, c) WHERE a = 1"    => 0
 }

@@ -127,6 +127,16 @@ pub fn flip(edit field: [u8]) {
   for edit byte in field { byte = ~byte }
 }
 
+pub spec fn lowered(value: Value) -> Value {
+  if value is :text(text) { :text(text.lower_ascii()) } else { value }
+}
+
+// Turns A to Z into a to z, in a field of a text column.
+pub fn lower(edit field: [u8], descending: Bool) {
+  mask: u8 = if descending { 0xff } else { 0 }
+  for edit byte in field { byte = (((byte ^ mask) -% 1).lower_ascii() +% 1) ^ mask }
+}
+
 pub fn is_null(field: [u8], descending: Bool = false) -> Bool {
   claim every value: Value {
     if stored_as(value, descending).is_prefix_of(field) { result == (value is :null) }

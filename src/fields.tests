@@ -56,3 +56,11 @@ test "a text may hold any character" {
   check_order(:text("\u{10ffff}"), :null)
   check_reads_back(:text("\u{0}\u{10ffff}"), :text, each(false, true), [0, 255])
 }
+
+test "lowering a field lowers its text" (text: Text?, descending: Bool) {
+  var field = encode(if text is some(known) { :text("{known}@AZ[É") } else { :null })
+  if descending { flip(edit field) }
+  lower(edit field, descending)
+  expect decode(field, :text, descending)
+    == if text is some(known) { Value.text("{known.lower_ascii()}@az[É") } else { Value.null }
+}

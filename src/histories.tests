@@ -10,6 +10,7 @@ table Name | first: Str | rest: Str {
   narrow   | "k"        | ")"
   partial  | "n"        | ") WHERE n > 10"
   long     | "s"        | ")"
+  lowered  | "lower(k)" | ") WHERE n = 10 OR k = 'ann'"
 }
 
 // Each name has two definitions, and the table has two versions with the same codings.
@@ -69,7 +70,7 @@ fn plant_draft(edit rng: Rng, index: Index) {
 fn random_batch(edit rng: Rng, version: Int) -> List<Request> {
   var names = copy Name.all[..]
   rng.shuffle(edit names)
-  names[..max(rng.below(5), rng.below(5))].map(name => Request {
+  names[..max(rng.below(6), rng.below(6))].map(name => Request {
     index: Index { name, direction: directions[Int(rng.below(6) == 0)], version },
     priority: 1 + rng.below(3),
   })
@@ -126,7 +127,7 @@ test "no history costs a finished index, or publishes a wrong one or one out of 
         0 => expect run_command("db build -", "CREATE INDEX wide ON t (unknown)").exit_code == 2
         1 => {
           // A table may take the name of an index that isn't published.
-          name = Name.all[rng.below(4)].name
+          name = Name.all[rng.below(Name.all.size)].name
           _ = kill_at(1 + rng.below(100), "db load {name} -", csv(version))
           _ = run_command("db drop {name}")
         }

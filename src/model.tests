@@ -7,18 +7,25 @@ import ./commands { output_of, with_empty_machine }
 // A cell is null, or a position in its column's values, which are listed in increasing order.
 type Row = List<Int?>
 
-const names: List<Text> = ["a", "b", "s", "t", "spelled", "uncoded"]
+const names: List<Text> = ["a", "b", "s", "t", "spelled", "uncoded", "mixed"]
 const ints: List<Text> = ["-300", "0", "7", "70000"]
 const texts: List<Text> = ["", "a long shared start", "a long shared start, and more", "é"]
 
-// The last two columns have texts that are too long for a dictionary. One's differ only at their
-// ends, so they're spelled out as codes. The other's can't be, so its indexes are plain.
+// A key may lower the last column. That makes two of its texts the same, and moves them past
+// another.
+const mixed = 6
+const mixed_texts: List<Text> = ["BO", "_", "bo", "É"]
+const lowered_values: List<Int> = [2, 1, 2, 3]
+
+// The two columns before it have texts that are too long for a dictionary. One's differ only at
+// their ends, so they're spelled out as codes. The other's can't be, so its indexes are plain.
 const long_text = "x".repeat(1100)
 
 fn text_in(column: Int, value: Int) -> Text {
   match names[column] {
     "spelled" => long_text + texts[value]
     "uncoded" if value == 2 => long_text
+    "mixed" => mixed_texts[value]
     else => texts[value]
   }
 }
@@ -40,12 +47,25 @@ data Condition { column: Int, operator: Operator, value: Int, other_value: Int }
 
 type Filter = condition(Condition) | both(Filter, Filter) | either(Filter, Filter)
 
+data Key { column: Int, descending: Bool, lowered: Bool }
+
+fn Key.cell(self, row: Row) -> Int? {
+  value = try row[@column]
+  if @lowered { lowered_values[value] } else { value }
+}
+
+fn Key.sql(self) -> Text {
+  name = names[@column]
+  "{if @lowered { "lower({name})" } else { name }} {if @descending { "DESC" } else { "ASC" }}"
+}
+
 data Index {
   name: Text,
-  key: List<(Int, Bool)>,  // each column, and whether it's descending
+  key: List<Key>,
   included: List<Int>,
   conditions: List<Filter>,
   unique: Bool,
+  primary: Bool,
   priority: Int,
 }
 
@@ -74,12 +94,21 @@ fn random_index(edit rng: Rng, name: Str, other_text: Int) -> Index {
   var columns: List<Int> = [2, 0, 1, other_text]
   rng.shuffle(edit columns[rng.below(4)..])
   key_size = 1 + rng.below(3)
+  var key =
+    columns[..key_size].map(column => Key { column, descending: rng.below(6) == 0, lowered: false })
+  if other_text == mixed and rng.below(3) > 0 {
+    key.insert(rng.below(2), Key { column: mixed, descending: rng.below(4) == 0, lowered: true })
+  }
+
+  conditions = List.filled_by(rng.below(3), _ => random_filter(edit rng, columns, rng.below(4)))
+  unique = rng.below(5) == 0
   Index {
     name,
-    key: columns[..key_size].map(column => (column, rng.below(6) == 0)),
+    key,
     included: columns[key_size..key_size + rng.below(2)],
-    conditions: List.filled_by(rng.below(3), _ => random_filter(edit rng, columns, rng.below(4))),
-    unique: rng.below(5) == 0,
+    conditions,
+    unique,
+    primary: unique and conditions.is_empty() and rng.below(3) > 0,
     priority: 1 + rng.below(2) * rng.below(3),
   }
 }
@@ -116,10 +145,13 @@ fn Filter.sql(self, is_in_and: Bool) -> Text {
 }
 
 fn Index.sql(self) -> Text {
-  key = @key.map(
-    ((column, descending)) => "{names[column]} {if descending { "DESC" } else { "ASC" }}"
-  )
-  var text = "CREATE {if @unique { "UNIQUE" } else { "" }} INDEX {@name} ON rows ({key.join(", ")})"
+  var text = if @primary {
+    "ALTER TABLE rows ADD CONSTRAINT {@name} PRIMARY KEY"
+  } else {
+    "CREATE {if @unique { "UNIQUE" } else { "" }} INDEX {@name} ON rows"
+  }
+
+  text += " ({@key.map(key => key.sql()).join(", ")})"
   if @included.size > 0 {
     text += " INCLUDE ({@included.map(column => names[column]).join(", ")})"
   }
@@ -155,19 +187,24 @@ fn Filter.holds(self, row: Row) -> Bool {
   }
 }
 
+fn Index.null_row(self, rows: [Row]) -> Int? {
+  1 + try rows.find_where(row => @primary and @key.any(key => key.cell(row) is none))
+}
+
 // The lines that reading the index should print after its header, or none if it can't be built.
 fn Index.expected_lines(self, rows: [Row]) -> List<Text>? {
   var chosen = List.filled_by(rows.size, i => i)
   chosen.retain(i => @conditions.all(condition => condition.holds(rows[i])))
-  for (column, descending) in reverse @key {
-    chosen.sort_by(i => (rows[i][column] else 99) * if descending { -1 } else { 1 })
+  for key in reverse @key {
+    chosen.sort_by(i => (key.cell(rows[i]) else 99) * if key.descending { -1 } else { 1 })
   }
 
-  keys = chosen.map(i => @key.map(((column, _)) => rows[i][column]))
+  keys = chosen.map(i => @key.map(key => key.cell(rows[i])))
   whole_keys = keys.filter(key => key.all(cell => cell is not none))
   if @unique and whole_keys.any(key => whole_keys.count(other => other == key) > 1) { return none }
+  if @null_row(rows) is not none { return none }
   chosen.map(i => {
-    key = @key.map(((column, _)) => as_csv(column, rows[i][column]))
+    key = @key.map(part => as_csv(part.column, part.cell(rows[i])))
     included = @included.map(column => as_csv(column, rows[i][column]))
     (key + ["{i + 1}"] + included).join(",")
   })
@@ -182,7 +219,8 @@ fn check_batch(rows: [Row], indexes: [Index], options: Str) {
       expect found.exit_code == 0 and found.stdout.lines()[1..].map(line => "{line}") == lines
       finishes.push((result.stdout.find_bytes("published {index.name}:") else -1, index.priority))
     } else {
-      expect found.exit_code == 2 and result.stdout.contains("failed {index.name}:")
+      reason = if index.null_row(rows) is some(row) { "row {row} has a null" } else { Text("rows") }
+      expect found.exit_code == 2 and result.stdout.contains("failed {index.name}: {reason}")
       expected_code = 1
     }
   }
@@ -200,7 +238,7 @@ test "every index matches the model, and they finish in order of priority" (seed
   lines = rows.map(
     row => List.filled_by(row.size, column => as_csv(column, row[column])).join(",") + "\n"
   )
-  other_text = 3 + rng.below(3)
+  other_text = 3 + rng.below(4)
   with_empty_machine(() => {
     _ = output_of("db load rows - --int a,b", "{names.join(",")}\n{lines.join("")}")
 

@@ -12,7 +12,7 @@ type Lines = ready(Text) | damaged(Damaged)
 // Prints the entries whose keys begin with a prefix, as far as any damage.
 pub fn print(source: Records, prefix: [u8]) {
   definition = source.definition
-  header = definition.parts().map(part => Value.text(definition.columns[part.column].name))
+  header = definition.parts().map(part => Value.text(definition.name_of(part)))
   positions = source.blocks_with(prefix)
   io.with_stdout(add => {
     add(csv_rows.line_of(header))

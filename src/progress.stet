@@ -29,7 +29,7 @@ fn method(target: Target) -> Text {
   if not target.needs_sorting() { return "already in order" }
   if target.presorted == 0 { return "full sort" }
   index = target.request.definition
-  names = index.key[..target.presorted].map(part => index.columns[part.column].name)
+  names = index.key[..target.presorted].map(part => index.name_of(part))
   "sort within each ({names.join(", ")})"
 }
 

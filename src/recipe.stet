@@ -111,6 +111,7 @@ fn Check.new(field: Field, test: Test, decoders: [Decoder?]) -> Check {
 // Each of the target's lanes is filled once, from the same lane of the field that's picked for it.
 fn moves_for(picks: [Pick], source: Layout, target: Layout) -> List<Move> {
   require picks.size == target.fields.size
+  require every pick in picks { not pick.lower }  // An index that lowers a column isn't coded.
   claim result.map(move => move.to) == target.lanes()
   claim every move in result { is_picked(move, picks, source, target) }
 

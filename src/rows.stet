@@ -57,4 +57,5 @@ inline fn Rows.put_field(self, row: Size, pick: Pick, edit out: List<u8>) {
   slot = row * @stride + pick.position
   out.extend(@records[@bounds[slot]..@bounds[slot + 1]])
   if pick.flip { fields.flip(edit out[start..]) }
+  if pick.lower { fields.lower(edit out[start..], pick.descending) }
 }

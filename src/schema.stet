@@ -11,7 +11,11 @@ import ./refusal { Refusal }
 pub data Column { name: Text, kind: fields.Kind }
 
 // A column as a relation stores it. `column` is a position in the table's columns.
-pub data Part { column: Size, descending: Bool = false }
+pub data Part {
+  column: Size,
+  descending: Bool = false,
+  lowered: Bool = false,  // It holds the column's text with A to Z in lowercase.
+}
 
 pub data Definition {
   name: Text,
@@ -79,8 +83,24 @@ pub fn Definition.used_columns(self) -> List<Size> {
 
 pub fn Definition.kind_of(self, part: Part) -> fields.Kind { @columns[part.column].kind }
 
+// What the user calls a part, whatever its direction.
+pub fn Definition.name_of(self, part: Part) -> Text {
+  name = @columns[part.column].name
+  if part.lowered { "lower({name})" } else { name }
+}
+
+pub fn Definition.has_lowered_part(self) -> Bool { @key.any(part => part.lowered) }
+
+// They hold the same values, perhaps in opposite directions.
+pub fn Part.is_like(self, other: Part) -> Bool {
+  @column == other.column and @lowered == other.lowered
+}
+
 // A row has a value for each column of its table.
-pub spec fn value_in(row: [Value], part: Part) -> Value { row.get(part.column) else :null }
+pub spec fn value_in(row: [Value], part: Part) -> Value {
+  value = row.get(part.column) else return :null
+  if part.lowered { fields.lowered(value) } else { value }
+}
 
 // A row's fields, one after another.
 pub spec fn fields_of(parts: [Part], row: [Value]) -> [u8] {

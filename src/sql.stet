@@ -1,10 +1,12 @@
 // Reads a batch of index definitions, each in one of these forms:
 //
-//   CREATE [UNIQUE] INDEX name ON table [USING btree] (column [ASC | DESC], ...)
+//   CREATE [UNIQUE] INDEX name ON table [USING btree] (key, ...)
 //     [INCLUDE (column, ...)] [WITH (...)] [WHERE filter] [PRIORITY n];
 //
-//   ALTER TABLE [ONLY] table ADD CONSTRAINT name {UNIQUE | PRIMARY KEY} (column, ...)
+//   ALTER TABLE [ONLY] table ADD CONSTRAINT name {UNIQUE | PRIMARY KEY} (key, ...)
 //     [INCLUDE (column, ...)] [WITH (...)] [PRIORITY n];
+//
+// Each key is a column or lower(column), and then perhaps ASC or DESC.
 import scan { Scanner }
 import ./fields
 import ./filter { Bound, Choices, Clause, Condition, Test }
@@ -113,12 +115,8 @@ fn Parser.table(edit self, tables: [Definition]) -> Definition {
 
 // Reads the key and the included columns, and passes over any settings for their storage.
 fn Parser.stored_parts(edit self, table: Definition) -> (List<Part>, List<Part>) {
-  key = @parts(table, taken: [], may_descend: true) + [schema.row_number]
-  included = if @eat_keyword("INCLUDE") {
-    @parts(table, taken: key, may_descend: false)
-  } else {
-    []
-  }
+  key = @parts(table, taken: [], is_key: true) + [schema.row_number]
+  included = if @eat_keyword("INCLUDE") { @parts(table, taken: key, is_key: false) } else { [] }
 
   if @eat_keyword("WITH") { @skip_settings() }
   (key, included)
@@ -137,18 +135,18 @@ fn Parser.skip_settings(edit self) {
 }
 
 // Reads columns in parentheses, none of which may be among those already `taken`.
-fn Parser.parts(edit self, table: Definition, taken: [Part], may_descend: Bool) -> List<Part> {
+fn Parser.parts(edit self, table: Definition, taken: [Part], is_key: Bool) -> List<Part> {
   var parts = List<Part>()
   @scanner.expect_token("(")
   loop {
     start = @next_offset()
-    column = @whole_column(table)
-    if taken.any(part => part.column == column) or parts.any(part => part.column == column) {
-      fail @scanner.error_at(start, "the index already has {table.columns[column].name}")
+    part = @part(table, may_lower: is_key)
+    if taken.any(other => other.is_like(part)) or parts.any(other => other.is_like(part)) {
+      fail @scanner.error_at(start, "the index already has {table.name_of(part)}")
     }
 
-    descending = may_descend and not @eat_keyword("ASC") and @eat_keyword("DESC")
-    parts.push(Part { column, descending })
+    descending = is_key and not @eat_keyword("ASC") and @eat_keyword("DESC")
+    parts.push(Part { ..part, descending })
     if not @scanner.eat_token(",") { break }
   }
 

@@ -115,6 +115,13 @@ test "what PostgreSQL has beyond that is refused" {
     `CREATE INDEX "i""j" ON t (a)`,
     `CREATE INDEX "" ON t (a)`,
     `CREATE INDEX i ON t USING hash (a)`,
+    `CREATE INDEX i ON t (upper(s))`,
+    `CREATE INDEX i ON t (lower(a))`,
+    `CREATE INDEX i ON t (lower((a)::text))`,
+    `CREATE INDEX i ON t (lower(lower(s)))`,
+    `CREATE INDEX i ON t (lower(s), lower(s) DESC)`,
+    `CREATE INDEX i ON t (a) INCLUDE (lower(s))`,
+    `CREATE INDEX i ON t (a) WHERE lower(s) = 'x'`,
     `CREATE INDEX i ON t (a DESC NULLS LAST)`,
     `CREATE INDEX i ON t (s COLLATE "C")`,
     `CREATE INDEX i ON t (s text_pattern_ops)`,
@@ -131,6 +138,8 @@ test "what PostgreSQL has beyond that is refused" {
 
 test "nor do casts, needless parentheses or the spelling of a list" {
   (dumped, plain) = each(
+    (`("lower"(("s")::"text") DESC, (s))`, "(lower(s) DESC, s)"),
+    ("((LOWER (s))::text) INCLUDE (s)", "(lower(s)) INCLUDE (s)"),
     ("((s)::text, ((a)) DESC)", "(s, a DESC)"),
     (`(a) WHERE ("s")::"text" = ('x'::character varying)::text`, "(a) WHERE s = 'x'"),
     ("(a) WHERE s >= '2026-01-01'::date", "(a) WHERE s >= '2026-01-01'"),

@@ -176,12 +176,27 @@ fn Literal.cast_to(self, cast: Cast) -> Literal? {
   }
 }
 
-fn Parser.whole_column(edit self, table: Definition) -> Size {
+fn Parser.part(edit self, table: Definition, may_lower: Bool) -> Part {
   var open_count = @opening_count()
-  column = @column(table)
-  @skip_casts(table.columns[column].kind, edit open_count)
+  start = @next_offset()
+
+  // A column may be called "lower".
+  var ahead = copy self
+  lowered = may_lower and ahead.eat_name("lower") and ahead.scanner.eat_token("(")
+  if lowered { self = ahead }
+  column = if lowered { @part(table, may_lower: false).column } else { @column(table) }
+  kind = table.columns[column].kind
+  if lowered {
+    if kind is not :text {
+      fail @scanner.error_at(start, "lower takes a column of text")
+    }
+
+    @scanner.expect_token(")")
+  }
+
+  @skip_casts(kind, edit open_count)
   @expect_closed(open_count)
-  column
+  Part { column, lowered }
 }
 
 // Passes over what's wrapped around the end of a column.
