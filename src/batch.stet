@@ -4,11 +4,11 @@ import ./builder { Builder }
 import ./coded_scan
 import ./database { Database, Editor }
 import ./estimates
+import ./pending
 import ./planner { Scan }
 import ./progress { Totals }
 import ./publisher { Event }
 import ./records
-import ./refusal { Refusal }
 import ./relation { Summary }
 import ./schema { Definition }
 import ./sorter { Budget }
@@ -18,26 +18,8 @@ import ./uniqueness { Outcome }
 
 pub data Settings {
   budget: Budget,
-  direct: Bool,  // Build each index alone from its table.
-}
-
-// Returns the requests that aren't built yet, so that running a batch again resumes it.
-fn pending_requests(statements: Str, catalog: [Summary]) -> List<Request> {
-  existing = Map.of(catalog, summary => (summary.definition.name, summary.definition))
-  tables = existing.values().filter(definition => definition.is_table())
-  var pending = List<Request>()
-  for request in sql.parse(statements, tables) {
-    name = request.definition.name
-    if existing.get(name) is some(definition) {
-      if definition != request.definition {
-        fail Refusal { message: "{name} already exists, with another definition" }
-      }
-    } else {
-      pending.push(request)
-    }
-  }
-
-  pending
+  direct: Bool,       // Build each index alone from its table.
+  first: List<Text>,  // the names of the indexes that outrank all others, in order
 }
 
 // Goes through a batch in order of priority. An index that has a kept draft is passed to `resume`
@@ -184,7 +166,7 @@ proof fn takes_turns(scan: Scan, waiting: [Request]) {
 // Prints the schedule that a build would follow if every guess at a size were right.
 pub fn plan(database: Database, statements: Str, settings: Settings) {
   existing = database.catalog()
-  requests = pending_requests(statements, existing)
+  requests = pending.requests(statements, settings.first, existing)
   var totals = Totals { built_count: requests.size }
   each_turn(
     database,
@@ -236,7 +218,7 @@ pub fn build(editor: Editor, statements: Str, settings: Settings) -> Totals {
 
   var totals = Totals {}, kept_count = 0
   existing = editor.database.catalog()
-  requests = pending_requests(statements, existing)
+  requests = pending.requests(statements, settings.first, existing)
   publisher.alongside(editor, requests, tell => {
     each_turn(
       editor.database,

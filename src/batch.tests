@@ -46,6 +46,39 @@ test "the most useful index is published first" with scenarios {
   })
 }
 
+const ranked = """
+  CREATE INDEX a ON orders (customer, total);
+  CREATE INDEX b ON orders (customer);
+  CREATE INDEX c ON orders (id) PRIORITY 9223372036854775807;
+  CREATE INDEX d ON orders (status) PRIORITY 2;
+  """
+
+test "--first outranks every priority, and ignores what's built" with scenarios {
+  with_orders_as(each(Form.all), () => {
+    plan = output_of("db plan - --first B,a", ranked)
+    expect plan.lines().filter_map(line => (try line.strip_prefix("  for ")).cut(':').0).join(" ")
+      == "b a c d"
+    expect published(output_of("db build - --first B,a", ranked)) == "b a c d"
+    for name in ["a", "c", "d"] { _ = output_of("db drop {name}") }
+    expect published(output_of("db build - --first d,b --first a", ranked)) == "d a c"
+  })
+}
+
+test "a name in --first that's repeated or isn't defined is a mistake" with scenarios {
+  command = each("build", "plan")
+  (names, message) = each(
+    ("a,b,A", "--first has a twice"),
+    ("a,e", "--first has 'e', which the statements don't define"),
+    ("a,", "--first has '', which the statements don't define"),
+    ("orders", "--first has 'orders', which the statements don't define"),
+  )
+
+  with_orders(() => {
+    expect run_command("db {command} - --first {names}", ranked) == refusal(message)
+    expect output_of("db list").lines().size == 2
+  })
+}
+
 test "an index that's already built is kept, and can't be redefined" with scenarios {
   first = "CREATE INDEX a ON orders (id);"
   with_orders_as(each(Form.all), () => {

@@ -60,6 +60,7 @@ data Build {
   memory: Text = "256M",  // how much memory to sort in, which is at least 1M
   temp_limit: Text?,      // the most disk space for temporary files
   direct: Bool,           // build each index alone from its table, for comparison
+  first: List<Text>,      // the most useful indexes, in order, with commas between them
 }
 
 data Read {
@@ -68,7 +69,11 @@ data Read {
 
 Options is cli.Cli { folder as "DB", command as "COMMAND" }
 Load is cli.Cli { int as "--int COLUMNS" }
-Build is cli.Cli { memory as "--memory SIZE", temp_limit as "--temp-limit SIZE" }
+
+Build is cli.Cli {
+  memory as "--memory SIZE", temp_limit as "--temp-limit SIZE", first as "--first NAMES"
+}
+
 Read is cli.Cli { key as "--key VALUES" }
 
 const not_all_built: u8 = 1
@@ -125,7 +130,8 @@ fn Build.settings(self, memory_floor: Size) -> batch.Settings {
     },
   }
 
-  batch.Settings { budget, direct: @direct }
+  first = @first.flat_map(list => list.split(',').map(name => name.lower_ascii()))
+  batch.Settings { budget, direct: @direct, first }
 }
 
 // A unit is required, since someone who writes 256 means megabytes, and would wait for days.
