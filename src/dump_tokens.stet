@@ -5,8 +5,6 @@
 import io
 import ./refusal { Refusal }
 
-pub type Kind = word | quoted_name | literal | symbol
-
 pub type Tokens {
   input: io.Reader,
   pub readonly line: Size = 1,
@@ -91,33 +89,28 @@ fn Tokens.skip_backslash_line(edit self) {
   _ = @skip_to("\n")
 }
 
-// Adds the next token to `out`, or returns none if the dump ends before the token does. What's in
-// quotes is left out unless it's `wanted`.
-pub fn Tokens.next(edit self, edit out: List<u8>, wanted: Bool) -> Kind? {
-  first = try @peek(0)
-  if first is 'e' | 'E' and @peek(1) == '\'' {
-    @pass(1, edit out, wanted)
-    return if @pass_quoted('\'', true, edit out, wanted) { :literal } else { none }
-  }
-
+// Adds the next token to `out`, or returns false if the dump ends before the token does. What's in
+// quotes is left out unless it's `wanted`, and what's in dollar quotes always is.
+pub fn Tokens.next(edit self, edit out: List<u8>, wanted: Bool) -> Bool {
+  first = @peek(0) else return false
   match first {
-    '\'' => if @pass_quoted('\'', @has_escapes, edit out, wanted) { :literal } else { none }
-    '"' => if @pass_quoted('"', false, edit out, wanted) { :quoted_name } else { none }
+    '\'' => return @pass_quoted('\'', @has_escapes, edit out, wanted)
+    '"' => return @pass_quoted('"', false, edit out, wanted)
+    'e' | 'E' if @peek(1) == '\'' => {
+      @pass(1, edit out, wanted)
+      return @pass_quoted('\'', true, edit out, wanted)
+    }
     '$' if @dollar_quote() is some(quote) => {
       @pass(quote.size, edit out, wanted)
-      if not @skip_to(quote) { return none }
+      if not @skip_to(quote) { return false }
       @pass(quote.size, edit out, wanted)
-      :literal
     }
-    _ if is_in_word(first) => {
+    _ if is_in_word(first) =>
       @pass(@size_while(0, byte => is_in_word(byte) or byte == '$'), edit out, true)
-      :word
-    }
-    else => {
-      @pass(1, edit out, true)
-      :symbol
-    }
+    else => @pass(1, edit out, true)
   }
+
+  true
 }
 
 fn is_in_word(byte: u8) -> Bool {

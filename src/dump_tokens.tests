@@ -11,7 +11,7 @@ fn tokens_in(dump: [u8]) -> Text {
     if tokens.is_at_end() { return found.join(" ") }
     line = tokens.line
     var token = List<u8>()
-    _ = tokens.next(edit token, wanted: true) else return "cut short"
+    if not tokens.next(edit token, wanted: true) { return "cut short" }
     if token == "COPY".bytes { tokens.expect_data(line) }
     found.push("{line}:{token.utf8_lossy()}")
   }
