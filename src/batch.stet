@@ -4,7 +4,7 @@ import ./builder { Builder }
 import ./coded_scan
 import ./database { Database, Editor }
 import ./estimates
-import ./pending
+import ./pending { Input }
 import ./planner { Scan }
 import ./progress { Totals }
 import ./publisher { Event }
@@ -20,6 +20,13 @@ pub data Settings {
   budget: Budget,
   direct: Bool,       // Build each index alone from its table.
   first: List<Text>,  // the names of the indexes that outrank all others, in order
+}
+
+// Reports the indexes that are skipped, and returns those to build and how many were skipped.
+fn begin(input: Input, settings: Settings, catalog: [Summary]) -> (List<Request>, Size) {
+  found = pending.of(input, settings.first, catalog)
+  for index in found.skipped { progress.skipped(index) }
+  (found.requests, found.skipped.size)
 }
 
 // Goes through a batch in order of priority. An index that has a kept draft is passed to `resume`
@@ -164,10 +171,10 @@ proof fn takes_turns(scan: Scan, waiting: [Request]) {
 }
 
 // Prints the schedule that a build would follow if every guess at a size were right.
-pub fn plan(database: Database, statements: Str, settings: Settings) {
+pub fn plan(database: Database, input: Input, settings: Settings) -> Totals {
   existing = database.catalog()
-  requests = pending.requests(statements, settings.first, existing)
-  var totals = Totals { built_count: requests.size }
+  (requests, skipped_count) = begin(input, settings, existing)
+  var totals = Totals { built_count: requests.size, skipped_count }
   each_turn(
     database,
     existing,
@@ -177,6 +184,7 @@ pub fn plan(database: Database, statements: Str, settings: Settings) {
   )
 
   progress.total("would build", totals)
+  totals
 }
 
 fn plan_scans(
@@ -209,16 +217,16 @@ fn plan_scans(
 }
 
 // Builds every index but those that fail on a duplicate or a null.
-pub fn build(editor: Editor, statements: Str, settings: Settings) -> Totals {
+pub fn build(editor: Editor, input: Input, settings: Settings) -> Totals {
   // A build removes nothing outside the scratch folder, so it can't discard a finished index.
   claim before io.Folder.remove(folder) { identical(folder, editor.scratch) }
   claim io.Folder.remove_tree never called
     and io.remove never called
     and io.remove_tree never called
 
-  var totals = Totals {}, kept_count = 0
   existing = editor.database.catalog()
-  requests = pending.requests(statements, settings.first, existing)
+  (requests, skipped_count) = begin(input, settings, existing)
+  var totals = Totals { skipped_count }, kept_count = 0
   publisher.alongside(editor, requests, tell => {
     each_turn(
       editor.database,

@@ -10,8 +10,10 @@ import ./builder
 import ./csv_input
 import ./csv_rows
 import ./database
+import ./dump
 import ./index_file
 import ./loading
+import ./pending
 import ./printing
 import ./progress
 import ./publisher
@@ -60,6 +62,7 @@ data Build {
   memory: Text = "256M",  // how much memory to sort in, which is at least 1M
   temp_limit: Text?,      // the most disk space for temporary files
   direct: Bool,           // build each index alone from its table, for comparison
+  dump: Bool,             // FILE is a plain-text PostgreSQL dump
   first: List<Text>,      // the most useful indexes, in order, with commas between them
 }
 
@@ -95,18 +98,22 @@ fn load(folder: Path, table: Str, file: Path?, options: Load) {
   Console.print("loaded {name}: {summary.entry_count.with_noun("row", "rows")}")
 }
 
-fn plan(folder: Path, file: Path?, build_settings: batch.Settings) {
-  batch.plan(database.open(folder), read_statements(file), build_settings)
+fn plan(folder: Path, file: Path?, is_dump: Bool, build_settings: batch.Settings) -> u8 {
+  conclude(batch.plan(database.open(folder), read_input(file, is_dump), build_settings))
 }
 
-fn build(folder: Path, file: Path?, build_settings: batch.Settings) -> u8 {
-  statements = read_statements(file)
-  conclude(database.change(folder, editor => batch.build(editor, statements, build_settings)))
+fn build(folder: Path, file: Path?, is_dump: Bool, build_settings: batch.Settings) -> u8 {
+  input = read_input(file, is_dump)
+  conclude(database.change(folder, editor => batch.build(editor, input, build_settings)))
 }
 
 // Says how many of a batch's indexes were left out, if any were.
 fn conclude(totals: progress.Totals) -> u8 {
   var problems = List<Text>()
+  if totals.skipped_count > 0 {
+    problems.push("{totals.skipped_count.with_noun("index was", "indexes were")} skipped")
+  }
+
   if totals.duplicate_count > 0 {
     problems.push("{totals.duplicate_count.with_noun("index", "indexes")} had a duplicate key")
   }
@@ -142,9 +149,11 @@ fn parse_size(option: Str, text: Str, example: Str) -> Size {
   Size.of(bytes) else fail refusal
 }
 
-fn read_statements(file: Path?) -> Text {
-  io.reader_or_stdin(file).read_all().into_text()
-    else fail Refusal { message: "the statements aren't UTF-8" }
+fn read_input(file: Path?, is_dump: Bool) -> pending.Input {
+  reader = io.reader_or_stdin(file)
+  if is_dump { return :dump(dump.read(reader)) }
+  :statements(reader.read_all().into_text()
+    else fail Refusal { message: "the statements aren't UTF-8" })
 }
 
 fn list(folder: Path) {
@@ -179,9 +188,9 @@ fn run(options: Options, memory_floor: Size) -> u8 {
   folder = options.folder.path()
   match options.command {
     :load(table, file, load_options) => load(folder, table, file.path(), load_options)
-    :plan(file, build_options) => plan(folder, file.path(), build_options.settings(memory_floor))
-    :build(file, build_options) =>
-      return build(folder, file.path(), build_options.settings(memory_floor))
+    :plan(file, given) => return plan(folder, file.path(), given.dump, given.settings(memory_floor))
+    :build(file, given) =>
+      return build(folder, file.path(), given.dump, given.settings(memory_floor))
     :list => list(folder)
     :verify => return verify_all(folder)
     :drop(name) => drop(folder, name)

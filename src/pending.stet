@@ -1,14 +1,31 @@
 // What's left to build of a batch, and how useful each of those indexes is.
+import ./dump
 import ./refusal { Refusal }
 import ./relation { Summary }
+import ./schema { Definition }
 import ./sql { Request }
 
-// Returns the requests that aren't built yet, so that running a batch again resumes it.
-pub fn requests(statements: Str, first: [Text], catalog: [Summary]) -> List<Request> {
+// What FILE holds.
+pub type Input = statements(Text) | dump(List<dump.Statement>)
+
+// An index of a dump that can't be built as it's written.
+pub data Skipped { name: Text, line: Size, reason: Text }
+
+pub data Pending { requests: List<Request> = [], skipped: List<Skipped> = [] }
+
+// Leaves out the requests that are already built, so that running a batch again resumes it.
+pub fn of(input: Input, first: [Text], catalog: [Summary]) -> Pending {
   existing = Map.of(catalog, summary => (summary.definition.name, summary.definition))
   tables = existing.values().filter(definition => definition.is_table())
-  asked = sql.parse(statements, tables)
-  check_first(first, asked.map(request => request.definition.name))
+  Pending { requests: asked, skipped } = take match input {
+    :statements(text) => Pending { requests: sql.parse(text, tables) }
+    :dump(statements) => sort_out(statements, tables)
+  }
+
+  check_first(
+    first,
+    asked.map(request => request.definition.name) + skipped.map(index => index.name),
+  )
   var unbuilt = List<Request>()
   for request in take asked {
     name = request.definition.name
@@ -21,7 +38,58 @@ pub fn requests(statements: Str, first: [Text], catalog: [Summary]) -> List<Requ
     }
   }
 
-  put_first(unbuilt, first.filter(name => not existing.has(name)))
+  raised = first.filter(name => unbuilt.any(request => request.definition.name == name))
+  Pending { requests: put_first(unbuilt, raised), skipped }
+}
+
+fn sort_out(statements: [dump.Statement], tables: [Definition]) -> Pending {
+  // Each index that was found is asked for or else skipped, and nothing else is asked for.
+  claim if succeeds {
+    every statement in statements {
+      every name in statement.names {
+        (any request in result.requests { request.definition.name == name })
+          or any index in result.skipped { index.name == name and index.line == statement.line }
+      }
+    }
+  }
+
+  claim if succeeds {
+    every request in result.requests {
+      any statement in statements { statement.names == [request.definition.name] }
+    }
+  }
+
+  var found = Pending {}, names = Set<Text>()
+  for statement in statements {
+    line = statement.line
+    request = request_in(statement, tables) catch refusal {
+      for name in statement.names {
+        found.skipped.push(Skipped { name, line, reason: refusal.message })
+      }
+
+      continue
+    }
+
+    name = request.definition.name
+    if names.has(name) {
+      fail Refusal { message: "line {line}: two indexes are called {name}" }
+    }
+
+    names.add(name)
+    found.requests.push(request)
+  }
+
+  found
+}
+
+fn request_in(statement: dump.Statement, tables: [Definition]) -> Request {
+  if statement.obstacle is some(message) { fail Refusal { message } }
+  request = sql.parse_one(statement.text, tables, statement.is_in_public)
+  if statement.names != [request.definition.name] {
+    fail Refusal { message: "its name can be read in two ways" }
+  }
+
+  request
 }
 
 fn check_first(first: [Text], defined: [Text]) {

@@ -2,6 +2,7 @@
 import io
 import printf
 import ./fields { Value }
+import ./pending { Skipped }
 import ./planner { Scan, Target }
 import ./relation { Summary }
 import ./schema { Definition }
@@ -11,11 +12,18 @@ pub data Totals {
   built_count: Size = 0,
   duplicate_count: Size = 0,  // the indexes that failed on a duplicate
   null_count: Size = 0,       // and on a null
+  skipped_count: Size = 0,
   scan_count: Size = 0,
   temp_peak: Size = 0,  // as if the indexes of a scan all had their peaks at once
 }
 
 pub fn Totals.settled_count(self) -> Int { @built_count + @duplicate_count + @null_count }
+
+pub fn skipped(index: Skipped) {
+  line = "skipped {printf.replace_control_chars(index.name)}, at line {index.line}"
+  say(line)
+  io.print_error("reindex: {line}: {printf.replace_control_chars(index.reason)}")
+}
 
 pub fn scanning(scan: Scan) {
   source = scan.source.definition

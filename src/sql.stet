@@ -32,7 +32,28 @@ pub fn parse(text: Str, tables: [Definition]) -> List<Request> {
   }
 }
 
-type Parser { scanner: Scanner }
+// Reads one statement that has no comments or semicolon. Unless it `is_in_public`, a table that's
+// named without a schema is in another.
+pub fn parse_one(text: Str, tables: [Definition], is_in_public: Bool) -> Request {
+  var parser = Parser { scanner: scan.new(text), is_in_public }
+  {
+    request = parser.request(tables)
+    if parser.scanner.skip_to_token() is not none {
+      fail parser.scanner.error("this clause isn't supported")
+    }
+
+    request
+  } catch error {
+    rest = text[error.offset..].trim().first_bytes(quoted_size)
+    fail Refusal {
+      message: if rest.is_empty() { error.message } else { "{error.message}, near: {rest}" },
+    }
+  }
+}
+
+const quoted_size = 40  // This much of a statement shows where its mistake is.
+
+type Parser { scanner: Scanner, is_in_public: Bool = true }
 
 fn Parser.requests(edit self, tables: [Definition]) -> List<Request> {
   var requests = List<Request>(), names = Set<Text>()
@@ -108,6 +129,8 @@ fn Parser.table(edit self, tables: [Definition]) -> Definition {
     }
 
     name = @name()
+  } else if not @is_in_public {
+    fail @scanner.error_at(start, "the search path puts {name} in another schema than public")
   }
 
   tables.first_where(each => each.name == name)

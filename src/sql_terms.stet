@@ -115,7 +115,7 @@ fn Parser.array(edit self, kind: fields.Kind) -> Choices {
   (choices, are_texts) = @choices(kind)
   @scanner.expect_token("]")
   while @next_cast(edit open_count) is some(cast) {
-    if not (cast is :texts and are_texts) { fail @unfit_cast() }
+    if not (cast is :texts and are_texts) { fail @unfit(cast) }
   }
 
   @expect_closed(open_count)
@@ -156,7 +156,7 @@ fn Parser.literal(edit self, kind: fields.Kind) -> Literal {
   }
 
   while @next_cast(edit open_count) is some(cast) {
-    literal = literal.cast_to(cast) else fail @unfit_cast()
+    literal = literal.cast_to(cast) else fail @unfit(cast)
   }
 
   @expect_closed(open_count)
@@ -202,7 +202,7 @@ fn Parser.part(edit self, table: Definition, may_lower: Bool) -> Part {
 // Passes over what's wrapped around the end of a column.
 fn Parser.skip_casts(edit self, kind: fields.Kind, edit open_count: Size) {
   while @next_cast(edit open_count) is some(cast) {
-    if not (cast is :text and kind is :text) { fail @unfit_cast() }
+    if not (cast is :text and kind is :text) { fail @unfit(cast) }
   }
 }
 
@@ -232,6 +232,6 @@ fn Parser.expect_closed(edit self, open_count: Size) {
   for _ in 0..open_count { @scanner.expect_token(")") }
 }
 
-fn Parser.unfit_cast(self) -> scan.ParseError {
-  @scanner.error("this cast doesn't suit what it's put on")
+fn Parser.unfit(self, cast: Cast) -> scan.ParseError {
+  @scanner.error("the cast to {cast.name} doesn't suit what it's put on")
 }
