@@ -203,6 +203,16 @@ test "a lowered key orders, checks and reads by its lowered values" with scenari
   })
 }
 
+test "a lowered index feeds a narrower one, however long its texts are" with scenarios {
+  start = "X".repeat(each(1, 100, 2000))
+  with_orders(() => {
+    _ = output_of("db load t -", "a,b\n{start}b,1\n{start}A,2\n")
+    _ = output_of("db build -", "CREATE INDEX wide ON t (lower(a), b)")
+    output = output_of("db build -", "CREATE INDEX narrow ON t (lower(a))")
+    expect output.contains("scan index wide\n  for narrow: sort within each (lower(a))\n")
+  })
+}
+
 test "an index from an earlier batch feeds a later one" with scenarios {
   with_orders_as(each(Form.all), () => {
     _ = output_of("db build -", "CREATE INDEX wide ON orders (customer, total)")

@@ -60,10 +60,16 @@ pub fn forecast(table: Summary, index: Definition) -> Summary {
   summary
 }
 
-pub fn read_work(source: Summary) -> F64 {
+pub fn read_work(source: Summary, index: Definition) -> F64 {
   (count, bytes) = (F64(source.entry_count), F64(source.entry_bytes))
   if not source.is_coded() {
     return bytes * read_work_per_byte + count * read_work_per_entry
+  }
+
+  // A column has to be spelled out before it's lowered, which is like reading it plain.
+  if source.definition.is_table() and index.has_lowered_part() {
+    field_bytes = Set.of(index.used_columns()).keys().sum(column => source.column_bytes[column])
+    return F64(field_bytes) * read_work_per_byte + count * read_work_per_entry
   }
 
   if source.definition.is_table() { return count * coded_read_work_per_row }
@@ -109,7 +115,7 @@ pub fn best_route(sources: [Summary], index: Summary) -> Route {
   var best: Route? = none
   for position, source in sources {
     way = way_between(source, index) else continue
-    work = read_work(source) + sort_work(source, index, way.presorted)
+    work = read_work(source, index.definition) + sort_work(source, index, way.presorted)
     if best is some(known) and known.work <= work { continue }
     best = Route { source: position, work }
   }

@@ -149,7 +149,7 @@ fn Choice.admit(self, request: Request, targets: [Target], rest: [Request]) -> T
   expected = target.expected
   if targets.any(other => other.expected.is_coded() != expected.is_coded()) { return none }
   sorting = sort_work(@source, expected, target.presorted)
-  reading = read_work(@source)
+  reading = read_work(@source, request.definition)
   if best_route(@alternatives, expected).work < sorting + reading * shared_read_charge {
     return none
   }
