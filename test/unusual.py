@@ -28,10 +28,10 @@ INTS = {
     "few": lambda row: rng.randrange(20),
 }
 TEXTS = {
-    "rare": lambda row: sometimes(0.02, rng.choice(["", "é", "it's", "a b"]), None),
+    "rare": lambda row: sometimes(0.02, rng.choice(["", "é", "it's", "A b"]), None),
     "stamp": lambda row: sometimes(0.0005, None, f"2026-{row // 20_000:02}T{row * 31 % 20_000:05}Z"),
     "long": lambda row: sometimes(0.0001, "z" * 2000, f"{rng.randrange(50)}"),
-    "word": lambda row: f"w{int(rng.paretovariate(0.3)) % 100_000}",
+    "word": lambda row: f"{'wW'[row % 2]}{int(rng.paretovariate(0.3)) % 100_000}",
 }
 COLUMNS = INTS | TEXTS
 ROWS = [[make(row) for make in COLUMNS.values()] for row in range(ROW_COUNT)]
@@ -53,6 +53,23 @@ def random_condition():
         return f"{column} IS {rng.choice(['', 'NOT'])} NULL"
     literal = value if column in INTS else "'" + value.replace("'", "''") + "'"
     return f"{column} {rng.choice(['=', '<>', '<', '>='])} {literal}"
+
+
+def random_filter(depth):
+    if depth == 0:
+        return random_condition()
+    terms = [random_filter(rng.randrange(depth)) for _ in range(rng.randrange(2, 4))]
+    return "(" + "".join(term + rng.choice([" OR ", " OR ", " AND "]) for term in terms[1:]) + terms[0] + ")"
+
+
+def family_with_or():
+    """Yields an index with an OR and all the columns that it tests, and then some that it can feed."""
+    lowered = [(f"lower({rng.choice(list(TEXTS))})", rng.random() < 0.3)] * rng.randrange(2)
+    key = lowered + [(rng.choice(list(COLUMNS)), rng.random() < 0.3)]
+    p, q = random_filter(2), random_filter(1)
+    yield key, [column for column in COLUMNS if f"{column} " in p + q and column != key[-1][0]], f"{p} OR {q}"
+    yield key[:1], [], p
+    yield key[::-1], [], f"{q} OR {p}"
 
 
 def random_family():
@@ -87,6 +104,7 @@ reference.execute(f"CREATE TABLE t ({', '.join(COLUMNS)})")
 reference.executemany(f"INSERT INTO t VALUES ({', '.join('?' * len(COLUMNS))})", ROWS)
 
 indexes = [index for _ in range(8) for index in random_family()]
+indexes += [index for _ in range(4) for index in family_with_or()]
 batch = "\n".join(statement(number, *index) for number, index in enumerate(indexes))
 run("unusual", "build", "-", text=batch)
 for number, index in enumerate(indexes):
@@ -95,7 +113,7 @@ for number, index in enumerate(indexes):
 
 # Each set of options, and what a build says when it has been held to them.
 for options, sign in [
-    (["--direct"], "in 24 scans"),
+    (["--direct"], "in 36 scans"),
     (["--memory", "1M"], "of temporary space"),
     (["--memory", "1M", "--temp-limit", "500K"], "scanning again"),
 ]:
