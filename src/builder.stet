@@ -72,6 +72,17 @@ fn Builder.absorb(edit self, batch: [Rows]) {
 }
 
 fn Builder.take_rows(edit self, batch: [Rows]) {
+  // No entry with a null in a primary key goes any further, and the index then fails.
+  claim before Sorter.add(_, added) {
+    last uniqueness.null_row(index, tried) returned none
+      and index == old @writer.summary.definition
+      and tried == added
+  }
+
+  claim if old @violation is not none or uniqueness.null_row returned some(_) {
+    @violation is not none
+  }
+
   while @wants_more(batch) {
     block = batch[@position.block]
     for row in @position.row..block.count {

@@ -133,8 +133,23 @@ pub spec fn lowered(value: Value) -> Value {
 
 // Turns A to Z into a to z, in a field of a text column.
 pub fn lower(edit field: [u8], descending: Bool) {
-  mask: u8 = if descending { 0xff } else { 0 }
-  for edit byte in field { byte = (((byte ^ mask) -% 1).lower_ascii() +% 1) ^ mask }
+  claim every value: Value {
+    if is_of(value, :text) and old field == stored_as(value, descending) {
+      field == stored_as(lowered(value), descending)
+    }
+  } by {
+    lowers_bytewise(value)
+  }
+
+  if descending { flip(edit field) }
+  lower_ascending(edit field)
+  if descending { flip(edit field) }
+}
+
+fn lower_ascending(edit field: [u8]) {
+  claim field == lowered_bytes(old field)
+
+  for edit byte in field { byte = (byte -% 1).lower_ascii() +% 1 }
 }
 
 pub fn is_null(field: [u8], descending: Bool = false) -> Bool {

@@ -246,9 +246,30 @@ pub fn guarantees(known: [Clause], wanted: Clause) -> Bool {
     }
   }
 
-  follows_from(known, wanted) or known.any(clause => {
-    clause is :any_of(branches) and branches.all(branch => guarantees(branch, wanted))
-  })
+  if follows_from(known, wanted) { return true }
+  for clause in known {
+    if clause is :any_of(branches) and each_guarantees(branches, wanted) { return true }
+  }
+
+  false
+}
+
+fn each_guarantees(branches: [List<Clause>], wanted: Clause) -> Bool {
+  claim if result {
+    every row: [List<u8>] {
+      if any branch in branches { meets_all(row, branch) } { meets(row, wanted) }
+    }
+  }
+
+  for done, branch in branches {
+    invariant every row: [List<u8>] {
+      if any k in 0..done { meets_all(row, branches[k]) } { meets(row, wanted) }
+    }
+
+    if not guarantees(branch, wanted) { return false }
+  }
+
+  true
 }
 
 // The same, without looking into any OR that's known.

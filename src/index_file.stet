@@ -112,20 +112,29 @@ fn Shape.check(self, entries: Entries) -> Size? {
   none
 }
 
+spec fn Shape.has_null(self, words: [u64]) -> Bool {
+  @is_primary and any i in 0..(@unique_count else 0) {
+    @layout.fields.get(i) is some(field) and field.is_null_in(words)
+  }
+}
+
 // Returns the lowest of the entries' rows that has a null in a primary key.
 fn Shape.null_row(self, entries: Entries) -> Int? {
+  claim (result is none) == every at in 0..entries.count() { not @has_null(entries.words(at)) }
+
   if not @is_primary { return none }
   key_count = @unique_count else panic("a primary key is unique")
+  key = @layout.fields[..key_count]
+  if key.all(field => field.coding.null_code() is none) { return none }
   var lowest: Int? = none, words = List<u64>()
-  for field in @layout.fields[..key_count] {
-    if field.coding.null_code() is none { continue }
-    for at in 0..entries.count() {
-      entries.copy_entry(at, edit words)
-      if not field.is_null(words) { continue }
+  for at in 0..entries.count() {
+    invariant (lowest is none) == every i in 0..at { not @has_null(entries.words(i)) }
 
-      // A row's code is the number of rows before it.
-      lowest = lower_row(lowest, Int(@layout.fields[key_count].first_lane(words)) + 1)
-    }
+    entries.copy_entry(at, edit words)
+    if not key.any(field => field.is_null(words)) { continue }
+
+    // A row's code is the number of rows before it.
+    lowest = lower_row(lowest, Int(@layout.fields[key_count].first_lane(words)) + 1)
   }
 
   lowest
@@ -158,10 +167,13 @@ pub type Piece {
 // `position` is the number of entries before these. If that isn't known, the writer makes the
 // blocks.
 pub fn Piece.new(shape: Shape, take entries: Entries, position: Size?) -> Piece {
-  // It notes any duplicate among the entries, and keeps the two that other pieces will meet.
+  // It notes any duplicate or null among the entries, and keeps the two that other pieces will
+  // meet.
   claim result.count == entries.count()
   claim (result.clash is none)
     == every at in 1..entries.count() { not shape.clashes_at(entries, at) }
+  claim (result.null_row is none)
+    == every at in 0..entries.count() { not shape.has_null(entries.words(at)) }
   claim if result.count > 0 {
     result.edges.words(0) == entries.words(0)
       and result.edges.words(1) == entries.words(result.count - 1)
@@ -232,6 +244,12 @@ pub fn Writer.add(edit self, editor: Editor, take piece: Piece) {
   claim if follows { is_lower((old @last).words(0), piece.edges.words(0)) }
   claim if is_added and @clash is none {
     @count == old @count + piece.count and @last.words(0) == piece.edges.words(1)
+  }
+
+  // It never forgets a null, even once it has failed, and keeps the lowest row that has one.
+  claim (@null_row is none) == (old @null_row is none and piece.null_row is none)
+  claim if @null_row is some(row) {
+    row <= (old @null_row else row) and row <= (piece.null_row else row)
   }
 
   claim @shape == old @shape

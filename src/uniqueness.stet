@@ -88,15 +88,46 @@ pub fn check(index: Definition, earlier: [u8], later: [u8]) {
 
 // Returns the number of an entry's row, if it has a null in a primary key.
 pub fn null_row(index: Definition, entry: [u8]) -> Int? {
+  claim every row: List<Value> {
+    if is_entry_for(index, entry, row) {
+      (result is not none) == (index.primary and has_null_in(key_of(index), row))
+    }
+  }
+
   if not (index.primary and has_null(index, entry)) { return none }
   :int(row) = relation.values_of(entry, index)[index.declared_key().size]
     else panic("a key ends with its row's number")
   row
 }
 
+spec fn has_null_in(key: [Part], row: [Value]) -> Bool {
+  any part in key { value_in(row, part) is :null }
+}
+
 fn has_null(index: Definition, entry: [u8]) -> Bool {
+  claim every row: List<Value> {
+    if is_entry_for(index, entry, row) { result == has_null_in(key_of(index), row) }
+  }
+
+  spec key = key_of(index)
   var end = 0
-  for part in index.declared_key() {
+  for i, part in index.declared_key() {
+    invariant every row: List<Value> {
+      if is_entry_for(index, entry, row) {
+        end == fields_of(key[..i], row).size
+          and every k in 0..i { value_in(row, key[k]) is not :null }
+      }
+    }
+
+    prove every row: List<Value> {
+      if is_entry_for(index, entry, row) {
+        spec field = fields.stored_as(value_in(row, part), part.descending)
+        field.is_prefix_of(entry[end..]) and fields_of(key[..i + 1], row).size == end + field.size
+      }
+    } by {
+      next_field(key, i, row, entry)
+    }
+
     if fields.is_null(entry[end..], part.descending) { return true }
     end += fields.size_of_first(entry[end..], index.kind_of(part), part.descending)
   }

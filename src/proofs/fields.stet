@@ -122,3 +122,10 @@ proof fn shape_of(value: Value, descending: Bool) {
   if value is :int(number) { size_bounds(number) }
   if value is :text(text) { is_low(text.bytes) }
 }
+
+spec fn lowered_bytes(field: [u8]) -> [u8] { field.map(byte => (byte -% 1).lower_ascii() +% 1) }
+
+proof fn lowers_bytewise(value: Value) {
+  claim if is_of(value, :text) { lowered_bytes(field_of(value)) == field_of(lowered(value)) }
+  claim flipped(flipped(field_of(value))) == field_of(value)
+}
