@@ -34,6 +34,9 @@ pub const first_format = embed "../test/first_format/"
 // These are from the second, which had no fingerprints and didn't sort a condition's list.
 pub const second_format = embed "../test/second_format/"
 
+// These are from the last one that had no OR.
+pub const third_format = embed "../test/third_format/"
+
 // How a table is stored, with options that leave too little room to sort the orders in.
 pub table Form | little_memory: Str {
   plain        | "--memory 100B"

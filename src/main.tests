@@ -1,6 +1,6 @@
 import server/scenarios { CommandResult, check_all_or_nothing, check_concurrent, run_command }
 import ./commands {
-  first_format, output_of, refusal, second_format, with_empty_machine, with_orders,
+  first_format, output_of, refusal, second_format, third_format, with_empty_machine, with_orders,
 }
 
 test "a table reads back with its rows numbered" with scenarios {
@@ -154,6 +154,27 @@ test "so can the second release's, with a list that isn't in order" with scenari
     expect output.starts_with("scan index listed\n  for fewer:")
       and output.contains("built 1 index")
     expect output_of("old read fewer") == "id,#row\n1,1\n5,5\n"
+  })
+}
+
+test "so can those from before OR, and an index that was kept then is published" with scenarios {
+  with_empty_machine(() => {
+    for (name, contents) in third_format {
+      path: Text = if name == "partial.index" { "reindex.scratch/partial.draft" } else { name }
+      scenarios.write_file("old/{path}", contents)
+    }
+
+    listed = "id = ANY (ARRAY[1, 2, 4, 5]) AND (status NOT IN ('paid') AND total >= 10)"
+    output = output_of(
+      "old build -",
+      """
+        CREATE UNIQUE INDEX partial ON orders (id DESC) INCLUDE (total) WHERE {listed};
+        CREATE INDEX fewer ON orders (id DESC) WHERE {listed} AND (total = 10 OR total = 30);
+        """,
+    )
+    expect output.starts_with("published partial: 3 entries\nscan index partial\n")
+    expect output_of("old read fewer") == "id,#row\n5,5\n1,1\n"
+    expect output_of("old verify") == "ok orders\nok fewer\nok partial\n"
   })
 }
 
