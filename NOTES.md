@@ -54,7 +54,10 @@
 - A dump is read as PostgreSQL reads it: comments nest, and `E'…'` has escapes. After `SET search_path` has
   put another schema first, an index on a table with no `public.` is skipped. While
   `standard_conforming_strings` is off, so is one with a backslash in a text.
+- Indexes that a statement only implies, as `LIKE … INCLUDING INDEXES` does, or that are inside CREATE SCHEMA,
+  aren't noticed. pg_dump gives each of those a statement of its own.
 - A dump that ends inside a comment is refused too. A refused dump prints no `skipped` lines.
+- A skipped name is printed in lowercase and without its quotes, even if it isn't a valid name.
 - A damaged file stops a build or a listing, which names it. Drop it, and build again. A listing reads
   only each file's ending, and a build only the blocks that it needs, so damage elsewhere goes unnoticed
   until it's read or verified.

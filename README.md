@@ -58,14 +58,16 @@ A FILE of `-` is standard input, and a SIZE is 0 or has a unit, as in 500K, 64M 
 | `--temp-limit SIZE` | The most disk space for sorted runs, with no limit by default. Any limit works, even 0, but an index that doesn't fit takes several scans. The indexes' own files don't count. |
 | `--memory SIZE` | The memory to sort in, which is at least 1M, and 256M by default. It isn't a hard limit: see below. |
 | `--direct` | Builds each index alone from its table. The files come out the same, byte for byte. |
+| `--dump` | FILE is a whole plain-text PostgreSQL dump: see below. |
+| `--first NAMES` | With `--first a,b`, a is the most useful index and b is the next, above every PRIORITY. A name that's already built or is skipped is ignored. One that's repeated, or that FILE doesn't define, is a mistake. |
 
 On four cores, allow for a build to take twice `--memory`, and 60 MB more. Two things come on top:
 - the dictionary of each column of text that a scan tests, or stores in a plain index or spelled out
   (see "How it works"), which is up to about 40 MB
 - up to 130 MB for a plain index on a table whose rows are only a few bytes each
 
-The exit code is 1 if a unique index had a duplicate key (the others are still built), 2 for a mistake
-in the command or its input, and 3 if a file is damaged or couldn't be read or written.
+The exit code is 1 if an index was skipped, or failed on a duplicate or a null (the others are still built),
+2 for a mistake in the command or its input, and 3 if a file is damaged or couldn't be read or written.
 
 ## After a kill
 
@@ -78,12 +80,46 @@ end without asking for it.
 
 ## Statements
 
-    CREATE [UNIQUE] INDEX name ON table (column [ASC | DESC], ...)
-      [INCLUDE (column, ...)] [WHERE condition AND ...] [PRIORITY n];
+    CREATE [UNIQUE] INDEX name ON table [USING btree] (key, ...)
+      [INCLUDE (column, ...)] [WITH (...)] [WHERE filter] [PRIORITY n];
 
-A condition compares a column with an integer or a `'text'`, by `=`, `<>`, `<`, `<=`, `>`, `>=` or
-`IN (…)`, or is `column IS [NOT] NULL`. Indexes with a higher priority are published first, and the
-default is 1.
+    ALTER TABLE [ONLY] table ADD CONSTRAINT name {UNIQUE | PRIMARY KEY} (key, ...)
+      [INCLUDE (column, ...)] [WITH (...)] [PRIORITY n];
+
+Indexes with a higher priority are published first, and the default is 1. A name may be in double quotes,
+a table may have `public.` before it, and `WITH (…)` is ignored. A primary key is a unique index that also
+fails on a null. That failure names the lowest such row, in preference to any duplicate.
+
+A key is a column or `lower(column)`, and then perhaps ASC or DESC. `lower` takes text, and changes only A
+to Z. Order, uniqueness and `read` go by the lowered value, and `--key` is taken as typed. Such an index is
+plain (see below), so one on 5 million e-mail addresses takes about 1.5 s.
+
+A filter joins conditions by AND, OR and parentheses, and AND binds tighter. A condition compares a column
+with an integer or a `'text'`, by `=`, `<>`, `<`, `<=`, `>`, `>=`, `IN (…)` or `NOT IN (…)`, or is
+`column IS [NOT] NULL`. `= ANY (ARRAY[…])` means IN, and `<> ALL (ARRAY[…])` means NOT IN.
+
+| The only casts | On |
+|-|-|
+| `::text`, `::character varying` | a text column or value |
+| `::text[]` | an array of texts |
+| `::date` | a quoted value, which is compared as text |
+| `::integer`, `::bigint` | an integer, even a quoted one |
+
+Quotes, casts, needless parentheses and the two spellings of a list don't make another definition.
+
+## Dumps
+
+    reindex db build dump.sql --dump --first users_pkey,by_mail
+
+With `--dump`, statements that define no index, backslash lines and COPY data are passed over, however
+large they are. The tables still come from `load`. An index that can't be built as written, because of
+another method, expression, cast, clause or schema, or a missing table or column, doesn't refuse the batch:
+
+    skipped trgm, at line 19
+
+Those lines come first, with the reasons on standard error. The rest go ahead, and both `build` and `plan`
+exit with 1. The batch is still refused if two buildable indexes have one name, if a name exists with
+another definition, or if the dump ends inside a statement or COPY data.
 
 ## How it works
 
@@ -99,14 +135,15 @@ where they gain and fit. `coded_scan` makes their entries by a `recipe` (`ranges
 sorts small groups as it reads them. Other entries go to `buckets` that fit in a core's cache, and
 wait in a `hoard`, which spills if it has to. An index that's too large for its budget is built in
 `slices`. `batch` runs the scans, and the `publisher` syncs and renames each file while the next is
-built. `damage` checks a whole file, for `verify` and for an index that was kept.
+built. `damage` checks a whole file, for `verify` and for an index that was kept. Before all that, `dump`
+finds a dump's index statements (`dump_tokens`), `sql` parses them, and `pending` says what's left to build.
 
-Some columns have no coding: texts that are both too many or too long for a dictionary and very uneven
-or long past their shared start, and ints that use the whole range and null as well. An index that uses
-one is *plain*: its entries are bytes (`fields`, `relation`), which a `builder` and a `sorter` put in
-order by merging `runs`. That's many times slower. The first release's files are all plain, and so
-is any index on one of its tables, so load such a table again to get the speed. Earlier releases can't
-read the files of this one.
+Some columns have no coding: texts that are both too many or too long for a dictionary and very uneven or
+long past their shared start, and ints that use the whole range and null as well. An index that uses one
+is *plain*, as is any with `lower`: its entries are bytes (`fields`, `relation`), which a `builder` and a
+`sorter` put in order by merging `runs`. That's many times slower. The first release's files are all
+plain, and so is any index on one of its tables, so load such a table again to get the speed. Earlier
+releases can't read the files of this one.
 
 ## What's proved, and what's tested
 
@@ -121,7 +158,8 @@ Proved:
 - The codes of an int column stand for its values in order, as do those of texts that are spelled in
   up to eight bytes. An index's lanes don't overlap, and its entries sort as their lanes do.
 - The right column of the source is chosen for each field. A coded field is copied unchanged, but for
-  its direction.
+  its direction. A lowered field is never used for the column itself, or to test a condition.
+- Lowering a plain field gives the field of the lowered text.
 - If the start of a key is treated as sorted already, the source really has it in that order.
 - Packed numbers read back.
 - Neither engine's sort in memory loses or repeats an entry. Entries of one word come out in order, if
@@ -141,13 +179,14 @@ groups, stretches and a plain index's further scans begin; and turning entries b
 ### 2. A partial index feeds another only if it has every row that's needed
 Proved:
 - A source is accepted only if its filter lets through every row that the index's does, and the
-  conditions that are left to check then choose exactly the index's rows.
+  conditions that are left to check then choose exactly the index's rows. That holds for any nesting of AND
+  and OR.
 - If a column's codes are in order, a condition's ranges have exactly the codes that pass it, and a coded
-  scan chooses exactly the rows that pass them all. If the source is in order too, no stretch is ruled
+  scan chooses exactly the rows that pass the filter. If the source is in order too, no stretch is ruled
   out that has such a row.
 
-Only tested: that a condition means what it does in SQL, that each index of a shared scan is given the
-stretches that weren't ruled out for it, and that useful sources are found at all.
+Only tested: that a filter is parsed to mean what it does in SQL and is saved unchanged, that each index of
+a shared scan is given the stretches that weren't ruled out for it, and that useful sources are found at all.
 
 ### 3. A published index is never lost, and nobody sees half of one
 Proved:
@@ -185,7 +224,8 @@ Only tested: that the records match the files, and that one scan's files are gon
 ### 6. No index is published while a more useful one waits
 Proved: the planner loses no index and schedules none ahead of a more useful one, and each scan finishes
 its indexes in that order. A kept index has its turn after all that are more useful, and before all that
-are less.
+are less. `--first` puts the indexes that it's given above all others, in its order, and changes no other
+priority.
 
 Checked on every build: the queue to the publisher is outside those proofs, so the publisher keeps its
 own list of what's waiting. It's proved to panic rather than publish an index before each more useful
@@ -206,11 +246,30 @@ fingerprint, and has passed the check of its blocks in rule 7.
 Only tested: that finished drafts survive, and that sound ones are accepted. Drawn histories of kills,
 refused batches, loads and drops are compared with direct builds, and a real build is killed too.
 
+### 9. A primary key never has a null or a duplicate
+A primary key is a unique index, so rule 4 covers its duplicates. Proved of its nulls:
+- The plain check finds a null just when an entry's key has one. No entry is sorted without passing that
+  check, and one that doesn't pass fails the index.
+- The coded check finds a null just when an entry's key has a null's code, and that's never forgotten.
+- Neither engine ends the file of an index that has failed.
+
+Only tested: that the statement is parsed as a primary key, and that the row that's named is the lowest with
+a null. That row is put at each place in a small table that has duplicates too, with little memory.
+
+### 10. Every index of a dump is built, or is reported as failed or skipped
+Proved: each index that's found in a dump is either asked for or listed as skipped with its line, and nothing
+else is asked for. Each build checks that as many indexes were built or failed as were left to build.
+
+Only tested: finding the statements, passing over data, quotes and comments, refusing the clauses and casts
+that can't be built, leaving out what's already built, and what's printed. The dumps in the tests are
+written by hand, in pg_dump's style.
+
 ### The tests
 - Generated tables, batches and limits are compared with a plain model, and generated CSV with a loader
   that parses a row at a time.
-- The forty examples, generated indexes on a skewed table, shared scans of a large index and unique
-  indexes that fail are compared with SQLite.
+- The forty examples, generated indexes on a skewed table (some with OR and `lower`), shared scans of a
+  large index and unique indexes that fail are compared with SQLite.
+- `test/dumps.py` measures the memory for a gigabyte of dump, and builds the deepest filter that's allowed.
 - Generated batches on skewed tables take no more scans than with `--direct`, and long lists take seconds.
 - Tables, indexes and CSV are replaced or rewritten at each step of a command that reads them.
 - Earlier releases' files can be read, and feed new indexes.
