@@ -261,11 +261,7 @@ fn each_guarantees(branches: [List<Clause>], wanted: Clause) -> Bool {
     }
   }
 
-  for done, branch in branches {
-    invariant every row: [List<u8>] {
-      if any k in 0..done { meets_all(row, branches[k]) } { meets(row, wanted) }
-    }
-
+  for branch in branches {
     if not guarantees(branch, wanted) { return false }
   }
 

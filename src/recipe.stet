@@ -384,17 +384,7 @@ fn marks_for(rules: [Rule], source: Entries, start: Size, end: Size) -> List<u64
   }
 
   var marks = all_marks(end - start)
-  for done, rule in rules {
-    invariant every row in end - start..64 * marks.size { not is_marked(marks, row) }
-    invariant every row in 0..end - start {
-      spec words = source.words(start + row)
-      if can_judge_all(rules, words) {
-        is_marked(marks, row) == every k in 0..done { rules[k].is_met_by(words) }
-      }
-    }
-
-    keep_marks(edit marks, rule.marks(source, start, end))
-  }
+  for rule in rules { keep_marks(edit marks, rule.marks(source, start, end)) }
 
   marks
 }

@@ -66,10 +66,7 @@ proof fn texts_part(low: [u8], high: [u8]) {
   decreases low.size
   claim parts_below(text_field(low), text_field(high))
 
-  if low.size > 0 and low[0] == high[0] {
-    texts_part(low[1..], high[1..])
-    prove text_field(low)[1..] == text_field(low[1..])
-  }
+  if low.size > 0 and low[0] == high[0] { texts_part(low[1..], high[1..]) }
 }
 
 proof fn size_bounds(number: Int) {

@@ -60,6 +60,8 @@ proof fn turns_at_a_value(
 
   (low, high) = (field_at(coding, dictionary, code - 1), field_at(coding, dictionary, code))
   prove fields.is_no_later(low, high)
+
+  // The answer changes either at the first null, or at one of the test's own values.
   if high.first() == 0xff {
     first_null(coding, dictionary, code)
   } else {
