@@ -1,10 +1,7 @@
 # Notes
 
 ## Open questions
-- **May `::integer` or `::bigint` be put on a column?** The ticket allows `::text` on "a column or value",
-  but these only on "an integer". So `(cents)::bigint > 5` is refused, or skipped in a dump.
-- **May `--first` name an index that's built, but that FILE doesn't define?** The ticket both ignores a
-  built name and refuses an undefined one. It's refused, since it suggests the wrong file.
+None.
 
 ## Rules that must always hold
 1. Every index has exactly the entries that building it alone from its table would give, in order. That
@@ -22,6 +19,7 @@
 9. A primary key is never published with a null or a duplicate in it.
 10. Every index that a dump defines is built with all its clauses' meaning, or is reported as failed or
     skipped. Nothing else is built.
+11. An index's nulls are where its statement puts them.
 
 ## Other rules
 - The order of priority is strict: an urgent narrow index never waits for a less urgent wide one, even
@@ -35,8 +33,9 @@
   rename failed. A kept index that can't be read counts as damaged.
 - Temporary space is the sorted runs alone, counted in bytes, which a disk rounds up to its blocks.
 - A table is loaded once, and never changes.
-- Text is ordered by its UTF-8 bytes. Nulls come last in an ascending key and first in a descending
-  one, and entries with the same key are in order of row number.
+- Text is ordered by its UTF-8 bytes. Nulls come last in an ascending part of a key and first in a
+  descending one, unless it ends with `NULLS FIRST` or `NULLS LAST`. An empty text isn't a null. Entries with
+  the same key are in order of row number.
 - A null passes no comparison, and a key with a null in it never counts as a duplicate.
 - Names are letters, digits and underscores, up to 240 of them so that they fit in a file's name. Case
   is ignored, even in double quotes, and tables and indexes share one set of names.
@@ -45,9 +44,12 @@
 - A mistake in any statement refuses the whole batch before any work, and so does a name that already
   exists with another definition. In a dump, an index with a mistake is skipped instead, whatever its name.
 - A changed priority, another order in a list, or `NOT IN` of one value for `<>`, isn't another definition.
-  Another order of the conditions is.
+  Another order of the conditions is. Spelling out where nulls go anyway isn't, and putting them at the other
+  end is, even in a column that has none.
+- `::integer` and `::bigint` can't be put on a column, so `(cents)::bigint > 5` is refused, or skipped in a dump.
+- `--first` is refused for a name that FILE doesn't define, even if that index is built.
 - Parentheses in WHERE nest up to 10,000 deep, which is more than PostgreSQL can parse.
-- A table may have several primary keys. A constraint's key may have DESC and `lower`, as an index's may.
+- A table may have several primary keys. A constraint's key may have DESC, NULLS and `lower`, as an index's may.
 - An index that failed on a duplicate or a null is tried again by each run of its batch.
 - In a dump, these are reported as skipped too: an EXCLUDE constraint, a key inside CREATE TABLE, each key
   of an ALTER TABLE that does several things, and an index with no name, which is called `(unnamed)`.
