@@ -130,7 +130,7 @@ pub fn key_prefix(row: Str, definition: Definition) -> List<u8> {
   for i, part in definition.key[..cells.size] {
     start = prefix.size
     put_cell(edit prefix, definition.columns[part.column], cells[i], nulls[i])
-    if part.descending { fields.flip(edit prefix[start..]) }
+    fields.arrange(edit prefix[start..], part.order())
   }
 
   prefix

@@ -1,16 +1,16 @@
 // Whether one relation can supply the entries of another, and how.
-import ./fields { Value }
+import ./fields { Order, Value }
 import ./filter { Clause, Condition, meets, meets_all }
 import ./schema { Definition, Part, is_before, value_in }
 
 part proofs/feed
 
-// A field to take from each of the source's entries. It's flipped if its direction has to change.
+// A field to take from each of the source's entries.
 pub data Pick {
   position: Size,
-  flip: Bool,
-  lower: Bool,       // It has to be lowered, since the source has it as it is.
-  descending: Bool,  // the direction that it ends up in
+  lower: Bool,  // It has to be lowered, since the source has it as it is.
+  from: Order,  // how the source has it
+  to: Order,    // and how it ends up
 }
 
 // A clause that the source's entries may not meet, with the field to try each condition on.
@@ -60,7 +60,7 @@ pub fn between(source: Definition, target: Definition) -> Feed? {
     }
   }
 
-  // Each field comes from the right column, and ends up in the right case and direction.
+  // Each field comes from the right column, and ends up in the right case and order.
   claim if result is some(feed) {
     feed.picks.size == target.parts().size
       and (every i, part in target.parts() { yields(source.parts(), feed.picks[i], part) })
@@ -126,8 +126,8 @@ spec fn yields(stored: [Part], pick: Pick, wanted: Part) -> Bool {
   stored.get(pick.position) is some(part)
     and part.column == wanted.column
     and (part.lowered or pick.lower) == wanted.lowered
-    and (if pick.flip { not part.descending } else { part.descending }) == wanted.descending
-    and pick.descending == wanted.descending
+    and pick.from == part.order()
+    and pick.to == wanted.order()
 }
 
 fn pick_for(stored: [Part], wanted: Part) -> Pick? {
@@ -138,9 +138,9 @@ fn pick_for(stored: [Part], wanted: Part) -> Pick? {
     else try stored.find_where(part => part.column == wanted.column and not part.lowered)
   Pick {
     position,
-    flip: stored[position].descending != wanted.descending,
     lower: stored[position].lowered != wanted.lowered,
-    descending: wanted.descending,
+    from: stored[position].order(),
+    to: wanted.order(),
   }
 }
 

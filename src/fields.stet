@@ -13,6 +13,11 @@ part proofs/fields
 pub type Kind = int | text
 pub type Value = null | int(Int) | text(Text)
 
+// How a part of a key sorts.
+pub data Order { descending: Bool = false }
+
+pub const ascending = Order {}
+
 const null_tag: u8 = 0xff
 const zero_tag = 0x80  // Tags count up from this for 0 and above, and down from below it otherwise.
 
@@ -29,9 +34,13 @@ pub spec fn is_less(a: Value, b: Value) -> Bool {
   }
 }
 
-// A value's field, in a key of either direction.
-pub spec fn stored_as(value: Value, descending: Bool) -> [u8] {
-  if descending { flipped(field_of(value)) } else { field_of(value) }
+pub spec fn Order.puts_before(self, a: Value, b: Value) -> Bool {
+  if @descending { is_less(b, a) } else { is_less(a, b) }
+}
+
+// A value's field, in a key of any order.
+pub spec fn stored_as(value: Value, order: Order) -> [u8] {
+  if order.descending { flipped(field_of(value)) } else { field_of(value) }
 }
 
 pub spec fn flipped(bytes: [u8]) -> [u8] { bytes.map(byte => ~byte) }
@@ -44,14 +53,18 @@ pub spec fn field_of(value: Value) -> [u8] {
   }
 }
 
-// Whatever follows them, fields compare as their values do, or the other way if they're descending.
-pub proof fn sort_as_values_do(a: Value, b: Value, after_a: [u8], after_b: [u8]) {
-  require is_less(a, b)
-  claim stored_as(a, false) + after_a < stored_as(b, false) + after_b
-  claim stored_as(b, true) + after_b < stored_as(a, true) + after_a
+// Whatever follows them, fields compare as their order has their values.
+pub proof fn sort_as_values_do(a: Value, b: Value, order: Order, after_a: [u8], after_b: [u8]) {
+  require order.puts_before(a, b)
+  claim stored_as(a, order) + after_a < stored_as(b, order) + after_b
 
-  fields_part(a, b)
-  parting_decides(field_of(a), field_of(b), after_a, after_b)
+  if order.descending {
+    fields_part(b, a)
+    parting_decides(field_of(b), field_of(a), after_b, after_a)
+  } else {
+    fields_part(a, b)
+    parting_decides(field_of(a), field_of(b), after_a, after_b)
+  }
 }
 
 // Two values that a column can hold are the same, or else one is less.
@@ -66,7 +79,7 @@ pub proof fn are_distinct(a: Value, b: Value, kind: Kind) {
   claim if field_of(a) == field_of(b) { a == b }
   claim (field_of(a).first() == null_tag) == (a is :null)
 
-  shape_of(a, false)
+  shape_of(a, ascending)
   if is_less(a, b) { fields_part(a, b) }
   if is_less(b, a) { fields_part(b, a) }
 }
@@ -120,8 +133,25 @@ pub fn encode(value: Value) -> List<u8> {
   field
 }
 
-// Turns an ascending field into a descending one, or back.
-pub fn flip(edit field: [u8]) {
+// Turns an ascending field into one of another order.
+pub inline fn arrange(edit field: [u8], order: Order) {
+  claim every value: Value {
+    if old field == field_of(value) { field == stored_as(value, order) }
+  }
+
+  if order.descending { flip(edit field) }
+}
+
+// Turns it back.
+pub inline fn restore(edit field: [u8], order: Order) {
+  claim every value: Value {
+    if old field == stored_as(value, order) { field == field_of(value) }
+  }
+
+  if order.descending { flip(edit field) }
+}
+
+fn flip(edit field: [u8]) {
   claim field == flipped(old field)
 
   for edit byte in field { byte = ~byte }
@@ -131,48 +161,38 @@ pub spec fn lowered(value: Value) -> Value {
   if value is :text(text) { :text(text.lower_ascii()) } else { value }
 }
 
-// Turns A to Z into a to z, in a field of a text column.
-pub fn lower(edit field: [u8], descending: Bool) {
+// Turns A to Z into a to z, in an ascending field of a text column.
+pub fn lower(edit field: [u8]) {
   claim every value: Value {
-    if is_of(value, :text) and old field == stored_as(value, descending) {
-      field == stored_as(lowered(value), descending)
-    }
+    if is_of(value, :text) and old field == field_of(value) { field == field_of(lowered(value)) }
   } by {
     lowers_bytewise(value)
   }
 
-  if descending { flip(edit field) }
-  lower_ascending(edit field)
-  if descending { flip(edit field) }
-}
-
-fn lower_ascending(edit field: [u8]) {
-  claim field == lowered_bytes(old field)
-
   for edit byte in field { byte = (byte -% 1).lower_ascii() +% 1 }
 }
 
-pub fn is_null(field: [u8], descending: Bool = false) -> Bool {
+pub fn is_null(field: [u8], order: Order = ascending) -> Bool {
   claim every value: Value {
-    if stored_as(value, descending).is_prefix_of(field) { result == (value is :null) }
+    if stored_as(value, order).is_prefix_of(field) { result == (value is :null) }
   } by {
-    shape_of(value, descending)
+    shape_of(value, order)
   }
 
-  field.first() == if descending { ~null_tag } else { null_tag }
+  field.first() == if order.descending { ~null_tag } else { null_tag }
 }
 
 // Returns the size of the field that `bytes` begins with.
-pub fn size_of_first(bytes: [u8], kind: Kind, descending: Bool) -> Size {
+pub fn size_of_first(bytes: [u8], kind: Kind, order: Order) -> Size {
   claim every value: Value {
-    if is_of(value, kind) and stored_as(value, descending).is_prefix_of(bytes) {
-      result == stored_as(value, descending).size
+    if is_of(value, kind) and stored_as(value, order).is_prefix_of(bytes) {
+      result == stored_as(value, order).size
     }
   } by {
-    shape_of(value, descending)
+    shape_of(value, order)
   }
 
-  mask: u8 = if descending { 0xff } else { 0 }
+  mask: u8 = if order.descending { 0xff } else { 0 }
   tag = bytes[0] ^ mask
   if tag == null_tag { return 1 }
   match kind {
@@ -181,10 +201,10 @@ pub fn size_of_first(bytes: [u8], kind: Kind, descending: Bool) -> Size {
   }
 }
 
-pub fn decode(stored: [u8], kind: Kind, descending: Bool = false) -> Value {
-  if is_null(stored, descending) { return :null }
+pub fn decode(stored: [u8], kind: Kind, order: Order = ascending) -> Value {
+  if is_null(stored, order) { return :null }
   var field = copy stored
-  if descending { flip(edit field) }
+  restore(edit field, order)
   match kind {
     :int => {
       var number = if field[0] < zero_tag { -1 } else { 0 }

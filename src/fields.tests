@@ -1,31 +1,31 @@
-fn stored(value: Value, descending: Bool) -> List<u8> {
+fn stored(value: Value, order: Order) -> List<u8> {
   var field = encode(value)
-  if descending { flip(edit field) }
+  arrange(edit field, order)
   field
 }
 
-fn check_reads_back(value: Value, kind: Kind, descending: Bool, rest: [u8]) {
-  field = stored(value, descending)
-  expect decode(field, kind, descending) == value
-  expect size_of_first(concat([field, rest]), kind, descending) == field.size
-  expect is_null(field, descending) == (value is :null)
+fn check_reads_back(value: Value, kind: Kind, order: Order, rest: [u8]) {
+  field = stored(value, order)
+  expect decode(field, kind, order) == value
+  expect size_of_first(concat([field, rest]), kind, order) == field.size
+  expect is_null(field, order) == (value is :null)
 }
 
 fn check_order(low: Value, high: Value) {
-  expect stored(low, false) < stored(high, false)
-  expect stored(high, true) < stored(low, true)
+  expect stored(low, ascending) < stored(high, ascending)
+  expect stored(high, Order { descending: true }) < stored(low, Order { descending: true })
   expect not encode(high).starts_with(encode(low))
 }
 
 test "a field reads back, whatever follows it" (
   number: Int,
   text: Text,
-  descending: Bool,
+  order: Order,
   rest: List<u8>,
 ) {
-  check_reads_back(:int(number), :int, descending, rest)
-  check_reads_back(:text(text), :text, descending, rest)
-  check_reads_back(:null, each(Kind.all), descending, rest)
+  check_reads_back(:int(number), :int, order, rest)
+  check_reads_back(:text(text), :text, order, rest)
+  check_reads_back(:null, each(Kind.all), order, rest)
 }
 
 test "ints keep their order, with null last" (a: Int, b: Int) {
@@ -46,7 +46,7 @@ test "ints keep their order where their size changes" {
 
   numbers.sort()
   numbers.dedup()
-  for number in numbers { check_reads_back(:int(number), :int, false, []) }
+  for number in numbers { check_reads_back(:int(number), :int, ascending, []) }
   for i in 1..numbers.size { check_order(:int(numbers[i - 1]), :int(numbers[i])) }
 }
 
@@ -54,13 +54,16 @@ test "a text may hold any character" {
   check_order(:text("a"), :text("a\u{0}"))
   check_order(:text("a\u{0}"), :text("a\u{1}"))
   check_order(:text("\u{10ffff}"), :null)
-  check_reads_back(:text("\u{0}\u{10ffff}"), :text, each(false, true), [0, 255])
+  check_reads_back(:text("\u{0}\u{10ffff}"), :text, Order { descending: each(false, true) }, [
+    0, 255,
+  ])
 }
 
-test "lowering a field lowers its text" (text: Text?, descending: Bool) {
-  var field = encode(if text is some(known) { :text("{known}@AZ[É") } else { :null })
-  if descending { flip(edit field) }
-  lower(edit field, descending)
-  expect decode(field, :text, descending)
+test "lowering a field lowers its text" (text: Text?, order: Order) {
+  var field = stored(if text is some(known) { :text("{known}@AZ[É") } else { :null }, order)
+  restore(edit field, order)
+  lower(edit field)
+  arrange(edit field, order)
+  expect decode(field, :text, order)
     == if text is some(known) { Value.text("{known.lower_ascii()}@az[É") } else { Value.null }
 }

@@ -196,6 +196,6 @@ pub fn Layout.put_entry(self, words: [u64], dictionaries: [Dictionary], edit out
   for i, field in @fields {
     start = out.size
     field.put(words, dictionaries[i], edit out)
-    if field.part.descending { fields.flip(edit out[start..]) }
+    fields.arrange(edit out[start..], field.part.order())
   }
 }

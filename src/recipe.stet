@@ -123,10 +123,11 @@ fn moves_for(picks: [Pick], source: Layout, target: Layout) -> List<Move> {
     invariant moves.map(move => move.to) == earlier
 
     pick = picks[i]
+    flip = pick.from.descending != pick.to.descending
     for k, to in field.lanes {
       invariant moves.map(move => move.to) == earlier + field.lanes[..k]
 
-      moves.push(Move { from: source.fields[pick.position].lanes[k], to, flip: pick.flip })
+      moves.push(Move { from: source.fields[pick.position].lanes[k], to, flip })
     }
   }
 
@@ -136,7 +137,7 @@ fn moves_for(picks: [Pick], source: Layout, target: Layout) -> List<Move> {
 spec fn is_picked(move: Move, picks: [Pick], source: Layout, target: Layout) -> Bool {
   any i, field in target.fields {
     picks.get(i) is some(pick)
-      and move.flip == pick.flip
+      and move.flip == (pick.from.descending != pick.to.descending)
       and source.fields.get(pick.position) is some(picked)
       and any k, to in field.lanes { move.to == to and picked.lanes.get(k) == move.from }
   }

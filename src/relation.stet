@@ -159,8 +159,8 @@ pub fn values_of(entry: [u8], definition: Definition) -> List<fields.Value> {
   var values = List<fields.Value>(), at = 0
   for part in definition.parts() {
     kind = definition.kind_of(part)
-    end = at + fields.size_of_first(entry[at..], kind, part.descending)
-    values.push(fields.decode(entry[at..end], kind, part.descending))
+    end = at + fields.size_of_first(entry[at..], kind, part.order())
+    values.push(fields.decode(entry[at..end], kind, part.order()))
     at = end
   }
 

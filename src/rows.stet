@@ -12,14 +12,14 @@ pub type Rows {
 }
 
 pub fn split(take records: List<u8>, definition: Definition) -> Rows {
-  formats = definition.parts().map(part => (definition.kind_of(part), part.descending))
+  formats = definition.parts().map(part => (definition.kind_of(part), part.order()))
   var bounds = List<Size>(), at = 0, count = 0
   while at < records.size {
     entry = blocks.next_entry(records, edit at)
     var start = at - entry.size
-    for (kind, descending) in formats {
+    for (kind, order) in formats {
       bounds.push(start)
-      start += fields.size_of_first(records[start..at], kind, descending)
+      start += fields.size_of_first(records[start..at], kind, order)
     }
 
     bounds.push(start)
@@ -56,6 +56,8 @@ inline fn Rows.put_field(self, row: Size, pick: Pick, edit out: List<u8>) {
   start = out.size
   slot = row * @stride + pick.position
   out.extend(@records[@bounds[slot]..@bounds[slot + 1]])
-  if pick.flip { fields.flip(edit out[start..]) }
-  if pick.lower { fields.lower(edit out[start..], pick.descending) }
+  if pick.from == pick.to and not pick.lower { return }
+  fields.restore(edit out[start..], pick.from)
+  if pick.lower { fields.lower(edit out[start..]) }
+  fields.arrange(edit out[start..], pick.to)
 }

@@ -91,7 +91,9 @@ pub fn Definition.name_of(self, part: Part) -> Text {
 
 pub fn Definition.has_lowered_part(self) -> Bool { @key.any(part => part.lowered) }
 
-// They hold the same values, perhaps in opposite directions.
+pub fn Part.order(self) -> fields.Order { fields.Order { descending: @descending } }
+
+// They hold the same values, perhaps in different orders.
 pub fn Part.is_like(self, other: Part) -> Bool {
   @column == other.column and @lowered == other.lowered
 }
@@ -105,7 +107,7 @@ pub spec fn value_in(row: [Value], part: Part) -> Value {
 // A row's fields, one after another.
 pub spec fn fields_of(parts: [Part], row: [Value]) -> [u8] {
   part = parts.first() else return []
-  fields.stored_as(value_in(row, part), part.descending) + fields_of(parts[1..], row)
+  fields.stored_as(value_in(row, part), part.order()) + fields_of(parts[1..], row)
 }
 
 // The order of rows under a key: the first part in which they differ decides.
@@ -113,7 +115,7 @@ pub spec fn is_before(key: [Part], a: [Value], b: [Value]) -> Bool {
   part = key.first() else return false
   (x, y) = (value_in(a, part), value_in(b, part))
   if x == y { return is_before(key[1..], a, b) }
-  if part.descending { fields.is_less(y, x) } else { fields.is_less(x, y) }
+  part.order().puts_before(x, y)
 }
 
 // Plain entries compare as bytes just as their rows do, whatever follows their keys.
@@ -130,15 +132,12 @@ pub proof fn entries_sort_as_rows_do(
 
   (x, y) = (value_in(a, key[0]), value_in(b, key[0]))
   (rest_a, rest_b) = (fields_of(key[1..], a) + after_a, fields_of(key[1..], b) + after_b)
-  (field_a, field_b) =
-    (fields.stored_as(x, key[0].descending), fields.stored_as(y, key[0].descending))
+  (field_a, field_b) = (fields.stored_as(x, key[0].order()), fields.stored_as(y, key[0].order()))
   if x == y {
     entries_sort_as_rows_do(key[1..], a, b, after_a, after_b)
     less_past(field_a + rest_a, field_b + rest_b, field_a.size)
-  } else if key[0].descending {
-    fields.sort_as_values_do(y, x, rest_b, rest_a)
   } else {
-    fields.sort_as_values_do(x, y, rest_a, rest_b)
+    fields.sort_as_values_do(x, y, key[0].order(), rest_a, rest_b)
   }
 }
 

@@ -72,15 +72,15 @@ pub fn check(index: Definition, earlier: [u8], later: [u8]) {
 
     prove every row: List<Value> {
       if is_entry_for(index, later, row) {
-        spec field = fields.stored_as(value_in(row, part), part.descending)
+        spec field = fields.stored_as(value_in(row, part), part.order())
         field.is_prefix_of(later[end..]) and fields_of(key[..i + 1], row).size == end + field.size
       }
     } by {
       next_field(key, i, row, later)
     }
 
-    if fields.is_null(later[end..], part.descending) { return }
-    end += fields.size_of_first(later[end..], index.kind_of(part), part.descending)
+    if fields.is_null(later[end..], part.order()) { return }
+    end += fields.size_of_first(later[end..], index.kind_of(part), part.order())
   }
 
   if earlier.starts_with(later[..end]) { fail Duplicate { earlier, later } }
@@ -121,15 +121,15 @@ fn has_null(index: Definition, entry: [u8]) -> Bool {
 
     prove every row: List<Value> {
       if is_entry_for(index, entry, row) {
-        spec field = fields.stored_as(value_in(row, part), part.descending)
+        spec field = fields.stored_as(value_in(row, part), part.order())
         field.is_prefix_of(entry[end..]) and fields_of(key[..i + 1], row).size == end + field.size
       }
     } by {
       next_field(key, i, row, entry)
     }
 
-    if fields.is_null(entry[end..], part.descending) { return true }
-    end += fields.size_of_first(entry[end..], index.kind_of(part), part.descending)
+    if fields.is_null(entry[end..], part.order()) { return true }
+    end += fields.size_of_first(entry[end..], index.kind_of(part), part.order())
   }
 
   false

@@ -5,7 +5,9 @@ proof fn ints_rise(low: Int, high: Int) {
   require Int.min_value() <= low <= high <= Int.max_value()
   claim fields.is_no_later(fields.field_of(:int(low)), fields.field_of(:int(high)))
 
-  if low < high { fields.sort_as_values_do(:int(low), :int(high), [], []) }
+  if low < high {
+    fields.sort_as_values_do(:int(low), :int(high), fields.ascending, [], [])
+  }
 }
 
 proof fn spellings_rise(spelling: Spelling, low: u64, high: u64) {

@@ -107,9 +107,9 @@ proof fn ints_part(low: Int, high: Int) {
 }
 
 // What a reader sees of a field: its first byte, and for a text, where its only end is.
-proof fn shape_of(value: Value, descending: Bool) {
-  spec field = stored_as(value, descending)
-  spec mask = u8(if descending { 0xff } else { 0 })
+proof fn shape_of(value: Value, order: Order) {
+  spec field = stored_as(value, order)
+  spec mask = u8(if order.descending { 0xff } else { 0 })
   claim field.size > 0 and (field[0] ^ mask == null_tag) == (value is :null)
   claim if value is :int(number) { field[0] ^ mask == int_tag(number) }
   claim if value is :text(_) {
@@ -124,5 +124,4 @@ spec fn lowered_bytes(field: [u8]) -> [u8] { field.map(byte => (byte -% 1).lower
 
 proof fn lowers_bytewise(value: Value) {
   claim if is_of(value, :text) { lowered_bytes(field_of(value)) == field_of(lowered(value)) }
-  claim flipped(flipped(field_of(value))) == field_of(value)
 }
