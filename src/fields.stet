@@ -7,14 +7,17 @@
 //   null    0xff
 //   int     a tag that gives the sign and the length, and then 0 to 8 bytes, highest first
 //   text    each byte of its UTF-8 plus one, and then 0
+//
+// A key may move its nulls to the other end. Then one is added to each field's first byte before
+// any flip, so that null's wraps around to 0, and the others keep their order.
 
 part proofs/fields
 
 pub type Kind = int | text
 pub type Value = null | int(Int) | text(Text)
 
-// How a part of a key sorts.
-pub data Order { descending: Bool = false }
+// How a part of a key sorts. Nulls count as the greatest values, unless they're moved.
+pub data Order { descending: Bool = false, nulls_moved: Bool = false }
 
 pub const ascending = Order {}
 
@@ -34,13 +37,22 @@ pub spec fn is_less(a: Value, b: Value) -> Bool {
   }
 }
 
+pub spec fn Order.has_nulls_first(self) -> Bool { @descending != @nulls_moved }
+
 pub spec fn Order.puts_before(self, a: Value, b: Value) -> Bool {
+  if (a is :null) != (b is :null) { return (a is :null) == @has_nulls_first() }
   if @descending { is_less(b, a) } else { is_less(a, b) }
 }
 
 // A value's field, in a key of any order.
 pub spec fn stored_as(value: Value, order: Order) -> [u8] {
-  if order.descending { flipped(field_of(value)) } else { field_of(value) }
+  field = if order.nulls_moved { raised(field_of(value)) } else { field_of(value) }
+  if order.descending { flipped(field) } else { field }
+}
+
+pub spec fn raised(field: [u8]) -> [u8] {
+  first = field.first() else return []
+  [first +% 1] + field[1..]
 }
 
 pub spec fn flipped(bytes: [u8]) -> [u8] { bytes.map(byte => ~byte) }
@@ -139,6 +151,7 @@ pub inline fn arrange(edit field: [u8], order: Order) {
     if old field == field_of(value) { field == stored_as(value, order) }
   }
 
+  if order.nulls_moved { field[0] +%= 1 }
   if order.descending { flip(edit field) }
 }
 
@@ -149,6 +162,7 @@ pub inline fn restore(edit field: [u8], order: Order) {
   }
 
   if order.descending { flip(edit field) }
+  if order.nulls_moved { field[0] -%= 1 }
 }
 
 fn flip(edit field: [u8]) {
@@ -172,6 +186,11 @@ pub fn lower(edit field: [u8]) {
   for edit byte in field { byte = (byte -% 1).lower_ascii() +% 1 }
 }
 
+// Returns a field's first byte, as it would be if the field were ascending.
+inline fn Order.tag_of(self, first: u8) -> u8 {
+  (if @descending { ~first } else { first }) -% u8(@nulls_moved)
+}
+
 pub fn is_null(field: [u8], order: Order = ascending) -> Bool {
   claim every value: Value {
     if stored_as(value, order).is_prefix_of(field) { result == (value is :null) }
@@ -179,7 +198,7 @@ pub fn is_null(field: [u8], order: Order = ascending) -> Bool {
     shape_of(value, order)
   }
 
-  field.first() == if order.descending { ~null_tag } else { null_tag }
+  field.first() is some(first) and order.tag_of(first) == null_tag
 }
 
 // Returns the size of the field that `bytes` begins with.
@@ -193,10 +212,11 @@ pub fn size_of_first(bytes: [u8], kind: Kind, order: Order) -> Size {
   }
 
   mask: u8 = if order.descending { 0xff } else { 0 }
-  tag = bytes[0] ^ mask
+  tag = order.tag_of(bytes[0])
   if tag == null_tag { return 1 }
   match kind {
     :int => if tag >= zero_tag { 1 + Int(tag) - zero_tag } else { zero_tag - Int(tag) }
+    :text if tag == 0 => 1  // The empty text's first byte is also its end.
     :text => 1 + (bytes.find(mask) else panic("a text field has an end"))
   }
 }

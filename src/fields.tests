@@ -11,10 +11,16 @@ fn check_reads_back(value: Value, kind: Kind, order: Order, rest: [u8]) {
   expect is_null(field, order) == (value is :null)
 }
 
+// `high` may be null.
 fn check_order(low: Value, high: Value) {
-  expect stored(low, ascending) < stored(high, ascending)
-  expect stored(high, Order { descending: true }) < stored(low, Order { descending: true })
-  expect not encode(high).starts_with(encode(low))
+  for descending in [false, true] {
+    for nulls_moved in [false, true] {
+      order = Order { descending, nulls_moved }
+      (a, b) = (stored(low, order), stored(high, order))
+      expect if descending == (nulls_moved and high is :null) { a < b } else { b < a }
+      expect not a.starts_with(b) and not b.starts_with(a)
+    }
+  }
 }
 
 test "a field reads back, whatever follows it" (
@@ -28,12 +34,16 @@ test "a field reads back, whatever follows it" (
   check_reads_back(:null, each(Kind.all), order, rest)
 }
 
-test "ints keep their order, with null last" (a: Int, b: Int) {
+test "ints keep their order, with null at the end that's asked for" (a: Int, b: Int) {
   if a != b { check_order(:int(min(a, b)), :int(max(a, b))) }
   check_order(:int(a), :null)
 }
 
-test "texts keep their order, with null last" (shared: Text, a: Text, b: Text) {
+test "texts keep their order, with null at the end that's asked for" (
+  shared: Text,
+  a: Text,
+  b: Text,
+) {
   if a < b { check_order(:text(shared + a), :text(shared + b)) }
   check_order(:text(a), :null)
 }
@@ -50,13 +60,16 @@ test "ints keep their order where their size changes" {
   for i in 1..numbers.size { check_order(:int(numbers[i - 1]), :int(numbers[i])) }
 }
 
-test "a text may hold any character" {
+test "the empty text is neither a null nor the start of another text" (order: Order) {
+  check_order(:text(""), each(Value.null, Value.text("\u{0}"), Value.text("\u{1}")))
+  check_reads_back(:text(each("", "\u{0}", "\u{1}")), :text, order, [1, 254, 0, 255])
+}
+
+test "a text may hold any character" (order: Order) {
   check_order(:text("a"), :text("a\u{0}"))
   check_order(:text("a\u{0}"), :text("a\u{1}"))
   check_order(:text("\u{10ffff}"), :null)
-  check_reads_back(:text("\u{0}\u{10ffff}"), :text, Order { descending: each(false, true) }, [
-    0, 255,
-  ])
+  check_reads_back(:text("\u{0}\u{10ffff}"), :text, order, [0, 255])
 }
 
 test "lowering a field lowers its text" (text: Text?, order: Order) {
