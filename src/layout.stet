@@ -1,7 +1,8 @@
 // Where the codes of an entry's fields are, in its words.
 //
-// Lanes follow one another from the highest bits down, and none is split between words. Those of a
-// descending field have their bits flipped. So entries sort by their words.
+// Lanes follow one another from the highest bits down, and none is split between words. If a
+// field's nulls are moved, null's code is taken from each code, which wraps around in its lane.
+// Those of a descending field then have their bits flipped. So entries sort by their words.
 import ./coding { Coding }
 import ./entries { Boundary, Shift }
 import ./fields
@@ -15,13 +16,27 @@ pub data Lane { plane: Size, shift: Shift, width: Int } where 1 <= width <= 64 -
 
 pub inline fn Lane.of(self, word: u64) -> u64 { (word >> @shift) & low_bits(@width) }
 
+// Adds two numbers, and wraps around at the lane's width.
+pub inline fn Lane.sum(self, a: u64, b: u64) -> u64 { (a +% b) & low_bits(@width) }
+
 // The number that an entry stores here.
 pub spec fn Lane.in_entry(self, words: [u64]) -> u64 { @of(words.get(@plane) else 0) }
 
 pub data Field { part: Part, coding: Coding, lanes: List<Lane> }
 
-// Returns the field's first lane, as it would be if the field were ascending.
-pub fn Field.first_lane(self, words: [u64]) -> u64 { @ascending(@lanes[0], words) }
+// The code that's stored as 0, before any flip. A spelled null has every bit set in all its lanes,
+// and no text has in any, so this serves for each lane.
+pub fn Field.origin(self) -> u64 {
+  if @part.nulls_moved { @coding.null_code() else 0 } else { 0 }
+}
+
+// Returns the code that a word has in one of the field's lanes.
+pub inline fn Field.code_at(self, lane: Lane, word: u64) -> u64 {
+  lane.sum(lane.of(if @part.descending { ~word } else { word }), @origin())
+}
+
+// Returns the first lane of an entry's code.
+pub fn Field.first_lane(self, words: [u64]) -> u64 { @code_at(@lanes[0], words[@lanes[0].plane]) }
 
 pub fn Field.is_null(self, words: [u64]) -> Bool {
   claim result == @is_null_in(words)
@@ -32,16 +47,13 @@ pub fn Field.is_null(self, words: [u64]) -> Bool {
 // What a field of one lane holds for a code.
 pub spec fn Field.stored(self, code: u64) -> Int {
   lane = @lanes.first() else return code
-  if @part.descending { (1 << lane.width) - 1 - code } else { code }
+  number = code - @origin() + if code < @origin() { 1 << lane.width } else { 0 }
+  if @part.descending { (1 << lane.width) - 1 - number } else { number }
 }
 
-// The code of an entry's value, as it would be if the field were ascending.
+// The code of an entry's value, whatever the field's order.
 pub spec fn Field.code_in(self, words: [u64]) -> [u64] {
-  @lanes.map(lane => if @part.descending {
-    lane.of(~(words.get(lane.plane) else 0))
-  } else {
-    lane.in_entry(words)
-  })
+  @lanes.map(lane => @code_at(lane, words.get(lane.plane) else 0))
 }
 
 // A null has the highest code, which its first lane shows.
@@ -49,16 +61,12 @@ pub spec fn Field.is_null_in(self, words: [u64]) -> Bool {
   @code_in(words).first() is some(code) and @coding.is_null_code(code)
 }
 
-fn Field.ascending(self, lane: Lane, words: [u64]) -> u64 {
-  lane.of(if @part.descending { ~words[lane.plane] } else { words[lane.plane] })
-}
-
 // Adds the ascending field that an entry has here.
 pub fn Field.put(self, words: [u64], dictionary: Dictionary, edit out: List<u8>) {
   claim out == old out + @coding.field_for(@code_in(words), dictionary)
 
   var lanes = [u64(0); coding.max_lane_count]
-  for i, lane in @lanes { lanes[i] = @ascending(lane, words) }
+  for i, lane in @lanes { lanes[i] = @code_at(lane, words[lane.plane]) }
   prove lanes[..@lanes.size] == @code_in(words)
   @coding.put_field(lanes[..@lanes.size], dictionary, edit out)
 }

@@ -42,9 +42,30 @@ pub fn passing(test: Test, field: Field, dictionary: Dictionary) -> List<Range> 
   claim are_in_order(result) and are_exact(result, test, field, dictionary)
 
   if field.coding is :ranked(ranking) and ranking.count == 0 { return [] }
-  ranges = passing_codes(test, field.coding, dictionary)
-  if not field.part.descending { return ranges }
-  flipped(ranges, low_bits(field.lanes[0].width))
+  var ranges = passing_codes(test, field.coding, dictionary)
+  all = low_bits(field.lanes[0].width)
+  if field.origin() > 0 { ranges = with_null_first(ranges, field.origin(), all) }
+  if field.part.descending { flipped(ranges, all) } else { ranges }
+}
+
+// Null's code, which is the highest, becomes 0, and the others move up to end at `all`.
+fn with_null_first(ranges: [Range], null: u64, all: u64) -> List<Range> {
+  require 0 < null <= all
+  proved require are_in_order(ranges)
+  claim are_in_order(result) and has_code(result, 0) == has_code(ranges, null)
+  claim every code in 0..Int(null) {
+    has_code(result, code + all + 1 - null) == has_code(ranges, code)
+  }
+
+  step = all - null + 1
+  var moved = List<Range>()
+  if is_in(ranges, null) { moved.push(Range { low: 0, high: 0 }) }
+  for range in ranges {
+    if range.low >= null { break }
+    moved.push(Range { low: range.low + step, high: min(range.high, null - 1) + step })
+  }
+
+  moved
 }
 
 fn flipped(ranges: [Range], all: u64) -> List<Range> {

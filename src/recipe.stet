@@ -14,7 +14,8 @@ import ./texts { Dictionary }
 
 part proofs/recipe
 
-data Move { from: Lane, to: Lane, flip: Bool } where from.width == to.width
+// A lane's number is perhaps flipped, and then has `step` added, which wraps around.
+data Move { from: Lane, to: Lane, flip: Bool, step: u64 } where from.width == to.width
 
 pub type Recipe { moves: List<Move>, rules: List<Rule> }
 
@@ -122,23 +123,42 @@ fn moves_for(picks: [Pick], source: Layout, target: Layout) -> List<Move> {
     // The moves so far fill the lanes of the earlier fields.
     invariant moves.map(move => move.to) == earlier
 
-    pick = picks[i]
-    flip = pick.from.descending != pick.to.descending
+    picked = source.fields[picks[i].position]
     for k, to in field.lanes {
       invariant moves.map(move => move.to) == earlier + field.lanes[..k]
 
-      moves.push(Move { from: source.fields[pick.position].lanes[k], to, flip })
+      moves.push(Move(picked, picked.lanes[k], field, to))
     }
   }
 
   moves
 }
 
+fn Move.new(source: Field, from: Lane, target: Field, to: Lane) -> Move {
+  claim result.from == from and result.to == to and result.keeps_codes(source, target)
+
+  // What's added before the target's flip is taken away after it.
+  step = source.origin() -% target.origin()
+  Move {
+    from,
+    to,
+    flip: source.part.descending != target.part.descending,
+    step: if target.part.descending { 0 -% step } else { step },
+  }
+}
+
+// What it makes has the same code in the target's order as it had in the source's.
+spec fn Move.keeps_codes(self, source: Field, target: Field) -> Bool {
+  every word: u64, made: u64 {
+    if @to.of(made) == @number(word) { target.code_at(@to, made) == source.code_at(@from, word) }
+  }
+}
+
 spec fn is_picked(move: Move, picks: [Pick], source: Layout, target: Layout) -> Bool {
   any i, field in target.fields {
     picks.get(i) is some(pick)
-      and move.flip == (pick.from.descending != pick.to.descending)
       and source.fields.get(pick.position) is some(picked)
+      and move.keeps_codes(picked, field)
       and any k, to in field.lanes { move.to == to and picked.lanes.get(k) == move.from }
   }
 }
@@ -217,12 +237,14 @@ spec fn word_from(moves: [Move], words: [u64], plane: Int) -> u64 {
   }
 }
 
-spec fn Move.moved(self, word: u64) -> u64 {
-  @from.of(if @flip { ~word } else { word }) <<% @to.shift
+spec fn Move.number(self, word: u64) -> u64 {
+  @from.sum(@from.of(if @flip { ~word } else { word }), @step)
 }
 
-// Each lane of a new entry has the code from the source's, flipped if it should be, and the entry
-// has nothing else.
+spec fn Move.moved(self, word: u64) -> u64 { @number(word) <<% @to.shift }
+
+// Each lane of a new entry has the number that its move makes from the source's, and the entry has
+// nothing else.
 pub proof fn codes_are_kept(recipe: Recipe, words: [u64], plane_count: Size) {
   require layout.are_in_order(recipe.moves.map(move => move.to))
   require every move in recipe.moves { move.to.plane < plane_count }
@@ -230,7 +252,7 @@ pub proof fn codes_are_kept(recipe: Recipe, words: [u64], plane_count: Size) {
   spec made = range_list(0, plane_count).map(plane => word_from(recipe.moves, words, plane))
   claim every i, move in recipe.moves {
     spec word = words.get(move.from.plane) else 0
-    move.to.in_entry(made) == move.from.of(if move.flip { ~word } else { word })
+    move.to.in_entry(made) == move.number(word)
   } by {
     lane_is_filled(recipe.moves, words, i, recipe.moves.size)
   }
@@ -324,16 +346,24 @@ inline fn Recipe.add_chosen(
 }
 
 // The parts of a move that a loop needs.
-data Mover { down: Shift, mask: u64, flipped: u64, up: Shift }
+data Mover { down: Shift, mask: u64, flipped: u64, step: u64, up: Shift }
 
 inline fn Move.mover(self) -> Mover {
   claim every word: u64 { result.moved(word) == @moved(word) } by { flips_in_lane(@from, word) }
 
   mask = low_bits(@from.width)
-  Mover { down: @from.shift, mask, flipped: if @flip { mask } else { 0 }, up: @to.shift }
+  Mover {
+    down: @from.shift,
+    mask,
+    flipped: if @flip { mask } else { 0 },
+    step: @step,
+    up: @to.shift,
+  }
 }
 
-inline fn Mover.moved(self, word: u64) -> u64 { (((word >> @down) & @mask) ^ @flipped) <<% @up }
+inline fn Mover.moved(self, word: u64) -> u64 {
+  ((((word >> @down) ^ @flipped) +% @step) & @mask) <<% @up
+}
 
 simd fn push_all(move: Move, from: [u64], edit to: List<u64>) {
   claim to == old to + from.map(word => move.moved(word))

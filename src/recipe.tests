@@ -4,6 +4,7 @@ import ./blocks
 import ./coding { Coding, Span, Spelling }
 import ./rows
 import ./samples { index_on_t }
+import ./schema { Definition }
 
 fn random_condition(edit rng: Rng) -> Text {
   if rng.below(3) == 0 {
@@ -32,6 +33,15 @@ fn random_code(edit rng: Rng, coding: Coding) -> List<u64> {
   spelled.lanes(coding.widths()).map(lane => lane[2])
 }
 
+fn with_random_orders(edit rng: Rng, take index: Definition) -> Definition {
+  for edit part in index.key[..3] {
+    if rng.below(3) == 0 { part.descending = not part.descending }
+    part.nulls_moved = rng.below(2) == 0
+  }
+
+  index
+}
+
 fn plain_entries(found: Entries, stored: Layout) -> List<List<u8>> {
   List.filled_by(found.count(), at => {
     var entry = List<u8>()
@@ -50,17 +60,19 @@ test "a recipe makes the entries that the plain code does" (seed: u32) {
     :spelled(Spelling { prefix: [], rest_size: 9 }),
   ]
 
-  source = index_on_t(["(a, b, c, s)", "(s DESC, b DESC, a DESC) INCLUDE (c)"][rng.below(2)])
+  source_parts = ["(a, b, c, s)", "(s DESC, b DESC, a DESC) INCLUDE (c)"][rng.below(2)]
+  source = with_random_orders(edit rng, index_on_t(source_parts))
   conditions = List.filled_by(rng.below(3), _ => random_condition(edit rng))
   where_clause: Text = if conditions.is_empty() { "" } else { "WHERE {conditions.join(" AND ")}" }
-  target = index_on_t("(b DESC, s, a) INCLUDE (c) {where_clause}")
+  target = with_random_orders(edit rng, index_on_t("(b DESC, s, a) INCLUDE (c) {where_clause}"))
   (from, to) = (layout.of_index(source, codings), layout.of_index(target, codings))
   var given = Entries(from.plane_count, rng.below(150)), made = Entries(to.plane_count)
   for at in 0..given.count() {
     for field in from.fields {
       for k, code in random_code(edit rng, field.coding) {
         lane = field.lanes[k]
-        stored = if field.part.descending { code ^ low_bits(lane.width) } else { code }
+        number = (code -% field.origin()) & low_bits(lane.width)
+        stored = if field.part.descending { number ^ low_bits(lane.width) } else { number }
         given.planes[lane.plane][at] |= stored << lane.shift
       }
     }
@@ -80,4 +92,9 @@ test "a recipe makes the entries that the plain code does" (seed: u32) {
   }
 
   expect plain_entries(made, to) == expected
+
+  // They sort as the plain ones do, too.
+  var scratch = entries.Scratch {}
+  made.sort(0, made.count(), to.boundary(to.fields.size), edit scratch)
+  expect plain_entries(made, to) == expected.sorted()
 }

@@ -15,6 +15,8 @@ pub data Part {
   column: Size,
   descending: Bool = false,
   lowered: Bool = false,  // It holds the column's text with A to Z in lowercase.
+  // They're first though it's ascending, or last though it's descending.
+  nulls_moved: Bool = false,
 }
 
 pub data Definition {
@@ -91,7 +93,9 @@ pub fn Definition.name_of(self, part: Part) -> Text {
 
 pub fn Definition.has_lowered_part(self) -> Bool { @key.any(part => part.lowered) }
 
-pub fn Part.order(self) -> fields.Order { fields.Order { descending: @descending } }
+pub fn Part.order(self) -> fields.Order {
+  fields.Order { descending: @descending, nulls_moved: @nulls_moved }
+}
 
 // They hold the same values, perhaps in different orders.
 pub fn Part.is_like(self, other: Part) -> Bool {

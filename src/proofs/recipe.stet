@@ -48,17 +48,13 @@ proof fn lane_is_filled(moves: [Move], words: [u64], at: Size, done: Size) {
   spec own = moves[at]
   spec word = words.get(own.from.plane) else 0
   claim own.to.of(word_from(moves[..done], words, own.to.plane))
-    == if at < done {
-      own.from.of(if own.flip { ~word } else { word })
-    } else {
-      0
-    }
+    == if at < done { own.number(word) } else { 0 }
 
   if done == 0 { return }
   lane_is_filled(moves, words, at, done - 1)
   (last, earlier) = (moves[done - 1], word_from(moves[..done - 1], words, own.to.plane))
   given = words.get(last.from.plane) else 0
-  code = last.from.of(if last.flip { ~given } else { given })
+  code = last.number(given)
   if at == done - 1 {
     lane_takes(own.to, earlier, code)
   } else if last.to.plane == own.to.plane {
@@ -80,11 +76,6 @@ proof fn bit_has_a_lane(moves: [Move], words: [u64], plane: Int, bit: Shift) {
   bit_has_a_lane(moves[..moves.size - 1], words, plane, bit)
   given = words.get(last.from.plane) else 0
   if last.to.plane == plane and has_bit(word_from(moves, words, plane), bit) {
-    bit_is_moved(
-      last.to,
-      word_from(moves[..moves.size - 1], words, plane),
-      last.from.of(if last.flip { ~given } else { given }),
-      bit,
-    )
+    bit_is_moved(last.to, word_from(moves[..moves.size - 1], words, plane), last.number(given), bit)
   }
 }
