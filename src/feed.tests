@@ -95,6 +95,9 @@ test presorted {
   "(a) INCLUDE (b)", "(a, b)"          => 1
   "(a, b)", "(a, b DESC)"              => 1
   "(a DESC, b)", "(a, b)"              => 0
+  "(a, b)", "(a, b NULLS FIRST)"       => 1
+  "(a NULLS FIRST, b)", "(a, b)"       => 0
+  "(a NULLS FIRST)", "(a NULLS FIRST)" => 2
   "(a, b)", "(b) WHERE a = 1"          => 2
   "(a, b)", "(b) WHERE a IS NULL"      => 2
   "(a, b)", "(b) WHERE a IN (1, 2)"    => 0

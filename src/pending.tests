@@ -171,3 +171,86 @@ test "a name with a line break takes one line to report" with scenarios {
     expect result.stdout.lines().size == 2 and result.stderr.lines().size == 2
   })
 }
+
+const sales = """
+  id,last,shipped,cents
+  1,Ng,2026-03-01,500
+  2,,,70
+  3,"",2026-11-20,
+  4,ng,,
+  5,Abel,2026-03-01,-20
+  6,,2025-12-31,
+  7,NG,2026-11-20,900
+  8,,,300
+
+  """
+
+const sales_dump = """
+  CREATE INDEX recent ON public.sales USING btree (shipped DESC NULLS LAST) INCLUDE (id);
+  CREATE UNIQUE INDEX one_price ON public.sales USING btree (cents) NULLS NOT DISTINCT;
+  CREATE INDEX by_name ON public.sales USING btree (lower((last)::text) NULLS FIRST, cents DESC NULLS LAST);
+  CREATE INDEX by_cents ON public.sales USING btree (cents, shipped DESC);
+
+  """
+
+test "a dump's keys may say where their nulls go" with scenarios {
+  with_empty_machine(() => {
+    expect output_of("db load sales - --int id,cents", sales) == "loaded sales: 8 rows\n"
+    result = run_command("db build - --dump --direct --first recent,by_name", sales_dump)
+    expect result.exit_code == 1 and result.stdout == """
+      skipped one_price, at line 2
+      scan table sales
+        for recent: full sort
+      published recent: 8 entries
+      scan table sales
+        for by_name: full sort
+      published by_name: 8 entries
+      scan table sales
+        for by_cents: full sort
+      published by_cents: 8 entries
+      built 3 indexes in 3 scans, with no temporary space
+
+      """
+    expect output_of("db read recent") == """
+      shipped,#row,id
+      2026-11-20,3,3
+      2026-11-20,7,7
+      2026-03-01,1,1
+      2026-03-01,5,5
+      2025-12-31,6,6
+      ,2,2
+      ,4,4
+      ,8,8
+
+      """
+    expect output_of("db read by_name") == """
+      lower(last),cents,#row
+      ,300,8
+      ,70,2
+      ,,6
+      "",,3
+      abel,-20,5
+      ng,900,7
+      ng,500,1
+      ng,,4
+
+      """
+    header = "lower(last),cents,#row\n"
+    expect output_of("db read by_name --key ng") == "{header}ng,900,7\nng,500,1\nng,,4\n"
+    expect output_of("db read by_name --key ,") == "{header},,6\n"
+    expect output_of(`db read by_name --key '""'`) == "{header}\"\",,3\n"
+    expect output_of("db read recent --key ''") == "shipped,#row,id\n,2,2\n,4,4\n,8,8\n"
+
+    spelled_out = """
+      CREATE INDEX by_cents ON sales (cents ASC NULLS LAST, shipped DESC NULLS FIRST);
+      create index by_name on sales (lower(last) asc nulls first, cents desc nulls last);
+
+      """
+    expect output_of("db build -", spelled_out) == "nothing is left to build\n"
+    expect run_command("db build -", "CREATE INDEX recent ON sales (shipped DESC) INCLUDE (id)")
+      == refusal("recent already exists, with another definition")
+    included =
+      run_command("db build -", "CREATE INDEX by_id ON sales (id) INCLUDE (cents NULLS FIRST)")
+    expect included.exit_code == 2 and included.stdout == ""
+  })
+}

@@ -15,7 +15,7 @@ pub data Part {
   column: Size,
   descending: Bool = false,
   lowered: Bool = false,  // It holds the column's text with A to Z in lowercase.
-  // They're first though it's ascending, or last though it's descending.
+  // Its nulls are first though it's ascending, or last though it's descending.
   nulls_moved: Bool = false,
 }
 
@@ -95,6 +95,22 @@ pub fn Definition.has_lowered_part(self) -> Bool { @key.any(part => part.lowered
 
 pub fn Part.order(self) -> fields.Order {
   fields.Order { descending: @descending, nulls_moved: @nulls_moved }
+}
+
+pub fn Part.ordered(self, descending: Bool, nulls_first: Bool) -> Part {
+  claim result.is_like(self)
+
+  // Its nulls go where they're asked to, and that has no effect on the other values.
+  claim every a: Value, b: Value {
+    if a is not :null and b is not :null {
+      result.order().puts_before(:null, a) == nulls_first
+        and result.order().puts_before(a, :null) != nulls_first
+        and result.order().puts_before(a, b)
+          == if descending { fields.is_less(b, a) } else { fields.is_less(a, b) }
+    }
+  }
+
+  Part { ..self, descending, nulls_moved: nulls_first != descending }
 }
 
 // They hold the same values, perhaps in different orders.

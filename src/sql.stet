@@ -6,7 +6,8 @@
 //   ALTER TABLE [ONLY] table ADD CONSTRAINT name {UNIQUE | PRIMARY KEY} (key, ...)
 //     [INCLUDE (column, ...)] [WITH (...)] [PRIORITY n];
 //
-// Each key is a column or lower(column), and then perhaps ASC or DESC.
+// Each key is a column or lower(column), then perhaps ASC or DESC, and then perhaps NULLS FIRST or
+// NULLS LAST.
 import scan { Scanner }
 import ./fields
 import ./filter { Bound, Choices, Clause, Condition, Test }
@@ -169,13 +170,25 @@ fn Parser.parts(edit self, table: Definition, taken: [Part], is_key: Bool) -> Li
       fail @scanner.error_at(start, "the index already has {table.name_of(part)}")
     }
 
-    descending = is_key and not @eat_keyword("ASC") and @eat_keyword("DESC")
-    parts.push(Part { ..part, descending })
+    parts.push(if is_key { @order_of(part) } else { part })
     if not @scanner.eat_token(",") { break }
   }
 
   @scanner.expect_token(")")
   parts
+}
+
+// Reads the words that may end a part of a key.
+fn Parser.order_of(edit self, part: Part) -> Part {
+  descending = not @eat_keyword("ASC") and @eat_keyword("DESC")
+  if not @eat_keyword("NULLS") { return part.ordered(descending, nulls_first: descending) }
+  start = @next_offset()
+  nulls_first = @eat_keyword("FIRST")
+  if not (nulls_first or @eat_keyword("LAST")) {
+    fail @scanner.error_at(start, "expected FIRST or LAST")
+  }
+
+  part.ordered(descending, nulls_first)
 }
 
 fn Parser.integer(edit self) -> Int {

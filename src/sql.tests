@@ -122,7 +122,6 @@ test "what PostgreSQL has beyond that is refused" {
     `CREATE INDEX i ON t (lower(s), lower(s) DESC)`,
     `CREATE INDEX i ON t (a) INCLUDE (lower(s))`,
     `CREATE INDEX i ON t (a) WHERE lower(s) = 'x'`,
-    `CREATE INDEX i ON t (a DESC NULLS LAST)`,
     `CREATE INDEX i ON t (s COLLATE "C")`,
     `CREATE INDEX i ON t (s text_pattern_ops)`,
     `CREATE UNIQUE INDEX i ON t (a) NULLS NOT DISTINCT`,
@@ -165,6 +164,49 @@ test "nor do casts, needless parentheses or the spelling of a list" {
   )
 
   expect index_on_t(dumped) == index_on_t(plain)
+}
+
+test "only nulls at the other end make another definition" {
+  (part, direction) = (each("a", "lower(s)"), each("", "ASC", "DESC"))
+  (usual, other) = if direction == "DESC" { ("FIRST", "last") } else { ("last", "FIRST") }
+  plain = index_on_t("({part} {direction}, b)")
+  expect index_on_t("({part} {direction} NULLS {usual}, b)") == plain
+  expect index_on_t("({part} {direction} nulls {other}, b)").key
+    == [Part { ..plain.key[0], nulls_moved: true }, plain.key[1], schema.row_number]
+}
+
+test "NULLS is a mistake anywhere but at the end of a key's part" {
+  clauses = each(
+    "(a NULLS FIRST DESC)",
+    "(a NULLS LAST ASC)",
+    "(a NULLS)",
+    "(a FIRST)",
+    "(a DESC LAST)",
+    "(a NULLS FIRST LAST)",
+    "(a NULLS FIRST NULLS FIRST)",
+    `(a NULLS "first")`,
+    "(a NULLS NOT DISTINCT)",
+    "(a, a NULLS FIRST)",
+    "((a NULLS FIRST))",
+    "(lower(s NULLS FIRST))",
+    "(a) NULLS FIRST",
+    "(a) INCLUDE (b NULLS LAST)",
+  )
+
+  expect mistake("CREATE INDEX i ON t {clauses}") != "none"
+  expect mistake("ALTER TABLE t ADD CONSTRAINT i UNIQUE {clauses}") != "none"
+}
+
+test "a column may be called nulls, first or last" {
+  columns = ["nulls", "first", "last"].map(name => schema.Column { name, kind: :int })
+  table = schema.table_definition("t", columns)
+  text = "CREATE INDEX i ON t (nulls nulls first, first) INCLUDE (last)"
+  expect parse(text, [table])[0].definition.parts() == [
+    Part { column: 1, nulls_moved: true },
+    Part { column: 2 },
+    schema.row_number,
+    Part { column: 3 },
+  ]
 }
 
 test "any other cast, list or condition is refused" {
