@@ -110,7 +110,7 @@ test "a failed uniqueness check costs only its own index" with scenarios {
 }
 
 test "keys with a null in them never clash" with scenarios {
-  direction = each("ASC", "DESC")
+  direction = each("ASC", "DESC", "NULLS FIRST", "DESC NULLS LAST")
   with_orders_as(each(Form.all), () => {
     _ = output_of("db load t -", "a,b\nx,\nx,\n,\"\"\n,\"\"\nx,\"\"\n")
     _ = output_of("db build -", "CREATE UNIQUE INDEX i ON t (a {direction}, b {direction})")

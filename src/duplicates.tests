@@ -75,7 +75,7 @@ test "a lone duplicate is found wherever it is, and no other row is taken for on
 
 test "a primary key names its lowest row with a null, wherever a duplicate is" with scenarios {
   set_time_limit(120s)
-  (storage, direction) = (each(Storage.all), each("ASC", "DESC"))
+  (storage, direction) = (each(Storage.all), each("ASC", "DESC", "NULLS FIRST", "DESC NULLS LAST"))
   key = "(g {direction}, k {direction})"
   feeder = each("", "CREATE INDEX feeder ON t {key}", "CREATE INDEX feeder ON t (k DESC, g)")
   ints = if storage is :offset | :uncoded { "g,k" } else { "g" }

@@ -47,7 +47,22 @@ data Condition { column: Int, operator: Operator, value: Int, other_value: Int }
 
 type Filter = condition(Condition) | both(Filter, Filter) | either(Filter, Filter)
 
-data Key { column: Int, descending: Bool, lowered: Bool }
+table Nulls | words: Str {
+  unsaid    | ""
+  first     | "NULLS FIRST"
+  last      | "NULLS LAST"
+}
+
+data Key { column: Int, descending: Bool, lowered: Bool, nulls: Nulls = :unsaid }
+
+// Rows with a lower rank come first.
+fn Key.rank(self, row: Row) -> Int {
+  if @cell(row) is some(value) {
+    return if @descending { -value } else { value }
+  }
+
+  if @nulls is :first or (@nulls is :unsaid and @descending) { -99 } else { 99 }
+}
 
 fn Key.cell(self, row: Row) -> Int? {
   value = try row[@column]
@@ -56,7 +71,8 @@ fn Key.cell(self, row: Row) -> Int? {
 
 fn Key.sql(self) -> Text {
   name = names[@column]
-  "{if @lowered { "lower({name})" } else { name }} {if @descending { "DESC" } else { "ASC" }}"
+  direction: Str = if @descending { "DESC" } else { "ASC" }
+  "{if @lowered { "lower({name})" } else { name }} {direction} {@nulls.words}"
 }
 
 data Index {
@@ -90,7 +106,8 @@ fn random_filter(edit rng: Rng, columns: [Int], depth: Int) -> Filter {
   })
 }
 
-fn random_index(edit rng: Rng, name: Str, other_text: Int) -> Index {
+// Most keys put a column's nulls in the same place, so that they can reuse each other's order.
+fn random_index(edit rng: Rng, name: Str, other_text: Int, usual_nulls: [Nulls]) -> Index {
   var columns: List<Int> = [2, 0, 1, other_text]
   rng.shuffle(edit columns[rng.below(4)..])
   key_size = 1 + rng.below(3)
@@ -98,6 +115,10 @@ fn random_index(edit rng: Rng, name: Str, other_text: Int) -> Index {
     columns[..key_size].map(column => Key { column, descending: rng.below(6) == 0, lowered: false })
   if other_text == mixed and rng.below(3) > 0 {
     key.insert(rng.below(2), Key { column: mixed, descending: rng.below(4) == 0, lowered: true })
+  }
+
+  for edit part in key {
+    part.nulls = usual_nulls[if rng.below(6) == 0 { rng.below(names.size) } else { part.column }]
   }
 
   conditions = List.filled_by(rng.below(3), _ => random_filter(edit rng, columns, rng.below(4)))
@@ -195,9 +216,7 @@ fn Index.null_row(self, rows: [Row]) -> Int? {
 fn Index.expected_lines(self, rows: [Row]) -> List<Text>? {
   var chosen = List.filled_by(rows.size, i => i)
   chosen.retain(i => @conditions.all(condition => condition.holds(rows[i])))
-  for key in reverse @key {
-    chosen.sort_by(i => (key.cell(rows[i]) else 99) * if key.descending { -1 } else { 1 })
-  }
+  for key in reverse @key { chosen.sort_by(i => key.rank(rows[i])) }
 
   keys = chosen.map(i => @key.map(key => key.cell(rows[i])))
   whole_keys = keys.filter(key => key.all(cell => cell is not none))
@@ -239,13 +258,16 @@ test "every index matches the model, and they finish in order of priority" (seed
     row => List.filled_by(row.size, column => as_csv(column, row[column])).join(",") + "\n"
   )
   other_text = 3 + rng.below(4)
+  usual_nulls = names.map(_ => Nulls.all[rng.below(Nulls.all.size)])
   with_empty_machine(() => {
     _ = output_of("db load rows - --int a,b", "{names.join(",")}\n{lines.join("")}")
 
     // The second batch finds the indexes of the first already there.
     for batch in ["first", "second"] {
-      indexes =
-        List.filled_by(1 + rng.below(8), i => random_index(edit rng, "{batch}_{i}", other_text))
+      indexes = List.filled_by(
+        1 + rng.below(8),
+        i => random_index(edit rng, "{batch}_{i}", other_text, usual_nulls),
+      )
       memory = [0, 300, 2000, 1 << 20][rng.below(4)]
       temp = [0, 200, 1000, 1 << 20][rng.below(4)]
       check_batch(rows, indexes, "--memory {memory}B --temp-limit {temp}B")

@@ -34,6 +34,8 @@ TEXTS = {
     "word": lambda row: f"{'wW'[row % 2]}{int(rng.paretovariate(0.3)) % 100_000}",
 }
 COLUMNS = INTS | TEXTS
+SPELLED_OUT = {"": " NULLS LAST", " DESC": " DESC NULLS FIRST"}  # SQLite's defaults are the opposite.
+MOVED = [" NULLS FIRST", " DESC NULLS LAST"]
 ROWS = [[make(row) for make in COLUMNS.values()] for row in range(ROW_COUNT)]
 
 
@@ -62,10 +64,14 @@ def random_filter(depth):
     return "(" + "".join(term + rng.choice([" OR ", " OR ", " AND "]) for term in terms[1:]) + terms[0] + ")"
 
 
+def direction():
+    return " DESC" * (rng.random() < 0.3)
+
+
 def family_with_or():
     """Yields an index with an OR and all the columns that it tests, and then some that it can feed."""
-    lowered = [(f"lower({rng.choice(list(TEXTS))})", rng.random() < 0.3)] * rng.randrange(2)
-    key = lowered + [(rng.choice(list(COLUMNS)), rng.random() < 0.3)]
+    lowered = [(f"lower({rng.choice(list(TEXTS))})", direction())] * rng.randrange(2)
+    key = lowered + [(rng.choice(list(COLUMNS)), direction())]
     p, q = random_filter(2), random_filter(1)
     yield key, [column for column in COLUMNS if f"{column} " in p + q and column != key[-1][0]], f"{p} OR {q}"
     yield key[:1], [], p
@@ -74,14 +80,22 @@ def family_with_or():
 
 def random_family():
     """Yields a wide index, and then some that it can feed."""
-    columns = [(column, rng.random() < 0.3) for column in rng.sample(list(COLUMNS), 3)]
+    columns = [(column, direction()) for column in rng.sample(list(COLUMNS), 3)]
     yield columns[:2], [columns[2][0]], None
     yield [columns[0], columns[2]], [], None
     yield columns[: rng.randrange(1, 3)], [], sometimes(0.6, random_condition(), None)
 
 
+def family_with_moved_nulls(column):
+    """Yields an index whose nulls are moved, and then some that it can feed, with theirs anywhere."""
+    first, other = (column, rng.choice(MOVED)), rng.choice(["skewed", "rare"] if column == "stamp" else ["stamp"])
+    yield [first, (other, rng.choice(MOVED))], ["few"], None
+    yield [first, ("few", "")], [], f"{column} IS NULL OR {other} IS NULL"
+    yield [(other, rng.choice(MOVED)), (column, direction())], [], f"{column} IS NOT NULL"
+
+
 def statement(number, key, included, condition):
-    parts = ", ".join(column + " DESC" * descending for column, descending in key)
+    parts = ", ".join(column + order for column, order in key)
     text = f"CREATE INDEX i{number} ON t ({parts})"
     text += f" INCLUDE ({', '.join(included)})" if included else ""
     return text + (f" WHERE {condition};" if condition else ";")
@@ -89,7 +103,7 @@ def statement(number, key, included, condition):
 
 def query(key, included, condition):
     shown = ", ".join([column for column, _ in key] + ["rowid"] + included)
-    order = ", ".join(column + (" DESC NULLS FIRST" if down else " NULLS LAST") for column, down in key)
+    order = ", ".join(column + SPELLED_OUT.get(order, order) for column, order in key)
     return f"SELECT {shown} FROM t WHERE {condition or 1} ORDER BY {order}, rowid"
 
 
@@ -105,15 +119,23 @@ reference.executemany(f"INSERT INTO t VALUES ({', '.join('?' * len(COLUMNS))})",
 
 indexes = [index for _ in range(8) for index in random_family()]
 indexes += [index for _ in range(4) for index in family_with_or()]
+indexes += [index for column in ["skewed", "extreme", "rare", "stamp"] for index in family_with_moved_nulls(column)]
 batch = "\n".join(statement(number, *index) for number, index in enumerate(indexes))
 run("unusual", "build", "-", text=batch)
 for number, index in enumerate(indexes):
     expected = [as_csv(row) for row in reference.execute(query(*index))]
     assert run("unusual", "read", f"i{number}").splitlines()[1:] == expected, statement(number, *index)
 
+    # A key is found in whichever block it's in, even if it's null.
+    if index[0][0][1] in MOVED and expected:
+        for line in [expected[0], rng.choice(expected), expected[-1]]:
+            value = line.split(",")[0]
+            found = run("unusual", "read", f"i{number}", f"--key={value}").splitlines()[1:]
+            assert found == [each for each in expected if each.startswith(value + ",")], (number, value)
+
 # Each set of options, and what a build says when it has been held to them.
 for options, sign in [
-    (["--direct"], "in 36 scans"),
+    (["--direct"], "in 48 scans"),
     (["--memory", "1M"], "of temporary space"),
     (["--memory", "1M", "--temp-limit", "500K"], "scanning again"),
 ]:
