@@ -37,6 +37,9 @@ pub const second_format = embed "../test/second_format/"
 // These are from the last one that had no OR.
 pub const third_format = embed "../test/third_format/"
 
+// These are from the last one that couldn't move a key's nulls.
+pub const fourth_format = embed "../test/fourth_format/"
+
 // How a table is stored, with options that leave too little room to sort the orders in.
 pub table Form | little_memory: Str {
   plain        | "--memory 100B"

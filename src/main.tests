@@ -1,6 +1,7 @@
 import server/scenarios { CommandResult, check_all_or_nothing, check_concurrent, run_command }
 import ./commands {
-  first_format, output_of, refusal, second_format, third_format, with_empty_machine, with_orders,
+  first_format, fourth_format, output_of, refusal, second_format, third_format, with_empty_machine,
+  with_orders,
 }
 
 test "a table reads back with its rows numbered" with scenarios {
@@ -175,6 +176,35 @@ test "so can those from before OR, and an index that was kept then is published"
     expect output.starts_with("published partial: 3 entries\nscan index partial\n")
     expect output_of("old read fewer") == "id,#row\n5,5\n1,1\n"
     expect output_of("old verify") == "ok orders\nok fewer\nok partial\n"
+  })
+}
+
+test "so can those from before NULLS, which have their nulls where they always were"
+    with scenarios {
+  with_empty_machine(() => {
+    for (name, contents) in fourth_format { scenarios.write_file("old/{name}", contents) }
+    output = output_of(
+      "old build -",
+      """
+        CREATE INDEX coded ON orders (total DESC NULLS FIRST, customer NULLS LAST);
+        CREATE INDEX plain ON orders (lower(customer), total DESC);
+        CREATE INDEX from_coded ON orders (total DESC, customer NULLS FIRST);
+        CREATE INDEX from_plain ON orders (lower(customer), total DESC NULLS LAST);
+        """,
+    )
+    expect output.contains("scan index coded\n  for from_coded: sort within each (total)\n")
+    expect output.contains(
+      "scan index plain\n  for from_plain: sort within each (lower(customer))\n"
+    )
+    expect output.contains("built 2 indexes")
+    for name in ["coded", "from_coded"] {
+      expect output_of("old read {name}")
+        == "total,customer,#row\n,ann,3\n30,ann,1\n20,,4\n10,bo,2\n10,bo,5\n"
+    }
+
+    (header, rest) = ("lower(customer),total,#row\n", "bo,10,2\nbo,10,5\n,20,4\n")
+    expect output_of("old read plain") == "{header}ann,,3\nann,30,1\n{rest}"
+    expect output_of("old read from_plain") == "{header}ann,30,1\nann,,3\n{rest}"
   })
 }
 
