@@ -166,13 +166,26 @@ fn checks_for(stored: [Part], clauses: [Clause]) -> List<Check>? {
   }
 
   var checks = List<Check>()
-  for clause in clauses {
+  for i, clause in clauses {
+    invariant checks.size == i and every k, check in checks {
+      every row: [List<u8>] { check.is_met_by(row) == meets(row, clauses[k]) }
+    }
+
     checks.push(match clause {
       :single(condition) =>
         :single(try pick_for(stored, Part { column: condition.column }), condition)
       :any_of(branches) => {
         var checked = List<List<Check>>()
-        for branch in branches { checked.push(try checks_for(stored, branch)) }
+        for done, branch in branches {
+          invariant checked.size == done and every k, made in checked {
+            every row: [List<u8>] {
+              meets_all(row, branches[k]) == every check in made { check.is_met_by(row) }
+            }
+          }
+
+          checked.push(try checks_for(stored, branch))
+        }
+
         :any_of(checked)
       }
     })

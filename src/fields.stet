@@ -70,12 +70,14 @@ pub proof fn sort_as_values_do(a: Value, b: Value, order: Order, after_a: [u8], 
   require order.puts_before(a, b)
   claim stored_as(a, order) + after_a < stored_as(b, order) + after_b
 
+  if is_less(a, b) { fields_part(a, b) } else { fields_part(b, a) }
+  if is_less(a, b) { raised_fields_part(a, b) } else { raised_fields_part(b, a) }
+  unflipped = Order { ..order, descending: false }
+  (x, y) = (stored_as(a, unflipped), stored_as(b, unflipped))
   if order.descending {
-    fields_part(b, a)
-    parting_decides(field_of(b), field_of(a), after_b, after_a)
+    parting_decides(y, x, after_b, after_a)
   } else {
-    fields_part(a, b)
-    parting_decides(field_of(a), field_of(b), after_a, after_b)
+    parting_decides(x, y, after_a, after_b)
   }
 }
 

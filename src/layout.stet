@@ -71,6 +71,27 @@ pub fn Field.put(self, words: [u64], dictionary: Dictionary, edit out: List<u8>)
   @coding.put_field(lanes[..@lanes.size], dictionary, edit out)
 }
 
+// A null is stored at the end that its part says, and the other codes in its direction.
+pub proof fn codes_sort_in_order(field: Field, lane: Lane, a: u64, b: u64) {
+  spec low = field.code_at(lane, a)
+  spec high = field.code_at(lane, b)
+
+  require field.coding is not :uncoded, low < high <= field.coding.top() <= low_bits(lane.width)
+
+  claim lane.of(a) != lane.of(b)
+  claim (lane.of(b) < lane.of(a))
+    == if field.coding.is_null_code(high) {
+      field.part.order().has_nulls_first()
+    } else {
+      field.part.descending
+    }
+
+  lane_wraps(lane, a, field.origin())
+  lane_wraps(lane, b, field.origin())
+  lane_wraps(lane, ~a, field.origin())
+  lane_wraps(lane, ~b, field.origin())
+}
+
 pub data Layout { fields: List<Field>, plane_count: Size }
 
 pub spec fn Layout.lanes(self) -> [Lane] { @fields.flat_map(field => field.lanes) }

@@ -39,6 +39,7 @@ pub fn is_in(ranges: [Range], code: u64) -> Bool {
 }
 
 pub fn passing(test: Test, field: Field, dictionary: Dictionary) -> List<Range> {
+  require field.origin() <= low_bits(field.lanes[0].width)
   claim are_in_order(result) and are_exact(result, test, field, dictionary)
 
   if field.coding is :ranked(ranking) and ranking.count == 0 { return [] }

@@ -29,6 +29,7 @@ const max_compared_range_count = 8
 type Check { field: Field, test: Test, ranges: List<Range>?, dictionary: ProofOnly<Dictionary> }
   claim if @ranges is some(ranges) {
     @field.lanes.size == 1
+      and @field.origin() <= low_bits(@field.lanes[0].width)
       and are_in_order(ranges)
       and are_exact(ranges, @test, @field, @dictionary)
   }
@@ -135,7 +136,18 @@ fn moves_for(picks: [Pick], source: Layout, target: Layout) -> List<Move> {
 }
 
 fn Move.new(source: Field, from: Lane, target: Field, to: Lane) -> Move {
-  claim result.from == from and result.to == to and result.keeps_codes(source, target)
+  claim result.from == from and result.to == to
+  claim every word: u64, made: u64 { result.keeps_code(source, target, word, made) } by {
+    flips_in_lane(from, word)
+    flips_in_lane(from, ~word)
+    flips_in_lane(to, made)
+    step_changes_origin(
+      from,
+      from.of(if source.part.descending { ~word } else { word }),
+      source.origin(),
+      target.origin(),
+    )
+  }
 
   // What's added before the target's flip is taken away after it.
   step = source.origin() -% target.origin()
@@ -148,17 +160,15 @@ fn Move.new(source: Field, from: Lane, target: Field, to: Lane) -> Move {
 }
 
 // What it makes has the same code in the target's order as it had in the source's.
-spec fn Move.keeps_codes(self, source: Field, target: Field) -> Bool {
-  every word: u64, made: u64 {
-    if @to.of(made) == @number(word) { target.code_at(@to, made) == source.code_at(@from, word) }
-  }
+spec fn Move.keeps_code(self, source: Field, target: Field, word: u64, made: u64) -> Bool {
+  @to.of(made) != @number(word) or target.code_at(@to, made) == source.code_at(@from, word)
 }
 
 spec fn is_picked(move: Move, picks: [Pick], source: Layout, target: Layout) -> Bool {
   any i, field in target.fields {
     picks.get(i) is some(pick)
       and source.fields.get(pick.position) is some(picked)
-      and move.keeps_codes(picked, field)
+      and (every word: u64, made: u64 { move.keeps_code(picked, field, word, made) })
       and any k, to in field.lanes { move.to == to and picked.lanes.get(k) == move.from }
   }
 }
@@ -349,20 +359,22 @@ inline fn Recipe.add_chosen(
 data Mover { down: Shift, mask: u64, flipped: u64, step: u64, up: Shift }
 
 inline fn Move.mover(self) -> Mover {
-  claim every word: u64 { result.moved(word) == @moved(word) } by { flips_in_lane(@from, word) }
+  claim every word: u64 { result.moved(word) == @moved(word) } by {
+    high_bits_are_lost(@from, (if @flip { ~word } else { word }) >> @from.shift, @step)
+  }
 
   mask = low_bits(@from.width)
   Mover {
     down: @from.shift,
     mask,
-    flipped: if @flip { mask } else { 0 },
+    flipped: if @flip { u64.max_value() } else { 0 },
     step: @step,
     up: @to.shift,
   }
 }
 
 inline fn Mover.moved(self, word: u64) -> u64 {
-  ((((word >> @down) ^ @flipped) +% @step) & @mask) <<% @up
+  ((((word ^ @flipped) >> @down) +% @step) & @mask) <<% @up
 }
 
 simd fn push_all(move: Move, from: [u64], edit to: List<u64>) {

@@ -53,6 +53,19 @@ proof fn fields_part(a: Value, b: Value) {
   }
 }
 
+// Only null's first byte wraps around.
+proof fn raised_fields_part(a: Value, b: Value) {
+  require is_less(a, b)
+
+  spec low = raised(field_of(a))
+  spec high = raised(field_of(b))
+  claim if b is :null { parts_below(high, low) } else { parts_below(low, high) }
+
+  fields_part(a, b)
+  shape_of(a, ascending)
+  shape_of(b, ascending)
+}
+
 proof fn is_low(text: [u8]) {
   require is_utf8(text)
   decreases text.size
@@ -110,9 +123,10 @@ proof fn ints_part(low: Int, high: Int) {
 proof fn shape_of(value: Value, order: Order) {
   spec field = stored_as(value, order)
   spec mask = u8(if order.descending { 0xff } else { 0 })
-  claim field.size > 0 and (field[0] ^ mask == null_tag) == (value is :null)
-  claim if value is :int(number) { field[0] ^ mask == int_tag(number) }
-  claim if value is :text(_) {
+  claim field.size > 0 and (order.tag_of(field[0]) == null_tag) == (value is :null)
+  claim if value is :int(number) { order.tag_of(field[0]) == int_tag(number) }
+  claim if value is :text(_) { (order.tag_of(field[0]) == 0) == (field.size == 1) }
+  claim if value is :text(_) and field.size > 1 {
     every i, byte in field { (byte == mask) == (i == field.size - 1) }
   }
 

@@ -61,3 +61,12 @@ proof fn lane_decides(lane: Lane, a: u64, b: u64) {
 proof fn same_in_lane(lane: Lane, a: u64, b: u64, shift: Shift) {
   claim if lane.shift >= shift and a >> shift == b >> shift { lane.of(a) == lane.of(b) } by bits
 }
+
+pub proof fn lane_wraps(lane: Lane, word: u64, step: u64) {
+  require step <= low_bits(lane.width)
+
+  spec total = lane.of(word) + step
+  claim lane.of(~word) + lane.of(word) == (1 << lane.width) - 1 by bits
+  claim lane.sum(lane.of(word), step)
+    == if total < 1 << lane.width { total } else { total - (1 << lane.width) } by bits
+}

@@ -11,15 +11,27 @@ proof fn ranges_agree(check: Check, words: [u64]) {
 
   if check.ranges is none { return }
   lane = check.field.lanes[0]
-  lane_flips(lane, words.get(lane.plane) else 0)
-}
-
-proof fn lane_flips(lane: Lane, word: u64) {
-  claim lane.of(~word) + lane.of(word) == (1 << lane.width) - 1 by bits
+  word = words.get(lane.plane) else 0
+  layout.lane_wraps(lane, word, check.field.origin())
+  layout.lane_wraps(lane, ~word, check.field.origin())
 }
 
 proof fn flips_in_lane(lane: Lane, word: u64) {
   claim lane.of(word) ^ low_bits(lane.width) == lane.of(~word) by bits
+}
+
+proof fn high_bits_are_lost(lane: Lane, word: u64, step: u64) {
+  claim lane.sum(word & low_bits(lane.width), step) == lane.sum(word, step) by bits
+}
+
+// `number` is the source's, as it is before any flip.
+proof fn step_changes_origin(lane: Lane, number: u64, from: u64, to: u64) {
+  spec mask = low_bits(lane.width)
+  claim lane.sum(lane.sum(number, from -% to), to) == lane.sum(number, from) by { cases lane.width }
+  claim lane.sum(lane.sum(number ^ mask, 0 -% (from -% to)) ^ mask, to)
+      == lane.sum(number, from) by {
+    cases lane.width
+  }
 }
 
 proof fn lane_takes(lane: Lane, word: u64, code: u64) {
