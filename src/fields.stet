@@ -181,8 +181,6 @@ pub spec fn lowered(value: Value) -> Value {
 pub fn lower(edit field: [u8]) {
   claim every value: Value {
     if is_of(value, :text) and old field == field_of(value) { field == field_of(lowered(value)) }
-  } by {
-    lowers_bytewise(value)
   }
 
   for edit byte in field { byte = (byte -% 1).lower_ascii() +% 1 }

@@ -139,8 +139,6 @@ fn Move.new(source: Field, from: Lane, target: Field, to: Lane) -> Move {
   claim result.from == from and result.to == to
   claim every word: u64, made: u64 { result.keeps_code(source, target, word, made) } by {
     flips_in_lane(from, word)
-    flips_in_lane(from, ~word)
-    flips_in_lane(to, made)
     step_changes_origin(
       from,
       from.of(if source.part.descending { ~word } else { word }),

@@ -133,9 +133,3 @@ proof fn shape_of(value: Value, order: Order) {
   if value is :int(number) { size_bounds(number) }
   if value is :text(text) { is_low(text.bytes) }
 }
-
-spec fn lowered_bytes(field: [u8]) -> [u8] { field.map(byte => (byte -% 1).lower_ascii() +% 1) }
-
-proof fn lowers_bytewise(value: Value) {
-  claim if is_of(value, :text) { lowered_bytes(field_of(value)) == field_of(lowered(value)) }
-}

@@ -27,11 +27,8 @@ proof fn high_bits_are_lost(lane: Lane, word: u64, step: u64) {
 // `number` is the source's, as it is before any flip.
 proof fn step_changes_origin(lane: Lane, number: u64, from: u64, to: u64) {
   spec mask = low_bits(lane.width)
-  claim lane.sum(lane.sum(number, from -% to), to) == lane.sum(number, from) by { cases lane.width }
-  claim lane.sum(lane.sum(number ^ mask, 0 -% (from -% to)) ^ mask, to)
-      == lane.sum(number, from) by {
-    cases lane.width
-  }
+  claim lane.sum(lane.sum(number, from -% to), to) == lane.sum(number, from)
+  claim lane.sum(lane.sum(number ^ mask, 0 -% (from -% to)) ^ mask, to) == lane.sum(number, from)
 }
 
 proof fn lane_takes(lane: Lane, word: u64, code: u64) {
