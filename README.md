@@ -90,9 +90,12 @@ Indexes with a higher priority are published first, and the default is 1. A name
 a table may have `public.` before it, and `WITH (…)` is ignored. A primary key is a unique index that also
 fails on a null. That failure names the lowest such row, in preference to any duplicate.
 
-A key is a column or `lower(column)`, and then perhaps ASC or DESC. `lower` takes text, and changes only A
-to Z. Order, uniqueness and `read` go by the lowered value, and `--key` is taken as typed. Such an index is
-plain (see below), so one on 5 million e-mail addresses takes about 1.5 s.
+A key is a column or `lower(column)`, then perhaps ASC or DESC, and then perhaps `NULLS FIRST` or
+`NULLS LAST`, as in `(shipped DESC NULLS LAST)`. Without those words, nulls come last with ASC and first
+with DESC. An index can feed one that has its nulls at the other end, but that part has to be sorted again.
+
+`lower` takes text, and changes only A to Z. Order, uniqueness and `read` go by the lowered value, and `--key`
+is taken as typed. Such an index is plain (see below), so one on 5 million e-mail addresses takes about 1.5 s.
 
 A filter joins conditions by AND, OR and parentheses, and AND binds tighter. A condition compares a column
 with an integer or a `'text'`, by `=`, `<>`, `<`, `<=`, `>`, `>=`, `IN (…)` or `NOT IN (…)`, or is
@@ -105,7 +108,8 @@ with an integer or a `'text'`, by `=`, `<>`, `<`, `<=`, `>`, `>=`, `IN (…)` or
 | `::date` | a quoted value, which is compared as text |
 | `::integer`, `::bigint` | an integer, even a quoted one |
 
-Quotes, casts, needless parentheses and the two spellings of a list don't make another definition.
+Quotes, casts, needless parentheses, the two spellings of a list and a NULLS that only spells out the default
+don't make another definition.
 
 ## Dumps
 
@@ -154,11 +158,12 @@ to each row is only tested.
 
 ### 1. An index has exactly the entries of a direct build, in order
 Proved:
-- Plain fields sort as their values do, in both directions, and so do entries made of them.
+- Plain fields sort as their values do, in both directions and with nulls at either end, and so do entries
+  made of them.
 - The codes of an int column stand for its values in order, as do those of texts that are spelled in
   up to eight bytes. An index's lanes don't overlap, and its entries sort as their lanes do.
-- The right column of the source is chosen for each field. A coded field is copied unchanged, but for
-  its direction. A lowered field is never used for the column itself, or to test a condition.
+- The right column of the source is chosen for each field. A coded field keeps its code, whatever its
+  direction and wherever its nulls go. A lowered field is never used for the column itself, or to test a condition.
 - Lowering a plain field gives the field of the lowered text.
 - If the start of a key is treated as sorted already, the source really has it in that order.
 - Packed numbers read back.
@@ -264,11 +269,20 @@ Only tested: finding the statements, passing over data, quotes and comments, ref
 that can't be built, leaving out what's already built, and what's printed. The dumps in the tests are
 written by hand, in pg_dump's style.
 
+### 11. An index's nulls are where its statement puts them
+Proved:
+- Given a direction and an end for its nulls, a part of a key has nulls at that end, and the other values in
+  that direction. Plain entries sort in that order, and a source's order is reused only where it agrees (rule 1).
+- If a column's codes fit their lane, null's code is stored at that end too, and the others in that direction.
+
+Only tested: that the words are parsed as that direction and end, that codes fit their lanes, the order of
+texts that are spelled in more than eight bytes, and `--key`.
+
 ### The tests
 - Generated tables, batches and limits are compared with a plain model, and generated CSV with a loader
   that parses a row at a time.
-- The forty examples, generated indexes on a skewed table (some with OR and `lower`), shared scans of a
-  large index and unique indexes that fail are compared with SQLite.
+- The forty examples, generated indexes on a skewed table (some with OR, `lower` and NULLS), shared
+  scans of a large index and unique indexes that fail are compared with SQLite.
 - `test/dumps.py` measures the memory for a gigabyte of dump, and builds the deepest filter that's allowed.
 - Generated batches on skewed tables take no more scans than with `--direct`, and long lists take seconds.
 - Tables, indexes and CSV are replaced or rewritten at each step of a command that reads them.
