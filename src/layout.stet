@@ -27,11 +27,15 @@ pub data Field { part: Part, coding: Coding, lanes: List<Lane> }
 // The code that's stored as 0, before any flip. A spelled null has every bit set in all its lanes,
 // and no text has in any, so this serves for each lane.
 pub fn Field.origin(self) -> u64 {
+  claim result == @lowest_code()
+
   if @part.nulls_moved { @coding.null_code() else 0 } else { 0 }
 }
 
 // Returns the code that a word has in one of the field's lanes.
 pub inline fn Field.code_at(self, lane: Lane, word: u64) -> u64 {
+  claim result == @code_in_lane(lane, word)
+
   lane.sum(lane.of(if @part.descending { ~word } else { word }), @origin())
 }
 
@@ -44,16 +48,25 @@ pub fn Field.is_null(self, words: [u64]) -> Bool {
   @first_lane(words) == @coding.null_code()
 }
 
+// What `origin` says. If the column has a null, that has the highest code.
+pub spec fn Field.lowest_code(self) -> u64 {
+  if @part.nulls_moved and @coding.is_null_code(@coding.top()) { u64(@coding.top()) } else { 0 }
+}
+
+pub spec fn Field.code_in_lane(self, lane: Lane, word: u64) -> u64 {
+  lane.sum(if @part.descending { lane.of(~word) } else { lane.of(word) }, @lowest_code())
+}
+
 // What a field of one lane holds for a code.
 pub spec fn Field.stored(self, code: u64) -> Int {
   lane = @lanes.first() else return code
-  number = code - @origin() + if code < @origin() { 1 << lane.width } else { 0 }
+  number = code - @lowest_code() + if code < @lowest_code() { 1 << lane.width } else { 0 }
   if @part.descending { (1 << lane.width) - 1 - number } else { number }
 }
 
 // The code of an entry's value, whatever the field's order.
 pub spec fn Field.code_in(self, words: [u64]) -> [u64] {
-  @lanes.map(lane => @code_at(lane, words.get(lane.plane) else 0))
+  @lanes.map(lane => @code_in_lane(lane, words.get(lane.plane) else 0))
 }
 
 // A null has the highest code, which its first lane shows.
@@ -73,10 +86,10 @@ pub fn Field.put(self, words: [u64], dictionary: Dictionary, edit out: List<u8>)
 
 // A null is stored at the end that its part says, and the other codes in its direction.
 pub proof fn codes_sort_in_order(field: Field, lane: Lane, a: u64, b: u64) {
-  spec low = field.code_at(lane, a)
-  spec high = field.code_at(lane, b)
+  spec low = field.code_in_lane(lane, a)
+  spec high = field.code_in_lane(lane, b)
 
-  require field.coding is not :uncoded, low < high <= field.coding.top() <= low_bits(lane.width)
+  require low < high <= field.coding.top() <= low_bits(lane.width)
 
   claim lane.of(a) != lane.of(b)
   claim (lane.of(b) < lane.of(a))
@@ -86,10 +99,10 @@ pub proof fn codes_sort_in_order(field: Field, lane: Lane, a: u64, b: u64) {
       field.part.descending
     }
 
-  lane_wraps(lane, a, field.origin())
-  lane_wraps(lane, b, field.origin())
-  lane_wraps(lane, ~a, field.origin())
-  lane_wraps(lane, ~b, field.origin())
+  lane_wraps(lane, a, field.lowest_code())
+  lane_wraps(lane, b, field.lowest_code())
+  lane_wraps(lane, ~a, field.lowest_code())
+  lane_wraps(lane, ~b, field.lowest_code())
 }
 
 pub data Layout { fields: List<Field>, plane_count: Size }

@@ -29,7 +29,7 @@ const max_compared_range_count = 8
 type Check { field: Field, test: Test, ranges: List<Range>?, dictionary: ProofOnly<Dictionary> }
   claim if @ranges is some(ranges) {
     @field.lanes.size == 1
-      and @field.origin() <= low_bits(@field.lanes[0].width)
+      and @field.lowest_code() <= low_bits(@field.lanes[0].width)
       and are_in_order(ranges)
       and are_exact(ranges, @test, @field, @dictionary)
   }
@@ -159,7 +159,8 @@ fn Move.new(source: Field, from: Lane, target: Field, to: Lane) -> Move {
 
 // What it makes has the same code in the target's order as it had in the source's.
 spec fn Move.keeps_code(self, source: Field, target: Field, word: u64, made: u64) -> Bool {
-  @to.of(made) != @number(word) or target.code_at(@to, made) == source.code_at(@from, word)
+  @to.of(made) != @number(word)
+    or target.code_in_lane(@to, made) == source.code_in_lane(@from, word)
 }
 
 spec fn is_picked(move: Move, picks: [Pick], source: Layout, target: Layout) -> Bool {

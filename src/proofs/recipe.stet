@@ -12,8 +12,8 @@ proof fn ranges_agree(check: Check, words: [u64]) {
   if check.ranges is none { return }
   lane = check.field.lanes[0]
   word = words.get(lane.plane) else 0
-  layout.lane_wraps(lane, word, check.field.origin())
-  layout.lane_wraps(lane, ~word, check.field.origin())
+  layout.lane_wraps(lane, word, check.field.lowest_code())
+  layout.lane_wraps(lane, ~word, check.field.lowest_code())
 }
 
 proof fn flips_in_lane(lane: Lane, word: u64) {
