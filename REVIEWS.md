@@ -45,3 +45,51 @@ had finished indexes kept, `verify` added and a floor put under `--memory`. The 
 - **A plain index with very little room is slow.** On 2 million rows, `--memory 1M --temp-limit 0` took 261
   scans and 31 s, and `--memory 10K` took 16 s and 194 MB, which is over README.md's allowance. With the
   defaults it takes 0.6 s. The alternative is a floor under `--memory`.
+
+## 2027-01-09: a second independent review, after dumps and NULLS
+Tried: about 3,400 generated tables of up to 300,000 rows, each with two batches that mix NULLS, `lower`, OR,
+unique and primary keys, with random limits. Each index, and `--key` on it, was compared with a model that
+shares nothing with the program, and each file with `--direct`'s. Also 164 kills, some with two builds at once
+or with a bit flipped in a kept index, odd and wrongly encoded dumps, a dump of 10,000 indexes on 2,000 tables,
+the longest names, moved nulls on each earlier release's table, and the program piped into itself. None of
+those gave a wrong entry, a lost index or a panic. I didn't try a power cut or a real pg_dump.
+
+### Bugs, worst first
+1. **An index of long texts takes memory in proportion to its size, whatever `--memory` says.** Load `id,body`
+   with `--int id`, where each body is random hex, and build `CREATE INDEX i ON t (id DESC) INCLUDE (body)`.
+   README.md allows twice `--memory` and 60 MB, and 40 more for a dictionary. Each table here is 1 GB of CSV:
+
+   | Rows | Bytes in a body | `--memory` | Allowed, with a dictionary | Took |
+   |-|-|-|-|-|
+   | 50,000 | 20,000 | 256M, the default | 612 MB | 4,213 MB |
+   | 50,000 | 20,000 | 16M | 132 MB | 3,937 MB |
+   | 500,000 | 2,000 | 16M | 132 MB | 280 MB |
+   | 500,000 | 2,000 | 1M | 102 MB | 616 MB |
+   | 2,000,000 | 500 | 1M | 102 MB | 165 MB |
+
+   So less `--memory` can take more. With the longest bodies, the index's file is 2 GB, and `read i --key 5`
+   takes 1,938 MB to print one entry. `(lower(body))` on 500,000 bodies of 200 to 2,600 bytes took 503 MB at 1M.
+2. **A long OR takes minutes on a plain index, or on a long text.** Load `make_orders.py 5000000` as README.md
+   does, and build `CREATE INDEX i ON orders (lower(email)) WHERE (customer = 17) OR (customer = 4021) OR …`.
+   With 500 random customers it took 28 s, and with 5,000 it took six minutes, on one core. It should take
+   seconds: `customer IN (…)` with 5,000 takes 1.1 s, and the same OR on `(email)` takes 0.6 s. A coded index
+   is slow too if it tests `note`: `(id) WHERE note = '…' OR …` took 18 s with 500 texts, and was stopped after
+   150 s with 5,000, where `note IN (…)` takes 0.2 s.
+
+### For the owner to decide
+Each was tried, and left as it was. README.md or NOTES.md names all but the first two.
+
+- **A dump of several databases is taken for one.** With `\connect shop`, an index on `public.users`,
+  `\connect crm` and another on `public.users`, as pg_dumpall writes, both were built on the one loaded table, with
+  no warning. The alternative is to refuse a dump that has indexes in two databases.
+- **Only `SET search_path` changes a dump's schema.** After `SET SCHEMA 'audit'`, or `set_config` of the search
+  path to `audit`, an index on `users` was built on public's. After `RESET search_path`, one was still skipped.
+  A later `DROP INDEX` or `ALTER INDEX … RENAME` is ignored. These matter only in a dump that's written by hand.
+- **Names that differ only in case are one name.** An index on `public."Users"` was built on `users`, with no
+  warning. Indexes called `"Ix"` and `ix`, which PostgreSQL allows, refused the whole dump.
+- **Any other batch discards the indexes that a kill left finished.** Four were kept, and building one urgent
+  index from another file removed them without a word. That costs only the time to build them again.
+- **An earlier release's table can still be replaced unnoticed.** With `test/first_format_backup`'s table copied
+  over `test/first_format`'s, `verify` said `ok` of everything. A new index on `(customer)` was fed by the old
+  one, and published with `bo` for row 5, where the table has `cy`. The alternative is never to let such a
+  table's earlier indexes feed new ones.
