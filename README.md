@@ -151,47 +151,50 @@ releases can't read the files of this one.
 
 ## What's proved, and what's tested
 
-The rules are those in NOTES.md. Each proof is about one stage of a build. That the stages are rightly
-joined is only tested, and so is all that reads or writes the blocks of a file, or notices that a file
-was replaced. For a plain index, the choice of columns and conditions is proved, but applying that choice
-to each row is only tested.
+The rules are those in NOTES.md. Each proof is about one stage of a build, so no rule is proved from end to
+end. For every rule, these are only tested:
+- that statements and options are read to mean what they say, and that definitions are saved unchanged
+- that the stages are rightly joined
+- reading and writing the blocks of a file, and noticing that a file was replaced
+
+A *coded* index holds a small number, called a code, for each value. A *plain* one holds the value's bytes (see
+"How it works"). An index's *source* is the table or index that it's built from, and its *draft* is its file
+before that's published.
 
 ### 1. An index has exactly the entries of a direct build, in order
 Proved:
-- Plain fields sort as their values do, in both directions and with nulls at either end, and so do entries
-  made of them.
-- The codes of an int column stand for its values in order, as do those of texts that are spelled in
-  up to eight bytes. An index's lanes don't overlap, and its entries sort as their lanes do.
-- The right column of the source is chosen for each field. A coded field keeps its code, whatever its
-  direction and wherever its nulls go. A lowered field is never used for the column itself, or to test a condition.
-- Lowering a plain field gives the field of the lowered text.
+- Plain entries sort as their values do, in both directions and with nulls at either end.
+- The codes of ints are in the order of their values. So are those of texts with no dictionary that have up to
+  eight bytes after the start that they share. Coded entries sort by the numbers that they hold, part by part.
+- The right column of the source is chosen for each part of an index. A code is copied from there unchanged,
+  whatever its direction and wherever its nulls go.
+- `lower` gives the lowered text. That is never used for the column itself, or to test a condition.
 - If the start of a key is treated as sorted already, the source really has it in that order.
-- Packed numbers read back.
-- Neither engine's sort in memory loses or repeats an entry. Entries of one word come out in order, if
-  their ties came in order.
-- A source's stretches have each of its blocks once. Given sorted splitters, each entry is given its
-  bucket, and each bucket is in just one slice.
+- Numbers that are packed for a file unpack to the same numbers.
+- Sorting in memory never loses or repeats an entry. Coded entries of up to 64 bits come out in order, if
+  those with the same key went in by row number.
+- When a coded build divides up its source, each block is in just one piece. When it divides up the entries by
+  ranges of keys, each gets the right range if the ranges are in order, and each range belongs to just one scan.
 
 Checked on every build, which stops with a panic before it would publish the index:
 - Each entry is greater than the last, and there are as many as rows were chosen.
 - The index was offered as many rows as its source has. That isn't checked for a coded index with
   conditions left to test, since it skips the parts of its source that can't match.
 
-Only tested: that a table has the rows of its CSV and each value gets the right code; the order of a
-dictionary and of longer spelled texts; the parcels that buckets are stored in; the merge of runs; where
-groups, stretches and a plain index's further scans begin; and turning entries back into CSV.
+Only tested: that a table has the rows of its CSV and each value gets the right code; the order of other texts'
+codes; making a plain entry from a row; storing and merging entries that wait to be sorted; where a group of
+equal keys, or a plain index's further scan, begins; and turning entries back into CSV.
 
 ### 2. A partial index feeds another only if it has every row that's needed
 Proved:
 - A source is accepted only if its filter lets through every row that the index's does, and the
   conditions that are left to check then choose exactly the index's rows. That holds for any nesting of AND
   and OR.
-- If a column's codes are in order, a condition's ranges have exactly the codes that pass it, and a coded
-  scan chooses exactly the rows that pass the filter. If the source is in order too, no stretch is ruled
-  out that has such a row.
+- If the codes are in order (rule 1), a coded build chooses exactly the rows that pass those conditions. If the
+  source is in order too, no part of it that has such a row is ruled out.
 
-Only tested: that a filter is parsed to mean what it does in SQL and is saved unchanged, that each index of
-a shared scan is given the stretches that weren't ruled out for it, and that useful sources are found at all.
+Only tested: applying the conditions to each row of a plain index, that each index of a shared scan is given
+the parts that weren't ruled out for it, and that useful sources are found at all.
 
 ### 3. A published index is never lost, and nobody sees half of one
 Proved:
@@ -199,7 +202,7 @@ Proved:
   checked (see rule 8). A file is ended only if no duplicate was found, and it has as many entries as rows
   were chosen.
 - While it builds indexes, it removes files only from its scratch folder.
-- It says "published" only after that very index's draft was renamed with a sync.
+- It says "published" only after that very index's draft was renamed, and synced to the disk.
 
 Only tested: that the rename gives the index its own name and replaces nothing, and that clearing the
 scratch folder before and after a build removes nothing else. Indexes are tested to survive a failed
@@ -212,74 +215,77 @@ Its unsaved bytes may then pass the check from memory, and be lost in a later po
 
 ### 4. A unique index never has a key twice
 Proved:
-- The plain check fails just when two neighbors have the same values in their keys and no null, and no
-  entry is written without it. In sorted entries, that finds any duplicate.
-- The coded check fails just when two neighbors have the same bits in their keys and no null's code,
-  whether they're in one piece or where two meet. A failure is never forgotten.
+- A plain index's check fails just when two neighbors have the same key with no null in it, and no entry is
+  written without that check. In sorted entries, that finds any duplicate.
+- A coded index's check fails just when two neighbors have the same codes in their keys and no null, even if
+  different cores made them. Once it has failed, it stays failed.
 
 Only tested: that equal values get equal codes. A lone duplicate is put at every place in a small index,
-with little memory, and where a large one's blocks and stretches meet.
+with little memory, and where a large one is divided into blocks or among cores.
 
 ### 5. Temporary files stay within the limit
-Proved: the shares in a scan add up to no more than the limit, each index is given its own, and nothing
-is spilled that would take its recorded total past that.
+Proved: the indexes of a scan get shares of the limit that add up to no more than it. None writes a temporary
+file that would take its own count of bytes past its share.
 
-Only tested: that the records match the files, and that one scan's files are gone before the next.
+Only tested: that those counts match the files, and that one scan's files are gone before the next.
 
 ### 6. No index is published while a more useful one waits
 Proved: the planner loses no index and schedules none ahead of a more useful one, and each scan finishes
 its indexes in that order. A kept index has its turn after all that are more useful, and before all that
-are less. `--first` puts the indexes that it's given above all others, in its order, and changes no other
-priority.
+are less. Given the names from `--first` that are still to be built, those indexes are put above all others,
+in that order, and no other priority changes.
 
-Checked on every build: the queue to the publisher is outside those proofs, so the publisher keeps its
-own list of what's waiting. It's proved to panic rather than publish an index before each more useful
-one has been reported as published or failed.
+Checked on every build: that finished indexes are still in that order when they come to be published. The build
+is proved to panic rather than publish one before each more useful one has been reported as published or failed.
 
 ### 7. `verify` never says `ok` of a file with a flipped bit, or one that's cut short
-Proved: a file passes only if each byte before its directory was in a block that was read without a
-fault. `verify` only reads files.
+Proved: a file passes only if every byte of it, up to the ending that describes it, was in a block that was
+read without a fault. `verify` changes no file.
 
 Only tested: that a block's checksum catches damage, the checks of a file's ending, and what's printed. A
 bit is flipped and the file is cut at every byte of small files from each release, and bits are flipped at
 random in large ones.
 
 ### 8. A kill never costs a finished index, and one that's kept is what a direct build would give
-Proved: a kept draft is accepted only if it has the definition that was asked for, has its table's
-fingerprint, and has passed the check of its blocks in rule 7.
+Proved: a kept draft is accepted only if it has the definition that was asked for, and has passed both the check
+of its blocks in rule 7 and a check that it was built on this table.
 
-Only tested: that finished drafts survive, and that sound ones are accepted. Drawn histories of kills,
-refused batches, loads and drops are compared with direct builds, and a real build is killed too.
+Only tested: that the last check really tells one table from another, that finished drafts survive a kill, and
+that sound ones are accepted. Random histories of kills, refused batches, loads and drops are compared with
+direct builds, and a real build is killed too.
 
 ### 9. A primary key never has a null or a duplicate
 A primary key is a unique index, so rule 4 covers its duplicates. Proved of its nulls:
-- The plain check finds a null just when an entry's key has one. No entry is sorted without passing that
+- A plain index's check finds a null just when an entry's key has one. No entry is sorted without passing that
   check, and one that doesn't pass fails the index.
-- The coded check finds a null just when an entry's key has a null's code, and that's never forgotten.
-- Neither engine ends the file of an index that has failed.
+- A coded index's check finds a null just when an entry's key has a null's code, and the index then stays failed.
+- The file of an index that has failed is never finished.
 
-Only tested: that the statement is parsed as a primary key, and that the row that's named is the lowest with
-a null. That row is put at each place in a small table that has duplicates too, with little memory.
+Only tested: that the row that's named is the lowest with a null. That row is put at each place in a small table
+that has duplicates too, with little memory.
 
 ### 10. Every index of a dump is built, or is reported as failed or skipped
-Proved: each index that's found in a dump is either asked for or listed as skipped with its line, and nothing
-else is asked for. Each build checks that as many indexes were built or failed as were left to build.
+Proved: the name of each index that's found in a dump is either among those to build, or listed as skipped with
+its line. No other name is among those to build.
 
-Only tested: finding the statements, passing over data, quotes and comments, refusing the clauses and casts
-that can't be built, leaving out what's already built, and what's printed. The dumps in the tests are
-written by hand, in pg_dump's style.
+Checked on every build: as many indexes were built or failed as were left to build.
+
+Only tested: finding the statements among data, quotes and comments; that an index is skipped just when it can't
+be built, and is otherwise built with all its clauses' meaning; that indexes with one name are each accounted
+for; leaving out what's already built; and what's printed. The dumps in the tests are written by hand, in
+pg_dump's style.
 
 ### 11. An index's nulls are where its statement puts them
 Proved:
 - Given a direction and an end for its nulls, a part of a key has nulls at that end, and the other values in
   that direction. Plain entries sort in that order, and a source's order is reused only where it agrees (rule 1).
-- If a column's codes fit their lane, null's code is stored at that end too, and the others in that direction.
+- A coded index stores null's code at that end too, and the others in that direction, if the codes fit in the
+  bits that they're given.
 
-Only tested: that the words are parsed as that direction and end, that codes fit their lanes, the order of
-texts that are spelled in more than eight bytes, and `--key`.
+Only tested: that the codes do fit, the order of texts whose codes take more than eight bytes, and `--key`.
 
 ### The tests
-- Generated tables, batches and limits are compared with a plain model, and generated CSV with a loader
+- Generated tables, batches and limits are compared with a simple model, and generated CSV with a loader
   that parses a row at a time.
 - The forty examples, generated indexes on a skewed table (some with OR, `lower` and NULLS), shared
   scans of a large index and unique indexes that fail are compared with SQLite.
@@ -288,4 +294,5 @@ texts that are spelled in more than eight bytes, and `--key`.
 - Tables, indexes and CSV are replaced or rewritten at each step of a command that reads them.
 - Earlier releases' files can be read, and feed new indexes.
 - Memory is only measured: for a shared scan and for the smallest budgets by `test/memory.py`, and for
-  many more by hand, with `slow/memory.py tmp/reindex`. That no budget under 1M is used is proved.
+  many more by hand, with `slow/memory.py tmp/reindex`. It's proved that no build starts with a `--memory`
+  under 1M.
