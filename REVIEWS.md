@@ -93,3 +93,78 @@ Each was tried, and left as it was. README.md or NOTES.md names all but the firs
   over `test/first_format`'s, `verify` said `ok` of everything. A new index on `(customer)` was fed by the old
   one, and published with `bo` for row 5, where the table has `cy`. The alternative is never to let such a
   table's earlier indexes feed new ones.
+
+## 2027-01-09: a third independent review, where the second didn't look
+Tried: 12 generated tables of 1.2 or 2.5 million rows, some with more texts than a dictionary holds, and with
+nulls or odd values that come only late. Each had seven indexes, which were compared with a model that shares
+nothing with the program. Also about 700 runs with an error or a SIGTERM injected at a real system call, each
+followed by another run, and the order of real syncs, 4,000 partial indexes on one table, odd sizes and
+integers, and input from pipes and from the middle of a file. None of those gave a wrong entry, a lost index or
+a panic. I didn't try a power cut, or a real pg_dump, since PostgreSQL won't run as this machine's user.
+
+### Bugs, worst first
+1. **A table that's overwritten in place is read as a mix of two, with no warning.** Make `id,cents` with ids
+   from 1 to 1,000,000 and random cents from 100 to 999, and load it with `--int id,cents` as `t` in folder `a`,
+   with 111 in row 5 and 222 in row 999,991. Load it in `b` with 333 and 444 there. NOTES.md says that a replaced
+   table is refused, and rule 1 that an index has its table's entries, so each of these should stop or go by
+   one table:
+   - Build `i (id) INCLUDE (cents)` in `a`, and `cp b/t.table a/t.table` during the scan. (I slowed each read by
+     30 ms to hit it.) It exited with 0, and published `i` with 111 and 444, which neither table has. `i` is
+     refused while `b`'s table is there, but with `a`'s put back, `verify` says `ok t` and `ok i`.
+   - `reindex a read t | (sleep 1; cp b/t.table a/t.table; cat)` printed 111 and 444, and exited with 0.
+   - Build `wide (cents) INCLUDE (id)` in `a`, and then overwrite only the table's start, as a copy in place
+     that's interrupted would: `dd if=b/t.table of=a/t.table bs=1M count=1 conv=notrunc`. `verify` said `ok` of
+     both. A new index on `(cents)` was published with 111 for row 5, where `read t` and `--direct` give 333.
+2. **An urgent index waits for less urgent wide ones.** Load `make_orders.py 5000000` as README.md does. Take
+   `CREATE INDEX urgent ON orders (lower(email))`, and 19 of the form `(C, lower(K)) INCLUDE (note)`, where K is
+   `email` or `coupon`, and C is any other column but `email` and `note`. Build them with `--first urgent`.
+   NOTES.md says that "an urgent narrow index never waits for a less urgent wide one, even if that would save
+   work", so it should take as long as it does alone, which is 2 s. It shared its scan with 17 of the others:
+
+   | | `urgent` was published after | All twenty | Temporary space |
+   |-|-|-|-|
+   | `--first urgent` | 22 s | 47 s | 7.0 GiB |
+   | The same with `--direct` | 1.5 s | 51 s | 0.4 GiB |
+
+   In place of `--first`, `plan` shows 17 others in its scan with PRIORITY 2, ten with 10, and none with 100.
+3. **One long value in a column that's otherwise null goes into every index, and takes gigabytes to build.** Add
+   a column `scan` to `make_orders.py 100000`, with 10 MB of hex in one row and null in the rest, and build
+   `examples/forty.sql`. No index uses that column, so it should make no difference, and README.md allows 572 MB
+   of memory, or 92 with `--memory 16M`, plus small dictionaries. Each index's file had the whole value in it:
+
+   | Rows that have such a value | Memory | With `--memory 16M` | The indexes' files | Time |
+   |-|-|-|-|-|
+   | One | 1,500 MB | 1,403 MB | 392 MB | 3.2 s |
+   | Two, with different values | 23 MB | 19 MB | 11 MB | 0.06 s |
+
+   `list` took 425 MB. With a value of 1 MB, the build took 151 MB at 16M.
+4. **`--temp-limit` can push a wide coded index far past its memory.** Load 8 million rows of `id,uuid,sha,tok,url`
+   with `--int id`, which is 1.8 GB. The texts are random hex: a UUID, 64 digits, 40 digits, and `https://x.org/`
+   with 30 to 99. Build `CREATE INDEX i ON t (uuid) INCLUDE (sha, tok, url)`. README.md says that any limit works,
+   at the cost of more scans. It took the same scans as with no limit, and about three times the memory:
+
+   | `--memory` | `--temp-limit` | Allowed, without dictionaries | Took | Took with no limit |
+   |-|-|-|-|-|
+   | 8M | 220M | 76 MB | 214 MB | 66 MB |
+   | 16M | 470M | 92 MB | 234 MB | 65 MB |
+   | 32M | 760M | 124 MB | 254 MB | 81 MB |
+
+5. **`--key` drops a byte-order mark, and finds another key's entries.** A row can begin with one where two
+   exports were joined. Load `printf 'k\nann\n\xef\xbb\xbfann\n'`, and build `i (k)`. `--key` is "taken as typed",
+   so `read i --key $'\xef\xbb\xbfann'` should print row 2. It printed row 1. In double quotes, it works.
+
+### For the owner to decide
+Each was tried, and left as it was.
+
+- **A file that's cut short can pass for a whole one.** A dump that was cut inside the comment `-- Name: b; Type:`
+  was planned with only the indexes before that, and exit code 0. NOTES.md says that a dump that ends inside a
+  comment is refused, but that holds only for `/* */`. The alternative is to ask for pg_dump's closing comment
+  if its opening one is there. Without `--dump`, the last semicolon is optional, so a file that was cut in
+  `WHERE cents > 90000;` built an index for `cents > 900`.
+- **A dump's index can mean something else here than in PostgreSQL, with no warning.** README.md gives each rule.
+  On a `timestamp` column, `WHERE (created <= '2026-01-31'::date)` left out `2026-01-31 00:00:00`. A unique index
+  on `lower(email)` was published with both `ÉVA@x` and `éva@x`. An `integer` column that was loaded without
+  `--int` was indexed as 1, 10, 2. The alternative for the first and last is to go by the dump's CREATE TABLE,
+  and skip the index.
+- **README.md's "Not covered" case happens as it says.** After a failed sync, and a kill just before the draft
+  was removed, the next run published that draft with no scan. To lose it would take a power cut as well.
