@@ -50,7 +50,8 @@ The table takes 335 MB and the indexes 1.2 GB, so on a slower disk, writing thos
 | `read NAME [--key VALUES]` | Prints a table or an index as CSV. `--key` is a row of CSV that the key has to begin with. `#row` is the row's number in its table. |
 | `drop NAME` | Removes an index, or a table that has none. |
 
-A FILE of `-` is standard input, and a SIZE is 0 or has a unit, as in 500K, 64M or 2G.
+A FILE of `-` is standard input, and a SIZE is 0 or has a unit, as in 500K, 64M or 2G. One byte-order mark
+at the very start of a FILE is ignored. Anywhere else, and in `--key`, it's a character like any other.
 `list`, `verify` and `read` change nothing, and work while a build runs.
 
 | Option of `build` and `plan` | |

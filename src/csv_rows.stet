@@ -137,7 +137,8 @@ pub fn key_prefix(row: Str, definition: Definition) -> List<u8> {
 }
 
 fn cells_of(row: Str) -> (List<Text>, List<Bool>) {
-  var reader = csv.reader(row, ','), nulls = List<Bool>()
+  text = "\n{row}"  // The reader would drop a byte-order mark at the very start.
+  var reader = csv.reader(text, ','), nulls = List<Bool>()
   if not reader.next_with_nulls(edit nulls) { return ([""], [true]) }
   cells = copy reader.row
   if reader.next() { fail Refusal { message: "--key has more than one row" } }

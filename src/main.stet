@@ -152,8 +152,8 @@ fn parse_size(option: Str, text: Str, example: Str) -> Size {
 fn read_input(file: Path?, is_dump: Bool) -> pending.Input {
   reader = io.reader_or_stdin(file)
   if is_dump { return :dump(dump.read(reader)) }
-  :statements(reader.read_all().into_text()
-    else fail Refusal { message: "the statements aren't UTF-8" })
+  text = reader.read_all().into_text() else fail Refusal { message: "the statements aren't UTF-8" }
+  :statements(text.trim_prefix("\u{feff}"))
 }
 
 fn list(folder: Path) {

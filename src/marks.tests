@@ -16,6 +16,7 @@ test "a mark is ignored before the statements, and kept in a key" with scenarios
       """
     expect output_of("db read i --key \u{feff}ann") == "k,#row\n\"\u{feff}ann\",2\n"
     expect output_of("db read i --key ann") == "k,#row\nann,1\n"
+    expect run_command("db plan -", "\u{feff}\u{feff}").stderr.contains("expected CREATE")
   })
 }
 
