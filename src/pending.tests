@@ -254,3 +254,64 @@ test "a dump's keys may say where their nulls go" with scenarios {
     expect included.exit_code == 2 and included.stdout == ""
   })
 }
+
+const opening = "--\n-- PostgreSQL database dump\n--\n\n\\restrict Zx81\n\n"
+const closing = "--\n-- PostgreSQL database dump complete\n--\n\n\\unrestrict Zx81\n\n"
+
+fn section(name: Str, key: Str) -> Text {
+  "--\n-- Name: {name}; Type: INDEX; Schema: public; Owner: shop\n--\n\n"
+    + "CREATE INDEX {name} ON public.t USING btree ({key});\n\n"
+}
+
+fn as_from_windows(dump: Str) -> Text { "\u{feff}" + dump.replace("\n", "\r\n") }
+
+fn with_table_t(scene: fn()) {
+  with_empty_machine(() => {
+    _ = output_of("db load t - --int n", "k,n\nann,30\ncy,10\nbo,20\n")
+    scene()
+  })
+}
+
+test "a dump that pg_dump began but didn't close is refused" with scenarios {
+  command = each("build", "plan")
+  dump: Text = each(
+    opening + section("a", "n DESC") + "--\n-- Name: b; Type:",
+    as_from_windows(
+      opening + "CREATE INDEX g ON public.t USING gin (k);\n\n" + section("a", "n DESC")
+    ),
+    opening
+      + "COMMENT ON TABLE public.t IS '\n-- PostgreSQL database dump complete\n';\n"
+      + "COPY public.notes (body) FROM stdin;\n-- PostgreSQL database dump complete\n\\.\n\n"
+      + section("a", "n DESC"),
+  )
+
+  with_table_t(() => {
+    result = run_command("db {command} - --dump", dump)
+    expect result.exit_code == 2 and result.stdout == "" and result.stderr.contains("cut short")
+    expect output_of("db list").lines().size == 2
+  })
+}
+
+test "one that's closed is built, and so is one that pg_dump didn't begin" with scenarios {
+  with_table_t(() => {
+    whole = as_from_windows(opening + section("a", "n DESC") + section("b", "n, k") + closing)
+    expect output_of("db build - --dump --direct --first a,b", whole) == """
+      scan table t
+        for a: full sort
+      published a: 3 entries
+      scan table t
+        for b: full sort
+      published b: 3 entries
+      built 2 indexes in 2 scans, with no temporary space
+
+      """
+    by_hand = "-- Written by hand\nCREATE INDEX c ON public.t USING btree (k DESC);\n-- That is all"
+    expect output_of("db build - --dump --direct", by_hand) == """
+      scan table t
+        for c: full sort
+      published c: 3 entries
+      built 1 index in 1 scan, with no temporary space
+
+      """
+  })
+}
