@@ -80,3 +80,46 @@ test "a dump that's cut anywhere inside a statement or its data is refused" {
   _ = statements_in(whole)
   for size in 1..whole.size { expect statements_in(whole[..size]) fails Refusal { .. } }
 }
+
+const opening = "--\n-- PostgreSQL database dump\n--"
+const closing = "-- PostgreSQL database dump complete"
+
+// Each has the closing words, but not as a comment line.
+const decoys: List<Text> = [
+  "SELECT '\n{closing}\n';",
+  "SELECT E'\\'\n{closing}\n';",
+  "SELECT \"\n{closing}\n\";",
+  "SELECT $a$\n{closing}\n$a$;",
+  "/*\n{closing}\n*/",
+  "COPY t FROM stdin;\n{closing}\n\\.",
+  "\\copy t from stdin\n{closing}\n\\.",
+  "\\echo {closing}",
+  "SELECT 1; {closing}",
+  "-- {closing}",
+]
+
+fn is_cut_short(dump: [u8]) -> Bool {
+  _ = statements_in(dump) catch failure {
+    return failure is Refusal(refusal) and refusal.message.contains("cut short")
+  }
+
+  false
+}
+
+test "wherever pg_dump's output is cut, it's refused as cut short, or has lost no index" {
+  (mark, line_end, decoy) = (each("", "\u{feff}"), each("\n", "\r\n"), each(decoys))
+  head = mark + opening.replace("\n", line_end)
+  body = "\nCREATE INDEX a ON t (a);\n{decoy}\n\n-- Name: b\nCREATE INDEX b ON t (b);\n{closing}"
+  closed = head + body.replace("\n", line_end)
+  whole = closed + "\n--\n\n\\unrestrict a\n".replace("\n", line_end)
+  for size in head.size..closed.size { expect is_cut_short(whole.bytes[..size]) }
+  for size in closed.size..=whole.size { expect names_in(whole[..size]) == "a b" }
+}
+
+test "only those very lines open and close a dump" {
+  expect is_cut_short("{opening}\n{closing}ly\n")
+  expect names_in("{opening}\n{closing}\nCREATE INDEX a ON t (a);") == "a"
+  for other in ["\n{opening}", "{opening}-", opening.replace("dump", "cluster dump")] {
+    expect names_in("{other}\nCREATE INDEX a ON t (a);") == "a"
+  }
+}
