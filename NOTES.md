@@ -1,7 +1,9 @@
 # Notes
 
 ## Open questions
-None.
+- "Anything may follow" a dump's closing line, and stray text there is ignored. But what follows is still refused
+  if it ends inside COPY data, a `/* */` comment or a statement such as CREATE INDEX, since an index may have
+  been lost (rule 10). Should that be accepted too?
 
 ## Rules that must always hold
 1. Every index has exactly the entries that building it alone from its table would give, in order. That
@@ -58,7 +60,8 @@ None.
   `standard_conforming_strings` is off, so is one with a backslash in a text.
 - Indexes that a statement only implies, as `LIKE … INCLUDING INDEXES` does, or that are inside CREATE SCHEMA,
   aren't noticed. pg_dump gives each of those a statement of its own.
-- A dump that ends inside a comment is refused too. A refused dump prints no `skipped` lines.
+- A dump that ends inside a `/* */` comment is refused too. A refused dump prints no `skipped` lines.
+- A dump's closing comment has to be a whole line, outside any `/* */`. Indexes that follow it are built too.
 - A skipped name is printed in lowercase and without its quotes, even if it isn't a valid name.
 - A damaged file stops a build or a listing, which names it. Drop it, and build again. A listing reads
   only each file's ending, and a build only the blocks that it needs, so damage elsewhere goes unnoticed

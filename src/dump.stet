@@ -64,9 +64,9 @@ pub fn read(take input: io.Reader) -> List<Statement> {
   var source = Tokens(input), found = List<Statement>(), is_in_public = true
   loop {
     _ = source.skip_to_token()
-    if source.is_at_end() { return found }
+    if source.is_at_end() { break }
     line = source.line
-    raw = next_raw(edit source) else fail dump_tokens.ends_inside("a statement", line)
+    raw = next_raw(edit source) else fail source.ends_inside("a statement", line)
     names = match raw.topic {
       :index => [index_name(raw.tokens)]
       :new_table => constraint_names(raw.tokens, depth: 1)
@@ -93,9 +93,12 @@ pub fn read(take input: io.Reader) -> List<Statement> {
     obstacle = obstacle_to(raw, names, source.has_escapes)
     found.push(Statement { line, names, text: raw.text.utf8_lossy(), is_in_public, obstacle })
   }
+
+  source.check_closed()
+  found
 }
 
-// Returns none if the dump ends first.
+// Returns none if the dump ends first, unless that's only in stray text after its closing line.
 fn next_raw(edit source: Tokens) -> Raw? {
   var topic: Topic? = none, text = List<u8>(), tokens = List<Token>(), depth = 0, body = Body {}
   loop {
@@ -103,7 +106,11 @@ fn next_raw(edit source: Tokens) -> Raw? {
     if not is_kept { text.clear() }
     if source.skip_to_token() { text.push(' ') }
     start = text.size
-    if not source.next(edit text, wanted: is_kept) { return none }
+    if not source.next(edit text, wanted: is_kept) {
+      is_stray = source.closing is :found and topic is some(:other)
+      return if is_stray { Raw { topic: :other, text, tokens } } else { none }
+    }
+
     token = text[start..]
 
     // A rule's actions and a routine's body may have semicolons of their own.

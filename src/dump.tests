@@ -116,6 +116,14 @@ test "wherever pg_dump's output is cut, it's refused as cut short, or has lost n
   for size in closed.size..=whole.size { expect names_in(whole[..size]) == "a b" }
 }
 
+test "anything may follow the closing line, but for a statement that may have lost an index" {
+  whole = "{opening}\nCREATE INDEX a ON t (a);\n{closing}\n"
+  expect names_in(whole + each("-", "Sent from my phone", "That's all", "\u{0}\u{1a}")) == "a"
+  for rest in ["CREATE", "CREATE INDEX b ON t (a) WHERE a > 9", "COPY t FROM stdin;\n1"] {
+    expect statements_in(whole + rest) fails Refusal { .. }
+  }
+}
+
 test "only those very lines open and close a dump" {
   expect is_cut_short("{opening}\n{closing}ly\n")
   expect names_in("{opening}\n{closing}\nCREATE INDEX a ON t (a);") == "a"

@@ -5,21 +5,50 @@
 import io
 import ./refusal { Refusal }
 
+const opening_lines: List<Text> = ["--", "-- PostgreSQL database dump", "--"]
+const closing_line = "-- PostgreSQL database dump complete"
+
+// A dump needs the closing line only if it has the opening ones.
+pub type Closing = needless | awaited | found
+
 pub type Tokens {
   input: io.Reader,
   pub readonly line: Size = 1,
   pub has_escapes: Bool = false,  // A backslash escapes in any text, and not just in E'...'.
   copy_lines: List<Size> = [],    // where the COPY statements are whose data follows this line
+  pub readonly closing: Closing = :needless,
 }
 
 pub fn Tokens.new(take input: io.Reader) -> Tokens {
   var tokens = Tokens { input }
   if tokens.comes_next("\u{feff}") { tokens.skip(3) }
+  var at: Size = 0
+  for line in opening_lines { at = tokens.after_line(at, line) else return tokens }
+  tokens.closing = :awaited
   tokens
 }
 
-pub fn ends_inside(what: Str, line: Size) -> Refusal {
-  Refusal { message: "the dump ends inside {what} that begins at line {line}" }
+// Returns how far ahead the next line begins, if the one that's `start` ahead has just this text.
+fn Tokens.after_line(edit self, start: Size, text: [u8]) -> Size? {
+  var end = start + text.size
+  if @input.fill(end) < end or @input.buffered()[start..end] != text { return none }
+  if @peek(end) == '\r' { end += 1 }
+  match @peek(end) {
+    none => end
+    some('\n') => end + 1
+    else => none
+  }
+}
+
+pub fn Tokens.ends_inside(self, what: Str, line: Size) -> Refusal {
+  subject: Str = if @closing is :awaited { "the dump is cut short, and" } else { "the dump" }
+  Refusal { message: "{subject} ends inside {what} that begins at line {line}" }
+}
+
+pub fn Tokens.check_closed(self) {
+  if @closing is :awaited {
+    fail Refusal { message: "the dump is cut short, as it lacks the line '{closing_line}'" }
+  }
 }
 
 pub fn Tokens.expect_data(edit self, copy_line: Size) { @copy_lines.push(copy_line) }
@@ -30,7 +59,11 @@ pub fn Tokens.skip_to_token(edit self) -> Bool {
   loop {
     match @peek(0) {
       none | some('\n') if not @copy_lines.is_empty() => @skip_data()
-      some(' ' | '\t' | '\n' | '\r' | 0x0b | 0x0c) => @skip(1)
+      some('\n') => {
+        @skip(1)
+        if @closing is :awaited and @after_line(0, closing_line) is not none { @closing = :found }
+      }
+      some(' ' | '\t' | '\r' | 0x0b | 0x0c) => @skip(1)
       some('-') if @peek(1) == '-' => _ = @skip_to("\n")
       some('/') if @peek(1) == '*' => @skip_comment()
       some('\\') => @skip_backslash_line()
@@ -45,7 +78,7 @@ pub fn Tokens.is_at_end(edit self) -> Bool { @peek(0) is none }
 fn Tokens.skip_data(edit self) {
   line = @copy_lines.remove(0)
   loop {
-    if not @skip_to("\n\\.") { fail ends_inside("the data of a COPY", line) }
+    if not @skip_to("\n\\.") { fail @ends_inside("the data of a COPY", line) }
     @skip(3)
     if @peek(0) == '\r' { @skip(1) }
     if @peek(0) is none | some('\n') { return }
@@ -64,7 +97,7 @@ fn Tokens.skip_comment(edit self) {
       @skip(2)
       if depth == 0 { return }
     } else if @is_at_end() {
-      fail ends_inside("a comment", line)
+      fail @ends_inside("a comment", line)
     } else {
       @skip(
         @input.buffered()[1..].find_in(comment_marks).map(at => at + 1) else @input.buffered().size
