@@ -64,6 +64,21 @@ test "--first outranks every priority, and ignores what's built" with scenarios 
   })
 }
 
+test "an urgent index doesn't wait for many less urgent wide ones" with scenarios {
+  (option, priority) = each(("--first urgent", 1), ("", 2), ("", 10))
+  wide = List.filled_by(
+    19,
+    i => "CREATE INDEX w{i} ON t (n, lower(email)) INCLUDE (note) WHERE n <> {i};",
+  )
+  urgent = "CREATE INDEX urgent ON t (lower(email)) PRIORITY {priority};"
+  rows = List.filled_by(50, i => "{i},customer.{i}@example.com,{"Leave it outside. ".repeat(3)}\n")
+  with_orders(() => {
+    _ = output_of("db load t - --int n", "n,email,note\n{rows.join("")}")
+    expect output_of("db build - {option}", wide.join("") + urgent)
+      .starts_with("scan table t\n  for urgent: full sort\npublished urgent: 50 entries\n")
+  })
+}
+
 test "a name in --first that's repeated or isn't defined is a mistake" with scenarios {
   command = each("build", "plan")
   (names, message) = each(
