@@ -107,18 +107,14 @@ fn each_scan<E>(
   fitting_count: fn(Scan) -> Size fails E,
   run: fn(Scan, edit List<Summary>) fails E,
 ) {
-  // Every index gets a scan, but only once each that's more useful has had one, or is ahead in it.
+  // Every index gets a scan, but no work is done on it until each that's more useful has had one.
   claim if succeeds {
     every request in requests { is_scanned(request) }
   }
 
   claim before call_run(scan) {
-    every i, target in scan.targets {
-      every other in requests {
-        other.priority <= target.request.priority
-          or is_scanned(other)
-          or any k in 0..i { scan.targets[k].request == other }
-      }
+    every target in scan.targets {
+      every other in requests { other.priority <= target.request.priority or is_scanned(other) }
     }
   }
 
