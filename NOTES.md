@@ -22,10 +22,10 @@
 10. Every index that a dump defines is built with all its clauses' meaning, or is reported as failed or
     skipped. Nothing else is built.
 11. An index's nulls are where its statement puts them.
+12. An urgent narrow index never waits for less urgent wide ones.
 
 ## Other rules
-- The order of priority is strict: an urgent narrow index never waits for a less urgent wide one, even
-  if that would save work.
+- Only indexes of the same priority share a scan, even where more sharing would save work (rule 12).
 - A kept index is checked in its turn, ahead of others of its priority, and feeds only those after it.
   No scan is shared between indexes that come before it and after it. `--direct` publishes it too.
 - A table that an earlier release loaded has no fingerprint. If its file has been copied, moved or changed

@@ -141,8 +141,8 @@ share. An index's entry is then a word or a few (`layout`, `entries`), and its f
 between them (`index_file`).
 
 A table or an index can feed another if it has the rows and columns (`feed`, `filter`). The `planner`
-picks the cheapest `source` for the most useful index that's left, and lets others join that scan
-where they gain and fit. `coded_scan` makes their entries by a `recipe` (`ranges`, `marking`), and
+picks the cheapest `source` for the most useful index that's left, and lets others of its priority join
+that scan where they gain and fit. `coded_scan` makes their entries by a `recipe` (`ranges`, `marking`), and
 sorts small groups as it reads them. Other entries go to `buckets` that fit in a core's cache, and
 wait in a `hoard`, which spills if it has to. An index that's too large for its budget is built in
 `slices`. `batch` runs the scans, and the `publisher` syncs and renames each file while the next is
@@ -290,6 +290,11 @@ Proved:
   bits that they're given.
 
 Only tested: that the codes do fit, the order of texts whose codes take more than eight bytes, and `--key`.
+
+### 12. An urgent index never waits for less urgent ones
+Proved: no index is in a scan until each more useful one has had its own scan, or was kept and has had its turn.
+
+Not proved or tested, but only measured: how long an index then takes to be published, while the next scan runs.
 
 ### The tests
 - Generated tables, batches and limits are compared with a simple model, and generated CSV with a loader

@@ -114,7 +114,9 @@ fn each_scan<E>(
 
   claim before call_run(scan) {
     every target in scan.targets {
-      every other in requests { other.priority <= target.request.priority or is_scanned(other) }
+      every other in requests {
+        other.priority <= target.request.priority or is_scanned(other)
+      }
     }
   }
 
@@ -134,7 +136,6 @@ fn each_scan<E>(
       }
     }
 
-    proof takes_turns(scan, waiting)
     call_run(scan, edit catalog, run)
     waiting = scan.waiting
   }
@@ -148,21 +149,6 @@ fn call_run<E>(scan: Scan, edit catalog: List<Summary>, run: fn(Scan, edit List<
 spec fn is_scanned(request: Request) -> Bool {
   any call_run(scan) returned _ {
     any target in scan.targets { target.request == request }
-  }
-}
-
-proof fn takes_turns(scan: Scan, waiting: [Request]) {
-  require planner.is_by_priority(scan.targets.map(target => target.request))
-  require every request in waiting {
-    (any target in scan.targets { target.request == request })
-      or every target in scan.targets { target.request.priority >= request.priority }
-  }
-
-  claim every i, target in scan.targets {
-    every other in waiting {
-      other.priority <= target.request.priority
-        or any k in 0..i { scan.targets[k].request == other }
-    }
   }
 }
 

@@ -51,7 +51,8 @@ pub fn in_build_order(requests: [Request]) -> List<Request> {
     .sorted_by(request => -request.priority)
 }
 
-// Plans a scan of the best source for the first request, which others join where they gain by it.
+// Plans a scan of the best source for the first request. Others of its priority join where they
+// gain by it. A less useful one never does, as it would hold them up by more than can be foreseen.
 pub fn next_scan(
   catalog: [Summary],
   requests: [Request],
@@ -67,10 +68,9 @@ pub fn next_scan(
     result.waiting.has(request) or any target in result.targets { target.request == request }
   }
 
-  // No index goes ahead of a more useful one, in this scan or a later one.
-  claim is_by_priority(result.targets.map(target => target.request))
+  // No index goes ahead of a more useful one, or alongside it, in this scan or a later one.
   claim every target in result.targets {
-    every request in result.waiting { target.request.priority >= request.priority }
+    every request in requests { target.request.priority >= request.priority }
   }
 
   claim is_by_priority(result.waiting)
@@ -80,9 +80,8 @@ pub fn next_scan(
   var waiting = List<Request>()
   for i in 1..requests.size {
     choice.count_on(requests[i - 1].definition)
-    is_outranked = waiting.size > 0 and waiting[0].priority > requests[i].priority
-    may_join = targets.size < max_count and not is_outranked
-    if may_join and choice.admit(requests[i], targets, requests[i..]) is some(target) {
+    may_join = targets.size < max_count and requests[i].priority == requests[0].priority
+    if may_join and choice.admit(requests[i], targets) is some(target) {
       targets.push(target)
     } else {
       waiting.push(requests[i])
@@ -141,8 +140,8 @@ fn Choice.target_for(self, request: Request) -> Target? {
   }
 }
 
-// Returns the request's target if it should join these. `rest` is that request and those after it.
-fn Choice.admit(self, request: Request, targets: [Target], rest: [Request]) -> Target? {
+// Returns the request's target if it should join these.
+fn Choice.admit(self, request: Request, targets: [Target]) -> Target? {
   claim if result is some(target) { target.request == request }
 
   target = try @target_for(request)
@@ -154,11 +153,7 @@ fn Choice.admit(self, request: Request, targets: [Target], rest: [Request]) -> T
     return none
   }
 
-  // Its sorting holds up the more useful indexes in the scan, but saves all the rest a read.
-  ahead = targets.filter(other => other.request.priority > request.priority)
-  delay = sorting * ahead.sum(other => F64(other.request.priority))
-  saving = reading * rest.sum(other => F64(other.priority))
-  if delay > saving or not fits(targets + [target], @budget) { return none }
+  if not fits(targets + [target], @budget) { return none }
   target
 }
 

@@ -44,9 +44,8 @@ test "an urgent index waits neither for a wide one nor for those that would shar
   expect schedule(["ab (a, b)", "c (c)", "a (a) PRIORITY 100"]) == "t: a; t: ab, c"
 }
 
-test "a less useful index shares a scan if enough others gain, but doesn't overtake" {
-  // Joining saves a read for both b and c, or for c alone, which isn't worth delaying a.
-  expect schedule(["a (a) PRIORITY 2", "b (b)", "c (c)"]) == "t: a, b; t: c"
+test "a less useful index neither shares a scan nor overtakes" {
+  expect schedule(["a (a) PRIORITY 2", "b (b)", "c (c)"]) == "t: a; t: b, c"
   expect schedule(["ab (a, b) PRIORITY 3", "a (a) PRIORITY 2", "c (c)"]) == "t: ab; ab: a; t: c"
 }
 

@@ -16,8 +16,8 @@ import ./schema { Definition, Part, name_characters }
 
 part sql_terms
 
-// A higher priority is more useful. It's also a weight, when a delay is set against a saving. It's
-// wider than any that a statement can give, to leave room above those for `--first`.
+// A higher priority is more useful. It's wider than any that a statement can give, to leave room
+// above those for `--first`.
 pub type Priority = i128 where it >= 1
 
 pub data Request { definition: Definition, priority: Priority = 1 }
