@@ -1,6 +1,6 @@
 // Files that are overwritten in place, as `cp` or an interrupted restore does.
 import sim
-import server/scenarios { CommandResult, read_file_bytes, run_command, write_file }
+import server/scenarios { CommandResult, read_file_bytes, remove_file, run_command, write_file }
 import ./commands { output_of, with_empty_machine }
 
 fn contents_of(path: Str) -> List<u8> { read_file_bytes(path) else panic("it's there") }
@@ -48,6 +48,132 @@ test "a table whose restore was interrupted is damaged" with scenarios {
       exit_code: 3,
       stdout: "damaged t\nok wide\n",
       stderr: "reindex: 1 file is damaged\n",
+    }
+  })
+}
+
+// The last release whose directories had no checksums wrote these, as `make_twins` would.
+const fifth_format = embed "../test/fifth_format/"
+const fifth_format_backup = embed "../test/fifth_format_backup/"
+
+type Release = fifth | current
+
+// Makes the databases `a` and `b`, whose files have other contents in blocks of the same sizes.
+fn make_twins(release: Release) {
+  if release is :fifth {
+    for (name, contents) in fifth_format { write_file("a/{name}", contents) }
+    for (name, contents) in fifth_format_backup { write_file("b/{name}", contents) }
+    return
+  }
+
+  for (folder, rows) in [("a", "bo,20\nann,10\ncy,30\n"), ("b", "cz,20\nanx,30\nbz,10\n")] {
+    _ = output_of("{folder} load t - --int n", "k,n\n{rows}")
+    _ = output_of(
+      "{folder} build -",
+      "CREATE INDEX coded ON t (k) INCLUDE (n); CREATE INDEX plain ON t (lower(k)) INCLUDE (n)",
+    )
+  }
+}
+
+// Each file, and the keys of two indexes that a build would make from it, in a scan each.
+table File | path: Str     | first_key: Str | second_key: Str {
+  t        | "t.table"     | "lower(k), k"  | "lower(k), k, n"
+  coded    | "coded.index" | "k, n"         | "k, n DESC"
+  plain    | "plain.index" | "lower(k), n"  | "lower(k), n DESC"
+}
+
+fn File.in_folder(self, folder: Str) -> List<u8> { contents_of("{folder}/{@path}") }
+
+type Use = read | build
+
+fn Use.run(self, folder: Str, file: File) -> CommandResult {
+  if self is :read { return run_command("{folder} read {file.name}") }
+  run_command(
+    "{folder} build -",
+    "CREATE INDEX i ON t ({file.first_key}) PRIORITY 2; CREATE INDEX j ON t ({file.second_key})",
+  )
+}
+
+// What a user got from a command: the entries that it printed, or those that it published.
+fn Use.harvest(self, folder: Str, result: CommandResult) -> Text {
+  if self is :read { return result.stdout }
+  ["i", "j"]
+    .map(name => {
+      path = "{folder}/{name}.index"
+      write_file("apart/{name}.index", read_file_bytes(path) else return "")
+      remove_file(path)
+      output_of("apart read {name}")
+    })
+    .join("")
+}
+
+fn Use.versions(self, file: File) -> List<Text> {
+  ["a", "b"].map(folder => @harvest(folder, @run(folder, file)))
+}
+
+// It went wholly by one version, or else it stopped, with nothing from the other, and said why.
+fn Use.check(self, file: File, result: CommandResult, versions: [Text]) {
+  found = @harvest("a", result)
+  if result.exit_code == 0 {
+    expect versions.has(found)
+  } else if result.exit_code == 2 {
+    // The whole file had been replaced by the time that it was opened.
+    expect result.stderr.contains("t.table isn't the table that") and result.stdout.is_empty()
+  } else {
+    expect result.exit_code == 3 and result.stderr.contains(file.path)
+    expect versions.any(version => version.starts_with(found))
+  }
+}
+
+// An earlier release's index has nothing to show that it was mixed before it was opened.
+fn can_show_a_mix(release: Release, file: File) -> Bool { release is :current or file is :t }
+
+test "no file passes with a stretch of another in it, wherever that begins or ends" with scenarios {
+  set_time_limit(120s)
+  (release, file) = (each(Release.all), each(File.all))
+  if not can_show_a_mix(release, file) { return }
+  with_empty_machine(() => {
+    make_twins(release)
+    (a, b) = (file.in_folder("a"), file.in_folder("b"))
+    versions = Use.all.map(use => use.versions(file))
+    var mixes = Set<List<u8>>()
+    for at in 0..a.size {
+      for end in [0, min(at + 64, a.size), a.size] {
+        (low, high) = (min(at, end), max(at, end))
+        mixes.add(a[..low] + b[low..high] + a[high..])
+      }
+    }
+
+    for mix in mixes {
+      if mix == a or mix == b { continue }
+      write_file("a/{file.path}", mix)
+      expect run_command("a verify").stdout.contains("damaged {file.name}\n")
+      for i, use in Use.all { use.check(file, use.run("a", file), versions[i]) }
+    }
+  })
+}
+
+test "a command goes by one version of a file, at whichever step that's overwritten"
+    with scenarios {
+  set_time_limit(120s)
+  (release, file, use) = (each(Release.all), each(File.all), each(Use.all))
+  is_interrupted = can_show_a_mix(release, file) and each(false, true)
+  with_empty_machine(() => {
+    make_twins(release)
+    (a, b) = (file.in_folder("a"), file.in_folder("b"))
+    versions = use.versions(file)
+    copied_size = if is_interrupted { a.size / 3 } else { a.size }
+    for operation in 1..10_000 {
+      write_file("a/{file.path}", a)
+      (result, copied) = sim.pause_at_file_operation(
+        operation,
+        1m,
+        () => use.run("a", file),
+        _ => write_file("a/{file.path}", b[..copied_size] + a[copied_size..]),
+      )
+
+      use.check(file, result, versions)
+      if copied is none { break }
     }
   })
 }
