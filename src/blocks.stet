@@ -7,10 +7,14 @@ import leb128
 
 pub const checksum_size = 4
 
-// Where a block is in its file, and the entry that it begins with.
-pub data Fence { first: List<u8>, at: Size, size: Size }
+// Where a block is in its file. Its checksum tells it from one in the same place in another file,
+// but earlier releases didn't record that.
+pub data Extent { at: Size, size: Size, checksum: u32? = none }
 
-pub data Extent { at: Size, size: Size }
+// A block's extent, and the entry that it begins with.
+pub data Fence { first: List<u8>, at: Size, size: Size, checksum: u32? = none }
+
+pub fn Fence.extent(self) -> Extent { Extent { at: @at, size: @size, checksum: @checksum } }
 
 pub data Damaged { file: Text }
 
@@ -37,10 +41,11 @@ pub inline fn next_entry(records: [u8], edit at: Int) -> [u8] {
 fn checksum(at: Size, contents: [u8]) -> u32 { crc.crc32c(u32.wrap(at), contents) }
 
 // Returns what a block holds, without its checksum.
-pub fn read(file: io.File, at: Size, size: Size) -> List<u8> {
-  var block = file.read_exact(at, size) else fail Damaged { file: file.name }
-  end = size - checksum_size
-  if end < 0 or block.load_le32(end) != checksum(at, block[..end]) {
+pub fn read(file: io.File, extent: Extent) -> List<u8> {
+  var block = file.read_exact(extent.at, extent.size) else fail Damaged { file: file.name }
+  end = Size.of(extent.size - checksum_size) else fail Damaged { file: file.name }
+  found = checksum(extent.at, block[..end])
+  if block.load_le32(end) != found or (extent.checksum is some(listed) and listed != found) {
     fail Damaged { file: file.name }
   }
 
@@ -72,18 +77,18 @@ pub fn Packer.end_block(edit self) {
   if @open.is_empty() { return }
   var offset = 0
   first = copy next_entry(@open, edit offset)
-  at = @add_block(@open)
-  @fences.push(Fence { first, at, size: @sealed_size - at })
+  added = @add_block(@open)
+  @fences.push(Fence { first, at: added.at, size: added.size, checksum: added.checksum })
   @open.clear()
 }
 
-// Adds a block with any contents, and no fence. Returns its position in the file.
-pub fn Packer.add_block(edit self, contents: [u8]) -> Size {
-  at = @sealed_size
+// Adds a block with any contents, and no fence.
+pub fn Packer.add_block(edit self, contents: [u8]) -> Extent {
+  (at, size, sum) = (@sealed_size, contents.size + checksum_size, checksum(@sealed_size, contents))
   @sealed.extend(contents)
-  @sealed.put_le32(checksum(at, contents))
-  @sealed_size += contents.size + checksum_size
-  at
+  @sealed.put_le32(sum)
+  @sealed_size += size
+  Extent { at, size, checksum: sum }
 }
 
 // The finished blocks that haven't been discarded yet.
@@ -115,8 +120,9 @@ pub fn Loose.end_block(edit self) -> ignorable Size {
 pub fn Loose.seal(edit self, at: Size) -> List<Extent> {
   var extents = List<Extent>(), start = 0
   for end in @ends {
-    @bytes.store_le32(end - checksum_size, checksum(at + start, @bytes[start..end - checksum_size]))
-    extents.push(Extent { at: at + start, size: end - start })
+    sum = checksum(at + start, @bytes[start..end - checksum_size])
+    @bytes.store_le32(end - checksum_size, sum)
+    extents.push(Extent { at: at + start, size: end - start, checksum: sum })
     start = end
   }
 

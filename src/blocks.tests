@@ -14,7 +14,7 @@ fn unpack(bytes: [u8], fences: [Fence]) -> List<List<u8>> {
   file = io.open("file")
   var entries = List<List<u8>>()
   for fence in fences {
-    records = read(file, fence.at, fence.size)
+    records = read(file, fence.extent())
     count_before = entries.size
     var at = 0
     while at < records.size { entries.push(next_entry(records, edit at)) }

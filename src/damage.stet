@@ -1,5 +1,4 @@
 // Looks for damage anywhere in the file of a table or an index.
-import ./blocks { Extent }
 import ./index_file
 import ./relation { Reader }
 import ./table_file
@@ -9,7 +8,7 @@ pub fn check(reader: Reader) {
   claim if succeeds { Reader.check_blocks returned _ }
 
   extents = if not reader.summary.is_coded() {
-    reader.fences().map(fence => Extent { at: fence.at, size: fence.size })
+    reader.fences().map(fence => fence.extent())
   } else if reader.summary.definition.is_table() {
     table_file.directory_of(reader).extents()
   } else {

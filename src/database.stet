@@ -237,7 +237,7 @@ pub fn Draft.add(edit self, editor: Editor, take loose: Loose) -> List<Extent> {
 }
 
 pub fn Draft.read(self, editor: Editor, extent: Extent) -> List<u8> {
-  blocks.read(editor.scratch.open(draft_name(@name)), extent.at, extent.size)
+  blocks.read(editor.scratch.open(draft_name(@name)), extent)
 }
 
 pub fn Draft.finish(self, editor: Editor, directory: [u8], summary: Summary) -> Finished {
@@ -288,10 +288,7 @@ pub fn Editor.reader(self, expected: Summary) -> relation.Reader {
     @database.open_file(name)
   }
 
-  if reader.summary != expected {
-    fail Refusal { message: "{name} was replaced during the build" }
-  }
-
+  if reader.summary != expected { fail reader.changed() }
   reader
 }
 

@@ -85,7 +85,7 @@ pub fn Hoard.gather(self, scratch: io.Folder, bucket: Size, plane_count: Size) -
   if @spilled[bucket].size > 0 {
     file = scratch.open(@spill.file)
     for extent in @spilled[bucket] {
-      var parcels = blocks.read(file, extent.at, extent.size)
+      var parcels = blocks.read(file, extent)
       parcels.grow_by(8, 0)
       buckets.unpack(parcels, parcels.size - 8, edit found)
     }

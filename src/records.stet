@@ -1,5 +1,5 @@
 // Reads a table or an index as blocks of records, in whichever form it's stored.
-import ./blocks { Damaged, Extent, Fence }
+import ./blocks { Damaged, Fence }
 import ./fields
 import ./index_file { Index }
 import ./relation { Reader }
@@ -47,8 +47,7 @@ pub fn Records.batch_size(self) -> Size {
 
 pub fn Records.block(self, position: Size) -> List<u8> {
   match @form {
-    :plain(reader, fences) =>
-      reader.block(Extent { at: fences[position].at, size: fences[position].size })
+    :plain(reader, fences) => reader.block(fences[position].extent())
     :table(table) => table.records(table.directory.stripes[position])
     :index(index, dictionaries) => {
       found = index.block(position)

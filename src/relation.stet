@@ -3,6 +3,9 @@
 // It has the blocks of entries, a block with their directory, a block with the summary, and last a
 // trailer of a fixed size, which says where those two begin. In a plain file the blocks have
 // records, and the directory has their fences. `table_file` and `index_file` have the coded forms.
+//
+// The summary has the directory's checksum, and that has each block's. So whatever is read belongs
+// with the summary, even if another file is copied over this one.
 import bytes { Bytes }
 import io
 import ./blocks { Damaged, Extent, Fence }
@@ -22,6 +25,7 @@ pub data Summary {
   column_bytes: List<Size> = [],  // for a table, the most that each column's fields add up to
   codings: List<Coding> = [],     // one for each of the table's columns, unless the file is plain
   fingerprint: u64 = 0,           // of the table's blocks, or 0 if an earlier release loaded it
+  directory_checksum: u32? = none,
 }
 
 pub fn Summary.is_coded(self) -> Bool { @codings.size > 0 }
@@ -85,16 +89,18 @@ pub fn ending(at: Size, directory: [u8], summary: Summary) -> Ending {
 }
 
 fn ending_after(take packer: blocks.Packer, directory: [u8], summary: Summary) -> Ending {
-  claim result.summary == summary
+  claim result.summary
+    == Summary { ..summary, directory_checksum: result.summary.directory_checksum }
 
-  directory_at = packer.add_block(directory)
-  summary_at = packer.add_block(bytes.encode(summary))
+  added = packer.add_block(directory)
+  saved = Summary { ..summary, directory_checksum: added.checksum }
+  summary_at = packer.add_block(bytes.encode(saved)).at
   var trailer = List<u8>()
-  trailer.put_le_i64(directory_at)
+  trailer.put_le_i64(added.at)
   trailer.put_le_i64(summary_at)
   trailer.extend(magic)
   _ = packer.add_block(trailer)
-  Ending { bytes: packer.bytes(), summary }
+  Ending { bytes: packer.bytes(), summary: saved }
 }
 
 pub type Reader {
@@ -107,29 +113,32 @@ pub type Reader {
 pub fn Reader.new(take file: io.File) -> Reader {
   damaged = Damaged { file: file.name }
   trailer_at = Size.of(file.size() - trailer_size) else fail damaged
-  trailer = blocks.read(file, trailer_at, trailer_size)
+  trailer = blocks.read(file, Extent { at: trailer_at, size: trailer_size })
   (some(directory_at), some(summary_at)) = (trailer.le_i64(0), trailer.le_i64(8)) else fail damaged
   if not (trailer.ends_with(magic) and 0 <= directory_at <= summary_at <= trailer_at) {
     fail damaged
   }
 
-  summary = bytes.try_decode<Summary>(blocks.read(file, summary_at, trailer_at - summary_at))
-    else fail damaged
+  encoded = blocks.read(file, Extent { at: summary_at, size: trailer_at - summary_at })
+  summary = bytes.try_decode<Summary>(encoded) else fail damaged
   Reader { file, summary, directory_at, summary_at }
 }
 
 pub fn Reader.directory(self) -> List<u8> {
-  blocks.read(@file, @directory_at, @summary_at - @directory_at)
+  size = @summary_at - @directory_at
+  @block(Extent { at: @directory_at, size, checksum: @summary.directory_checksum })
 }
 
 pub fn Reader.damaged(self) -> Damaged { Damaged { file: @file.name } }
+
+pub fn Reader.changed(self) -> io.Error { @file.error(:changed) }
 
 // The directory of a plain file.
 pub fn Reader.fences(self) -> List<Fence> {
   (bytes.try_decode<Directory>(@directory()) else fail @damaged()).fences
 }
 
-pub fn Reader.block(self, extent: Extent) -> List<u8> { blocks.read(@file, extent.at, extent.size) }
+pub fn Reader.block(self, extent: Extent) -> List<u8> { blocks.read(@file, extent) }
 
 // Checks the blocks that the directory lists, which have to fill the file up to there.
 pub fn Reader.check_blocks(self, extents: [Extent]) {
@@ -151,7 +160,7 @@ pub fn Reader.check_blocks(self, extents: [Extent]) {
 }
 
 spec fn is_checked(at: Int) -> Bool {
-  any blocks.read(_, start, size) returned _ { start <= at < start + size }
+  any blocks.read(_, extent) returned _ { extent.at <= at < extent.at + extent.size }
 }
 
 // Returns an entry's values, in the order of its definition's parts.

@@ -84,7 +84,7 @@ fn Cursor.advance(edit self, scratch: io.Folder, runs: [Run]) -> Bool {
   if @end == @records.size {
     run = runs.get(@run) else return false
     fence = run.fences.get(@next_block) else return false
-    @records = blocks.read(scratch.open(run.file), fence.at, fence.size)
+    @records = blocks.read(scratch.open(run.file), fence.extent())
     @next_block += 1
     @end = 0
   }
