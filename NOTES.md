@@ -23,6 +23,8 @@
     skipped. Nothing else is built.
 11. An index's nulls are where its statement puts them.
 12. An urgent narrow index never waits for less urgent wide ones.
+13. No command reports success on a mix of two files: it goes wholly by one version of each, or stops with exit
+    code 3 and names the file. `verify` calls a mixed file damaged. README.md has the limits for older files.
 
 ## Other rules
 - Only indexes of the same priority share a scan, even where more sharing would save work (rule 12).
@@ -70,7 +72,7 @@
   that's dropped meanwhile is left out.
 - If a table's file is replaced by another's, `build`, `plan`, `list` and reading one of its indexes are
   refused until those indexes are dropped. For a table that an earlier release loaded, only a change in
-  its columns or their codings is noticed.
+  its columns or their codings is noticed. A build that finds a file replaced under it stops with exit code 3.
 - An index that's up to twice too large for memory takes a second scan and no temporary space, even
   with no limit, since that's quicker than spilling.
 - `load`, `build` and `drop` wait for each other.

@@ -46,7 +46,7 @@ The table takes 335 MB and the indexes 1.2 GB, so on a slower disk, writing thos
 | `build FILE` | Builds the indexes in a file of statements, apart from those that are already built. |
 | `plan FILE` | Prints the schedule that `build` would follow, with the same options. |
 | `list` | Prints the tables and the finished indexes. |
-| `verify` | Reads all of every table and published index, and prints `ok NAME` or `damaged NAME` for each. A file that was renamed is damaged, and so is an index of another table than the one that's there, unless that table is damaged itself. |
+| `verify` | Reads all of every table and published index, and prints `ok NAME` or `damaged NAME` for each. A file that was renamed or is a mix of two is damaged, and so is an index of another table than the one that's there, unless that table is damaged itself. |
 | `read NAME [--key VALUES]` | Prints a table or an index as CSV. `--key` is a row of CSV that the key has to begin with. `#row` is the row's number in its table. |
 | `drop NAME` | Removes an index, or a table that has none. |
 
@@ -78,6 +78,18 @@ build that asks for it, with the same definition on the same table, checks the w
 it in its turn, with no scan. If it's damaged, or was made for another definition or table, it's built
 afresh. It's kept through further kills, refused batches, `load` and `drop`, until a build runs to its
 end without asking for it.
+
+## If a file is overwritten
+
+A copy over a table or an index, even one that's interrupted, never gives you a mix of the two. A command goes
+wholly by one version of the file, or else names it and exits with 3. Only `verify` reads all of a file, so
+another command may succeed on a mixed one, if all the parts that it needs are from one version.
+
+Files that earlier releases wrote can show less:
+- A command stops if one's time changes while it's in use, even by `touch`.
+- An index that was mixed before the command began can't show it, even to `verify`. Nor can a table from the
+  first two releases, which has no fingerprint. Drop such a file and make it again.
+- Any other table can, but `read` and `build` first have to look at the end of each of its blocks.
 
 ## Statements
 
@@ -295,6 +307,11 @@ Only tested: that the codes do fit, the order of texts whose codes take more tha
 Proved: no index is in a scan until each more useful one has had its own scan, or was kept and has had its turn.
 
 Not proved or tested, but only measured: how long an index then takes to be published, while the next scan runs.
+
+### 13. No command goes by a mix of two files
+Only tested: small tables and indexes, from this release and the last, are mixed at every byte, and overwritten at
+each step of a read or a build. Blocks are told apart by 32-bit checksums, so this guards against accidents, and not
+against someone who means to deceive.
 
 ### The tests
 - Generated tables, batches and limits are compared with a simple model, and generated CSV with a loader

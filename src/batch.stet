@@ -2,6 +2,7 @@
 import io
 import ./builder { Builder }
 import ./coded_scan
+import ./damage
 import ./database { Database, Editor }
 import ./estimates
 import ./pending { Input }
@@ -208,6 +209,12 @@ pub fn build(editor: Editor, input: Input, settings: Settings) -> Totals {
 
   existing = editor.database.catalog()
   (requests, skipped_count) = begin(input, settings, existing)
+  for table in existing {
+    if requests.any(request => request.definition.table == table.definition.name) {
+      damage.check_unmixed(editor.reader(table))
+    }
+  }
+
   var totals = Totals { skipped_count }, kept_count = 0
   publisher.alongside(editor, requests, tell => {
     each_turn(

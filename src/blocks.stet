@@ -38,7 +38,18 @@ pub inline fn next_entry(records: [u8], edit at: Int) -> [u8] {
 }
 
 // The block's position is part of its checksum, so a block in the wrong place counts as damage.
-fn checksum(at: Size, contents: [u8]) -> u32 { crc.crc32c(u32.wrap(at), contents) }
+pub fn checksum(at: Size, contents: [u8]) -> u32 { crc.crc32c(u32.wrap(at), contents) }
+
+// Returns the checksum that a block ends with, without reading the rest.
+pub fn read_checksum(file: io.File, extent: Extent) -> u32 {
+  file.read_exact(extent.at + extent.size - checksum_size, checksum_size)?.le32(0)
+    else fail Damaged { file: file.name }
+}
+
+// A fingerprint is a checksum of the checksums of a file's blocks, in order.
+pub fn extend_fingerprint(fingerprint: u64, block_checksum: u32) -> u64 {
+  crc.crc64(fingerprint, block_checksum.le_bytes())
+}
 
 // Returns what a block holds, without its checksum.
 pub fn read(file: io.File, extent: Extent) -> List<u8> {

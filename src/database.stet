@@ -3,7 +3,6 @@
 // A file is written in a scratch folder, and published by one rename when it's complete. So readers
 // need no lock, and whatever a kill leaves behind is in the scratch folder. The next change removes
 // it all, but for the drafts of indexes that were written to the end, which are kept for a build.
-import crc
 import file_details
 import io
 import ./blocks { Damaged, Extent, Loose }
@@ -218,7 +217,7 @@ pub fn Editor.append_to_draft(self, name: Str, bytes: [u8]) {
 pub type Draft {
   pub readonly name: Text,
   pub readonly size: Size = 0,
-  pub readonly fingerprint: u64 = 0,  // a checksum of its blocks' checksums
+  pub readonly fingerprint: u64 = 0,
 }
 
 pub fn Draft.new(name: Str) -> Draft { Draft { name } }
@@ -227,8 +226,8 @@ pub fn Draft.new(name: Str) -> Draft { Draft { name } }
 pub fn Draft.add(edit self, editor: Editor, take loose: Loose) -> List<Extent> {
   extents = loose.seal(@size)
   for extent in extents {
-    end = extent.at + extent.size - @size
-    @fingerprint = crc.crc64(@fingerprint, loose.bytes[end - blocks.checksum_size..end])
+    @fingerprint =
+      blocks.extend_fingerprint(@fingerprint, extent.checksum else panic("it was just sealed"))
   }
 
   if loose.bytes.size > 0 { editor.append_to_draft(@name, loose.bytes) }

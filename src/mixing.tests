@@ -153,23 +153,31 @@ test "no file passes with a stretch of another in it, wherever that begins or en
   })
 }
 
+type Copying = whole | interrupted | keeping_time
+
+fn Copying.write(self, path: Str, contents: [u8]) {
+  if self is not :keeping_time { return write_file(path, contents) }
+  scenarios.main_host().edit_disk((edit disk) => { disk.files[path] = copy contents })
+}
+
 test "a command goes by one version of a file, at whichever step that's overwritten"
     with scenarios {
   set_time_limit(120s)
   (release, file, use) = (each(Release.all), each(File.all), each(Use.all))
-  is_interrupted = can_show_a_mix(release, file) and each(false, true)
+  copying = each(Copying.all)
+  if copying is :interrupted and not can_show_a_mix(release, file) { return }
   with_empty_machine(() => {
     make_twins(release)
     (a, b) = (file.in_folder("a"), file.in_folder("b"))
     versions = use.versions(file)
-    copied_size = if is_interrupted { a.size / 3 } else { a.size }
+    copied_size = if copying is :interrupted { a.size / 3 } else { a.size }
     for operation in 1..10_000 {
-      write_file("a/{file.path}", a)
+      copying.write("a/{file.path}", a)
       (result, copied) = sim.pause_at_file_operation(
         operation,
         1m,
         () => use.run("a", file),
-        _ => write_file("a/{file.path}", b[..copied_size] + a[copied_size..]),
+        _ => copying.write("a/{file.path}", b[..copied_size] + a[copied_size..]),
       )
 
       use.check(file, result, versions)

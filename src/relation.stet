@@ -8,6 +8,7 @@
 // with the summary, even if another file is copied over this one.
 import bytes { Bytes }
 import io
+import system { FileTime }
 import ./blocks { Damaged, Extent, Fence }
 import ./coding { Coding }
 import ./fields
@@ -25,7 +26,10 @@ pub data Summary {
   column_bytes: List<Size> = [],  // for a table, the most that each column's fields add up to
   codings: List<Coding> = [],     // one for each of the table's columns, unless the file is plain
   fingerprint: u64 = 0,           // of the table's blocks, or 0 if an earlier release loaded it
+
+  // An earlier release's file has no such checksum. It's known by its time when it was opened.
   directory_checksum: u32? = none,
+  modified: FileTime? = none,
 }
 
 pub fn Summary.is_coded(self) -> Bool { @codings.size > 0 }
@@ -37,7 +41,10 @@ pub fn Summary.was_built_on(self, table: Summary) -> Bool {
     and (not @is_coded() or @codings == table.codings)
 }
 
-Summary is Bytes { is_saved = true }
+Summary is Bytes {
+  is_saved = true
+  skip modified
+}
 
 data Directory { fences: List<Fence> }
 
@@ -107,25 +114,29 @@ pub type Reader {
   file: io.File,
   pub readonly summary: Summary,
   directory_at: Size,
-  summary_at: Size,
+  summary_block: Extent,
 }
 
 pub fn Reader.new(take file: io.File) -> Reader {
   damaged = Damaged { file: file.name }
-  trailer_at = Size.of(file.size() - trailer_size) else fail damaged
+  stat = file.stat()
+  trailer_at = Size.of(stat.size - trailer_size) else fail damaged
   trailer = blocks.read(file, Extent { at: trailer_at, size: trailer_size })
   (some(directory_at), some(summary_at)) = (trailer.le_i64(0), trailer.le_i64(8)) else fail damaged
   if not (trailer.ends_with(magic) and 0 <= directory_at <= summary_at <= trailer_at) {
     fail damaged
   }
 
-  encoded = blocks.read(file, Extent { at: summary_at, size: trailer_at - summary_at })
-  summary = bytes.try_decode<Summary>(encoded) else fail damaged
-  Reader { file, summary, directory_at, summary_at }
+  var summary_block = Extent { at: summary_at, size: trailer_at - summary_at }
+  encoded = blocks.read(file, summary_block)
+  summary_block.checksum = blocks.checksum(summary_at, encoded)
+  var summary = bytes.try_decode<Summary>(encoded) else fail damaged
+  if summary.directory_checksum is none { summary.modified = stat.modified }
+  Reader { file, summary, directory_at, summary_block }
 }
 
 pub fn Reader.directory(self) -> List<u8> {
-  size = @summary_at - @directory_at
+  size = @summary_block.at - @directory_at
   @block(Extent { at: @directory_at, size, checksum: @summary.directory_checksum })
 }
 
@@ -138,7 +149,30 @@ pub fn Reader.fences(self) -> List<Fence> {
   (bytes.try_decode<Directory>(@directory()) else fail @damaged()).fences
 }
 
-pub fn Reader.block(self, extent: Extent) -> List<u8> { blocks.read(@file, extent) }
+pub fn Reader.block(self, extent: Extent) -> List<u8> {
+  contents = blocks.read(@file, extent)
+  @check_unchanged()
+  contents
+}
+
+// A write changes a file's time. A copy may then put that back, but has brought its own summary.
+fn Reader.check_unchanged(self) {
+  opened = @summary.modified else return
+  if @file.stat().modified != opened
+      or blocks.read_checksum(@file, @summary_block) != @summary_block.checksum {
+    fail @changed()
+  }
+}
+
+// Returns the fingerprint that the blocks have now, going only by their checksums.
+pub fn Reader.fingerprint_of(self, extents: [Extent]) -> u64 {
+  var found: u64 = 0
+  for extent in extents.sorted_by(each => each.at) {
+    found = blocks.extend_fingerprint(found, blocks.read_checksum(@file, extent))
+  }
+
+  found
+}
 
 // Checks the blocks that the directory lists, which have to fill the file up to there.
 pub fn Reader.check_blocks(self, extents: [Extent]) {
