@@ -28,14 +28,22 @@ def load(program, folder, lines, options=()):
     subprocess.run([program, folder, "load", "t", "-", *options], input="\n".join(lines) + "\n", check=True, text=True)
 
 
-def peak_mb(program, folder, batch, options):
-    """A small process starts the build, since a child of this one would count its memory too."""
-    command = [sys.executable, "-c", MEASURE, program, folder, "build", "-", *options]
-    peak = subprocess.run(command, input=batch, check=True, stdout=subprocess.PIPE, text=True).stdout
+def command_mb(command, text=""):
+    """A small process starts the command, since a child of this one would count its memory too."""
+    measured = [sys.executable, "-c", MEASURE, *command]
+    return int(subprocess.run(measured, input=text, check=True, stdout=subprocess.PIPE, text=True).stdout) // 1024
+
+
+def remove_indexes(folder):
     for name in os.listdir(folder):
         if name.endswith(".index"):
             os.remove(f"{folder}/{name}")
-    return int(peak) // 1024
+
+
+def peak_mb(program, folder, batch, options):
+    peak = command_mb([program, folder, "build", "-", *options], batch)
+    remove_indexes(folder)
+    return peak
 
 
 def url(size=None):
