@@ -37,6 +37,11 @@ pub inline fn next_entry(records: [u8], edit at: Int) -> [u8] {
   records[at - size..at]
 }
 
+pub fn first_entry(records: [u8]) -> [u8] {
+  var at = 0
+  next_entry(records, edit at)
+}
+
 // The block's position is part of its checksum, so a block in the wrong place counts as damage.
 pub fn checksum(at: Size, contents: [u8]) -> u32 { crc.crc32c(u32.wrap(at), contents) }
 
@@ -86,8 +91,7 @@ pub fn Packer.add(edit self, entry: [u8]) {
 
 pub fn Packer.end_block(edit self) {
   if @open.is_empty() { return }
-  var offset = 0
-  first = copy next_entry(@open, edit offset)
+  first = copy first_entry(@open)
   added = @add_block(@open)
   @fences.push(Fence { first, at: added.at, size: added.size, checksum: added.checksum })
   @open.clear()

@@ -8,7 +8,9 @@
 // above it. That scan of the source then yields only the lowest slice of the index, and the next
 // one begins where it ended. So a tight budget costs time, but never fails.
 import io
+import random
 import ./blocks { Damaged, Packer }
+import ./merging
 import ./relation { Summary }
 import ./runs { Runs }
 import ./sort_buffer { SortBuffer }
@@ -17,10 +19,16 @@ import ./sort_buffer { SortBuffer }
 const merge_width = 256
 const max_block_size = 64 << 10
 
+const max_sample_count = 256     // A ceiling is chosen from up to this many entries,
+const max_sample_size = 4 << 20  // or as many as fit in this, but at least three.
+
 // What a build may use, or one index's share of that.
 pub data Budget { memory: Size, temp: Size }
 
 fn block_size_for(memory: Size) -> Size { min(memory / merge_width, max_block_size) }
+
+// This is ample for `merge_width` runs. With many more, their blocks are read several times.
+fn merge_memory_for(memory: Size) -> Size { min(16 * memory, merge_width * max_block_size) }
 
 // The most space that the runs of an index can take, which is none if it fits in memory.
 pub fn temp_for(index: Summary, memory: Size) -> Size {
@@ -47,6 +55,7 @@ pub type Sorter {
   buffer: SortBuffer,
   packer: Packer,  // the latest run, whose memory is used again for the next
   runs: Runs,
+  longest: Size = 1,          // of the entries so far
   group: List<u8> = [],       // what each entry of the latest group begins with
   closed_count: Size = 0,     // The buffer begins with this many sorted entries, of earlier groups.
   floor: List<u8>? = none,    // The entries up to and including this came from earlier scans.
@@ -76,6 +85,7 @@ pub fn Sorter.add(edit self, entry: [u8], group_size: Size) {
     @group.extend(entry[..group_size])
   }
 
+  @longest = max(@longest, entry.size)
   @buffer.add(entry)
 }
 
@@ -113,12 +123,28 @@ pub fn Sorter.make_room<E>(
   }
 }
 
-// Lets go of the highest quarter of the blocks. A full buffer makes at least two, so that's never
-// none of them, and never all.
+// Returns the first entries of some blocks, of the runs and of the one that's waiting to be saved.
+// It takes one at random from each stretch, since even steps could be in time with the runs.
+fn Sorter.sample(self, scratch: io.Folder) -> List<List<u8>> {
+  saved_count = @runs.block_count()
+  block_count = saved_count + @packer.fences.size
+  count = min(block_count, (max_sample_size / @longest).clamp(3, max_sample_count))
+  var rng = random.new(block_count)
+  List.filled_by(count, i => {
+    (start, end) = (i * block_count / count, (i + 1) * block_count / count)
+    position = start + rng.below(end - start)
+    if position < saved_count { return @runs.first_in(scratch, position) }
+    blocks.first_entry(@packer.bytes()[@packer.fences[position - saved_count].at..])
+  })
+}
+
+// Lets go of about the highest quarter of the blocks. A full buffer makes at least two, so that's
+// never none of them, and never all.
 fn Sorter.lower_ceiling(edit self, scratch: io.Folder) {
-  sample = (@runs.sample() + @packer.fences.map(fence => fence.first)).sorted()
+  var sample = @sample(scratch)
+  sample.sort()
   if sample.size < 2 { panic("a full buffer makes at least two blocks") }
-  ceiling = sample[(sample.size - 1) * 3 / 4]
+  ceiling = sample.swap_remove((sample.size - 1) * 3 / 4)
   @runs.cut(scratch, ceiling)
   @buffer.keep(0, @buffer.count_up_to(ceiling))
   @ceiling = ceiling
@@ -149,7 +175,10 @@ fn Sorter.emit_closed<E>(
   @buffer.each_entry(@closed_count, entry => blocks.put_record(edit records, entry))
 
   // A run is cut between blocks, so its last one may go past the ceiling.
-  @runs.merge(scratch, records, entry => if not is_above(entry, @ceiling) { emit(entry) })
+  merging.merge(@runs.runs, records, scratch, merge_memory_for(@memory), entry => {
+    if not is_above(entry, @ceiling) { emit(entry) }
+  })
+
   @runs.clear(scratch)
   @forget_closed()
 }

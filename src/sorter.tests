@@ -52,6 +52,21 @@ test "it sorts groups of any size within any budget" (
   _ = check_sorts(entries, Budget { memory, temp }, group_size: 1)
 }
 
+test "it sorts entries that are alike for longer than it can hold" (
+  memory: u8,
+  temp: u16,
+  seed: u32,
+) {
+  var rng = random.new(seed), entries = Set<List<u8>>()
+  for _ in 0..rng.below(120) {
+    var entry = List.filled(rng.below(2) * rng.below(60) + rng.below(12), u8(1))
+    for _ in 0..rng.below(3) { entry.insert(rng.below(entry.size + 1), u8(rng.below(3))) }
+    entries.add(entry)
+  }
+
+  _ = check_sorts(entries.keys(), Budget { memory, temp })
+}
+
 test "small groups need no temporary space, however many there are" {
   entries: List<List<u8>> = List.filled_by(2000, i => [u8(i / 10), u8(9 - i % 10)])
   expect check_sorts(entries, Budget { memory: 500, temp: 0 }, group_size: 1) == 1
