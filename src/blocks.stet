@@ -6,12 +6,13 @@ import io
 import leb128
 
 pub const checksum_size = 4
+const max_first_size = 64
 
 // Where a block is in its file. Its checksum tells it from one in the same place in another file,
 // but earlier releases didn't record that.
 pub data Extent { at: Size, size: Size, checksum: u32? = none }
 
-// A block's extent, and the entry that it begins with.
+// A block's extent, and the start of its first entry. Earlier releases kept that entry whole.
 pub data Fence { first: List<u8>, at: Size, size: Size, checksum: u32? = none }
 
 pub fn Fence.extent(self) -> Extent { Extent { at: @at, size: @size, checksum: @checksum } }
@@ -69,10 +70,11 @@ pub fn read(file: io.File, extent: Extent) -> List<u8> {
   block
 }
 
-// Turns entries into the bytes of a file. A block is only larger than `block_size` if it has just
+// Turns entries into the bytes of a file. A block is only larger than it should be if it has just
 // one entry.
 pub type Packer {
   block_size: Size,
+  growth: Size,  // Each block may be this much larger than the last.
   pub readonly fences: List<Fence> = [],
   sealed_size: Size = 0,  // of all the finished blocks, including those already taken
   sealed: List<u8> = [],
@@ -80,18 +82,18 @@ pub type Packer {
 }
 
 // `at` is where in its file the first block will go.
-pub fn Packer.new(block_size: Size, at: Size = 0) -> Packer {
-  Packer { block_size, sealed_size: at }
+pub fn Packer.new(block_size: Size, at: Size = 0, growth: Size = 0) -> Packer {
+  Packer { block_size, growth, sealed_size: at }
 }
 
 pub fn Packer.add(edit self, entry: [u8]) {
-  if @open.size + entry.size >= @block_size { @end_block() }
+  if @open.size + entry.size >= @block_size + @growth * @fences.size { @end_block() }
   put_record(edit @open, entry)
 }
 
 pub fn Packer.end_block(edit self) {
   if @open.is_empty() { return }
-  first = copy first_entry(@open)
+  first = copy first_entry(@open).first_items(max_first_size)
   added = @add_block(@open)
   @fences.push(Fence { first, at: added.at, size: added.size, checksum: added.checksum })
   @open.clear()

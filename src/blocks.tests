@@ -18,7 +18,7 @@ fn unpack(bytes: [u8], fences: [Fence]) -> List<List<u8>> {
     count_before = entries.size
     var at = 0
     while at < records.size { entries.push(next_entry(records, edit at)) }
-    expect entries[count_before] == fence.first
+    expect entries[count_before].first_items(max_first_size) == fence.first
   }
 
   entries

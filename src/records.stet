@@ -64,10 +64,14 @@ pub fn Records.block(self, position: Size) -> List<u8> {
   }
 }
 
-// Returns the first entry of a block, or at least its key.
-fn Records.first_key(self, position: Size) -> List<u8> {
+// Returns the first entry of a block, or at least enough of it to compare with a key's prefix.
+fn Records.first_key(self, position: Size, prefix: [u8]) -> List<u8> {
   match @form {
-    :plain(_, fences) => fences[position].first
+    :plain(_, fences) => {
+      known = fences[position].first
+      if prefix.size <= known.size or not prefix.starts_with(known) { return known }
+      blocks.first_entry(@block(position))
+    }
     :table(table) => fields.encode(:int(table.directory.stripes[position].rows_before + 1))
     :index(index, dictionaries) => {
       var entry = List<u8>()
@@ -80,9 +84,9 @@ fn Records.first_key(self, position: Size) -> List<u8> {
 // Returns the blocks that may have an entry whose key begins with a prefix.
 pub fn Records.blocks_with(self, prefix: [u8]) -> List<Int> {
   positions = List.filled_by(@block_count(), i => i)
-  before_count = positions.partition_point(position => @first_key(position)[..] < prefix)
+  before_count = positions.partition_point(position => @first_key(position, prefix)[..] < prefix)
   end = positions.partition_point(
-    position => @first_key(position).first_items(prefix.size) <= prefix
+    position => @first_key(position, prefix).first_items(prefix.size) <= prefix
   )
   positions[max(before_count - 1, 0)..end]
 }

@@ -15,6 +15,7 @@ import ./fields
 import ./schema { Definition }
 
 const block_size = 32 << 10
+const block_growth = 4  // So the fences take only megabytes, even for a file of many gigabytes.
 const write_size = 256 << 10
 const magic = "reindex1"
 const trailer_size = 28  // two offsets, the magic and a checksum
@@ -58,7 +59,10 @@ pub type Writer {
 }
 
 pub fn Writer.new(definition: Definition, fingerprint: u64) -> Writer {
-  Writer { packer: blocks.Packer(block_size), summary: Summary { definition, fingerprint } }
+  Writer {
+    packer: blocks.Packer(block_size, growth: block_growth),
+    summary: Summary { definition, fingerprint },
+  }
 }
 
 pub fn Writer.add(edit self, entry: [u8]) {

@@ -60,14 +60,16 @@ test "damage anywhere in the file is noticed" {
 
 test "a lookup finds every entry with its prefix, wherever the blocks end" {
   padding = List.filled(block_size / 4, u8(7))
+  start = padding[..each(0, 63, 64, 65, 1000)]  // A fence has only so much of it.
   keys: List<u8> = [1, 1, 2, 2, 2, 2, 2, 2, 2, 4, 4, 5, 6]
   file = io.create_new("keys", none)
   var writer = Writer(notes_table(), fingerprint: 1)
-  for i, key in keys { writer.add(concat([[key, u8(i)], padding])) }
+  for i, key in keys { writer.add(concat([start, [key, u8(i)], padding])) }
   file.add(writer.finish().bytes)
 
   for wanted in u8(0)..8 {
-    found = entries_of(Reader(io.open("keys")), [wanted]).map(entry => entry[0])
+    found =
+      entries_of(Reader(io.open("keys")), concat([start, [wanted]])).map(entry => entry[start.size])
     expect found == keys.filter(key => key == wanted)
   }
 }
