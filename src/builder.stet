@@ -47,7 +47,7 @@ pub fn read_into(edit builders: [Builder], editor: Editor, source: Records) {
   claim before io.Folder.remove(folder) { identical(folder, editor.scratch) }
 
   for edit builder in builders { builder.tally = Tally {} }
-  for positions in List.filled_by(source.block_count(), i => i).chunks(source.batch_size()) {
+  for positions in source.batches(List.filled_by(source.block_count(), i => i)) {
     batch = cores.map(positions, position => rows.split(source.block(position), source.definition))
     for edit builder in builders { builder.position = Position {} }
     while builders.any(builder => builder.wants_more(batch)) {

@@ -241,3 +241,12 @@ pub fn Layout.put_entry(self, words: [u64], dictionaries: [Dictionary], edit out
     fields.arrange(edit out[start..], field.part.order())
   }
 }
+
+// About the most that an entry takes, once its values are spelled out.
+pub fn Layout.longest_entry(self, dictionaries: [Dictionary]) -> Size {
+  dictionaries.sum(dictionary => dictionary.texts.longest())
+    + @fields.sum(field => match field.coding {
+      :spelled(spelling) => spelling.prefix.size + spelling.rest_size
+      else => 8
+    })
+}

@@ -6,6 +6,7 @@ import ./csv_rows
 import ./fields { Value }
 import ./records { Records }
 import ./relation
+import ./schema { Definition }
 
 type Lines = ready(Text) | damaged(Damaged)
 
@@ -16,7 +17,13 @@ pub fn print(source: Records, prefix: [u8]) {
   positions = source.blocks_with(prefix)
   io.with_stdout(add => {
     add(csv_rows.line_of(header))
-    for batch in positions.chunks(source.batch_size()) {
+    for batch in source.batches(positions) {
+      // A block that's alone may be far too large to hold as text.
+      if batch is [position] {
+        source.each_entry(position, prefix, entry => add(line_of(entry, definition)))
+        continue
+      }
+
       for lines in cores.map(batch, position => lines_in(source, position, prefix)) {
         match lines {
           :ready(text) => add(text)
@@ -29,11 +36,17 @@ pub fn print(source: Records, prefix: [u8]) {
 
 fn lines_in(source: Records, position: Size, prefix: [u8]) -> Lines {
   var text = ""
-  source.each_entry(position, prefix, entry => {
-    text.add(csv_rows.line_of(relation.values_of(entry, source.definition)))
-  }) catch Damaged(damage) {
+  source.each_entry(
+    position,
+    prefix,
+    entry => text.add(line_of(entry, source.definition)),
+  ) catch Damaged(damage) {
     return :damaged(damage)
   }
 
   :ready(text)
+}
+
+fn line_of(entry: [u8], definition: Definition) -> Text {
+  csv_rows.line_of(relation.values_of(entry, definition))
 }

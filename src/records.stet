@@ -1,11 +1,14 @@
 // Reads a table or an index as blocks of records, in whichever form it's stored.
+import io
 import ./blocks { Damaged, Fence }
 import ./fields
-import ./index_file { Index }
+import ./index_file { Index, entries_per_block }
 import ./relation { Reader }
 import ./schema { Definition }
 import ./table_file { Table }
 import ./texts { Dictionary }
+
+const max_batch_memory = 16 << 20
 
 type Form = plain(Reader, List<Fence>) | table(Table) | index(Index, List<Dictionary>)
 
@@ -36,31 +39,43 @@ pub fn Records.block_count(self) -> Size {
   }
 }
 
-// How many blocks make a few megabytes.
-pub fn Records.batch_size(self) -> Size {
-  match @form {
-    :plain(_, _) => 64
-    :table(_) => 4
-    :index(_, _) => 16
+// Divides some blocks into batches to be read at once. Only a single block may take more than
+// `max_batch_memory`.
+pub fn Records.batches(self, positions: [Int]) -> List<List<Int>> {
+  (max_count, longest) = match @form {
+    :plain(_, _) => (64, 0)
+    :table(_) => (4, 0)
+    :index(index, dictionaries) => (16, index.layout.longest_entry(dictionaries))
   }
+
+  var batches = List<List<Int>>(), memory = 0
+  for position in positions {
+    // A block is held in each form that it passes through, but a coded one takes next to nothing.
+    needed = match @form {
+      :plain(_, fences) => 2 * fences[position].size
+      :table(table) => 3 * table.stored_size(table.directory.stripes[position])
+      :index(_, _) => entries_per_block * longest
+    }
+
+    if edit batches.last() is some(batch)
+        and batch.size < max_count
+        and memory + needed <= max_batch_memory {
+      batch.push(position)
+      memory += needed
+    } else {
+      batches.push([position])
+      memory = needed
+    }
+  }
+
+  batches
 }
 
 pub fn Records.block(self, position: Size) -> List<u8> {
   match @form {
     :plain(reader, fences) => reader.block(fences[position].extent())
     :table(table) => table.records(table.directory.stripes[position])
-    :index(index, dictionaries) => {
-      found = index.block(position)
-      var records = List<u8>(), entry = List<u8>(), words = List<u64>()
-      for at in 0..found.count() {
-        entry.clear()
-        found.copy_entry(at, edit words)
-        index.layout.put_entry(words, dictionaries, edit entry)
-        blocks.put_record(edit records, entry)
-      }
-
-      records
-    }
+    :index(_, _) => panic("a coded index feeds no plain one, and is read an entry at a time")
   }
 }
 
@@ -92,7 +107,26 @@ pub fn Records.blocks_with(self, prefix: [u8]) -> List<Int> {
 }
 
 // Visits those of a block's entries that begin with a prefix.
-pub fn Records.each_entry(self, position: Size, prefix: [u8], visit: fn([u8])) {
+pub fn Records.each_entry<E>(
+  self,
+  position: Size,
+  prefix: [u8],
+  visit: fn([u8]) fails E | Damaged | io.Error,
+) {
+  // A small block of codes can stand for any amount of text.
+  if @form is :index(index, dictionaries) {
+    found = index.block(position)
+    var entry = List<u8>(), words = List<u64>()
+    for at in 0..found.count() {
+      entry.clear()
+      found.copy_entry(at, edit words)
+      index.layout.put_entry(words, dictionaries, edit entry)
+      if entry.starts_with(prefix) { visit(entry) }
+    }
+
+    return
+  }
+
   records = @block(position)
   var at = 0
   while at < records.size {

@@ -96,6 +96,16 @@ pub fn Table.stored_dictionary(self, column: Size) -> List<u8> {
 
 pub fn Table.summary(self) -> read Summary { @reader.summary }
 
+// The size of a stripe's segments in the columns that are being read. No row there is much longer.
+pub fn Table.stored_size(self, stripe: Stripe) -> Size {
+  var size = 0
+  for i, segment in stripe.segments {
+    if @decoders[i + 1] is not none { size += segment.size }
+  }
+
+  size
+}
+
 // Returns a plane for each lane of the columns that are being read. The first is for the rows'
 // numbers, whose codes are the numbers of rows before them.
 pub fn Table.lanes(self, stripe: Stripe, take rows_before: List<u64>) -> Entries {
