@@ -60,6 +60,14 @@ pub fn forecast(table: Summary, index: Definition) -> Summary {
   summary
 }
 
+// About the most that a plain index's entry takes. Earlier releases' tables give only an average.
+pub fn longest_entry(table: Summary, index: Definition) -> Size {
+  index.parts().sum(part => {
+    table.longest_texts.get(part.column)
+      else (table.column_bytes[part.column] / max(table.entry_count, 1))
+  })
+}
+
 pub fn read_work(source: Summary, index: Definition) -> F64 {
   (count, bytes) = (F64(source.entry_count), F64(source.entry_bytes))
   if not source.is_coded() {

@@ -311,6 +311,7 @@ fn Loader.finish(take self, editor: Editor, take known: List<Known>) -> Finished
     entry_count: @row_count,
     entry_bytes: column_bytes.sum(),
     column_bytes,
+    longest_texts: [0] + @surveys.map(survey => survey.longest),
     codings,
     fingerprint: @draft.fingerprint,
   }

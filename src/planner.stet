@@ -12,6 +12,11 @@ import ./sql { Request }
 
 const max_sharers = 32  // Each has buffers that are outside its share of memory.
 
+// Those of a plain index hold its longest entry this many times, in up to this much memory for all
+// of them, and half of the budget.
+const entry_copy_count = 8
+const max_copies_size = 16 << 20
+
 // An index that joins a scan is charged this part of the reading, for the room that it takes.
 const shared_read_charge = 0.5
 
@@ -153,19 +158,21 @@ fn Choice.admit(self, request: Request, targets: [Target]) -> Target? {
     return none
   }
 
-  if not fits(targets + [target], @budget) { return none }
+  if not fits(@table, targets + [target], @budget) { return none }
   target
 }
 
 // Says whether the targets can share a budget, and each be sure of finishing in one scan.
-fn fits(targets: [Target], budget: Budget) -> Bool {
+fn fits(table: Summary, targets: [Target], budget: Budget) -> Bool {
   if targets[0].bound.is_coded() {
     held = targets.filter(target => target.needs_buckets())
     return slices.can_share(held.map(target => target.expected.entry_bytes), budget.memory)
   }
 
   memory = budget.memory / targets.size
-  targets.sum(target => target.temp_need(budget, targets.size)) <= budget.temp
+  longest = targets.sum(target => estimates.longest_entry(table, target.request.definition))
+  entry_copy_count * longest <= max_copies_size + budget.memory / 2
+    and targets.sum(target => target.temp_need(budget, targets.size)) <= budget.temp
     and targets.all(target => not target.needs_sorting() or sorter.can_merge(target.bound, memory))
 }
 

@@ -3,15 +3,16 @@ import ./samples { large_t, table_t }
 const ample = Budget { memory: 256 << 20, temp: 1 << 40 }
 
 // Takes indexes such as "ab (a, b)", and returns scans such as "t: ab, c; ab: a".
-fn schedule(indexes: [Str], budget: Budget = ample) -> Text {
+fn schedule(indexes: [Str], budget: Budget = ample, longest_text: Size = 100) -> Text {
+  table = Summary { ..large_t(), longest_texts: [0, 0, 0, 0, longest_text] }
   statements = indexes.map(index => "CREATE INDEX {index.replace_first(" ", " ON t ")};").join("")
   var waiting = in_build_order(sql.parse(statements, [table_t()]))
-  var catalog: List<Summary> = [large_t()], scans = List<Text>()
+  var catalog: List<Summary> = [table], scans = List<Text>()
   while waiting.size > 0 {
     scan = next_scan(catalog, waiting, budget)
     names = scan.targets.map(target => target.request.definition.name)
     scans.push("{scan.source.definition.name}: {names.join(", ")}")
-    catalog.extend(scan.targets.map(target => forecast(large_t(), target.request.definition)))
+    catalog.extend(scan.targets.map(target => forecast(table, target.request.definition)))
     waiting = scan.waiting
   }
 
@@ -60,6 +61,14 @@ test "a scan has only as many indexes as the temporary space can hold" {
 test "memory isn't divided so finely that runs can't be merged" {
   expect schedule(["a (a)", "b (b)", "c (c)"], Budget { ..ample, memory: 400_000 })
     == "t: a, b; t: c"
+}
+
+test "a scan has only as many indexes of a very long text as memory can hold" {
+  indexes: [Str] = ["as (a, s)", "bs (b, s)", "cs (c, s)"]
+  expect schedule(indexes, longest_text: 1 << 20) == "t: as, bs, cs"
+  expect schedule(indexes, longest_text: 8 << 20) == "t: as, bs; t: cs"
+  expect schedule(indexes, longest_text: 1 << 30) == "t: as; t: bs; t: cs"
+  expect schedule(["a (a)", "b (b)"], longest_text: 1 << 30) == "t: a, b"
 }
 
 test "a large batch is spread over several scans" {

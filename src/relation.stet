@@ -24,9 +24,10 @@ pub data Summary {
   definition: Definition,
   entry_count: Size = 0,
   entry_bytes: Size = 0,
-  column_bytes: List<Size> = [],  // for a table, the most that each column's fields add up to
-  codings: List<Coding> = [],     // one for each of the table's columns, unless the file is plain
-  fingerprint: u64 = 0,           // of the table's blocks, or 0 if an earlier release loaded it
+  column_bytes: List<Size> = [],   // for a table, the most that each column's fields add up to
+  longest_texts: List<Size> = [],  // and each one's longest text that isn't in a dictionary
+  codings: List<Coding> = [],      // one for each of the table's columns, unless the file is plain
+  fingerprint: u64 = 0,            // of the table's blocks, or 0 if an earlier release loaded it
 
   // An earlier release's file has no such checksum. It's known by its time when it was opened.
   directory_checksum: u32? = none,
