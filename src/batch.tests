@@ -335,6 +335,16 @@ test "a small index doesn't copy all of a large dictionary" with scenarios {
   })
 }
 
+test "nor does any index have a long text that it doesn't store" with scenarios {
+  long_text = "x".repeat(each(5000, 100_000))
+  with_orders(() => {
+    _ = output_of("db load t - --int n", "n,s\n1,\n2,{long_text}\n3,\n")
+    _ = output_of("db build -", "CREATE INDEX i ON t (n DESC) WHERE s IS NULL")
+    expect output_of("db read i") == "n,#row\n3,3\n1,1\n"
+    expect scenarios.read_file_bytes("db/i.index") is some(bytes) and bytes.size < 1000
+  })
+}
+
 test "indexes that are larger than was guessed take turns, within the limit" with scenarios {
   rows = List.filled_by(2000, i => "{i * 37 % 2000},{i * 41 % 2000}\n").join("")
   every_row = "WHERE a >= 0 AND a < 2000 AND b >= 0 AND b < 2000"

@@ -19,6 +19,7 @@ pub data Ranking { count: Size, has_null: Bool }
 pub data Spelling { prefix: List<u8>, rest_size: Size }
 
 const max_rest_size = 128
+const max_prefix_size = 64 << 10  // Each index of the column has a copy of it in its summary.
 pub const max_lane_count = max_rest_size / 8
 
 // Returns a number that sorts as the int does.
@@ -78,7 +79,10 @@ pub fn for_ints(span: Span) -> Coding {
 // Every code is as wide as the longest, so a few long texts would waste space on all the others.
 pub fn for_texts(prefix: [u8], longest: Size, average: Size) -> Coding {
   rest_size = max(longest - prefix.size, 1)
-  if rest_size > min(max_rest_size, 2 * average + 16) { return :uncoded }
+  if rest_size > min(max_rest_size, 2 * average + 16) or prefix.size > max_prefix_size {
+    return :uncoded
+  }
+
   :spelled(Spelling { prefix, rest_size })
 }
 

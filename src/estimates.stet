@@ -32,7 +32,7 @@ pub fn upper_bound(table: Summary, source: Summary, index: Definition) -> Summar
       definition: index,
       entry_count,
       entry_bytes,
-      codings: table.codings,
+      codings: table.codings_for(index),
       fingerprint,
     }
   }

@@ -36,11 +36,19 @@ pub data Summary {
 
 pub fn Summary.is_coded(self) -> Bool { @codings.size > 0 }
 
+// An index has a table's codings only for the columns that it stores, since one can be large. But
+// without a fingerprint, they all help to tell that table from another.
+pub fn Summary.codings_for(self, index: Definition) -> List<Coding> {
+  if @fingerprint == 0 { return @codings }
+  stored = Set.of(index.parts().map(part => part.column))
+  List.filled_by(@codings.size, i => if stored.has(i) { @codings[i] } else { :uncoded })
+}
+
 // An index's rows and codes mean nothing beside any other table, even one of the same name.
 pub fn Summary.was_built_on(self, table: Summary) -> Bool {
   @fingerprint == table.fingerprint
     and @definition.columns == table.definition.columns
-    and (not @is_coded() or @codings == table.codings)
+    and (not @is_coded() or @codings_for(@definition) == table.codings_for(@definition))
 }
 
 Summary is Bytes {
