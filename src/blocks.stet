@@ -7,6 +7,7 @@ import leb128
 
 pub const checksum_size = 4
 const max_first_size = 64
+const max_spare_size = 4 << 20  // the most memory that a packer keeps to use again
 
 // Where a block is in its file. Its checksum tells it from one in the same place in another file,
 // but earlier releases didn't record that.
@@ -77,8 +78,8 @@ pub type Packer {
   growth: Size,  // Each block may be this much larger than the last.
   pub readonly fences: List<Fence> = [],
   sealed_size: Size = 0,  // of all the finished blocks, including those already taken
-  sealed: List<u8> = [],
-  open: List<u8> = [],
+  held: List<u8> = [],    // the rest of those, and then the block that's open
+  open_size: Size = 0,
 }
 
 // `at` is where in its file the first block will go.
@@ -86,39 +87,53 @@ pub fn Packer.new(block_size: Size, at: Size = 0, growth: Size = 0) -> Packer {
   Packer { block_size, growth, sealed_size: at }
 }
 
+fn Packer.limit(self) -> Size { @block_size + @growth * @fences.size }
+
 pub fn Packer.add(edit self, entry: [u8]) {
-  if @open.size + entry.size >= @block_size + @growth * @fences.size { @end_block() }
-  put_record(edit @open, entry)
+  if @open_size + entry.size >= @limit() { @end_block() }
+  size_before = @held.size
+  put_record(edit @held, entry)
+  @open_size += @held.size - size_before
+  if @open_size >= @limit() { @end_block() }  // A long entry needn't wait for the next.
 }
 
 pub fn Packer.end_block(edit self) {
-  if @open.is_empty() { return }
-  first = copy first_entry(@open).first_items(max_first_size)
-  added = @add_block(@open)
-  @fences.push(Fence { first, at: added.at, size: added.size, checksum: added.checksum })
-  @open.clear()
+  if @open_size == 0 { return }
+  first = copy first_entry(@held.last_items(@open_size)).first_items(max_first_size)
+  ended = @seal()
+  @fences.push(Fence { first, at: ended.at, size: ended.size, checksum: ended.checksum })
 }
 
 // Adds a block with any contents, and no fence.
 pub fn Packer.add_block(edit self, contents: [u8]) -> Extent {
-  (at, size, sum) = (@sealed_size, contents.size + checksum_size, checksum(@sealed_size, contents))
-  @sealed.extend(contents)
-  @sealed.put_le32(sum)
-  @sealed_size += size
-  Extent { at, size, checksum: sum }
+  @end_block()
+  @held.extend(contents)
+  @open_size = contents.size
+  @seal()
+}
+
+fn Packer.seal(edit self) -> Extent {
+  sum = checksum(@sealed_size, @held.last_items(@open_size))
+  extent = Extent { at: @sealed_size, size: @open_size + checksum_size, checksum: sum }
+  @held.put_le32(sum)
+  (@sealed_size, @open_size) = (extent.at + extent.size, 0)
+  extent
 }
 
 // The finished blocks that haven't been discarded yet.
-pub fn Packer.bytes(self) -> [u8] { @sealed }
+pub fn Packer.bytes(self) -> [u8] { @held[..@held.size - @open_size] }
 
-pub fn Packer.discard_bytes(edit self) { @sealed.clear() }
+pub fn Packer.discard_bytes(edit self) {
+  discarded_size = @held.size - @open_size
+  @held.remove_range(0, discarded_size)
+  if discarded_size > max_spare_size { @held.shrink_to_fit() }
+}
 
 // Begins another file, in the same memory.
 pub fn Packer.clear(edit self) {
-  @sealed_size = 0
+  (@sealed_size, @open_size) = (0, 0)
   @fences.clear()
-  @sealed.clear()
-  @open.clear()
+  @held.clear()
 }
 
 // Blocks that are made before their place in a file is known, so they have no checksums yet.

@@ -80,6 +80,8 @@ pub fn SortBuffer.clear(edit self) {
   @slots.clear()
 }
 
+pub fn SortBuffer.shrink(edit self) { @records.shrink_to_fit() }
+
 // Returns a number that's ordered as the first eight bytes are.
 pub fn word_of(bytes: [u8]) -> Int { Int.wrap(bytes.load_le64_padded().swap_bytes() ^ (1 << 63)) }
 

@@ -120,31 +120,39 @@ pub fn Sorter.make_room<E>(
     @buffer.each_entry(@buffer.count(), entry => @packer.add(entry))
     @packer.end_block()
     if @runs.add(scratch, @packer) { @buffer.clear() } else { @lower_ceiling(scratch) }
+
+    // Very long entries took more than the budget, which mustn't be kept for the next run.
+    if @packer.bytes().size > @memory {
+      @packer = Packer(block_size_for(@memory))
+      @buffer.shrink()
+    }
   }
 }
 
-// Returns the first entries of some blocks, of the runs and of the one that's waiting to be saved.
-// It takes one at random from each stretch, since even steps could be in time with the runs.
-fn Sorter.sample(self, scratch: io.Folder) -> List<List<u8>> {
+// Returns an entry that about a quarter of the blocks begin above, in the runs and the one that's
+// waiting to be saved. A full buffer makes at least two, so that's never none, and never all.
+fn Sorter.choose_ceiling(self, scratch: io.Folder) -> List<u8> {
   saved_count = @runs.block_count()
   block_count = saved_count + @packer.fences.size
+  if block_count < 2 { panic("a full buffer makes at least two blocks") }
   count = min(block_count, (max_sample_size / @longest).clamp(3, max_sample_count))
+
+  // It takes a block at random from each stretch, since even steps could be in time with the runs.
   var rng = random.new(block_count)
-  List.filled_by(count, i => {
+  var sample: List<List<u8>> = List.filled_by(count, i => {
     (start, end) = (i * block_count / count, (i + 1) * block_count / count)
     position = start + rng.below(end - start)
     if position < saved_count { return @runs.first_in(scratch, position) }
     blocks.first_entry(@packer.bytes()[@packer.fences[position - saved_count].at..])
   })
+
+  sample.sort()
+  sample.swap_remove((count - 1) * 3 / 4)
 }
 
-// Lets go of about the highest quarter of the blocks. A full buffer makes at least two, so that's
-// never none of them, and never all.
 fn Sorter.lower_ceiling(edit self, scratch: io.Folder) {
-  var sample = @sample(scratch)
-  sample.sort()
-  if sample.size < 2 { panic("a full buffer makes at least two blocks") }
-  ceiling = sample.swap_remove((sample.size - 1) * 3 / 4)
+  @ceiling = none  // It may be very long.
+  ceiling = @choose_ceiling(scratch)
   @runs.cut(scratch, ceiling)
   @buffer.keep(0, @buffer.count_up_to(ceiling))
   @ceiling = ceiling
