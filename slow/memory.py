@@ -41,12 +41,12 @@ BATCHES = [
 ]
 
 
-def measure(name, rows, load_options, batches, extra_mb=0):
+def measure(name, rows, load_options, batches, extra_mb=0, budgets=BUDGETS):
     """Returns whether any build took more than it's allowed."""
     is_over = False
     with tempfile.TemporaryDirectory() as folder:
         load(PROGRAM, folder, rows, load_options)
-        for memory, temp in BUDGETS:
+        for memory, temp in budgets:
             options = ["--memory", f"{memory}M", "--temp-limit", temp]
             peak = max(peak_mb(PROGRAM, folder, batch, options) for batch in batches)
             allowed = allowed_mb(memory) + extra_mb
@@ -60,7 +60,15 @@ def measure_sharing(group_count):
     return measure(f"{group_count} groups", lines, load_options, [batch])
 
 
-is_over = False
+def measure_wide_entries():
+    """Wide entries in many buckets take far more room in their runs than in the index."""
+    rows = (",".join(rng.randbytes(size).hex() for size in [18, 32, 20, rng.randrange(15, 50)]) for _ in range(8_000_000))
+    batch = "CREATE INDEX i ON t (a) INCLUDE (b, c, d)"
+    budgets = [(8, "220M"), (16, "470M"), (32, "760M"), (8, "1000G")]
+    return measure("wide", itertools.chain(["a,b,c,d"], rows), [], [batch], 0, budgets)
+
+
+is_over = measure_wide_entries()
 for group_count in [4, 17, 40, 130, 5000]:
     is_over |= measure_sharing(group_count)
 for name, (texts, extra_mb) in TABLES.items():

@@ -191,6 +191,8 @@ simd fn cells_of(words: [u64], low: u64, shift: Shift, last: u64) -> List<u32> {
 // plane. That has its least word and a size, and then only so many low bytes of each word.
 pub data Run { bytes: List<u8>, ends: List<Size>, counts: List<Size> }
 
+pub fn header_size(plane_count: Size) -> Size { count_size + plane_count * plane_header_size }
+
 // Makes a run of the entries that belong in the buckets from `first` to `end`.
 pub fn Splitters.distribute(self, given: Entries, first: Size, end: Size) -> Run {
   var counts: Counts = [0; 2 * max_bucket_count]

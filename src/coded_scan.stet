@@ -139,8 +139,10 @@ pub fn start(editor: Editor, source: Source, scan: Scan, shares: [Budget]) -> Li
 
     weight = (samples[i]?.bytes else 0) + 1
     budget = Budget { memory: Int(i128(room) * weight / total_weight), temp: shares[i].temp }
-    sliced =
-      samples[i].map(sample => Slices(sample.sorted, sample.entry_count, sample.bytes, budget))
+    sliced = samples[i].map(sample => {
+      run_count = source.stretches(shapes[i].layout.plane_count, none).size
+      Slices(sample.sorted, sample.entry_count, sample.bytes, run_count, budget)
+    })
 
     // A table's rows come in order of their numbers, which end every key.
     key_size = index.definition.key.size - Int(scan.source.definition.is_table())

@@ -14,6 +14,9 @@ const buckets_in_memory = 16
 // Reading the source again is quicker than spilling, up to this many times.
 const max_slices_in_memory = 2
 
+// Runs may take this many times their room, and still keep to README.md's allowance.
+const max_overrun = 3
+
 // The part of `--memory` that holds runs. Fresh memory is slow to get, so more isn't faster.
 pub fn room_in(memory: Size) -> Size { memory / 8 * 3 }
 
@@ -57,8 +60,15 @@ proof fn found_below(slices: Slices, bucket: Size, end: Size) {
   if not slices.has(end - 1, bucket) { found_below(slices, bucket, end - 1) }
 }
 
-// `sample` is sorted, and stands for `entry_count` entries of `bytes` in all.
-pub fn Slices.new(sample: Entries, entry_count: Size, bytes: Size, budget: Budget) -> Slices {
+// `sample` is sorted, and stands for `entry_count` entries of `bytes` in all, which a scan makes in
+// `run_count` runs.
+pub fn Slices.new(
+  sample: Entries,
+  entry_count: Size,
+  bytes: Size,
+  run_count: Size,
+  budget: Budget,
+) -> Slices {
   plane_count = sample.planes.size
   ideal = min(bucket_entry_count, bucket_word_count / plane_count)
   largest = budget.memory / (8 * plane_count * buckets_in_memory)
@@ -69,7 +79,12 @@ pub fn Slices.new(sample: Entries, entry_count: Size, bytes: Size, budget: Budge
   needed = bytes + bucket_count * bucket_overhead
   spills = needed > max_slices_in_memory * budget.memory
   room = max(budget.memory, if spills { budget.temp / 8 * 7 } else { 0 })
-  count = max(needed.ceil_div(max(room, 1)), bucket_count.ceil_div(max_bucket_count))
+  var count = max(needed.ceil_div(max(room, 1)), bucket_count.ceil_div(max_bucket_count))
+
+  // Each run has a parcel for each bucket, whose header can outweigh its few wide entries. Memory
+  // takes what the temporary space can't, so that mustn't be much.
+  headers = min(entry_count, run_count * bucket_count) * buckets.header_size(plane_count)
+  count = max(count, (needed + headers).ceil_div(max(budget.temp + max_overrun * budget.memory, 1)))
   Slices { splitters, bucket_count, count: min(count, bucket_count) }
 }
 
