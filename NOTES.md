@@ -81,5 +81,5 @@
 - One filter is seen to include another only one condition at a time, and not by arithmetic. So
   `a >= 5` isn't known to include `a > 4`, nor `a = 1 OR a = 2` to include `a IN (1, 2)`, and that index is
   built from another source.
-- At most 32 indexes share one scan, and fewer with little memory. Coded and plain indexes (see
+- At most 32 indexes share one scan, and fewer with little memory or very long texts. Coded and plain indexes (see
   README.md) neither share a scan nor feed each other. An index with `lower` is plain.

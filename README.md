@@ -62,10 +62,24 @@ at the very start of a FILE is ignored. Anywhere else, and in `--key`, it's a ch
 | `--dump` | FILE is a whole plain-text PostgreSQL dump: see below. |
 | `--first NAMES` | With `--first a,b`, a is the most useful index and b is the next, above every PRIORITY. A name that's already built or is skipped is ignored. One that's repeated, or that FILE doesn't define, is a mistake. |
 
-On four cores, allow for a build to take twice `--memory`, and 60 MB more. Two things come on top:
+On four cores, allow for a build to take twice `--memory`, and 60 MB more. Three things come on top:
 - the dictionary of each column of text that a scan tests, or stores in a plain index or spelled out
   (see "How it works"), which is up to about 40 MB
 - up to 130 MB for a plain index on a table whose rows are only a few bytes each
+- six times the longest row, or twelve if a tight `--temp-limit` makes its index take several scans
+
+`read` and `verify` need no more, but that `read` holds the dictionary of each column that it prints. These
+cases are known to take more:
+- A coded index of many texts, with little `--memory`. At 1M, one that holds ten texts of 120 bytes took 86 MB,
+  and one with fifty took 190.
+- A row of megabytes among rows of only a few bytes. Up to as many megabytes of those are read along with it,
+  and each takes about 30 MB.
+- A table of tens of gigabytes, with little `--memory`. Its sample and its list of sorted blocks take a few
+  megabytes for each gigabyte.
+- An index of long texts that an earlier release built. Reading it, verifying it or building from it takes up to
+  twice the size of its texts. Drop it, and build it again.
+- A table that an earlier release loaded, if a few of its texts are far longer than the rest. Each index that
+  stores one may hold several copies at the same time. Load it again.
 
 The exit code is 1 if an index was skipped, or failed on a duplicate or a null (the others are still built),
 2 for a mistake in the command or its input, and 3 if a file is damaged or couldn't be read or written.
@@ -162,9 +176,9 @@ built. `damage` checks a whole file, for `verify` and for an index that was kept
 finds a dump's index statements (`dump_tokens`), `sql` parses them, and `pending` says what's left to build.
 
 Some columns have no coding: texts that are both too many or too long for a dictionary and very uneven or
-long past their shared start, and ints that use the whole range and null as well. An index that uses one
+long past their shared start, or share more than 64 KB, and ints that use the whole range and null as well. An index that uses one
 is *plain*, as is any with `lower`: its entries are bytes (`fields`, `relation`), which a `builder` and a
-`sorter` put in order by merging `runs`. That's many times slower. The first release's files are all
+`sorter` put in order by `merging` sorted `runs`. That's many times slower. The first release's files are all
 plain, and so is any index on one of its tables, so load such a table again to get the speed. Earlier
 releases can't read the files of this one.
 
@@ -318,10 +332,11 @@ against someone who means to deceive.
   that parses a row at a time.
 - The forty examples, generated indexes on a skewed table (some with OR, `lower` and NULLS), shared
   scans of a large index and unique indexes that fail are compared with SQLite.
+- A dump is cut at every byte, with its closing words in each place where they don't count.
 - `test/dumps.py` measures the memory for a gigabyte of dump, and builds the deepest filter that's allowed.
 - Generated batches on skewed tables take no more scans than with `--direct`, and long lists take seconds.
 - Tables, indexes and CSV are replaced or rewritten at each step of a command that reads them.
 - Earlier releases' files can be read, and feed new indexes.
-- Memory is only measured: for a shared scan and for the smallest budgets by `test/memory.py`, and for
-  many more by hand, with `slow/memory.py tmp/reindex`. It's proved that no build starts with a `--memory`
-  under 1M.
+- Memory is only measured: for a shared scan and for the smallest budgets by `test/memory.py`, for long texts
+  by `test/long_texts.py`, and for many more by hand, with `slow/memory.py tmp/reindex`. It's proved that no build
+  starts with a `--memory` under 1M.

@@ -55,6 +55,8 @@ the longest names, moved nulls on each earlier release's table, and the program 
 those gave a wrong entry, a lost index or a panic. I didn't try a power cut or a real pg_dump.
 
 ### Bugs, worst first
+The first has since been fixed.
+
 1. **An index of long texts takes memory in proportion to its size, whatever `--memory` says.** Load `id,body`
    with `--int id`, where each body is random hex, and build `CREATE INDEX i ON t (id DESC) INCLUDE (body)`.
    README.md allows twice `--memory` and 60 MB, and 40 more for a dictionary. Each table here is 1 GB of CSV:
@@ -103,6 +105,8 @@ integers, and input from pipes and from the middle of a file. None of those gave
 a panic. I didn't try a power cut, or a real pg_dump, since PostgreSQL won't run as this machine's user.
 
 ### Bugs, worst first
+All five have since been fixed, within the limits that README.md gives for files that were already written.
+
 1. **A table that's overwritten in place is read as a mix of two, with no warning.** Make `id,cents` with ids
    from 1 to 1,000,000 and random cents from 100 to 999, and load it with `--int id,cents` as `t` in folder `a`,
    with 111 in row 5 and 222 in row 999,991. Load it in `b` with 333 and 444 there. NOTES.md says that a replaced
@@ -154,7 +158,7 @@ a panic. I didn't try a power cut, or a real pg_dump, since PostgreSQL won't run
    so `read i --key $'\xef\xbb\xbfann'` should print row 2. It printed row 1. In double quotes, it works.
 
 ### For the owner to decide
-Each was tried, and left as it was.
+Each was tried, and left as it was. The owner has since had pg_dump's closing comment asked for.
 
 - **A file that's cut short can pass for a whole one.** A dump that was cut inside the comment `-- Name: b; Type:`
   was planned with only the indexes before that, and exit code 0. NOTES.md says that a dump that ends inside a

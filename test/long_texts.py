@@ -12,7 +12,6 @@ from measuring import allowed_mb, command_mb, load, remove_indexes, rng
 
 PROGRAM = os.environ["PROGRAM"]
 TABLE_BYTES = (int(sys.argv[1]) if len(sys.argv) > 1 else 100) * 1_000_000
-ROW_COPIES = 10  # README.md allows this many times the longest row.
 
 
 def random_hex(size):
@@ -58,13 +57,13 @@ BUILDS = [
 
 def check(shape, bodies):
     load(PROGRAM, "db", ["id,body"] + [f"{row},{body}" for row, body in enumerate(bodies)], ["--int", "id"])
-    rows_mb = ROW_COPIES * max(map(len, bodies)) / 2**20
+    longest_mb = max(map(len, bodies)) / 2**20
     problems = []
     for batch, memory_mb, options in BUILDS:
         build = ["build", "-", "--memory", f"{memory_mb}M", *options]
         for command in [build, ["verify"], ["read", "i"], ["read", "i", "--key", "5"], ["read", "t"]]:
             peak = command_mb([PROGRAM, "db", *command], batch)
-            if peak > allowed_mb(memory_mb) + rows_mb:
+            if peak > allowed_mb(memory_mb) + (12 if "--temp-limit" in command else 6) * longest_mb:
                 problems.append(f"{shape}: {' '.join(command)} took {peak} MB, for {batch[:60]}")
         if batch is FED:
             check_order(bodies)
