@@ -153,10 +153,11 @@ exit with 1. The batch is still refused if two buildable indexes have one name, 
 another definition, or if the dump ends inside a statement or COPY data.
 
 If a dump's first three lines are `--`, `-- PostgreSQL database dump` and `--`, as pg_dump writes them, it's
-refused as cut short unless it also has the comment line `-- PostgreSQL database dump complete`. No other cut
-can be noticed if it falls between statements or in a `--` comment: one in a dump that begins otherwise, as
-pg_dumpall's does, or one within those three lines or after the closing one. Without `--dump` the last
-semicolon is optional, so there even a cut inside a statement can pass.
+refused as cut short unless it also has the comment line `-- PostgreSQL database dump complete`.
+
+A cut between statements or in a `--` comment goes unnoticed in a dump that begins otherwise, as pg_dumpall's
+does. So does one within those three lines, or after the closing one. Without `--dump` the last semicolon is
+optional, so there even a cut inside a statement can pass.
 
 ## How it works
 

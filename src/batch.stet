@@ -209,10 +209,9 @@ pub fn build(editor: Editor, input: Input, settings: Settings) -> Totals {
 
   existing = editor.database.catalog()
   (requests, skipped_count) = begin(input, settings, existing)
+  used_tables = Set.of(requests.map(request => request.definition.table))
   for table in existing {
-    if requests.any(request => request.definition.table == table.definition.name) {
-      damage.check_unmixed(editor.reader(table))
-    }
+    if used_tables.has(table.definition.name) { damage.check_unmixed(editor.reader(table)) }
   }
 
   var totals = Totals { skipped_count }, kept_count = 0

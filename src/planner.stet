@@ -12,10 +12,8 @@ import ./sql { Request }
 
 const max_sharers = 32  // Each has buffers that are outside its share of memory.
 
-// Those of a plain index hold its longest entry this many times, in up to this much memory for all
-// of them, and half of the budget.
-const entry_copy_count = 8
-const max_copies_size = 16 << 20
+const entry_copy_count = 8  // A plain index's buffers may hold its longest entry this many times.
+const max_copies_size = 16 << 20  // A scan's copies may take this, and half of `--memory`.
 
 // An index that joins a scan is charged this part of the reading, for the room that it takes.
 const shared_read_charge = 0.5

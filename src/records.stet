@@ -50,7 +50,7 @@ pub fn Records.batches(self, positions: [Int]) -> List<List<Int>> {
 
   var batches = List<List<Int>>(), memory = 0
   for position in positions {
-    // A block is held in each form that it passes through, but a coded one takes next to nothing.
+    // Its entries are held in each form that they pass through, and codes are small beside those.
     needed = match @form {
       :plain(_, fences) => 2 * fences[position].size
       :table(table) => 3 * table.stored_size(table.directory.stripes[position])

@@ -29,7 +29,8 @@ pub data Summary {
   codings: List<Coding> = [],      // one for each of the table's columns, unless the file is plain
   fingerprint: u64 = 0,            // of the table's blocks, or 0 if an earlier release loaded it
 
-  // An earlier release's file has no such checksum. It's known by its time when it was opened.
+  // An earlier release's file has no such checksum, so it's known by the time that it had when it
+  // was opened.
   directory_checksum: u32? = none,
   modified: FileTime? = none,
 }

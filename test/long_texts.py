@@ -59,12 +59,17 @@ def check(shape, bodies):
     load(PROGRAM, "db", ["id,body"] + [f"{row},{body}" for row, body in enumerate(bodies)], ["--int", "id"])
     longest_mb = max(map(len, bodies)) / 2**20
     problems = []
+
+    def measure(command, batch="", memory_mb=1):
+        peak = command_mb([PROGRAM, "db", *command], batch)
+        if peak > allowed_mb(memory_mb) + (12 if "--temp-limit" in command else 6) * longest_mb:
+            problems.append(f"{shape}: {' '.join(command)} took {peak} MB, for {batch[:60]}")
+
+    measure(["read", "t"])
     for batch, memory_mb, options in BUILDS:
-        build = ["build", "-", "--memory", f"{memory_mb}M", *options]
-        for command in [build, ["verify"], ["read", "i"], ["read", "i", "--key", "5"], ["read", "t"]]:
-            peak = command_mb([PROGRAM, "db", *command], batch)
-            if peak > allowed_mb(memory_mb) + (12 if "--temp-limit" in command else 6) * longest_mb:
-                problems.append(f"{shape}: {' '.join(command)} took {peak} MB, for {batch[:60]}")
+        measure(["build", "-", "--memory", f"{memory_mb}M", *options], batch, memory_mb)
+        for command in [["verify"], ["read", "i"], ["read", "i", "--key", "5"]]:
+            measure(command, batch)
         if batch is FED:
             check_order(bodies)
         remove_indexes("db")
