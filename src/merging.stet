@@ -74,7 +74,7 @@ inline fn Cursor.with_whole_entry<T: Owned, E>(
   visit(blocks.first_entry(block[place.offset..]))
 }
 
-fn Cursor.is_before(self, other: Cursor, scratch: io.Folder) -> Bool {
+inline fn Cursor.is_before(self, other: Cursor, scratch: io.Folder) -> Bool {
   (a, b) = (@entry(), other.entry())
   is_in_doubt =
     (@cut is not none and b.starts_with(a)) or (other.cut is not none and a.starts_with(b))
@@ -121,13 +121,37 @@ pub fn merge<E>(
     heads[node] = earlier(heads[2 * node], heads[2 * node + 1], cursors, scratch)
   }
 
-  while heads[1] is some(Head { cursor, .. }) {
-    cursors[cursor].with_whole_entry(scratch, visit)
+  var previous: Size? = none
+  while heads[1] is some(winner) {
+    // A cursor that wins twice often goes on winning, and then it need only meet the runner-up.
+    cursor = winner.cursor
+    is_on_streak = previous == cursor
+    rival = if is_on_streak { runner_up(heads, count + cursor, cursors, scratch) } else { none }
+    previous = cursor
+
     var node = count + cursor
-    heads[node] = cursors[cursor].advance(scratch, share).map(word => Head { word, cursor })
+    loop {
+      cursors[cursor].with_whole_entry(scratch, visit)
+      heads[node] = cursors[cursor].advance(scratch, share).map(word => Head { word, cursor })
+      if not is_on_streak or earlier(heads[node], rival, cursors, scratch)?.cursor != cursor {
+        break
+      }
+    }
+
     while node > 1 {
       heads[node / 2] = earlier(heads[node], heads[node ^ 1], cursors, scratch)
       node /= 2
     }
   }
+}
+
+// Returns the earliest of those that the winner met on its way up from a leaf.
+fn runner_up(heads: [Head?], leaf: Size, cursors: [Cursor], scratch: io.Folder) -> Head? {
+  var best: Head? = none, node = leaf
+  while node > 1 {
+    best = earlier(best, heads[node ^ 1], cursors, scratch)
+    node /= 2
+  }
+
+  best
 }
