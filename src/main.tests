@@ -25,6 +25,65 @@ test "null, empty and quoted cells stay distinct" with scenarios {
   })
 }
 
+test "awkward CSV goes from a load to indexes, and later mistakes change nothing" with scenarios {
+  rows = ["1,B,4,\"bolt, M4\"", "2,A,,\"\"", "3,A,9,\"two\nlines\"", "4,,0,", `5,A,-2,"6"" nail"`]
+  batch = """
+    CREATE INDEX stocked ON parts (bin, qty DESC) WHERE qty > 0;
+    CREATE INDEX wide ON parts (bin, qty DESC) INCLUDE (label) PRIORITY 2;
+    """
+  cut_dump = """
+    --
+    -- PostgreSQL database dump
+    --
+
+    CREATE INDEX by_id ON public.parts USING btree (id);
+
+    --
+    -- PostgreSQL database dump complete
+    --
+
+    CREATE INDEX late ON public.parts USING btree (qty
+    """
+  with_empty_machine(() => {
+    expect output_of("db load parts - --int id,qty", "id,bin,qty,label\r\n{rows.join("\r\n")}\r\n")
+      == "loaded parts: 5 rows\n"
+    expect output_of("db read parts") == """
+      #row,id,bin,qty,label
+      1,1,B,4,"bolt, M4"
+      2,2,A,,""
+      3,3,A,9,"two
+      lines"
+      4,4,,0,
+      5,5,A,-2,"6"" nail"
+
+      """
+    expect output_of("db build -", batch) == """
+      scan table parts
+        for wide: full sort
+      published wide: 5 entries
+      scan index wide
+        for stocked: already in order
+      published stocked: 2 entries
+      built 2 indexes in 2 scans, with no temporary space
+
+      """
+    expect output_of("db read wide --key A,") == "bin,qty,#row,label\nA,,2,\"\"\n"
+
+    expect run_command("db build - --dump", cut_dump)
+      == refusal("the dump ends inside a statement that begins at line 11")
+    expect run_command("db drop parts") == refusal("parts still has the index stocked")
+    expect run_command("db load more - --int n", "n,s\n1,a\n2.5,b\n")
+      == refusal("line 3: n holds 64-bit integers, and '2.5' isn't one")
+    expect output_of("db list") == """
+      name     kind            entries
+      parts    table                 5
+      stocked  index on parts        2
+      wide     index on parts        5
+
+      """
+  })
+}
+
 test "bad input is refused, and leaves no table" with scenarios {
   (input, message) = each(
     ("", "the input has no header row"),
@@ -79,6 +138,21 @@ test "entries are looked up by the first values of their key" with scenarios {
     expect output_of("db read orders --key 2") == "#row,id,customer,status,total\n2,2,bo,paid,10\n"
     expect run_command("db read i --key a,1,2,3")
       == refusal("--key has more values than the key of i")
+  })
+}
+
+test "a key is one row of CSV, whatever blank lines are around it" with scenarios {
+  with_orders(() => {
+    _ = output_of("db build -", "CREATE INDEX i ON orders (customer)")
+    expect output_of("db read i --key '\nbo\r\n\n'") == "customer,#row\nbo,2\nbo,5\n"
+    expect output_of("db read i --key '\n'") == "customer,#row\n,4\n"
+    for (key, message) in [
+      ("ann\nbo", "--key has more than one row"),
+      ("ann\nbo\n\"", "--key has more than one row"),
+      ("ann\n\"bo", "--key: a quote isn't closed"),
+    ] {
+      expect run_command("db read i --key '{key}'") == refusal(message)
+    }
   })
 }
 
