@@ -10,10 +10,10 @@ const max_first_size = 64
 const max_spare_size = 4 << 20  // the most memory that a packer keeps to use again
 
 // Where a block is in its file. Its checksum tells it from one in the same place in another file,
-// but earlier releases didn't record that.
+// but only the sixth of the `formats` records that.
 pub data Extent { at: Size, size: Size, checksum: u32? = none }
 
-// A block's extent, and the start of its first entry. Earlier releases kept that entry whole.
+// A block's extent, and the start of its first entry. Before the sixth format, it has it all.
 pub data Fence { first: List<u8>, at: Size, size: Size, checksum: u32? = none }
 
 pub fn Fence.extent(self) -> Extent { Extent { at: @at, size: @size, checksum: @checksum } }

@@ -19,14 +19,10 @@ pub fn check(reader: Reader) {
   reader.check_blocks(extents)
 }
 
-// An earlier release's directory doesn't vouch for its blocks, but a table's fingerprint does. That
-// takes a read for each block, so a command checks it just once, before it relies on any of them.
+// Fails if a table in an older format is a mix of two. That takes a read for each block, so it's
+// checked once, before any of them is relied on. The latest format shows a mix as it's read.
 pub fn check_unmixed(reader: Reader) {
-  summary = reader.summary
-  if summary.directory_checksum is none
-      and summary.definition.is_table()
-      and summary.fingerprint != 0
-      and reader.fingerprint_of(table_file.directory_of(reader).extents()) != summary.fingerprint {
-    fail reader.damaged()
+  if reader.summary.needs_fingerprint_check() {
+    reader.check_fingerprint(table_file.directory_of(reader).extents())
   }
 }

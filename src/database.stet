@@ -119,8 +119,8 @@ pub fn Database.find_kept(self, index: Definition, table: Summary) -> relation.R
   reader = @open_draft(index.name) catch _ { return none }
   if reader.summary.definition != index or not reader.summary.was_built_on(table) { return none }
 
-  // An earlier release's table has no fingerprint, so it might be another with the same columns.
-  if table.fingerprint == 0 and (@is_older_than_table(index) catch _ { true }) { return none }
+  // A table that has no fingerprint might be another with the same columns.
+  if not table.has_fingerprint() and (@is_older_than_table(index) catch _ { true }) { return none }
   reader
 }
 

@@ -60,12 +60,9 @@ pub fn forecast(table: Summary, index: Definition) -> Summary {
   summary
 }
 
-// About the most that a plain index's entry takes. Earlier releases' tables give only an average.
+// About the most that a plain index's entry takes.
 pub fn longest_entry(table: Summary, index: Definition) -> Size {
-  index.parts().sum(part => {
-    table.longest_texts.get(part.column)
-      else (table.column_bytes[part.column] / max(table.entry_count, 1))
-  })
+  index.parts().sum(part => table.longest_text(part.column))
 }
 
 pub fn read_work(source: Summary, index: Definition) -> F64 {

@@ -91,7 +91,7 @@ pub Condition is Bytes {
   }
 }
 
-// Earlier releases saved choices in the order that they were written.
+// The first two `formats` have choices in the order that they were written.
 data ConditionV1 { column: Size, test: TestV1 }
 
 type TestV1 =

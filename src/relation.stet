@@ -5,7 +5,8 @@
 // records, and the directory has their fences. `table_file` and `index_file` have the coded forms.
 //
 // The summary has the directory's checksum, and that has each block's. So whatever is read belongs
-// with the summary, even if another file is copied over this one.
+// with the summary, even if another file is copied over this one. `formats` says what older files
+// lack of all this.
 import bytes { Bytes }
 import io
 import system { FileTime }
@@ -13,6 +14,8 @@ import ./blocks { Damaged, Extent, Fence }
 import ./coding { Coding }
 import ./fields
 import ./schema { Definition }
+
+part formats
 
 const block_size = 32 << 10
 const block_growth = 4  // So the fences take only megabytes, even for a file of many gigabytes.
@@ -27,23 +30,12 @@ pub data Summary {
   column_bytes: List<Size> = [],   // for a table, the most that each column's fields add up to
   longest_texts: List<Size> = [],  // and each one's longest text that isn't in a dictionary
   codings: List<Coding> = [],      // one for each of the table's columns, unless the file is plain
-  fingerprint: u64 = 0,            // of the table's blocks, or 0 if an earlier release loaded it
-
-  // An earlier release's file has no such checksum, so it's known by the time that it had when it
-  // was opened.
+  fingerprint: u64 = 0,            // of the table's blocks
   directory_checksum: u32? = none,
-  modified: FileTime? = none,
+  modified: FileTime? = none,  // This isn't saved, but is set by `note_opening`.
 }
 
 pub fn Summary.is_coded(self) -> Bool { @codings.size > 0 }
-
-// An index has a table's codings only for the columns that it stores, since one can be large. But
-// without a fingerprint, they all help to tell that table from another.
-pub fn Summary.codings_for(self, index: Definition) -> List<Coding> {
-  if @fingerprint == 0 { return @codings }
-  stored = Set.of(index.parts().map(part => part.column))
-  List.filled_by(@codings.size, i => if stored.has(i) { @codings[i] } else { :uncoded })
-}
 
 // An index's rows and codes mean nothing beside any other table, even one of the same name.
 pub fn Summary.was_built_on(self, table: Summary) -> Bool {
@@ -145,7 +137,7 @@ pub fn Reader.new(take file: io.File) -> Reader {
   encoded = blocks.read(file, summary_block)
   summary_block.checksum = blocks.checksum(summary_at, encoded)
   var summary = bytes.try_decode<Summary>(encoded) else fail damaged
-  if summary.directory_checksum is none { summary.modified = stat.modified }
+  summary.note_opening(stat)
   Reader { file, summary, directory_at, summary_block }
 }
 
@@ -167,25 +159,6 @@ pub fn Reader.block(self, extent: Extent) -> List<u8> {
   contents = blocks.read(@file, extent)
   @check_unchanged()
   contents
-}
-
-// A write changes a file's time. A copy may then put that back, but has brought its own summary.
-fn Reader.check_unchanged(self) {
-  opened = @summary.modified else return
-  if @file.stat().modified != opened
-      or blocks.read_checksum(@file, @summary_block) != @summary_block.checksum {
-    fail @changed()
-  }
-}
-
-// Returns the fingerprint that the blocks have now, going only by their checksums.
-pub fn Reader.fingerprint_of(self, extents: [Extent]) -> u64 {
-  var found: u64 = 0
-  for extent in extents.sorted_by(each => each.at) {
-    found = blocks.extend_fingerprint(found, blocks.read_checksum(@file, extent))
-  }
-
-  found
 }
 
 // Checks the blocks that the directory lists, which have to fill the file up to there.

@@ -45,7 +45,7 @@ pub Definition is Bytes {
   }
 }
 
-// Earlier releases had no OR.
+// The first three `formats` have no OR.
 data DefinitionV1 {
   name: Text,
   table: Text,
