@@ -2,8 +2,7 @@
 import io
 import ./builder { Builder }
 import ./coded_scan
-import ./damage
-import ./database { Database, Editor }
+import ./database { Database, Editor, Sources }
 import ./estimates
 import ./pending { Input }
 import ./planner { Scan }
@@ -209,11 +208,7 @@ pub fn build(editor: Editor, input: Input, settings: Settings) -> Totals {
 
   existing = editor.database.catalog()
   (requests, skipped_count) = begin(input, settings, existing)
-  used_tables = Set.of(requests.map(request => request.definition.table))
-  for table in existing {
-    if used_tables.has(table.definition.name) { damage.check_unmixed(editor.reader(table)) }
-  }
-
+  sources = editor.database.sources_for(requests.map(request => request.definition), existing)
   var totals = Totals { skipped_count }, kept_count = 0
   publisher.alongside(editor, requests, tell => {
     each_turn(
@@ -227,7 +222,15 @@ pub fn build(editor: Editor, input: Input, settings: Settings) -> Totals {
         tell(:finished(index, :built(kept)))
         kept.summary
       },
-      (fresh, edit catalog) => run_scans(editor, fresh, settings, edit catalog, edit totals, tell),
+      (fresh, edit catalog) => run_scans(
+        editor,
+        sources,
+        fresh,
+        settings,
+        edit catalog,
+        edit totals,
+        tell,
+      ),
     )
   })
 
@@ -243,6 +246,7 @@ pub fn build(editor: Editor, input: Input, settings: Settings) -> Totals {
 
 fn run_scans(
   editor: Editor,
+  sources: Sources,
   requests: [Request],
   settings: Settings,
   edit existing: List<Summary>,
@@ -253,9 +257,9 @@ fn run_scans(
     edit existing,
     requests,
     settings,
-    scan => count_fitting(editor, scan, settings.budget),
+    scan => count_fitting(sources, scan, settings.budget),
     (scan, edit catalog) => {
-      temp_peak = run_scan(editor, scan, settings.budget, (take event) => {
+      temp_peak = run_scan(editor, sources, scan, settings.budget, (take event) => {
         count(edit totals, event)
         if event is :finished(_, :built(finished)) { catalog.push(finished.summary) }
         tell(event)
@@ -267,14 +271,14 @@ fn run_scans(
 }
 
 // Plain indexes are planned by the most that they can hold, but coded ones by guesses.
-fn count_fitting(editor: Editor, scan: Scan, budget: Budget) -> Size {
+fn count_fitting(sources: Sources, scan: Scan, budget: Budget) -> Size {
   if scan.targets.size == 1 or not scan.is_coded() { return scan.targets.size }
-  coded_scan.fitting_count(source_of(editor, scan), scan, budget.memory)
+  coded_scan.fitting_count(source_of(sources, scan), scan, budget.memory)
 }
 
-fn source_of(editor: Editor, scan: Scan) -> source.Source {
+fn source_of(sources: Sources, scan: Scan) -> source.Source {
   indexes = scan.targets.map(target => target.request.definition)
-  source.open(editor, scan.table, scan.source, indexes)
+  source.open(sources, scan.table, scan.source, indexes)
 }
 
 fn count(edit totals: Totals, event: Event) {
@@ -295,13 +299,14 @@ fn tell_finished(index: Definition, take outcome: Outcome, tell: fn(take Event) 
 // Returns the most temporary space that it may have taken.
 fn run_scan(
   editor: Editor,
+  sources: Sources,
   scan: Scan,
   budget: Budget,
   tell: fn(take Event) fails io.Error,
 ) -> Size {
   // The engines get the planner's shares of the budget.
   claim before coded_scan.start(_, _, _, shares) { shares.sum(share => share.temp) <= budget.temp }
-  claim before run_plain_scan(_, _, shares) { shares.sum(share => share.temp) <= budget.temp }
+  claim before run_plain_scan(_, _, _, shares) { shares.sum(share => share.temp) <= budget.temp }
 
   // It finishes each of the scan's indexes once, in the planner's order.
   claim if succeeds { tell_finished.calls.size == scan.targets.size }
@@ -315,9 +320,9 @@ fn run_scan(
 
   tell(:scanning(scan))
   shares = planner.divide(budget, scan.targets)
-  if not scan.is_coded() { return run_plain_scan(editor, scan, shares, tell) }
+  if not scan.is_coded() { return run_plain_scan(editor, sources, scan, shares, tell) }
 
-  from = source_of(editor, scan)
+  from = source_of(sources, scan)
   var temp_peak = 0
   for i, started in take coded_scan.start(editor, from, scan, shares) {
     index = scan.targets[i].request.definition
@@ -338,6 +343,7 @@ fn run_scan(
 // This work seldom lets the publisher have a turn, so it waits for it instead.
 fn run_plain_scan(
   editor: Editor,
+  sources: Sources,
   scan: Scan,
   shares: [Budget],
   tell: fn(take Event) fails io.Error,
@@ -346,7 +352,7 @@ fn run_plain_scan(
 
   tell(:catch_up)
   columns = scan.targets.flat_map(target => target.request.definition.used_columns())
-  from = records.open(editor.reader(scan.source), columns)
+  from = records.open(sources.reader(scan.source), columns)
   var temp_peak = 0
   var builders = List.filled_by(shares.size, i => {
     Builder(scan.source, scan.targets[i].request.definition, shares[i])

@@ -31,9 +31,11 @@ pub fn Database.role_of(self, name: Str) -> Role? {
   none
 }
 
-// Opens a table, or an index unless it belongs to another table than the one that's here.
+// Opens a file to be printed. It fails for a table that's a mix of two, and for an index that
+// belongs to another table than the one that's here.
 pub fn Database.reader(self, name: Str) -> relation.Reader {
   reader = @open_file(name)
+  damage.check_unmixed(reader)
   index = reader.summary
   if not index.definition.is_table() {
     // An index can be read without its table, which may be missing or damaged.
@@ -168,6 +170,38 @@ fn Database.may_be_finished(self, file: Str) -> Bool {
   not reader.summary.definition.is_table()
 }
 
+// What a build's scans open their files by. Getting it checks that none of the build's tables is a
+// mix of two, so no scan can come before that, and none has to repeat it.
+pub type Sources { database: read Database }
+
+pub fn Database.sources_for(self, indexes: [Definition], catalog: [Summary]) -> Sources {
+  sources = Sources { database: self }
+  used_tables = Set.of(indexes.map(index => index.table))
+  for table in catalog {
+    if used_tables.has(table.definition.name) { damage.check_unmixed(sources.reader(table)) }
+  }
+
+  sources
+}
+
+// Opens the very table or finished index that a build was planned with. The lock doesn't keep
+// anyone from replacing its file by hand.
+pub fn Sources.reader(self, expected: Summary) -> relation.Reader {
+  claim if succeeds { result.summary == expected }
+
+  name = expected.definition.name
+
+  // An index may still be waiting to be published. But a kept draft can share a name that's taken.
+  reader = if @database.role_of(name) is none {
+    @database.open_draft(name) catch io.Error { reason: :missing, .. } { @database.open_file(name) }
+  } else {
+    @database.open_file(name)
+  }
+
+  if reader.summary != expected { fail reader.changed() }
+  reader
+}
+
 // The right to change a database, which one process has at a time.
 pub type Editor { pub readonly database: read Database, pub readonly scratch: io.Folder }
 
@@ -271,24 +305,6 @@ pub fn Editor.sync_draft(self, name: Str) {
 fn Editor.distrust_draft(self, name: Str, take failure: io.Error) -> io.Error {
   @discard_draft(name) catch _ {}  // The first failure is the one to report.
   failure
-}
-
-// Opens the very table or finished index that a build was planned with. The lock doesn't keep
-// anyone from replacing its file by hand.
-pub fn Editor.reader(self, expected: Summary) -> relation.Reader {
-  claim if succeeds { result.summary == expected }
-
-  name = expected.definition.name
-
-  // An index may still be waiting to be published. But a kept draft can share a name that's taken.
-  reader = if @database.role_of(name) is none {
-    @database.open_draft(name) catch io.Error { reason: :missing, .. } { @database.open_file(name) }
-  } else {
-    @database.open_file(name)
-  }
-
-  if reader.summary != expected { fail reader.changed() }
-  reader
 }
 
 // Makes a finished draft visible, and durable.

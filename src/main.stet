@@ -9,7 +9,6 @@ import ./blocks { Damaged }
 import ./builder
 import ./csv_input
 import ./csv_rows
-import ./damage
 import ./database
 import ./dump
 import ./index_file
@@ -180,7 +179,6 @@ fn drop(folder: Path, name: Str) {
 
 fn read(folder: Path, name: Str, options: Read) {
   reader = database.open(folder).reader(schema.parse_name(name))
-  damage.check_unmixed(reader)
   definition = copy reader.summary.definition
   prefix = if options.key is some(key) { csv_rows.key_prefix(key.text(), definition) } else { [] }
   printing.print(records.open(reader, definition.used_columns()), prefix)

@@ -1,5 +1,5 @@
 // The coded table or index that a scan reads, in stretches that any core can take.
-import ./database { Editor }
+import ./database { Sources }
 import ./entries { Boundary, Entries }
 import ./filter
 import ./index_file { Index, entries_per_block }
@@ -21,12 +21,12 @@ pub type Source {
 pub data Stretch { first: Size, end: Size }
 
 // Opens the columns that some indexes use.
-pub fn open(editor: Editor, table: Summary, source: Summary, indexes: [Definition]) -> Source {
+pub fn open(sources: Sources, table: Summary, source: Summary, indexes: [Definition]) -> Source {
   wanted = indexes.flat_map(index => index.used_columns())
   tested = indexes.flat_map(index => filter.columns_of(index.filter))
-  reader = editor.reader(table)
+  reader = sources.reader(table)
   table_layout = layout.of_table(table.definition, table.codings, wanted)
-  index = if source.definition.is_table() { none } else { index_file.open(editor.reader(source)) }
+  index = if source.definition.is_table() { none } else { index_file.open(sources.reader(source)) }
 
   Source { table: table_file.open(reader, wanted, decoded: tested), table_layout, index }
 }
