@@ -4,6 +4,7 @@ import ./builder { Builder }
 import ./coded_scan
 import ./database { Database, Editor, Sources }
 import ./estimates
+import ./jobs
 import ./pending { Input }
 import ./planner { Scan }
 import ./progress { Totals }
@@ -273,7 +274,7 @@ fn run_scans(
 // Plain indexes are planned by the most that they can hold, but coded ones by guesses.
 fn count_fitting(sources: Sources, scan: Scan, budget: Budget) -> Size {
   if scan.targets.size == 1 or not scan.is_coded() { return scan.targets.size }
-  coded_scan.fitting_count(source_of(sources, scan), scan, budget.memory)
+  jobs.fitting_count(source_of(sources, scan), scan, budget.memory)
 }
 
 fn source_of(sources: Sources, scan: Scan) -> source.Source {
