@@ -13,11 +13,11 @@ import ./database
 import ./dump
 import ./index_file
 import ./loading
+import ./lookup
 import ./pending
 import ./printing
 import ./progress
 import ./publisher
-import ./records
 import ./refusal { Refusal }
 import ./relation
 import ./schema
@@ -179,9 +179,9 @@ fn drop(folder: Path, name: Str) {
 
 fn read(folder: Path, name: Str, options: Read) {
   reader = database.open(folder).reader(schema.parse_name(name))
-  definition = copy reader.summary.definition
+  definition = reader.summary.definition
   prefix = if options.key is some(key) { csv_rows.key_prefix(key.text(), definition) } else { [] }
-  printing.print(records.open(reader, definition.used_columns()), prefix)
+  printing.print(lookup.open(reader), prefix)
 }
 
 fn run(options: Options, memory_floor: Size) -> u8 {

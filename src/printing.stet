@@ -4,14 +4,14 @@ import io
 import ./blocks { Damaged }
 import ./csv_rows
 import ./fields { Value }
-import ./records { Records }
+import ./lookup { Lookup }
 import ./relation
 import ./schema { Definition }
 
 type Lines = ready(Text) | damaged(Damaged)
 
 // Prints the entries whose keys begin with a prefix, as far as any damage.
-pub fn print(source: Records, prefix: [u8]) {
+pub fn print(source: Lookup, prefix: [u8]) {
   definition = source.definition
   header = definition.parts().map(part => Value.text(definition.name_of(part)))
   positions = source.blocks_with(prefix)
@@ -34,7 +34,7 @@ pub fn print(source: Records, prefix: [u8]) {
   })
 }
 
-fn lines_in(source: Records, position: Size, prefix: [u8]) -> Lines {
+fn lines_in(source: Lookup, position: Size, prefix: [u8]) -> Lines {
   var text = ""
   source.each_entry(
     position,

@@ -1,11 +1,10 @@
 // A helper for the tests that read files back.
-import ./records
+import ./lookup
 import ./relation { Reader }
 
 // Returns the entries that begin with a prefix.
 pub fn entries_of(take reader: Reader, prefix: [u8] = []) -> List<List<u8>> {
-  columns = reader.summary.definition.used_columns()
-  source = records.open(reader, columns)
+  source = lookup.open(reader)
   var found = List<List<u8>>()
   for position in source.blocks_with(prefix) {
     source.each_entry(position, prefix, entry => found.push(entry))
