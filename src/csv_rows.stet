@@ -1,7 +1,5 @@
 // Rows as CSV, in the dialect of Postgres's COPY: an empty cell is null, unless it's in quotes.
 import csv
-import io
-import streams
 import system
 import ./fields { Value }
 import ./refusal { Refusal }
@@ -14,25 +12,26 @@ pub fn BadLine.refusal(self, lines_before: Size = 0) -> Refusal {
   Refusal { message: "line {lines_before + @number}: {@message}" }
 }
 
-// Passes on each row's cells, and which of them are null. Only the input's start may have a
-// byte-order mark.
+// Only the input's start may have a byte-order mark, but the library drops one from the start of
+// whatever it's given. So any other text is given after this blank line, which the library skips.
+const mark_guard = "\n"
+
+fn new_parser(is_start: Bool) -> csv.LineReader {
+  var parser = csv.line_reader_with(csv.Options { max_row_bytes: system.no_limit })
+  if not is_start { _ = parser.add_line(mark_guard) }
+  parser
+}
+
+// Passes on each row's cells, and which of them are null.
 pub fn each_row_in(text: [u8], is_start: Bool, visit: fn([Text], [Bool]) fails Refusal) {
-  var lines = streams.LineReader.new(system.no_limit), parser = new_parser(), nulls = List<Bool>()
-  var unread: List<u8>? = concat([if is_start { "" } else { "\n" }, text])
-  skipped_count = Int(not is_start)
-  loop {
-    has_line = lines.next(() => unread.take()) catch streams.LineTooLong(_) {
-      panic("lines have no limit")
-    }
+  var parser = new_parser(is_start), nulls = List<Bool>(), number = 0
+  {
+    for line in text.split_inclusive('\n') {
+      number += 1
 
-    if not has_line and not parser.is_mid_row() { return }
-
-    // The parser skips a blank line, but that's how a row with a single null is written.
-    is_blank = has_line and lines.line().is_empty() and not parser.is_mid_row()
-    step = if has_line { parser.add_line(lines.line_with_ending()) } else { parser.end() }
-    if lines.number == skipped_count { continue }
-    {
-      match step {
+      // The parser skips a blank line, but that's how a row with a single null is written.
+      is_blank = line is ['\n'] | ['\r', '\n'] and not parser.is_mid_row()
+      match parser.add_line(line) {
         :row => {
           parser.find_nulls(edit nulls)
           visit(parser.row, nulls)
@@ -40,16 +39,17 @@ pub fn each_row_in(text: [u8], is_start: Bool, visit: fn([Text], [Bool]) fails R
         :need_input => if is_blank { visit([""], [true]) }
         :invalid(kind) => fail Refusal { message: "{kind.message()}" }
       }
-    } catch refusal {
-      fail BadLine { number: lines.number - skipped_count, message: refusal.message }
     }
+
+    if parser.end() is :invalid(kind) { fail Refusal { message: "{kind.message()}" } }
+  } catch refusal {
+    fail BadLine { number, message: refusal.message }
   }
 }
 
 // Returns where each row of some lines ends, whether or not it has a mistake.
 pub fn row_ends(lines: [u8], is_start: Bool) -> List<Size> {
-  var parser = new_parser(), ends = List<Size>(), at = 0
-  if not is_start { _ = parser.add_line("\n") }
+  var parser = new_parser(is_start), ends = List<Size>(), at = 0
   for line in lines.split_inclusive('\n') {
     _ = parser.add_line(line)
     at += line.size
@@ -73,38 +73,6 @@ pub fn check_row(cells: [Text], nulls: [Bool], columns: [Column]) {
 fn number_in(cell: Str, column: Column) -> Int {
   cell.to_int()
     else fail Refusal { message: "{column.name} holds 64-bit integers, and '{cell}' isn't one" }
-}
-
-// Passes on each row's cells, and which of them are null. A refusal gains the number of its line.
-pub fn each_row<E>(edit input: io.Reader, visit: fn([Text], [Bool]) fails E | Refusal | io.Error) {
-  var lines = streams.LineReader.new(system.no_limit), parser = new_parser(), nulls = List<Bool>()
-  loop {
-    has_line = lines.next(() => input.next()) catch streams.LineTooLong(_) {
-      panic("lines have no limit")
-    }
-
-    if not has_line and not parser.is_mid_row() { return }
-
-    // The parser skips a blank line, but that's how a row with a single null is written.
-    is_blank = has_line and lines.line().is_empty() and not parser.is_mid_row()
-    step = if has_line { parser.add_line(lines.line_with_ending()) } else { parser.end() }
-    {
-      match step {
-        :row => {
-          parser.find_nulls(edit nulls)
-          visit(parser.row, nulls)
-        }
-        :need_input => if is_blank { visit([""], [true]) }
-        :invalid(kind) => fail Refusal { message: "{kind.message()}" }
-      }
-    } catch Refusal(refusal) {
-      fail Refusal { message: "line {lines.number}: {refusal.message}" }
-    }
-  }
-}
-
-fn new_parser() -> csv.LineReader {
-  csv.line_reader_with(csv.Options { max_row_bytes: system.no_limit })
 }
 
 // Adds the field that a cell stands for.
@@ -137,7 +105,7 @@ pub fn key_prefix(row: Str, definition: Definition) -> List<u8> {
 }
 
 fn cells_of(row: Str) -> (List<Text>, List<Bool>) {
-  text = "\n{row}"  // The reader would drop a byte-order mark at the very start.
+  text = mark_guard + row
   var reader = csv.reader(text, ','), nulls = List<Bool>()
   if not reader.next_with_nulls(edit nulls) { return ([""], [true]) }
   cells = copy reader.row
