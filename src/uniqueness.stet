@@ -60,29 +60,7 @@ pub fn check(index: Definition, earlier: [u8], later: [u8]) {
   }
 
   if not index.unique { return }
-  spec key = key_of(index)
-  var end = 0
-  for i, part in index.declared_key() {
-    invariant every row: List<Value> {
-      if is_entry_for(index, later, row) {
-        end == fields_of(key[..i], row).size
-          and every k in 0..i { value_in(row, key[k]) is not :null }
-      }
-    }
-
-    prove every row: List<Value> {
-      if is_entry_for(index, later, row) {
-        spec field = fields.stored_as(value_in(row, part), part.order())
-        field.is_prefix_of(later[end..]) and fields_of(key[..i + 1], row).size == end + field.size
-      }
-    } by {
-      next_field(key, i, row, later)
-    }
-
-    if fields.is_null(later[end..], part.order()) { return }
-    end += fields.size_of_first(later[end..], index.kind_of(part), part.order())
-  }
-
+  end = size_of_key(index, later) else return
   if earlier.starts_with(later[..end]) { fail Duplicate { earlier, later } }
 }
 
@@ -94,7 +72,7 @@ pub fn null_row(index: Definition, entry: [u8]) -> Int? {
     }
   }
 
-  if not (index.primary and has_null(index, entry)) { return none }
+  if not index.primary or size_of_key(index, entry) is not none { return none }
   :int(row) = relation.values_of(entry, index)[index.declared_key().size]
     else panic("a key ends with its row's number")
   row
@@ -104,9 +82,13 @@ spec fn has_null_in(key: [Part], row: [Value]) -> Bool {
   any part in key { value_in(row, part) is :null }
 }
 
-fn has_null(index: Definition, entry: [u8]) -> Bool {
+// Returns the size of an entry's key, without its row's number, or none if the key has a null.
+fn size_of_key(index: Definition, entry: [u8]) -> Size? {
   claim every row: List<Value> {
-    if is_entry_for(index, entry, row) { result == has_null_in(key_of(index), row) }
+    if is_entry_for(index, entry, row) {
+      (result is none) == has_null_in(key_of(index), row)
+        and if result is some(size) { size == fields_of(key_of(index), row).size }
+    }
   }
 
   spec key = key_of(index)
@@ -128,9 +110,9 @@ fn has_null(index: Definition, entry: [u8]) -> Bool {
       next_field(key, i, row, entry)
     }
 
-    if fields.is_null(entry[end..], part.order()) { return true }
+    if fields.is_null(entry[end..], part.order()) { return none }
     end += fields.size_of_first(entry[end..], index.kind_of(part), part.order())
   }
 
-  false
+  end
 }
