@@ -1,6 +1,8 @@
-// Blocks of entries, which make up tables, indexes and sorted runs alike.
+// The blocks that make up tables, indexes and temporary files alike.
 //
-// A block is a series of records and then a checksum. A record is an entry with its size before it.
+// A block is some contents and then their checksum. In a plain file or a sorted run, the contents
+// are a series of records, each of which is an entry with its size before it, and a `Packer` makes
+// those. The other blocks have codes, dictionaries or a file's directory, in formats of their own.
 import crc
 import io
 import leb128

@@ -1,7 +1,9 @@
 // How large an index will be, and how much work each source would make of it.
 //
-// Work is in rough nanoseconds. A bad estimate makes a build slower, but can't make it wrong.
-import ./feed { Feed }
+// Work is in rough nanoseconds. These numbers choose among sources and budgets that would all give
+// the same files, so a bad one only costs time or memory. How an index is stored is up to
+// `engines`.
+import ./engines
 import ./layout
 import ./relation { Summary }
 import ./schema { Definition }
@@ -20,33 +22,19 @@ const index_sort_work_per_entry = 6.0
 
 const max_small_group_size = 32_768.0
 
-// The most that an index can hold, if it's fed from this source. It's coded if all its columns are,
-// and none is lowered, since a lowered text may have no code.
+// The most that an index can hold, if it's fed from this source.
 pub fn upper_bound(table: Summary, source: Summary, index: Definition) -> Summary {
-  (entry_count, fingerprint) = (source.entry_count, table.fingerprint)
-  if table.is_coded()
-      and not index.has_lowered_part()
-      and index.used_columns().all(column => table.codings[column] is not :uncoded) {
-    entry_bytes = entry_count * layout.of_index(index, table.codings).bit_count() / 8
-    return Summary {
-      definition: index,
-      entry_count,
-      entry_bytes,
-      codings: table.codings_for(index),
-      fingerprint,
-    }
+  var bound = engines.blank_summary(table, index)
+  bound.entry_count = source.entry_count
+  bound.entry_bytes = if bound.is_coded() {
+    source.entry_count * layout.of_index(index, table.codings).bit_count() / 8
+  } else {
+    // It may hold a field of the source twice, if it lowers one of them.
+    source_bytes = source.entry_bytes * if index.has_lowered_part() { 2 } else { 1 }
+    min(index.parts().sum(part => table.column_bytes[part.column]), source_bytes)
   }
 
-  // It may hold a field of the source twice, if it lowers one of them.
-  source_bytes = source.entry_bytes * if index.has_lowered_part() { 2 } else { 1 }
-  all_rows_bytes = index.parts().sum(part => table.column_bytes[part.column])
-  Summary {
-    definition: index,
-    entry_count,
-    entry_bytes: min(all_rows_bytes, source_bytes),
-    codings: [],
-    fingerprint,
-  }
+  bound
 }
 
 // A guess at an index that isn't built yet, which supposes that half of all rows meet a clause.
@@ -107,19 +95,13 @@ pub fn has_small_groups(index: Summary, presorted: Size) -> Bool {
   presorted > 0 and size <= max_small_group_size
 }
 
-// An index feeds only those that are stored as it is, but a table feeds both kinds.
-pub fn way_between(source: Summary, index: Summary) -> Feed? {
-  if not source.definition.is_table() and source.is_coded() != index.is_coded() { return none }
-  feed.between(source.definition, index.definition)
-}
-
 pub data Route { source: Size, work: F64 }
 
 // Finds the source that's the least work to read and to sort. The index's table is always one.
 pub fn best_route(sources: [Summary], index: Summary) -> Route {
   var best: Route? = none
   for position, source in sources {
-    way = way_between(source, index) else continue
+    way = engines.way_between(source, index) else continue
     work = read_work(source, index.definition) + sort_work(source, index, way.presorted)
     if best is some(known) and known.work <= work { continue }
     best = Route { source: position, work }

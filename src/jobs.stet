@@ -3,6 +3,7 @@
 // If the source has an index's entries in order, or in small groups that are, the index is
 // streamed: it's written as the source is read. Any other is put in buckets, which are chosen from
 // the table's sample and take the scan's memory.
+import ./engines
 import ./entries { Boundary, Entries, Scratch }
 import ./feed { Feed }
 import ./index_file { Shape }
@@ -24,7 +25,7 @@ pub data Groups { in_source: Boundary, in_index: Boundary }
 
 // How to make one index. The cores share it, so it doesn't change during a scan.
 pub data Job {
-  index: Summary,
+  index: Summary,  // without its size
   recipe: Recipe,
   shape: Shape,
   key: Boundary,  // the end of the fields that have to be sorted
@@ -118,7 +119,7 @@ data Outline {
 data Preview { sorted: Entries, entry_count: Size, bytes: Size }
 
 fn Outline.new(target: Target, scan: Scan, source: Source) -> Outline {
-  index = target.bound
+  index = engines.blank_summary(scan.table, target.request.definition)
   way = feed.between(scan.source.definition, index.definition)
     else panic("the source was chosen for it")
   shape = index_file.shape_of(index)

@@ -2,6 +2,7 @@
 //
 // It plans one scan at a time, from what's built so far. So the plan follows the real sizes of
 // partial indexes, goes around an index that failed, and picks up after a kill.
+import ./engines
 import ./estimates { best_route, forecast, read_work, sort_work }
 import ./feed
 import ./relation { Summary }
@@ -32,7 +33,7 @@ pub data Scan {
   waiting: List<Request>,  // what's left for later scans
 }
 
-pub fn Scan.is_coded(self) -> Bool { @targets[0].bound.is_coded() }
+pub fn Scan.is_coded(self) -> Bool { engines.is_coded(@table, @targets[0].request.definition) }
 
 pub spec fn is_by_priority(requests: [Request]) -> Bool {
   every i in 0..requests.size {
@@ -137,7 +138,7 @@ fn Choice.target_for(self, request: Request) -> Target? {
   expected = forecast(@table, request.definition)
   Target {
     request,
-    presorted: (try estimates.way_between(@source, expected)).presorted,
+    presorted: (try engines.way_between(@source, expected)).presorted,
     bound: estimates.upper_bound(@table, @source, request.definition),
     expected,
   }
