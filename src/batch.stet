@@ -1,5 +1,6 @@
 // Builds a batch of indexes, and publishes each as it's finished.
 import io
+import ./budget { Budget }
 import ./builder { Builder }
 import ./coded_scan
 import ./database { Database, Editor, Sources }
@@ -12,7 +13,6 @@ import ./publisher { Event }
 import ./records
 import ./relation { Summary }
 import ./schema { Definition }
-import ./sorter { Budget }
 import ./source
 import ./sql { Request }
 import ./uniqueness { Outcome }

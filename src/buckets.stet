@@ -187,14 +187,15 @@ simd fn cells_of(words: [u64], low: u64, shift: Shift, last: u64) -> List<u32> {
   )
 }
 
-// Entries in order of bucket. A bucket's are in a parcel, which has their count and then each
-// plane. That has its least word and a size, and then only so many low bytes of each word.
-pub data Run { bytes: List<u8>, ends: List<Size>, counts: List<Size> }
+// Entries in order of bucket, but not yet sorted. A bucket's are in a parcel, which has their count
+// and then each plane. That has its least word and a size, and then only so many low bytes of each
+// word.
+pub data Bundle { bytes: List<u8>, ends: List<Size>, counts: List<Size> }
 
 pub fn header_size(plane_count: Size) -> Size { count_size + plane_count * plane_header_size }
 
-// Makes a run of the entries that belong in the buckets from `first` to `end`.
-pub fn Splitters.distribute(self, given: Entries, first: Size, end: Size) -> Run {
+// Makes a bundle of the entries that belong in the buckets from `first` to `end`.
+pub fn Splitters.distribute(self, given: Entries, first: Size, end: Size) -> Bundle {
   var counts: Counts = [0; 2 * max_bucket_count]
   found = @classify(given, edit counts)
   ranges = given.planes.map(plane => range_of(plane))
@@ -239,7 +240,7 @@ pub fn Splitters.distribute(self, given: Entries, first: Size, end: Size) -> Run
     }
   }
 
-  Run { bytes, ends, counts: counts[first..end].map(count => Size(count)) }
+  Bundle { bytes, ends, counts: counts[first..end].map(count => Size(count)) }
 }
 
 data Cursor { at: u64, step: u64 }

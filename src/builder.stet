@@ -1,13 +1,14 @@
 // Makes one index from the rows of a source.
 import cores
 import io
+import ./budget { Budget }
 import ./database { Editor }
 import ./feed { Feed }
 import ./records { Records }
 import ./relation { Summary }
 import ./rows { Rows }
 import ./schema { Definition }
-import ./sorter { Budget, Sorter }
+import ./sorter { Sorter }
 import ./uniqueness { Duplicate, Outcome, Violation }
 
 // The next row to take from the current batch.

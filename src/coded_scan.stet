@@ -4,14 +4,14 @@
 // indexes' entries are put in buckets during the scan, and each bucket makes a piece afterward.
 import cores
 import io
-import ./buckets { Run }
+import ./buckets { Bundle }
+import ./budget { Budget }
 import ./database { Editor }
 import ./entries { Boundary, Entries, Scratch }
 import ./hoard { Hoard }
 import ./index_file { Piece, Writer }
 import ./jobs { Job, shared_group }
 import ./planner { Scan }
-import ./sorter { Budget }
 import ./source { Source, Stretch }
 import ./uniqueness { Outcome }
 
@@ -24,7 +24,7 @@ data Work {
   chosen_count: Size = 0,  // the entries that this scan has made, whichever slice they're in
 }
 
-type Product = nothing | piece(Piece) | run(Run)
+type Product = nothing | piece(Piece) | bundle(Bundle)
 
 // An index whose first scan is over.
 pub type Started { job: Job, work: Work }
@@ -81,7 +81,7 @@ fn read_source(editor: Editor, source: Source, jobs: [Job], take works: List<Wor
         match take product {
           :nothing => {}
           :piece(piece) => all[i].writer.add(editor, piece)
-          :run(run) => all[i].hoard.add(editor.scratch, run)
+          :bundle(bundle) => all[i].hoard.add(editor.scratch, bundle)
         }
       }
     },
@@ -119,7 +119,7 @@ fn products_of(
 fn product_of(job: Job, take found: Entries, source_position: Size) -> Product {
   if found.count() == 0 { return :nothing }
   match job.method {
-    :in_buckets(slice) => return :run(slice.splitters.distribute(found, slice.first, slice.end))
+    :in_buckets(slice) => return :bundle(slice.splitters.distribute(found, slice.first, slice.end))
     :in_groups(groups) => sort_groups(edit found, groups.in_index, job.key)
     :in_order => {}
   }

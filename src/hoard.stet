@@ -1,9 +1,10 @@
-// The runs of one index, which are held in memory or else spilled to a file of the scratch folder.
+// The bundles of one index, which are held in memory or else spilled to a file of the scratch
+// folder.
 import io
 import ./blocks { Extent, Loose }
-import ./buckets { Run }
+import ./buckets { Bundle }
+import ./budget { Budget }
 import ./entries { Entries }
-import ./sorter { Budget }
 
 const prefetch_distance = 3
 
@@ -29,7 +30,7 @@ pub type Hoard {
   spill: Spill,
   counts: List<Size>,           // for each bucket
   spilled: List<List<Extent>>,  // for each bucket, its blocks of parcels
-  held: List<Run> = [],         // These came after all that were spilled.
+  held: List<Bundle> = [],      // These came after all that were spilled.
   held_size: Size = 0,
 }
 
@@ -49,10 +50,10 @@ pub fn Hoard.counts(self) -> [Size] { @counts }
 pub fn Hoard.spilled_size(self) -> Size { @spill.size }
 
 // The buckets were chosen to fit, going by a sample. If they don't quite, memory takes the excess.
-pub fn Hoard.add(edit self, scratch: io.Folder, take run: Run) {
-  for bucket, count in run.counts.take() { @counts[bucket] += count }
-  @held_size += run.bytes.size
-  @held.push(run)
+pub fn Hoard.add(edit self, scratch: io.Folder, take bundle: Bundle) {
+  for bucket, count in bundle.counts.take() { @counts[bucket] += count }
+  @held_size += bundle.bytes.size
+  @held.push(bundle)
   needed = @held_size + @counts.size * blocks.checksum_size
   if @held_size > @memory and @spill.size + needed <= @spill.allowance { @spill_held(scratch) }
 }
@@ -61,8 +62,8 @@ pub fn Hoard.add(edit self, scratch: io.Folder, take run: Run) {
 fn Hoard.spill_held(edit self, scratch: io.Folder) {
   var loose = Loose(), first = 0
   for bucket in 0..@counts.size {
-    for run in @held {
-      loose.bytes.extend(run.bytes[start_of(run, bucket)..run.ends[bucket]])
+    for bundle in @held {
+      loose.bytes.extend(bundle.bytes[start_of(bundle, bucket)..bundle.ends[bucket]])
     }
 
     loose.end_block()
@@ -92,7 +93,7 @@ pub fn Hoard.gather(self, scratch: io.Folder, bucket: Size, plane_count: Size) -
   }
 
   // Each parcel is short and far from the last, so it's fetched while earlier ones are unpacked.
-  places = @held.map(run => (start_of(run, bucket), run.ends[bucket]))
+  places = @held.map(bundle => (start_of(bundle, bucket), bundle.ends[bucket]))
   for i, (start, end) in places {
     if places.get(i + prefetch_distance) is some((later_start, later_end)) {
       later = @held[i + prefetch_distance].bytes[..]
@@ -108,8 +109,8 @@ pub fn Hoard.gather(self, scratch: io.Folder, bucket: Size, plane_count: Size) -
   found
 }
 
-fn start_of(run: Run, bucket: Size) -> Size {
-  if bucket == 0 { 0 } else { run.ends[bucket - 1] }
+fn start_of(bundle: Bundle, bucket: Size) -> Size {
+  if bucket == 0 { 0 } else { bundle.ends[bucket - 1] }
 }
 
 pub fn Hoard.discard(take self, scratch: io.Folder) {

@@ -3,6 +3,7 @@
 // If the source has an index's entries in order, or in small groups that are, the index is
 // streamed: it's written as the source is read. Any other is put in buckets, which are chosen from
 // the table's sample and take the scan's memory.
+import ./budget { Budget }
 import ./engines
 import ./entries { Boundary, Entries, Scratch }
 import ./feed { Feed }
@@ -13,7 +14,6 @@ import ./recipe { Recipe }
 import ./relation { Summary }
 import ./schema { Definition }
 import ./slices { Slice, Slices }
-import ./sorter { Budget }
 import ./source { Source }
 
 const max_group_word_count = 256 << 10  // Groups that are any larger are put in buckets.
@@ -163,8 +163,8 @@ fn Outline.job(self, scan: Scan, source: Source, budget: Budget) -> Job {
   claim result.budget == budget
 
   sliced = @preview.map(preview => {
-    run_count = source.stretches(@shape.layout.plane_count, none).size
-    Slices(preview.sorted, preview.entry_count, preview.bytes, run_count, budget)
+    bundle_count = source.stretches(@shape.layout.plane_count, none).size
+    Slices(preview.sorted, preview.entry_count, preview.bytes, bundle_count, budget)
   })
 
   // A table's rows come in order of their numbers, which end every key.

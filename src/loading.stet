@@ -46,7 +46,7 @@ type Loader {
   fresh: List<Interner>,  // each column's texts that are new in this round
   row_count: Size = 0,
   directory: Directory = Directory {},
-  sample: stripes.Sample = stripes.Sample {},
+  sample: stripes.SampledRows = stripes.SampledRows {},
 }
 
 data Round { input: Input, chunks_left: Size }

@@ -6,6 +6,7 @@ import system
 import unicode
 import ./batch
 import ./blocks { Damaged }
+import ./budget { Budget }
 import ./builder
 import ./csv_input
 import ./csv_rows
@@ -21,7 +22,6 @@ import ./publisher
 import ./refusal { Refusal }
 import ./relation
 import ./schema
-import ./sorter { Budget }
 import ./verify
 
 // A draft is finished only by the code that builds it, and leaves the scratch folder only by being

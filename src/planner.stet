@@ -2,13 +2,14 @@
 //
 // It plans one scan at a time, from what's built so far. So the plan follows the real sizes of
 // partial indexes, goes around an index that failed, and picks up after a kill.
+import ./budget { Budget }
 import ./engines
 import ./estimates { best_route, forecast, read_work, sort_work }
 import ./feed
 import ./relation { Summary }
 import ./schema { Definition }
 import ./slices
-import ./sorter { Budget }
+import ./sorter
 import ./sql { Request }
 
 const max_sharers = 32  // Each has buffers that are outside its share of memory.

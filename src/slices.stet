@@ -1,8 +1,8 @@
 // Chooses an index's buckets from a sample of its entries, and divides them into slices that each
 // fit in its budget. A slice takes one scan of the source.
 import ./buckets { Splitters, is_bucket, max_bucket_count, max_cell_bits }
+import ./budget { Budget }
 import ./entries { Boundary, Entries }
-import ./sorter { Budget }
 
 const bucket_entry_count = 32 << 10  // So many are sorted within a core's own cache,
 const bucket_word_count = 96 << 10   // unless they have more words than this.
@@ -14,10 +14,10 @@ const buckets_in_memory = 16
 // Reading the source again is quicker than spilling, up to this many times.
 const max_slices_in_memory = 2
 
-// Runs may take this many times their room, and still keep to README.md's allowance.
+// Bundles may take this many times their room, and still keep to README.md's allowance.
 const max_overrun = 3
 
-// The part of `--memory` that holds runs. Fresh memory is slow to get, so more isn't faster.
+// The part of `--memory` that holds bundles. Fresh memory is slow to get, so more isn't faster.
 pub fn room_in(memory: Size) -> Size { memory / 8 * 3 }
 
 // Indexes are quicker to scan for again than to spill, so those of these sizes in bytes share a
@@ -61,12 +61,12 @@ proof fn found_below(slices: Slices, bucket: Size, end: Size) {
 }
 
 // `sample` is sorted, and stands for `entry_count` entries of `bytes` in all, which a scan makes in
-// `run_count` runs.
+// `bundle_count` bundles.
 pub fn Slices.new(
   sample: Entries,
   entry_count: Size,
   bytes: Size,
-  run_count: Size,
+  bundle_count: Size,
   budget: Budget,
 ) -> Slices {
   plane_count = sample.planes.size
@@ -81,9 +81,9 @@ pub fn Slices.new(
   room = max(budget.memory, if spills { budget.temp / 8 * 7 } else { 0 })
   var count = max(needed.ceil_div(max(room, 1)), bucket_count.ceil_div(max_bucket_count))
 
-  // Each run has a parcel for each bucket, whose header can outweigh its few wide entries. Memory
-  // takes what the temporary space can't, so that mustn't be much.
-  headers = min(entry_count, run_count * bucket_count) * buckets.header_size(plane_count)
+  // Each bundle has a parcel for each bucket, whose header can outweigh its few wide entries.
+  // Memory takes what the temporary space can't, so that mustn't be much.
+  headers = min(entry_count, bundle_count * bucket_count) * buckets.header_size(plane_count)
   count = max(count, (needed + headers).ceil_div(max(budget.temp + max_overrun * budget.memory, 1)))
   Slices { splitters, bucket_count, count: min(count, bucket_count) }
 }

@@ -10,6 +10,7 @@
 import io
 import random
 import ./blocks { Damaged, Packer }
+import ./budget { Budget }
 import ./merging
 import ./relation { Summary }
 import ./runs { Runs }
@@ -21,9 +22,6 @@ const max_block_size = 64 << 10
 
 const max_sample_count = 256     // A ceiling is chosen from up to this many entries,
 const max_sample_size = 4 << 20  // or as many as fit in this, but at least three.
-
-// What a build may use, or one index's share of that.
-pub data Budget { memory: Size, temp: Size }
 
 fn block_size_for(memory: Size) -> Size { min(memory / merge_width, max_block_size) }
 

@@ -21,11 +21,11 @@ pub data Encoded {
   line_count: Size,
   blocks: Loose,
   segments: List<Segment>,
-  sample: Sample,
+  sample: SampledRows,
 }
 
 // Some of the rows, and their cells one after another.
-pub data Sample { rows: List<Size> = [], cells: List<List<u8>> = [] }
+pub data SampledRows { rows: List<Size> = [], cells: List<List<u8>> = [] }
 
 type Progress {
   encoders: List<Encoder>,
@@ -33,7 +33,7 @@ type Progress {
   strip: Strip = Strip(),
   row_count: Size = 0,
   next_sampled: Size,
-  sample: Sample = Sample {},
+  sample: SampledRows = SampledRows {},
 }
 
 fn Progress.new(known: [Known], seed: Size) -> Progress {
