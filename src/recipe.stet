@@ -17,16 +17,21 @@ part proofs/recipe
 // A lane's number is perhaps flipped, and then has `step` added, which wraps around.
 data Move { from: Lane, to: Lane, flip: Bool, step: u64 } where from.width == to.width
 
-pub type Recipe { moves: List<Move>, rules: List<Rule> }
+pub type Recipe { moves: List<Move>, checks: List<CodedCheck> }
 
-// One of the feed's checks, made ready for codes.
-type Rule = single(Check) | any_of(branches: List<List<Rule>>)
+// A `feed.Check`, made ready for codes.
+type CodedCheck = single(CodedCondition) | any_of(branches: List<List<CodedCheck>>)
 
 const max_compared_range_count = 8
 
 // A condition on a field of the source. If that has one lane, the test is turned into the ranges of
 // stored numbers that pass it.
-type Check { field: Field, test: Test, ranges: List<Range>?, dictionary: ProofOnly<Dictionary> }
+type CodedCondition {
+  field: Field,
+  test: Test,
+  ranges: List<Range>?,
+  dictionary: ProofOnly<Dictionary>,
+}
   claim if @ranges is some(ranges) {
     @field.lanes.size == 1
       and @field.lowest_code() <= low_bits(@field.lanes[0].width)
@@ -35,79 +40,79 @@ type Check { field: Field, test: Test, ranges: List<Range>?, dictionary: ProofOn
   }
 
 // The entry's value meets the condition.
-spec fn Check.is_met_by(self, words: [u64]) -> Bool {
+spec fn CodedCondition.is_met_by(self, words: [u64]) -> Bool {
   @test.passes(@field.coding.field_for(@field.code_in(words), @dictionary))
 }
 
 // The entry has one of its column's codes, and those sort as their values do.
-spec fn Check.can_judge(self, words: [u64]) -> Bool {
+spec fn CodedCondition.can_judge(self, words: [u64]) -> Bool {
   if @ranges is none { return @field.coding is :spelled(_) }
   @field.coding.keeps_order(@dictionary)
     and every code in @field.code_in(words) { @field.coding.has(code) }
 }
 
-spec fn Rule.can_judge(self, words: [u64]) -> Bool {
+spec fn CodedCheck.can_judge(self, words: [u64]) -> Bool {
   match self {
-    :single(check) => check.can_judge(words)
+    :single(coded) => coded.can_judge(words)
     :any_of(branches) => every branch in branches {
-      every rule in branch { rule.can_judge(words) }
+      every check in branch { check.can_judge(words) }
     }
   }
 }
 
-spec fn Rule.is_met_by(self, words: [u64]) -> Bool {
+spec fn CodedCheck.is_met_by(self, words: [u64]) -> Bool {
   match self {
-    :single(check) => check.is_met_by(words)
+    :single(coded) => coded.is_met_by(words)
     :any_of(branches) => any branch in branches {
-      every rule in branch { rule.is_met_by(words) }
+      every check in branch { check.is_met_by(words) }
     }
   }
 }
 
-spec fn can_judge_all(rules: [Rule], words: [u64]) -> Bool {
-  every rule in rules { rule.can_judge(words) }
+spec fn can_judge_all(checks: [CodedCheck], words: [u64]) -> Bool {
+  every check in checks { check.can_judge(words) }
 }
 
-spec fn are_met_by(rules: [Rule], words: [u64]) -> Bool {
-  every rule in rules { rule.is_met_by(words) }
+spec fn are_met_by(checks: [CodedCheck], words: [u64]) -> Bool {
+  every check in checks { check.is_met_by(words) }
 }
 
-pub spec fn Recipe.can_judge(self, words: [u64]) -> Bool { can_judge_all(@rules, words) }
-pub spec fn Recipe.wants(self, words: [u64]) -> Bool { are_met_by(@rules, words) }
+pub spec fn Recipe.can_judge(self, words: [u64]) -> Bool { can_judge_all(@checks, words) }
+pub spec fn Recipe.wants(self, words: [u64]) -> Bool { are_met_by(@checks, words) }
 
 // `decoders` are the table's.
 pub fn Recipe.new(way: Feed, source: Layout, target: Layout, decoders: [Decoder?]) -> Recipe {
   // It makes each of the feed's checks, on the right field and with that column's dictionary.
-  claim result.rules.size == way.checks.size
-  claim every i, check in way.checks { result.rules[i].is_for(check, source, decoders) }
+  claim result.checks.size == way.checks.size
+  claim every i, wanted in way.checks { result.checks[i].is_for(wanted, source, decoders) }
 
   Recipe {
     moves: moves_for(way.picks, source, target),
-    rules: rules_for(way.checks, source, decoders),
+    checks: coded_checks(way.checks, source, decoders),
   }
 }
 
-fn rules_for(checks: [feed.Check], source: Layout, decoders: [Decoder?]) -> List<Rule> {
+fn coded_checks(checks: [feed.Check], source: Layout, decoders: [Decoder?]) -> List<CodedCheck> {
   claim result.size == checks.size
-  claim every i, check in checks { result[i].is_for(check, source, decoders) }
+  claim every i, wanted in checks { result[i].is_for(wanted, source, decoders) }
 
-  var rules = List<Rule>()
-  for check in checks {
-    rules.push(match check {
+  var made = List<CodedCheck>()
+  for wanted in checks {
+    made.push(match wanted {
       :single(pick, condition) =>
-        :single(Check(source.fields[pick.position], condition.test, decoders))
-      :any_of(branches) => :any_of(branches.map(branch => rules_for(branch, source, decoders)))
+        :single(CodedCondition(source.fields[pick.position], condition.test, decoders))
+      :any_of(branches) => :any_of(branches.map(branch => coded_checks(branch, source, decoders)))
     })
   }
 
-  rules
+  made
 }
 
-fn Check.new(field: Field, test: Test, decoders: [Decoder?]) -> Check {
+fn CodedCondition.new(field: Field, test: Test, decoders: [Decoder?]) -> CodedCondition {
   decoder = decoders[field.part.column] else panic("a tested column is being read")
   ranges = if field.lanes.size == 1 { some(passing(test, field, decoder.dictionary)) } else { none }
 
-  Check { field, test, ranges, dictionary: proof_only(decoder.dictionary) }
+  CodedCondition { field, test, ranges, dictionary: proof_only(decoder.dictionary) }
 }
 
 // Each of the target's lanes is filled once, from the same lane of the field that's picked for it.
@@ -172,18 +177,18 @@ spec fn is_picked(move: Move, picks: [Pick], source: Layout, target: Layout) -> 
   }
 }
 
-spec fn Rule.is_for(self, wanted: feed.Check, source: Layout, decoders: [Decoder?]) -> Bool {
+spec fn CodedCheck.is_for(self, wanted: feed.Check, source: Layout, decoders: [Decoder?]) -> Bool {
   match self {
-    :single(check) => wanted is :single(pick, condition)
-      and check.test == condition.test
-      and source.fields.get(pick.position) == check.field
-      and decoders.get(check.field.part.column) is some(some(decoder))
-      and identical(check.dictionary, decoder.dictionary)
+    :single(coded) => wanted is :single(pick, condition)
+      and coded.test == condition.test
+      and source.fields.get(pick.position) == coded.field
+      and decoders.get(coded.field.part.column) is some(some(decoder))
+      and identical(coded.dictionary, decoder.dictionary)
     :any_of(branches) => wanted is :any_of(others)
       and branches.size == others.size
       and every i, branch in branches {
         branch.size == others[i].size
-          and every k, rule in branch { rule.is_for(others[i][k], source, decoders) }
+          and every k, check in branch { check.is_for(others[i][k], source, decoders) }
       }
   }
 }
@@ -202,11 +207,11 @@ pub fn Recipe.may_choose(self, leading: Lane, first: [u64], last: [u64]?) -> Boo
 
   low = leading.of(first[leading.plane])
   high = if last is some(words) { leading.of(words[leading.plane]) } else { u64.max_value() }
-  @rules.all(rule => rule.may_pass(leading, Range { low, high }))
+  @checks.all(check => check.may_pass(leading, Range { low, high }))
 }
 
 // Says whether it may be met by an entry that has one of these numbers in a lane.
-fn Rule.may_pass(self, lane: Lane, numbers: Range) -> Bool {
+fn CodedCheck.may_pass(self, lane: Lane, numbers: Range) -> Bool {
   claim every words: List<u64> {
     if @can_judge(words)
         and @is_met_by(words)
@@ -214,16 +219,16 @@ fn Rule.may_pass(self, lane: Lane, numbers: Range) -> Bool {
       result
     }
   } by {
-    if self is :single(check) { ranges_agree(check, words) }
+    if self is :single(coded) { ranges_agree(coded, words) }
   }
 
   match self {
-    :single(check) => {
-      ranges = check.ranges else return true
-      check.field.lanes[0] != lane
+    :single(coded) => {
+      ranges = coded.ranges else return true
+      coded.field.lanes[0] != lane
         or ranges.any(range => range.low <= numbers.high and numbers.low <= range.high)
     }
-    :any_of(branches) => branches.any(branch => branch.all(rule => rule.may_pass(lane, numbers)))
+    :any_of(branches) => branches.any(branch => branch.all(check => check.may_pass(lane, numbers)))
   }
 }
 
@@ -232,7 +237,7 @@ pub fn Recipe.chooses_all(self) -> Bool {
     every words: List<u64> { @wants(words) }
   }
 
-  @rules.is_empty()
+  @checks.is_empty()
 }
 
 // A word of the entry that some moves make from one of the source's.
@@ -412,26 +417,26 @@ fn Recipe.choose(self, source: Entries, start: Size, end: Size) -> List<u32> {
     if @can_judge(words) { is_among(row, result) == @wants(words) }
   }
 
-  marking.positions_of(marks_for(@rules, source, start, end))
+  marking.positions_of(marks_for(@checks, source, start, end))
 }
 
-// Returns a bit for each entry, which is set if it meets all the rules.
-fn marks_for(rules: [Rule], source: Entries, start: Size, end: Size) -> List<u64> {
+// Returns a bit for each entry, which is set if it meets all the checks.
+fn marks_for(checks: [CodedCheck], source: Entries, start: Size, end: Size) -> List<u64> {
   require start <= end
   claim result.size == (end - start).ceil_div(64)
   claim every row in end - start..64 * result.size { not is_marked(result, row) }
   claim every row in 0..end - start {
     spec words = source.words(start + row)
-    if can_judge_all(rules, words) { is_marked(result, row) == are_met_by(rules, words) }
+    if can_judge_all(checks, words) { is_marked(result, row) == are_met_by(checks, words) }
   }
 
   var marks = all_marks(end - start)
-  for rule in rules { keep_marks(edit marks, rule.marks(source, start, end)) }
+  for check in checks { keep_marks(edit marks, check.marks(source, start, end)) }
 
   marks
 }
 
-fn Rule.marks(self, source: Entries, start: Size, end: Size) -> List<u64> {
+fn CodedCheck.marks(self, source: Entries, start: Size, end: Size) -> List<u64> {
   require start <= end
   claim every row in 0..end - start {
     spec words = source.words(start + row)
@@ -439,7 +444,7 @@ fn Rule.marks(self, source: Entries, start: Size, end: Size) -> List<u64> {
   }
 
   match self {
-    :single(check) => check.marks(source, start, end)
+    :single(coded) => coded.marks(source, start, end)
     :any_of(branches) => {
       var marks = List.filled((end - start).ceil_div(64), u64(0))
       for done, branch in branches {
@@ -459,7 +464,7 @@ fn Rule.marks(self, source: Entries, start: Size, end: Size) -> List<u64> {
 }
 
 // Returns a bit for each entry, which is set if it passes.
-fn Check.marks(self, source: Entries, start: Size, end: Size) -> List<u64> {
+fn CodedCondition.marks(self, source: Entries, start: Size, end: Size) -> List<u64> {
   claim every row in 0..end - start {
     spec words = source.words(start + row)
     if @can_judge(words) { is_marked(result, row) == @is_met_by(words) }

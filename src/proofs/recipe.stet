@@ -1,19 +1,19 @@
 // Why a recipe's checks and moves do what the plain code would.
 part of recipe
 
-spec fn Check.agrees_on(self, words: [u64]) -> Bool {
+spec fn CodedCondition.agrees_on(self, words: [u64]) -> Bool {
   ranges = @ranges else return true
   not @can_judge(words) or has_code(ranges, @field.lanes[0].in_entry(words)) == @is_met_by(words)
 }
 
-proof fn ranges_agree(check: Check, words: [u64]) {
-  claim check.agrees_on(words)
+proof fn ranges_agree(coded: CodedCondition, words: [u64]) {
+  claim coded.agrees_on(words)
 
-  if check.ranges is none { return }
-  lane = check.field.lanes[0]
+  if coded.ranges is none { return }
+  lane = coded.field.lanes[0]
   word = words.get(lane.plane) else 0
-  layout.lane_wraps(lane, word, check.field.lowest_code())
-  layout.lane_wraps(lane, ~word, check.field.lowest_code())
+  layout.lane_wraps(lane, word, coded.field.lowest_code())
+  layout.lane_wraps(lane, ~word, coded.field.lowest_code())
 }
 
 proof fn flips_in_lane(lane: Lane, word: u64) {
