@@ -1,20 +1,20 @@
 // Builds a batch of indexes, and publishes each as it's finished.
 import io
-import ./budget { Budget }
-import ./builder { Builder }
-import ./coded_scan
-import ./database { Database, Editor, Sources }
-import ./estimates
-import ./jobs
-import ./pending { Input }
-import ./planner { Scan }
+import ./coded/coded_scan
+import ./coded/jobs
+import ./coded/source
+import ./plain/builder { Builder }
+import ./planning/budget { Budget }
+import ./planning/estimates
+import ./planning/planner { Scan }
 import ./progress { Totals }
 import ./publisher { Event }
-import ./records
-import ./relation { Summary }
 import ./schema { Definition }
-import ./source
-import ./sql { Request }
+import ./statements/pending { Input }
+import ./statements/sql { Request }
+import ./storage/database { Database, Editor, Sources }
+import ./storage/records
+import ./storage/relation { Summary }
 import ./uniqueness { Outcome }
 
 pub data Settings {

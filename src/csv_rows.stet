@@ -1,7 +1,7 @@
 // Rows as CSV, in the dialect of Postgres's COPY: an empty cell is null, unless it's in quotes.
 import csv
 import system
-import ./fields { Value }
+import ./encoding/fields { Value }
 import ./refusal { Refusal }
 import ./schema { Column, Definition }
 

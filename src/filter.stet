@@ -3,7 +3,7 @@
 // They work on ascending fields, which compare as their values do. As in SQL, a null passes no
 // comparison.
 import bytes { Bytes }
-import ./fields
+import ./encoding/fields
 
 // A list may be long, so it's kept in order and searched by halving.
 pub type Choices = List<List<u8>> where it.is_sorted()

@@ -5,23 +5,23 @@ import settings
 import system
 import unicode
 import ./batch
-import ./blocks { Damaged }
-import ./budget { Budget }
-import ./builder
-import ./csv_input
 import ./csv_rows
-import ./database
-import ./dump
-import ./index_file
-import ./loading
-import ./lookup
-import ./pending
+import ./loading/csv_input
+import ./loading/loading
+import ./plain/builder
+import ./planning/budget { Budget }
 import ./printing
 import ./progress
 import ./publisher
 import ./refusal { Refusal }
-import ./relation
 import ./schema
+import ./statements/dump
+import ./statements/pending
+import ./storage/blocks { Damaged }
+import ./storage/database
+import ./storage/index_file
+import ./storage/lookup
+import ./storage/relation
 import ./verify
 
 // A draft is finished only by the code that builds it, and leaves the scratch folder only by being

@@ -1,12 +1,12 @@
 // Prints a table or an index as CSV.
 import cores
 import io
-import ./blocks { Damaged }
 import ./csv_rows
-import ./fields { Value }
-import ./lookup { Lookup }
-import ./relation
+import ./encoding/fields { Value }
 import ./schema { Definition }
+import ./storage/blocks { Damaged }
+import ./storage/lookup { Lookup }
+import ./storage/relation
 
 type Lines = ready(Text) | damaged(Damaged)
 

@@ -1,11 +1,11 @@
 // What a build tells its user as it goes.
 import io
 import printf
-import ./fields { Value }
-import ./pending { Skipped }
-import ./planner { Scan, Target }
-import ./relation { Summary }
+import ./encoding/fields { Value }
+import ./planning/planner { Scan, Target }
 import ./schema { Definition }
+import ./statements/pending { Skipped }
+import ./storage/relation { Summary }
 import ./uniqueness { Duplicate, Violation }
 
 pub data Totals {

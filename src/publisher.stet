@@ -4,11 +4,11 @@
 import io
 import queue { Queue }
 import tasks
-import ./database { Editor }
-import ./planner { Scan }
+import ./planning/planner { Scan }
 import ./progress
 import ./schema { Definition }
-import ./sql { Request }
+import ./statements/sql { Request }
+import ./storage/database { Editor }
 import ./uniqueness { Outcome }
 
 const max_waiting_count = 32

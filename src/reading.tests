@@ -1,6 +1,6 @@
 // A helper for the tests that read files back.
-import ./lookup
-import ./relation { Reader }
+import ./storage/lookup
+import ./storage/relation { Reader }
 
 // Returns the entries that begin with a prefix.
 pub fn entries_of(take reader: Reader, prefix: [u8] = []) -> List<List<u8>> {

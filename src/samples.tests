@@ -1,7 +1,7 @@
 // A table, and a short way to define indexes on it, for the tests of several modules.
-import ./relation { Summary }
 import ./schema { Column, Definition }
-import ./sql
+import ./statements/sql
+import ./storage/relation { Summary }
 
 // The table t has the ints a, b and c, and the text s.
 pub fn table_t() -> Definition {

@@ -4,7 +4,7 @@
 // ends with the row's number, so no two entries tie. A table is just the relation whose key is that
 // number alone, and which includes every column.
 import bytes { Bytes }
-import ./fields { Value }
+import ./encoding/fields { Value }
 import ./filter { Clause, Condition }
 import ./refusal { Refusal }
 

@@ -1,9 +1,9 @@
 // The check of a unique index, which is made on each entry as it's written in order, and the
 // further check of a primary key.
-import ./database { Finished }
-import ./fields { Value }
-import ./relation
+import ./encoding/fields { Value }
 import ./schema { Definition, Part, fields_of, value_in }
+import ./storage/database { Finished }
+import ./storage/relation
 
 part proofs/uniqueness
 

@@ -1,9 +1,9 @@
 // Says which of a database's files are damaged. Like any reader, it takes no lock.
 import io
 import printf
-import ./damage
-import ./database { Database, Role }
-import ./relation { Reader, Summary }
+import ./storage/damage
+import ./storage/database { Database, Role }
+import ./storage/relation { Reader, Summary }
 
 type Verdict = ok | damaged
 
