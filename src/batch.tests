@@ -1,5 +1,5 @@
 import server/scenarios { run_command }
-import ./commands { Form, output_of, refusal, with_orders, with_orders_as }
+import ./commands { Form, contents_of, output_of, refusal, with_orders, with_orders_as }
 
 test "an index has the chosen rows in order, with nulls last and ties by row" with scenarios {
   with_orders_as(each(Form.all), () => {
@@ -303,7 +303,7 @@ test "a direct build makes the very same files" with scenarios {
 test "an index that was finished is published even if the next scan fails" with scenarios {
   with_orders_as(each(Form.all), () => {
     _ = output_of("db build -", "CREATE INDEX wide ON orders (customer, total)")
-    var bytes = scenarios.read_file_bytes("db/wide.index") else panic("it was built")
+    var bytes = contents_of("db/wide.index")
     bytes[0] ^= 1
     scenarios.write_file("db/wide.index", bytes)
     result = run_command(

@@ -1,7 +1,8 @@
 // Helpers for the tests that run the real main on a simulated machine.
 import sim
-import server/scenarios { CommandResult, run_command }
+import server/scenarios { CommandResult, read_file_bytes, remove_file, run_command, write_file }
 import ./main
+import ./old_databases { OldDatabase }
 
 pub const orders = """
   id,customer,status,total
@@ -28,18 +29,6 @@ pub fn with_orders(scene: fn()) {
   })
 }
 
-// These were written by the first release, whose files are all plain.
-pub const first_format = embed "../test/first_format/"
-
-// These are from the second, which had no fingerprints and didn't sort a condition's list.
-pub const second_format = embed "../test/second_format/"
-
-// These are from the last one that had no OR.
-pub const third_format = embed "../test/third_format/"
-
-// These are from the last one that couldn't move a key's nulls.
-pub const fourth_format = embed "../test/fourth_format/"
-
 // How a table is stored, with options that leave too little room to sort the orders in.
 pub table Form | little_memory: Str {
   plain        | "--memory 100B"
@@ -49,8 +38,9 @@ pub table Form | little_memory: Str {
 // Runs a scene like `with_orders`, but with the table in either form.
 pub fn with_orders_as(form: Form, scene: fn()) {
   with_orders(() => {
-    for (name, contents) in first_format {
-      if form is :plain and name == "orders.table" { scenarios.write_file("db/{name}", contents) }
+    if form is :plain {
+      OldDatabase.first.copy_to("db")
+      remove_file("db/wide.index")
     }
 
     scene()
@@ -72,6 +62,15 @@ pub fn kill_at(operation: Int, arguments: Str, input: Str) -> CommandResult {
     () => run_command(arguments, input),
     caller => sim.kill(caller),
   ).0
+}
+
+pub fn contents_of(path: Str) -> List<u8> { read_file_bytes(path) else panic("{path} is there") }
+
+pub fn copy_file(from: Str, to: Str) { write_file(to, contents_of(from)) }
+
+pub fn move_file(from: Str, to: Str) {
+  copy_file(from, to)
+  remove_file(from)
 }
 
 pub fn draft_path(name: Str) -> Text { "db/reindex.scratch/{name}.draft" }

@@ -2,7 +2,7 @@
 // them. An index counts as finished if its file is just what a direct build writes.
 import random { Rng }
 import server/scenarios { read_file_bytes, run_command, write_file }
-import ./commands { draft_path, kill_at, output_of, with_empty_machine }
+import ./commands { contents_of, draft_path, kill_at, output_of, with_empty_machine }
 
 // `wide` can feed `narrow`, and `long` is plain.
 table Name | first: Str | rest: Str {
@@ -48,7 +48,7 @@ fn build_references() {
 }
 
 fn Index.direct(self) -> List<u8> {
-  read_file_bytes("direct_{@direction}_{@version}/{@name.name}.index") else panic("it was built")
+  contents_of("direct_{@direction}_{@version}/{@name.name}.index")
 }
 
 fn Index.is_kept(self) -> Bool { read_file_bytes(draft_path(@name.name)) == @direct() }

@@ -1,8 +1,10 @@
 // Indexes that were written to the end, but not yet published when their build was killed.
 import server/scenarios {
-  check_concurrent, main_host, power_loss, read_file_bytes, remove_file, run_command, write_file,
+  check_concurrent, main_host, power_loss, read_file_bytes, run_command, write_file,
 }
-import ./commands { Form, draft_path, kill_at, output_of, with_orders, with_orders_as }
+import ./commands {
+  Form, contents_of, draft_path, kill_at, move_file, output_of, with_orders, with_orders_as,
+}
 
 test "an index that's written to the end is published by the next build, with no scan"
     with scenarios {
@@ -32,10 +34,7 @@ fn keep(name: Str, clauses: Str) {
   unpublish(name)
 }
 
-fn unpublish(name: Str) {
-  write_file(draft_path(name), read_file_bytes("db/{name}.index") else panic("it was built"))
-  remove_file("db/{name}.index")
-}
+fn unpublish(name: Str) { move_file("db/{name}.index", draft_path(name)) }
 
 fn scratch_files() -> List<Text> {
   main_host().edit_disk((edit disk) => disk.files.filter_map((path, _) => {
@@ -52,7 +51,7 @@ test "a kept index waits only for more useful ones, and then feeds the rest" wit
     """
   with_orders_as(each(Form.all), () => {
     _ = output_of("db build -", "CREATE INDEX last ON orders (total)")
-    last = read_file_bytes("db/last.index") else panic("it was built")
+    last = contents_of("db/last.index")
     _ = output_of("db drop last")
     keep("wide", "(customer, id) PRIORITY 9")
     write_file(draft_path("last"), last)
@@ -130,7 +129,7 @@ test "other changes remove all else that a kill left" with scenarios {
   command = each("db load t orders.csv", "db drop orders", "db build orders.csv")
   with_orders(() => {
     keep("i", "(customer)")
-    table = read_file_bytes("db/orders.table") else panic("it was loaded")
+    table = contents_of("db/orders.table")
     for file in ["i.runs", "j.1", "j.draft"] { write_file("db/reindex.scratch/{file}", "part") }
     for file in ["orders.draft", "table/t.draft"] { write_file("db/reindex.scratch/{file}", table) }
     _ = run_command(command)

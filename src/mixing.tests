@@ -1,9 +1,8 @@
 // Files that are overwritten in place, as `cp` or an interrupted restore does.
 import sim
 import server/scenarios { CommandResult, read_file_bytes, remove_file, run_command, write_file }
-import ./commands { output_of, with_empty_machine }
-
-fn contents_of(path: Str) -> List<u8> { read_file_bytes(path) else panic("it's there") }
+import ./commands { contents_of, copy_file, output_of, with_empty_machine }
+import ./old_databases { OldDatabase }
 
 // Loads a table of several stripes, with these cents in a row near each end.
 fn load_ledger(folder: Str, early: Int, late: Int) {
@@ -30,7 +29,7 @@ test "a table that's copied over while it's read isn't printed as a mix" with sc
       22,  // It has read the first stripe by now, but not the last.
       1m,
       () => run_command("a read t"),
-      _ => write_file("a/t.table", contents_of("b/t.table")),
+      _ => copy_file("b/t.table", "a/t.table"),
     )
 
     expect copied is not none and result.exit_code == 3 and result.stderr.contains("a/t.table")
@@ -52,17 +51,12 @@ test "a table whose restore was interrupted is damaged" with scenarios {
   })
 }
 
-// The last release whose directories had no checksums wrote these, as `make_twins` would.
-const fifth_format = embed "../test/fifth_format/"
-const fifth_format_backup = embed "../test/fifth_format_backup/"
-
-type Release = fifth | current
-
-// Makes the databases `a` and `b`, whose files have other contents in blocks of the same sizes.
-fn make_twins(release: Release) {
-  if release is :fifth {
-    for (name, contents) in fifth_format { write_file("a/{name}", contents) }
-    for (name, contents) in fifth_format_backup { write_file("b/{name}", contents) }
+// Makes the databases `a` and `b`, whose files have other contents in blocks of the same sizes. The
+// old ones were made in the same way, in the last format whose directories had no checksums.
+fn make_twins(is_old: Bool) {
+  if is_old {
+    OldDatabase.fifth.copy_to("a")
+    OldDatabase.fifth_backup.copy_to("b")
     return
   }
 
@@ -125,15 +119,15 @@ fn Use.check(self, file: File, result: CommandResult, versions: [Text]) {
   }
 }
 
-// An earlier release's index has nothing to show that it was mixed before it was opened.
-fn can_show_a_mix(release: Release, file: File) -> Bool { release is :current or file is :t }
+// An old index has nothing to show that it was mixed before it was opened.
+fn can_show_a_mix(is_old: Bool, file: File) -> Bool { not is_old or file is :t }
 
 test "no file passes with a stretch of another in it, wherever that begins or ends" with scenarios {
   set_time_limit(120s)
-  (release, file) = (each(Release.all), each(File.all))
-  if not can_show_a_mix(release, file) { return }
+  (is_old, file) = (each(true, false), each(File.all))
+  if not can_show_a_mix(is_old, file) { return }
   with_empty_machine(() => {
-    make_twins(release)
+    make_twins(is_old)
     (a, b) = (file.in_folder("a"), file.in_folder("b"))
     versions = Use.all.map(use => use.versions(file))
     var mixes = Set<List<u8>>()
@@ -163,11 +157,11 @@ fn Copying.write(self, path: Str, contents: [u8]) {
 test "a command goes by one version of a file, at whichever step that's overwritten"
     with scenarios {
   set_time_limit(120s)
-  (release, file, use) = (each(Release.all), each(File.all), each(Use.all))
+  (is_old, file, use) = (each(true, false), each(File.all), each(Use.all))
   copying = each(Copying.all)
-  if copying is :interrupted and not can_show_a_mix(release, file) { return }
+  if copying is :interrupted and not can_show_a_mix(is_old, file) { return }
   with_empty_machine(() => {
-    make_twins(release)
+    make_twins(is_old)
     (a, b) = (file.in_folder("a"), file.in_folder("b"))
     versions = use.versions(file)
     copied_size = if copying is :interrupted { a.size / 3 } else { a.size }

@@ -3,12 +3,9 @@ import io
 import random { Rng }
 import sim
 import server/scenarios { read_file_bytes, run_command, write_file }
-import ./commands { draft_path, first_format, kill_at, output_of, refusal, with_empty_machine }
+import ./commands { copy_file, draft_path, kill_at, output_of, refusal, with_empty_machine }
 import ./main
-
-fn copy_file(from: Str, to: Str) {
-  write_file(to, read_file_bytes(from) else panic("it's there"))
-}
+import ./old_databases { OldDatabase }
 
 // A scene's own helpers can't rename, so its program also has the command `. mv FROM TO`.
 fn main_with_mv() -> u8 {
@@ -131,14 +128,11 @@ test "nor does it if a file is replaced at any step of a build" with scenarios {
   })
 }
 
-// The first release's orders again, but for the last row's customer.
-const first_format_backup: [u8] = embed "../test/first_format_backup/orders.table"
-
 test "nor is a kept one published, even if the tables have no fingerprints" with scenarios {
   statement = "CREATE INDEX wide ON orders (customer, total)"
   with_mv(() => {
-    for (name, contents) in first_format { write_file("db/{name}", contents) }
-    write_file("backup/orders.table", first_format_backup)
+    OldDatabase.first.copy_to("db")
+    OldDatabase.first_backup.copy_to("backup")
     _ = output_of("db drop wide")
     for operation in 1..10_000 {
       expect kill_at(operation, "db build -", statement).exit_code != 0

@@ -1,8 +1,9 @@
 import sim
 import server/scenarios {
-  CommandResult, check_concurrent, main_host, read_file_bytes, remove_file, run_command, write_file,
+  CommandResult, check_concurrent, main_host, remove_file, run_command, write_file,
 }
-import ./commands { first_format, output_of, second_format, with_empty_machine }
+import ./commands { contents_of, copy_file, move_file, output_of, with_empty_machine }
+import ./old_databases { OldDatabase }
 
 // Runs a scene with the table `t`, and its indexes `by_k` and `by_n`.
 fn with_indexes(scene: fn()) {
@@ -16,8 +17,6 @@ fn make_database(folder: Str, csv: Str) {
   _ = output_of("{folder} load t - --int n", csv)
   _ = output_of("{folder} build -", "CREATE INDEX by_n ON t (n); CREATE INDEX by_k ON t (k)")
 }
-
-fn contents_of(path: Str) -> List<u8> { read_file_bytes(path) else panic("it's there") }
 
 fn check_verdicts(lines: Str) {
   result = run_command("db verify")
@@ -43,16 +42,14 @@ test "each file gets a line, in the order of a listing, whatever came before it"
   })
 }
 
-type Release = first | second | current
-
-test "a flipped bit or a cut is found at any byte, in any release's files" with scenarios {
+test "a flipped bit or a cut is found at any byte, in files of any format" with scenarios {
   set_time_limit(120s)
-  release = each(Release.all)
+  older: OldDatabase? = each(:first, :second, :third, :fourth, :fifth, none)
   with_empty_machine(() => {
-    match release {
-      :first => for (name, contents) in first_format { write_file("db/{name}", contents) }
-      :second => for (name, contents) in second_format { write_file("db/{name}", contents) }
-      :current => make_database("db", "k,n\nbo,10\n,\nann,30\n")
+    if older is some(database) {
+      database.copy_to("db")
+    } else {
+      make_database("db", "k,n\nbo,10\n,\nann,30\n")
     }
 
     sound = output_of("db verify")
@@ -84,8 +81,7 @@ test "a file that was renamed is damaged, under its new name" with scenarios {
   )
 
   with_indexes(() => {
-    write_file("db/{to}", contents_of("db/{from}"))
-    remove_file("db/{from}")
+    move_file("db/{from}", "db/{to}")
     check_verdicts(lines)
   })
 }
@@ -95,7 +91,7 @@ test "so is an index of another table than the one that's there, if that's sound
     make_database("backup", "k,n\nbo,10\nann,30\ncy,21\n")
     var table = contents_of("backup/t.table")
     write_file("db/t.table", table)
-    write_file("db/by_n.index", contents_of("backup/by_n.index"))
+    copy_file("backup/by_n.index", "db/by_n.index")
     check_verdicts("ok t\ndamaged by_k\nok by_n\n")
 
     table[0] ^= 1
