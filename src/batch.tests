@@ -335,7 +335,7 @@ test "a small index doesn't copy all of a large dictionary" with scenarios {
   })
 }
 
-test "nor does any index have a long text that it doesn't store" with scenarios {
+test "an index has no copy of a long text that it doesn't store" with scenarios {
   long_text = "x".repeat(each(5000, 100_000))
   with_orders(() => {
     _ = output_of("db load t - --int n", "n,s\n1,\n2,{long_text}\n3,\n")

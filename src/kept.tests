@@ -92,7 +92,7 @@ test "half of an index is discarded without a word" with scenarios {
   })
 }
 
-test "an index isn't taken for a unique one on the same key" with scenarios {
+test "a kept index isn't taken for a unique one on the same key" with scenarios {
   with_orders_as(each(Form.all), () => {
     keep("i", "(total)")
     expect run_command("db build -", "CREATE UNIQUE INDEX i ON orders (total)").exit_code == 1
@@ -100,7 +100,7 @@ test "an index isn't taken for a unique one on the same key" with scenarios {
   })
 }
 
-test "nor is a unique one taken for a primary key" with scenarios {
+test "a kept unique index isn't taken for a primary key" with scenarios {
   with_orders_as(each(Form.all), () => {
     _ = output_of("db build -", "ALTER TABLE orders ADD CONSTRAINT i UNIQUE (id, total)")
     unpublish("i")
@@ -111,7 +111,7 @@ test "nor is a unique one taken for a primary key" with scenarios {
   })
 }
 
-test "a build that runs to its end removes those that it didn't ask for" with scenarios {
+test "a build that runs to its end removes the kept indexes that it didn't ask for" with scenarios {
   (batch, exit_code) = each(
     ("", 0),
     ("CREATE INDEX j ON orders (id)", 0),
@@ -125,7 +125,8 @@ test "a build that runs to its end removes those that it didn't ask for" with sc
   })
 }
 
-test "other changes remove all else that a kill left" with scenarios {
+test "a load, a drop or a refused build removes all that a kill left but kept indexes"
+    with scenarios {
   command = each("db load t orders.csv", "db drop orders", "db build orders.csv")
   with_orders(() => {
     keep("i", "(customer)")
@@ -149,7 +150,7 @@ test "a kept index isn't read in place of a table that has taken its name" with 
 const wide_and_narrow =
   "CREATE INDEX wide ON orders (customer, id); CREATE INDEX narrow ON orders (customer)"
 
-test "whatever fails as it's published, the next build makes it last" with scenarios {
+test "whatever fails as a kept index is published, the next build makes it last" with scenarios {
   set_time_limit(120s)
   with_orders(() => {
     keep("wide", "(customer, id)")
@@ -160,7 +161,7 @@ test "whatever fails as it's published, the next build makes it last" with scena
   })
 }
 
-test "two builds at once publish it once" with scenarios {
+test "two builds at once publish a kept index once" with scenarios {
   set_time_limit(120s)
   with_orders(() => {
     keep("wide", "(customer, id)")

@@ -211,7 +211,7 @@ test "a --memory under 1M is refused" with scenarios {
   })
 }
 
-test "so is it in any unit, before the database or the statements are looked at" with scenarios {
+test "a --memory under 1M is refused in any unit, before any file is looked at" with scenarios {
   (command, size) = (each("build", "plan"), each("1048575B", "0.99M", "0.0009G"))
   scenarios.run(main, autostart: false, () => {
     expect run_command("nowhere {command} missing.sql --memory {size}")

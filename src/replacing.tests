@@ -103,7 +103,7 @@ test "whichever file is replaced, no index passes for one of another table" (see
   })
 }
 
-test "nor does it if a file is replaced at any step of a build" with scenarios {
+test "no index passes for another table's if a file is replaced during a build" with scenarios {
   set_time_limit(120s)
   file = each("t.table", "wide.index")
   last_row = each("", "{"x".repeat(1100)},1\n")
@@ -128,7 +128,7 @@ test "nor does it if a file is replaced at any step of a build" with scenarios {
   })
 }
 
-test "nor is a kept one published, even if the tables have no fingerprints" with scenarios {
+test "a replaced table's kept index isn't published, even with no fingerprints" with scenarios {
   statement = "CREATE INDEX wide ON orders (customer, total)"
   with_mv(() => {
     OldDatabase.first.copy_to("db")

@@ -86,7 +86,7 @@ test "a file that was renamed is damaged, under its new name" with scenarios {
   })
 }
 
-test "so is an index of another table than the one that's there, if that's sound" with scenarios {
+test "an index of another table than the sound one that's there is damaged" with scenarios {
   with_indexes(() => {
     make_database("backup", "k,n\nbo,10\nann,30\ncy,21\n")
     var table = contents_of("backup/t.table")
@@ -100,7 +100,7 @@ test "so is an index of another table than the one that's there, if that's sound
   })
 }
 
-test "a file that can't be read is damaged too, and the reason is given" with scenarios {
+test "a file that can't be read is called damaged, and the reason is given" with scenarios {
   with_indexes(() => {
     main_host().edit_disk((edit disk) => { disk.denied = ["db/by_k.index"] })
     check_verdicts("ok t\ndamaged by_k\nok by_n\n")
@@ -108,7 +108,7 @@ test "a file that can't be read is damaged too, and the reason is given" with sc
   })
 }
 
-test "it neither waits for a build, nor sees its drafts" with scenarios {
+test "verify neither waits for a build, nor sees its drafts" with scenarios {
   set_time_limit(120s)
   with_indexes(() => {
     var seen = List<Text>()

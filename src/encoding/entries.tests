@@ -27,11 +27,11 @@ fn check_sorts(seed: u32, count: Size) {
   expect all_of(entries) == before[..start] + before[start..].sorted()
 }
 
-test "it sorts a few entries as a plain sort does" (seed: u32, count: u8) {
+test "a few coded entries are sorted as a simple sort would" (seed: u32, count: u8) {
   check_sorts(seed, count)
 }
 
-test "it sorts enough entries for a counting sort" {
+test "enough coded entries for a counting sort are sorted" {
   for seed in u32(0)..60 {
     check_sorts(seed, if seed % 4 == 0 { 4200 } else { 600 })
   }

@@ -30,14 +30,14 @@ test "ids are positions among the distinct cells, however they're added" (seed: 
   }
 }
 
-test "it finds cells in a table that's large enough to prefetch" {
+test "an interner finds cells in a table that's large enough to prefetch" {
   var interner = Interner()
   given = List.filled_by(cached_slot_count, i => copy "cell {i}".bytes)
   for cell in given { _ = interner.add(cell, hash_of(cell)) }
   expect ids_in(interner, given) == List.filled_by(given.size, i => some(u64(i)))
 }
 
-test "it ranks the empty text first, and null last" {
+test "an interner ranks the empty text first, and null last" {
   var interner = Interner(), second = List<u8>()
   given: List<List<u8>> = [[], [98], [empty_text], [97, 0], [97]]
   for cell in given { _ = interner.add(cell, hash_of(cell)) }

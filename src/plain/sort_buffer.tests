@@ -8,7 +8,7 @@ fn check_sorts_from(start: Size, entries: [List<u8>]) {
   expect found == entries[..start] + entries[start..].sorted()
 }
 
-test "it sorts the last entries, and leaves the first" (
+test "a buffer sorts the last entries, and leaves the first" (
   first: List<List<u8>>,
   last: List<List<u8>>,
 ) {
@@ -25,15 +25,15 @@ fn similar_entries(count: Size, shared_size: Size, seed: u32) -> List<List<u8>> 
   })
 }
 
-test "it sorts entries that begin alike" (count: u8, shared_size: u8, seed: u32) {
+test "a buffer sorts entries that begin alike" (count: u8, shared_size: u8, seed: u32) {
   check_sorts_from(0, similar_entries(count, shared_size, seed))
 }
 
-test "it sorts entries that agree for longer than the radix sort goes" {
+test "a buffer sorts entries that agree for longer than the radix sort goes" {
   check_sorts_from(0, similar_entries(100, max_radix_depth + 3, 1))
 }
 
-test "it sorts enough entries to share among cores" {
+test "a buffer sorts enough entries to share among cores" {
   check_sorts_from(0, similar_entries(2 * parallel_part_count + 100, 4, 1))
 }
 

@@ -28,7 +28,7 @@ fn check_sorts(entries: [List<u8>], budget: Budget, group_size: Size = 0) -> Int
   scan_count
 }
 
-test "it sorts within any budget, and leaves no files" (
+test "a sorter sorts within any budget, and leaves no files" (
   given: List<List<u8>>,
   memory: u8,
   temp: u8,
@@ -36,7 +36,7 @@ test "it sorts within any budget, and leaves no files" (
   _ = check_sorts(Set.of(given).keys(), Budget { memory, temp })
 }
 
-test "it sorts groups of any size within any budget" (
+test "a sorter sorts groups of any size within any budget" (
   sizes: List<u8>,
   memory: u8,
   temp: u8,
@@ -52,7 +52,7 @@ test "it sorts groups of any size within any budget" (
   _ = check_sorts(entries, Budget { memory, temp }, group_size: 1)
 }
 
-test "it sorts entries that are alike for longer than it can hold" (
+test "a sorter sorts entries that are alike for longer than it can hold" (
   memory: u8,
   temp: u16,
   seed: u32,

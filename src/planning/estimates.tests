@@ -16,14 +16,14 @@ test best_of {
   ["(a, b) WHERE b > 2"], "(a) WHERE b > 1"           => "the table"
 }
 
-test "an index is no larger than its columns, or than its source" {
+test "an index that has each column once is no larger than those, or than its source" {
   index = index_on_t("(a) WHERE a > 0")
   expect upper_bound(large_t(), large_t(), index).entry_bytes == 7_000_000
   small = Summary { definition: index, entry_count: 10, entry_bytes: 70 }
   expect upper_bound(large_t(), small, index) == small
 }
 
-test "unless it has a column twice" {
+test "an index that has a column twice may be twice as large as its source" {
   source = Summary { definition: index_on_t("(s)"), entry_count: 10, entry_bytes: 70 }
   expect upper_bound(large_t(), source, index_on_t("(lower(s), s)")).entry_bytes == 140
 }

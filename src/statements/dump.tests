@@ -124,7 +124,7 @@ test "anything may follow the closing line, but for a statement that may have lo
   }
 }
 
-test "only those very lines open and close a dump" {
+test "only pg_dump's exact lines open and close a dump" {
   expect is_cut_short("{opening}\n{closing}ly\n")
   expect names_in("{opening}\n{closing}\nCREATE INDEX a ON t (a);") == "a"
   for other in ["\n{opening}", "{opening}-", opening.replace("dump", "cluster dump")] {

@@ -46,7 +46,7 @@ test "a byte-order mark is passed over, and so are bytes that aren't UTF-8" {
   expect tokens_in(concat(["\u{feff}a -- ", [0xe9], "\nb"])) == "1:a 2:b"
 }
 
-test "no input makes it panic" (picks: List<u8>) {
+test "no input makes the reader of tokens panic" (picks: List<u8>) {
   pieces: List<Text> = [
     "'", "\"", "$", "E", "\\", ".", "\n", "/*", "*/", "-", "COPY", "\\copy ", "é", " ",
   ]

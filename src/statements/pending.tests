@@ -292,7 +292,7 @@ test "a dump that pg_dump began but didn't close is refused" with scenarios {
   })
 }
 
-test "one that's closed is built, and so is one that pg_dump didn't begin" with scenarios {
+test "a dump is built if pg_dump closed it, or didn't begin it" with scenarios {
   with_table_t(() => {
     whole = as_from_windows(opening + section("a", "n DESC") + section("b", "n, k") + closing)
     expect output_of("db build - --dump --direct --first a,b", whole) == """

@@ -106,7 +106,7 @@ test "a table may be called only or public" {
     == defined("CREATE UNIQUE INDEX i ON {name} (a)")
 }
 
-test "what PostgreSQL has beyond that is refused" {
+test "PostgreSQL's other schemas, methods, expressions and clauses are refused" {
   statement = each(
     `CREATE INDEX i ON audit.t (a)`,
     `CREATE INDEX i ON "public.t" (a)`,
@@ -135,7 +135,7 @@ test "what PostgreSQL has beyond that is refused" {
   expect mistake(statement) != "none"
 }
 
-test "nor do casts, needless parentheses or the spelling of a list" {
+test "casts, needless parentheses and a list's spelling don't make another definition" {
   (dumped, plain) = each(
     (`("lower"(("s")::"text") DESC, (s))`, "(lower(s) DESC, s)"),
     ("((LOWER (s))::text) INCLUDE (s)", "(lower(s)) INCLUDE (s)"),
@@ -209,7 +209,7 @@ test "a column may be called nulls, first or last" {
   ]
 }
 
-test "any other cast, list or condition is refused" {
+test "a cast, a list or a condition that isn't supported is refused" {
   condition = each(
     "(a)::text = '1'",
     "(a)::bigint = 1",
