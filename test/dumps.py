@@ -1,12 +1,13 @@
 #!/usr/bin/env python3
 """Reads dumps with far more data than memory, and builds filters that are very long or very deep."""
+import functools
 import os
 import subprocess
 import sys
 
+from helpers import PROGRAM, run
 from measuring import MEASURE, allowed_mb, load
 
-PROGRAM = os.environ["PROGRAM"]
 ROW_COUNT = 100_000
 MAX_SECONDS = 30
 GHOST = b"; CREATE INDEX ghost ON t (n); "
@@ -23,10 +24,7 @@ HOLDERS = [
     (b"--", GHOST, b"\n"),
 ]
 
-
-def run(*arguments, text=None):
-    command = [PROGRAM, "db", *arguments]
-    return subprocess.run(command, input=text, capture_output=True, text=True, timeout=MAX_SECONDS)
+run_on_db = functools.partial(run, "db", timeout=MAX_SECONDS)
 
 
 def check_large_dump(megabytes_each):
@@ -44,7 +42,7 @@ def check_large_dump(megabytes_each):
     assert int(peak) // 1024 <= allowed_mb(1), peak
     assert sorted(os.listdir("db")) == [f"i{number}.index" for number in range(len(HOLDERS))] + ["t.table"]
     for number in range(len(HOLDERS)):
-        assert run("drop", f"i{number}").returncode == 0
+        assert run_on_db("drop", f"i{number}").returncode == 0
 
 
 def nested(depth, innermost):
@@ -63,20 +61,20 @@ def check_filters(key):
         "pairs": (" AND ".join(f"(n < {n} OR n > {n})" for n in range(1, 100)) + " AND n < 102", [100, 101]),
     }
     batch = "".join(f"CREATE INDEX {name} ON small ({key}) WHERE {where};" for name, (where, _) in filters.items())
-    result = run("build", "-", "--dump", text=batch)
+    result = run_on_db("build", "-", "--dump", text=batch)
     assert result.returncode == 0 and "scan index long\n" in result.stdout, result
-    assert run("build", "-", text=batch).stdout == "nothing is left to build\n"
+    assert run_on_db("build", "-", text=batch).stdout == "nothing is left to build\n"
     for name, (_, rows) in filters.items():
-        assert [int(line.split(",")[0]) for line in run("read", name).stdout.splitlines()[1:]] == list(rows), name
-        assert run("drop", name).returncode == 0
+        assert [int(line.split(",")[0]) for line in run_on_db("read", name).stdout.splitlines()[1:]] == list(rows), name
+        assert run_on_db("drop", name).returncode == 0
 
 
 load(PROGRAM, "db", ["n,s"] + [f"{n},S{n}" for n in range(1, ROW_COUNT)], ["--int", "n"])
 check_large_dump(int(sys.argv[1]) if len(sys.argv) > 1 else 128)
 
-assert run("load", "small", "-", "--int", "n", text="n,s\n" + "".join(f"{n},S\n" for n in range(1, 10_001))).returncode == 0
+assert run_on_db("load", "small", "-", "--int", "n", text="n,s\n" + "".join(f"{n},S\n" for n in range(1, 10_001))).returncode == 0
 check_filters("n")
 check_filters("n, lower(s)")
 too_deep = f"CREATE INDEX i ON t (n) WHERE {nested(1_000_000, 0)};"
-assert run("build", "-", text=too_deep).returncode == 2
-assert run("build", "-", "--dump", text=too_deep).stdout.startswith("skipped i, at line 1\n")
+assert run_on_db("build", "-", text=too_deep).returncode == 2
+assert run_on_db("build", "-", "--dump", text=too_deep).stdout.startswith("skipped i, at line 1\n")

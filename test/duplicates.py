@@ -5,8 +5,8 @@ import os
 import random
 import re
 import shutil
-import sqlite3
-import subprocess
+
+from helpers import as_csv, in_sqlite, output_of, run
 
 ROW_COUNT = 180_000  # Even the narrow entries are too many for the least memory that's allowed.
 BLOCK = 4096
@@ -28,11 +28,6 @@ BUDGETS = [
     (["--memory", "1M"], "of temporary space"),
     (["--memory", "1M", "--temp-limit", "500K"], "scanning again"),
 ]
-
-
-def run(*arguments, text=None):
-    command = [os.environ["PROGRAM"], *arguments]
-    return subprocess.run(command, input=text, capture_output=True, text=True)
 
 
 def make_table(write):
@@ -58,7 +53,7 @@ def check(reference, key, condition, feeder, method):
     shutil.rmtree("db", ignore_errors=True)
     shutil.copytree("loaded", "db")
     feeders = [f"CREATE INDEX feeder{place} ON t {feeder.format(place)};" for place in PLACES if feeder]
-    assert run("db", "build", "-", text="".join(feeders)).returncode == 0
+    output_of("db", "build", "-", text="".join(feeders))
 
     statement = "CREATE UNIQUE INDEX i{0} ON t (" + key + ")" + (f" WHERE {condition};" if condition else ";")
     expected = {
@@ -74,17 +69,15 @@ def check(reference, key, condition, feeder, method):
         assert result.returncode == 1 and result.stdout.count(method) == len(PLACES), result.stdout
         assert feeder or sign in result.stdout, result.stdout
         assert [name for name in os.listdir("db") if name.startswith("i")] == ["i0.index"]
-        assert run("db", "drop", "i0").returncode == 0
+        output_of("db", "drop", "i0")
 
 
 for write in FORMS.values():
     header, rows = make_table(write)
-    lines = [",".join("" if cell is None else str(cell) for cell in row) + "\n" for row in [header] + rows]
+    lines = [as_csv(row) + "\n" for row in [header] + rows]
     shutil.rmtree("loaded", ignore_errors=True)
-    assert run("loaded", "load", "t", "-", "--int", ",".join(header), text="".join(lines)).returncode == 0
-    reference = sqlite3.connect(":memory:")
-    reference.execute(f"CREATE TABLE t ({', '.join(header)})")
-    reference.executemany(f"INSERT INTO t VALUES ({', '.join('?' * len(header))})", rows)
+    output_of("loaded", "load", "t", "-", "--int", ",".join(header), text="".join(lines))
+    reference = in_sqlite("t", header, rows)
 
     check(reference, "k{0}", "", None, "full sort")
     check(reference, "k{0}", "", "(k{0})", "already in order")

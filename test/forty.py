@@ -8,26 +8,22 @@ import pathlib
 import re
 import shutil
 import signal
-import sqlite3
 import subprocess
 import sys
 import time
+
+from helpers import PROGRAM, in_sqlite, output_of
 
 EXAMPLES = pathlib.Path(__file__).resolve().parent.parent / "examples"
 sys.path.insert(0, str(EXAMPLES))
 import make_orders
 
 BATCH = EXAMPLES / "forty.sql"
-PROGRAM = os.environ["PROGRAM"]
 ROW_COUNT = 100_000
 STATEMENT = re.compile(
     r"INDEX (\w+) ON orders \((.*?)\)(?: INCLUDE \((.*?)\))?(?:\s+WHERE (.*?))?(?: PRIORITY \d+)?;"
 )
 INDEXES = STATEMENT.findall(BATCH.read_text())
-
-
-def run(*arguments):
-    return subprocess.run([PROGRAM, *arguments], check=True, stdout=subprocess.PIPE, text=True).stdout
 
 
 def copy_of_table(folder):
@@ -50,20 +46,15 @@ def check_direct_build_against_sqlite():
     with open("orders.csv") as file:
         header, *rows = csv.reader(file)
     ints = make_orders.INT_COLUMNS.split(",")
-    columns = ", ".join(f"{name} {'INT' if name in ints else 'TEXT'}" for name in header)
-    reference = sqlite3.connect(":memory:")
-    reference.execute(f"CREATE TABLE orders ({columns})")
-    reference.executemany(
-        f"INSERT INTO orders VALUES ({', '.join('?' * len(header))})",
-        ([cell or None for cell in row] for row in rows),
-    )
+    columns = [f"{name} {'INT' if name in ints else 'TEXT'}" for name in header]
+    reference = in_sqlite("orders", columns, ([cell or None for cell in row] for row in rows))
 
     # SQLite puts nulls first, but no key here has one.
     for name, key, included, condition in INDEXES:
         shown = ", ".join(filter(None, [key.replace(" DESC", ""), "rowid", included]))
         query = f"SELECT {shown} FROM orders WHERE {condition or 1} ORDER BY {key}, rowid"
         expected = [",".join(map(str, row)) for row in reference.execute(query)]
-        assert expected and run("direct", "read", name).splitlines()[1:] == expected, name
+        assert expected and output_of("direct", "read", name).splitlines()[1:] == expected, name
 
 
 def spilled_bytes(folder):
@@ -108,7 +99,7 @@ def check_kills():
         assert all(name in finished_drafts(folder) or os.path.exists(f"{folder}/{name}.index") for name in kept)
         kept = finished_drafts(folder)
     assert len(published) == len(set(published))
-    output = run(*command[1:])
+    output = output_of(*command[1:])
     assert all(f"published {name}:" in output and f"for {name}:" not in output for name in kept), output
     check_complete(folder)
 
@@ -116,11 +107,11 @@ def check_kills():
 assert len(INDEXES) == 40
 with open("orders.csv", "w") as file:
     file.writelines(make_orders.lines(ROW_COUNT))
-run("direct", "load", "orders", "orders.csv", "--int", make_orders.INT_COLUMNS)
-run("direct", "build", BATCH, "--direct")
+output_of("direct", "load", "orders", "orders.csv", "--int", make_orders.INT_COLUMNS)
+output_of("direct", "build", BATCH, "--direct")
 check_direct_build_against_sqlite()
 
-output = run(copy_of_table("together"), "build", BATCH)
+output = output_of(copy_of_table("together"), "build", BATCH)
 assert output.count("scan table") == 3, output  # one for each priority
 check_complete("together")
 

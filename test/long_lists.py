@@ -1,20 +1,15 @@
 #!/usr/bin/env python3
 """Builds indexes whose conditions list very many values, each of which should take about a second."""
-import os
+import functools
 import random
-import subprocess
+
+from helpers import output_of
 
 ROW_COUNT = 400_000
 LISTED_COUNT = 200_000
 MAX_SECONDS = 20
 rng = random.Random(1)
-
-
-def run(*arguments, text=None):
-    command = [os.environ["PROGRAM"], "lists", *arguments]
-    done = subprocess.run(command, input=text, check=True, stdout=subprocess.PIPE, text=True, timeout=MAX_SECONDS)
-    return done.stdout
-
+output_in_time = functools.partial(output_of, "lists", timeout=MAX_SECONDS)
 
 # A column for each way that a condition is tried: on ranges of codes, on spelled codes, and on fields.
 COLUMNS = {
@@ -25,7 +20,7 @@ COLUMNS = {
 }
 
 lines = (",".join(str(make(row)) for make in COLUMNS.values()) for row in range(ROW_COUNT))
-run("load", "t", "-", "--int", "n", text="\n".join([",".join(COLUMNS), *lines]))
+output_in_time("load", "t", "-", "--int", "n", text="\n".join([",".join(COLUMNS), *lines]))
 
 for column, make in COLUMNS.items():
     # The longer list has all of the shorter, so one index can feed the other.
@@ -35,8 +30,8 @@ for column, make in COLUMNS.items():
         f"CREATE INDEX {name} ON t ({column}) WHERE {column} IN ({', '.join(map(repr, listed))});"
         for name, listed in lists.items()
     )
-    assert f"scan index {column}_all\n" in run("build", "-", text=batch)
+    assert f"scan index {column}_all\n" in output_in_time("build", "-", text=batch)
     for name, listed in lists.items():
         wanted = set(listed)
         expected = sorted((make(row), row + 1) for row in range(ROW_COUNT) if make(row) in wanted)
-        assert run("read", name).splitlines()[1:] == [f"{value},{row}" for value, row in expected], name
+        assert output_in_time("read", name).splitlines()[1:] == [f"{value},{row}" for value, row in expected], name

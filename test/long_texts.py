@@ -3,14 +3,13 @@
 
 Usage: PROGRAM=... long_texts.py [MEGABYTES], in an empty folder. Each table has that much CSV.
 """
-import os
 import shutil
 import subprocess
 import sys
 
+from helpers import PROGRAM
 from measuring import allowed_mb, command_mb, load, remove_indexes, rng
 
-PROGRAM = os.environ["PROGRAM"]
 TABLE_BYTES = (int(sys.argv[1]) if len(sys.argv) > 1 else 100) * 1_000_000
 
 

@@ -1,4 +1,4 @@
-"""Measures a build's peak memory, for memory.py here and in slow/."""
+"""Measures a command's peak memory, for the scripts here and in slow/."""
 import itertools
 import os
 import random

@@ -1,11 +1,7 @@
 #!/usr/bin/env python3
 """Checks that builds keep to README.md's allowance of memory. slow/memory.py tries many more."""
-import os
-import subprocess
-
+from helpers import PROGRAM, run
 from measuring import allowed_mb, load, peak_mb, sharing_case, url
-
-PROGRAM = os.environ["PROGRAM"]
 
 
 def check(folder, batch, memory_kb):
@@ -20,9 +16,7 @@ def check_small_budgets():
     accepted = [
         memory_kb
         for memory_kb in [4096, 1024, 1023, 256, 64, 10, 1, 0]
-        if subprocess.run(
-            [PROGRAM, "urls", "plan", "-", "--memory", f"{memory_kb}K"], input=batch, capture_output=True, text=True
-        ).returncode == 0
+        if run("urls", "plan", "-", "--memory", f"{memory_kb}K", text=batch).returncode == 0
     ]
     assert accepted
     for memory_kb in accepted:

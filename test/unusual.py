@@ -7,9 +7,9 @@ import filecmp
 import os
 import random
 import shutil
-import sqlite3
-import subprocess
 import sys
+
+from helpers import as_csv, in_sqlite, output_of, run
 
 ROW_COUNT = 200_000
 rng = random.Random(int(sys.argv[1]) if len(sys.argv) > 1 else 1)
@@ -37,15 +37,6 @@ COLUMNS = INTS | TEXTS
 SPELLED_OUT = {"": " NULLS LAST", " DESC": " DESC NULLS FIRST"}  # SQLite's defaults are the opposite.
 MOVED = [" NULLS FIRST", " DESC NULLS LAST"]
 ROWS = [[make(row) for make in COLUMNS.values()] for row in range(ROW_COUNT)]
-
-
-def run(*arguments, text=None):
-    command = [os.environ["PROGRAM"], *arguments]
-    return subprocess.run(command, input=text, check=True, stdout=subprocess.PIPE, text=True).stdout
-
-
-def as_csv(row):
-    return ",".join("" if cell is None else '""' if cell == "" else str(cell) for cell in row)
 
 
 def random_condition():
@@ -110,27 +101,25 @@ def query(key, included, condition):
 lines = [as_csv(row) for row in ROWS]
 with open("t.csv", "w") as file:
     file.write("\n".join([",".join(COLUMNS)] + lines) + "\n")
-run("unusual", "load", "t", "t.csv", "--int", ",".join(INTS))
-assert run("unusual", "read", "t").splitlines()[1:] == [f"{i + 1},{line}" for i, line in enumerate(lines)]
+output_of("unusual", "load", "t", "t.csv", "--int", ",".join(INTS))
+assert output_of("unusual", "read", "t").splitlines()[1:] == [f"{i + 1},{line}" for i, line in enumerate(lines)]
 
-reference = sqlite3.connect(":memory:")
-reference.execute(f"CREATE TABLE t ({', '.join(COLUMNS)})")
-reference.executemany(f"INSERT INTO t VALUES ({', '.join('?' * len(COLUMNS))})", ROWS)
+reference = in_sqlite("t", COLUMNS, ROWS)
 
 indexes = [index for _ in range(8) for index in random_family()]
 indexes += [index for _ in range(4) for index in family_with_or()]
 indexes += [index for column in ["skewed", "extreme", "rare", "stamp"] for index in family_with_moved_nulls(column)]
 batch = "\n".join(statement(number, *index) for number, index in enumerate(indexes))
-run("unusual", "build", "-", text=batch)
+output_of("unusual", "build", "-", text=batch)
 for number, index in enumerate(indexes):
     expected = [as_csv(row) for row in reference.execute(query(*index))]
-    assert run("unusual", "read", f"i{number}").splitlines()[1:] == expected, statement(number, *index)
+    assert output_of("unusual", "read", f"i{number}").splitlines()[1:] == expected, statement(number, *index)
 
     # A key is found in whichever block it's in, even if it's null.
     if index[0][0][1] in MOVED and expected:
         for line in [expected[0], rng.choice(expected), expected[-1]]:
             value = line.split(",")[0]
-            found = run("unusual", "read", f"i{number}", f"--key={value}").splitlines()[1:]
+            found = output_of("unusual", "read", f"i{number}", f"--key={value}").splitlines()[1:]
             assert found == [each for each in expected if each.startswith(value + ",")], (number, value)
 
 # Each set of options, and what a build says when it has been held to them.
@@ -141,14 +130,14 @@ for options, sign in [
 ]:
     os.mkdir("other")
     shutil.copy("unusual/t.table", "other")
-    assert sign in run("other", "build", "-", *options, text=batch), options
+    assert sign in output_of("other", "build", "-", *options, text=batch), options
     for name in os.listdir("unusual"):
         assert filecmp.cmp(f"unusual/{name}", f"other/{name}", shallow=False), (name, options)
     shutil.rmtree("other")
 
 # These files have every kind of block, and many of each.
-names = [line.split()[0] for line in run("unusual", "list").splitlines()[1:]]
-assert run("unusual", "verify").splitlines() == [f"ok {name}" for name in names]
+names = [line.split()[0] for line in output_of("unusual", "list").splitlines()[1:]]
+assert output_of("unusual", "verify").splitlines() == [f"ok {name}" for name in names]
 shutil.copytree("unusual", "sound")
 for _ in range(20):
     for name in os.listdir("sound"):
@@ -156,5 +145,5 @@ for _ in range(20):
             contents = bytearray(sound.read())
             contents[rng.randrange(len(contents))] ^= 1 << rng.randrange(8)
             damaged.write(contents)
-    result = subprocess.run([os.environ["PROGRAM"], "unusual", "verify"], capture_output=True, text=True)
+    result = run("unusual", "verify")
     assert result.returncode == 3 and result.stdout.splitlines() == [f"damaged {name}" for name in names]

@@ -3,10 +3,9 @@
 
 A scan is cut into stretches once for all of them, though each has groups and a filter of its own.
 """
-import os
 import random
-import sqlite3
-import subprocess
+
+from helpers import as_csv, in_sqlite, output_of
 
 ROW_COUNT = 200_000
 rng = random.Random(1)
@@ -32,32 +31,21 @@ SCANS = [
     [("wide, n", "g = 7")],
 ]
 
-
-def run(*arguments, text=None):
-    command = [os.environ["PROGRAM"], "shared", *arguments]
-    return subprocess.run(command, input=text, check=True, stdout=subprocess.PIPE, text=True).stdout
-
-
-def as_csv(rows):
-    return [",".join(map(str, row)) for row in rows]
-
-
 rows = [[make() for make in COLUMNS.values()] for _ in range(ROW_COUNT)]
-run("load", "t", "-", "--int", "g,wide,flag,n", text="\n".join(as_csv([COLUMNS] + rows)))
-run("build", "-", text=SOURCE)
-reference = sqlite3.connect(":memory:")
-reference.execute(f"CREATE TABLE t ({', '.join(COLUMNS)})")
-reference.executemany(f"INSERT INTO t VALUES ({', '.join('?' * len(COLUMNS))})", rows)
+output_of("shared", "load", "t", "-", "--int", "g,wide,flag,n", text="\n".join(map(as_csv, [COLUMNS] + rows)))
+output_of("shared", "build", "-", text=SOURCE)
+reference = in_sqlite("t", COLUMNS, rows)
 
 for indexes in SCANS:
     batch = "".join(
         f"CREATE INDEX i{number} ON t ({key}) {condition and 'WHERE'} {condition};"
         for number, (key, condition) in enumerate(indexes)
     )
-    output = run("build", "-", text=batch)
+    output = output_of("shared", "build", "-", text=batch)
     assert output.startswith("scan index source\n") and " in 1 scan," in output, output
     assert output.count("sort within each") == len(indexes), output
     for number, (key, condition) in enumerate(indexes):
         query = f"SELECT {key}, rowid FROM t WHERE {condition or 1} ORDER BY {key}, rowid"
-        assert run("read", f"i{number}").splitlines()[1:] == as_csv(reference.execute(query)), query
-        run("drop", f"i{number}")
+        expected = [as_csv(row) for row in reference.execute(query)]
+        assert output_of("shared", "read", f"i{number}").splitlines()[1:] == expected, query
+        output_of("shared", "drop", f"i{number}")

@@ -6,7 +6,8 @@ import os
 import random
 import re
 import shutil
-import subprocess
+
+from helpers import output_of
 
 ROW_COUNT = 400_000
 OTHERS = [f"c{i}" for i in range(6)]
@@ -15,22 +16,17 @@ WIDE = f"CREATE INDEX wide ON t (g) INCLUDE ({', '.join(OTHERS)}) PRIORITY 2;"
 rng = random.Random(1)
 
 
-def run(*arguments, text=None):
-    command = [os.environ["PROGRAM"], *arguments]
-    return subprocess.run(command, input=text, check=True, stdout=subprocess.PIPE, text=True).stdout
-
-
 def load(make_g):
     lines = (f"{make_g()},{','.join(map(str, rng.randbytes(len(OTHERS))))}\n" for _ in range(ROW_COUNT))
     header = ",".join(["g"] + OTHERS)
     shutil.rmtree("loaded", ignore_errors=True)
-    run("loaded", "load", "t", "-", "--int", header, text=header + "\n" + "".join(lines))
+    output_of("loaded", "load", "t", "-", "--int", header, text=header + "\n" + "".join(lines))
 
 
 def scan_count(folder, batch, options):
     shutil.rmtree(folder, ignore_errors=True)
     shutil.copytree("loaded", folder)
-    output = run(folder, "build", "-", *options, text=batch)
+    output = output_of(folder, "build", "-", *options, text=batch)
     return int(re.search(r" in ([\d,]+) scans?,", output)[1].replace(",", ""))
 
 
