@@ -75,5 +75,6 @@
 - If a table's file is replaced by another's, `build`, `plan`, `list` and reading one of its indexes are refused
   until those indexes are dropped. A build that finds a file replaced under it stops with exit code 3.
 - A table in one of the first two file formats has no fingerprint of its contents. So no command notices that it was
-  replaced by one with the same columns and codings, not even `verify`. If its file has been copied, moved or changed
-  since a kill, its kept indexes are built afresh, as rule 1 outranks rule 3. Loading it again ends both doubts.
+  replaced by another such table with the same columns and codings, not even `verify`. If its file has been copied,
+  moved or changed since a kill, its kept indexes are built afresh, as rule 1 outranks rule 3. Loading it again ends
+  both doubts.
